@@ -1,0 +1,22 @@
+# Notes
+
+## Open questions
+- **How is an error recognized?** SPEC.md doesn't say. The server tells the library, with an integer
+  code, since it knows its own errors and guessing from the text would miss some.
+- **When are two lines a repeat?** Real lines carry times and ids, so by default numbers are ignored.
+  That also folds `status 200` with `status 500`, unless the server reports the second as an error.
+  An option asks for exact matches.
+- **If only one of the first and the latest example fits, which stays?** The latest, since the
+  customer is most likely calling about that one.
+- **What if there are more codes than fit, even at one line each?** The earliest and the most recent
+  stay, the ones in between go, and the excerpt says that codes may be missing.
+
+## Rules that always hold
+1. The excerpt is never larger than my byte budget.
+2. The lines shown, folded and omitted add up exactly to the lines that I sent.
+3. I never lose the only example of one error while another error still has several.
+4. The excerpt is in the order of my log, and each gap is counted where it happened.
+5. A line is only called folded if it repeats lines that I can see next to it.
+6. I get the first and the latest example of each error before anything else, and then what led up
+   to them.
+7. However long my server runs and whatever it logs, the library doesn't crash it or keep growing.
