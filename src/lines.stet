@@ -1,0 +1,48 @@
+// Turns the bytes that the server logged into one line of text that's safe to show.
+
+pub data Line { text: Text, error_code: Int? = none }
+
+const plain_ascii = ascii_set_where(byte => byte is ' '..='~' | '\t')
+
+// Returns `raw` as UTF-8 with no line break in it, so that a message can't pass for several lines
+// or for a marker. What doesn't fit in `max_bytes` is left out, and its size is noted at the end.
+pub fn printable(raw: [u8], max_bytes: Size) -> Text {
+  content = without_line_ending(raw)
+  var text = "", at: Size = 0
+  while at < content.size {
+    invariant text.size <= max_bytes
+
+    run = content[at..].first_items(max_bytes - text.size).span(plain_ascii)
+    text.add(run.as_str())
+    at += run.size
+    if at == content.size { break }
+
+    (shown, size) = printable_char(content, at)
+    if text.size + shown.size > max_bytes {
+      text.add(" [+{content.size - at} bytes]")
+      return text
+    }
+
+    text.add(shown)
+    at += size
+  }
+
+  text
+}
+
+fn without_line_ending(raw: [u8]) -> [u8] {
+  raw.strip_suffix("\r\n") else raw.strip_suffix("\n") else raw
+}
+
+// Returns how to show the character at `at`, and how many bytes of `content` that covers.
+fn printable_char(content: [u8], at: Size) -> (Text, Size) {
+  require at < content.size
+  claim 1 <= result.1 <= content.size - at
+
+  if content.decode_char(at) is some((char, size))
+      and (char == '\t' or not char.is_unsafe_to_print()) {
+    return ("{char}", size)
+  }
+
+  ("\\x{content[at].hex(2)}", 1)
+}
