@@ -1,0 +1,54 @@
+fn keeper_for(budget: Int) -> Keeper { Keeper.new(default_options(budget)) }
+
+// Returns a different word for each number, so that lines made from them don't repeat.
+fn word(number: Int) -> Text {
+  Text.from_chars(number.to_radix(10, 4).char_list().map(digit => Char(u8(Int(digit) - 48 + 113))))
+}
+
+fn Keeper.add_chatter(edit self, from: Int, to: Int) {
+  for number in from..to { @add("working on item {word(number)}") }
+}
+
+test "an empty log has only a header" {
+  expect keeper_for(512).excerpt().text == "[log of 0 lines: 0 shown, 0 omitted]\n"
+}
+
+test "a log that fits is shown whole" {
+  var keeper = keeper_for(512)
+  keeper.add("starting\n")
+  keeper.add_error(-28, "disk full")
+  keeper.add("")
+  expect keeper.excerpt().text.lines()
+    == ["[log of 3 lines: 3 shown, 0 omitted]", "1: starting", "2! error -28: disk full", "3: "]
+}
+
+test "without errors, the newest lines fill the budget" {
+  var keeper = keeper_for(512)
+  keeper.add_chatter(0, 100)
+  excerpt = keeper.excerpt()
+  expect excerpt.shown == 17 and excerpt.omitted == 83
+  expect excerpt.text.lines()[1..3] == ["[... 83 lines omitted]", "84: working on item qqyt"]
+}
+
+test "an excerpt may take its budget to the last byte" {
+  var roomy = keeper_for(10_000)
+  roomy.add_chatter(0, 30)
+  whole = roomy.excerpt().text
+
+  spare = each(0, -1)
+  var keeper = keeper_for(whole.size + spare)
+  keeper.add_chatter(0, 30)
+  expect (keeper.excerpt().text == whole) == (spare == 0)
+}
+
+test "a long line is cut at its limit, or at a quarter of the budget" {
+  (budget, kept) = each((512, 128), (10_000, 400))
+  var keeper = keeper_for(budget)
+  keeper.add("x".repeat(1000))
+  expect keeper.excerpt().text.lines()[1] == "1: {"x".repeat(kept)} [+{1000 - kept} bytes]"
+}
+
+test "options that are out of range are refused" {
+  expect Keeper.new(default_options(each(511, 0, -1, Int.max_value()))) fails :budget
+  expect Keeper.new(Options { budget: 512, max_line_bytes: 0 }) fails :max_line_bytes
+}

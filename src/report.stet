@@ -1,0 +1,43 @@
+// Writes pieces out as the text of a support file.
+
+import ./pieces { Piece }
+
+// A support file, and what it says about the log.
+pub data Excerpt {
+  // UTF-8, in lines that each end with a newline. It has no zero byte, in it or after it.
+  text: Text,
+  // How many of the log's lines are written out.
+  shown: Size,
+  // How many are only counted, in gaps.
+  omitted: Size,
+}
+
+// A line of the log always begins with its number, and a marker with a bracket.
+pub fn render(pieces: [Piece]) -> Excerpt {
+  var body = "", shown: Size = 0, omitted: Size = 0
+  for piece in pieces {
+    match piece {
+      :shown(line) => {
+        shown += 1
+        body.add_int(shown + omitted)
+        if line.error_code is some(code) { body.add("! error {code}") }
+        body.add(": {line.text}\n")
+      }
+      :gap(tally) => {
+        omitted += tally.lines
+        body.add("[... {counted(tally.lines, "line")} omitted{error_note(tally.errors)}]\n")
+      }
+    }
+  }
+
+  header = "[log of {counted(shown + omitted, "line")}: {shown} shown, {omitted} omitted]\n"
+  Excerpt { text: header + body, shown, omitted }
+}
+
+fn error_note(errors: Size) -> Text {
+  if errors == 0 { "" } else { ", with {counted(errors, "error")}" }
+}
+
+fn counted(count: Size, noun: Str) -> Text {
+  if count == 1 { "1 {noun}" } else { "{count} {noun}s" }
+}
