@@ -5,6 +5,7 @@ pub module
 import ./src/fitting { Budget }
 import ./src/lines { Line, printable }
 import ./src/pieces { Piece }
+import ./src/ranking { rank }
 import ./src/report
 
 pub type Excerpt = report.Excerpt
@@ -45,7 +46,4 @@ fn Keeper.receive(edit self, raw: [u8], error_code: Int?) {
 }
 
 // Returns an excerpt of all the lines so far. Asking for one has no effect on later ones.
-export fn Keeper.excerpt(self) -> Excerpt {
-  newest_first = List.filled_by(@pieces.size, age => Size(@pieces.size - 1 - age))
-  fitting.fit(@pieces, newest_first, @budget)
-}
+export fn Keeper.excerpt(self) -> Excerpt { fitting.fit(@pieces, rank(@pieces), @budget) }

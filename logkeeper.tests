@@ -52,3 +52,44 @@ test "options that are out of range are refused" {
   expect Keeper.new(default_options(each(511, 0, -1, Int.max_value()))) fails :budget
   expect Keeper.new(Options { budget: 512, max_line_bytes: 0 }) fails :max_line_bytes
 }
+
+// Returns the numbers of the lines that an excerpt shows.
+fn numbers_in(excerpt: Excerpt) -> List<Int> {
+  excerpt.text.lines().filter_map(line => line.cut_in(ascii_set(":!")).0.to_int())
+}
+
+// Adds an error whose line takes about 115 bytes, so that the smallest budget holds just three.
+fn Keeper.add_long_error(edit self, code: Int) { @add_error(code, "x".repeat(100)) }
+
+test "the first and the latest example outlast the others" {
+  var keeper = keeper_for(512)
+  for code in [1, 2, 1, 1, 1, 1, 1, 1] { keeper.add_long_error(code) }
+  keeper.add_chatter(0, 100)
+  expect numbers_in(keeper.excerpt()) == [1, 2, 8]
+}
+
+test "a code's first example makes way for another code's only one" {
+  var keeper = keeper_for(512)
+  for code in [1, 2, 2, 2, 1, 3] { keeper.add_long_error(code) }
+  keeper.add_chatter(0, 100)
+  excerpt = keeper.excerpt()
+  expect numbers_in(excerpt) == [4, 5, 6]
+  expect excerpt.error_codes == [2, 1, 3] and not excerpt.may_lack_codes
+}
+
+test "with too many codes, the earliest and the most recent stay, and the excerpt says so" {
+  var keeper = keeper_for(512)
+  for code in 1..=50 { keeper.add_long_error(code) }
+  excerpt = keeper.excerpt()
+  expect excerpt.error_codes == [1, 49, 50] and excerpt.may_lack_codes
+  expect excerpt.text.lines()[1] == "[too many error codes: some may have no example]"
+  expect excerpt.text.lines()[3] == "[... 47 lines omitted, with 47 errors]"
+}
+
+test "every code is shown if one example of each fits" {
+  // These take less room than the warning and the gap that would replace a few of them.
+  var keeper = keeper_for(512)
+  keeper.add_chatter(0, 5)
+  for code in 10..37 { keeper.add_error(code, "") }
+  expect keeper.excerpt().error_codes.size == 27
+}

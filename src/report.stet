@@ -10,10 +10,17 @@ pub data Excerpt {
   shown: Size,
   // How many are only counted, in gaps.
   omitted: Size,
+  // The code of each error line that's shown, in order.
+  error_codes: List<Int>,
+  // If this is false, every code that was received has an example. If it's true, there were too
+  // many codes for the budget, and none has more than one.
+  may_lack_codes: Bool,
 }
 
+const missing_codes_warning = "[too many error codes: some may have no example]\n"
+
 // A line of the log always begins with its number, and a marker with a bracket.
-pub fn render(pieces: [Piece]) -> Excerpt {
+pub fn render(pieces: [Piece], may_lack_codes: Bool) -> Excerpt {
   var body = "", shown: Size = 0, omitted: Size = 0
   for piece in pieces {
     match piece {
@@ -31,7 +38,9 @@ pub fn render(pieces: [Piece]) -> Excerpt {
   }
 
   header = "[log of {counted(shown + omitted, "line")}: {shown} shown, {omitted} omitted]\n"
-  Excerpt { text: header + body, shown, omitted }
+  warning = if may_lack_codes { missing_codes_warning } else { "" }
+  error_codes = pieces.filter_map(piece => piece.error_code())
+  Excerpt { text: "{header}{warning}{body}", shown, omitted, error_codes, may_lack_codes }
 }
 
 fn error_note(errors: Size) -> Text {
