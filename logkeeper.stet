@@ -5,7 +5,7 @@ pub module
 import ./src/fitting { Budget }
 import ./src/lines { Line, printable }
 import ./src/pieces { Piece }
-import ./src/ranking { rank }
+import ./src/ranking { Context, rank }
 import ./src/report
 
 pub type Excerpt = report.Excerpt
@@ -17,22 +17,31 @@ export const min_budget = fitting.min_budget
 pub data Options {
   // The most bytes that an excerpt may take.
   budget: Int,
+  // How many lines before an error, and after it, are its context.
+  lines_before: Int = 20,
+  lines_after: Int = 3,
   // A line is cut after this many bytes, or after a quarter of the budget if that's less.
   max_line_bytes: Int = 400,
 }
 
 // Names the option that's out of range.
-pub type BadOption = budget | max_line_bytes
+pub type BadOption = budget | lines_before | lines_after | max_line_bytes
 
 export fn default_options(budget: Int) -> Options { Options { budget } }
 
 // Takes in one log. A call that adds a line mustn't overlap any other call on the same keeper.
-pub type Keeper { budget: Budget, max_line_bytes: Size, pieces: List<Piece> = [] }
+pub type Keeper { budget: Budget, context: Context, max_line_bytes: Size, pieces: List<Piece> = [] }
 
 export fn Keeper.new(options: Options) -> Keeper fails BadOption {
   budget = Budget.of(options.budget) else fail :budget
+  before = Size.of(options.lines_before) else fail :lines_before
+  after = Size.of(options.lines_after) else fail :lines_after
   if options.max_line_bytes < 1 { fail :max_line_bytes }
-  Keeper { budget, max_line_bytes: min(options.max_line_bytes, budget / 4) }
+  Keeper {
+    budget,
+    context: Context { before, after },
+    max_line_bytes: min(options.max_line_bytes, budget / 4),
+  }
 }
 
 // Adds one ordinary line, which may be any bytes, with or without its line ending.
@@ -46,4 +55,4 @@ fn Keeper.receive(edit self, raw: [u8], error_code: Int?) {
 }
 
 // Returns an excerpt of all the lines so far. Asking for one has no effect on later ones.
-export fn Keeper.excerpt(self) -> Excerpt { fitting.fit(@pieces, rank(@pieces), @budget) }
+export fn Keeper.excerpt(self) -> Excerpt { fitting.fit(@pieces, rank(@pieces, @context), @budget) }

@@ -50,6 +50,8 @@ test "a long line is cut at its limit, or at a quarter of the budget" {
 
 test "options that are out of range are refused" {
   expect Keeper.new(default_options(each(511, 0, -1, Int.max_value()))) fails :budget
+  expect Keeper.new(Options { budget: 512, lines_before: -1 }) fails :lines_before
+  expect Keeper.new(Options { budget: 512, lines_after: -1 }) fails :lines_after
   expect Keeper.new(Options { budget: 512, max_line_bytes: 0 }) fails :max_line_bytes
 }
 
@@ -65,7 +67,7 @@ test "the first and the latest example outlast the others" {
   var keeper = keeper_for(512)
   for code in [1, 2, 1, 1, 1, 1, 1, 1] { keeper.add_long_error(code) }
   keeper.add_chatter(0, 100)
-  expect numbers_in(keeper.excerpt()) == [1, 2, 8]
+  expect numbers_in(keeper.excerpt()) == [1, 2, 8, 108]
 }
 
 test "a code's first example makes way for another code's only one" {
@@ -92,4 +94,37 @@ test "every code is shown if one example of each fits" {
   keeper.add_chatter(0, 5)
   for code in 10..37 { keeper.add_error(code, "") }
   expect keeper.excerpt().error_codes.size == 27
+}
+
+// Logs 1,000 lines, of which every hundredth, up to line 500, is an error with the same code.
+fn five_failures(budget: Int) -> Keeper {
+  var keeper = Keeper.new(Options { budget, lines_before: 4, lines_after: 1 })
+  for number in 1..=1000 {
+    if number % 100 == 0 and number <= 500 {
+      keeper.add_error(7, "failed")
+    } else {
+      keeper.add("working on item {word(number)}")
+    }
+  }
+
+  keeper
+}
+
+fn numbers(runs: [(Int, Int)]) -> List<Int> {
+  runs.flat_map(((first, last)) => List.filled_by(last - first + 1, at => first + at))
+}
+
+test "context shrinks from the outside in, and the oldest shrinks first" {
+  shown = numbers_in(five_failures(512).excerpt())
+  expect shown == numbers([(97, 101), (496, 501), (997, 1000)])
+}
+
+test "other examples come back whole, newest first, once the favored ones have their context" {
+  shown = numbers_in(five_failures(790).excerpt())
+  expect shown == numbers([(96, 101), (299, 300), (396, 401), (496, 501), (997, 1000)])
+}
+
+test "the room that's left goes to the newest lines" {
+  shown = numbers_in(five_failures(1400).excerpt())
+  expect shown == numbers([(96, 101), (196, 201), (296, 301), (396, 401), (496, 501), (984, 1000)])
 }

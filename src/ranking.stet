@@ -20,7 +20,10 @@ pub fn Ranking.best(self, count: Size) -> List<Size> {
   @essential.first_items(count) + @extra.first_items(max(count - @essential.size, 0))
 }
 
-pub fn rank(pieces: [Piece]) -> Ranking {
+// How many pieces on each side of an error are its context.
+pub data Context { before: Size, after: Size }
+
+pub fn rank(pieces: [Piece], context: Context) -> Ranking {
   essential = from_both_ends(latest_examples(pieces))
   var queue = Queue.new(pieces)
   for at in essential { queue.is_placed[at] = true }
@@ -28,10 +31,8 @@ pub fn rank(pieces: [Piece]) -> Ranking {
   for at in from_both_ends(first_examples(pieces)) { queue.place(at) }
   first_count = queue.order.size
 
-  for at, piece in reverse pieces {
-    if piece.error_code() is not none { queue.place(at) }
-  }
-
+  queue.place_favored_context(pieces, context)
+  queue.place_other_examples(pieces, context)
   for at in reverse 0..pieces.size { queue.place(at) }
   Ranking { essential, extra: queue.order, first_examples: first_count }
 }
@@ -77,4 +78,71 @@ fn Queue.place(edit self, at: Size) {
   if @is_placed[at] { return }
   @is_placed[at] = true
   @order.push(at)
+}
+
+// Places the context of the examples that have been placed, nearest first, so that they all lose
+// their outermost line before any loses a second, and older ones lose it first.
+fn Queue.place_favored_context(edit self, pieces: [Piece], context: Context) {
+  require @is_placed.size == pieces.size
+
+  // The end of the log gets a lead-up too. It shows what the server is doing now, and the next line
+  // may be an error.
+  var walks = List<Walk>(), stops = copy @is_placed
+  walks.push(Walk.back_from(pieces.size, context))
+  for at, piece in reverse pieces {
+    if stops[at] and piece is :shown(_) {
+      walks.push(Walk.back_from(at, context))
+      walks.push(Walk.forward_from(at, context))
+    }
+  }
+
+  while not walks.is_empty() {
+    for edit walk in walks {
+      if walk.advance(stops) is some(at) { @place(at) }
+    }
+
+    walks.retain(walk => walk.steps_left > 0)
+  }
+}
+
+// Places each remaining error together with its context, newest first.
+fn Queue.place_other_examples(edit self, pieces: [Piece], context: Context) {
+  require @is_placed.size == pieces.size
+
+  stops = pieces.map(piece => piece is :gap(_) or piece.error_code() is not none)
+  for at, piece in reverse pieces {
+    if piece.error_code() is none { continue }
+    @place(at)
+    for start in [Walk.back_from(at, context), Walk.forward_from(at, context)] {
+      var walk = copy start
+      while walk.advance(stops) is some(next) { @place(next) }
+    }
+  }
+}
+
+// Moves away from an error, through one side of its context.
+type Walk { at: Size, is_forward: Bool, steps_left: Size }
+
+fn Walk.back_from(at: Size, context: Context) -> Walk {
+  Walk { at, is_forward: false, steps_left: context.before }
+}
+
+fn Walk.forward_from(at: Size, context: Context) -> Walk {
+  Walk { at, is_forward: true, steps_left: context.after }
+}
+
+// Returns the next position, or none if the walk is over. It stops at a gap, since what's beyond
+// isn't context, and at an error that has walks of its own, so that no piece is visited many times.
+fn Walk.advance(edit self, stops: [Bool]) -> Size? {
+  claim if result is some(next) { next < stops.size }
+
+  next = if @is_forward { @at + 1 } else { @at - 1 }
+  if @steps_left == 0 or not 0 <= next < stops.size or stops[next] {
+    @steps_left = 0
+    return none
+  }
+
+  @steps_left -= 1
+  @at = next
+  next
 }
