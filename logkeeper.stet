@@ -3,12 +3,14 @@
 pub module
 
 import ./src/fitting { Budget }
+import ./src/folding { Folder }
 import ./src/lines { Line, printable }
 import ./src/pieces { Piece }
 import ./src/ranking { Context, rank }
 import ./src/report
 
 pub type Excerpt = report.Excerpt
+pub type Matching = folding.Matching
 
 // The smallest budget that a keeper accepts.
 export const min_budget = fitting.min_budget
@@ -22,25 +24,36 @@ pub data Options {
   lines_after: Int = 3,
   // A line is cut after this many bytes, or after a quarter of the budget if that's less.
   max_line_bytes: Int = 400,
+  // The most lines that a repeating group may have. 0 turns folding off.
+  longest_cycle: Int = 32,
+  matching: Matching = :ignoring_numbers,
 }
 
 // Names the option that's out of range.
-pub type BadOption = budget | lines_before | lines_after | max_line_bytes
+pub type BadOption = budget | lines_before | lines_after | max_line_bytes | longest_cycle
 
 export fn default_options(budget: Int) -> Options { Options { budget } }
 
 // Takes in one log. A call that adds a line mustn't overlap any other call on the same keeper.
-pub type Keeper { budget: Budget, context: Context, max_line_bytes: Size, pieces: List<Piece> = [] }
+pub type Keeper {
+  budget: Budget,
+  context: Context,
+  max_line_bytes: Size,
+  folder: Folder,
+  pieces: List<Piece> = [],
+}
 
 export fn Keeper.new(options: Options) -> Keeper fails BadOption {
   budget = Budget.of(options.budget) else fail :budget
   before = Size.of(options.lines_before) else fail :lines_before
   after = Size.of(options.lines_after) else fail :lines_after
   if options.max_line_bytes < 1 { fail :max_line_bytes }
+  longest_cycle = Size.of(options.longest_cycle) else fail :longest_cycle
   Keeper {
     budget,
     context: Context { before, after },
     max_line_bytes: min(options.max_line_bytes, budget / 4),
+    folder: Folder.new(longest_cycle, options.matching),
   }
 }
 
@@ -51,8 +64,12 @@ export fn Keeper.add(edit self, line: [u8]) { @receive(line, none) }
 export fn Keeper.add_error(edit self, code: Int, line: [u8]) { @receive(line, code) }
 
 fn Keeper.receive(edit self, raw: [u8], error_code: Int?) {
-  @pieces.push(:shown(Line { text: printable(raw, @max_line_bytes), error_code }))
+  @folder.push(Line { text: printable(raw, @max_line_bytes), error_code }, edit @pieces)
 }
 
 // Returns an excerpt of all the lines so far. Asking for one has no effect on later ones.
-export fn Keeper.excerpt(self) -> Excerpt { fitting.fit(@pieces, rank(@pieces, @context), @budget) }
+export fn Keeper.excerpt(self) -> Excerpt {
+  var folder = copy @folder, pieces = copy @pieces
+  folder.flush(edit pieces)
+  fitting.fit(pieces, rank(pieces, @context), @budget)
+}

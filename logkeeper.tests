@@ -1,5 +1,9 @@
 fn keeper_for(budget: Int) -> Keeper { Keeper.new(default_options(budget)) }
 
+fn keeper_without_folding(budget: Int) -> Keeper {
+  Keeper.new(Options { budget, longest_cycle: 0 })
+}
+
 // Returns a different word for each number, so that lines made from them don't repeat.
 fn word(number: Int) -> Text {
   Text.from_chars(number.to_radix(10, 4).char_list().map(digit => Char(u8(Int(digit) - 48 + 113))))
@@ -10,7 +14,7 @@ fn Keeper.add_chatter(edit self, from: Int, to: Int) {
 }
 
 test "an empty log has only a header" {
-  expect keeper_for(512).excerpt().text == "[log of 0 lines: 0 shown, 0 omitted]\n"
+  expect keeper_for(512).excerpt().text == "[log of 0 lines: 0 shown, 0 folded, 0 omitted]\n"
 }
 
 test "a log that fits is shown whole" {
@@ -18,8 +22,12 @@ test "a log that fits is shown whole" {
   keeper.add("starting\n")
   keeper.add_error(-28, "disk full")
   keeper.add("")
-  expect keeper.excerpt().text.lines()
-    == ["[log of 3 lines: 3 shown, 0 omitted]", "1: starting", "2! error -28: disk full", "3: "]
+  expect keeper.excerpt().text.lines() == [
+    "[log of 3 lines: 3 shown, 0 folded, 0 omitted]",
+    "1: starting",
+    "2! error -28: disk full",
+    "3: ",
+  ]
 }
 
 test "without errors, the newest lines fill the budget" {
@@ -52,6 +60,7 @@ test "options that are out of range are refused" {
   expect Keeper.new(default_options(each(511, 0, -1, Int.max_value()))) fails :budget
   expect Keeper.new(Options { budget: 512, lines_before: -1 }) fails :lines_before
   expect Keeper.new(Options { budget: 512, lines_after: -1 }) fails :lines_after
+  expect Keeper.new(Options { budget: 512, longest_cycle: -1 }) fails :longest_cycle
   expect Keeper.new(Options { budget: 512, max_line_bytes: 0 }) fails :max_line_bytes
 }
 
@@ -64,14 +73,14 @@ fn numbers_in(excerpt: Excerpt) -> List<Int> {
 fn Keeper.add_long_error(edit self, code: Int) { @add_error(code, "x".repeat(100)) }
 
 test "the first and the latest example outlast the others" {
-  var keeper = keeper_for(512)
+  var keeper = keeper_without_folding(522)
   for code in [1, 2, 1, 1, 1, 1, 1, 1] { keeper.add_long_error(code) }
   keeper.add_chatter(0, 100)
   expect numbers_in(keeper.excerpt()) == [1, 2, 8, 108]
 }
 
 test "a code's first example makes way for another code's only one" {
-  var keeper = keeper_for(512)
+  var keeper = keeper_without_folding(522)
   for code in [1, 2, 2, 2, 1, 3] { keeper.add_long_error(code) }
   keeper.add_chatter(0, 100)
   excerpt = keeper.excerpt()
@@ -115,16 +124,69 @@ fn numbers(runs: [(Int, Int)]) -> List<Int> {
 }
 
 test "context shrinks from the outside in, and the oldest shrinks first" {
-  shown = numbers_in(five_failures(512).excerpt())
+  shown = numbers_in(five_failures(522).excerpt())
   expect shown == numbers([(97, 101), (496, 501), (997, 1000)])
 }
 
 test "other examples come back whole, newest first, once the favored ones have their context" {
-  shown = numbers_in(five_failures(790).excerpt())
+  shown = numbers_in(five_failures(800).excerpt())
   expect shown == numbers([(96, 101), (299, 300), (396, 401), (496, 501), (997, 1000)])
 }
 
 test "the room that's left goes to the newest lines" {
-  shown = numbers_in(five_failures(1400).excerpt())
+  shown = numbers_in(five_failures(1410).excerpt())
   expect shown == numbers([(96, 101), (196, 201), (296, 301), (396, 401), (496, 501), (984, 1000)])
+}
+
+test "a retry loop keeps its first round and its last" {
+  var keeper = keeper_for(512)
+  for attempt in 1..=1000 {
+    keeper.add("attempt {attempt}")
+    keeper.add_error(111, "refused after {attempt * 3} ms")
+  }
+
+  keeper.add("giving up")
+  expect keeper.excerpt().text.lines() == [
+    "[log of 2001 lines: 5 shown, 1996 folded, 0 omitted]",
+    "1: attempt 1",
+    "2! error 111: refused after 3 ms",
+    "[... 1996 lines folded in a cycle of 2, with 998 errors]",
+    "1999: attempt 1000",
+    "2000! error 111: refused after 3000 ms",
+    "2001: giving up",
+  ]
+}
+
+test "exact matching tells numbers apart" {
+  var keeper = Keeper.new(Options { budget: 512, matching: :exact })
+  for status in [200, 200, 200, 200, 500] { keeper.add("status {status}") }
+  expect numbers_in(keeper.excerpt()) == [1, 4, 5]
+}
+
+test "an error isn't folded with the same text under another code, or under none" {
+  var keeper = keeper_for(512)
+  for number in 1..=30 {
+    if number % 10 == 0 { keeper.add_error(number, "same") } else { keeper.add("same") }
+  }
+
+  expect keeper.excerpt().error_codes == [10, 20, 30]
+}
+
+test "a fold counts as omitted once no whole round of it is shown" {
+  var keeper = keeper_for(512)
+  for _ in 0..100 {
+    for letter in ["v", "w", "x", "y", "z"] { keeper.add(letter.repeat(100)) }
+  }
+
+  excerpt = keeper.excerpt()
+  expect (excerpt.shown, excerpt.folded, excerpt.omitted) == (4, 0, 496)
+}
+
+test "a cycle is a single step of an error's lead-up, however long it ran" {
+  var keeper = Keeper.new(Options { budget: 512, lines_before: 4 })
+  keeper.add("taking the lock")
+  for _ in 0..500 { keeper.add("waiting") }
+  keeper.add_error(1, "timed out")
+  keeper.add_chatter(0, 500)
+  expect numbers_in(keeper.excerpt())[..4] == [1, 2, 501, 502]
 }

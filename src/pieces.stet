@@ -5,7 +5,10 @@ import ./lines { Line }
 // A count of lines that aren't shown, and of how many of them were errors.
 pub data Tally { lines: Size = 0, errors: Size = 0 }
 
-pub type Piece = shown(Line) | gap(Tally)
+// Lines that each repeat the one `period` lines earlier.
+pub data Fold { period: Size, tally: Tally }
+
+pub type Piece = shown(Line) | folded(Fold) | gap(Tally)
 
 pub fn Tally.add(edit self, more: Tally) {
   @lines += more.lines
@@ -15,6 +18,7 @@ pub fn Tally.add(edit self, more: Tally) {
 pub fn Piece.tally(self) -> Tally {
   match self {
     :shown(line) => Tally { lines: 1, errors: if line.error_code is none { 0 } else { 1 } }
+    :folded(fold) => fold.tally
     :gap(tally) => tally
   }
 }
@@ -30,7 +34,7 @@ pub fn keep_only(pieces: [Piece], is_chosen: [Bool]) -> List<Piece> {
 
   var kept = List<Piece>(), gap = Tally {}
   for at, piece in pieces {
-    if is_chosen[at] and piece is not :gap(_) {
+    if is_kept(pieces, is_chosen, at) {
       if gap.lines > 0 { kept.push(:gap(gap)) }
       gap = Tally {}
       kept.push(piece)
@@ -41,4 +45,24 @@ pub fn keep_only(pieces: [Piece], is_chosen: [Bool]) -> List<Piece> {
 
   if gap.lines > 0 { kept.push(:gap(gap)) }
   kept
+}
+
+// A fold would say nothing without a whole round of its cycle beside it, so then it's omitted too.
+fn is_kept(pieces: [Piece], is_chosen: [Bool], at: Size) -> Bool {
+  require is_chosen.size == pieces.size, at < pieces.size
+
+  is_chosen[at] and match pieces[at] {
+    :shown(_) => true
+    :folded(fold) => are_shown(pieces, is_chosen, at - fold.period, at)
+      or are_shown(pieces, is_chosen, at + 1, at + 1 + fold.period)
+    :gap(_) => false
+  }
+}
+
+fn are_shown(pieces: [Piece], is_chosen: [Bool], start: Int, end: Int) -> Bool {
+  require is_chosen.size == pieces.size
+
+  start >= 0
+    and end <= pieces.size
+    and every at in start..end { is_chosen[at] and pieces[at] is :shown(_) }
 }

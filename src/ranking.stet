@@ -20,7 +20,7 @@ pub fn Ranking.best(self, count: Size) -> List<Size> {
   @essential.first_items(count) + @extra.first_items(max(count - @essential.size, 0))
 }
 
-// How many pieces on each side of an error are its context.
+// How many pieces on each side of an error are its context. A fold counts as one.
 pub data Context { before: Size, after: Size }
 
 pub fn rank(pieces: [Piece], context: Context) -> Ranking {

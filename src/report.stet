@@ -1,6 +1,6 @@
 // Writes pieces out as the text of a support file.
 
-import ./pieces { Piece }
+import ./pieces { Fold, Piece }
 
 // A support file, and what it says about the log.
 pub data Excerpt {
@@ -8,6 +8,8 @@ pub data Excerpt {
   text: Text,
   // How many of the log's lines are written out.
   shown: Size,
+  // How many repeat a cycle that's shown.
+  folded: Size,
   // How many are only counted, in gaps.
   omitted: Size,
   // The code of each error line that's shown, in order.
@@ -21,14 +23,19 @@ const missing_codes_warning = "[too many error codes: some may have no example]\
 
 // A line of the log always begins with its number, and a marker with a bracket.
 pub fn render(pieces: [Piece], may_lack_codes: Bool) -> Excerpt {
-  var body = "", shown: Size = 0, omitted: Size = 0
+  var body = "", shown: Size = 0, folded: Size = 0, omitted: Size = 0
   for piece in pieces {
     match piece {
       :shown(line) => {
         shown += 1
-        body.add_int(shown + omitted)
+        body.add_int(shown + folded + omitted)
         if line.error_code is some(code) { body.add("! error {code}") }
         body.add(": {line.text}\n")
+      }
+      :folded(Fold { period, tally }) => {
+        folded += tally.lines
+        body.add("[... {counted(tally.lines, "line")} folded in a cycle of {period}")
+        body.add("{error_note(tally.errors)}]\n")
       }
       :gap(tally) => {
         omitted += tally.lines
@@ -37,10 +44,11 @@ pub fn render(pieces: [Piece], may_lack_codes: Bool) -> Excerpt {
     }
   }
 
-  header = "[log of {counted(shown + omitted, "line")}: {shown} shown, {omitted} omitted]\n"
+  total = counted(shown + folded + omitted, "line")
+  header = "[log of {total}: {shown} shown, {folded} folded, {omitted} omitted]\n"
   warning = if may_lack_codes { missing_codes_warning } else { "" }
   error_codes = pieces.filter_map(piece => piece.error_code())
-  Excerpt { text: "{header}{warning}{body}", shown, omitted, error_codes, may_lack_codes }
+  Excerpt { text: "{header}{warning}{body}", shown, folded, omitted, error_codes, may_lack_codes }
 }
 
 fn error_note(errors: Size) -> Text {

@@ -1,0 +1,121 @@
+// Finds groups of lines that repeat. It passes on a cycle's first round and its last, and between
+// them a count of the rest, so that no code loses its first or its latest example.
+
+import ./lines { Line }
+import ./pieces { Fold, Piece, Tally }
+
+// Which lines count as repeats of each other. They always need the same error code, or none.
+pub type Matching = ignoring_numbers | exact
+
+pub type Folder {
+  // The most lines that one round of a cycle may have.
+  longest_cycle: Size,
+  matching: Matching,
+  // The newest lines, which wait here until it's known whether they repeat.
+  waiting: Deque<Waiting> = Deque(),
+  // The cycle that the oldest waiting line continues, if any.
+  fold: Fold? = none,
+}
+
+// Two lines are repeats if they have the same code and the same shape.
+type Waiting { line: Line, shape: List<u8> }
+
+// A cycle needs three rounds before it folds anything. A fourth lets it outlast a shorter one.
+const rounds_to_look_ahead = 4
+
+pub fn Folder.new(longest_cycle: Size, matching: Matching) -> Folder {
+  Folder { longest_cycle, matching }
+}
+
+// Takes a line, and adds to `pieces` whatever that settles.
+pub fn Folder.push(edit self, take line: Line, edit pieces: List<Piece>) {
+  shape = match @matching {
+    :exact => copy line.text.bytes
+    :ignoring_numbers => without_numbers(line.text)
+  }
+
+  @waiting.push_back(Waiting { line, shape })
+  while @waiting.size > rounds_to_look_ahead * @longest_cycle { @settle_oldest(edit pieces) }
+}
+
+// Adds everything that's waiting to `pieces`, as at the end of the log.
+pub fn Folder.flush(edit self, edit pieces: List<Piece>) {
+  while not @waiting.is_empty() { @settle_oldest(edit pieces) }
+}
+
+fn Folder.settle_oldest(edit self, edit pieces: List<Piece>) {
+  if @fold is some(fold) {
+    if is_repeated(@waiting, 0, fold.period) {
+      var tally = fold.tally
+      tally.add(Piece.shown(pop_oldest(edit @waiting)).tally())
+      @fold = Fold { period: fold.period, tally }
+    } else {
+      pieces.push(:folded(fold))
+      release(edit @waiting, fold.period, edit pieces)
+      @fold = none
+    }
+  } else if best_period(@waiting, @longest_cycle) is some(period) {
+    release(edit @waiting, period, edit pieces)
+    @fold = Fold { period, tally: Tally {} }
+  } else {
+    release(edit @waiting, 1, edit pieces)
+  }
+}
+
+fn release(edit waiting: Deque<Waiting>, count: Size, edit pieces: List<Piece>) {
+  require count <= waiting.size
+
+  for _ in 0..count { pieces.push(:shown(pop_oldest(edit waiting))) }
+}
+
+fn pop_oldest(edit waiting: Deque<Waiting>) -> Line {
+  require waiting.size > 0
+
+  oldest = waiting.pop_front() else never
+  take oldest.line
+}
+
+// Returns the period of the cycle that starts at the oldest line and runs the longest, or the
+// shortest such period. It has to fold a whole round, and more lines than its marker takes.
+fn best_period(waiting: Deque<Waiting>, longest_cycle: Size) -> Size? {
+  var best: Size? = none, longest_run = 0
+  for period in 1..=min(longest_cycle, waiting.size / 3) {
+    var repeats: Size = 0
+    while is_repeated(waiting, repeats, period) { repeats += 1 }
+
+    if repeats - period >= max(period, 2) and repeats + period > longest_run {
+      (best, longest_run) = (period, repeats + period)
+    }
+
+    if longest_run == waiting.size { break }
+  }
+
+  best
+}
+
+// Returns whether the line at `at` comes again `period` lines later.
+inline fn is_repeated(waiting: Deque<Waiting>, at: Size, period: Size) -> Bool {
+  at + period < waiting.size
+    and waiting[at].shape == waiting[at + period].shape
+    and waiting[at].line.error_code == waiting[at + period].line.error_code
+}
+
+const hex_digits = ascii_set("0123456789abcdefABCDEF")
+const decimal_digits = ascii_set("0123456789")
+
+// Replaces each number with a 0. A number is a run of hex digits that has a decimal digit in it,
+// which covers times, counters, addresses and ids.
+fn without_numbers(text: [u8]) -> List<u8> {
+  var shape = List<u8>(), rest = text
+  shape.reserve(text.size)
+  while rest.find_in(decimal_digits) is some(digit) {
+    var start = digit
+    while start > 0 and hex_digits.has(rest[start - 1]) { start -= 1 }
+    shape.extend(rest[..start])
+    shape.push('0')
+    rest = rest[rest.skip(digit + 1, hex_digits)..]
+  }
+
+  shape.extend(rest)
+  shape
+}
