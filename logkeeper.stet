@@ -2,11 +2,10 @@
 
 pub module
 
-import ./src/fitting { Budget }
+import ./src/fitting { Budget, Remains }
 import ./src/folding { Folder }
 import ./src/lines { Line, printable }
-import ./src/pieces { Piece }
-import ./src/ranking { Context, rank }
+import ./src/ranking { Context }
 import ./src/report
 
 pub type Excerpt = report.Excerpt
@@ -40,7 +39,8 @@ pub type Keeper {
   context: Context,
   max_line_bytes: Size,
   folder: Folder,
-  pieces: List<Piece> = [],
+  remains: Remains = Remains {},
+  weight_since_trim: Int = 0,
 }
 
 export fn Keeper.new(options: Options) -> Keeper fails BadOption {
@@ -63,13 +63,25 @@ export fn Keeper.add(edit self, line: [u8]) { @receive(line, none) }
 // Adds one line that reports an error. Lines with the same code are examples of the same error.
 export fn Keeper.add_error(edit self, code: Int, line: [u8]) { @receive(line, code) }
 
+// Ranking is done in batches, so that its cost for each line doesn't depend on the budget. A trim
+// keeps this many budgets' weight, which covers whatever could fit in an excerpt, and the next one
+// comes when as much again has arrived.
+const budgets_per_trim = 2
+
 fn Keeper.receive(edit self, raw: [u8], error_code: Int?) {
-  @folder.push(Line { text: printable(raw, @max_line_bytes), error_code }, edit @pieces)
+  line = Line { text: printable(raw, @max_line_bytes), error_code }
+  @weight_since_trim += line.weight()
+  @folder.push(line, edit @remains.pieces)
+
+  if @weight_since_trim > budgets_per_trim * @budget {
+    @remains = @remains.trimmed(@context, budgets_per_trim * @budget)
+    @weight_since_trim = 0
+  }
 }
 
 // Returns an excerpt of all the lines so far. Asking for one has no effect on later ones.
 export fn Keeper.excerpt(self) -> Excerpt {
-  var folder = copy @folder, pieces = copy @pieces
-  folder.flush(edit pieces)
-  fitting.fit(pieces, rank(pieces, @context), @budget)
+  var folder = copy @folder, remains = copy @remains
+  folder.flush(edit remains.pieces)
+  remains.excerpt(@context, @budget)
 }

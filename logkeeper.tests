@@ -190,3 +190,36 @@ test "a cycle is a single step of an error's lead-up, however long it ran" {
   keeper.add_chatter(0, 500)
   expect numbers_in(keeper.excerpt())[..4] == [1, 2, 501, 502]
 }
+
+test "what's stored stays in proportion to the budget, and so does not grow with the log" {
+  var keeper = keeper_for(512), heaviest = 0
+  for number in 0..5000 {
+    if number % 3 == 0 { keeper.add_error(number, "") } else { keeper.add(word(number)) }
+    heaviest = max(heaviest, keeper.remains.pieces.sum(piece => piece.weight()))
+  }
+
+  // Four budgets of lines, and a gap for each one that the last trim kept.
+  expect heaviest <= 6 * 512 + 32
+}
+
+test "the lead-up to an error is there wherever the trims fall" {
+  start = each(300..400)
+  var keeper = Keeper.new(Options { budget: 512, lines_before: 5, longest_cycle: 0 })
+  keeper.add_chatter(0, start)
+  keeper.add_error(1, "failed")
+  keeper.add_chatter(0, 200)
+  expect numbers_in(keeper.excerpt())[..9] == numbers([(start - 4, start + 4)])
+}
+
+test "once a code is lost, no other gets a second example, even when there's room again" {
+  var keeper = keeper_without_folding(512)
+  for code in 1..=30 { keeper.add_long_error(code) }
+  for _ in 0..200 {
+    for code in [1, 2, 3, 4, 5, 26, 27, 28, 29, 30] { keeper.add_error(code, "") }
+  }
+
+  excerpt = keeper.excerpt()
+  expect excerpt.may_lack_codes
+  expect excerpt.error_codes.last_items(10) == [1, 2, 3, 4, 5, 26, 27, 28, 29, 30]
+  expect Set.of(excerpt.error_codes).size == excerpt.error_codes.size
+}

@@ -2,6 +2,11 @@
 
 pub data Line { text: Text, error_code: Int? = none }
 
+// What a line is charged while it's stored, beyond its text. This keeps empty lines from piling up.
+pub const line_overhead = 8
+
+pub fn Line.weight(self) -> Int { @text.size + line_overhead }
+
 const plain_ascii = ascii_set_where(byte => byte is ' '..='~' | '\t')
 
 // Returns `raw` as UTF-8 with no line break in it, so that a message can't pass for several lines

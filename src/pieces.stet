@@ -1,6 +1,6 @@
 // What's kept of a log is a list of pieces, in order. Each line received is in exactly one piece.
 
-import ./lines { Line }
+import ./lines { Line, line_overhead }
 
 // A count of lines that aren't shown, and of how many of them were errors.
 pub data Tally { lines: Size = 0, errors: Size = 0 }
@@ -21,6 +21,11 @@ pub fn Piece.tally(self) -> Tally {
     :folded(fold) => fold.tally
     :gap(tally) => tally
   }
+}
+
+// Returns what a piece is charged while it's stored, which is at most twice its size in an excerpt.
+pub fn Piece.weight(self) -> Int {
+  if self is :shown(line) { line.weight() } else { line_overhead }
 }
 
 // Returns the code of the error that this piece is an example of.

@@ -7,7 +7,7 @@ import ./pieces { Piece }
 pub data Ranking {
   // The latest example of each error code, and nothing else.
   essential: List<Size>,
-  // All the other pieces that aren't gaps.
+  // The other pieces that may be kept.
   extra: List<Size>,
   // How many of `extra`, at its start, are the first example of their code.
   first_examples: Size,
@@ -23,7 +23,8 @@ pub fn Ranking.best(self, count: Size) -> List<Size> {
 // How many pieces on each side of an error are its context. A fold counts as one.
 pub data Context { before: Size, after: Size }
 
-pub fn rank(pieces: [Piece], context: Context) -> Ranking {
+// If a code has already lost its last example, no other code's second one is ranked.
+pub fn rank(pieces: [Piece], context: Context, has_lost_code: Bool) -> Ranking {
   essential = from_both_ends(latest_examples(pieces))
   var queue = Queue.new(pieces)
   for at in essential { queue.is_placed[at] = true }
@@ -34,6 +35,11 @@ pub fn rank(pieces: [Piece], context: Context) -> Ranking {
   queue.place_favored_context(pieces, context)
   queue.place_other_examples(pieces, context)
   for at in reverse 0..pieces.size { queue.place(at) }
+  if has_lost_code {
+    extra = queue.order.filter(at => pieces[at].error_code() is none)
+    return Ranking { essential, extra, first_examples: 0 }
+  }
+
   Ranking { essential, extra: queue.order, first_examples: first_count }
 }
 
