@@ -10,3 +10,17 @@ compile() {
 
 compile test_api
 dist/test_api
+
+compile logcut
+hosts/c/sample_log.sh | dist/logcut 512 > dist/sample_512.txt
+diff test/expected/sample_512.txt dist/sample_512.txt
+
+for budget in 511 -1 600x 99999999999999999999; do
+  status=0
+  dist/logcut "$budget" < /dev/null 2> /dev/null || status=$?
+  [ "$status" = 2 ]
+done
+
+# A line of 100 MB, with no newline.
+head -c 100000000 /dev/zero | dist/logcut 512 > dist/long_line.txt
+grep -qF ' [+99999968 bytes]' dist/long_line.txt

@@ -1,4 +1,5 @@
 // Tests the library through its C header.
+#include <pthread.h>
 #include <stdio.h>
 #include <stdlib.h>
 #include <string.h>
@@ -51,7 +52,51 @@ static void test_any_bytes_are_accepted_and_copied(void) {
   logkeeper_drop_Excerpt(&excerpt);
 }
 
+enum { THREADS = 4, LINES_PER_THREAD = 50000, SHARED_BUDGET = 4096 };
+
+typedef struct {
+  logkeeper_Keeper keeper;
+  pthread_rwlock_t lock;
+  int64_t lines;
+} SharedLog;
+
+// Logs under the write lock, and now and then takes an excerpt under the read lock.
+static void *log_and_read(void *argument) {
+  SharedLog *log = argument;
+  for (int i = 0; i < LINES_PER_THREAD; i++) {
+    char line[] = {'g' + i % 19, 'g' + i % 17, '\0'};
+    pthread_rwlock_wrlock(&log->lock);
+    if (i % 100 == 0) {
+      logkeeper_Keeper_add_error(&log->keeper, i % 7, bytes_of(line));
+    } else {
+      logkeeper_Keeper_add(&log->keeper, bytes_of(line));
+    }
+    log->lines++;
+    pthread_rwlock_unlock(&log->lock);
+
+    if (i % 500 != 0) continue;
+    pthread_rwlock_rdlock(&log->lock);
+    logkeeper_Excerpt excerpt = logkeeper_Keeper_excerpt(&log->keeper);
+    EXPECT(excerpt.shown + excerpt.folded + excerpt.omitted == log->lines);
+    pthread_rwlock_unlock(&log->lock);
+    EXPECT(excerpt.text.size <= SHARED_BUDGET && !excerpt.may_lack_codes);
+    logkeeper_drop_Excerpt(&excerpt);
+  }
+  return NULL;
+}
+
+static void test_threads_share_a_keeper_under_a_lock(void) {
+  static SharedLog log = {.lock = PTHREAD_RWLOCK_INITIALIZER};
+  log.keeper = keeper_for(SHARED_BUDGET);
+
+  pthread_t threads[THREADS];
+  for (int i = 0; i < THREADS; i++) EXPECT(pthread_create(&threads[i], NULL, log_and_read, &log) == 0);
+  for (int i = 0; i < THREADS; i++) EXPECT(pthread_join(threads[i], NULL) == 0);
+  logkeeper_drop_Keeper(&log.keeper);
+}
+
 int main(void) {
   test_bad_budget_is_refused();
   test_any_bytes_are_accepted_and_copied();
+  test_threads_share_a_keeper_under_a_lock();
 }

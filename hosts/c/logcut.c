@@ -1,0 +1,63 @@
+// Reads a log from standard input, and writes its excerpt to standard output. A line is an error if
+// it has "ERROR " and a number in it. A real server already knows which of its lines are errors.
+#define _GNU_SOURCE
+#include <errno.h>
+#include <stdio.h>
+#include <stdlib.h>
+#include <string.h>
+
+#include "logkeeper.h"
+
+// Reads the integer at the start of `text`. Returns where it ends, or NULL if there's none that fits.
+static const char *read_integer(const char *text, int64_t *number) {
+  char *end;
+  errno = 0;
+  *number = strtoll(text, &end, 10);
+  return end == text || errno != 0 ? NULL : end;
+}
+
+static bool find_error_code(const char *line, size_t size, int64_t *code) {
+  static const char tag[] = "ERROR ";
+  const char *found = memmem(line, size, tag, strlen(tag));
+  return found != NULL && read_integer(found + strlen(tag), code) != NULL;
+}
+
+static int usage(void) {
+  fprintf(stderr, "usage: logcut BYTES < log > excerpt\nBYTES is at least %d.\n", logkeeper_min_budget);
+  return 2;
+}
+
+int main(int argc, char **argv) {
+  int64_t budget;
+  const char *end = argc == 2 ? read_integer(argv[1], &budget) : NULL;
+  if (end == NULL || *end != '\0') return usage();
+
+  logkeeper_Options options = logkeeper_default_options(budget);
+  logkeeper_KeeperOrBadOption made = logkeeper_Keeper_new(&options);
+  if (made.kind == logkeeper_KeeperOrBadOption_failed) return usage();
+  logkeeper_Keeper *keeper = &made.ok;
+
+  char *line = NULL;
+  size_t capacity = 0;
+  for (ssize_t size; (size = getline(&line, &capacity, stdin)) >= 0;) {
+    logkeeper_Bytes bytes = {(const uint8_t *)line, (size_t)size};
+    int64_t code;
+    if (find_error_code(line, bytes.size, &code)) {
+      logkeeper_Keeper_add_error(keeper, code, bytes);
+    } else {
+      logkeeper_Keeper_add(keeper, bytes);
+    }
+  }
+
+  bool is_ok = feof(stdin);
+  if (is_ok) {
+    logkeeper_Excerpt excerpt = logkeeper_Keeper_excerpt(keeper);
+    is_ok = fwrite(excerpt.text.data, 1, excerpt.text.size, stdout) == excerpt.text.size && fflush(stdout) == 0;
+    logkeeper_drop_Excerpt(&excerpt);
+  }
+
+  if (!is_ok) perror("logcut");
+  free(line);
+  logkeeper_drop_Keeper(keeper);
+  return is_ok ? 0 : 1;
+}
