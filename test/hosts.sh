@@ -24,3 +24,8 @@ done
 # A line of 100 MB, with no newline.
 head -c 100000000 /dev/zero | dist/logcut 512 > dist/long_line.txt
 grep -qF ' [+99999968 bytes]' dist/long_line.txt
+
+compile load
+for kind in chatter cycles errors codes tiny; do
+  dist/load "$kind" 2000000 65536
+done
