@@ -1,6 +1,7 @@
 // Finds groups of lines that repeat. It passes on a cycle's first round and its last, and between
 // them a count of the rest, so that no code loses its first or its latest example.
 
+import crc
 import ./lines { Line }
 import ./pieces { Fold, Piece, Tally }
 
@@ -17,8 +18,9 @@ pub type Folder {
   fold: Fold? = none,
 }
 
-// Two lines are repeats if they have the same code and the same shape.
-type Waiting { line: Line, shape: List<u8> }
+// Two lines are repeats if they have the same code and the same shape. The shape's checksum only
+// serves to tell most lines apart quickly.
+type Waiting { line: Line, shape: List<u8>, checksum: u32 }
 
 // A cycle needs three rounds before it folds anything. A fourth lets it outlast a shorter one.
 const rounds_to_look_ahead = 4
@@ -34,7 +36,8 @@ pub fn Folder.push(edit self, take line: Line, edit pieces: List<Piece>) {
     :ignoring_numbers => without_numbers(line.text)
   }
 
-  @waiting.push_back(Waiting { line, shape })
+  checksum = crc.crc32c(0, shape)
+  @waiting.push_back(Waiting { line, shape, checksum })
   while @waiting.size > rounds_to_look_ahead * @longest_cycle { @settle_oldest(edit pieces) }
 }
 
@@ -96,6 +99,7 @@ fn best_period(waiting: Deque<Waiting>, longest_cycle: Size) -> Size? {
 // Returns whether the line at `at` comes again `period` lines later.
 inline fn is_repeated(waiting: Deque<Waiting>, at: Size, period: Size) -> Bool {
   at + period < waiting.size
+    and waiting[at].checksum == waiting[at + period].checksum
     and waiting[at].shape == waiting[at + period].shape
     and waiting[at].line.error_code == waiting[at + period].line.error_code
 }
