@@ -5,6 +5,7 @@ pub module
 import ./src/fitting { Budget, Remains }
 import ./src/folding { Folder }
 import ./src/lines { Line, printable }
+import ./src/pieces { line_count }
 import ./src/ranking { Context }
 import ./src/report
 
@@ -12,7 +13,7 @@ pub type Excerpt = report.Excerpt
 pub type Matching = folding.Matching
 
 // The smallest budget that a keeper accepts.
-export const min_budget = fitting.min_budget
+export const min_budget = report.min_budget
 
 // Start from `default_options`, and change what you need.
 pub data Options {
@@ -41,9 +42,16 @@ pub type Keeper {
   folder: Folder,
   remains: Remains = Remains {},
   weight_since_trim: Int = 0,
+  lines_received: Size = 0,
 }
+  claim line_count(@remains.pieces) + @folder.unsettled() == @lines_received
+  claim every method { @budget == old @budget }
 
 export fn Keeper.new(options: Options) -> Keeper fails BadOption {
+  claim if succeeds {
+    result.budget == options.budget and result.lines_received == 0
+  }
+
   budget = Budget.of(options.budget) else fail :budget
   before = Size.of(options.lines_before) else fail :lines_before
   after = Size.of(options.lines_after) else fail :lines_after
@@ -58,10 +66,18 @@ export fn Keeper.new(options: Options) -> Keeper fails BadOption {
 }
 
 // Adds one ordinary line, which may be any bytes, with or without its line ending.
-export fn Keeper.add(edit self, line: [u8]) { @receive(line, none) }
+export fn Keeper.add(edit self, line: [u8]) {
+  claim @lines_received == old @lines_received + 1
+
+  @receive(line, none)
+}
 
 // Adds one line that reports an error. Lines with the same code are examples of the same error.
-export fn Keeper.add_error(edit self, code: Int, line: [u8]) { @receive(line, code) }
+export fn Keeper.add_error(edit self, code: Int, line: [u8]) {
+  claim @lines_received == old @lines_received + 1
+
+  @receive(line, code)
+}
 
 // Ranking is done in batches, so that its cost for each line doesn't depend on the budget. A trim
 // keeps this many budgets' weight, which covers whatever could fit in an excerpt, and the next one
@@ -69,6 +85,9 @@ export fn Keeper.add_error(edit self, code: Int, line: [u8]) { @receive(line, co
 const budgets_per_trim = 2
 
 fn Keeper.receive(edit self, raw: [u8], error_code: Int?) {
+  claim @lines_received == old @lines_received + 1
+
+  @lines_received += 1
   line = Line { text: printable(raw, @max_line_bytes), error_code }
   @weight_since_trim += line.weight()
   @folder.push(line, edit @remains.pieces)
@@ -81,6 +100,9 @@ fn Keeper.receive(edit self, raw: [u8], error_code: Int?) {
 
 // Returns an excerpt of all the lines so far. Asking for one has no effect on later ones.
 export fn Keeper.excerpt(self) -> Excerpt {
+  claim result.text.size <= @budget
+  claim result.shown + result.folded + result.omitted == @lines_received
+
   var folder = copy @folder, remains = copy @remains
   folder.flush(edit remains.pieces)
   remains.excerpt(@context, @budget)

@@ -1,11 +1,8 @@
 // Decides how many of the ranked pieces there's room for.
 
-import ./pieces { Piece, keep_only }
+import ./pieces { Piece, is_one_gap_at_most, keep_only, line_count }
 import ./ranking { Context, Ranking, rank }
-import ./report { Excerpt, render }
-
-// This leaves room for the header and one gap, however large their counts are.
-pub const min_budget = 512
+import ./report { Excerpt, min_budget, render }
 
 pub type Budget = Size where it >= min_budget
 
@@ -19,6 +16,8 @@ pub data Remains {
 
 // Keeps as many of the best pieces as weigh `max_weight` together.
 pub fn Remains.trimmed(self, context: Context, max_weight: Int) -> Remains {
+  claim line_count(result.pieces) == line_count(@pieces)
+
   ranking = rank(@pieces, context, @has_lost_code)
   var count: Size = 0, room = max_weight
   for at in ranking.best(ranking.size()) {
@@ -32,6 +31,9 @@ pub fn Remains.trimmed(self, context: Context, max_weight: Int) -> Remains {
 
 // Returns an excerpt of the best pieces that fits, and that wouldn't with the next best as well.
 pub fn Remains.excerpt(self, context: Context, budget: Budget) -> Excerpt {
+  claim result.text.size <= budget
+  claim result.line_count() == line_count(@pieces)
+
   ranking = rank(@pieces, context, @has_lost_code)
   whole = @excerpt_of_best(ranking, ranking.size())
   if whole.text.size <= budget { return whole }
@@ -58,11 +60,17 @@ pub fn Remains.excerpt(self, context: Context, budget: Budget) -> Excerpt {
 }
 
 fn Remains.excerpt_of_best(self, ranking: Ranking, count: Size) -> Excerpt {
+  claim result.line_count() == line_count(@pieces)
+  claim if count == 0 { result.text.size <= min_budget }
+
   kept = @best(ranking, count)
   render(kept.pieces, kept.has_lost_code)
 }
 
 fn Remains.best(self, ranking: Ranking, count: Size) -> Remains {
+  claim line_count(result.pieces) == line_count(@pieces)
+  claim if count == 0 { is_one_gap_at_most(result.pieces) }
+
   var is_chosen = List.filled(@pieces.size, false)
   for at in ranking.best(count) { is_chosen[at] = true }
   Remains {

@@ -3,7 +3,7 @@
 
 import crc
 import ./lines { Line }
-import ./pieces { Fold, Piece, Tally }
+import ./pieces { Fold, Piece, Tally, line_count }
 
 // Which lines count as repeats of each other. They always need the same error code, or none.
 pub type Matching = ignoring_numbers | exact
@@ -17,6 +17,13 @@ pub type Folder {
   // The cycle that the oldest waiting line continues, if any.
   fold: Fold? = none,
 }
+  // A cycle's last round is still waiting.
+  claim if @fold is some(fold) { 1 <= fold.period <= @waiting.size }
+
+// Returns how many lines have been pushed and aren't in any piece yet.
+pub spec fn Folder.unsettled(self) -> Int {
+  @waiting.size + if @fold is some(fold) { fold.tally.lines } else { 0 }
+}
 
 // Two lines are repeats if they have the same code and the same shape. The shape's checksum only
 // serves to tell most lines apart quickly.
@@ -26,11 +33,15 @@ type Waiting { line: Line, shape: List<u8>, checksum: u32 }
 const rounds_to_look_ahead = 4
 
 pub fn Folder.new(longest_cycle: Size, matching: Matching) -> Folder {
+  claim result.unsettled() == 0
+
   Folder { longest_cycle, matching }
 }
 
 // Takes a line, and adds to `pieces` whatever that settles.
 pub fn Folder.push(edit self, take line: Line, edit pieces: List<Piece>) {
+  claim line_count(pieces) + @unsettled() == old (line_count(pieces) + @unsettled()) + 1
+
   shape = match @matching {
     :exact => copy line.text.bytes
     :ignoring_numbers => without_numbers(line.text)
@@ -43,14 +54,18 @@ pub fn Folder.push(edit self, take line: Line, edit pieces: List<Piece>) {
 
 // Adds everything that's waiting to `pieces`, as at the end of the log.
 pub fn Folder.flush(edit self, edit pieces: List<Piece>) {
+  claim line_count(pieces) == old (line_count(pieces) + @unsettled())
+
   while not @waiting.is_empty() { @settle_oldest(edit pieces) }
 }
 
 fn Folder.settle_oldest(edit self, edit pieces: List<Piece>) {
+  require @waiting.size > 0
+  claim line_count(pieces) + @unsettled() == old (line_count(pieces) + @unsettled())
+
   if @fold is some(fold) {
     if is_repeated(@waiting, 0, fold.period) {
-      var tally = fold.tally
-      tally.add(Piece.shown(pop_oldest(edit @waiting)).tally())
+      tally = fold.tally.plus(Piece.shown(pop_oldest(edit @waiting)).tally())
       @fold = Fold { period: fold.period, tally }
     } else {
       pieces.push(:folded(fold))
@@ -67,6 +82,8 @@ fn Folder.settle_oldest(edit self, edit pieces: List<Piece>) {
 
 fn release(edit waiting: Deque<Waiting>, count: Size, edit pieces: List<Piece>) {
   require count <= waiting.size
+  claim waiting.size == old waiting.size - count
+  claim line_count(pieces) == old line_count(pieces) + count
 
   for _ in 0..count { pieces.push(:shown(pop_oldest(edit waiting))) }
 }
@@ -81,6 +98,8 @@ fn pop_oldest(edit waiting: Deque<Waiting>) -> Line {
 // Returns the period of the cycle that starts at the oldest line and runs the longest, or the
 // shortest such period. It has to fold a whole round, and more lines than its marker takes.
 fn best_period(waiting: Deque<Waiting>, longest_cycle: Size) -> Size? {
+  claim if result is some(period) { 1 <= period <= waiting.size / 3 }
+
   var best: Size? = none, longest_run = 0
   for period in 1..=min(longest_cycle, waiting.size / 3) {
     var repeats: Size = 0

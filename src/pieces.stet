@@ -3,16 +3,25 @@
 import ./lines { Line, line_overhead }
 
 // A count of lines that aren't shown, and of how many of them were errors.
-pub data Tally { lines: Size = 0, errors: Size = 0 }
+pub data Tally { lines: Size = 0, errors: Size = 0 } where errors <= lines
 
 // Lines that each repeat the one `period` lines earlier.
 pub data Fold { period: Size, tally: Tally }
 
 pub type Piece = shown(Line) | folded(Fold) | gap(Tally)
 
-pub fn Tally.add(edit self, more: Tally) {
-  @lines += more.lines
-  @errors += more.errors
+pub spec fn lines_in(piece: Piece) -> Int {
+  match piece {
+    :shown(_) => 1
+    :folded(fold) => fold.tally.lines
+    :gap(tally) => tally.lines
+  }
+}
+
+pub spec fn line_count(pieces: [Piece]) -> Int { pieces.sum(piece => lines_in(piece)) }
+
+pub fn Tally.plus(self, more: Tally) -> Tally {
+  Tally { lines: @lines + more.lines, errors: @errors + more.errors }
 }
 
 pub fn Piece.tally(self) -> Tally {
@@ -33,18 +42,27 @@ pub fn Piece.error_code(self) -> Int? {
   if self is :shown(line) { line.error_code } else { none }
 }
 
+pub spec fn is_one_gap_at_most(pieces: [Piece]) -> Bool {
+  pieces.size == 0 or (pieces.size == 1 and pieces[0] is :gap(_))
+}
+
 // Keeps the chosen pieces, and turns each run of the others into one gap.
 pub fn keep_only(pieces: [Piece], is_chosen: [Bool]) -> List<Piece> {
   require is_chosen.size == pieces.size
+  claim line_count(result) == line_count(pieces)
+  claim if not is_chosen.has(true) { is_one_gap_at_most(result) }
 
   var kept = List<Piece>(), gap = Tally {}
   for at, piece in pieces {
+    invariant line_count(kept) + gap.lines == line_count(pieces[..at])
+    invariant if not is_chosen.has(true) { kept.size == 0 }
+
     if is_kept(pieces, is_chosen, at) {
       if gap.lines > 0 { kept.push(:gap(gap)) }
       gap = Tally {}
       kept.push(piece)
     } else {
-      gap.add(piece.tally())
+      gap = gap.plus(piece.tally())
     }
   }
 

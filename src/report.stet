@@ -1,6 +1,6 @@
 // Writes pieces out as the text of a support file.
 
-import ./pieces { Fold, Piece }
+import ./pieces { Fold, Piece, is_one_gap_at_most, line_count }
 
 // A support file, and what it says about the log.
 pub data Excerpt {
@@ -19,12 +19,23 @@ pub data Excerpt {
   may_lack_codes: Bool,
 }
 
+// This leaves room for the header and one gap, however large their counts are.
+pub const min_budget = 512
+
+pub spec fn Excerpt.line_count(self) -> Int { @shown + @folded + @omitted }
+
 const missing_codes_warning = "[too many error codes: some may have no example]\n"
 
 // A line of the log always begins with its number, and a marker with a bracket.
 pub fn render(pieces: [Piece], may_lack_codes: Bool) -> Excerpt {
+  claim result.line_count() == line_count(pieces)
+  claim if is_one_gap_at_most(pieces) { result.text.size <= min_budget }
+
   var body = "", shown: Size = 0, folded: Size = 0, omitted: Size = 0
-  for piece in pieces {
+  for at, piece in pieces {
+    invariant shown + folded + omitted == line_count(pieces[..at])
+    invariant if is_one_gap_at_most(pieces) { body.size <= 128 * at }
+
     match piece {
       :shown(line) => {
         shown += 1
