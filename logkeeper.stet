@@ -43,7 +43,11 @@ pub type Keeper {
   remains: Remains = Remains {},
   weight_since_trim: Int = 0,
   lines_received: Size = 0,
+  // This exists only in proofs, and takes no memory.
+  codes_received: ProofOnly<List<Int>> = proof_only([]),
 }
+  claim @remains.has_lost_code
+    or every code in @codes_received { @folder.has_code(@remains.pieces, code) }
   claim line_count(@remains.pieces) + @folder.unsettled() == @lines_received
   claim every method { @budget == old @budget }
 
@@ -68,6 +72,7 @@ export fn Keeper.new(options: Options) -> Keeper fails BadOption {
 // Adds one ordinary line, which may be any bytes, with or without its line ending.
 export fn Keeper.add(edit self, line: [u8]) {
   claim @lines_received == old @lines_received + 1
+  claim @codes_received == old @codes_received
 
   @receive(line, none)
 }
@@ -75,6 +80,7 @@ export fn Keeper.add(edit self, line: [u8]) {
 // Adds one line that reports an error. Lines with the same code are examples of the same error.
 export fn Keeper.add_error(edit self, code: Int, line: [u8]) {
   claim @lines_received == old @lines_received + 1
+  claim @codes_received == old @codes_received + [code]
 
   @receive(line, code)
 }
@@ -86,8 +92,11 @@ const budgets_per_trim = 2
 
 fn Keeper.receive(edit self, raw: [u8], error_code: Int?) {
   claim @lines_received == old @lines_received + 1
+  claim @codes_received
+    == if error_code is some(code) { old @codes_received + [code] } else { old @codes_received }
 
   @lines_received += 1
+  if error_code is some(code) { @codes_received = proof_only(@codes_received + [code]) }
   line = Line { text: printable(raw, @max_line_bytes), error_code }
   @weight_since_trim += line.weight()
   @folder.push(line, edit @remains.pieces)
@@ -102,6 +111,13 @@ fn Keeper.receive(edit self, raw: [u8], error_code: Int?) {
 export fn Keeper.excerpt(self) -> Excerpt {
   claim result.text.size <= @budget
   claim result.shown + result.folded + result.omitted == @lines_received
+
+  // If any error has no example, the excerpt says so, and no error has several.
+  claim every missing in @codes_received {
+    if not result.error_codes.has(missing) {
+      result.may_lack_codes and every code: Int { result.error_codes.count_of(code) <= 1 }
+    }
+  }
 
   var folder = copy @folder, remains = copy @remains
   folder.flush(edit remains.pieces)

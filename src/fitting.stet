@@ -1,6 +1,9 @@
 // Decides how many of the ranked pieces there's room for.
 
-import ./pieces { Piece, is_one_gap_at_most, keep_only, line_count }
+import ./pieces {
+  Piece, example_count, has_all_codes_of, has_no_code_twice, is_one_gap_at_most, keep_only,
+  line_count,
+}
 import ./ranking { Context, Ranking, rank }
 import ./report { Excerpt, min_budget, render }
 
@@ -14,9 +17,31 @@ pub data Remains {
   has_lost_code: Bool = false,
 }
 
+pub spec fn Remains.has_code(self, code: Int) -> Bool { example_count(@pieces, code) > 0 }
+
+// Says that an excerpt either has each code that `remains` ever had, or has no code twice.
+pub spec fn is_fair_excerpt(excerpt: Excerpt, remains: Remains) -> Bool {
+  if excerpt.may_lack_codes {
+    every code: Int { excerpt.error_codes.count_of(code) <= 1 }
+  } else {
+    not remains.has_lost_code and every code: Int {
+      if remains.has_code(code) { excerpt.error_codes.count_of(code) > 0 }
+    }
+  }
+}
+
+pub spec fn is_fair_trim(after: Remains, before: Remains) -> Bool {
+  if after.has_lost_code {
+    has_no_code_twice(after.pieces)
+  } else {
+    not before.has_lost_code and has_all_codes_of(after.pieces, before.pieces)
+  }
+}
+
 // Keeps as many of the best pieces as weigh `max_weight` together.
 pub fn Remains.trimmed(self, context: Context, max_weight: Int) -> Remains {
   claim line_count(result.pieces) == line_count(@pieces)
+  claim is_fair_trim(result, self)
 
   ranking = rank(@pieces, context, @has_lost_code)
   var count: Size = 0, room = max_weight
@@ -33,6 +58,7 @@ pub fn Remains.trimmed(self, context: Context, max_weight: Int) -> Remains {
 pub fn Remains.excerpt(self, context: Context, budget: Budget) -> Excerpt {
   claim result.text.size <= budget
   claim result.line_count() == line_count(@pieces)
+  claim is_fair_excerpt(result, self)
 
   ranking = rank(@pieces, context, @has_lost_code)
   whole = @excerpt_of_best(ranking, ranking.size())
@@ -60,6 +86,8 @@ pub fn Remains.excerpt(self, context: Context, budget: Budget) -> Excerpt {
 }
 
 fn Remains.excerpt_of_best(self, ranking: Ranking, count: Size) -> Excerpt {
+  proved require ranking.is_fair(@pieces, @has_lost_code)
+  claim is_fair_excerpt(result, self)
   claim result.line_count() == line_count(@pieces)
   claim if count == 0 { result.text.size <= min_budget }
 
@@ -68,13 +96,23 @@ fn Remains.excerpt_of_best(self, ranking: Ranking, count: Size) -> Excerpt {
 }
 
 fn Remains.best(self, ranking: Ranking, count: Size) -> Remains {
+  proved require ranking.is_fair(@pieces, @has_lost_code)
+  claim is_fair_trim(result, self)
   claim line_count(result.pieces) == line_count(@pieces)
   claim if count == 0 { is_one_gap_at_most(result.pieces) }
 
-  var is_chosen = List.filled(@pieces.size, false)
-  for at in ranking.best(count) { is_chosen[at] = true }
+  is_chosen = marked(ranking.best(count), @pieces.size)
   Remains {
     pieces: keep_only(@pieces, is_chosen),
     has_lost_code: @has_lost_code or count < ranking.essential.size,
   }
+}
+
+fn marked(positions: [Size], size: Size) -> List<Bool> {
+  claim result.size == size
+  claim every at in 0..size { result[at] == positions.has(at) }
+
+  var is_marked = List.filled(size, false)
+  for at in positions { is_marked[at] = true }
+  is_marked
 }

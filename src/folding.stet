@@ -3,7 +3,7 @@
 
 import crc
 import ./lines { Line }
-import ./pieces { Fold, Piece, Tally, line_count }
+import ./pieces { Fold, Piece, Tally, example_count, line_count }
 
 // Which lines count as repeats of each other. They always need the same error code, or none.
 pub type Matching = ignoring_numbers | exact
@@ -25,6 +25,16 @@ pub spec fn Folder.unsettled(self) -> Int {
   @waiting.size + if @fold is some(fold) { fold.tally.lines } else { 0 }
 }
 
+// Says that there's an example of `code` among the pieces, or among the lines that will follow
+// them.
+pub spec fn Folder.has_code(self, pieces: [Piece], code: Int) -> Bool {
+  example_count(pieces, code) + waiting_count(@waiting, code) > 0
+}
+
+spec fn waiting_count(waiting: Deque<Waiting>, code: Int) -> Int {
+  waiting.items().count(each => each.line.error_code == code)
+}
+
 // Two lines are repeats if they have the same code and the same shape. The shape's checksum only
 // serves to tell most lines apart quickly.
 type Waiting { line: Line, shape: List<u8>, checksum: u32 }
@@ -41,6 +51,9 @@ pub fn Folder.new(longest_cycle: Size, matching: Matching) -> Folder {
 // Takes a line, and adds to `pieces` whatever that settles.
 pub fn Folder.push(edit self, take line: Line, edit pieces: List<Piece>) {
   claim line_count(pieces) + @unsettled() == old (line_count(pieces) + @unsettled()) + 1
+  claim every code: Int {
+    if old (@has_code(pieces, code) or line.error_code == code) { @has_code(pieces, code) }
+  }
 
   shape = match @matching {
     :exact => copy line.text.bytes
@@ -55,6 +68,9 @@ pub fn Folder.push(edit self, take line: Line, edit pieces: List<Piece>) {
 // Adds everything that's waiting to `pieces`, as at the end of the log.
 pub fn Folder.flush(edit self, edit pieces: List<Piece>) {
   claim line_count(pieces) == old (line_count(pieces) + @unsettled())
+  claim every code: Int {
+    if old @has_code(pieces, code) { example_count(pieces, code) > 0 }
+  }
 
   while not @waiting.is_empty() { @settle_oldest(edit pieces) }
 }
@@ -62,6 +78,9 @@ pub fn Folder.flush(edit self, edit pieces: List<Piece>) {
 fn Folder.settle_oldest(edit self, edit pieces: List<Piece>) {
   require @waiting.size > 0
   claim line_count(pieces) + @unsettled() == old (line_count(pieces) + @unsettled())
+  claim every code: Int {
+    if old @has_code(pieces, code) { @has_code(pieces, code) }
+  }
 
   if @fold is some(fold) {
     if is_repeated(@waiting, 0, fold.period) {
@@ -84,6 +103,10 @@ fn release(edit waiting: Deque<Waiting>, count: Size, edit pieces: List<Piece>) 
   require count <= waiting.size
   claim waiting.size == old waiting.size - count
   claim line_count(pieces) == old line_count(pieces) + count
+  claim every code: Int {
+    example_count(pieces, code) + waiting_count(waiting, code)
+      == old (example_count(pieces, code) + waiting_count(waiting, code))
+  }
 
   for _ in 0..count { pieces.push(:shown(pop_oldest(edit waiting))) }
 }

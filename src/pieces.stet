@@ -20,6 +20,22 @@ pub spec fn lines_in(piece: Piece) -> Int {
 
 pub spec fn line_count(pieces: [Piece]) -> Int { pieces.sum(piece => lines_in(piece)) }
 
+pub spec fn is_example(piece: Piece, code: Int) -> Bool {
+  piece is :shown(line) and line.error_code == code
+}
+
+pub spec fn example_count(pieces: [Piece], code: Int) -> Int {
+  pieces.count(piece => is_example(piece, code))
+}
+
+// Says that the piece at `at` is an error, and that no later one has its code.
+pub spec fn is_latest_example(pieces: [Piece], at: Int) -> Bool {
+  0 <= at < pieces.size
+    and pieces[at] is :shown(line)
+    and line.error_code is some(code)
+    and every later in at + 1..pieces.size { not is_example(pieces[later], code) }
+}
+
 pub fn Tally.plus(self, more: Tally) -> Tally {
   Tally { lines: @lines + more.lines, errors: @errors + more.errors }
 }
@@ -46,16 +62,54 @@ pub spec fn is_one_gap_at_most(pieces: [Piece]) -> Bool {
   pieces.size == 0 or (pieces.size == 1 and pieces[0] is :gap(_))
 }
 
+pub spec fn chooses_every_latest(pieces: [Piece], is_chosen: [Bool]) -> Bool {
+  is_chosen.size == pieces.size and every at in 0..pieces.size {
+    if is_latest_example(pieces, at) { is_chosen[at] }
+  }
+}
+
+pub spec fn chooses_no_earlier_example(pieces: [Piece], is_chosen: [Bool]) -> Bool {
+  is_chosen.size == pieces.size and every at in 0..pieces.size {
+    if is_chosen[at] and pieces[at].error_code() is not none { is_latest_example(pieces, at) }
+  }
+}
+
+pub spec fn has_no_code_twice(pieces: [Piece]) -> Bool {
+  every code: Int { example_count(pieces, code) <= 1 }
+}
+
+pub spec fn has_all_codes_of(pieces: [Piece], original: [Piece]) -> Bool {
+  every code: Int {
+    if example_count(original, code) > 0 { example_count(pieces, code) > 0 }
+  }
+}
+
 // Keeps the chosen pieces, and turns each run of the others into one gap.
 pub fn keep_only(pieces: [Piece], is_chosen: [Bool]) -> List<Piece> {
   require is_chosen.size == pieces.size
   claim line_count(result) == line_count(pieces)
   claim if not is_chosen.has(true) { is_one_gap_at_most(result) }
+  claim if chooses_every_latest(pieces, is_chosen) { has_all_codes_of(result, pieces) }
+  claim if chooses_no_earlier_example(pieces, is_chosen) { has_no_code_twice(result) }
 
   var kept = List<Piece>(), gap = Tally {}
   for at, piece in pieces {
     invariant line_count(kept) + gap.lines == line_count(pieces[..at])
     invariant if not is_chosen.has(true) { kept.size == 0 }
+    invariant if chooses_every_latest(pieces, is_chosen) {
+      every code: Int {
+        if example_count(pieces, code) > 0 {
+          example_count(kept, code) + example_count(pieces[at..], code) > 0
+        }
+      }
+    }
+
+    invariant if chooses_no_earlier_example(pieces, is_chosen) {
+      every code: Int {
+        example_count(kept, code) == 0
+          or (example_count(kept, code) == 1 and example_count(pieces[at..], code) == 0)
+      }
+    }
 
     if is_kept(pieces, is_chosen, at) {
       if gap.lines > 0 { kept.push(:gap(gap)) }

@@ -1,7 +1,7 @@
 // Puts a log's pieces in the order that they deserve room. Whatever is kept is a prefix of that
 // order.
 
-import ./pieces { Piece }
+import ./pieces { Piece, is_example, is_latest_example }
 
 // Each list holds positions of pieces, best first.
 pub data Ranking {
@@ -11,6 +11,21 @@ pub data Ranking {
   extra: List<Size>,
   // How many of `extra`, at its start, are the first example of their code.
   first_examples: Size,
+}
+
+// Says that a ranking can't put a second example of one code ahead of the last one of another.
+pub spec fn Ranking.is_fair(self, pieces: [Piece], has_lost_code: Bool) -> Bool {
+  lists_latest_examples(@essential, pieces)
+    and @first_examples <= @extra.size
+    and every at in @extra {
+      at < pieces.size and if has_lost_code { pieces[at].error_code() is none }
+    }
+}
+
+pub spec fn lists_latest_examples(positions: [Size], pieces: [Piece]) -> Bool {
+  (every at in positions { is_latest_example(pieces, at) }) and every at in 0..pieces.size {
+    if is_latest_example(pieces, at) { positions.has(at) }
+  }
 }
 
 pub fn Ranking.size(self) -> Int { @essential.size + @extra.size }
@@ -25,6 +40,8 @@ pub data Context { before: Size, after: Size }
 
 // If a code has already lost its last example, no other code's second one is ranked.
 pub fn rank(pieces: [Piece], context: Context, has_lost_code: Bool) -> Ranking {
+  claim result.is_fair(pieces, has_lost_code)
+
   essential = from_both_ends(latest_examples(pieces))
   var queue = Queue.new(pieces)
   for at in essential { queue.is_placed[at] = true }
@@ -45,8 +62,19 @@ pub fn rank(pieces: [Piece], context: Context, has_lost_code: Bool) -> Ranking {
 
 // Returns the position of each code's latest example, newest first.
 fn latest_examples(pieces: [Piece]) -> List<Size> {
+  claim lists_latest_examples(result, pieces)
+
   var seen = Set<Int>(), found = List<Size>()
   for at, piece in reverse pieces {
+    invariant every code: Int {
+      seen.has(code) == any i in at..pieces.size { is_example(pieces[i], code) }
+    }
+
+    invariant every i in found { is_latest_example(pieces, i) }
+    invariant every i in at..pieces.size {
+      if is_latest_example(pieces, i) { found.has(i) }
+    }
+
     if piece.error_code() is some(code) and seen.add(code) { found.push(at) }
   }
 
@@ -55,6 +83,8 @@ fn latest_examples(pieces: [Piece]) -> List<Size> {
 
 // Returns the position of each code's first example, oldest first.
 fn first_examples(pieces: [Piece]) -> List<Size> {
+  claim every at in result { at < pieces.size }
+
   var seen = Set<Int>(), found = List<Size>()
   for at, piece in pieces {
     if piece.error_code() is some(code) and seen.add(code) { found.push(at) }
@@ -66,13 +96,33 @@ fn first_examples(pieces: [Piece]) -> List<Size> {
 // Takes from the front and the back in turn. In a cascade of errors, the middle says the least
 // about how it began and how it ended, so that's what goes first.
 fn from_both_ends(positions: [Size]) -> List<Size> {
-  List.filled_by(positions.size, turn => {
-    positions[if turn % 2 == 0 { turn / 2 } else { positions.size - 1 - turn / 2 }]
-  })
+  claim every at in result { positions.has(at) }
+  claim every at in positions { result.has(at) }
+
+  var order = List<Size>(), front = 0, back = positions.size
+  while front < back {
+    invariant 0 <= front <= back <= positions.size
+    invariant every at in order { positions.has(at) }
+    invariant every i in 0..positions.size { front <= i < back or order.has(positions[i]) }
+
+    if order.size % 2 == 0 {
+      order.push(positions[front])
+      front += 1
+    } else {
+      back -= 1
+      order.push(positions[back])
+    }
+  }
+
+  order
 }
 
 // Gives each piece the first place that it's offered.
 type Queue { order: List<Size> = [], is_placed: List<Bool> }
+  claim every at in @order { at < @is_placed.size }
+  claim every method {
+    @is_placed.size == old @is_placed.size and @order.size >= old @order.size
+  }
 
 fn Queue.new(pieces: [Piece]) -> Queue {
   Queue { is_placed: pieces.map(piece => piece is :gap(_)) }

@@ -1,6 +1,6 @@
 // Writes pieces out as the text of a support file.
 
-import ./pieces { Fold, Piece, is_one_gap_at_most, line_count }
+import ./pieces { Fold, Piece, example_count, is_one_gap_at_most, line_count }
 
 // A support file, and what it says about the log.
 pub data Excerpt {
@@ -30,17 +30,29 @@ const missing_codes_warning = "[too many error codes: some may have no example]\
 pub fn render(pieces: [Piece], may_lack_codes: Bool) -> Excerpt {
   claim result.line_count() == line_count(pieces)
   claim if is_one_gap_at_most(pieces) { result.text.size <= min_budget }
+  claim result.may_lack_codes == may_lack_codes
+  claim every code: Int {
+    result.error_codes.count_of(code) == example_count(pieces, code)
+  }
 
   var body = "", shown: Size = 0, folded: Size = 0, omitted: Size = 0
+  var error_codes = List<Int>()
   for at, piece in pieces {
     invariant shown + folded + omitted == line_count(pieces[..at])
     invariant if is_one_gap_at_most(pieces) { body.size <= 128 * at }
+    invariant every code: Int {
+      error_codes.count_of(code) == example_count(pieces[..at], code)
+    }
 
     match piece {
       :shown(line) => {
         shown += 1
         body.add_int(shown + folded + omitted)
-        if line.error_code is some(code) { body.add("! error {code}") }
+        if line.error_code is some(code) {
+          body.add("! error {code}")
+          error_codes.push(code)
+        }
+
         body.add(": {line.text}\n")
       }
       :folded(Fold { period, tally }) => {
@@ -58,7 +70,6 @@ pub fn render(pieces: [Piece], may_lack_codes: Bool) -> Excerpt {
   total = counted(shown + folded + omitted, "line")
   header = "[log of {total}: {shown} shown, {folded} folded, {omitted} omitted]\n"
   warning = if may_lack_codes { missing_codes_warning } else { "" }
-  error_codes = pieces.filter_map(piece => piece.error_code())
   Excerpt { text: "{header}{warning}{body}", shown, folded, omitted, error_codes, may_lack_codes }
 }
 
