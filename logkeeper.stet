@@ -2,6 +2,9 @@
 
 pub module
 
+// A panic would take the customer's server down with it.
+must only panic explicitly
+
 import ./src/fitting { Budget, Remains }
 import ./src/folding { Folder }
 import ./src/lines { Line, printable }
@@ -49,6 +52,7 @@ pub type Keeper {
   claim @remains.has_lost_code
     or every code in @codes_received { @folder.has_code(@remains.pieces, code) }
   claim line_count(@remains.pieces) + @folder.unsettled() == @lines_received
+  claim 0 <= @weight_since_trim <= budgets_per_trim * @budget
   claim every method { @budget == old @budget }
 
 export fn Keeper.new(options: Options) -> Keeper fails BadOption {

@@ -2,7 +2,7 @@
 
 import ./pieces {
   Piece, example_count, has_all_codes_of, has_no_code_twice, is_one_gap_at_most, keep_only,
-  line_count,
+  line_count, max_lines,
 }
 import ./ranking { Context, Ranking, rank }
 import ./report { Excerpt, min_budget, render }
@@ -40,6 +40,7 @@ pub spec fn is_fair_trim(after: Remains, before: Remains) -> Bool {
 
 // Keeps as many of the best pieces as weigh `max_weight` together.
 pub fn Remains.trimmed(self, context: Context, max_weight: Int) -> Remains {
+  proved require line_count(@pieces) <= max_lines
   claim line_count(result.pieces) == line_count(@pieces)
   claim is_fair_trim(result, self)
 
@@ -56,6 +57,7 @@ pub fn Remains.trimmed(self, context: Context, max_weight: Int) -> Remains {
 
 // Returns an excerpt of the best pieces that fits, and that wouldn't with the next best as well.
 pub fn Remains.excerpt(self, context: Context, budget: Budget) -> Excerpt {
+  proved require line_count(@pieces) <= max_lines
   claim result.text.size <= budget
   claim result.line_count() == line_count(@pieces)
   claim is_fair_excerpt(result, self)
@@ -86,6 +88,7 @@ pub fn Remains.excerpt(self, context: Context, budget: Budget) -> Excerpt {
 }
 
 fn Remains.excerpt_of_best(self, ranking: Ranking, count: Size) -> Excerpt {
+  proved require line_count(@pieces) <= max_lines
   proved require ranking.is_fair(@pieces, @has_lost_code)
   claim is_fair_excerpt(result, self)
   claim result.line_count() == line_count(@pieces)
@@ -96,6 +99,7 @@ fn Remains.excerpt_of_best(self, ranking: Ranking, count: Size) -> Excerpt {
 }
 
 fn Remains.best(self, ranking: Ranking, count: Size) -> Remains {
+  proved require line_count(@pieces) <= max_lines
   proved require ranking.is_fair(@pieces, @has_lost_code)
   claim is_fair_trim(result, self)
   claim line_count(result.pieces) == line_count(@pieces)
@@ -109,6 +113,7 @@ fn Remains.best(self, ranking: Ranking, count: Size) -> Remains {
 }
 
 fn marked(positions: [Size], size: Size) -> List<Bool> {
+  proved require every at in positions { at < size }
   claim result.size == size
   claim every at in 0..size { result[at] == positions.has(at) }
 

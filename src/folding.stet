@@ -3,7 +3,7 @@
 
 import crc
 import ./lines { Line }
-import ./pieces { Fold, Piece, Tally, example_count, line_count }
+import ./pieces { Fold, Piece, Tally, example_count, line_count, max_lines }
 
 // Which lines count as repeats of each other. They always need the same error code, or none.
 pub type Matching = ignoring_numbers | exact
@@ -50,6 +50,7 @@ pub fn Folder.new(longest_cycle: Size, matching: Matching) -> Folder {
 
 // Takes a line, and adds to `pieces` whatever that settles.
 pub fn Folder.push(edit self, take line: Line, edit pieces: List<Piece>) {
+  proved require line_count(pieces) + @unsettled() < max_lines
   claim line_count(pieces) + @unsettled() == old (line_count(pieces) + @unsettled()) + 1
   claim every code: Int {
     if old (@has_code(pieces, code) or line.error_code == code) { @has_code(pieces, code) }
@@ -67,6 +68,7 @@ pub fn Folder.push(edit self, take line: Line, edit pieces: List<Piece>) {
 
 // Adds everything that's waiting to `pieces`, as at the end of the log.
 pub fn Folder.flush(edit self, edit pieces: List<Piece>) {
+  proved require line_count(pieces) + @unsettled() <= max_lines
   claim line_count(pieces) == old (line_count(pieces) + @unsettled())
   claim every code: Int {
     if old @has_code(pieces, code) { example_count(pieces, code) > 0 }
@@ -77,6 +79,7 @@ pub fn Folder.flush(edit self, edit pieces: List<Piece>) {
 
 fn Folder.settle_oldest(edit self, edit pieces: List<Piece>) {
   require @waiting.size > 0
+  proved require line_count(pieces) + @unsettled() <= max_lines
   claim line_count(pieces) + @unsettled() == old (line_count(pieces) + @unsettled())
   claim every code: Int {
     if old @has_code(pieces, code) { @has_code(pieces, code) }

@@ -12,6 +12,8 @@ const plain_ascii = ascii_set_where(byte => byte is ' '..='~' | '\t')
 // Returns `raw` as UTF-8 with no line break in it, so that a message can't pass for several lines
 // or for a marker. What doesn't fit in `max_bytes` is left out, and its size is noted at the end.
 pub fn printable(raw: [u8], max_bytes: Size) -> Text {
+  claim result.size <= max_bytes + 30
+
   content = without_line_ending(raw)
   var text = "", at: Size = 0
   while at < content.size {

@@ -20,6 +20,9 @@ pub spec fn lines_in(piece: Piece) -> Int {
 
 pub spec fn line_count(pieces: [Piece]) -> Int { pieces.sum(piece => lines_in(piece)) }
 
+// A keeper counts its lines in a Size, so the count of any part of its log fits in one.
+pub const max_lines = 1 << 56
+
 pub spec fn is_example(piece: Piece, code: Int) -> Bool {
   piece is :shown(line) and line.error_code == code
 }
@@ -37,6 +40,8 @@ pub spec fn is_latest_example(pieces: [Piece], at: Int) -> Bool {
 }
 
 pub fn Tally.plus(self, more: Tally) -> Tally {
+  proved require @lines + more.lines <= max_lines
+
   Tally { lines: @lines + more.lines, errors: @errors + more.errors }
 }
 
@@ -87,6 +92,7 @@ pub spec fn has_all_codes_of(pieces: [Piece], original: [Piece]) -> Bool {
 // Keeps the chosen pieces, and turns each run of the others into one gap.
 pub fn keep_only(pieces: [Piece], is_chosen: [Bool]) -> List<Piece> {
   require is_chosen.size == pieces.size
+  proved require line_count(pieces) <= max_lines
   claim line_count(result) == line_count(pieces)
   claim if not is_chosen.has(true) { is_one_gap_at_most(result) }
   claim if chooses_every_latest(pieces, is_chosen) { has_all_codes_of(result, pieces) }

@@ -1,6 +1,6 @@
 // Writes pieces out as the text of a support file.
 
-import ./pieces { Fold, Piece, example_count, is_one_gap_at_most, line_count }
+import ./pieces { Fold, Piece, example_count, is_one_gap_at_most, line_count, max_lines }
 
 // A support file, and what it says about the log.
 pub data Excerpt {
@@ -28,6 +28,7 @@ const missing_codes_warning = "[too many error codes: some may have no example]\
 
 // A line of the log always begins with its number, and a marker with a bracket.
 pub fn render(pieces: [Piece], may_lack_codes: Bool) -> Excerpt {
+  proved require line_count(pieces) <= max_lines
   claim result.line_count() == line_count(pieces)
   claim if is_one_gap_at_most(pieces) { result.text.size <= min_budget }
   claim result.may_lack_codes == may_lack_codes
