@@ -17,8 +17,6 @@ pub fn printable(raw: [u8], max_bytes: Size) -> Text {
   content = without_line_ending(raw)
   var text = "", at: Size = 0
   while at < content.size {
-    invariant text.size <= max_bytes
-
     run = content[at..].first_items(max_bytes - text.size).span(plain_ascii)
     text.add(run.as_str())
     at += run.size

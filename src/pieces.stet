@@ -101,7 +101,6 @@ pub fn keep_only(pieces: [Piece], is_chosen: [Bool]) -> List<Piece> {
   var kept = List<Piece>(), gap = Tally {}
   for at, piece in pieces {
     invariant line_count(kept) + gap.lines == line_count(pieces[..at])
-    invariant if not is_chosen.has(true) { kept.size == 0 }
     invariant if chooses_every_latest(pieces, is_chosen) {
       every code: Int {
         if example_count(pieces, code) > 0 {

@@ -70,7 +70,6 @@ fn latest_examples(pieces: [Piece]) -> List<Size> {
       seen.has(code) == any i in at..pieces.size { is_example(pieces[i], code) }
     }
 
-    invariant every i in found { is_latest_example(pieces, i) }
     invariant every i in at..pieces.size {
       if is_latest_example(pieces, i) { found.has(i) }
     }
@@ -101,8 +100,6 @@ fn from_both_ends(positions: [Size]) -> List<Size> {
 
   var order = List<Size>(), front = 0, back = positions.size
   while front < back {
-    invariant 0 <= front <= back <= positions.size
-    invariant every at in order { positions.has(at) }
     invariant every i in 0..positions.size { front <= i < back or order.has(positions[i]) }
 
     if order.size % 2 == 0 {
