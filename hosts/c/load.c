@@ -10,6 +10,9 @@
 typedef enum { CHATTER, CYCLES, ERRORS, CODES, TINY, KIND_COUNT } Kind;
 static const char *const kind_names[KIND_COUNT] = {"chatter", "cycles", "errors", "codes", "tiny"};
 
+// Every kind but CODES draws from this many codes. An example and a gap take less than EXAMPLE_BYTES.
+enum { COMMON_CODES = 50, EXAMPLE_BYTES = 200 };
+
 static double seconds_now(void) {
   struct timespec now;
   clock_gettime(CLOCK_MONOTONIC, &now);
@@ -33,7 +36,7 @@ static void add_line(logkeeper_Keeper *keeper, Kind kind, int64_t number) {
   if (kind == CODES) {
     logkeeper_Keeper_add_error(keeper, number, line);
   } else if (kind == ERRORS || next_random() % 1000 == 0) {
-    logkeeper_Keeper_add_error(keeper, (int64_t)(next_random() % 50), line);
+    logkeeper_Keeper_add_error(keeper, (int64_t)(next_random() % COMMON_CODES), line);
   } else {
     logkeeper_Keeper_add(keeper, line);
   }
@@ -66,9 +69,12 @@ int main(int argc, char **argv) {
   printf("%-8s %.0f ns a line, an excerpt of %zu bytes in %.1f ms, a peak of %ld KB\n", kind_names[kind],
          (added - start) * 1e9 / (double)lines, excerpt.text.size, (finished - added) * 1e3, usage.ru_maxrss);
 
+  int64_t codes = kind == CODES ? lines : COMMON_CODES;
+  bool must_have_every_code = (codes + 1) * EXAMPLE_BYTES <= options.budget;
+  bool must_lack_codes = kind == CODES && (int64_t)excerpt.error_codes.size < lines;
   bool is_right = (int64_t)excerpt.text.size <= options.budget &&
                   excerpt.shown + excerpt.folded + excerpt.omitted == lines &&
-                  excerpt.may_lack_codes == (kind == CODES);
+                  (excerpt.may_lack_codes ? !must_have_every_code : !must_lack_codes);
   logkeeper_drop_Excerpt(&excerpt);
   logkeeper_drop_Keeper(&made.ok);
   if (!is_right) fputs("load: the excerpt is wrong\n", stderr);
