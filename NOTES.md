@@ -20,3 +20,17 @@
 6. I get the first and the latest example of each error before anything else, and then what led up
    to them.
 7. However long my server runs and whatever it logs, the library doesn't crash it or keep growing.
+
+## Other rules
+- One call is one line. A final LF or CR LF is dropped. Other control characters apart from tab, and
+  bytes that aren't UTF-8, are written as `\xNN`. A backslash is left as it is.
+- Lines are compared as they'd be shown, so a difference after the cut of a long line isn't seen.
+- A number is a run of hex digits with a decimal digit in it, so `sda1` and `sdb2` match by default.
+- Errors fold too, but only with errors of the same code. An example is an error line that's shown.
+- A cycle is folded if it has three rounds and that saves two lines or more, even if there's room to
+  spare. Its first and last rounds are ordinary lines. Cycles inside a round aren't folded.
+- A fold counts as omitted once neither its first round nor its last is shown whole.
+- If a code's first example has been dropped, the earliest that's still stored takes its place.
+- Once the keeper has had to forget a code altogether, every later excerpt has the warning and at most
+  one example of each code, even if the forgotten code comes back.
+- A log with no errors gives its newest lines.
