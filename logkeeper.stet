@@ -32,6 +32,14 @@ pub data Options {
   matching: Matching = :ignoring_numbers,
 }
 
+spec fn Options.are_in_range(self) -> Bool {
+  512 <= @budget <= 1 << 56
+    and 0 <= @lines_before <= 1 << 56
+    and 0 <= @lines_after <= 1 << 56
+    and 1 <= @max_line_bytes
+    and 0 <= @longest_cycle <= 1 << 56
+}
+
 // Names the option that's out of range.
 pub type BadOption = budget | lines_before | lines_after | max_line_bytes | longest_cycle
 
@@ -46,19 +54,19 @@ pub type Keeper {
   remains: Remains = Remains {},
   weight_since_trim: Int = 0,
   lines_received: Size = 0,
-  // This exists only in proofs, and takes no memory.
+  // These exist only in proofs, and take no memory.
+  options: ProofOnly<Options>,
   codes_received: ProofOnly<List<Int>> = proof_only([]),
 }
+  claim @budget == @options.budget
   claim @remains.has_lost_code
     or every code in @codes_received { @folder.has_code(@remains.pieces, code) }
   claim line_count(@remains.pieces) + @folder.unsettled() == @lines_received
   claim 0 <= @weight_since_trim <= budgets_per_trim * @budget
-  claim every method { @budget == old @budget }
 
 export fn Keeper.new(options: Options) -> Keeper fails BadOption {
-  claim if succeeds {
-    result.budget == options.budget and result.lines_received == 0
-  }
+  claim succeeds == options.are_in_range()
+  claim if succeeds { result.options == options and result.lines_received == 0 }
 
   budget = Budget.of(options.budget) else fail :budget
   before = Size.of(options.lines_before) else fail :lines_before
@@ -70,11 +78,13 @@ export fn Keeper.new(options: Options) -> Keeper fails BadOption {
     context: Context { before, after },
     max_line_bytes: min(options.max_line_bytes, budget / 4),
     folder: Folder.new(longest_cycle, options.matching),
+    options: proof_only(options),
   }
 }
 
 // Adds one ordinary line, which may be any bytes, with or without its line ending.
 export fn Keeper.add(edit self, line: [u8]) {
+  claim @options == old @options
   claim @lines_received == old @lines_received + 1
   claim @codes_received == old @codes_received
 
@@ -83,6 +93,7 @@ export fn Keeper.add(edit self, line: [u8]) {
 
 // Adds one line that reports an error. Lines with the same code are examples of the same error.
 export fn Keeper.add_error(edit self, code: Int, line: [u8]) {
+  claim @options == old @options
   claim @lines_received == old @lines_received + 1
   claim @codes_received == old @codes_received + [code]
 
@@ -95,6 +106,7 @@ export fn Keeper.add_error(edit self, code: Int, line: [u8]) {
 const budgets_per_trim = 2
 
 fn Keeper.receive(edit self, raw: [u8], error_code: Int?) {
+  claim @options == old @options
   claim @lines_received == old @lines_received + 1
   claim @codes_received
     == if error_code is some(code) { old @codes_received + [code] } else { old @codes_received }
@@ -113,7 +125,7 @@ fn Keeper.receive(edit self, raw: [u8], error_code: Int?) {
 
 // Returns an excerpt of all the lines so far. Asking for one has no effect on later ones.
 export fn Keeper.excerpt(self) -> Excerpt {
-  claim result.text.size <= @budget
+  claim result.text.size <= @options.budget
   claim result.shown + result.folded + result.omitted == @lines_received
 
   // If any error has no example, the excerpt says so, and no error has several.
