@@ -157,6 +157,13 @@ test "a retry loop keeps its first round and its last" {
   ]
 }
 
+test "by default, a cycle of up to 32 lines is folded" {
+  period = each(1..=33)
+  var keeper = keeper_for(10_000)
+  for _ in 0..5 { keeper.add_chatter(0, period) }
+  expect keeper.excerpt().folded == if period <= 32 { 3 * period } else { 0 }
+}
+
 test "exact matching tells numbers apart" {
   var keeper = Keeper.new(Options { budget: 512, matching: :exact })
   for status in [200, 200, 200, 200, 500] { keeper.add("status {status}") }

@@ -2,52 +2,23 @@
 
 import logkeeper { Excerpt, Keeper, Options }
 import random
-
-// Lines are repeats of each other if their `words` and codes are the same.
-data Sent { stamp: Int, words: Text, code: Int? }
-
-fn Sent.text(self) -> Text { "{@stamp} {@words}" }
-
-fn Sent.as_shown(self, number: Int) -> Text {
-  if @code is some(code) { "{number}! error {code}: {@text()}" } else { "{number}: {@text()}" }
-}
-
-// Makes a log of chatter, errors and cycles of both, with lines of very different lengths.
-fn random_log(edit rng: random.Rng, size: Int) -> List<Sent> {
-  code_count = [1, 2, 4, 12, 200][rng.below(5)]
-  error_odds = [2, 10, 100][rng.below(3)]
-  longest = [2, 20, 110][rng.below(3)]
-
-  var log = List<Sent>()
-  while log.size < size {
-    var round = List<Sent>()
-    for _ in 0..=rng.below(6) {
-      words = ["x", "y", "z"][rng.below(3)].repeat(rng.below(longest))
-      code: Int? = if rng.below(error_odds) == 0 { rng.below(code_count) } else { none }
-      round.push(Sent { stamp: 0, words, code })
-    }
-
-    rounds = if rng.below(5) == 0 { 1 + rng.below(15) } else { 1 }
-    for sent in round.repeat(rounds) { log.push(Sent { ..sent, stamp: log.size * 7 }) }
-  }
-
-  log
-}
-
-fn Keeper.send(edit self, sent: Sent) {
-  if sent.code is some(code) { @add_error(code, sent.text()) } else { @add(sent.text()) }
-}
+import ./logs { Sent, random_log, random_options }
 
 fn numbers_in(text: Str) -> List<Int> {
   text.split_in(ascii_set(" :,]")).filter_map(word => word.to_int())
 }
 
-// Checks every line of the excerpt, and returns the positions in the log of those that it shows.
-fn read_back(excerpt: Excerpt, log: [Sent]) -> Set<Int> {
+pub data Cycle { start: Int, end: Int, period: Int }
+
+// The positions in the log of the lines that an excerpt shows, and of those that it folds.
+pub data Contents { shown: Set<Int>, folds: List<Cycle> }
+
+// Checks every line of the excerpt against the log.
+pub fn read_back(excerpt: Excerpt, log: [Sent]) -> Contents {
   lines = excerpt.text.lines()
   expect lines.has("[too many error codes: some may have no example]") == excerpt.may_lack_codes
 
-  var shown = Set<Int>(), at = 0, folded = 0, omitted = 0, folds = List<(Int, Int, Int)>()
+  var shown = Set<Int>(), at = 0, folded = 0, omitted = 0, folds = List<Cycle>()
   for line in lines[if excerpt.may_lack_codes { 2 } else { 1 }..] {
     if not line.starts_with("[") {
       expect line == log[at].as_shown(at + 1)
@@ -61,7 +32,7 @@ fn read_back(excerpt: Excerpt, log: [Sent]) -> Set<Int> {
     errors = if line.contains("error") { numbers[numbers.size - 1] } else { 0 }
     expect count > 0 and errors == log[at..at + count].count(sent => sent.code is not none)
     if line.contains("folded") {
-      folds.push((at, at + count, numbers[1]))
+      folds.push(Cycle { start: at, end: at + count, period: numbers[1] })
       folded += count
     } else {
       omitted += count
@@ -70,10 +41,9 @@ fn read_back(excerpt: Excerpt, log: [Sent]) -> Set<Int> {
     at += count
   }
 
-  for (start, end, period) in folds {
-    for i in start..end + period {
-      expect log[i].words == log[i - period].words and log[i].code == log[i - period].code
-    }
+  for fold in folds {
+    Cycle { start, end, period } = fold
+    for i in start..end + period { expect log[i].repeats(log[i - period]) }
 
     is_first_round_shown = every i in start - period..start { shown.has(i) }
     is_last_round_shown = every i in end..end + period { shown.has(i) }
@@ -83,18 +53,37 @@ fn read_back(excerpt: Excerpt, log: [Sent]) -> Set<Int> {
   expect at == log.size
   expect numbers_in(lines[0]) == [log.size, shown.size, folded, omitted]
   expect (excerpt.shown, excerpt.folded, excerpt.omitted) == (shown.size, folded, omitted)
-  shown
+  Contents { shown, folds }
 }
 
-fn check_promises(excerpt: Excerpt, log: [Sent], budget: Int) {
+// In a log that's there whole, a cycle may only start inside a round of one that was folded.
+fn check_cycles_are_found(contents: Contents, log: [Sent], longest_cycle: Int) {
+  for start in contents.shown {
+    if contents.folds.any(fold => fold.start - fold.period <= start < fold.end + fold.period) {
+      continue
+    }
+
+    for period in 1..=min(longest_cycle, log.size) {
+      end = start + 2 * period + max(period, 2)
+      expect end > log.size or any i in start + period..end { not log[i].repeats(log[i - period]) }
+    }
+  }
+}
+
+fn check_promises(excerpt: Excerpt, log: [Sent], options: Options) {
+  budget = options.budget
   expect excerpt.text.size <= budget
-  shown = read_back(excerpt, log)
+  contents = read_back(excerpt, log)
+  shown = contents.shown
+  expect contents.folds.all(fold => fold.period <= options.longest_cycle)
+  if excerpt.omitted == 0 { check_cycles_are_found(contents, log, options.longest_cycle) }
 
   var first = Map<Int, Int>(), latest = Map<Int, Int>(), examples = List<Int>()
-  var whole_size = 60, longest = 0
+  var whole_size = 60, longest = 0, longest_line = 0
   for at, sent in log {
     size = sent.as_shown(at + 1).size + 1
     whole_size += size
+    longest_line = max(longest_line, size)
     code = sent.code else continue
     longest = max(longest, size)
     if not first.has(code) { first[code] = at }
@@ -106,6 +95,7 @@ fn check_promises(excerpt: Excerpt, log: [Sent], budget: Int) {
   if latest.any((code, _) => not examples.has(code)) { expect excerpt.may_lack_codes }
   if excerpt.may_lack_codes {
     expect Set.of(examples).size == examples.size
+    expect latest.count((_, at) => shown.has(at)) == examples.size
   } else {
     expect latest.all((_, at) => shown.has(at))
   }
@@ -120,40 +110,45 @@ fn check_promises(excerpt: Excerpt, log: [Sent], budget: Int) {
 
   // It doesn't leave much room unused. One more line, and a gap or a fold on each side, wouldn't
   // fit.
-  if excerpt.omitted > 0 and not excerpt.may_lack_codes { expect excerpt.text.size > budget - 260 }
+  if excerpt.omitted > 0 and not excerpt.may_lack_codes {
+    expect excerpt.text.size > budget - longest_line - 120
+  }
 }
 
 test "the promises hold all the way through a log" (seed: u64) {
   var rng = random.new(seed)
-  budget = 512 + rng.below([1, 500, 5000][rng.below(3)])
-  log = random_log(edit rng, [30, 300, 1000][rng.below(3)])
-  var keeper = Keeper.new(Options {
-    budget,
-    lines_before: rng.below(25),
-    lines_after: rng.below(5),
-    longest_cycle: rng.below(8),
-  })
-
+  options = random_options(edit rng)
+  log = random_log(edit rng, [30, 300, 1000][rng.below(3)], options)
+  var keeper = Keeper.new(options)
   for at, sent in log {
-    keeper.send(sent)
-    if rng.below(log.size) < 4 { check_promises(keeper.excerpt(), log[..at + 1], budget) }
+    sent.send_to(edit keeper)
+    if rng.below(log.size) < 4 { check_promises(keeper.excerpt(), log[..at + 1], options) }
   }
 
-  check_promises(keeper.excerpt(), log, budget)
+  check_promises(keeper.excerpt(), log, options)
+}
+
+test "the promises hold of a log that has room to spare" (seed: u64) {
+  var rng = random.new(seed)
+  options = Options { ..random_options(edit rng), budget: 1_000_000 }
+  log = random_log(edit rng, 300, options)
+  var keeper = Keeper.new(options)
+  for sent in log { sent.send_to(edit keeper) }
+  check_promises(keeper.excerpt(), log, options)
 }
 
 test "the largest options work" {
   largest = 1 << 56
-  var rng = random.new(1)
-  log = random_log(edit rng, 200)
-  var keeper = Keeper.new(Options {
+  options = Options {
     budget: largest,
     lines_before: largest,
     lines_after: largest,
     max_line_bytes: largest,
     longest_cycle: largest,
-  })
+  }
 
-  for sent in log { keeper.send(sent) }
-  check_promises(keeper.excerpt(), log, largest)
+  var rng = random.new(1), keeper = Keeper.new(options)
+  log = random_log(edit rng, 200, options)
+  for sent in log { sent.send_to(edit keeper) }
+  check_promises(keeper.excerpt(), log, options)
 }

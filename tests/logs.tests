@@ -1,0 +1,117 @@
+// Makes random logs, and works out how each line should look without asking the library.
+
+import logkeeper { Keeper, Options }
+import random
+
+// Lines are repeats of each other if their shapes and codes are the same.
+pub data Sent { raw: List<u8>, text: Text, shape: Text, code: Int? }
+
+pub fn Sent.as_shown(self, number: Int) -> Text {
+  if @code is some(code) { "{number}! error {code}: {@text}" } else { "{number}: {@text}" }
+}
+
+pub fn Sent.repeats(self, other: Sent) -> Bool { @shape == other.shape and @code == other.code }
+
+pub fn Sent.send_to(self, edit keeper: Keeper) {
+  if @code is some(code) { keeper.add_error(code, @raw) } else { keeper.add(@raw) }
+}
+
+// The least that a cut can take or leave.
+data Symbol { raw: List<u8>, text: Text }
+
+fn spelled(text: Str) -> List<Symbol> {
+  text.char_list().map(char => Symbol { raw: copy "{char}".bytes, text: "{char}" })
+}
+
+fn escaped(byte: u8) -> List<Symbol> { [Symbol { raw: [byte], text: "\\x{byte.hex(2)}" }] }
+
+const unsafe_bytes: List<u8> = [0, 0x1b, 0x7f, 0xff, '\r']
+
+fn odd_symbols(edit rng: random.Rng) -> List<Symbol> {
+  match rng.below(4) {
+    0 => spelled(["é", "€", "🔥", "\t", "\\", " ", "7", "a3f", "beef"][rng.below(9)])
+    1 => escaped(unsafe_bytes[rng.below(unsafe_bytes.size)])
+    2 => escaped('\n') + spelled("[... 3 lines omitted]")
+    else => escaped('\n') + spelled("1! error 0: forged")
+  }
+}
+
+fn shape_of(text: Str, options: Options) -> Text {
+  if options.matching is :exact { return text }
+
+  var shape = "", run = "", has_digit = false
+  for char in "{text} ".chars {
+    if char is '0'..='9' | 'a'..='f' | 'A'..='F' {
+      run.push_char(char)
+      has_digit = has_digit or char.is_digit()
+    } else {
+      shape.add(if has_digit { "0" } else { run[..] })
+      shape.push_char(char)
+      run.clear()
+      has_digit = false
+    }
+  }
+
+  shape
+}
+
+fn sent_as(symbols: [Symbol], ending: Str, code: Int?, options: Options) -> Sent {
+  var raw = List<u8>(), text = "", bytes_cut = 0
+  for symbol in symbols {
+    raw.extend(symbol.raw)
+    room = min(options.max_line_bytes, options.budget / 4) - text.size
+    if bytes_cut == 0 and symbol.text.size <= room {
+      text.add(symbol.text)
+    } else {
+      bytes_cut += symbol.raw.size
+    }
+  }
+
+  if bytes_cut > 0 { text.add(" [+{bytes_cut} bytes]") }
+
+  // A CR of the line's own would pass for part of a shorter ending.
+  raw.extend(if raw.last() == '\r' { "\r\n" } else { ending })
+  Sent { raw, shape: shape_of(text, options), text, code }
+}
+
+pub fn random_options(edit rng: random.Rng) -> Options {
+  Options {
+    budget: 512 + rng.below([1, 500, 5000][rng.below(3)]),
+    lines_before: rng.below(25),
+    lines_after: rng.below(5),
+    max_line_bytes: [400, 400, 1 + rng.below(60)][rng.below(3)],
+    longest_cycle: [32, rng.below(8), rng.below(45)][rng.below(3)],
+    matching: if rng.below(3) == 0 { :exact } else { :ignoring_numbers },
+  }
+}
+
+// Makes a log of chatter, errors and cycles of both, with lines of very different lengths.
+pub fn random_log(edit rng: random.Rng, size: Int, options: Options) -> List<Sent> {
+  code_count = [1, 2, 4, 12, 200][rng.below(5)]
+  error_odds = [2, 10, 100][rng.below(3)]
+  longest_line = [2, 20, 110, 160][rng.below(4)]
+  longest_round = [6, 6, 40][rng.below(3)]
+  has_odd_lines = rng.below(2) == 0
+
+  var log = List<Sent>()
+  while log.size < size {
+    var round = List<(List<Symbol>, Int?)>()
+    for _ in 0..=rng.below(longest_round) {
+      var symbols = spelled(["x", "y", "z"][rng.below(3)]).repeat(rng.below(longest_line))
+      while has_odd_lines and rng.below(3) == 0 { symbols += odd_symbols(edit rng) }
+      code: Int? = if rng.below(error_odds) == 0 { rng.below(code_count) } else { none }
+      round.push((symbols, code))
+    }
+
+    // A cycle may stop partway through a round. A stamp that changes hides it from exact matching.
+    lines = round.size + if rng.below(5) == 0 { rng.below(15 * min(round.size, 10)) } else { 0 }
+    has_stamps = rng.below(3) > 0
+    for at in 0..lines {
+      (symbols, code) = round[at % round.size]
+      stamp = spelled(if has_stamps { "{log.size * 7} " } else { "" })
+      log.push(sent_as(stamp + symbols, ["", "\n", "\r\n"][rng.below(3)], code, options))
+    }
+  }
+
+  log
+}
