@@ -29,7 +29,10 @@
 - Errors fold too, but only with errors of the same code. An example is an error line that's shown.
 - A cycle is folded if it has three rounds and that saves two lines or more, even if there's room to
   spare. Its first and last rounds are ordinary lines. Cycles inside a round aren't folded.
-- A fold counts as omitted once neither its first round nor its last is shown whole.
+- A fold counts as omitted once neither its first round nor its last is shown whole. So
+  after the context of an error, a whole round is kept for each fold in it.
+- The keeper stores about two budgets of the best lines. What went while better lines needed that
+  room doesn't come back, so an excerpt can have newer lines and yet lack part of a lead-up.
 - If a code's first example has been dropped, the earliest that's still stored takes its place.
 - Once the keeper has had to forget a code altogether, every later excerpt has the warning and at most
   one example of each code, even if the forgotten code comes back.

@@ -230,3 +230,18 @@ test "once a code is lost, no other gets a second example, even when there's roo
   expect excerpt.error_codes.last_items(10) == [1, 2, 3, 4, 5, 26, 27, 28, 29, 30]
   expect Set.of(excerpt.error_codes).size == excerpt.error_codes.size
 }
+
+test "an error in a cycle that's longer than its context keeps its lead-up" {
+  var keeper = keeper_for(4000)
+  for _ in 0..10 {
+    keeper.add_error(1, "failed")
+    keeper.add_chatter(0, 29)
+  }
+
+  keeper.add_chatter(100, each(300, 2000))
+  excerpt = keeper.excerpt()
+  expect excerpt.folded == 240
+
+  // The latest example, at 271, comes right after the fold, so its lead-up ends the first round.
+  expect numbers_in(excerpt)[..53] == numbers([(1, 4), (12, 30), (271, 300)])
+}

@@ -135,10 +135,17 @@ fn is_kept(pieces: [Piece], is_chosen: [Bool], at: Size) -> Bool {
 
   is_chosen[at] and match pieces[at] {
     :shown(_) => true
-    :folded(fold) => are_shown(pieces, is_chosen, at - fold.period, at)
-      or are_shown(pieces, is_chosen, at + 1, at + 1 + fold.period)
+    :folded(fold) => has_round(pieces, is_chosen, at, fold.period)
     :gap(_) => false
   }
+}
+
+// Returns whether a whole round is chosen on one side of the fold at `at`.
+pub fn has_round(pieces: [Piece], is_chosen: [Bool], at: Size, period: Size) -> Bool {
+  require is_chosen.size == pieces.size
+
+  are_shown(pieces, is_chosen, at - period, at)
+    or are_shown(pieces, is_chosen, at + 1, at + 1 + period)
 }
 
 fn are_shown(pieces: [Piece], is_chosen: [Bool], start: Int, end: Int) -> Bool {

@@ -1,7 +1,7 @@
 // Puts a log's pieces in the order that they deserve room. Whatever is kept is a prefix of that
 // order.
 
-import ./pieces { Piece, is_example, is_latest_example }
+import ./pieces { Piece, has_round, is_example, is_latest_example }
 
 // Each list holds positions of pieces, best first.
 pub data Ranking {
@@ -141,6 +141,7 @@ fn Queue.place_favored_context(edit self, pieces: [Piece], context: Context) {
   // The end of the log gets a lead-up too. It shows what the server is doing now, and the next line
   // may be an error.
   var walks = List<Walk>(), stops = copy @is_placed
+  context_start = @order.size
   walks.push(Walk.back_from(pieces.size, context))
   for at, piece in reverse pieces {
     if stops[at] and piece is :shown(_) {
@@ -156,6 +157,8 @@ fn Queue.place_favored_context(edit self, pieces: [Piece], context: Context) {
 
     walks.retain(walk => walk.steps_left > 0)
   }
+
+  @place_rounds(pieces, context_start)
 }
 
 // Places each remaining error together with its context, newest first.
@@ -166,11 +169,36 @@ fn Queue.place_other_examples(edit self, pieces: [Piece], context: Context) {
   for at, piece in reverse pieces {
     if piece.error_code() is none { continue }
     @place(at)
+    context_start = @order.size
     for start in [Walk.back_from(at, context), Walk.forward_from(at, context)] {
       var walk = copy start
       while walk.advance(stops) is some(next) { @place(next) }
     }
+
+    @place_rounds(pieces, context_start)
   }
+}
+
+// Gives a whole round to each fold from `start` in the order. Without one the fold would become a
+// gap, and cut off the context beyond it.
+fn Queue.place_rounds(edit self, pieces: [Piece], start: Size) {
+  require @is_placed.size == pieces.size, start <= @order.size
+
+  for position in start..@order.size {
+    fold_at = @order[position]
+    :folded(fold) = pieces[fold_at] else continue
+    if has_round(pieces, @is_placed, fold_at, fold.period) { continue }
+
+    first_round = fold_at - fold.period
+    round = if are_lines(pieces, fold_at + 1, fold.period) { fold_at + 1 } else { first_round }
+    if not are_lines(pieces, round, fold.period) { continue }
+    for at in round..round + fold.period { @place(at) }
+  }
+}
+
+fn are_lines(pieces: [Piece], start: Int, count: Size) -> Bool {
+  0 <= start <= pieces.size - count
+    and pieces[start..start + count].all(piece => piece is :shown(_))
 }
 
 // Moves away from an error, through one side of its context.

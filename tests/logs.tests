@@ -77,7 +77,7 @@ fn sent_as(symbols: [Symbol], ending: Str, code: Int?, options: Options) -> Sent
 pub fn random_options(edit rng: random.Rng) -> Options {
   Options {
     budget: 512 + rng.below([1, 500, 5000][rng.below(3)]),
-    lines_before: rng.below(25),
+    lines_before: rng.below([6, 25][rng.below(2)]),
     lines_after: rng.below(5),
     max_line_bytes: [400, 400, 1 + rng.below(60)][rng.below(3)],
     longest_cycle: [32, rng.below(8), rng.below(45)][rng.below(3)],
@@ -88,9 +88,10 @@ pub fn random_options(edit rng: random.Rng) -> Options {
 // Makes a log of chatter, errors and cycles of both, with lines of very different lengths.
 pub fn random_log(edit rng: random.Rng, size: Int, options: Options) -> List<Sent> {
   code_count = [1, 2, 4, 12, 200][rng.below(5)]
-  error_odds = [2, 10, 100][rng.below(3)]
+  error_odds = [2, 10, 25, 100][rng.below(4)]
   longest_line = [2, 20, 110, 160][rng.below(4)]
-  longest_round = [6, 6, 40][rng.below(3)]
+  longest_round = [6, 15, 40][rng.below(3)]
+  cycle_odds = [1, 2, 5][rng.below(3)]
   has_odd_lines = rng.below(2) == 0
 
   var log = List<Sent>()
@@ -104,9 +105,9 @@ pub fn random_log(edit rng: random.Rng, size: Int, options: Options) -> List<Sen
     }
 
     // A cycle may stop partway through a round. A stamp that changes hides it from exact matching.
-    lines = round.size + if rng.below(5) == 0 { rng.below(15 * min(round.size, 10)) } else { 0 }
+    repeats = if rng.below(cycle_odds) == 0 { rng.below(15 * min(round.size, 10)) } else { 0 }
     has_stamps = rng.below(3) > 0
-    for at in 0..lines {
+    for at in 0..round.size + repeats {
       (symbols, code) = round[at % round.size]
       stamp = spelled(if has_stamps { "{log.size * 7} " } else { "" })
       log.push(sent_as(stamp + symbols, ["", "\n", "\r\n"][rng.below(3)], code, options))

@@ -1,0 +1,127 @@
+// Checks that the room in an excerpt goes to lines in the order that README.md gives.
+
+import logkeeper { Keeper, Options }
+import random
+import ./logs { Sent, random_log, random_options }
+import ./promises { Contents, read_back }
+
+const latest_example = 1
+const first_example = 2
+const favored_context = 3
+const other_example_or_context = 4
+const other_line = 5
+
+// One line, or one fold, which has a period.
+data Step { at: Int, period: Int?, code: Int?, weight: Int }
+
+fn contents_of(log: [Sent], options: Options) -> Contents {
+  var keeper = Keeper.new(options)
+  for sent in log { sent.send_to(edit keeper) }
+  read_back(keeper.excerpt(), log)
+}
+
+// Returns the whole log, folded as it is when there's room for everything.
+fn steps_of(log: [Sent], options: Options) -> List<Step> {
+  max_line_bytes = min(options.max_line_bytes, options.budget / 4)
+  whole = contents_of(log, Options { ..options, budget: 1 << 30, max_line_bytes })
+  var steps = List<Step>()
+  for at, sent in log {
+    if whole.shown.has(at) {
+      steps.push(Step { at, period: none, code: sent.code, weight: sent.text.size + 8 })
+    } else if whole.folds.first_where(fold => fold.start == at) is some(fold) {
+      steps.push(Step { at, period: fold.period, code: none, weight: 8 })
+    }
+  }
+
+  steps
+}
+
+fn promote(edit priorities: [Int], start: Int, end: Int, priority: Int) {
+  for at in max(start, 0)..min(end, priorities.size) {
+    priorities[at] = min(priorities[at], priority)
+  }
+}
+
+fn priorities_of(steps: [Step], options: Options) -> List<Int> {
+  var first = Map<Int, Int>(), latest = Map<Int, Int>()
+  for at, step in steps {
+    code = step.code else continue
+    if not first.has(code) { first[code] = at }
+    latest[code] = at
+  }
+
+  var priorities = List.filled(steps.size, other_line)
+  promote(edit priorities, steps.size - options.lines_before, steps.size, favored_context)
+  for at, step in steps {
+    code = step.code else continue
+    is_favored = at == first[code] or at == latest[code]
+    context = if is_favored { favored_context } else { other_example_or_context }
+    promote(edit priorities, at - options.lines_before, at + 1 + options.lines_after, context)
+    if at == first[code] { promote(edit priorities, at, at + 1, first_example) }
+    if at == latest[code] { promote(edit priorities, at, at + 1, latest_example) }
+  }
+
+  priorities
+}
+
+// A fold can't be shown without a round, so either of its rounds may come in with it.
+fn priorities_with_rounds(steps: [Step], options: Options) -> List<Int> {
+  var priorities = priorities_of(steps, options)
+  for at, step in steps {
+    period = step.period else continue
+    promote(edit priorities, at - period, at + 1 + period, priorities[at])
+  }
+
+  priorities
+}
+
+// Returns the best priority that ever needed more than the two budgets that a keeper stores. Such
+// lines may be gone by the time that there's room for them.
+fn crowded_priority(steps: [Step], options: Options) -> Int {
+  var crowded = other_line
+  for end in 1..=steps.size {
+    var weights = [0; 6]
+    for at, priority in priorities_with_rounds(steps[..end], options) {
+      weights[priority] += steps[at].weight
+    }
+
+    while weights[..crowded].sum() > 2 * options.budget { crowded -= 1 }
+  }
+
+  crowded
+}
+
+fn check_order(log: [Sent], options: Options) {
+  contents = contents_of(log, options)
+  steps = steps_of(log, options)
+  is_present = steps.map(step => {
+    contents.shown.has(step.at) or contents.folds.any(fold => fold.start == step.at)
+  })
+
+  var worst_present = latest_example
+  for at, priority in priorities_with_rounds(steps, options) {
+    if is_present[at] { worst_present = max(worst_present, priority) }
+  }
+
+  limit = min(worst_present, crowded_priority(steps, options))
+  var missing_lines = List<Int>()
+  for at, priority in priorities_of(steps, options) {
+    if priority < limit and not is_present[at] { missing_lines.push(steps[at].at + 1) }
+  }
+
+  expect missing_lines == []
+}
+
+test "no line is shown while one that deserves the room more is missing" (seed: u64) {
+  var rng = random.new(seed)
+  for _ in 0..3 {
+    var options = random_options(edit rng)
+    options.budget *= [1, 5][rng.below(2)]
+    var log = random_log(edit rng, [10, 60, 250][rng.below(3)], options)
+
+    // A quiet spell makes the errors compete with newer lines, through several trims.
+    quiet = random_log(edit rng, [0, 100, 200][rng.below(3)], options)
+    log += quiet.map(sent => Sent { ..sent, code: none })
+    check_order(log, options)
+  }
+}
