@@ -46,7 +46,10 @@ pub fn rank(pieces: [Piece], context: Context, has_lost_code: Bool) -> Ranking {
   var queue = Queue.new(pieces)
   for at in essential { queue.is_placed[at] = true }
 
-  for at in from_both_ends(first_examples(pieces)) { queue.place(at) }
+  if not has_lost_code {
+    for at in from_both_ends(first_examples(pieces)) { queue.place(at) }
+  }
+
   first_count = queue.order.size
 
   queue.place_favored_context(pieces, context)
