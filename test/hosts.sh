@@ -11,6 +11,9 @@ compile() {
 compile test_api
 dist/test_api
 
+compile test_memory
+dist/test_memory
+
 compile logcut
 hosts/c/sample_log.sh | dist/logcut 512 > dist/sample_512.txt
 diff test/expected/sample_512.txt dist/sample_512.txt
@@ -29,3 +32,4 @@ compile load
 for kind in chatter cycles errors codes tiny; do
   dist/load "$kind" 2000000 65536
 done
+dist/load binary 100000 65536
