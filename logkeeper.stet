@@ -8,9 +8,9 @@ must only panic explicitly
 import ./src/fitting { Budget, Remains }
 import ./src/folding { Folder }
 import ./src/lines { Line, printable }
-import ./src/pieces { line_count }
+import ./src/pieces { Piece, line_count }
 import ./src/ranking { Context }
-import ./src/report
+import ./src/report { is_written_from }
 
 pub type Excerpt = report.Excerpt
 pub type Matching = folding.Matching
@@ -127,6 +127,7 @@ fn Keeper.receive(edit self, raw: [u8], error_code: Int?) {
 export fn Keeper.excerpt(self) -> Excerpt {
   claim result.text.size <= @options.budget
   claim result.shown + result.folded + result.omitted == @lines_received
+  claim @is_true_to_log(result)
 
   // If any error has no example, the excerpt says so, and no error has several.
   claim every missing in @codes_received {
@@ -137,5 +138,15 @@ export fn Keeper.excerpt(self) -> Excerpt {
 
   var folder = copy @folder, remains = copy @remains
   folder.flush(edit remains.pieces)
-  remains.excerpt(@context, @budget)
+  written = remains.report(@context, @budget)
+  prove is_written_from(written.excerpt, written.pieces)
+    and line_count(written.pieces) == @lines_received
+  written.into_excerpt()
+}
+
+// Says that the text is made of rows for lines, folds and gaps, under a header that adds them up.
+spec fn Keeper.is_true_to_log(self, excerpt: Excerpt) -> Bool {
+  any pieces: List<Piece> {
+    is_written_from(excerpt, pieces) and line_count(pieces) == @lines_received
+  }
 }

@@ -5,7 +5,7 @@ import ./pieces {
   line_count, max_lines,
 }
 import ./ranking { Context, Ranking, rank }
-import ./report { Excerpt, min_budget, render }
+import ./report { Excerpt, Report, min_budget, render }
 
 pub type Budget = Size where it >= min_budget
 
@@ -56,28 +56,28 @@ pub fn Remains.trimmed(self, context: Context, max_weight: Int) -> Remains {
 }
 
 // Returns an excerpt of the best pieces that fits, and that wouldn't with the next best as well.
-pub fn Remains.excerpt(self, context: Context, budget: Budget) -> Excerpt {
+pub fn Remains.report(self, context: Context, budget: Budget) -> Report {
   proved require line_count(@pieces) <= max_lines
-  claim result.text.size <= budget
-  claim result.line_count() == line_count(@pieces)
-  claim is_fair_excerpt(result, self)
+  claim result.excerpt.text.size <= budget
+  claim result.excerpt.line_count() == line_count(result.pieces) == line_count(@pieces)
+  claim is_fair_excerpt(result.excerpt, self)
 
   ranking = rank(@pieces, context, @has_lost_code)
-  whole = @excerpt_of_best(ranking, ranking.size())
-  if whole.text.size <= budget { return whole }
+  whole = @report_of_best(ranking, ranking.size())
+  if whole.excerpt.text.size <= budget { return whole }
 
   // A short line can take less room than the gap that replaces it, so more may fit where less
   // doesn't. The counts that matter most are tried first, so that the search can't miss them.
-  var best = @excerpt_of_best(ranking, 0), enough: Size = 0, too_many = ranking.size()
+  var best = @report_of_best(ranking, 0), enough: Size = 0, too_many = ranking.size()
   for count in [ranking.essential.size, ranking.essential.size + ranking.first_examples] {
-    candidate = @excerpt_of_best(ranking, count)
-    if candidate.text.size <= budget { (best, enough) = (candidate, count) }
+    candidate = @report_of_best(ranking, count)
+    if candidate.excerpt.text.size <= budget { (best, enough) = (candidate, count) }
   }
 
   while enough + 1 < too_many {
     count = enough + (too_many - enough) / 2
-    candidate = @excerpt_of_best(ranking, count)
-    if candidate.text.size <= budget {
+    candidate = @report_of_best(ranking, count)
+    if candidate.excerpt.text.size <= budget {
       (best, enough) = (candidate, count)
     } else {
       too_many = count
@@ -87,12 +87,12 @@ pub fn Remains.excerpt(self, context: Context, budget: Budget) -> Excerpt {
   best
 }
 
-fn Remains.excerpt_of_best(self, ranking: Ranking, count: Size) -> Excerpt {
+fn Remains.report_of_best(self, ranking: Ranking, count: Size) -> Report {
   proved require line_count(@pieces) <= max_lines
   proved require ranking.is_fair(@pieces, @has_lost_code)
-  claim is_fair_excerpt(result, self)
-  claim result.line_count() == line_count(@pieces)
-  claim if count == 0 { result.text.size <= min_budget }
+  claim is_fair_excerpt(result.excerpt, self)
+  claim result.excerpt.line_count() == line_count(result.pieces) == line_count(@pieces)
+  claim if count == 0 { result.excerpt.text.size <= min_budget }
 
   kept = @best(ranking, count)
   render(kept.pieces, kept.has_lost_code)

@@ -1,6 +1,7 @@
 // Writes pieces out as the text of a support file.
 
 import ./pieces { Fold, Piece, example_count, is_one_gap_at_most, line_count, max_lines }
+import ./wording { body_of, folded_count, omitted_count, shown_count, text_of }
 
 // A support file, and what it says about the log.
 pub data Excerpt {
@@ -19,27 +20,45 @@ pub data Excerpt {
   may_lack_codes: Bool,
 }
 
+// An excerpt, and for proofs, the pieces that it was written from. C can't be given those.
+pub type Report { pub readonly excerpt: Excerpt, pub readonly pieces: ProofOnly<List<Piece>> }
+  claim is_written_from(@excerpt, @pieces) and @pieces.size <= 1 << 48
+
 // This leaves room for the header and one gap, however large their counts are.
 pub const min_budget = 512
 
 pub spec fn Excerpt.line_count(self) -> Int { @shown + @folded + @omitted }
 
+pub fn Report.into_excerpt(take self) -> Excerpt { take @excerpt }
+
+// Says that the text is `pieces` written out, and that the fields beside it agree.
+pub spec fn is_written_from(excerpt: Excerpt, pieces: [Piece]) -> Bool {
+  excerpt.text == text_of(pieces, excerpt.may_lack_codes)
+    and excerpt.shown == shown_count(pieces)
+    and excerpt.folded == folded_count(pieces)
+    and excerpt.omitted == omitted_count(pieces)
+    and every code: Int {
+      excerpt.error_codes.count_of(code) == example_count(pieces, code)
+    }
+}
+
 const missing_codes_warning = "[too many error codes: some may have no example]\n"
 
 // A line of the log always begins with its number, and a marker with a bracket.
-pub fn render(pieces: [Piece], may_lack_codes: Bool) -> Excerpt {
+pub fn render(pieces: [Piece], may_lack_codes: Bool) -> Report {
   proved require line_count(pieces) <= max_lines
-  claim result.line_count() == line_count(pieces)
-  claim if is_one_gap_at_most(pieces) { result.text.size <= min_budget }
-  claim result.may_lack_codes == may_lack_codes
-  claim every code: Int {
-    result.error_codes.count_of(code) == example_count(pieces, code)
-  }
+  claim result.excerpt.line_count() == line_count(pieces)
+  claim if is_one_gap_at_most(pieces) { result.excerpt.text.size <= min_budget }
+  claim result.pieces == pieces and result.excerpt.may_lack_codes == may_lack_codes
 
   var body = "", shown: Size = 0, folded: Size = 0, omitted: Size = 0
   var error_codes = List<Int>()
   for at, piece in pieces {
     invariant shown + folded + omitted == line_count(pieces[..at])
+    invariant shown == shown_count(pieces[..at])
+    invariant folded == folded_count(pieces[..at])
+    invariant omitted == omitted_count(pieces[..at])
+    invariant body == body_of(pieces[..at])
     invariant if is_one_gap_at_most(pieces) { body.size <= 128 * at }
     invariant every code: Int {
       error_codes.count_of(code) == example_count(pieces[..at], code)
@@ -71,7 +90,11 @@ pub fn render(pieces: [Piece], may_lack_codes: Bool) -> Excerpt {
   total = counted(shown + folded + omitted, "line")
   header = "[log of {total}: {shown} shown, {folded} folded, {omitted} omitted]\n"
   warning = if may_lack_codes { missing_codes_warning } else { "" }
-  Excerpt { text: "{header}{warning}{body}", shown, folded, omitted, error_codes, may_lack_codes }
+  text = "{header}{warning}{body}"
+  Report {
+    excerpt: Excerpt { text, shown, folded, omitted, error_codes, may_lack_codes },
+    pieces: proof_only(pieces),
+  }
 }
 
 fn error_note(errors: Size) -> Text {
