@@ -6,7 +6,7 @@ pub module
 must only panic explicitly
 
 import ./src/fitting { Budget, Remains }
-import ./src/folding { Folder }
+import ./src/folding { Folder, shape_of }
 import ./src/lines { Line, printable }
 import ./src/pieces { Piece, line_count }
 import ./src/ranking { Context }
@@ -58,10 +58,11 @@ pub type Keeper {
   options: ProofOnly<Options>,
   codes_received: ProofOnly<List<Int>> = proof_only([]),
 }
-  claim @budget == @options.budget
+  claim @budget == @options.budget and @folder.matching == @options.matching
+  claim @max_line_bytes == min(@options.max_line_bytes, @budget / 4)
   claim @remains.has_lost_code
     or every code in @codes_received { @folder.has_code(@remains.pieces, code) }
-  claim line_count(@remains.pieces) + @folder.unsettled() == @lines_received
+  claim @folder.follows(@remains.pieces) and @folder.log.size() == @lines_received
   claim 0 <= @weight_since_trim <= budgets_per_trim * @budget
 
 export fn Keeper.new(options: Options) -> Keeper fails BadOption {
@@ -87,6 +88,7 @@ export fn Keeper.add(edit self, line: [u8]) {
   claim @options == old @options
   claim @lines_received == old @lines_received + 1
   claim @codes_received == old @codes_received
+  claim @is_one_line_after(old self, printable(line, @max_line_bytes), none)
 
   @receive(line, none)
 }
@@ -96,6 +98,7 @@ export fn Keeper.add_error(edit self, code: Int, line: [u8]) {
   claim @options == old @options
   claim @lines_received == old @lines_received + 1
   claim @codes_received == old @codes_received + [code]
+  claim @is_one_line_after(old self, printable(line, @max_line_bytes), code)
 
   @receive(line, code)
 }
@@ -110,6 +113,7 @@ fn Keeper.receive(edit self, raw: [u8], error_code: Int?) {
   claim @lines_received == old @lines_received + 1
   claim @codes_received
     == if error_code is some(code) { old @codes_received + [code] } else { old @codes_received }
+  claim @is_one_line_after(old self, printable(raw, @max_line_bytes), error_code)
 
   @lines_received += 1
   if error_code is some(code) { @codes_received = proof_only(@codes_received + [code]) }
@@ -141,12 +145,24 @@ export fn Keeper.excerpt(self) -> Excerpt {
   written = remains.report(@context, @budget)
   prove is_written_from(written.excerpt, written.pieces)
     and line_count(written.pieces) == @lines_received
+    and @folder.log.is_told_by(written.pieces)
   written.into_excerpt()
 }
 
-// Says that the text is made of rows for lines, folds and gaps, under a header that adds them up.
+// Says that the text is made of rows for lines, folds and gaps, under a header that adds them up,
+// and that each row is true of the place in the log where it stands.
 spec fn Keeper.is_true_to_log(self, excerpt: Excerpt) -> Bool {
   any pieces: List<Piece> {
-    is_written_from(excerpt, pieces) and line_count(pieces) == @lines_received
+    is_written_from(excerpt, pieces)
+      and line_count(pieces) == @lines_received
+      and @folder.log.is_told_by(pieces)
   }
+}
+
+spec fn Keeper.is_one_line_after(self, before: Keeper, text: [u8], error_code: Int?) -> Bool {
+  entries = @folder.log.entries
+  entries.last() is some(last)
+    and entries[..entries.size - 1] == before.folder.log.entries
+    and last.line.text == text
+    and last.line.error_code == error_code
 }

@@ -1,5 +1,6 @@
 // Decides how many of the ranked pieces there's room for.
 
+import ./history { is_summary }
 import ./pieces {
   Piece, example_count, has_all_codes_of, has_no_code_twice, is_one_gap_at_most, keep_only,
   line_count, max_lines,
@@ -41,7 +42,7 @@ pub spec fn is_fair_trim(after: Remains, before: Remains) -> Bool {
 // Keeps as many of the best pieces as weigh `max_weight` together.
 pub fn Remains.trimmed(self, context: Context, max_weight: Int) -> Remains {
   proved require line_count(@pieces) <= max_lines
-  claim line_count(result.pieces) == line_count(@pieces)
+  claim is_summary(result.pieces, @pieces)
   claim is_fair_trim(result, self)
 
   ranking = rank(@pieces, context, @has_lost_code)
@@ -59,7 +60,8 @@ pub fn Remains.trimmed(self, context: Context, max_weight: Int) -> Remains {
 pub fn Remains.report(self, context: Context, budget: Budget) -> Report {
   proved require line_count(@pieces) <= max_lines
   claim result.excerpt.text.size <= budget
-  claim result.excerpt.line_count() == line_count(result.pieces) == line_count(@pieces)
+  claim result.excerpt.line_count() == line_count(@pieces)
+  claim is_summary(result.pieces, @pieces)
   claim is_fair_excerpt(result.excerpt, self)
 
   ranking = rank(@pieces, context, @has_lost_code)
@@ -91,7 +93,8 @@ fn Remains.report_of_best(self, ranking: Ranking, count: Size) -> Report {
   proved require line_count(@pieces) <= max_lines
   proved require ranking.is_fair(@pieces, @has_lost_code)
   claim is_fair_excerpt(result.excerpt, self)
-  claim result.excerpt.line_count() == line_count(result.pieces) == line_count(@pieces)
+  claim result.excerpt.line_count() == line_count(@pieces)
+  claim is_summary(result.pieces, @pieces)
   claim if count == 0 { result.excerpt.text.size <= min_budget }
 
   kept = @best(ranking, count)
@@ -102,7 +105,7 @@ fn Remains.best(self, ranking: Ranking, count: Size) -> Remains {
   proved require line_count(@pieces) <= max_lines
   proved require ranking.is_fair(@pieces, @has_lost_code)
   claim is_fair_trim(result, self)
-  claim line_count(result.pieces) == line_count(@pieces)
+  claim is_summary(result.pieces, @pieces)
   claim if count == 0 { is_one_gap_at_most(result.pieces) }
 
   is_chosen = marked(ranking.best(count), @pieces.size)

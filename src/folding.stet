@@ -2,6 +2,7 @@
 // them a count of the rest, so that no code loses its first or its latest example.
 
 import crc
+import ./history { Entry, Log, later_lines_change_nothing }
 import ./lines { Line }
 import ./pieces { Fold, Piece, Tally, example_count, line_count, max_lines }
 
@@ -11,14 +12,32 @@ pub type Matching = ignoring_numbers | exact
 pub type Folder {
   // The most lines that one round of a cycle may have.
   longest_cycle: Size,
-  matching: Matching,
+  pub readonly matching: Matching,
   // The newest lines, which wait here until it's known whether they repeat.
   waiting: Deque<Waiting> = Deque(),
   // The cycle that the oldest waiting line continues, if any.
   fold: Fold? = none,
+  // This exists only in proofs, and takes no memory.
+  pub readonly log: ProofOnly<Log> = proof_only(Log { entries: [] }),
 }
+  claim are_newest(@waiting, @log)
   // A cycle's last round is still waiting.
   claim if @fold is some(fold) { 1 <= fold.period <= @waiting.size }
+  claim if @fold is some(fold) {
+    @log.has_piece_at(:folded(fold), @log.size() - @waiting.size - fold.tally.lines)
+  }
+
+spec fn are_newest(waiting: Deque<Waiting>, log: Log) -> Bool {
+  waiting.size <= log.size() and every at in 0..waiting.size {
+    entry = log.entries[log.size() - waiting.size + at]
+    entry.line == waiting[at].line and entry.shape == waiting[at].shape
+  }
+}
+
+// Says that `pieces` tell the log as far as it's settled.
+pub spec fn Folder.follows(self, pieces: [Piece]) -> Bool {
+  line_count(pieces) + @unsettled() == @log.size() and @log.is_told_by(pieces)
+}
 
 // Returns how many lines have been pushed and aren't in any piece yet.
 pub spec fn Folder.unsettled(self) -> Int {
@@ -43,44 +62,53 @@ type Waiting { line: Line, shape: List<u8>, checksum: u32 }
 const rounds_to_look_ahead = 4
 
 pub fn Folder.new(longest_cycle: Size, matching: Matching) -> Folder {
-  claim result.unsettled() == 0
+  claim result.follows([]) and result.log.size() == 0 and result.matching == matching
 
   Folder { longest_cycle, matching }
 }
 
 // Takes a line, and adds to `pieces` whatever that settles.
 pub fn Folder.push(edit self, take line: Line, edit pieces: List<Piece>) {
-  proved require line_count(pieces) + @unsettled() < max_lines
-  claim line_count(pieces) + @unsettled() == old (line_count(pieces) + @unsettled()) + 1
+  proved require @follows(pieces) and @log.size() < max_lines
+  claim @follows(pieces) and @matching == old @matching
+  claim @log.entries
+    == old @log.entries + [Entry { line: old line, shape: shape_of(old line.text, @matching) }]
   claim every code: Int {
     if old (@has_code(pieces, code) or line.error_code == code) { @has_code(pieces, code) }
   }
 
-  shape = match @matching {
-    :exact => copy line.text.bytes
-    :ignoring_numbers => without_numbers(line.text)
-  }
-
+  shape = shape_of(line.text, @matching)
   checksum = crc.crc32c(0, shape)
+  spec log = Log { entries: @log.entries + [Entry { line, shape }] }
+  proof later_lines_change_nothing(@log, log, pieces)
+  @log = proof_only(log)
   @waiting.push_back(Waiting { line, shape, checksum })
-  while @waiting.size > rounds_to_look_ahead * @longest_cycle { @settle_oldest(edit pieces) }
+  while @waiting.size > rounds_to_look_ahead * @longest_cycle {
+    invariant @follows(pieces) and @log == log
+
+    @settle_oldest(edit pieces)
+  }
 }
 
 // Adds everything that's waiting to `pieces`, as at the end of the log.
 pub fn Folder.flush(edit self, edit pieces: List<Piece>) {
-  proved require line_count(pieces) + @unsettled() <= max_lines
-  claim line_count(pieces) == old (line_count(pieces) + @unsettled())
+  proved require @follows(pieces) and @log.size() <= max_lines
+  claim @log == old @log and @log.is_told_by(pieces) and line_count(pieces) == @log.size()
   claim every code: Int {
     if old @has_code(pieces, code) { example_count(pieces, code) > 0 }
   }
 
-  while not @waiting.is_empty() { @settle_oldest(edit pieces) }
+  while not @waiting.is_empty() {
+    invariant @follows(pieces) and @log == old @log
+
+    @settle_oldest(edit pieces)
+  }
 }
 
 fn Folder.settle_oldest(edit self, edit pieces: List<Piece>) {
   require @waiting.size > 0
-  proved require line_count(pieces) + @unsettled() <= max_lines
-  claim line_count(pieces) + @unsettled() == old (line_count(pieces) + @unsettled())
+  proved require @follows(pieces) and @log.size() <= max_lines
+  claim @follows(pieces) and @log == old @log and @matching == old @matching
   claim every code: Int {
     if old @has_code(pieces, code) { @has_code(pieces, code) }
   }
@@ -91,19 +119,27 @@ fn Folder.settle_oldest(edit self, edit pieces: List<Piece>) {
       @fold = Fold { period: fold.period, tally }
     } else {
       pieces.push(:folded(fold))
-      release(edit @waiting, fold.period, edit pieces)
+      release(edit @waiting, fold.period, edit pieces, @log)
       @fold = none
     }
   } else if best_period(@waiting, @longest_cycle) is some(period) {
-    release(edit @waiting, period, edit pieces)
+    release(edit @waiting, period, edit pieces, @log)
     @fold = Fold { period, tally: Tally {} }
   } else {
-    release(edit @waiting, 1, edit pieces)
+    release(edit @waiting, 1, edit pieces, @log)
   }
 }
 
-fn release(edit waiting: Deque<Waiting>, count: Size, edit pieces: List<Piece>) {
+fn release(
+  edit waiting: Deque<Waiting>,
+  count: Size,
+  edit pieces: List<Piece>,
+  log: ProofOnly<Log>,
+) {
   require count <= waiting.size
+  proved require are_newest(waiting, log) and log.is_told_by(pieces)
+  proved require line_count(pieces) + waiting.size == log.size()
+  claim are_newest(waiting, log) and log.is_told_by(pieces)
   claim waiting.size == old waiting.size - count
   claim line_count(pieces) == old line_count(pieces) + count
   claim every code: Int {
@@ -111,7 +147,12 @@ fn release(edit waiting: Deque<Waiting>, count: Size, edit pieces: List<Piece>) 
       == old (example_count(pieces, code) + waiting_count(waiting, code))
   }
 
-  for _ in 0..count { pieces.push(:shown(pop_oldest(edit waiting))) }
+  for _ in 0..count {
+    invariant are_newest(waiting, log) and log.is_told_by(pieces)
+    invariant line_count(pieces) + waiting.size == log.size()
+
+    pieces.push(:shown(pop_oldest(edit waiting)))
+  }
 }
 
 fn pop_oldest(edit waiting: Deque<Waiting>) -> Line {
@@ -125,11 +166,18 @@ fn pop_oldest(edit waiting: Deque<Waiting>) -> Line {
 // shortest such period. It has to fold a whole round, and more lines than its marker takes.
 fn best_period(waiting: Deque<Waiting>, longest_cycle: Size) -> Size? {
   claim if result is some(period) { 1 <= period <= waiting.size / 3 }
+  claim if result is some(period) {
+    every at in 0..period { is_repeated(waiting, at, period) }
+  }
 
   var best: Size? = none, longest_run = 0
   for period in 1..=min(longest_cycle, waiting.size / 3) {
     var repeats: Size = 0
-    while is_repeated(waiting, repeats, period) { repeats += 1 }
+    while is_repeated(waiting, repeats, period) {
+      invariant every at in 0..repeats { is_repeated(waiting, at, period) }
+
+      repeats += 1
+    }
 
     if repeats - period >= max(period, 2) and repeats + period > longest_run {
       (best, longest_run) = (period, repeats + period)
@@ -147,6 +195,15 @@ inline fn is_repeated(waiting: Deque<Waiting>, at: Size, period: Size) -> Bool {
     and waiting[at].checksum == waiting[at + period].checksum
     and waiting[at].shape == waiting[at + period].shape
     and waiting[at].line.error_code == waiting[at + period].line.error_code
+}
+
+pub fn shape_of(text: [u8], matching: Matching) -> List<u8> {
+  claim if matching is :exact { result == text }
+
+  match matching {
+    :exact => copy text
+    :ignoring_numbers => without_numbers(text)
+  }
 }
 
 const hex_digits = ascii_set("0123456789abcdefABCDEF")

@@ -1,5 +1,6 @@
 // What's kept of a log is a list of pieces, in order. Each line received is in exactly one piece.
 
+import ./history { Log, each_piece_is_in_place, is_summary }
 import ./lines { Line, line_overhead }
 
 // A count of lines that aren't shown, and of how many of them were errors.
@@ -93,7 +94,7 @@ pub spec fn has_all_codes_of(pieces: [Piece], original: [Piece]) -> Bool {
 pub fn keep_only(pieces: [Piece], is_chosen: [Bool]) -> List<Piece> {
   require is_chosen.size == pieces.size
   proved require line_count(pieces) <= max_lines
-  claim line_count(result) == line_count(pieces)
+  claim is_summary(result, pieces)
   claim if not is_chosen.has(true) { is_one_gap_at_most(result) }
   claim if chooses_every_latest(pieces, is_chosen) { has_all_codes_of(result, pieces) }
   claim if chooses_no_earlier_example(pieces, is_chosen) { has_no_code_twice(result) }
@@ -101,6 +102,12 @@ pub fn keep_only(pieces: [Piece], is_chosen: [Bool]) -> List<Piece> {
   var kept = List<Piece>(), gap = Tally {}
   for at, piece in pieces {
     invariant line_count(kept) + gap.lines == line_count(pieces[..at])
+    invariant every log: Log {
+      if log.is_told_by(pieces) {
+        log.is_told_by(kept) and log.has_tally_at(gap, line_count(kept))
+      }
+    }
+
     invariant if chooses_every_latest(pieces, is_chosen) {
       every code: Int {
         if example_count(pieces, code) > 0 {
@@ -114,6 +121,12 @@ pub fn keep_only(pieces: [Piece], is_chosen: [Bool]) -> List<Piece> {
         example_count(kept, code) == 0
           or (example_count(kept, code) == 1 and example_count(pieces[at..], code) == 0)
       }
+    }
+
+    prove every log: Log {
+      if log.is_told_by(pieces) { log.has_piece_at(piece, line_count(pieces[..at])) }
+    } by {
+      each_piece_is_in_place(log, pieces, at)
     }
 
     if is_kept(pieces, is_chosen, at) {

@@ -1,0 +1,69 @@
+// Says, for proofs, how pieces relate to the whole log, which the library doesn't store.
+
+import ./lines { Line }
+import ./pieces { Piece, Tally, line_count, lines_in }
+
+// Every line that was added, in order.
+pub spec data Log { entries: List<Entry> }
+
+// A line's shape is what it's compared by.
+pub spec data Entry { line: Line, shape: List<u8> }
+
+pub spec fn Log.size(self) -> Int { @entries.size }
+
+// Says that the pieces follow the log from its start, with nothing skipped or out of order.
+pub spec fn Log.is_told_by(self, pieces: [Piece]) -> Bool {
+  last = pieces.last() else return true
+  before = pieces[..pieces.size - 1]
+  @is_told_by(before) and @has_piece_at(last, line_count(before))
+}
+
+pub spec fn Log.has_piece_at(self, piece: Piece, start: Int) -> Bool {
+  match piece {
+    :shown(line) => 0 <= start < @size() and @entries[start].line == line
+    :folded(fold) => @has_tally_at(fold.tally, start)
+      and @repeats(start, start + fold.tally.lines + fold.period, fold.period)
+    :gap(tally) => @has_tally_at(tally, start)
+  }
+}
+
+pub spec fn Log.has_tally_at(self, tally: Tally, start: Int) -> Bool {
+  0 <= start
+    and start + tally.lines <= @size()
+    and tally.errors == error_count(@entries[start..start + tally.lines])
+}
+
+pub spec fn error_count(entries: [Entry]) -> Int {
+  entries.count(entry => entry.line.error_code is not none)
+}
+
+// Says that each line from `start` to `end` has the shape and the code of the one `period` earlier.
+pub spec fn Log.repeats(self, start: Int, end: Int, period: Int) -> Bool {
+  1 <= period <= start and end <= @size() and every at in start..end {
+    @entries[at].shape == @entries[at - period].shape
+      and @entries[at].line.error_code == @entries[at - period].line.error_code
+  }
+}
+
+// Says that `after` tells the same log as `before`, in less detail.
+pub spec fn is_summary(after: [Piece], before: [Piece]) -> Bool {
+  line_count(after) == line_count(before) and every log: Log {
+    if log.is_told_by(before) { log.is_told_by(after) }
+  }
+}
+
+pub proof fn later_lines_change_nothing(log: Log, longer: Log, pieces: [Piece]) {
+  require log.entries.is_prefix_of(longer.entries)
+  claim if log.is_told_by(pieces) { longer.is_told_by(pieces) }
+
+  if pieces.size > 0 {
+    later_lines_change_nothing(log, longer, pieces[..pieces.size - 1])
+  }
+}
+
+pub proof fn each_piece_is_in_place(log: Log, pieces: [Piece], at: Int) {
+  require 0 <= at < pieces.size, log.is_told_by(pieces)
+  claim log.has_piece_at(pieces[at], line_count(pieces[..at]))
+
+  if at < pieces.size - 1 { each_piece_is_in_place(log, pieces[..pieces.size - 1], at) }
+}
