@@ -54,15 +54,13 @@ pub type Keeper {
   remains: Remains = Remains {},
   weight_since_trim: Int = 0,
   lines_received: Size = 0,
-  // These exist only in proofs, and take no memory.
+  // This exists only in proofs, and takes no memory.
   options: ProofOnly<Options>,
-  codes_received: ProofOnly<List<Int>> = proof_only([]),
 }
   claim @budget == @options.budget and @folder.matching == @options.matching
   claim @max_line_bytes == min(@options.max_line_bytes, @budget / 4)
-  claim @remains.has_lost_code
-    or every code in @codes_received { @folder.has_code(@remains.pieces, code) }
   claim @folder.follows(@remains.pieces) and @folder.log.size() == @lines_received
+  claim @folder.log.has_latest_in(@remains.pieces, @remains.has_lost_code)
   claim 0 <= @weight_since_trim <= budgets_per_trim * @budget
 
 export fn Keeper.new(options: Options) -> Keeper fails BadOption {
@@ -87,7 +85,6 @@ export fn Keeper.new(options: Options) -> Keeper fails BadOption {
 export fn Keeper.add(edit self, line: [u8]) {
   claim @options == old @options
   claim @lines_received == old @lines_received + 1
-  claim @codes_received == old @codes_received
   claim @is_one_line_after(old self, printable(line, @max_line_bytes), none)
 
   @receive(line, none)
@@ -97,7 +94,6 @@ export fn Keeper.add(edit self, line: [u8]) {
 export fn Keeper.add_error(edit self, code: Int, line: [u8]) {
   claim @options == old @options
   claim @lines_received == old @lines_received + 1
-  claim @codes_received == old @codes_received + [code]
   claim @is_one_line_after(old self, printable(line, @max_line_bytes), code)
 
   @receive(line, code)
@@ -111,12 +107,9 @@ const budgets_per_trim = 2
 fn Keeper.receive(edit self, raw: [u8], error_code: Int?) {
   claim @options == old @options
   claim @lines_received == old @lines_received + 1
-  claim @codes_received
-    == if error_code is some(code) { old @codes_received + [code] } else { old @codes_received }
   claim @is_one_line_after(old self, printable(raw, @max_line_bytes), error_code)
 
   @lines_received += 1
-  if error_code is some(code) { @codes_received = proof_only(@codes_received + [code]) }
   line = Line { text: printable(raw, @max_line_bytes), error_code }
   @weight_since_trim += line.weight()
   @folder.push(line, edit @remains.pieces)
@@ -134,8 +127,8 @@ export fn Keeper.excerpt(self) -> Excerpt {
   claim @is_true_to_log(result)
 
   // If any error has no example, the excerpt says so, and no error has several.
-  claim every missing in @codes_received {
-    if not result.error_codes.has(missing) {
+  claim every entry in @folder.log.entries {
+    if entry.line.error_code is some(missing) and not result.error_codes.has(missing) {
       result.may_lack_codes and every code: Int { result.error_codes.count_of(code) <= 1 }
     }
   }
@@ -146,16 +139,19 @@ export fn Keeper.excerpt(self) -> Excerpt {
   prove is_written_from(written.excerpt, written.pieces)
     and line_count(written.pieces) == @lines_received
     and @folder.log.is_told_by(written.pieces)
+    and @folder.log.has_latest_in(written.pieces, written.excerpt.may_lack_codes)
   written.into_excerpt()
 }
 
 // Says that the text is made of rows for lines, folds and gaps, under a header that adds them up,
-// and that each row is true of the place in the log where it stands.
+// and that each row is true of the place in the log where it stands. A code that has a row has
+// one for its latest line, and every code has one unless the text has the warning.
 spec fn Keeper.is_true_to_log(self, excerpt: Excerpt) -> Bool {
   any pieces: List<Piece> {
     is_written_from(excerpt, pieces)
       and line_count(pieces) == @lines_received
       and @folder.log.is_told_by(pieces)
+      and @folder.log.has_latest_in(pieces, excerpt.may_lack_codes)
   }
 }
 

@@ -2,11 +2,11 @@
 
 import ./history { is_summary }
 import ./pieces {
-  Piece, example_count, has_all_codes_of, has_no_code_twice, is_one_gap_at_most, keep_only,
-  line_count, max_lines,
+  Piece, has_every_latest_of, has_only_latest_of, is_one_gap_at_most, keep_only, line_count,
+  max_lines,
 }
 import ./ranking { Context, Ranking, rank }
-import ./report { Excerpt, Report, min_budget, render }
+import ./report { Report, min_budget, render }
 
 pub type Budget = Size where it >= min_budget
 
@@ -18,32 +18,21 @@ pub data Remains {
   has_lost_code: Bool = false,
 }
 
-pub spec fn Remains.has_code(self, code: Int) -> Bool { example_count(@pieces, code) > 0 }
-
-// Says that an excerpt either has each code that `remains` ever had, or has no code twice.
-pub spec fn is_fair_excerpt(excerpt: Excerpt, remains: Remains) -> Bool {
-  if excerpt.may_lack_codes {
-    every code: Int { excerpt.error_codes.count_of(code) <= 1 }
-  } else {
-    not remains.has_lost_code and every code: Int {
-      if remains.has_code(code) { excerpt.error_codes.count_of(code) > 0 }
+// Says that `pieces` either have the latest example of each code that `before` ever had, or have
+// no examples but latest ones.
+pub spec fn is_fair_cut(pieces: [Piece], may_lack_codes: Bool, before: Remains) -> Bool {
+  is_summary(pieces, before.pieces)
+    and if may_lack_codes {
+      has_only_latest_of(pieces, before.pieces)
+    } else {
+      not before.has_lost_code and has_every_latest_of(pieces, before.pieces)
     }
-  }
-}
-
-pub spec fn is_fair_trim(after: Remains, before: Remains) -> Bool {
-  if after.has_lost_code {
-    has_no_code_twice(after.pieces)
-  } else {
-    not before.has_lost_code and has_all_codes_of(after.pieces, before.pieces)
-  }
 }
 
 // Keeps as many of the best pieces as weigh `max_weight` together.
 pub fn Remains.trimmed(self, context: Context, max_weight: Int) -> Remains {
   proved require line_count(@pieces) <= max_lines
-  claim is_summary(result.pieces, @pieces)
-  claim is_fair_trim(result, self)
+  claim is_fair_cut(result.pieces, result.has_lost_code, self)
 
   ranking = rank(@pieces, context, @has_lost_code)
   var count: Size = 0, room = max_weight
@@ -61,8 +50,7 @@ pub fn Remains.report(self, context: Context, budget: Budget) -> Report {
   proved require line_count(@pieces) <= max_lines
   claim result.excerpt.text.size <= budget
   claim result.excerpt.line_count() == line_count(@pieces)
-  claim is_summary(result.pieces, @pieces)
-  claim is_fair_excerpt(result.excerpt, self)
+  claim is_fair_cut(result.pieces, result.excerpt.may_lack_codes, self)
 
   ranking = rank(@pieces, context, @has_lost_code)
   whole = @report_of_best(ranking, ranking.size())
@@ -92,9 +80,8 @@ pub fn Remains.report(self, context: Context, budget: Budget) -> Report {
 fn Remains.report_of_best(self, ranking: Ranking, count: Size) -> Report {
   proved require line_count(@pieces) <= max_lines
   proved require ranking.is_fair(@pieces, @has_lost_code)
-  claim is_fair_excerpt(result.excerpt, self)
+  claim is_fair_cut(result.pieces, result.excerpt.may_lack_codes, self)
   claim result.excerpt.line_count() == line_count(@pieces)
-  claim is_summary(result.pieces, @pieces)
   claim if count == 0 { result.excerpt.text.size <= min_budget }
 
   kept = @best(ranking, count)
@@ -104,8 +91,7 @@ fn Remains.report_of_best(self, ranking: Ranking, count: Size) -> Report {
 fn Remains.best(self, ranking: Ranking, count: Size) -> Remains {
   proved require line_count(@pieces) <= max_lines
   proved require ranking.is_fair(@pieces, @has_lost_code)
-  claim is_fair_trim(result, self)
-  claim is_summary(result.pieces, @pieces)
+  claim is_fair_cut(result.pieces, result.has_lost_code, self)
   claim if count == 0 { is_one_gap_at_most(result.pieces) }
 
   is_chosen = marked(ranking.best(count), @pieces.size)

@@ -2,9 +2,9 @@
 // them a count of the rest, so that no code loses its first or its latest example.
 
 import crc
-import ./history { Entry, Log, later_lines_change_nothing }
+import ./history { Entry, Log, comes_again, later_lines_change_nothing }
 import ./lines { Line }
-import ./pieces { Fold, Piece, Tally, example_count, line_count, max_lines }
+import ./pieces { Fold, Piece, Tally, latest_shown, line_count, max_lines }
 
 // Which lines count as repeats of each other. They always need the same error code, or none.
 pub type Matching = ignoring_numbers | exact
@@ -44,14 +44,13 @@ pub spec fn Folder.unsettled(self) -> Int {
   @waiting.size + if @fold is some(fold) { fold.tally.lines } else { 0 }
 }
 
-// Says that there's an example of `code` among the pieces, or among the lines that will follow
-// them.
-pub spec fn Folder.has_code(self, pieces: [Piece], code: Int) -> Bool {
-  example_count(pieces, code) + waiting_count(@waiting, code) > 0
-}
-
-spec fn waiting_count(waiting: Deque<Waiting>, code: Int) -> Int {
-  waiting.items().count(each => each.line.error_code == code)
+// Says that folding has hidden no code's latest example.
+pub spec fn keeps_latest(log: Log, pieces: [Piece], earlier_log: Log, earlier: [Piece]) -> Bool {
+  every may_lack_codes: Bool {
+    if earlier_log.has_latest_in(earlier, may_lack_codes) {
+      log.has_latest_in(pieces, may_lack_codes)
+    }
+  }
 }
 
 // Two lines are repeats if they have the same code and the same shape. The shape's checksum only
@@ -73,9 +72,7 @@ pub fn Folder.push(edit self, take line: Line, edit pieces: List<Piece>) {
   claim @follows(pieces) and @matching == old @matching
   claim @log.entries
     == old @log.entries + [Entry { line: old line, shape: shape_of(old line.text, @matching) }]
-  claim every code: Int {
-    if old (@has_code(pieces, code) or line.error_code == code) { @has_code(pieces, code) }
-  }
+  claim keeps_latest(@log, pieces, old @log, old pieces)
 
   shape = shape_of(line.text, @matching)
   checksum = crc.crc32c(0, shape)
@@ -85,6 +82,7 @@ pub fn Folder.push(edit self, take line: Line, edit pieces: List<Piece>) {
   @waiting.push_back(Waiting { line, shape, checksum })
   while @waiting.size > rounds_to_look_ahead * @longest_cycle {
     invariant @follows(pieces) and @log == log
+    invariant keeps_latest(@log, pieces, old @log, old pieces)
 
     @settle_oldest(edit pieces)
   }
@@ -94,12 +92,11 @@ pub fn Folder.push(edit self, take line: Line, edit pieces: List<Piece>) {
 pub fn Folder.flush(edit self, edit pieces: List<Piece>) {
   proved require @follows(pieces) and @log.size() <= max_lines
   claim @log == old @log and @log.is_told_by(pieces) and line_count(pieces) == @log.size()
-  claim every code: Int {
-    if old @has_code(pieces, code) { example_count(pieces, code) > 0 }
-  }
+  claim keeps_latest(@log, pieces, old @log, old pieces)
 
   while not @waiting.is_empty() {
     invariant @follows(pieces) and @log == old @log
+    invariant keeps_latest(@log, pieces, old @log, old pieces)
 
     @settle_oldest(edit pieces)
   }
@@ -109,17 +106,23 @@ fn Folder.settle_oldest(edit self, edit pieces: List<Piece>) {
   require @waiting.size > 0
   proved require @follows(pieces) and @log.size() <= max_lines
   claim @follows(pieces) and @log == old @log and @matching == old @matching
-  claim every code: Int {
-    if old @has_code(pieces, code) { @has_code(pieces, code) }
-  }
+  claim keeps_latest(@log, pieces, old @log, old pieces)
 
   if @fold is some(fold) {
     if is_repeated(@waiting, 0, fold.period) {
       tally = fold.tally.plus(Piece.shown(pop_oldest(edit @waiting)).tally())
       @fold = Fold { period: fold.period, tally }
     } else {
+      spec start = line_count(pieces)
+      spec end = start + fold.tally.lines
       pieces.push(:folded(fold))
       release(edit @waiting, fold.period, edit pieces, @log)
+      prove every at in start..end {
+        if @log.entries[at].line.error_code is some(code) { latest_shown(pieces, code) > at }
+      } by {
+        comes_again(@log, start, end, fold.period, at)
+      }
+
       @fold = none
     }
   } else if best_period(@waiting, @longest_cycle) is some(period) {
@@ -143,13 +146,25 @@ fn release(
   claim waiting.size == old waiting.size - count
   claim line_count(pieces) == old line_count(pieces) + count
   claim every code: Int {
-    example_count(pieces, code) + waiting_count(waiting, code)
-      == old (example_count(pieces, code) + waiting_count(waiting, code))
+    latest_shown(pieces, code) == latest_shown(old pieces, code)
+      or latest_shown(pieces, code) > line_count(old pieces)
+  }
+
+  claim every at in line_count(old pieces)..line_count(pieces) {
+    if log.entries[at].line.error_code is some(code) { latest_shown(pieces, code) > at }
   }
 
   for _ in 0..count {
     invariant are_newest(waiting, log) and log.is_told_by(pieces)
     invariant line_count(pieces) + waiting.size == log.size()
+    invariant every code: Int {
+      latest_shown(pieces, code) == latest_shown(old pieces, code)
+        or latest_shown(pieces, code) > line_count(old pieces)
+    }
+
+    invariant every at in line_count(old pieces)..line_count(pieces) {
+      if log.entries[at].line.error_code is some(code) { latest_shown(pieces, code) > at }
+    }
 
     pieces.push(:shown(pop_oldest(edit waiting)))
   }

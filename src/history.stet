@@ -1,7 +1,7 @@
 // Says, for proofs, how pieces relate to the whole log, which the library doesn't store.
 
 import ./lines { Line }
-import ./pieces { Piece, Tally, line_count, lines_in }
+import ./pieces { Piece, Tally, example_count, is_example, latest_shown, line_count }
 
 // Every line that was added, in order.
 pub spec data Log { entries: List<Entry> }
@@ -45,6 +45,16 @@ pub spec fn Log.repeats(self, start: Int, end: Int, period: Int) -> Bool {
   }
 }
 
+// Says that no error in the part of the log that the pieces cover comes after the last example of
+// its code, unless codes may be lacking and it has no example at all.
+pub spec fn Log.has_latest_in(self, pieces: [Piece], may_lack_codes: Bool) -> Bool {
+  line_count(pieces) <= @size() and every at in 0..line_count(pieces) {
+    if @entries[at].line.error_code is some(code) {
+      latest_shown(pieces, code) >= at + 1 or (may_lack_codes and latest_shown(pieces, code) == 0)
+    }
+  }
+}
+
 // Says that `after` tells the same log as `before`, in less detail.
 pub spec fn is_summary(after: [Piece], before: [Piece]) -> Bool {
   line_count(after) == line_count(before) and every log: Log {
@@ -66,4 +76,15 @@ pub proof fn each_piece_is_in_place(log: Log, pieces: [Piece], at: Int) {
   claim log.has_piece_at(pieces[at], line_count(pieces[..at]))
 
   if at < pieces.size - 1 { each_piece_is_in_place(log, pieces[..pieces.size - 1], at) }
+}
+
+// A folded line comes again in the round that follows the fold, which starts at `end`.
+pub proof fn comes_again(log: Log, start: Int, end: Int, period: Int, at: Int) {
+  require log.repeats(start, end + period, period), start <= at < end + period
+  decreases end + period - at
+  claim any later in end..end + period {
+    log.entries[later].line.error_code == log.entries[at].line.error_code
+  }
+
+  if at < end { comes_again(log, start, end, period, at + period) }
 }

@@ -32,6 +32,19 @@ pub spec fn example_count(pieces: [Piece], code: Int) -> Int {
   pieces.count(piece => is_example(piece, code))
 }
 
+// Returns the line number of the last example of `code`, or 0 if it has none.
+pub spec fn latest_shown(pieces: [Piece], code: Int) -> Int {
+  claim 0 <= result <= line_count(pieces)
+  claim (result > 0) == (example_count(pieces, code) > 0)
+
+  last = pieces.last() else return 0
+  if is_example(last, code) {
+    line_count(pieces)
+  } else {
+    latest_shown(pieces[..pieces.size - 1], code)
+  }
+}
+
 // Says that the piece at `at` is an error, and that no later one has its code.
 pub spec fn is_latest_example(pieces: [Piece], at: Int) -> Bool {
   0 <= at < pieces.size
@@ -84,9 +97,13 @@ pub spec fn has_no_code_twice(pieces: [Piece]) -> Bool {
   every code: Int { example_count(pieces, code) <= 1 }
 }
 
-pub spec fn has_all_codes_of(pieces: [Piece], original: [Piece]) -> Bool {
-  every code: Int {
-    if example_count(original, code) > 0 { example_count(pieces, code) > 0 }
+pub spec fn has_every_latest_of(pieces: [Piece], original: [Piece]) -> Bool {
+  every code: Int { latest_shown(pieces, code) == latest_shown(original, code) }
+}
+
+pub spec fn has_only_latest_of(pieces: [Piece], original: [Piece]) -> Bool {
+  has_no_code_twice(pieces) and every code: Int {
+    latest_shown(pieces, code) == 0 or latest_shown(pieces, code) == latest_shown(original, code)
   }
 }
 
@@ -96,8 +113,8 @@ pub fn keep_only(pieces: [Piece], is_chosen: [Bool]) -> List<Piece> {
   proved require line_count(pieces) <= max_lines
   claim is_summary(result, pieces)
   claim if not is_chosen.has(true) { is_one_gap_at_most(result) }
-  claim if chooses_every_latest(pieces, is_chosen) { has_all_codes_of(result, pieces) }
-  claim if chooses_no_earlier_example(pieces, is_chosen) { has_no_code_twice(result) }
+  claim if chooses_every_latest(pieces, is_chosen) { has_every_latest_of(result, pieces) }
+  claim if chooses_no_earlier_example(pieces, is_chosen) { has_only_latest_of(result, pieces) }
 
   var kept = List<Piece>(), gap = Tally {}
   for at, piece in pieces {
@@ -110,16 +127,17 @@ pub fn keep_only(pieces: [Piece], is_chosen: [Bool]) -> List<Piece> {
 
     invariant if chooses_every_latest(pieces, is_chosen) {
       every code: Int {
-        if example_count(pieces, code) > 0 {
-          example_count(kept, code) + example_count(pieces[at..], code) > 0
-        }
+        example_count(pieces[at..], code) > 0
+          or latest_shown(kept, code) == latest_shown(pieces[..at], code)
       }
     }
 
     invariant if chooses_no_earlier_example(pieces, is_chosen) {
       every code: Int {
         example_count(kept, code) == 0
-          or (example_count(kept, code) == 1 and example_count(pieces[at..], code) == 0)
+          or (example_count(kept, code) == 1
+            and example_count(pieces[at..], code) == 0
+            and latest_shown(kept, code) == latest_shown(pieces[..at], code))
       }
     }
 
@@ -127,6 +145,16 @@ pub fn keep_only(pieces: [Piece], is_chosen: [Bool]) -> List<Piece> {
       if log.is_told_by(pieces) { log.has_piece_at(piece, line_count(pieces[..at])) }
     } by {
       each_piece_is_in_place(log, pieces, at)
+    }
+
+    // This step makes the proof much quicker.
+    prove every code: Int {
+      latest_shown(pieces[..at + 1], code)
+        == if is_example(piece, code) {
+          line_count(pieces[..at]) + 1
+        } else {
+          latest_shown(pieces[..at], code)
+        }
     }
 
     if is_kept(pieces, is_chosen, at) {
