@@ -8,9 +8,9 @@ must only panic explicitly
 import ./src/fitting { Budget, Remains }
 import ./src/folding { Folder, shape_of }
 import ./src/lines { Line, printable }
-import ./src/pieces { Piece, line_count }
+import ./src/promises { has_every_latest_error, has_warning, is_true_to, text_is_true }
 import ./src/ranking { Context }
-import ./src/report { is_written_from }
+import ./src/report
 
 pub type Excerpt = report.Excerpt
 pub type Matching = folding.Matching
@@ -61,6 +61,7 @@ pub type Keeper {
   claim @max_line_bytes == min(@options.max_line_bytes, @budget / 4)
   claim @folder.follows(@remains.pieces) and @folder.log.size() == @lines_received
   claim @folder.log.has_latest_in(@remains.pieces, @remains.has_lost_code)
+  claim @folder.log.is_printable()
   claim 0 <= @weight_since_trim <= budgets_per_trim * @budget
 
 export fn Keeper.new(options: Options) -> Keeper fails BadOption {
@@ -124,7 +125,11 @@ fn Keeper.receive(edit self, raw: [u8], error_code: Int?) {
 export fn Keeper.excerpt(self) -> Excerpt {
   claim result.text.size <= @options.budget
   claim result.shown + result.folded + result.omitted == @lines_received
-  claim @is_true_to_log(result)
+  claim is_true_to(result, @folder.log)
+
+  // Whoever has only the text finds the latest example of every error in it, or else the warning.
+  claim has_warning(result.text) == result.may_lack_codes
+  claim has_warning(result.text) or has_every_latest_error(result.text, @folder.log)
 
   // If any error has no example, the excerpt says so, and no error has several.
   claim every entry in @folder.log.entries {
@@ -136,23 +141,8 @@ export fn Keeper.excerpt(self) -> Excerpt {
   var folder = copy @folder, remains = copy @remains
   folder.flush(edit remains.pieces)
   written = remains.report(@context, @budget)
-  prove is_written_from(written.excerpt, written.pieces)
-    and line_count(written.pieces) == @lines_received
-    and @folder.log.is_told_by(written.pieces)
-    and @folder.log.has_latest_in(written.pieces, written.excerpt.may_lack_codes)
+  proof text_is_true(written.excerpt, written.pieces, @folder.log)
   written.into_excerpt()
-}
-
-// Says that the text is made of rows for lines, folds and gaps, under a header that adds them up,
-// and that each row is true of the place in the log where it stands. A code that has a row has
-// one for its latest line, and every code has one unless the text has the warning.
-spec fn Keeper.is_true_to_log(self, excerpt: Excerpt) -> Bool {
-  any pieces: List<Piece> {
-    is_written_from(excerpt, pieces)
-      and line_count(pieces) == @lines_received
-      and @folder.log.is_told_by(pieces)
-      and @folder.log.has_latest_in(pieces, excerpt.may_lack_codes)
-  }
 }
 
 spec fn Keeper.is_one_line_after(self, before: Keeper, text: [u8], error_code: Int?) -> Bool {

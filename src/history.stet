@@ -1,6 +1,6 @@
 // Says, for proofs, how pieces relate to the whole log, which the library doesn't store.
 
-import ./lines { Line }
+import ./lines { Line, has_no_control_byte }
 import ./pieces { Piece, Tally, example_count, is_example, latest_shown, line_count }
 
 // Every line that was added, in order.
@@ -10,6 +10,16 @@ pub spec data Log { entries: List<Entry> }
 pub spec data Entry { line: Line, shape: List<u8> }
 
 pub spec fn Log.size(self) -> Int { @entries.size }
+
+pub spec fn Log.is_printable(self) -> Bool {
+  every entry in @entries { has_no_control_byte(entry.line.text) }
+}
+
+pub spec fn Log.is_latest_of_its_code(self, at: Int) -> Bool {
+  0 <= at < @size()
+    and @entries[at].line.error_code is some(code)
+    and every later in at + 1..@size() { @entries[later].line.error_code != code }
+}
 
 // Says that the pieces follow the log from its start, with nothing skipped or out of order.
 pub spec fn Log.is_told_by(self, pieces: [Piece]) -> Bool {

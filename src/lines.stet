@@ -7,16 +7,32 @@ pub const line_overhead = 8
 
 pub fn Line.weight(self) -> Int { @text.size + line_overhead }
 
+pub spec fn has_no_control_byte(text: [u8]) -> Bool {
+  every byte in text { byte == '\t' or (byte >= ' ' and byte != 0x7f) }
+}
+
 const plain_ascii = ascii_set_where(byte => byte is ' '..='~' | '\t')
 
 // Returns `raw` as UTF-8 with no line break in it, so that a message can't pass for several lines
 // or for a marker. What doesn't fit in `max_bytes` is left out, and its size is noted at the end.
 pub fn printable(raw: [u8], max_bytes: Size) -> Text {
   claim result.size <= max_bytes + 30
+  claim has_no_control_byte(result)
+
+  // Plain text is left as it is, if it fits.
+  spec whole = without_line_ending(raw)
+  claim if whole.size <= max_bytes and every byte in whole { ' ' <= byte <= '~' } {
+    result == whole
+  }
 
   content = without_line_ending(raw)
   var text = "", at: Size = 0
   while at < content.size {
+    invariant has_no_control_byte(text)
+    invariant if content.size <= max_bytes and every byte in content { ' ' <= byte <= '~' } {
+      text == content[..at]
+    }
+
     run = content[at..].first_items(max_bytes - text.size).span(plain_ascii)
     text.add(run.as_str())
     at += run.size
@@ -36,6 +52,8 @@ pub fn printable(raw: [u8], max_bytes: Size) -> Text {
 }
 
 fn without_line_ending(raw: [u8]) -> [u8] {
+  claim raw == result + "\r\n" or raw == result + "\n" or (raw == result and raw.last() != '\n')
+
   raw.strip_suffix("\r\n") else raw.strip_suffix("\n") else raw
 }
 
@@ -43,6 +61,7 @@ fn without_line_ending(raw: [u8]) -> [u8] {
 fn printable_char(content: [u8], at: Size) -> (Text, Size) {
   require at < content.size
   claim 1 <= result.1 <= content.size - at
+  claim has_no_control_byte(result.0)
 
   if content.decode_char(at) is some((char, size))
       and (char == '\t' or not char.is_unsafe_to_print()) {

@@ -1,7 +1,9 @@
 // Writes pieces out as the text of a support file.
 
 import ./pieces { Fold, Piece, example_count, is_one_gap_at_most, line_count, max_lines }
-import ./wording { body_of, folded_count, omitted_count, shown_count, text_of }
+import ./wording {
+  body_of, folded_count, header_of, omitted_count, shown_count, text_of, warning_of,
+}
 
 // A support file, and what it says about the log.
 pub data Excerpt {
@@ -90,6 +92,7 @@ pub fn render(pieces: [Piece], may_lack_codes: Bool) -> Report {
   total = counted(shown + folded + omitted, "line")
   header = "[log of {total}: {shown} shown, {folded} folded, {omitted} omitted]\n"
   warning = if may_lack_codes { missing_codes_warning } else { "" }
+  prove header == header_of(pieces) + "\n" and warning == warning_of(may_lack_codes)
   text = "{header}{warning}{body}"
   Report {
     excerpt: Excerpt { text, shown, folded, omitted, error_codes, may_lack_codes },

@@ -1,6 +1,7 @@
 // Says, for proofs, exactly what the text of an excerpt is. report.stet has to write the same
 // bytes, and shares no code with this.
 
+import ./lines { Line, has_no_control_byte }
 import ./pieces { Piece, line_count, lines_in }
 
 pub spec fn text_of(pieces: [Piece], may_lack_codes: Bool) -> [u8] {
@@ -30,8 +31,10 @@ pub spec fn omitted_count(pieces: [Piece]) -> Int {
 }
 
 pub spec fn warning_of(may_lack_codes: Bool) -> [u8] {
-  if may_lack_codes { "[too many error codes: some may have no example]\n".bytes } else { [] }
+  if may_lack_codes { warning() + "\n" } else { [] }
 }
+
+pub spec fn warning() -> [u8] { "[too many error codes: some may have no example]".bytes }
 
 pub spec fn body_of(pieces: [Piece]) -> [u8] {
   last = pieces.last() else return []
@@ -41,7 +44,7 @@ pub spec fn body_of(pieces: [Piece]) -> [u8] {
 // `number` is that of the piece's last line in the log, which starts at 1.
 pub spec fn row_of(piece: Piece, number: Int) -> [u8] {
   match piece {
-    :shown(line) => signed_decimal(number) + code_phrase(line.error_code) + ": " + line.text
+    :shown(line) => line_row(line, number)
     :folded(fold) => "[... ".bytes
       + lines_phrase(fold.tally.lines)
       + " folded in a cycle of "
@@ -51,6 +54,10 @@ pub spec fn row_of(piece: Piece, number: Int) -> [u8] {
     :gap(tally) =>
       "[... ".bytes + lines_phrase(tally.lines) + " omitted" + errors_phrase(tally.errors) + "]"
   }
+}
+
+pub spec fn line_row(line: Line, number: Int) -> [u8] {
+  signed_decimal(number) + code_phrase(line.error_code) + ": " + line.text
 }
 
 pub spec fn code_phrase(error_code: Int?) -> [u8] {
@@ -67,5 +74,43 @@ pub spec fn errors_phrase(count: Int) -> [u8] {
     ", with 1 error".bytes
   } else {
     ", with ".bytes + signed_decimal(count) + " errors"
+  }
+}
+
+// The text's lines, if no line of the log can pass for several.
+pub spec fn lines_of(pieces: [Piece], may_lack_codes: Bool) -> List<List<u8>> {
+  [header_of(pieces)] + (if may_lack_codes { [warning()] } else { [] }) + rows_of(pieces)
+}
+
+pub spec fn rows_of(pieces: [Piece]) -> List<List<u8>> {
+  last = pieces.last() else return []
+  rows_of(pieces[..pieces.size - 1]) + [row_of(last, line_count(pieces))]
+}
+
+pub proof fn splits_into_lines(pieces: [Piece], may_lack_codes: Bool) {
+  require every piece in pieces {
+    if piece is :shown(line) { has_no_control_byte(line.text) }
+  }
+
+  claim text_of(pieces, may_lack_codes).parts('\n') == lines_of(pieces, may_lack_codes) + [[]]
+
+  body_splits_into_rows(pieces, [])
+  prove not header_of(pieces).has('\n')
+  parts_join(header_of(pieces), '\n', warning_of(may_lack_codes) + body_of(pieces))
+  parts_join(warning(), '\n', body_of(pieces))
+}
+
+proof fn body_splits_into_rows(pieces: [Piece], rest: [u8]) {
+  require every piece in pieces {
+    if piece is :shown(line) { has_no_control_byte(line.text) }
+  }
+
+  claim (body_of(pieces) + rest).parts('\n') == rows_of(pieces) + rest.parts('\n')
+
+  if pieces.last() is some(last) {
+    spec row = row_of(last, line_count(pieces))
+    prove not row.has('\n')
+    parts_join(row, '\n', rest)
+    body_splits_into_rows(pieces[..pieces.size - 1], row + "\n" + rest)
   }
 }
