@@ -5,12 +5,13 @@ pub module
 // A panic would take the customer's server down with it.
 must only panic explicitly
 
-import ./src/fitting { Budget, Remains }
+import ./src/fitting { Budget, Remains, budgets_per_trim }
 import ./src/folding { Folder, shape_of }
 import ./src/lines { Line, printable }
 import ./src/promises { has_every_latest_error, has_warning, is_true_to, text_is_true }
 import ./src/ranking { Context }
 import ./src/report
+import ./src/room { has_had_too_many_codes, too_many_for_the_log, too_many_stays_so }
 
 pub type Excerpt = report.Excerpt
 pub type Matching = folding.Matching
@@ -61,6 +62,7 @@ pub type Keeper {
   claim @max_line_bytes == min(@options.max_line_bytes, @budget / 4)
   claim @folder.follows(@remains.pieces) and @folder.log.size() == @lines_received
   claim @folder.log.has_latest_in(@remains.pieces, @remains.has_lost_code)
+  claim if @remains.has_lost_code { has_had_too_many_codes(@folder.log, @budget) }
   claim @folder.log.is_printable()
   claim 0 <= @weight_since_trim <= budgets_per_trim * @budget
 
@@ -100,11 +102,6 @@ export fn Keeper.add_error(edit self, code: Int, line: [u8]) {
   @receive(line, code)
 }
 
-// Ranking is done in batches, so that its cost for each line doesn't depend on the budget. A trim
-// keeps this many budgets' weight, which covers whatever could fit in an excerpt, and the next one
-// comes when as much again has arrived.
-const budgets_per_trim = 2
-
 fn Keeper.receive(edit self, raw: [u8], error_code: Int?) {
   claim @options == old @options
   claim @lines_received == old @lines_received + 1
@@ -114,9 +111,11 @@ fn Keeper.receive(edit self, raw: [u8], error_code: Int?) {
   line = Line { text: printable(raw, @max_line_bytes), error_code }
   @weight_since_trim += line.weight()
   @folder.push(line, edit @remains.pieces)
+  proof too_many_stays_so(old @folder.log, @folder.log, @budget)
 
   if @weight_since_trim > budgets_per_trim * @budget {
-    @remains = @remains.trimmed(@context, budgets_per_trim * @budget)
+    proof too_many_for_the_log(@folder.log, @remains.pieces, @budget)
+    @remains = @remains.trimmed(@context, @budget)
     @weight_since_trim = 0
   }
 }
@@ -131,6 +130,9 @@ export fn Keeper.excerpt(self) -> Excerpt {
   claim has_warning(result.text) == result.may_lack_codes
   claim has_warning(result.text) or has_every_latest_error(result.text, @folder.log)
 
+  // A code only goes if the latest examples, by themselves, have been too much for the budget.
+  claim if has_warning(result.text) { has_had_too_many_codes(@folder.log, @options.budget) }
+
   // If any error has no example, the excerpt says so, and no error has several.
   claim every entry in @folder.log.entries {
     if entry.line.error_code is some(missing) and not result.error_codes.has(missing) {
@@ -140,6 +142,7 @@ export fn Keeper.excerpt(self) -> Excerpt {
 
   var folder = copy @folder, remains = copy @remains
   folder.flush(edit remains.pieces)
+  proof too_many_for_the_log(@folder.log, remains.pieces, @budget)
   written = remains.report(@context, @budget)
   proof text_is_true(written.excerpt, written.pieces, @folder.log)
   written.into_excerpt()

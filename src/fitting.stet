@@ -2,11 +2,12 @@
 
 import ./history { is_summary }
 import ./pieces {
-  Piece, has_every_latest_of, has_only_latest_of, is_one_gap_at_most, keep_only, line_count,
-  max_lines,
+  Piece, has_no_code_twice, is_errors_and_gaps, has_every_latest_of, has_only_latest_of,
+  is_one_gap_at_most, keep_only, line_count, max_lines,
 }
 import ./ranking { Context, Ranking, rank }
 import ./report { Report, min_budget, render }
+import ./room { has_too_many_codes, is_bare_and_over, too_heavy_is_too_many, weight_at }
 
 pub type Budget = Size where it >= min_budget
 
@@ -29,19 +30,35 @@ pub spec fn is_fair_cut(pieces: [Piece], may_lack_codes: Bool, before: Remains) 
     }
 }
 
-// Keeps as many of the best pieces as weigh `max_weight` together.
-pub fn Remains.trimmed(self, context: Context, max_weight: Int) -> Remains {
+// Ranking is done in batches, so that its cost for each line doesn't depend on the budget. A trim
+// keeps this many budgets' weight, which covers whatever could fit in an excerpt, and the next one
+// comes when as much again has arrived.
+pub const budgets_per_trim = 2
+
+// Keeps as many of the best pieces as an excerpt could ever need.
+pub fn Remains.trimmed(self, context: Context, budget: Budget) -> Remains {
   proved require line_count(@pieces) <= max_lines
+  claim if result.has_lost_code { @has_lost_code or has_too_many_codes(@pieces, budget) }
   claim is_fair_cut(result.pieces, result.has_lost_code, self)
 
   ranking = rank(@pieces, context, @has_lost_code)
-  var count: Size = 0, room = max_weight
-  for at in ranking.best(ranking.size()) {
+  var count: Size = 0, room = budgets_per_trim * budget
+  order = ranking.best(ranking.size())
+  for done, at in order {
+    invariant count == done
+      and room == budgets_per_trim * budget - weight_at(@pieces, order[..done])
+
     if @pieces[at].weight() > room { break }
     room -= @pieces[at].weight()
     count += 1
   }
 
+  prove if count < ranking.essential.size { weight_at(@pieces, ranking.essential) > budget } by {
+    prove ranking.essential == order[..count + 1] + ranking.essential[count + 1..]
+    prove weight_at(@pieces, order[..count + 1]) > budget
+  }
+
+  proof too_heavy_is_too_many(@pieces, ranking.essential, budget)
   @best(ranking, count)
 }
 
@@ -49,6 +66,7 @@ pub fn Remains.trimmed(self, context: Context, max_weight: Int) -> Remains {
 pub fn Remains.report(self, context: Context, budget: Budget) -> Report {
   proved require line_count(@pieces) <= max_lines
   claim result.excerpt.text.size <= budget
+  claim if result.excerpt.may_lack_codes { @has_lost_code or has_too_many_codes(@pieces, budget) }
   claim result.excerpt.line_count() == line_count(@pieces)
   claim is_fair_cut(result.pieces, result.excerpt.may_lack_codes, self)
 
@@ -59,12 +77,26 @@ pub fn Remains.report(self, context: Context, budget: Budget) -> Report {
   // A short line can take less room than the gap that replaces it, so more may fit where less
   // doesn't. The counts that matter most are tried first, so that the search can't miss them.
   var best = @report_of_best(ranking, 0), enough: Size = 0, too_many = ranking.size()
-  for count in [ranking.essential.size, ranking.essential.size + ranking.first_examples] {
+  for tried, count in [ranking.essential.size, ranking.essential.size + ranking.first_examples] {
+    invariant best.excerpt.may_lack_codes == (@has_lost_code or enough < ranking.essential.size)
+    invariant if tried > 0 and enough < ranking.essential.size {
+      @has_lost_code or has_too_many_codes(@pieces, budget)
+    }
+
     candidate = @report_of_best(ranking, count)
+    prove if tried == 0 and not @has_lost_code and candidate.excerpt.text.size > budget {
+      is_bare_and_over(candidate.pieces, budget)
+    }
+
     if candidate.excerpt.text.size <= budget { (best, enough) = (candidate, count) }
   }
 
   while enough + 1 < too_many {
+    invariant best.excerpt.may_lack_codes == (@has_lost_code or enough < ranking.essential.size)
+    invariant if enough < ranking.essential.size {
+      @has_lost_code or has_too_many_codes(@pieces, budget)
+    }
+
     count = enough + (too_many - enough) / 2
     candidate = @report_of_best(ranking, count)
     if candidate.excerpt.text.size <= budget {
@@ -82,6 +114,11 @@ fn Remains.report_of_best(self, ranking: Ranking, count: Size) -> Report {
   proved require ranking.is_fair(@pieces, @has_lost_code)
   claim is_fair_cut(result.pieces, result.excerpt.may_lack_codes, self)
   claim result.excerpt.line_count() == line_count(@pieces)
+  claim result.excerpt.may_lack_codes == (@has_lost_code or count < ranking.essential.size)
+  claim if count == ranking.essential.size {
+    is_errors_and_gaps(result.pieces) and has_no_code_twice(result.pieces)
+  }
+
   claim if count == 0 { result.excerpt.text.size <= min_budget }
 
   kept = @best(ranking, count)
@@ -92,6 +129,11 @@ fn Remains.best(self, ranking: Ranking, count: Size) -> Remains {
   proved require line_count(@pieces) <= max_lines
   proved require ranking.is_fair(@pieces, @has_lost_code)
   claim is_fair_cut(result.pieces, result.has_lost_code, self)
+  claim result.has_lost_code == (@has_lost_code or count < ranking.essential.size)
+  claim if count == ranking.essential.size {
+    is_errors_and_gaps(result.pieces) and has_no_code_twice(result.pieces)
+  }
+
   claim if count == 0 { is_one_gap_at_most(result.pieces) }
 
   is_chosen = marked(ranking.best(count), @pieces.size)

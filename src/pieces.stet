@@ -53,6 +53,12 @@ pub spec fn is_latest_example(pieces: [Piece], at: Int) -> Bool {
     and every later in at + 1..pieces.size { not is_example(pieces[later], code) }
 }
 
+pub spec fn lists_latest_examples(positions: [Size], pieces: [Piece]) -> Bool {
+  (every at in positions { is_latest_example(pieces, at) }) and every at in 0..pieces.size {
+    if is_latest_example(pieces, at) { positions.has(at) }
+  }
+}
+
 pub fn Tally.plus(self, more: Tally) -> Tally {
   proved require @lines + more.lines <= max_lines
 
@@ -69,7 +75,40 @@ pub fn Piece.tally(self) -> Tally {
 
 // Returns what a piece is charged while it's stored, which is at most twice its size in an excerpt.
 pub fn Piece.weight(self) -> Int {
+  claim result == weight_of(self)
+
   if self is :shown(line) { line.weight() } else { line_overhead }
+}
+
+pub spec fn weight_of(piece: Piece) -> Int {
+  8 + if piece is :shown(line) { line.text.size } else { 0 }
+}
+
+pub spec fn shown_weight(pieces: [Piece]) -> Int {
+  pieces.sum(piece => if piece is :shown(_) { weight_of(piece) } else { 0 })
+}
+
+pub spec fn chosen_weight(pieces: [Piece], is_chosen: [Bool]) -> Int {
+  at = is_chosen.size - 1
+  if not 0 <= at < pieces.size { return 0 }
+  chosen_weight(pieces, is_chosen[..at]) + if is_chosen[at] { weight_of(pieces[at]) } else { 0 }
+}
+
+// Says that each piece is an error or a gap, and that no gap is empty or follows another.
+pub spec fn is_errors_and_gaps(pieces: [Piece]) -> Bool {
+  every at, piece in pieces {
+    match piece {
+      :shown(line) => line.error_code is not none
+      :folded(_) => false
+      :gap(tally) => tally.lines > 0 and (at == 0 or pieces[at - 1] is :shown(_))
+    }
+  }
+}
+
+pub spec fn chooses_only_errors(pieces: [Piece], is_chosen: [Bool]) -> Bool {
+  is_chosen.size == pieces.size and every at in 0..pieces.size {
+    if is_chosen[at] { pieces[at] is :shown(line) and line.error_code is not none }
+  }
 }
 
 // Returns the code of the error that this piece is an example of.
@@ -115,10 +154,22 @@ pub fn keep_only(pieces: [Piece], is_chosen: [Bool]) -> List<Piece> {
   claim if not is_chosen.has(true) { is_one_gap_at_most(result) }
   claim if chooses_every_latest(pieces, is_chosen) { has_every_latest_of(result, pieces) }
   claim if chooses_no_earlier_example(pieces, is_chosen) { has_only_latest_of(result, pieces) }
+  claim if chooses_only_errors(pieces, is_chosen) {
+    is_errors_and_gaps(result) and shown_weight(result) == chosen_weight(pieces, is_chosen)
+  }
+
+  claim result.size <= pieces.size
 
   var kept = List<Piece>(), gap = Tally {}
   for at, piece in pieces {
     invariant line_count(kept) + gap.lines == line_count(pieces[..at])
+    invariant kept.size + min(gap.lines, 1) <= at
+    invariant if chooses_only_errors(pieces, is_chosen) {
+      is_errors_and_gaps(kept)
+        and kept.last() is not some(:gap(_))
+        and shown_weight(kept) == chosen_weight(pieces, is_chosen[..at])
+    }
+
     invariant every log: Log {
       if log.is_told_by(pieces) {
         log.is_told_by(kept) and log.has_tally_at(gap, line_count(kept))

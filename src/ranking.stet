@@ -1,7 +1,7 @@
 // Puts a log's pieces in the order that they deserve room. Whatever is kept is a prefix of that
 // order.
 
-import ./pieces { Piece, has_round, is_example, is_latest_example }
+import ./pieces { Piece, has_round, is_example, is_latest_example, lists_latest_examples }
 
 // Each list holds positions of pieces, best first.
 pub data Ranking {
@@ -16,16 +16,11 @@ pub data Ranking {
 // Says that a ranking can't put a second example of one code ahead of the last one of another.
 pub spec fn Ranking.is_fair(self, pieces: [Piece], has_lost_code: Bool) -> Bool {
   lists_latest_examples(@essential, pieces)
+    and (every at: Size { @essential.count_of(at) <= 1 })
     and @first_examples <= @extra.size
     and every at in @extra {
       at < pieces.size and if has_lost_code { pieces[at].error_code() is none }
     }
-}
-
-pub spec fn lists_latest_examples(positions: [Size], pieces: [Piece]) -> Bool {
-  (every at in positions { is_latest_example(pieces, at) }) and every at in 0..pieces.size {
-    if is_latest_example(pieces, at) { positions.has(at) }
-  }
 }
 
 pub fn Ranking.size(self) -> Int { @essential.size + @extra.size }
@@ -66,11 +61,16 @@ pub fn rank(pieces: [Piece], context: Context, has_lost_code: Bool) -> Ranking {
 // Returns the position of each code's latest example, newest first.
 fn latest_examples(pieces: [Piece]) -> List<Size> {
   claim lists_latest_examples(result, pieces)
+  claim every at: Size { result.count_of(at) <= 1 }
 
   var seen = Set<Int>(), found = List<Size>()
   for at, piece in reverse pieces {
     invariant every code: Int {
       seen.has(code) == any i in at..pieces.size { is_example(pieces[i], code) }
+    }
+
+    invariant every i: Size {
+      found.count_of(i) <= if i >= at { 1 } else { 0 }
     }
 
     invariant every i in at..pieces.size {
@@ -100,10 +100,14 @@ fn first_examples(pieces: [Piece]) -> List<Size> {
 fn from_both_ends(positions: [Size]) -> List<Size> {
   claim every at in result { positions.has(at) }
   claim every at in positions { result.has(at) }
+  claim every at: Size { result.count_of(at) == positions.count_of(at) }
 
   var order = List<Size>(), front = 0, back = positions.size
   while front < back {
     invariant every i in 0..positions.size { front <= i < back or order.has(positions[i]) }
+    invariant every at: Size {
+      order.count_of(at) + positions[front..back].count_of(at) == positions.count_of(at)
+    }
 
     if order.size % 2 == 0 {
       order.push(positions[front])
