@@ -5,10 +5,13 @@ pub module
 // A panic would take the customer's server down with it.
 must only panic explicitly
 
-import ./src/fitting { Budget, Remains, budgets_per_trim }
+import ./src/fitting { Budget, Remains, budgets_per_trim, longest_line }
 import ./src/folding { Folder, shape_of }
+import ./src/history { shown_lines_are_printable }
 import ./src/lines { Line, printable }
-import ./src/promises { has_every_latest_error, has_warning, is_true_to, text_is_true }
+import ./src/promises {
+  has_every_latest_error, has_last_error, has_warning, is_true_to, text_is_true,
+}
 import ./src/ranking { Context }
 import ./src/report
 import ./src/room { has_had_too_many_codes, too_many_for_the_log, too_many_stays_so }
@@ -63,7 +66,7 @@ pub type Keeper {
   claim @folder.follows(@remains.pieces) and @folder.log.size() == @lines_received
   claim @folder.log.has_latest_in(@remains.pieces, @remains.has_lost_code)
   claim if @remains.has_lost_code { has_had_too_many_codes(@folder.log, @budget) }
-  claim @folder.log.is_printable()
+  claim @folder.log.is_printable(longest_line(@budget))
   claim 0 <= @weight_since_trim <= budgets_per_trim * @budget
 
 export fn Keeper.new(options: Options) -> Keeper fails BadOption {
@@ -115,6 +118,7 @@ fn Keeper.receive(edit self, raw: [u8], error_code: Int?) {
 
   if @weight_since_trim > budgets_per_trim * @budget {
     proof too_many_for_the_log(@folder.log, @remains.pieces, @budget)
+    proof shown_lines_are_printable(@folder.log, @remains.pieces, longest_line(@budget))
     @remains = @remains.trimmed(@context, @budget)
     @weight_since_trim = 0
   }
@@ -133,6 +137,9 @@ export fn Keeper.excerpt(self) -> Excerpt {
   // A code only goes if the latest examples, by themselves, have been too much for the budget.
   claim if has_warning(result.text) { has_had_too_many_codes(@folder.log, @options.budget) }
 
+  // Even then, the most recent error is there.
+  claim has_last_error(result.text, @folder.log)
+
   // If any error has no example, the excerpt says so, and no error has several.
   claim every entry in @folder.log.entries {
     if entry.line.error_code is some(missing) and not result.error_codes.has(missing) {
@@ -143,8 +150,9 @@ export fn Keeper.excerpt(self) -> Excerpt {
   var folder = copy @folder, remains = copy @remains
   folder.flush(edit remains.pieces)
   proof too_many_for_the_log(@folder.log, remains.pieces, @budget)
+  proof shown_lines_are_printable(@folder.log, remains.pieces, longest_line(@budget))
   written = remains.report(@context, @budget)
-  proof text_is_true(written.excerpt, written.pieces, @folder.log)
+  proof text_is_true(written.excerpt, written.pieces, @folder.log, longest_line(@budget))
   written.into_excerpt()
 }
 

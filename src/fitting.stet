@@ -2,14 +2,21 @@
 
 import ./history { is_summary }
 import ./pieces {
-  Piece, has_no_code_twice, is_errors_and_gaps, has_every_latest_of, has_only_latest_of,
-  is_one_gap_at_most, keep_only, line_count, max_lines,
+  Piece, has_no_line_over, newest_error, shown_count, shown_weight, has_no_code_twice,
+  is_errors_and_gaps, has_every_latest_of, has_only_latest_of, is_one_gap_at_most, keep_only,
+  line_count, max_lines,
 }
 import ./ranking { Context, Ranking, rank }
 import ./report { Report, min_budget, render }
-import ./room { has_too_many_codes, is_bare_and_over, too_heavy_is_too_many, weight_at }
+import ./room {
+  has_too_many_codes, is_bare_and_over, mask_of, one_error_fits, too_heavy_is_too_many, weight_at,
+  weights_of_positions,
+}
 
 pub type Budget = Size where it >= min_budget
+
+// A line is cut at a quarter of the budget, and then has a note of what's missing.
+pub spec fn longest_line(budget: Int) -> Int { budget / 4 + 30 }
 
 // What's left of a log.
 pub data Remains {
@@ -38,6 +45,8 @@ pub const budgets_per_trim = 2
 // Keeps as many of the best pieces as an excerpt could ever need.
 pub fn Remains.trimmed(self, context: Context, budget: Budget) -> Remains {
   proved require line_count(@pieces) <= max_lines
+    and has_no_line_over(@pieces, longest_line(budget))
+  claim newest_error(result.pieces) == newest_error(@pieces)
   claim if result.has_lost_code { @has_lost_code or has_too_many_codes(@pieces, budget) }
   claim is_fair_cut(result.pieces, result.has_lost_code, self)
 
@@ -65,6 +74,8 @@ pub fn Remains.trimmed(self, context: Context, budget: Budget) -> Remains {
 // Returns an excerpt of the best pieces that fits, and that wouldn't with the next best as well.
 pub fn Remains.report(self, context: Context, budget: Budget) -> Report {
   proved require line_count(@pieces) <= max_lines
+    and has_no_line_over(@pieces, longest_line(budget))
+  claim newest_error(result.pieces) == newest_error(@pieces)
   claim result.excerpt.text.size <= budget
   claim if result.excerpt.may_lack_codes { @has_lost_code or has_too_many_codes(@pieces, budget) }
   claim result.excerpt.line_count() == line_count(@pieces)
@@ -79,6 +90,10 @@ pub fn Remains.report(self, context: Context, budget: Budget) -> Report {
   var best = @report_of_best(ranking, 0), enough: Size = 0, too_many = ranking.size()
   for tried, count in [ranking.essential.size, ranking.essential.size + ranking.first_examples] {
     invariant best.excerpt.may_lack_codes == (@has_lost_code or enough < ranking.essential.size)
+    invariant if enough > 0 or ranking.essential.is_empty() {
+      newest_error(best.pieces) == newest_error(@pieces)
+    }
+
     invariant if tried > 0 and enough < ranking.essential.size {
       @has_lost_code or has_too_many_codes(@pieces, budget)
     }
@@ -92,7 +107,12 @@ pub fn Remains.report(self, context: Context, budget: Budget) -> Report {
   }
 
   while enough + 1 < too_many {
+    invariant ranking.essential.is_empty() or too_many > 1
     invariant best.excerpt.may_lack_codes == (@has_lost_code or enough < ranking.essential.size)
+    invariant if enough > 0 or ranking.essential.is_empty() {
+      newest_error(best.pieces) == newest_error(@pieces)
+    }
+
     invariant if enough < ranking.essential.size {
       @has_lost_code or has_too_many_codes(@pieces, budget)
     }
@@ -119,9 +139,18 @@ fn Remains.report_of_best(self, ranking: Ranking, count: Size) -> Report {
     is_errors_and_gaps(result.pieces) and has_no_code_twice(result.pieces)
   }
 
+  claim if count > 0 or ranking.essential.is_empty() {
+    newest_error(result.pieces) == newest_error(@pieces)
+  }
+
+  claim if 1 == count <= ranking.essential.size {
+    result.excerpt.text.size <= 330 + weight_at(@pieces, ranking.essential[..1])
+  }
+
   claim if count == 0 { result.excerpt.text.size <= min_budget }
 
   kept = @best(ranking, count)
+  proof if 1 == count <= ranking.essential.size { one_error_fits(kept.pieces, kept.has_lost_code) }
   render(kept.pieces, kept.has_lost_code)
 }
 
@@ -134,9 +163,22 @@ fn Remains.best(self, ranking: Ranking, count: Size) -> Remains {
     is_errors_and_gaps(result.pieces) and has_no_code_twice(result.pieces)
   }
 
+  claim if count > 0 or ranking.essential.is_empty() {
+    newest_error(result.pieces) == newest_error(@pieces)
+  }
+
+  claim if count <= ranking.essential.size {
+    is_errors_and_gaps(result.pieces)
+      and shown_count(result.pieces) <= count
+      and shown_weight(result.pieces) <= weight_at(@pieces, ranking.essential[..count])
+  }
+
   claim if count == 0 { is_one_gap_at_most(result.pieces) }
 
-  is_chosen = marked(ranking.best(count), @pieces.size)
+  positions = ranking.best(count)
+  is_chosen = marked(positions, @pieces.size)
+  proof weights_of_positions(@pieces, positions)
+  prove is_chosen == mask_of(positions, @pieces.size)
   Remains {
     pieces: keep_only(@pieces, is_chosen),
     has_lost_code: @has_lost_code or count < ranking.essential.size,
@@ -145,7 +187,7 @@ fn Remains.best(self, ranking: Ranking, count: Size) -> Remains {
 
 fn marked(positions: [Size], size: Size) -> List<Bool> {
   proved require every at in positions { at < size }
-  claim result.size == size
+  claim result.size == size and result.count_of(true) <= positions.size
   claim every at in 0..size { result[at] == positions.has(at) }
 
   var is_marked = List.filled(size, false)

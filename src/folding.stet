@@ -4,7 +4,7 @@
 import crc
 import ./history { Entry, Log, comes_again, later_lines_change_nothing }
 import ./lines { Line }
-import ./pieces { Fold, Piece, Tally, latest_shown, line_count, max_lines }
+import ./pieces { Fold, Piece, Tally, latest_shown, line_count, max_lines, newest_error }
 
 // Which lines count as repeats of each other. They always need the same error code, or none.
 pub type Matching = ignoring_numbers | exact
@@ -145,6 +145,7 @@ fn release(
   claim are_newest(waiting, log) and log.is_told_by(pieces)
   claim waiting.size == old waiting.size - count
   claim line_count(pieces) == old line_count(pieces) + count
+  claim newest_error(pieces) >= newest_error(old pieces)
   claim every code: Int {
     latest_shown(pieces, code) == latest_shown(old pieces, code)
       or latest_shown(pieces, code) > line_count(old pieces)
@@ -157,6 +158,7 @@ fn release(
   for _ in 0..count {
     invariant are_newest(waiting, log) and log.is_told_by(pieces)
     invariant line_count(pieces) + waiting.size == log.size()
+    invariant newest_error(pieces) >= newest_error(old pieces)
     invariant every code: Int {
       latest_shown(pieces, code) == latest_shown(old pieces, code)
         or latest_shown(pieces, code) > line_count(old pieces)

@@ -1,7 +1,7 @@
 // Says, for proofs, how pieces relate to the whole log, which the library doesn't store.
 
 import ./lines { Line, has_no_control_byte }
-import ./pieces { Piece, Tally, example_count, is_example, latest_shown, line_count }
+import ./pieces { Piece, Tally, has_no_line_over, latest_shown, line_count, newest_error }
 
 // Every line that was added, in order.
 pub spec data Log { entries: List<Entry> }
@@ -11,14 +11,22 @@ pub spec data Entry { line: Line, shape: List<u8> }
 
 pub spec fn Log.size(self) -> Int { @entries.size }
 
-pub spec fn Log.is_printable(self) -> Bool {
-  every entry in @entries { has_no_control_byte(entry.line.text) }
+pub spec fn Log.is_printable(self, max_bytes: Int) -> Bool {
+  every entry in @entries {
+    has_no_control_byte(entry.line.text) and entry.line.text.size <= max_bytes
+  }
 }
 
 pub spec fn Log.is_latest_of_its_code(self, at: Int) -> Bool {
   0 <= at < @size()
     and @entries[at].line.error_code is some(code)
     and every later in at + 1..@size() { @entries[later].line.error_code != code }
+}
+
+pub spec fn Log.is_last_error(self, at: Int) -> Bool {
+  0 <= at < @size()
+    and @entries[at].line.error_code is not none
+    and every later in at + 1..@size() { @entries[later].line.error_code is none }
 }
 
 // Says that the pieces follow the log from its start, with nothing skipped or out of order.
@@ -56,11 +64,13 @@ pub spec fn Log.repeats(self, start: Int, end: Int, period: Int) -> Bool {
 }
 
 // Says that no error in the part of the log that the pieces cover comes after the last example of
-// its code, unless codes may be lacking and it has no example at all.
+// its code. If codes may be lacking, one may have no example at all, but only if a later error is
+// shown.
 pub spec fn Log.has_latest_in(self, pieces: [Piece], may_lack_codes: Bool) -> Bool {
   line_count(pieces) <= @size() and every at in 0..line_count(pieces) {
     if @entries[at].line.error_code is some(code) {
-      latest_shown(pieces, code) >= at + 1 or (may_lack_codes and latest_shown(pieces, code) == 0)
+      latest_shown(pieces, code) >= at + 1
+        or (may_lack_codes and latest_shown(pieces, code) == 0 and newest_error(pieces) >= at + 1)
     }
   }
 }
@@ -86,6 +96,23 @@ pub proof fn each_piece_is_in_place(log: Log, pieces: [Piece], at: Int) {
   claim log.has_piece_at(pieces[at], line_count(pieces[..at]))
 
   if at < pieces.size - 1 { each_piece_is_in_place(log, pieces[..pieces.size - 1], at) }
+}
+
+pub proof fn shown_lines_are_printable(log: Log, pieces: [Piece], max_bytes: Int) {
+  require log.is_told_by(pieces), log.is_printable(max_bytes)
+  claim every piece in pieces {
+    if piece is :shown(line) { has_no_control_byte(line.text) }
+  }
+
+  claim has_no_line_over(pieces, max_bytes)
+
+  prove every at in 0..pieces.size {
+    if pieces[at] is :shown(line) {
+      has_no_control_byte(line.text) and line.text.size <= max_bytes
+    }
+  } by {
+    each_piece_is_in_place(log, pieces, at)
+  }
 }
 
 // A folded line comes again in the round that follows the fold, which starts at `end`.

@@ -21,6 +21,8 @@ pub spec fn lines_in(piece: Piece) -> Int {
 
 pub spec fn line_count(pieces: [Piece]) -> Int { pieces.sum(piece => lines_in(piece)) }
 
+pub spec fn shown_count(pieces: [Piece]) -> Int { pieces.count(piece => piece is :shown(_)) }
+
 // A keeper counts its lines in a Size, so the count of any part of its log fits in one.
 pub const max_lines = 1 << 56
 
@@ -32,9 +34,25 @@ pub spec fn example_count(pieces: [Piece], code: Int) -> Int {
   pieces.count(piece => is_example(piece, code))
 }
 
+pub spec fn is_error(piece: Piece) -> Bool { piece is :shown(line) and line.error_code is not none }
+
+// Returns the line number of the last error that's shown, or 0 if there's none.
+pub spec fn newest_error(pieces: [Piece]) -> Int {
+  claim 0 <= result <= line_count(pieces)
+
+  last = pieces.last() else return 0
+  if is_error(last) { line_count(pieces) } else { newest_error(pieces[..pieces.size - 1]) }
+}
+
+pub spec fn is_newest_error(pieces: [Piece], at: Int) -> Bool {
+  0 <= at < pieces.size
+    and is_error(pieces[at])
+    and every later in at + 1..pieces.size { not is_error(pieces[later]) }
+}
+
 // Returns the line number of the last example of `code`, or 0 if it has none.
 pub spec fn latest_shown(pieces: [Piece], code: Int) -> Int {
-  claim 0 <= result <= line_count(pieces)
+  claim 0 <= result <= newest_error(pieces)
   claim (result > 0) == (example_count(pieces, code) > 0)
 
   last = pieces.last() else return 0
@@ -107,13 +125,19 @@ pub spec fn is_errors_and_gaps(pieces: [Piece]) -> Bool {
 
 pub spec fn chooses_only_errors(pieces: [Piece], is_chosen: [Bool]) -> Bool {
   is_chosen.size == pieces.size and every at in 0..pieces.size {
-    if is_chosen[at] { pieces[at] is :shown(line) and line.error_code is not none }
+    if is_chosen[at] { is_error(pieces[at]) }
   }
 }
 
 // Returns the code of the error that this piece is an example of.
 pub fn Piece.error_code(self) -> Int? {
   if self is :shown(line) { line.error_code } else { none }
+}
+
+pub spec fn has_no_line_over(pieces: [Piece], max_bytes: Int) -> Bool {
+  every piece in pieces {
+    if piece is :shown(line) { line.text.size <= max_bytes }
+  }
 }
 
 pub spec fn is_one_gap_at_most(pieces: [Piece]) -> Bool {
@@ -123,6 +147,12 @@ pub spec fn is_one_gap_at_most(pieces: [Piece]) -> Bool {
 pub spec fn chooses_every_latest(pieces: [Piece], is_chosen: [Bool]) -> Bool {
   is_chosen.size == pieces.size and every at in 0..pieces.size {
     if is_latest_example(pieces, at) { is_chosen[at] }
+  }
+}
+
+pub spec fn chooses_newest_error(pieces: [Piece], is_chosen: [Bool]) -> Bool {
+  is_chosen.size == pieces.size and every at in 0..pieces.size {
+    if is_newest_error(pieces, at) { is_chosen[at] }
   }
 }
 
@@ -158,7 +188,9 @@ pub fn keep_only(pieces: [Piece], is_chosen: [Bool]) -> List<Piece> {
     is_errors_and_gaps(result) and shown_weight(result) == chosen_weight(pieces, is_chosen)
   }
 
+  claim if chooses_newest_error(pieces, is_chosen) { newest_error(result) == newest_error(pieces) }
   claim result.size <= pieces.size
+  claim shown_count(result) <= is_chosen.count_of(true)
 
   var kept = List<Piece>(), gap = Tally {}
   for at, piece in pieces {
@@ -168,6 +200,12 @@ pub fn keep_only(pieces: [Piece], is_chosen: [Bool]) -> List<Piece> {
       is_errors_and_gaps(kept)
         and kept.last() is not some(:gap(_))
         and shown_weight(kept) == chosen_weight(pieces, is_chosen[..at])
+    }
+
+    invariant shown_count(kept) <= is_chosen[..at].count_of(true)
+    invariant if chooses_newest_error(pieces, is_chosen) {
+      (any later in at..pieces.size { is_error(pieces[later]) })
+        or newest_error(kept) == newest_error(pieces[..at])
     }
 
     invariant every log: Log {

@@ -1,8 +1,7 @@
 // Says, for proofs, what the text of an excerpt promises about the whole log.
 
-import ./history { Log, each_piece_is_in_place }
-import ./lines { has_no_control_byte }
-import ./pieces { Piece, is_example, latest_shown, line_count }
+import ./history { Log, shown_lines_are_printable }
+import ./pieces { Piece, latest_shown, line_count, newest_error }
 import ./report { Excerpt, is_written_from }
 import ./wording { line_row, lines_of, rows_of, splits_into_lines, warning }
 
@@ -38,10 +37,17 @@ pub spec fn has_every_latest_error(text: [u8], log: Log) -> Bool {
   }
 }
 
-pub proof fn text_is_true(excerpt: Excerpt, pieces: [Piece], log: Log) {
+pub spec fn has_last_error(text: [u8], log: Log) -> Bool {
+  every at in 0..log.size() {
+    if log.is_last_error(at) { has_line(text, log, at) }
+  }
+}
+
+pub proof fn text_is_true(excerpt: Excerpt, pieces: [Piece], log: Log, max_bytes: Int) {
   require is_written_from(excerpt, pieces), are_true_to(pieces, log, excerpt.may_lack_codes)
-  require log.is_printable(), pieces.size <= 1 << 48
+  require log.is_printable(max_bytes), pieces.size <= 1 << 48
   claim reads_as(excerpt, pieces) and is_true_to(excerpt, log)
+  claim has_last_error(excerpt.text, log)
   claim has_warning(excerpt.text) == excerpt.may_lack_codes
   claim every at in 0..log.size() {
     if log.is_latest_of_its_code(at)
@@ -51,12 +57,8 @@ pub proof fn text_is_true(excerpt: Excerpt, pieces: [Piece], log: Log) {
     }
   }
 
-  prove every at in 0..pieces.size {
-    if pieces[at] is :shown(line) { has_no_control_byte(line.text) }
-  } by {
-    each_piece_is_in_place(log, pieces, at)
-  }
-
+  shown_lines_are_printable(log, pieces, max_bytes)
+  newest_error_has_a_row(pieces, log)
   splits_into_lines(pieces, excerpt.may_lack_codes)
   no_row_is_the_warning(pieces)
   prove every at in 0..log.size() {
@@ -89,4 +91,17 @@ proof fn latest_example_has_a_row(pieces: [Piece], log: Log, code: Int) {
   if pieces.size > 0 {
     latest_example_has_a_row(pieces[..pieces.size - 1], log, code)
   }
+}
+
+proof fn newest_error_has_a_row(pieces: [Piece], log: Log) {
+  require log.is_told_by(pieces)
+
+  spec number = newest_error(pieces)
+  claim if number > 0 {
+    number <= log.size()
+      and log.entries[number - 1].line.error_code is not none
+      and rows_of(pieces).has(line_row(log.entries[number - 1].line, number))
+  }
+
+  if pieces.size > 0 { newest_error_has_a_row(pieces[..pieces.size - 1], log) }
 }

@@ -1,7 +1,9 @@
 // Puts a log's pieces in the order that they deserve room. Whatever is kept is a prefix of that
 // order.
 
-import ./pieces { Piece, has_round, is_example, is_latest_example, lists_latest_examples }
+import ./pieces {
+  Piece, has_round, is_example, is_error, is_latest_example, is_newest_error, lists_latest_examples,
+}
 
 // Each list holds positions of pieces, best first.
 pub data Ranking {
@@ -17,10 +19,17 @@ pub data Ranking {
 pub spec fn Ranking.is_fair(self, pieces: [Piece], has_lost_code: Bool) -> Bool {
   lists_latest_examples(@essential, pieces)
     and (every at: Size { @essential.count_of(at) <= 1 })
+    and starts_with_newest_error(@essential, pieces)
     and @first_examples <= @extra.size
     and every at in @extra {
       at < pieces.size and if has_lost_code { pieces[at].error_code() is none }
     }
+}
+
+spec fn starts_with_newest_error(positions: [Size], pieces: [Piece]) -> Bool {
+  every at in 0..pieces.size {
+    if is_newest_error(pieces, at) { positions.size > 0 and positions[0] == at }
+  }
 }
 
 pub fn Ranking.size(self) -> Int { @essential.size + @extra.size }
@@ -60,7 +69,7 @@ pub fn rank(pieces: [Piece], context: Context, has_lost_code: Bool) -> Ranking {
 
 // Returns the position of each code's latest example, newest first.
 fn latest_examples(pieces: [Piece]) -> List<Size> {
-  claim lists_latest_examples(result, pieces)
+  claim lists_latest_examples(result, pieces) and starts_with_newest_error(result, pieces)
   claim every at: Size { result.count_of(at) <= 1 }
 
   var seen = Set<Int>(), found = List<Size>()
@@ -100,10 +109,17 @@ fn first_examples(pieces: [Piece]) -> List<Size> {
 fn from_both_ends(positions: [Size]) -> List<Size> {
   claim every at in result { positions.has(at) }
   claim every at in positions { result.has(at) }
+  claim result.first() == positions.first()
   claim every at: Size { result.count_of(at) == positions.count_of(at) }
 
   var order = List<Size>(), front = 0, back = positions.size
   while front < back {
+    invariant if order.is_empty() {
+      front == 0 and back == positions.size
+    } else {
+      order.first() == positions.first()
+    }
+
     invariant every i in 0..positions.size { front <= i < back or order.has(positions[i]) }
     invariant every at: Size {
       order.count_of(at) + positions[front..back].count_of(at) == positions.count_of(at)

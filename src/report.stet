@@ -1,9 +1,9 @@
 // Writes pieces out as the text of a support file.
 
-import ./pieces { Fold, Piece, example_count, is_one_gap_at_most, line_count, max_lines }
-import ./wording {
-  body_of, folded_count, header_of, omitted_count, shown_count, text_of, warning_of,
+import ./pieces {
+  Fold, Piece, example_count, is_one_gap_at_most, line_count, max_lines, shown_count,
 }
+import ./wording { body_of, folded_count, header_of, omitted_count, text_of, warning_of }
 
 // A support file, and what it says about the log.
 pub data Excerpt {

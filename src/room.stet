@@ -2,11 +2,11 @@
 
 import ./history { Log, is_summary, later_lines_change_nothing }
 import ./pieces {
-  Piece, chosen_weight, has_every_latest_of, has_no_code_twice, is_errors_and_gaps,
+  Piece, shown_count, chosen_weight, has_every_latest_of, has_no_code_twice, is_errors_and_gaps,
   is_latest_example, keep_only, line_count, lists_latest_examples, max_lines, shown_weight,
   weight_of,
 }
-import ./wording { body_of, text_of }
+import ./wording { body_of, folded_count, omitted_count, row_of, text_of }
 
 // Says that at some point in the log, an excerpt of nothing but each code's latest example, with
 // one gap between them, would have been over the budget.
@@ -118,4 +118,22 @@ proof fn one_more_chosen(pieces: [Piece], is_chosen: [Bool], at: Int) {
   } else {
     prove is_chosen.with_item_at(at, true)[..last] == is_chosen[..last]
   }
+}
+
+// One error with a gap on each side fits in any budget, however large their counts are.
+pub proof fn one_error_fits(pieces: [Piece], may_lack_codes: Bool) {
+  require is_errors_and_gaps(pieces), shown_count(pieces) <= 1, line_count(pieces) <= max_lines
+  claim text_of(pieces, may_lack_codes).size <= 330 + shown_weight(pieces)
+
+  size_of_errors_and_gaps(pieces)
+}
+
+proof fn size_of_errors_and_gaps(pieces: [Piece]) {
+  require is_errors_and_gaps(pieces), line_count(pieces) <= max_lines
+
+  spec gaps = shown_count(pieces) + if pieces.last() is some(:gap(_)) { 1 } else { 0 }
+  claim body_of(pieces).size <= shown_weight(pieces) + 43 * shown_count(pieces) + 75 * gaps
+  claim folded_count(pieces) == 0 and 0 <= omitted_count(pieces) <= line_count(pieces)
+
+  if pieces.size > 0 { size_of_errors_and_gaps(pieces[..pieces.size - 1]) }
 }

@@ -2,7 +2,7 @@
 // bytes, and shares no code with this.
 
 import ./lines { Line, has_no_control_byte }
-import ./pieces { Piece, line_count, lines_in }
+import ./pieces { Piece, line_count, lines_in, shown_count }
 
 pub spec fn text_of(pieces: [Piece], may_lack_codes: Bool) -> [u8] {
   header_of(pieces) + "\n" + warning_of(may_lack_codes) + body_of(pieces)
@@ -19,8 +19,6 @@ pub spec fn header_of(pieces: [Piece]) -> [u8] {
     + signed_decimal(omitted_count(pieces))
     + " omitted]"
 }
-
-pub spec fn shown_count(pieces: [Piece]) -> Int { pieces.count(piece => piece is :shown(_)) }
 
 pub spec fn folded_count(pieces: [Piece]) -> Int {
   pieces.sum(piece => if piece is :folded(_) { lines_in(piece) } else { 0 })
