@@ -2,9 +2,9 @@
 
 import ./history { is_summary }
 import ./pieces {
-  Piece, has_no_line_over, newest_error, shown_count, shown_weight, has_no_code_twice,
-  is_errors_and_gaps, has_every_latest_of, has_only_latest_of, is_one_gap_at_most, keep_only,
-  line_count, max_lines,
+  Piece, has_rounds_beside_folds, has_no_line_over, newest_error, shown_count, shown_weight,
+  has_no_code_twice, is_errors_and_gaps, has_every_latest_of, has_only_latest_of,
+  is_one_gap_at_most, keep_only, line_count, max_lines,
 }
 import ./ranking { Context, Ranking, rank }
 import ./report { Report, min_budget, render }
@@ -30,6 +30,7 @@ pub data Remains {
 // no examples but latest ones.
 pub spec fn is_fair_cut(pieces: [Piece], may_lack_codes: Bool, before: Remains) -> Bool {
   is_summary(pieces, before.pieces)
+    and has_rounds_beside_folds(pieces)
     and if may_lack_codes {
       has_only_latest_of(pieces, before.pieces)
     } else {

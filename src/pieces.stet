@@ -140,6 +140,24 @@ pub spec fn has_no_line_over(pieces: [Piece], max_bytes: Int) -> Bool {
   }
 }
 
+// Says that a whole round is shown just before each fold, or just after it.
+pub spec fn has_rounds_beside_folds(pieces: [Piece]) -> Bool {
+  every at, piece in pieces {
+    if piece is :folded(fold) {
+      is_shown_between(pieces, at - fold.period, at)
+        or is_shown_between(pieces, at + 1, at + 1 + fold.period)
+    }
+  }
+}
+
+pub spec fn is_shown_between(pieces: [Piece], start: Int, end: Int) -> Bool {
+  0 <= start and end <= pieces.size and every at in start..end { pieces[at] is :shown(_) }
+}
+
+spec fn is_chosen_line(pieces: [Piece], is_chosen: [Bool], at: Int) -> Bool {
+  0 <= at < pieces.size and at < is_chosen.size and is_chosen[at] and pieces[at] is :shown(_)
+}
+
 pub spec fn is_one_gap_at_most(pieces: [Piece]) -> Bool {
   pieces.size == 0 or (pieces.size == 1 and pieces[0] is :gap(_))
 }
@@ -180,7 +198,7 @@ pub spec fn has_only_latest_of(pieces: [Piece], original: [Piece]) -> Bool {
 pub fn keep_only(pieces: [Piece], is_chosen: [Bool]) -> List<Piece> {
   require is_chosen.size == pieces.size
   proved require line_count(pieces) <= max_lines
-  claim is_summary(result, pieces)
+  claim is_summary(result, pieces) and has_rounds_beside_folds(result)
   claim if not is_chosen.has(true) { is_one_gap_at_most(result) }
   claim if chooses_every_latest(pieces, is_chosen) { has_every_latest_of(result, pieces) }
   claim if chooses_no_earlier_example(pieces, is_chosen) { has_only_latest_of(result, pieces) }
@@ -193,6 +211,7 @@ pub fn keep_only(pieces: [Piece], is_chosen: [Bool]) -> List<Piece> {
   claim shown_count(result) <= is_chosen.count_of(true)
 
   var kept = List<Piece>(), gap = Tally {}
+  spec var run = 0  // How many lines in a row have just been kept.
   for at, piece in pieces {
     invariant line_count(kept) + gap.lines == line_count(pieces[..at])
     invariant kept.size + min(gap.lines, 1) <= at
@@ -206,6 +225,19 @@ pub fn keep_only(pieces: [Piece], is_chosen: [Bool]) -> List<Piece> {
     invariant if chooses_newest_error(pieces, is_chosen) {
       (any later in at..pieces.size { is_error(pieces[later]) })
         or newest_error(kept) == newest_error(pieces[..at])
+    }
+
+    invariant 0 <= run <= at and not is_chosen_line(pieces, is_chosen, at - run - 1)
+    invariant is_shown_between(kept, kept.size - run, kept.size) and (run == 0 or gap.lines == 0)
+    invariant every fold_at, each in kept {
+      if each is :folded(fold) and not is_shown_between(kept, fold_at - fold.period, fold_at) {
+        end = fold_at + 1 + fold.period
+        is_shown_between(kept, fold_at + 1, min(end, kept.size))
+          and if end > kept.size {
+            gap.lines == 0
+              and every next in at..at + end - kept.size { is_chosen_line(pieces, is_chosen, next) }
+          }
+      }
     }
 
     invariant every log: Log {
@@ -246,6 +278,7 @@ pub fn keep_only(pieces: [Piece], is_chosen: [Bool]) -> List<Piece> {
         }
     }
 
+    spec run = if is_chosen_line(pieces, is_chosen, at) { run + 1 } else { 0 }
     if is_kept(pieces, is_chosen, at) {
       if gap.lines > 0 { kept.push(:gap(gap)) }
       gap = Tally {}

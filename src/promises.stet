@@ -1,7 +1,7 @@
 // Says, for proofs, what the text of an excerpt promises about the whole log.
 
 import ./history { Log, shown_lines_are_printable }
-import ./pieces { Piece, latest_shown, line_count, newest_error }
+import ./pieces { Piece, has_rounds_beside_folds, latest_shown, line_count, newest_error }
 import ./report { Excerpt, is_written_from }
 import ./wording { line_row, lines_of, rows_of, splits_into_lines, warning }
 
@@ -21,6 +21,7 @@ pub spec fn reads_as(excerpt: Excerpt, pieces: [Piece]) -> Bool {
 pub spec fn are_true_to(pieces: [Piece], log: Log, may_lack_codes: Bool) -> Bool {
   line_count(pieces) == log.size()
     and log.is_told_by(pieces)
+    and has_rounds_beside_folds(pieces)
     and log.has_latest_in(pieces, may_lack_codes)
 }
 
