@@ -5,10 +5,11 @@ pub module
 // A panic would take the customer's server down with it.
 must only panic explicitly
 
-import ./src/fitting { Budget, Remains, budgets_per_trim, longest_line }
-import ./src/folding { Folder, shape_of }
+import ./src/fitting { Budget, Remains, budgets_per_trim }
+import ./src/folding { Folder, weight_is_limited }
 import ./src/history { shown_lines_are_printable }
 import ./src/lines { Line, printable }
+import ./src/pieces { total_weight }
 import ./src/promises {
   has_every_latest_error, has_last_error, has_warning, is_true_to, text_is_true,
 }
@@ -66,8 +67,11 @@ pub type Keeper {
   claim @folder.follows(@remains.pieces) and @folder.log.size() == @lines_received
   claim @folder.log.has_latest_in(@remains.pieces, @remains.has_lost_code)
   claim if @remains.has_lost_code { has_had_too_many_codes(@folder.log, @budget) }
-  claim @folder.log.is_printable(longest_line(@budget))
+  claim @folder.log.is_printable(@max_line_bytes + 30)
   claim 0 <= @weight_since_trim <= budgets_per_trim * @budget
+  claim @folder.longest_cycle == @options.longest_cycle
+  claim total_weight(@remains.pieces) + @folder.weight() - @weight_since_trim
+    <= 4 * @budget + 4 * @folder.longest_cycle * (@max_line_bytes + 38) + 16
 
 export fn Keeper.new(options: Options) -> Keeper fails BadOption {
   claim succeeds == options.are_in_range()
@@ -92,6 +96,7 @@ export fn Keeper.add(edit self, line: [u8]) {
   claim @options == old @options
   claim @lines_received == old @lines_received + 1
   claim @is_one_line_after(old self, printable(line, @max_line_bytes), none)
+  claim @is_small()
 
   @receive(line, none)
 }
@@ -101,6 +106,7 @@ export fn Keeper.add_error(edit self, code: Int, line: [u8]) {
   claim @options == old @options
   claim @lines_received == old @lines_received + 1
   claim @is_one_line_after(old self, printable(line, @max_line_bytes), code)
+  claim @is_small()
 
   @receive(line, code)
 }
@@ -118,7 +124,8 @@ fn Keeper.receive(edit self, raw: [u8], error_code: Int?) {
 
   if @weight_since_trim > budgets_per_trim * @budget {
     proof too_many_for_the_log(@folder.log, @remains.pieces, @budget)
-    proof shown_lines_are_printable(@folder.log, @remains.pieces, longest_line(@budget))
+    proof shown_lines_are_printable(@folder.log, @remains.pieces, @max_line_bytes + 30)
+    proof weight_is_limited(@folder, 4 * @folder.longest_cycle, @max_line_bytes + 30)
     @remains = @remains.trimmed(@context, @budget)
     @weight_since_trim = 0
   }
@@ -150,9 +157,9 @@ export fn Keeper.excerpt(self) -> Excerpt {
   var folder = copy @folder, remains = copy @remains
   folder.flush(edit remains.pieces)
   proof too_many_for_the_log(@folder.log, remains.pieces, @budget)
-  proof shown_lines_are_printable(@folder.log, remains.pieces, longest_line(@budget))
+  proof shown_lines_are_printable(@folder.log, remains.pieces, @max_line_bytes + 30)
   written = remains.report(@context, @budget)
-  proof text_is_true(written.excerpt, written.pieces, @folder.log, longest_line(@budget))
+  proof text_is_true(written.excerpt, written.pieces, @folder.log, @max_line_bytes + 30)
   written.into_excerpt()
 }
 
@@ -162,4 +169,11 @@ spec fn Keeper.is_one_line_after(self, before: Keeper, text: [u8], error_code: I
     and entries[..entries.size - 1] == before.folder.log.entries
     and last.line.text == text
     and last.line.error_code == error_code
+}
+
+// Says that what's stored is limited by the options alone. Each line counts as its text and 8 bytes
+// more, and each fold or gap as 8 bytes.
+spec fn Keeper.is_small(self) -> Bool {
+  total_weight(@remains.pieces) + @folder.weight()
+    <= 6 * @options.budget + 4 * @options.longest_cycle * (@max_line_bytes + 38) + 16
 }

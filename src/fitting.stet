@@ -4,7 +4,7 @@ import ./history { is_summary }
 import ./pieces {
   Piece, has_rounds_beside_folds, has_no_line_over, newest_error, shown_count, shown_weight,
   has_no_code_twice, is_errors_and_gaps, has_every_latest_of, has_only_latest_of,
-  is_one_gap_at_most, keep_only, line_count, max_lines,
+  is_one_gap_at_most, keep_only, line_count, max_lines, total_weight,
 }
 import ./ranking { Context, Ranking, rank }
 import ./report { Report, min_budget, render }
@@ -48,6 +48,7 @@ pub fn Remains.trimmed(self, context: Context, budget: Budget) -> Remains {
   proved require line_count(@pieces) <= max_lines
     and has_no_line_over(@pieces, longest_line(budget))
   claim newest_error(result.pieces) == newest_error(@pieces)
+  claim total_weight(result.pieces) <= 2 * budgets_per_trim * budget + 8
   claim if result.has_lost_code { @has_lost_code or has_too_many_codes(@pieces, budget) }
   claim is_fair_cut(result.pieces, result.has_lost_code, self)
 
@@ -56,6 +57,7 @@ pub fn Remains.trimmed(self, context: Context, budget: Budget) -> Remains {
   order = ranking.best(ranking.size())
   for done, at in order {
     invariant count == done
+      and room >= 0
       and room == budgets_per_trim * budget - weight_at(@pieces, order[..done])
 
     if @pieces[at].weight() > room { break }
@@ -68,6 +70,7 @@ pub fn Remains.trimmed(self, context: Context, budget: Budget) -> Remains {
     prove weight_at(@pieces, order[..count + 1]) > budget
   }
 
+  prove ranking.first(count) == order[..count]
   proof too_heavy_is_too_many(@pieces, ranking.essential, budget)
   @best(ranking, count)
 }
@@ -174,6 +177,7 @@ fn Remains.best(self, ranking: Ranking, count: Size) -> Remains {
       and shown_weight(result.pieces) <= weight_at(@pieces, ranking.essential[..count])
   }
 
+  claim total_weight(result.pieces) <= 2 * weight_at(@pieces, ranking.first(count)) + 8
   claim if count == 0 { is_one_gap_at_most(result.pieces) }
 
   positions = ranking.best(count)

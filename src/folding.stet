@@ -4,14 +4,16 @@
 import crc
 import ./history { Entry, Log, comes_again, later_lines_change_nothing }
 import ./lines { Line }
-import ./pieces { Fold, Piece, Tally, latest_shown, line_count, max_lines, newest_error }
+import ./pieces {
+  Fold, Piece, Tally, latest_shown, line_count, max_lines, newest_error, total_weight,
+}
 
 // Which lines count as repeats of each other. They always need the same error code, or none.
 pub type Matching = ignoring_numbers | exact
 
 pub type Folder {
   // The most lines that one round of a cycle may have.
-  longest_cycle: Size,
+  pub readonly longest_cycle: Size,
   pub readonly matching: Matching,
   // The newest lines, which wait here until it's known whether they repeat.
   waiting: Deque<Waiting> = Deque(),
@@ -26,6 +28,8 @@ pub type Folder {
   claim if @fold is some(fold) {
     @log.has_piece_at(:folded(fold), @log.size() - @waiting.size - fold.tally.lines)
   }
+  // A fold that has no lines yet is about to get one.
+  claim if @fold is some(fold) and fold.tally.lines == 0 { is_repeated(@waiting, 0, fold.period) }
 
 spec fn are_newest(waiting: Deque<Waiting>, log: Log) -> Bool {
   waiting.size <= log.size() and every at in 0..waiting.size {
@@ -42,6 +46,27 @@ pub spec fn Folder.follows(self, pieces: [Piece]) -> Bool {
 // Returns how many lines have been pushed and aren't in any piece yet.
 pub spec fn Folder.unsettled(self) -> Int {
   @waiting.size + if @fold is some(fold) { fold.tally.lines } else { 0 }
+}
+
+// Returns the weight of what isn't in any piece yet.
+pub spec fn Folder.weight(self) -> Int {
+  waiting_weight(@waiting) + if @fold is some(fold) and fold.tally.lines > 0 { 8 } else { 0 }
+}
+
+spec fn waiting_weight(waiting: Deque<Waiting>) -> Int {
+  waiting.items().sum(each => each.line.text.size + 8)
+}
+
+pub spec fn Folder.waiting_lines(self) -> Int { @waiting.size }
+
+pub proof fn weight_is_limited(folder: Folder, max_lines_waiting: Int, max_bytes: Int) {
+  require folder.waiting_lines() <= max_lines_waiting,
+    folder.log.is_printable(max_bytes),
+    max_bytes >= 0
+  claim 0 <= folder.weight() <= max_lines_waiting * (max_bytes + 8) + 8
+
+  prove every each in folder.waiting.items() { each.line.text.size <= max_bytes }
+  prove waiting_weight(folder.waiting) <= folder.waiting.size * (max_bytes + 8)
 }
 
 // Says that folding has hidden no code's latest example.
@@ -62,6 +87,7 @@ const rounds_to_look_ahead = 4
 
 pub fn Folder.new(longest_cycle: Size, matching: Matching) -> Folder {
   claim result.follows([]) and result.log.size() == 0 and result.matching == matching
+  claim result.longest_cycle == longest_cycle and result.weight() == 0
 
   Folder { longest_cycle, matching }
 }
@@ -69,7 +95,10 @@ pub fn Folder.new(longest_cycle: Size, matching: Matching) -> Folder {
 // Takes a line, and adds to `pieces` whatever that settles.
 pub fn Folder.push(edit self, take line: Line, edit pieces: List<Piece>) {
   proved require @follows(pieces) and @log.size() < max_lines
-  claim @follows(pieces) and @matching == old @matching
+  claim @follows(pieces) and @matching == old @matching and @longest_cycle == old @longest_cycle
+  claim @waiting_lines() <= 4 * @longest_cycle
+  claim total_weight(pieces) + @weight()
+    <= old (total_weight(pieces) + @weight() + line.text.size + 8)
   claim @log.entries
     == old @log.entries + [Entry { line: old line, shape: shape_of(old line.text, @matching) }]
   claim keeps_latest(@log, pieces, old @log, old pieces)
@@ -82,6 +111,8 @@ pub fn Folder.push(edit self, take line: Line, edit pieces: List<Piece>) {
   @waiting.push_back(Waiting { line, shape, checksum })
   while @waiting.size > rounds_to_look_ahead * @longest_cycle {
     invariant @follows(pieces) and @log == log
+    invariant total_weight(pieces) + @weight()
+      <= old (total_weight(pieces) + @weight() + line.text.size + 8)
     invariant keeps_latest(@log, pieces, old @log, old pieces)
 
     @settle_oldest(edit pieces)
@@ -106,6 +137,7 @@ fn Folder.settle_oldest(edit self, edit pieces: List<Piece>) {
   require @waiting.size > 0
   proved require @follows(pieces) and @log.size() <= max_lines
   claim @follows(pieces) and @log == old @log and @matching == old @matching
+  claim total_weight(pieces) + @weight() <= old (total_weight(pieces) + @weight())
   claim keeps_latest(@log, pieces, old @log, old pieces)
 
   if @fold is some(fold) {
@@ -143,7 +175,9 @@ fn release(
   proved require are_newest(waiting, log) and log.is_told_by(pieces)
   proved require line_count(pieces) + waiting.size == log.size()
   claim are_newest(waiting, log) and log.is_told_by(pieces)
-  claim waiting.size == old waiting.size - count
+  claim waiting.items() == (old waiting.items())[count..]
+  claim total_weight(pieces) + waiting_weight(waiting)
+    == old (total_weight(pieces) + waiting_weight(waiting))
   claim line_count(pieces) == old line_count(pieces) + count
   claim newest_error(pieces) >= newest_error(old pieces)
   claim every code: Int {
@@ -155,7 +189,10 @@ fn release(
     if log.entries[at].line.error_code is some(code) { latest_shown(pieces, code) > at }
   }
 
-  for _ in 0..count {
+  for done in 0..count {
+    invariant waiting.items() == (old waiting.items())[done..]
+    invariant total_weight(pieces) + waiting_weight(waiting)
+      == old (total_weight(pieces) + waiting_weight(waiting))
     invariant are_newest(waiting, log) and log.is_told_by(pieces)
     invariant line_count(pieces) + waiting.size == log.size()
     invariant newest_error(pieces) >= newest_error(old pieces)
@@ -184,7 +221,7 @@ fn pop_oldest(edit waiting: Deque<Waiting>) -> Line {
 fn best_period(waiting: Deque<Waiting>, longest_cycle: Size) -> Size? {
   claim if result is some(period) { 1 <= period <= waiting.size / 3 }
   claim if result is some(period) {
-    every at in 0..period { is_repeated(waiting, at, period) }
+    every at in 0..=period { is_repeated(waiting, at, period) }
   }
 
   var best: Size? = none, longest_run = 0

@@ -102,6 +102,8 @@ pub spec fn weight_of(piece: Piece) -> Int {
   8 + if piece is :shown(line) { line.text.size } else { 0 }
 }
 
+pub spec fn total_weight(pieces: [Piece]) -> Int { pieces.sum(piece => weight_of(piece)) }
+
 pub spec fn shown_weight(pieces: [Piece]) -> Int {
   pieces.sum(piece => if piece is :shown(_) { weight_of(piece) } else { 0 })
 }
@@ -207,6 +209,7 @@ pub fn keep_only(pieces: [Piece], is_chosen: [Bool]) -> List<Piece> {
   }
 
   claim if chooses_newest_error(pieces, is_chosen) { newest_error(result) == newest_error(pieces) }
+  claim total_weight(result) <= 2 * chosen_weight(pieces, is_chosen) + 8
   claim result.size <= pieces.size
   claim shown_count(result) <= is_chosen.count_of(true)
 
@@ -214,6 +217,7 @@ pub fn keep_only(pieces: [Piece], is_chosen: [Bool]) -> List<Piece> {
   spec var run = 0  // How many lines in a row have just been kept.
   for at, piece in pieces {
     invariant line_count(kept) + gap.lines == line_count(pieces[..at])
+    invariant total_weight(kept) <= 2 * chosen_weight(pieces, is_chosen[..at])
     invariant kept.size + min(gap.lines, 1) <= at
     invariant if chooses_only_errors(pieces, is_chosen) {
       is_errors_and_gaps(kept)

@@ -34,8 +34,14 @@ spec fn starts_with_newest_error(positions: [Size], pieces: [Piece]) -> Bool {
 
 pub fn Ranking.size(self) -> Int { @essential.size + @extra.size }
 
+pub spec fn Ranking.first(self, count: Size) -> List<Size> {
+  (@essential + @extra)[..min(count, @essential.size + @extra.size)]
+}
+
 // Returns the positions of the `count` best pieces.
 pub fn Ranking.best(self, count: Size) -> List<Size> {
+  claim result == @first(count)
+
   @essential.first_items(count) + @extra.first_items(max(count - @essential.size, 0))
 }
 
