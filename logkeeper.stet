@@ -97,6 +97,7 @@ export fn Keeper.add(edit self, line: [u8]) {
   claim @lines_received == old @lines_received + 1
   claim @is_one_line_after(old self, printable(line, @max_line_bytes), none)
   claim @is_small()
+  claim terminates
 
   @receive(line, none)
 }
@@ -107,6 +108,7 @@ export fn Keeper.add_error(edit self, code: Int, line: [u8]) {
   claim @lines_received == old @lines_received + 1
   claim @is_one_line_after(old self, printable(line, @max_line_bytes), code)
   claim @is_small()
+  claim terminates
 
   @receive(line, code)
 }
@@ -136,6 +138,7 @@ export fn Keeper.excerpt(self) -> Excerpt {
   claim result.text.size <= @options.budget
   claim result.shown + result.folded + result.omitted == @lines_received
   claim is_true_to(result, @folder.log)
+  claim terminates
 
   // Whoever has only the text finds the latest example of every error in it, or else the warning.
   claim has_warning(result.text) == result.may_lack_codes

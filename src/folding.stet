@@ -126,6 +126,7 @@ pub fn Folder.flush(edit self, edit pieces: List<Piece>) {
   claim keeps_latest(@log, pieces, old @log, old pieces)
 
   while not @waiting.is_empty() {
+    decreases @waiting.size
     invariant @follows(pieces) and @log == old @log
     invariant keeps_latest(@log, pieces, old @log, old pieces)
 
@@ -137,6 +138,7 @@ fn Folder.settle_oldest(edit self, edit pieces: List<Piece>) {
   require @waiting.size > 0
   proved require @follows(pieces) and @log.size() <= max_lines
   claim @follows(pieces) and @log == old @log and @matching == old @matching
+  claim @waiting.size < old @waiting.size
   claim total_weight(pieces) + @weight() <= old (total_weight(pieces) + @weight())
   claim keeps_latest(@log, pieces, old @log, old pieces)
 

@@ -179,12 +179,21 @@ fn Queue.place_favored_context(edit self, pieces: [Piece], context: Context) {
     }
   }
 
+  spec var passes_left = max(context.before, context.after)
   while not walks.is_empty() {
-    for edit walk in walks {
+    decreases passes_left + 1
+    invariant every walk in walks { walk.steps_left <= passes_left }
+
+    for done, edit walk in walks {
+      invariant every i in 0..walks.size {
+        walks[i].steps_left <= if i < done { max(passes_left - 1, 0) } else { passes_left }
+      }
+
       if walk.advance(stops) is some(at) { @place(at) }
     }
 
     walks.retain(walk => walk.steps_left > 0)
+    spec passes_left -= 1
   }
 
   @place_rounds(pieces, context_start)
@@ -245,6 +254,7 @@ fn Walk.forward_from(at: Size, context: Context) -> Walk {
 // isn't context, and at an error that has walks of its own, so that no piece is visited many times.
 fn Walk.advance(edit self, stops: [Bool]) -> Size? {
   claim if result is some(next) { next < stops.size }
+  claim @steps_left <= max(old @steps_left - 1, 0)
 
   next = if @is_forward { @at + 1 } else { @at - 1 }
   if @steps_left == 0 or not 0 <= next < stops.size or stops[next] {
