@@ -67,10 +67,8 @@ pub fn Remains.trimmed(self, context: Context, budget: Budget) -> Remains {
 
   prove if count < ranking.essential.size { weight_at(@pieces, ranking.essential) > budget } by {
     prove ranking.essential == order[..count + 1] + ranking.essential[count + 1..]
-    prove weight_at(@pieces, order[..count + 1]) > budget
   }
 
-  prove ranking.first(count) == order[..count]
   proof too_heavy_is_too_many(@pieces, ranking.essential, budget)
   @best(ranking, count)
 }
@@ -93,11 +91,6 @@ pub fn Remains.report(self, context: Context, budget: Budget) -> Report {
   // doesn't. The counts that matter most are tried first, so that the search can't miss them.
   var best = @report_of_best(ranking, 0), enough: Size = 0, too_many = ranking.size()
   for tried, count in [ranking.essential.size, ranking.essential.size + ranking.first_examples] {
-    invariant best.excerpt.may_lack_codes == (@has_lost_code or enough < ranking.essential.size)
-    invariant if enough > 0 or ranking.essential.is_empty() {
-      newest_error(best.pieces) == newest_error(@pieces)
-    }
-
     invariant if tried > 0 and enough < ranking.essential.size {
       @has_lost_code or has_too_many_codes(@pieces, budget)
     }
@@ -115,10 +108,6 @@ pub fn Remains.report(self, context: Context, budget: Budget) -> Report {
     invariant best.excerpt.may_lack_codes == (@has_lost_code or enough < ranking.essential.size)
     invariant if enough > 0 or ranking.essential.is_empty() {
       newest_error(best.pieces) == newest_error(@pieces)
-    }
-
-    invariant if enough < ranking.essential.size {
-      @has_lost_code or has_too_many_codes(@pieces, budget)
     }
 
     count = enough + (too_many - enough) / 2

@@ -64,9 +64,6 @@ pub proof fn weight_is_limited(folder: Folder, max_lines_waiting: Int, max_bytes
     folder.log.is_printable(max_bytes),
     max_bytes >= 0
   claim 0 <= folder.weight() <= max_lines_waiting * (max_bytes + 8) + 8
-
-  prove every each in folder.waiting.items() { each.line.text.size <= max_bytes }
-  prove waiting_weight(folder.waiting) <= folder.waiting.size * (max_bytes + 8)
 }
 
 // Says that folding has hidden no code's latest example.
@@ -110,10 +107,8 @@ pub fn Folder.push(edit self, take line: Line, edit pieces: List<Piece>) {
   @log = proof_only(log)
   @waiting.push_back(Waiting { line, shape, checksum })
   while @waiting.size > rounds_to_look_ahead * @longest_cycle {
-    invariant @follows(pieces) and @log == log
     invariant total_weight(pieces) + @weight()
       <= old (total_weight(pieces) + @weight() + line.text.size + 8)
-    invariant keeps_latest(@log, pieces, old @log, old pieces)
 
     @settle_oldest(edit pieces)
   }
@@ -127,8 +122,6 @@ pub fn Folder.flush(edit self, edit pieces: List<Piece>) {
 
   while not @waiting.is_empty() {
     decreases @waiting.size
-    invariant @follows(pieces) and @log == old @log
-    invariant keeps_latest(@log, pieces, old @log, old pieces)
 
     @settle_oldest(edit pieces)
   }
@@ -197,14 +190,9 @@ fn release(
       == old (total_weight(pieces) + waiting_weight(waiting))
     invariant are_newest(waiting, log) and log.is_told_by(pieces)
     invariant line_count(pieces) + waiting.size == log.size()
-    invariant newest_error(pieces) >= newest_error(old pieces)
     invariant every code: Int {
       latest_shown(pieces, code) == latest_shown(old pieces, code)
         or latest_shown(pieces, code) > line_count(old pieces)
-    }
-
-    invariant every at in line_count(old pieces)..line_count(pieces) {
-      if log.entries[at].line.error_code is some(code) { latest_shown(pieces, code) > at }
     }
 
     pieces.push(:shown(pop_oldest(edit waiting)))

@@ -105,14 +105,6 @@ pub proof fn shown_lines_are_printable(log: Log, pieces: [Piece], max_bytes: Int
   }
 
   claim has_no_line_over(pieces, max_bytes)
-
-  prove every at in 0..pieces.size {
-    if pieces[at] is :shown(line) {
-      has_no_control_byte(line.text) and line.text.size <= max_bytes
-    }
-  } by {
-    each_piece_is_in_place(log, pieces, at)
-  }
 }
 
 // A folded line comes again in the round that follows the fold, which starts at `end`.

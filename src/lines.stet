@@ -28,11 +28,6 @@ pub fn printable(raw: [u8], max_bytes: Size) -> Text {
   content = without_line_ending(raw)
   var text = "", at: Size = 0
   while at < content.size {
-    invariant has_no_control_byte(text)
-    invariant if content.size <= max_bytes and every byte in content { ' ' <= byte <= '~' } {
-      text == content[..at]
-    }
-
     run = content[at..].first_items(max_bytes - text.size).span(plain_ascii)
     text.add(run.as_str())
     at += run.size

@@ -126,7 +126,6 @@ fn from_both_ends(positions: [Size]) -> List<Size> {
       order.first() == positions.first()
     }
 
-    invariant every i in 0..positions.size { front <= i < back or order.has(positions[i]) }
     invariant every at: Size {
       order.count_of(at) + positions[front..back].count_of(at) == positions.count_of(at)
     }

@@ -112,12 +112,7 @@ proof fn one_more_chosen(pieces: [Piece], is_chosen: [Bool], at: Int) {
     == chosen_weight(pieces, is_chosen) + if is_chosen[at] { 0 } else { weight_of(pieces[at]) }
 
   last = is_chosen.size - 1
-  if at < last {
-    one_more_chosen(pieces, is_chosen[..last], at)
-    prove is_chosen.with_item_at(at, true)[..last] == is_chosen[..last].with_item_at(at, true)
-  } else {
-    prove is_chosen.with_item_at(at, true)[..last] == is_chosen[..last]
-  }
+  if at < last { one_more_chosen(pieces, is_chosen[..last], at) }
 }
 
 // One error with a gap on each side fits in any budget, however large their counts are.

@@ -95,7 +95,6 @@ pub proof fn splits_into_lines(pieces: [Piece], may_lack_codes: Bool) {
   body_splits_into_rows(pieces, [])
   prove not header_of(pieces).has('\n')
   parts_join(header_of(pieces), '\n', warning_of(may_lack_codes) + body_of(pieces))
-  parts_join(warning(), '\n', body_of(pieces))
 }
 
 proof fn body_splits_into_rows(pieces: [Piece], rest: [u8]) {
@@ -108,7 +107,6 @@ proof fn body_splits_into_rows(pieces: [Piece], rest: [u8]) {
   if pieces.last() is some(last) {
     spec row = row_of(last, line_count(pieces))
     prove not row.has('\n')
-    parts_join(row, '\n', rest)
     body_splits_into_rows(pieces[..pieces.size - 1], row + "\n" + rest)
   }
 }
