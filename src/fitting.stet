@@ -2,9 +2,9 @@
 
 import ./history { is_summary }
 import ./pieces {
-  Piece, has_rounds_beside_folds, has_no_line_over, newest_error, shown_count, shown_weight,
-  has_no_code_twice, is_errors_and_gaps, has_every_latest_of, has_only_latest_of,
-  is_one_gap_at_most, keep_only, line_count, max_lines, total_weight,
+  Piece, has_every_latest_of, has_no_code_twice, has_no_line_over, has_only_latest_of,
+  has_rounds_beside_folds, is_errors_and_gaps, is_one_gap_at_most, keep_only, line_count, max_lines,
+  newest_error, shown_count, shown_weight, total_weight,
 }
 import ./ranking { Context, Ranking, rank }
 import ./report { Report, min_budget, render }

@@ -2,7 +2,7 @@
 // order.
 
 import ./pieces {
-  Piece, has_round, is_example, is_error, is_latest_example, is_newest_error, lists_latest_examples,
+  Piece, has_round, is_example, is_latest_example, is_newest_error, lists_latest_examples,
 }
 
 // Each list holds positions of pieces, best first.

@@ -2,11 +2,10 @@
 
 import ./history { Log, is_summary, later_lines_change_nothing }
 import ./pieces {
-  Piece, shown_count, chosen_weight, has_every_latest_of, has_no_code_twice, is_errors_and_gaps,
-  is_latest_example, keep_only, line_count, lists_latest_examples, max_lines, shown_weight,
-  weight_of,
+  Piece, chosen_weight, has_every_latest_of, has_no_code_twice, is_errors_and_gaps, keep_only,
+  line_count, lists_latest_examples, max_lines, shown_count, shown_weight, weight_of,
 }
-import ./wording { body_of, folded_count, omitted_count, row_of, text_of }
+import ./wording { body_of, folded_count, omitted_count, text_of }
 
 // Says that at some point in the log, an excerpt of nothing but each code's latest example, with
 // one gap between them, would have been over the budget.
