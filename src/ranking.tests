@@ -1,9 +1,14 @@
 import ./lines { Line }
+import ./pieces { Fold, Tally }
 
-// Returns the line numbers that follow the latest examples, for a log in which each ! is an error.
+// Returns the places, from 1, of what's ranked after the latest examples. In `log`, a ! is an
+// error, a * is a fold of a cycle of three, and a ? is a gap.
 fn extra_lines(log: Str, has_lost_code: Bool) -> List<Int> {
-  pieces = log.char_list().map(char => {
-    Piece.shown(Line { text: "{char}", error_code: if char == '!' { 1 } else { none } })
+  pieces = log.char_list().map(char => match char {
+    '!' => Piece.shown(Line { text: "failed", error_code: 1 })
+    '*' => Piece.folded(Fold { period: 3, tally: Tally { lines: 3 } })
+    '?' => Piece.gap(Tally { lines: 2 })
+    else => Piece.shown(Line { text: "{char}" })
   })
 
   rank(pieces, Context { before: 2, after: 0 }, has_lost_code).extra.map(at => at + 1)
@@ -15,4 +20,9 @@ test "the first example's lead-up shares the room with the latest one's" {
 
 test "once a code is lost, a first example that can't be shown takes no room from a lead-up" {
   expect extra_lines("ab!cde!", true) == [6, 5, 2, 1, 4]
+}
+
+test "a fold in a lead-up brings its last round, or its first if the last is no longer whole" {
+  expect extra_lines("abc*!dexyz", false) == [10, 4, 9, 3, 6, 7, 8, 2, 1]
+  expect extra_lines("abc*!?xyz", false) == [9, 4, 8, 3, 1, 2, 7]
 }
