@@ -147,8 +147,11 @@ export fn Keeper.excerpt(self) -> Excerpt {
   // A code only goes if the latest examples, by themselves, have been too much for the budget.
   claim if has_warning(result.text) { has_had_too_many_codes(@folder.log, @options.budget) }
 
-  // Even then, the most recent error is there.
+  // Even then, the most recent error is there, and no code takes room for a second example.
   claim has_last_error(result.text, @folder.log)
+  claim if has_warning(result.text) {
+    every code: Int { result.error_codes.count_of(code) <= 1 }
+  }
 
   // If any error has no example, the excerpt says so, and no error has several.
   claim every entry in @folder.log.entries {
