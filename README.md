@@ -73,7 +73,7 @@ constants. The library doesn't remove secrets from lines.
 1. The latest example of each error code.
 2. The first example of each.
 3. The context of those, and the last `lines_before` lines of the log. These all shrink from the
-   outside in, the oldest first.
+   outside in, the oldest first. Then a whole round for each fold among them.
 4. The other examples, each with its context, newest first.
 5. The other lines, newest first.
 
@@ -90,19 +90,46 @@ to trim what's stored.
 
 ## What's proved
 
-For any sequence of calls, and any bytes:
+These hold for any sequence of calls, and any bytes. The claims start at the exports in logkeeper.stet,
+and compare the excerpt's text with the whole log. The header of a release lists them all as proved.
+That of a `stet build` lists none as proved, since a build runs no proofs.
 
-- An excerpt's text is never larger than the budget. Each candidate is measured, and the one to fall
-  back on is proved to fit.
-- Its `shown`, `folded` and `omitted` add up to the number of lines that were added.
-- If a code that was received is missing from its `error_codes`, then `may_lack_codes` is set, and no
-  code is there twice.
-- No index, sum or conversion in the library's own code can fail, until the line count passes 2^56.
+- **The budget.** The text is never larger than the budget in the options. Each candidate is measured,
+  and the one to fall back on is proved to fit. Options are refused only if they're out of range.
+- **The counts.** The text is a header, perhaps the warning, and then one row for each shown line, fold
+  and gap, in the log's order. The rows cover every line once, and the header has their totals. Each gap
+  and fold has the right counts of lines and errors for where it stands. The fields beside the text
+  agree with it, though the order of `error_codes` is only tested.
+- **The lines.** A shown line has the number, the code and the text that it was added with, after
+  escaping and cutting. It has no ASCII control character but tab, so it can't pass for two rows. Printable
+  ASCII that fits is left as it is.
+- **The folds.** Each folded line has the same code as the line one round earlier, and a whole round
+  is shown just before the fold or just after. With exact matching, the two lines have the same text.
+  Otherwise they do once their numbers are taken out, and taking those out is only tested.
+- **The examples.** Unless the text has the warning, it has the latest example in the whole log of every
+  code. If it has the warning, no code has two examples, and one that stays is its code's latest.
+- **A code only goes when there are too many.** The warning only appears if, at some point in the log,
+  an excerpt of nothing but each code's latest example and the gaps between them would have been over
+  the budget. Even then, the most recent error is shown.
+- **What's stored.** After any call it's at most 6 budgets, 4 × `longest_cycle` lines of the longest
+  kind, and 16 bytes. That counts a line as its text and 8 bytes, and a fold or a gap as 8. The real memory is several
+  times that, and is only tested.
+- **No crash or hang.** Adding a line and asking for an excerpt always end. No index, sum or conversion
+  in the library's own code can fail, until the line count passes 2^56.
+
+The proofs are about the Stet source. They assume Stet's standard library, that memory doesn't run out,
+and that the C caller keeps the rules at the top of the header.
 
 ## What's only tested
 
-- That the text agrees with those counts and codes, has the log's own lines in order, and counts each
-  gap and fold where it happened. tests/promises.tests reads it back for random logs.
-- That the room is used, and in the order above, so that a code is only dropped when it has to be.
-- That cycles are found, and that folded lines repeat a round that's shown beside them.
-- The escaping and cutting of lines, the bound on memory, that each call ends, and the C programs.
+- That first examples and lead-ups get the room in the order above. tests/order.tests checks it on random logs.
+- That the room is used, by other lines or by as many codes as fit. The proofs would allow an excerpt
+  with no lines but the errors that they name.
+- That cycles are found, and just how a line is escaped and cut.
+  tests/promises.tests reads random logs' excerpts back, with both kinds of matching, cut and escaped
+  lines, and cycles of up to 40.
+- Real memory. hosts/c/test_memory.c counts every allocated byte, and checks that the total levels off,
+  and that an excerpt and a dropped keeper leave nothing behind. hosts/c/load.c checks the process's peak.
+- The C programs. slow/header.sh, which `stet test` doesn't run, checks the header of a release.
+
+Times are measured, and not checked.
