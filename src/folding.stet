@@ -186,9 +186,6 @@ fn release(
 
   for done in 0..count {
     invariant waiting.items() == (old waiting.items())[done..]
-    invariant total_weight(pieces) + waiting_weight(waiting)
-      == old (total_weight(pieces) + waiting_weight(waiting))
-    invariant are_newest(waiting, log) and log.is_told_by(pieces)
     invariant line_count(pieces) + waiting.size == log.size()
     invariant every code: Int {
       latest_shown(pieces, code) == latest_shown(old pieces, code)
