@@ -245,3 +245,18 @@ test "an error in a cycle that's longer than its context keeps its lead-up" {
   // The latest example, at 271, comes right after the fold, so its lead-up ends the first round.
   expect numbers_in(excerpt)[..53] == numbers([(1, 4), (12, 30), (271, 300)])
 }
+
+test "lines that differ in a byte that has to be escaped aren't repeats" {
+  var keeper = keeper_for(512)
+  for reply in [0x06, 0x06, 0x15, 0x06] { keeper.add(concat(["the device sent ", [u8(reply)]])) }
+  expect numbers_in(keeper.excerpt()) == [1, 2, 3, 4]
+}
+
+test "long lines repeat each other even if a wider number moves the cut" {
+  var keeper = keeper_for(10_000)
+  for ms in [7, 45, 310, 45, 1200, 7] {
+    keeper.add("took {ms} ms: {"select x from y; ".repeat(30)}")
+  }
+
+  expect numbers_in(keeper.excerpt()) == [1, 6]
+}
