@@ -1,0 +1,54 @@
+// Checks which lines count as repeats, by making lines that are known to be alike or to differ.
+
+import logkeeper { Keeper, Matching, Options }
+import random
+
+// Returns whether `other` is folded when it comes in the middle of a run of `line`.
+fn is_repeat(line: [u8], other: [u8], options: Options) -> Bool {
+  var keeper = Keeper.new(options)
+  for each_line in [line, line, other, line] { keeper.add(each_line) }
+  keeper.excerpt().folded == 2
+}
+
+// Returns any byte but a decimal digit.
+fn random_byte(edit rng: random.Rng) -> u8 {
+  byte = u8(rng.below(246))
+  if byte < '0' { byte } else { byte + 10 }
+}
+
+fn random_word(edit rng: random.Rng) -> List<u8> {
+  List.filled_by(1 + rng.below(12), _ => random_byte(edit rng))
+}
+
+fn random_number(edit rng: random.Rng) -> Text { "{rng.below(10.pow(1 + rng.below(9)))}" }
+
+// Puts a new number after each word.
+fn line_of(words: [List<u8>], edit rng: random.Rng) -> List<u8> {
+  words.flat_map(word => concat([word, " {random_number(edit rng)} "]))
+}
+
+test "lines that differ only in their numbers are repeats, wherever they're cut" (seed: u64) {
+  var rng = random.new(seed)
+  words = List.filled_by(1 + rng.below(6), _ => random_word(edit rng))
+  for max_line_bytes in 1..100 {
+    options = Options { budget: 10_000, max_line_bytes }
+    expect is_repeat(line_of(words, edit rng), line_of(words, edit rng), options)
+  }
+}
+
+test "lines aren't repeats if a byte that's shown differs, outside a number" (
+  seed: u64,
+  matching: Matching,
+) {
+  var rng = random.new(seed)
+  for _ in 0..50 {
+    words = List.filled_by(rng.below(4), _ => random_word(edit rng))
+    start = line_of(words, edit rng) + random_word(edit rng)
+    end = line_of([random_word(edit rng)], edit rng)
+    (byte, other) = (random_byte(edit rng), random_byte(edit rng))
+
+    // An escape takes four bytes, so the cut comes after the difference.
+    options = Options { budget: 10_000, max_line_bytes: 4 * (start.size + 1), matching }
+    expect is_repeat(start + [byte] + end, start + [other] + end, options) == (byte == other)
+  }
+}
