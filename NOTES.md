@@ -24,7 +24,8 @@
 ## Other rules
 - One call is one line. A final LF or CR LF is dropped. Other control characters apart from tab, and
   bytes that aren't UTF-8, are written as `\xNN`. A backslash is left as it is.
-- Lines are compared as they'd be shown, so a difference after the cut of a long line isn't seen.
+- Exact matching compares lines as they'd be shown. Otherwise the numbers are taken out of the bytes
+  that were sent, and the rest is compared for one byte more than a shown line may have.
 - A number is a run of hex digits with a decimal digit in it, so `sda1` and `sdb2` match by default.
 - Errors fold too, but only with errors of the same code. An example is an error line that's shown.
 - A cycle is folded if it has three rounds and that saves two lines or more, even if there's room to

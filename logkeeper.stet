@@ -16,9 +16,10 @@ import ./src/promises {
 import ./src/ranking { Context }
 import ./src/report
 import ./src/room { has_had_too_many_codes, too_many_for_the_log, too_many_stays_so }
+import ./src/shapes { shape_of }
 
 pub type Excerpt = report.Excerpt
-pub type Matching = folding.Matching
+pub type Matching = shapes.Matching
 
 // The smallest budget that a keeper accepts.
 export const min_budget = report.min_budget
@@ -55,6 +56,7 @@ pub type Keeper {
   budget: Budget,
   context: Context,
   max_line_bytes: Size,
+  matching: Matching,
   folder: Folder,
   remains: Remains = Remains {},
   weight_since_trim: Int = 0,
@@ -62,7 +64,7 @@ pub type Keeper {
   // This exists only in proofs, and takes no memory.
   options: ProofOnly<Options>,
 }
-  claim @budget == @options.budget and @folder.matching == @options.matching
+  claim @budget == @options.budget and @matching == @options.matching
   claim @max_line_bytes == min(@options.max_line_bytes, @budget / 4)
   claim @folder.follows(@remains.pieces) and @folder.log.size() == @lines_received
   claim @folder.log.has_latest_in(@remains.pieces, @remains.has_lost_code)
@@ -86,7 +88,8 @@ export fn Keeper.new(options: Options) -> Keeper fails BadOption {
     budget,
     context: Context { before, after },
     max_line_bytes: min(options.max_line_bytes, budget / 4),
-    folder: Folder.new(longest_cycle, options.matching),
+    matching: options.matching,
+    folder: Folder.new(longest_cycle),
     options: proof_only(options),
   }
 }
@@ -95,7 +98,7 @@ export fn Keeper.new(options: Options) -> Keeper fails BadOption {
 export fn Keeper.add(edit self, line: [u8]) {
   claim @options == old @options
   claim @lines_received == old @lines_received + 1
-  claim @is_one_line_after(old self, printable(line, @max_line_bytes), none)
+  claim @is_one_line_after(old self, line, none)
   claim @is_small()
   claim terminates
 
@@ -106,7 +109,7 @@ export fn Keeper.add(edit self, line: [u8]) {
 export fn Keeper.add_error(edit self, code: Int, line: [u8]) {
   claim @options == old @options
   claim @lines_received == old @lines_received + 1
-  claim @is_one_line_after(old self, printable(line, @max_line_bytes), code)
+  claim @is_one_line_after(old self, line, code)
   claim @is_small()
   claim terminates
 
@@ -116,12 +119,13 @@ export fn Keeper.add_error(edit self, code: Int, line: [u8]) {
 fn Keeper.receive(edit self, raw: [u8], error_code: Int?) {
   claim @options == old @options
   claim @lines_received == old @lines_received + 1
-  claim @is_one_line_after(old self, printable(raw, @max_line_bytes), error_code)
+  claim @is_one_line_after(old self, raw, error_code)
 
   @lines_received += 1
   line = Line { text: printable(raw, @max_line_bytes), error_code }
+  shape = shape_of(raw, line.text, @max_line_bytes, @matching)
   @weight_since_trim += line.weight()
-  @folder.push(line, edit @remains.pieces)
+  @folder.push(line, shape, edit @remains.pieces)
   proof too_many_stays_so(old @folder.log, @folder.log, @budget)
 
   if @weight_since_trim > budgets_per_trim * @budget {
@@ -169,12 +173,13 @@ export fn Keeper.excerpt(self) -> Excerpt {
   written.into_excerpt()
 }
 
-spec fn Keeper.is_one_line_after(self, before: Keeper, text: [u8], error_code: Int?) -> Bool {
+spec fn Keeper.is_one_line_after(self, before: Keeper, raw: [u8], error_code: Int?) -> Bool {
   entries = @folder.log.entries
   entries.last() is some(last)
     and entries[..entries.size - 1] == before.folder.log.entries
-    and last.line.text == text
+    and last.line.text == printable(raw, @max_line_bytes)
     and last.line.error_code == error_code
+    and last.shape == shape_of(raw, last.line.text, @max_line_bytes, @options.matching)
 }
 
 // Says that what's stored is limited by the options alone. Each line counts as its text and 8 bytes

@@ -8,13 +8,9 @@ import ./pieces {
   Fold, Piece, Tally, latest_shown, line_count, max_lines, newest_error, total_weight,
 }
 
-// Which lines count as repeats of each other. They always need the same error code, or none.
-pub type Matching = ignoring_numbers | exact
-
 pub type Folder {
   // The most lines that one round of a cycle may have.
   pub readonly longest_cycle: Size,
-  pub readonly matching: Matching,
   // The newest lines, which wait here until it's known whether they repeat.
   waiting: Deque<Waiting> = Deque(),
   // The cycle that the oldest waiting line continues, if any.
@@ -82,25 +78,23 @@ type Waiting { line: Line, shape: List<u8>, checksum: u32 }
 // A cycle needs three rounds before it folds anything. A fourth lets it outlast a shorter one.
 const rounds_to_look_ahead = 4
 
-pub fn Folder.new(longest_cycle: Size, matching: Matching) -> Folder {
-  claim result.follows([]) and result.log.size() == 0 and result.matching == matching
+pub fn Folder.new(longest_cycle: Size) -> Folder {
+  claim result.follows([]) and result.log.size() == 0
   claim result.longest_cycle == longest_cycle and result.weight() == 0
 
-  Folder { longest_cycle, matching }
+  Folder { longest_cycle }
 }
 
 // Takes a line, and adds to `pieces` whatever that settles.
-pub fn Folder.push(edit self, take line: Line, edit pieces: List<Piece>) {
+pub fn Folder.push(edit self, take line: Line, take shape: List<u8>, edit pieces: List<Piece>) {
   proved require @follows(pieces) and @log.size() < max_lines
-  claim @follows(pieces) and @matching == old @matching and @longest_cycle == old @longest_cycle
+  claim @follows(pieces) and @longest_cycle == old @longest_cycle
   claim @waiting_lines() <= 4 * @longest_cycle
   claim total_weight(pieces) + @weight()
     <= old (total_weight(pieces) + @weight() + line.text.size + 8)
-  claim @log.entries
-    == old @log.entries + [Entry { line: old line, shape: shape_of(old line.text, @matching) }]
+  claim @log.entries == old @log.entries + [Entry { line: old line, shape: old shape }]
   claim keeps_latest(@log, pieces, old @log, old pieces)
 
-  shape = shape_of(line.text, @matching)
   checksum = crc.crc32c(0, shape)
   spec log = Log { entries: @log.entries + [Entry { line, shape }] }
   proof later_lines_change_nothing(@log, log, pieces)
@@ -130,7 +124,7 @@ pub fn Folder.flush(edit self, edit pieces: List<Piece>) {
 fn Folder.settle_oldest(edit self, edit pieces: List<Piece>) {
   require @waiting.size > 0
   proved require @follows(pieces) and @log.size() <= max_lines
-  claim @follows(pieces) and @log == old @log and @matching == old @matching
+  claim @follows(pieces) and @log == old @log
   claim @waiting.size < old @waiting.size
   claim total_weight(pieces) + @weight() <= old (total_weight(pieces) + @weight())
   claim keeps_latest(@log, pieces, old @log, old pieces)
@@ -236,33 +230,4 @@ inline fn is_repeated(waiting: Deque<Waiting>, at: Size, period: Size) -> Bool {
     and waiting[at].checksum == waiting[at + period].checksum
     and waiting[at].shape == waiting[at + period].shape
     and waiting[at].line.error_code == waiting[at + period].line.error_code
-}
-
-pub fn shape_of(text: [u8], matching: Matching) -> List<u8> {
-  claim if matching is :exact { result == text }
-
-  match matching {
-    :exact => copy text
-    :ignoring_numbers => without_numbers(text)
-  }
-}
-
-const hex_digits = ascii_set("0123456789abcdefABCDEF")
-const decimal_digits = ascii_set("0123456789")
-
-// Replaces each number with a 0. A number is a run of hex digits that has a decimal digit in it,
-// which covers times, counters, addresses and ids.
-fn without_numbers(text: [u8]) -> List<u8> {
-  var shape = List<u8>(), rest = text
-  shape.reserve(text.size)
-  while rest.find_in(decimal_digits) is some(digit) {
-    var start = digit
-    while start > 0 and hex_digits.has(rest[start - 1]) { start -= 1 }
-    shape.extend(rest[..start])
-    shape.push('0')
-    rest = rest[rest.skip(digit + 1, hex_digits)..]
-  }
-
-  shape.extend(rest)
-  shape
 }

@@ -1,11 +1,10 @@
-expect without_numbers("12:00:07.5 took 31ms") == "0:0:0.0 took 0ms".bytes
-expect without_numbers("id=a3f9 at 0x7ffe beef") == "id=0 at 0x0 beef".bytes
-expect without_numbers("no numbers") == "no numbers".bytes
-
 // Folds a log that has one letter for each line. A fold is written as (period:lines).
 fn folded(log: Str, longest_cycle: Size) -> Text {
-  var folder = Folder.new(longest_cycle, :exact), pieces = List<Piece>()
-  for letter in log.chars { folder.push(Line { text: "{letter}" }, edit pieces) }
+  var folder = Folder.new(longest_cycle), pieces = List<Piece>()
+  for letter in log.chars {
+    folder.push(Line { text: "{letter}" }, copy "{letter}".bytes, edit pieces)
+  }
+
   folder.flush(edit pieces)
   pieces
     .map(piece => match piece {
@@ -36,8 +35,8 @@ data Run { words: List<Word>, rounds: Int } where words.size <= 5 and 1 <= round
 
 test "unfolding gives the log back" (runs: List<Run>) {
   log = runs.flat_map(run => run.words.repeat(run.rounds)).map(word => Line { text: word.name })
-  var folder = Folder.new(4, :exact), pieces = List<Piece>()
-  for line in log { folder.push(line, edit pieces) }
+  var folder = Folder.new(4), pieces = List<Piece>()
+  for line in log { folder.push(line, copy line.text.bytes, edit pieces) }
   folder.flush(edit pieces)
 
   var unfolded = List<Line>()

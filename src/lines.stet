@@ -46,7 +46,7 @@ pub fn printable(raw: [u8], max_bytes: Size) -> Text {
   text
 }
 
-fn without_line_ending(raw: [u8]) -> [u8] {
+pub fn without_line_ending(raw: [u8]) -> [u8] {
   claim raw == result + "\r\n" or raw == result + "\n" or (raw == result and raw.last() != '\n')
 
   raw.strip_suffix("\r\n") else raw.strip_suffix("\n") else raw

@@ -4,7 +4,7 @@ import logkeeper { Keeper, Options }
 import random
 
 // Lines are repeats of each other if their shapes and codes are the same.
-pub data Sent { raw: List<u8>, text: Text, shape: Text, code: Int? }
+pub data Sent { raw: List<u8>, text: Text, shape: List<u8>, code: Int? }
 
 pub fn Sent.as_shown(self, number: Int) -> Text {
   if @code is some(code) { "{number}! error {code}: {@text}" } else { "{number}: {@text}" }
@@ -36,22 +36,17 @@ fn odd_symbols(edit rng: random.Rng) -> List<Symbol> {
   }
 }
 
-fn shape_of(text: Str, options: Options) -> Text {
-  if options.matching is :exact { return text }
+fn longest_text(options: Options) -> Int { min(options.max_line_bytes, options.budget / 4) }
 
-  var shape = "", run = "", has_digit = false
-  for char in "{text} ".chars {
-    if char is '0'..='9' | 'a'..='f' | 'A'..='F' {
-      run.push_char(char)
-      has_digit = has_digit or char.is_digit()
-    } else {
-      shape.add(if has_digit { "0" } else { run[..] })
-      shape.push_char(char)
-      run.clear()
-      has_digit = false
-    }
+fn shape_of(raw: [u8], text: Str, options: Options) -> List<u8> {
+  if options.matching is :exact { return copy text.bytes }
+
+  var shape = List<u8>()
+  for run in raw.chunks_by(byte => byte.to_digit(16) is none) {
+    if run.any(byte => byte.is_digit()) { shape.push('0') } else { shape.extend(run) }
   }
 
+  shape.truncate(longest_text(options) + 1)
   shape
 }
 
@@ -59,7 +54,7 @@ fn sent_as(symbols: [Symbol], ending: Str, code: Int?, options: Options) -> Sent
   var raw = List<u8>(), text = "", bytes_cut = 0
   for symbol in symbols {
     raw.extend(symbol.raw)
-    room = min(options.max_line_bytes, options.budget / 4) - text.size
+    room = longest_text(options) - text.size
     if bytes_cut == 0 and symbol.text.size <= room {
       text.add(symbol.text)
     } else {
@@ -68,10 +63,11 @@ fn sent_as(symbols: [Symbol], ending: Str, code: Int?, options: Options) -> Sent
   }
 
   if bytes_cut > 0 { text.add(" [+{bytes_cut} bytes]") }
+  shape = shape_of(raw, text, options)
 
   // A CR of the line's own would pass for part of a shorter ending.
   raw.extend(if raw.last() == '\r' { "\r\n" } else { ending })
-  Sent { raw, shape: shape_of(text, options), text, code }
+  Sent { raw, shape, text, code }
 }
 
 pub fn random_options(edit rng: random.Rng) -> Options {

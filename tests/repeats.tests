@@ -52,3 +52,11 @@ test "lines aren't repeats if a byte that's shown differs, outside a number" (
     expect is_repeat(start + [byte] + end, start + [other] + end, options) == (byte == other)
   }
 }
+
+test "a line that ends at the cut isn't repeated by one that goes on" (matching: Matching) {
+  expect not is_repeat("saved", "saved nothing", Options {
+    budget: 512,
+    max_line_bytes: 5,
+    matching,
+  })
+}

@@ -1,0 +1,11 @@
+fn numberless(text: Str, max_bytes: Size) -> Text { without_numbers(text, max_bytes).utf8_lossy() }
+
+test numberless {
+  "12:00:07.5 took 31ms", 99   => "0:0:0.0 took 0ms"
+  "id=a3f9 at 0x7ffe beef", 99 => "id=0 at 0x0 beef"
+  "no numbers", 99             => "no numbers"
+  "took 1200 ms", 5            => "took "
+  "took 1200 ms", 6            => "took 0"
+  "took 1200 ms", 8            => "took 0 m"
+  "id=abcdef1", 4              => "id=0"
+}
