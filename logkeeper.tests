@@ -260,3 +260,13 @@ test "long lines repeat each other even if a wider number moves the cut" {
 
   expect numbers_in(keeper.excerpt()) == [1, 6]
 }
+
+test "an id is ignored even if a part of it happens to have only letters" {
+  (usual, unusual) = each(
+    ("bc1b9e99-5bbb-4c66-8b7c-fe87fec4a6aa", "af4f3629-4e1e-40fe-abcd-3523fdd1d4f5"),
+    ("0x7f", "0xff"),
+  )
+  var keeper = keeper_for(512)
+  for id in [usual, usual, unusual, usual] { keeper.add("retrying request {id}") }
+  expect numbers_in(keeper.excerpt()) == [1, 4]
+}
