@@ -20,7 +20,20 @@ fn random_word(edit rng: random.Rng) -> List<u8> {
   List.filled_by(1 + rng.below(12), _ => random_byte(edit rng))
 }
 
-fn random_number(edit rng: random.Rng) -> Text { "{rng.below(10.pow(1 + rng.below(9)))}" }
+// Draws letters alone far more often than a real id has them.
+fn random_hex(size: Int, edit rng: random.Rng) -> Text {
+  digits = ["0123456789abcdef", "0123456789ABCDEF", "abcdef", "ABCDEF"][rng.below(4)]
+  Text.from_chars(List.filled_by(size, _ => Char(digits[rng.below(digits.size)])))
+}
+
+fn random_number(edit rng: random.Rng) -> Text {
+  match rng.below(4) {
+    0 => "{rng.below(10.pow(1 + rng.below(9)))}"
+    1 => "{random_hex(rng.below(8), edit rng)}{rng.below(10)}{random_hex(rng.below(8), edit rng)}"
+    2 => "{["0x", "0X"][rng.below(2)]}{random_hex(1 + rng.below(16), edit rng)}"
+    else => [8, 4, 4, 4, 12].map(size => random_hex(size, edit rng)).join("-")
+  }
+}
 
 // Puts a new number after each word.
 fn line_of(words: [List<u8>], edit rng: random.Rng) -> List<u8> {
