@@ -26,7 +26,8 @@
   bytes that aren't UTF-8, are written as `\xNN`. A backslash is left as it is.
 - Exact matching compares lines as they'd be shown. Otherwise the numbers are taken out of the bytes
   that were sent, and the rest is compared for one byte more than a shown line may have.
-- A number is a run of hex digits with a decimal digit in it, so `sda1` and `sdb2` match by default.
+- A number is a UUID, or a run of hex digits that follows `0x` or has a decimal digit in it. So by default
+  `sda1` and `sdb2` match, and the `ff` in a MAC address is taken for a word.
 - Errors fold too, but only with errors of the same code. An example is an error line that's shown.
 - A cycle is folded if it has three rounds and that saves two lines or more, even if there's room to
   spare. Its first and last rounds are ordinary lines. Cycles inside a round aren't folded.

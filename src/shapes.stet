@@ -18,25 +18,52 @@ pub fn shape_of(raw: [u8], text: [u8], max_bytes: Size, matching: Matching) -> L
 }
 
 const hex_digits = ascii_set("0123456789abcdefABCDEF")
-const decimal_digits = ascii_set("0123456789")
+const hex_letters = ascii_set("abcdefABCDEF")
 
-// Replaces each number with a 0, and returns at most `max_bytes` of that. A number is a run of hex
-// digits that has a decimal digit in it, which covers times, counters, addresses and ids.
+// Replaces each number with a 0, and returns at most `max_bytes` of that.
 fn without_numbers(text: [u8], max_bytes: Int) -> List<u8> {
   require max_bytes >= 0
   claim result.size <= max_bytes
 
   var shape = List<u8>(), rest = text
   shape.reserve(min(text.size, max_bytes))
-  while rest.find_in(decimal_digits) is some(digit) {
-    var start = digit
-    while start > 0 and hex_digits.has(rest[start - 1]) { start -= 1 }
-    if shape.size + start >= max_bytes { break }
+  while find_number(rest, max_bytes - shape.size) is some((start, end)) {
     shape.extend(rest[..start])
     shape.push('0')
-    rest = rest[rest.skip(digit + 1, hex_digits)..]
+    rest = rest[end..]
   }
 
   shape.extend(rest.first_items(max_bytes - shape.size))
   shape
+}
+
+// Returns where the first number starts and ends, if it starts before `limit`. A number is a UUID,
+// or a run of hex digits that follows 0x or has a decimal digit in it. Other runs may be words.
+fn find_number(text: [u8], limit: Int) -> (Size, Size)? {
+  require limit >= 0
+  claim if result is some((start, end)) { start < end <= text.size and start < limit }
+
+  searched = text.first_items(limit)
+  var from: Size = 0
+  while from < searched.size {
+    start = from + (try searched[from..].find_in(hex_digits))
+    if starts_with_uuid(text[start..]) { return (start, start + uuid_form.size) }
+    if text[start..] is ['0', 'x' | 'X', digit, ..] and hex_digits.has(digit) {
+      return (start, text.skip(start + 2, hex_digits))
+    }
+
+    end = text.skip(start + 1, hex_digits)
+    if text.skip(start, hex_letters) < end { return (start, end) }
+    from = end
+  }
+
+  none
+}
+
+const uuid_form = "xxxxxxxx-xxxx-xxxx-xxxx-xxxxxxxxxxxx"
+
+fn starts_with_uuid(text: [u8]) -> Bool {
+  text.size >= uuid_form.size and every at in 0..uuid_form.size {
+    if uuid_form[at] == '-' { text[at] == '-' } else { hex_digits.has(text[at]) }
+  }
 }

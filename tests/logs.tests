@@ -38,6 +38,7 @@ fn odd_symbols(edit rng: random.Rng) -> List<Symbol> {
 
 fn longest_text(options: Options) -> Int { min(options.max_line_bytes, options.budget / 4) }
 
+// These logs have no UUIDs or 0x numbers. repeats.tests draws those.
 fn shape_of(raw: [u8], text: Str, options: Options) -> List<u8> {
   if options.matching is :exact { return copy text.bytes }
 
