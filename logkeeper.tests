@@ -270,3 +270,15 @@ test "an id is ignored even if a part of it happens to have only letters" {
   for id in [usual, usual, unusual, usual] { keeper.add("retrying request {id}") }
   expect numbers_in(keeper.excerpt()) == [1, 4]
 }
+
+test "no code is dropped for the sake of gap markers that are longer than their lines" {
+  var keeper = keeper_for(512)
+  keeper.add_chatter(0, 80)
+  for code in 0..18 {
+    keeper.add_error(code, "no")
+    keeper.add("")
+  }
+
+  excerpt = keeper.excerpt()
+  expect excerpt.error_codes.size == 18 and not excerpt.may_lack_codes
+}
