@@ -36,9 +36,8 @@
 - The keeper stores about two budgets of the best lines. What went while better lines needed that
   room doesn't come back, so an excerpt can have newer lines and yet lack part of a lead-up.
 - If a code's first example has been dropped, the earliest that's still stored takes its place.
-- Codes "don't fit" when their latest examples, with a gap marker for each run of other lines, are over
-  the budget. The keeper doesn't look for an earlier example that's shorter, or for lines that take less
-  room than their marker.
+- Codes "don't fit" when their latest examples are over the budget, with each run of other lines either
+  shown or replaced by a gap marker, whichever is shorter.
 - Once the keeper has had to forget a code altogether, every later excerpt has the warning and at most
   one example of each code, even if the forgotten code comes back.
 - A log with no errors gives its newest lines.

@@ -77,6 +77,7 @@ constants. The library doesn't remove secrets from lines.
 4. The other examples, each with its context, newest first.
 5. The other lines, newest first.
 
+A run of lines among the first two is shown if it's shorter than the gap marker that would replace it.
 If even the first item doesn't fit, the codes in the middle of the log go, and the excerpt says
 `[too many error codes: some may have no example]`.
 

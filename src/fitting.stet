@@ -90,11 +90,12 @@ pub fn Remains.report(self, context: Context, budget: Budget) -> Report {
   // A short line can take less room than the gap that replaces it, so more may fit where less
   // doesn't. The counts that matter most are tried first, so that the search can't miss them.
   var best = @report_of_best(ranking, 0), enough: Size = 0, too_many = ranking.size()
-  for tried, count in [ranking.essential.size, ranking.essential.size + ranking.first_examples] {
+  for tried, extra in [0, ranking.up_to_latest, ranking.up_to_first] {
     invariant if tried > 0 and enough < ranking.essential.size {
       @has_lost_code or has_too_many_codes(@pieces, budget)
     }
 
+    count = ranking.essential.size + extra
     candidate = @report_of_best(ranking, count)
     prove if tried == 0 and not @has_lost_code and candidate.excerpt.text.size > budget {
       is_bare_and_over(candidate.pieces, budget)

@@ -2,8 +2,10 @@
 // order.
 
 import ./pieces {
-  Piece, has_round, is_example, is_latest_example, is_newest_error, lists_latest_examples,
+  Piece, Tally, has_round, is_example, is_latest_example, is_newest_error, line_count,
+  lists_latest_examples, max_lines,
 }
+import ./report { row_size }
 
 // Each list holds positions of pieces, best first.
 pub data Ranking {
@@ -11,8 +13,10 @@ pub data Ranking {
   essential: List<Size>,
   // The other pieces that may be kept.
   extra: List<Size>,
-  // How many of `extra`, at its start, are the first example of their code.
-  first_examples: Size,
+  // How many of `extra`, at its start, are short runs among the latest examples.
+  up_to_latest: Size,
+  // How many are those, the first examples, and the short runs among all of them.
+  up_to_first: Size,
 }
 
 // Says that a ranking can't put a second example of one code ahead of the last one of another.
@@ -20,7 +24,7 @@ pub spec fn Ranking.is_fair(self, pieces: [Piece], has_lost_code: Bool) -> Bool 
   lists_latest_examples(@essential, pieces)
     and (every at: Size { @essential.count_of(at) <= 1 })
     and starts_with_newest_error(@essential, pieces)
-    and @first_examples <= @extra.size
+    and @up_to_latest <= @up_to_first <= @extra.size
     and every at in @extra {
       at < pieces.size and if has_lost_code { pieces[at].error_code() is none }
     }
@@ -50,27 +54,29 @@ pub data Context { before: Size, after: Size }
 
 // If a code has already lost its last example, no other code's second one is ranked.
 pub fn rank(pieces: [Piece], context: Context, has_lost_code: Bool) -> Ranking {
+  proved require line_count(pieces) <= max_lines
   claim result.is_fair(pieces, has_lost_code)
 
   essential = from_both_ends(latest_examples(pieces))
   var queue = Queue.new(pieces)
   for at in essential { queue.is_placed[at] = true }
 
-  if not has_lost_code {
-    for at in from_both_ends(first_examples(pieces)) { queue.place(at) }
-  }
-
-  first_count = queue.order.size
-
-  queue.place_favored_context(pieces, context)
-  queue.place_other_examples(pieces, context)
-  for at in reverse 0..pieces.size { queue.place(at) }
   if has_lost_code {
+    queue.place_the_rest(pieces, essential, context)
     extra = queue.order.filter(at => pieces[at].error_code() is none)
-    return Ranking { essential, extra, first_examples: 0 }
+    return Ranking { essential, extra, up_to_latest: 0, up_to_first: 0 }
   }
 
-  Ranking { essential, extra: queue.order, first_examples: first_count }
+  queue.place_short_runs(pieces)
+  up_to_latest = queue.order.size
+
+  first = from_both_ends(first_examples(pieces))
+  for at in first { queue.place(at) }
+  queue.place_short_runs(pieces)
+  up_to_first = queue.order.size
+
+  queue.place_the_rest(pieces, essential + first, context)
+  Ranking { essential, extra: queue.order, up_to_latest, up_to_first }
 }
 
 // Returns the position of each code's latest example, newest first.
@@ -161,14 +167,67 @@ fn Queue.place(edit self, at: Size) {
   @order.push(at)
 }
 
-// Places the context of the examples that have been placed, nearest first, so that they all lose
-// their outermost line before any loses a second, and older ones lose it first.
-fn Queue.place_favored_context(edit self, pieces: [Piece], context: Context) {
+// Places each run of lines, between those that have been placed, that takes less room than the gap
+// that would replace it.
+fn Queue.place_short_runs(edit self, pieces: [Piece]) {
   require @is_placed.size == pieces.size
+  proved require line_count(pieces) <= max_lines
+
+  var start: Size = 0, lines_before: Size = 0, run = Tally {}
+  for end in 0..=pieces.size {
+    invariant start <= end
+    invariant if end <= pieces.size { lines_before + run.lines == line_count(pieces[..end]) }
+
+    if end < pieces.size and not (@is_placed[end] and pieces[end] is :shown(_)) {
+      run = run.plus(pieces[end].tally())
+      continue
+    }
+
+    if is_shorter_than_gap(pieces[start..end], run, lines_before) {
+      for at in start..end { @place(at) }
+    }
+
+    if end < pieces.size {
+      (start, lines_before, run) = (end + 1, lines_before + run.lines + 1, Tally {})
+    }
+  }
+}
+
+fn is_shorter_than_gap(run: [Piece], tally: Tally, lines_before: Size) -> Bool {
+  proved require lines_before + tally.lines <= max_lines
+
+  if run.is_empty() or not are_lines(run, 0, tally.lines) { return false }
+  var room: Int = row_size(:gap(tally), lines_before + tally.lines)
+  for at in 0..tally.lines {
+    room -= row_size(run[at], lines_before + at + 1)
+    if room <= 0 { return false }
+  }
+
+  true
+}
+
+// Places everything that comes after the favored `examples`.
+fn Queue.place_the_rest(edit self, pieces: [Piece], examples: [Size], context: Context) {
+  require @is_placed.size == pieces.size
+  proved require every at in examples { at < pieces.size }
+
+  @place_favored_context(pieces, examples, context)
+  @place_other_examples(pieces, context)
+  for at in reverse 0..pieces.size { @place(at) }
+}
+
+// Places the context of `examples`, nearest first, so that they all lose their outermost line
+// before any loses a second, and older ones lose it first.
+fn Queue.place_favored_context(edit self, pieces: [Piece], examples: [Size], context: Context) {
+  require @is_placed.size == pieces.size
+  proved require every at in examples { at < pieces.size }
+
+  var stops = pieces.map(piece => piece is :gap(_))
+  for at in examples { stops[at] = true }
 
   // The end of the log gets a lead-up too. It shows what the server is doing now, and the next line
   // may be an error.
-  var walks = List<Walk>(), stops = copy @is_placed
+  var walks = List<Walk>()
   context_start = @order.size
   walks.push(Walk.back_from(pieces.size, context))
   for at, piece in reverse pieces {

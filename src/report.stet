@@ -3,7 +3,7 @@
 import ./pieces {
   Fold, Piece, example_count, is_one_gap_at_most, line_count, max_lines, shown_count,
 }
-import ./wording { body_of, folded_count, header_of, omitted_count, text_of, warning_of }
+import ./wording { body_of, folded_count, header_of, omitted_count, row_of, text_of, warning_of }
 
 // A support file, and what it says about the log.
 pub data Excerpt {
@@ -69,24 +69,13 @@ pub fn render(pieces: [Piece], may_lack_codes: Bool) -> Report {
     match piece {
       :shown(line) => {
         shown += 1
-        body.add_int(shown + folded + omitted)
-        if line.error_code is some(code) {
-          body.add("! error {code}")
-          error_codes.push(code)
-        }
-
-        body.add(": {line.text}\n")
+        if line.error_code is some(code) { error_codes.push(code) }
       }
-      :folded(Fold { period, tally }) => {
-        folded += tally.lines
-        body.add("[... {counted(tally.lines, "line")} folded in a cycle of {period}")
-        body.add("{error_note(tally.errors)}]\n")
-      }
-      :gap(tally) => {
-        omitted += tally.lines
-        body.add("[... {counted(tally.lines, "line")} omitted{error_note(tally.errors)}]\n")
-      }
+      :folded(fold) => folded += fold.tally.lines
+      :gap(tally) => omitted += tally.lines
     }
+
+    add_row(edit body, piece, shown + folded + omitted)
   }
 
   total = counted(shown + folded + omitted, "line")
@@ -97,6 +86,31 @@ pub fn render(pieces: [Piece], may_lack_codes: Bool) -> Report {
   Report {
     excerpt: Excerpt { text, shown, folded, omitted, error_codes, may_lack_codes },
     pieces: proof_only(pieces),
+  }
+}
+
+// Returns how many bytes a piece takes in an excerpt. `number` is that of its last line.
+pub fn row_size(piece: Piece, number: Size) -> Size {
+  var row = ""
+  add_row(edit row, piece, number)
+  row.size
+}
+
+fn add_row(edit body: Text, piece: Piece, number: Size) {
+  claim body == old body.bytes + row_of(piece, number) + "\n"
+
+  match piece {
+    :shown(line) => {
+      body.add_int(number)
+      if line.error_code is some(code) { body.add("! error {code}") }
+      body.add(": {line.text}\n")
+    }
+    :folded(Fold { period, tally }) => {
+      body.add("[... {counted(tally.lines, "line")} folded in a cycle of {period}")
+      body.add("{error_note(tally.errors)}]\n")
+    }
+    :gap(tally) =>
+      body.add("[... {counted(tally.lines, "line")} omitted{error_note(tally.errors)}]\n")
   }
 }
 

@@ -16,6 +16,11 @@ pub fn Sent.send_to(self, edit keeper: Keeper) {
   if @code is some(code) { keeper.add_error(code, @raw) } else { keeper.add(@raw) }
 }
 
+pub fn gap_size(lines: Int, errors: Int) -> Int {
+  note = if errors == 0 { "" } else { ", with {errors.with_noun("error", "errors")}" }
+  "[... {lines.with_noun("line", "lines")} omitted{note}]\n".size
+}
+
 // The least that a cut can take or leave.
 data Symbol { raw: List<u8>, text: Text }
 

@@ -2,7 +2,7 @@
 
 import logkeeper { Keeper, Options }
 import random
-import ./logs { Sent, random_log, random_options }
+import ./logs { Sent, gap_size, random_log, random_options }
 import ./promises { Contents, read_back }
 
 const latest_example = 1
@@ -11,8 +11,8 @@ const favored_context = 3
 const other_example_or_context = 4
 const other_line = 5
 
-// One line, or one fold, which has a period.
-data Step { at: Int, period: Int?, code: Int?, weight: Int }
+// One line, or one fold, which has a period. Only a line has a row size.
+data Step { at: Int, period: Int?, code: Int?, weight: Int, row_size: Int = 0 }
 
 fn contents_of(log: [Sent], options: Options) -> Contents {
   var keeper = Keeper.new(options)
@@ -27,7 +27,8 @@ fn steps_of(log: [Sent], options: Options) -> List<Step> {
   var steps = List<Step>()
   for at, sent in log {
     if whole.shown.has(at) {
-      steps.push(Step { at, period: none, code: sent.code, weight: sent.text.size + 8 })
+      row_size = sent.as_shown(at + 1).size + 1
+      steps.push(Step { at, period: none, code: sent.code, weight: sent.text.size + 8, row_size })
     } else if whole.folds.first_where(fold => fold.start == at) is some(fold) {
       steps.push(Step { at, period: fold.period, code: none, weight: 8 })
     }
@@ -64,12 +65,28 @@ fn priorities_of(steps: [Step], options: Options) -> List<Int> {
   priorities
 }
 
-// A fold can't be shown without a round, so either of its rounds may come in with it.
-fn priorities_with_rounds(steps: [Step], options: Options) -> List<Int> {
+fn is_short_run(run: [Step]) -> Bool {
+  run.all(step => step.period is none)
+    and run.sum(step => step.row_size)
+      < gap_size(run.size, run.count(step => step.code is not none))
+}
+
+// A fold can't be shown without a round, so either of its rounds may come in with it. And a run of
+// lines that's shorter than its gap comes in with the examples around it.
+fn priorities_with_company(steps: [Step], options: Options) -> List<Int> {
   var priorities = priorities_of(steps, options)
   for at, step in steps {
     period = step.period else continue
     promote(edit priorities, at - period, at + 1 + period, priorities[at])
+  }
+
+  for priority in [latest_example, first_example] {
+    var start = 0
+    for end in 0..=steps.size {
+      if end < steps.size and priorities[end] > priority { continue }
+      if is_short_run(steps[start..end]) { promote(edit priorities, start, end, priority) }
+      start = end + 1
+    }
   }
 
   priorities
@@ -81,7 +98,7 @@ fn crowded_priority(steps: [Step], options: Options) -> Int {
   var crowded = other_line
   for end in 1..=steps.size {
     var weights = [0; 6]
-    for at, priority in priorities_with_rounds(steps[..end], options) {
+    for at, priority in priorities_with_company(steps[..end], options) {
       weights[priority] += steps[at].weight
     }
 
@@ -99,7 +116,7 @@ fn check_order(log: [Sent], options: Options) {
   })
 
   var worst_present = latest_example
-  for at, priority in priorities_with_rounds(steps, options) {
+  for at, priority in priorities_with_company(steps, options) {
     if is_present[at] { worst_present = max(worst_present, priority) }
   }
 

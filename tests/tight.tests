@@ -2,7 +2,7 @@
 
 import logkeeper { Keeper, Options, min_budget }
 import random
-import ./logs { Sent }
+import ./logs { Sent, gap_size }
 import ./promises { read_back }
 
 // Makes a log of errors, among lines that are often shorter than a gap marker.
@@ -20,11 +20,6 @@ fn rows_size(log: [Sent], start: Int, end: Int) -> Int {
   var size = 0
   for at in start..end { size += log[at].as_shown(at + 1).size + 1 }
   size
-}
-
-fn gap_size(lines: Int, errors: Int) -> Int {
-  note = if errors == 0 { "" } else { ", with {errors.with_noun("error", "errors")}" }
-  "[... {lines.with_noun("line", "lines")} omitted{note}]\n".size
 }
 
 // Returns the size of an excerpt that has the lines at `wanted`, and each run of the others either
