@@ -18,6 +18,12 @@ compile logcut
 hosts/c/sample_log.sh | dist/logcut 512 > dist/sample_512.txt
 diff test/expected/sample_512.txt dist/sample_512.txt
 
+# Prints the code that logcut finds in each line of its input, or "none".
+codes() { dist/logcut 1000000 | sed -e 1d -e 's/^[0-9]*: .*/none/' -e 's/^[0-9]*! error \([^:]*\):.*/\1/'; }
+
+[ "$(echo 'ERROR in the journal: ERROR 28 no space' | codes)" = 28 ]
+[ "$(echo 'ERROR 0x1f' | codes)" = 31 ]
+
 for budget in 511 -1 600x 99999999999999999999; do
   status=0
   dist/logcut "$budget" < /dev/null 2> /dev/null || status=$?
