@@ -21,6 +21,17 @@ diff test/expected/sample_512.txt dist/sample_512.txt
 # Prints the code that logcut finds in each line of its input, or "none".
 codes() { dist/logcut 1000000 | sed -e 1d -e 's/^[0-9]*: .*/none/' -e 's/^[0-9]*! error \([^:]*\):.*/\1/'; }
 
+# A line's code is the first number that follows an ERROR, whatever is around it.
+for before in '' '10:00 ' 'ERROR ' 'ERROR: 5 ' 'ERROR a, ERROR b, ' 'ERROR 99999999999999999999 '; do
+  [ "$(echo "$before" | codes)" = none ]
+  for code in 0=0 28=28 -5=-5 010=10 0x1f=31 -0x10=-16 ' 0X80070005=2147942405'; do
+    for after in '' ': failed' ' after ERROR 7'; do
+      line="${before}ERROR ${code%=*}$after"
+      [ "$(echo "$line" | codes)" = "${code#*=}" ] || { echo "wrong code for: $line" >&2; exit 1; }
+    done
+  done
+done
+
 [ "$(echo 'ERROR in the journal: ERROR 28 no space' | codes)" = 28 ]
 [ "$(echo 'ERROR 0x1f' | codes)" = 31 ]
 
