@@ -8,18 +8,25 @@
 
 #include "logkeeper.h"
 
-// Reads the integer at the start of `text`. Returns where it ends, or NULL if there's none that fits.
+// Reads the integer at the start of `text`, in decimal or after 0x in hex. Returns where it ends, or
+// NULL if there's none that fits.
 static const char *read_integer(const char *text, int64_t *number) {
   char *end;
   errno = 0;
   *number = strtoll(text, &end, 10);
+  if (*number == 0 && (*end == 'x' || *end == 'X')) *number = strtoll(text, &end, 16);
   return end == text || errno != 0 ? NULL : end;
 }
 
+// Finds the first "ERROR " that has a number after it.
 static bool find_error_code(const char *line, size_t size, int64_t *code) {
   static const char tag[] = "ERROR ";
-  const char *found = memmem(line, size, tag, strlen(tag));
-  return found != NULL && read_integer(found + strlen(tag), code) != NULL;
+  const char *end = line + size;
+  for (const char *at = line; (at = memmem(at, (size_t)(end - at), tag, strlen(tag))) != NULL;) {
+    at += strlen(tag);
+    if (read_integer(at, code) != NULL) return true;
+  }
+  return false;
 }
 
 static int usage(void) {
