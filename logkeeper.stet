@@ -78,6 +78,7 @@ pub type Keeper {
 export fn Keeper.new(options: Options) -> Keeper fails BadOption {
   claim succeeds == options.are_in_range()
   claim if succeeds { result.options == options and result.lines_received == 0 }
+  claim never panics
 
   budget = Budget.of(options.budget) else fail :budget
   before = Size.of(options.lines_before) else fail :lines_before
@@ -101,6 +102,7 @@ export fn Keeper.add(edit self, line: [u8]) {
   claim @is_one_line_after(old self, line, none)
   claim @is_small()
   claim terminates
+  claim never panics except [too_many_lines]
 
   @receive(line, none)
 }
@@ -112,6 +114,7 @@ export fn Keeper.add_error(edit self, code: Int, line: [u8]) {
   claim @is_one_line_after(old self, line, code)
   claim @is_small()
   claim terminates
+  claim never panics except [too_many_lines]
 
   @receive(line, code)
 }
@@ -121,7 +124,7 @@ fn Keeper.receive(edit self, raw: [u8], error_code: Int?) {
   claim @lines_received == old @lines_received + 1
   claim @is_one_line_after(old self, raw, error_code)
 
-  @lines_received += 1
+  @lines_received = Size.of(@lines_received + 1) else too_many_lines(@lines_received)
   line = Line { text: printable(raw, @max_line_bytes), error_code }
   shape = shape_of(raw, line.text, @max_line_bytes, @matching)
   @weight_since_trim += line.weight()
@@ -137,12 +140,19 @@ fn Keeper.receive(edit self, raw: [u8], error_code: Int?) {
   }
 }
 
+fn too_many_lines(count: Size) -> never {
+  proved require count == 1 << 56
+
+  panic("a keeper can't count more than 2^56 lines")
+}
+
 // Returns an excerpt of all the lines so far. Asking for one has no effect on later ones.
 export fn Keeper.excerpt(self) -> Excerpt {
   claim result.text.size <= @options.budget
   claim result.shown + result.folded + result.omitted == @lines_received
   claim is_true_to(result, @folder.log)
   claim terminates
+  claim never panics
 
   // Whoever has only the text finds the latest example of every error in it, or else the warning.
   claim has_warning(result.text) == result.may_lack_codes
