@@ -282,3 +282,16 @@ test "no code is dropped for the sake of gap markers that are longer than their 
   excerpt = keeper.excerpt()
   expect excerpt.error_codes.size == 18 and not excerpt.may_lack_codes
 }
+
+test "if not every first example fits, those in the middle go" {
+  var keeper = keeper_without_folding(850)
+  for code in [1, 2, 3, 4, 1, 2, 3, 4] { keeper.add_long_error(code) }
+  expect numbers_in(keeper.excerpt()) == [1, 4, 5, 6, 7, 8]
+}
+
+test "a trim keeps two budgets, to within a line" {
+  var keeper = keeper_without_folding(512)
+  keeper.add_chatter(0, each(100..150))
+  line_weight = Line { text: "working on item {word(0)}" }.weight()
+  expect keeper.remains.pieces.sum(piece => piece.weight()) > 2 * 512 - line_weight
+}
