@@ -6,10 +6,21 @@
 - **When are two lines a repeat?** Real lines carry times and ids, so by default numbers are ignored.
   That also folds `status 200` with `status 500`, unless the server reports the second as an error.
   An option asks for exact matches.
+- **Should long lines fold if they differ only in the part that's cut off?** They may, even with exact
+  matching. Comparing all of a line would make folds strictly true, but fill lead-ups with rows that
+  look the same.
+- **Should a cycle fold if its marker is longer than its lines?** It does. So a log with many runs of
+  four blank lines can lose lines, though it would fit unfolded.
 - **If only one of the first and the latest example fits, which stays?** The latest, since the
   customer is most likely calling about that one.
 - **What if there are more codes than fit, even at one line each?** The earliest and the most recent
   stay, the ones in between go, and the excerpt says that codes may be missing.
+- **Should an example be shortened to save another code?** It isn't, and nor does a shorter, earlier one
+  take its place. So four codes with 500-byte lines don't fit in 1,700 bytes. A smaller `max_line_bytes`
+  makes room, by cutting every line.
+- **Should a keeper recover from a flood of codes?** It doesn't, since any code's only example comes
+  before any lead-up. After 3,000 codes in 64 KB, later errors get no lead-up until the server makes a
+  new keeper. Part of the budget could be set aside for that, at the cost of more codes.
 
 ## Rules that always hold
 1. The excerpt is never larger than my byte budget.
@@ -35,9 +46,12 @@
   after the context of an error, a whole round is kept for each fold in it.
 - The keeper stores about two budgets of the best lines. What went while better lines needed that
   room doesn't come back, so an excerpt can have newer lines and yet lack part of a lead-up.
+- If not every first example fits, those in the middle of the log go.
 - If a code's first example has been dropped, the earliest that's still stored takes its place.
 - Codes "don't fit" when their latest examples are over the budget, with each run of other lines either
   shown or replaced by a gap marker, whichever is shorter.
 - Once the keeper has had to forget a code altogether, every later excerpt has the warning and at most
   one example of each code, even if the forgotten code comes back.
 - A log with no errors gives its newest lines.
+- logcut takes a line's code from the first `ERROR ` that's followed by a number, in decimal or `0x` hex,
+  that fits in an int64_t.

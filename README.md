@@ -66,7 +66,7 @@ constants. The library doesn't remove secrets from lines.
 | `lines_before`, `lines_after` | 20, 3 | The context of an error. A fold counts as one line. |
 | `max_line_bytes` | 400 | A longer line is cut, and ends with `[+N bytes]`. It's also cut at a quarter of the budget. |
 | `longest_cycle` | 32 | The most lines in a repeating group, or 0 to fold nothing. Time and memory grow with it. |
-| `matching` | `logkeeper_Matching_ignoring_numbers` | Lines that differ only in times, counts or hex ids are repeats. `logkeeper_Matching_exact` compares all the text. |
+| `matching` | `logkeeper_Matching_ignoring_numbers` | Lines that differ only in times, counts or hex ids are repeats. `logkeeper_Matching_exact` compares those too. Neither looks at all of a line that's cut. |
 
 ## What gets the room
 
@@ -105,18 +105,18 @@ That of a `stet build` lists none as proved, since a build runs no proofs.
   escaping and cutting. It has no ASCII control character but tab, so it can't pass for two rows. Printable
   ASCII that fits is left as it is.
 - **The folds.** Each folded line has the same code as the line one round earlier, and a whole round
-  is shown just before the fold or just after. With exact matching, the two lines have the same text.
-  Otherwise they do once their numbers are taken out, and taking those out is only tested.
+  is shown just before the fold or just after. With exact matching, the two lines have the same text after
+  escaping and cutting. Which lines match when numbers are ignored is only tested.
 - **The examples.** Unless the text has the warning, it has the latest example in the whole log of every
   code. If it has the warning, no code has two examples, and one that stays is its code's latest.
 - **A code only goes when there are too many.** The warning only appears if, at some point in the log,
   an excerpt of nothing but each code's latest example and the gaps between them would have been over
   the budget. Even then, the most recent error is shown.
 - **What's stored.** After any call it's at most 6 budgets, 4 × `longest_cycle` lines of the longest
-  kind, and 16 bytes. That counts a line as its text and 8 bytes, and a fold or a gap as 8. The real memory is several
-  times that, and is only tested.
-- **No crash or hang.** Adding a line and asking for an excerpt always end. No index, sum or conversion
-  in the library's own code can fail, until the line count passes 2^56.
+  kind, and 16 bytes. That counts a line as its text and 8 bytes, and a fold or a gap as 8. It leaves out
+  the copies that the newest lines are compared by. The real memory is several times that, and is only tested.
+- **No crash or hang.** Adding a line and asking for an excerpt always end. No call with valid arguments
+  panics, until the line count passes 2^56.
 
 The proofs are about the Stet source. They assume Stet's standard library, that memory doesn't run out,
 and that the C caller keeps the rules at the top of the header.
@@ -124,11 +124,13 @@ and that the C caller keeps the rules at the top of the header.
 ## What's only tested
 
 - That first examples and lead-ups get the room in the order above. tests/order.tests checks it on random logs.
+- That no code or first example goes if writing out short lines in place of gap markers would make room.
+  tests/tight.tests checks that with no byte to spare.
 - That the room is used, by other lines or by as many codes as fit. The proofs would allow an excerpt
   with no lines but the errors that they name.
 - That cycles are found, and just how a line is escaped and cut.
   tests/promises.tests reads random logs' excerpts back, with both kinds of matching, cut and escaped
-  lines, and cycles of up to 40.
+  lines, and cycles of up to 40. tests/repeats.tests checks which lines match.
 - Real memory. hosts/c/test_memory.c counts every allocated byte, and checks that the total levels off,
   and that an excerpt and a dropped keeper leave nothing behind. hosts/c/load.c checks the process's peak.
 - The C programs. slow/header.sh, which `stet test` doesn't run, checks the header of a release.
