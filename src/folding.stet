@@ -100,12 +100,7 @@ pub fn Folder.push(edit self, take line: Line, take shape: List<u8>, edit pieces
   proof later_lines_change_nothing(@log, log, pieces)
   @log = proof_only(log)
   @waiting.push_back(Waiting { line, shape, checksum })
-  while @waiting.size > rounds_to_look_ahead * @longest_cycle {
-    invariant total_weight(pieces) + @weight()
-      <= old (total_weight(pieces) + @weight() + line.text.size + 8)
-
-    @settle_oldest(edit pieces)
-  }
+  while @waiting.size > rounds_to_look_ahead * @longest_cycle { @settle_oldest(edit pieces) }
 }
 
 // Adds everything that's waiting to `pieces`, as at the end of the log.

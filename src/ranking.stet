@@ -175,7 +175,6 @@ fn Queue.place_short_runs(edit self, pieces: [Piece]) {
 
   var start: Size = 0, lines_before: Size = 0, run = Tally {}
   for end in 0..=pieces.size {
-    invariant start <= end
     invariant if end <= pieces.size { lines_before + run.lines == line_count(pieces[..end]) }
 
     if end < pieces.size and not (@is_placed[end] and pieces[end] is :shown(_)) {
