@@ -5,7 +5,7 @@ import ./pieces {
   Piece, Tally, has_round, is_example, is_latest_example, is_newest_error, line_count,
   lists_latest_examples, max_lines,
 }
-import ./report { row_size }
+import ./sizes { row_size }
 
 // Each list holds positions of pieces, best first.
 pub data Ranking {

@@ -89,13 +89,6 @@ pub fn render(pieces: [Piece], may_lack_codes: Bool) -> Report {
   }
 }
 
-// Returns how many bytes a piece takes in an excerpt. `number` is that of its last line.
-pub fn row_size(piece: Piece, number: Size) -> Size {
-  var row = ""
-  add_row(edit row, piece, number)
-  row.size
-}
-
 fn add_row(edit body: Text, piece: Piece, number: Size) {
   claim body == old body.bytes + row_of(piece, number) + "\n"
 
