@@ -1,10 +1,11 @@
 // Decides how many of the ranked pieces there's room for.
 
+import ./flood { Flood }
 import ./history { is_summary }
 import ./pieces {
   Piece, has_every_latest_of, has_no_code_twice, has_no_line_over, has_only_latest_of,
-  has_rounds_beside_folds, is_errors_and_gaps, is_one_gap_at_most, keep_only, line_count, max_lines,
-  newest_error, shown_count, shown_weight, total_weight,
+  has_rounds_beside_folds, is_errors_and_gaps, is_one_gap_at_most, keep_only, line_count, marked,
+  max_lines, newest_error, shown_count, shown_weight, total_weight,
 }
 import ./ranking { Context, Ranking, rank }
 import ./report { Report, min_budget, render }
@@ -73,7 +74,7 @@ pub fn Remains.trimmed(self, context: Context, budget: Budget) -> Remains {
   @best(ranking, count)
 }
 
-// Returns an excerpt of the best pieces that fits, and that wouldn't with the next best as well.
+// Returns an excerpt that fits. Context only goes ahead of codes if they don't all fit without it.
 pub fn Remains.report(self, context: Context, budget: Budget) -> Report {
   proved require line_count(@pieces) <= max_lines
     and has_no_line_over(@pieces, longest_line(budget))
@@ -84,6 +85,23 @@ pub fn Remains.report(self, context: Context, budget: Budget) -> Report {
   claim is_fair_cut(result.pieces, result.excerpt.may_lack_codes, self)
 
   ranking = rank(@pieces, context, @has_lost_code)
+  codes_first = @report_in_order(ranking, budget)
+  if not codes_first.excerpt.may_lack_codes { return codes_first }
+
+  Flood.new(@pieces, ranking.essential, context, budget).report(ranking.extra) else codes_first
+}
+
+// Returns an excerpt of the best pieces that fits, and that wouldn't with the next best as well.
+fn Remains.report_in_order(self, ranking: Ranking, budget: Budget) -> Report {
+  proved require line_count(@pieces) <= max_lines
+    and has_no_line_over(@pieces, longest_line(budget))
+  proved require ranking.is_fair(@pieces, @has_lost_code)
+  claim newest_error(result.pieces) == newest_error(@pieces)
+  claim result.excerpt.text.size <= budget
+  claim if result.excerpt.may_lack_codes { @has_lost_code or has_too_many_codes(@pieces, budget) }
+  claim result.excerpt.line_count() == line_count(@pieces)
+  claim is_fair_cut(result.pieces, result.excerpt.may_lack_codes, self)
+
   whole = @report_of_best(ranking, ranking.size())
   if whole.excerpt.text.size <= budget { return whole }
 
@@ -178,14 +196,4 @@ fn Remains.best(self, ranking: Ranking, count: Size) -> Remains {
     pieces: keep_only(@pieces, is_chosen),
     has_lost_code: @has_lost_code or count < ranking.essential.size,
   }
-}
-
-fn marked(positions: [Size], size: Size) -> List<Bool> {
-  proved require every at in positions { at < size }
-  claim result.size == size and result.count_of(true) <= positions.size
-  claim every at in 0..size { result[at] == positions.has(at) }
-
-  var is_marked = List.filled(size, false)
-  for at in positions { is_marked[at] = true }
-  is_marked
 }

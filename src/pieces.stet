@@ -5,8 +5,10 @@ part piece_terms
 import ./history { Log, each_piece_is_in_place, is_summary }
 import ./lines { Line, line_overhead }
 
-// A count of lines that aren't shown, and of how many of them were errors.
-pub data Tally { lines: Size = 0, errors: Size = 0 } where errors <= lines
+// A count of lines that aren't shown, and of how many of them were errors. `steps` is how many
+// lines of a context they count as, which is fewer if some were folded.
+pub data Tally { lines: Size = 0, errors: Size = 0, steps: Size = 0 }
+  where errors <= lines and steps <= lines
 
 // Lines that each repeat the one `period` lines earlier.
 pub data Fold { period: Size, tally: Tally }
@@ -19,13 +21,17 @@ pub const max_lines = 1 << 56
 pub fn Tally.plus(self, more: Tally) -> Tally {
   proved require @lines + more.lines <= max_lines
 
-  Tally { lines: @lines + more.lines, errors: @errors + more.errors }
+  Tally { lines: @lines + more.lines, errors: @errors + more.errors, steps: @steps + more.steps }
 }
 
 pub fn Piece.tally(self) -> Tally {
   match self {
-    :shown(line) => Tally { lines: 1, errors: if line.error_code is none { 0 } else { 1 } }
-    :folded(fold) => fold.tally
+    :shown(line) => Tally {
+      lines: 1,
+      errors: if line.error_code is none { 0 } else { 1 },
+      steps: 1,
+    }
+    :folded(fold) => Tally { ..fold.tally, steps: min(fold.tally.lines, 1) }
     :gap(tally) => tally
   }
 }
@@ -40,6 +46,16 @@ pub fn Piece.weight(self) -> Int {
 // Returns the code of the error that this piece is an example of.
 pub fn Piece.error_code(self) -> Int? {
   if self is :shown(line) { line.error_code } else { none }
+}
+
+pub fn marked(positions: [Size], size: Size) -> List<Bool> {
+  proved require every at in positions { at < size }
+  claim result.size == size and result.count_of(true) <= positions.size
+  claim every at in 0..size { result[at] == positions.has(at) }
+
+  var is_marked = List.filled(size, false)
+  for at in positions { is_marked[at] = true }
+  is_marked
 }
 
 // Keeps the chosen pieces, and turns each run of the others into one gap.

@@ -1,9 +1,9 @@
 // Checks that the room in an excerpt goes to lines in the order that README.md gives.
 
-import logkeeper { Keeper, Options }
+import logkeeper { Excerpt, Keeper, Options }
 import random
 import ./logs { Sent, gap_size, random_log, random_options }
-import ./promises { Contents, read_back }
+import ./promises { read_back }
 
 const latest_example = 1
 const first_example = 2
@@ -14,16 +14,16 @@ const other_line = 5
 // One line, or one fold, which has a period. Only a line has a row size.
 data Step { at: Int, period: Int?, code: Int?, weight: Int, row_size: Int = 0 }
 
-fn contents_of(log: [Sent], options: Options) -> Contents {
+fn excerpt_of(log: [Sent], options: Options) -> Excerpt {
   var keeper = Keeper.new(options)
   for sent in log { sent.send_to(edit keeper) }
-  read_back(keeper.excerpt(), log)
+  keeper.excerpt()
 }
 
 // Returns the whole log, folded as it is when there's room for everything.
 fn steps_of(log: [Sent], options: Options) -> List<Step> {
   max_line_bytes = min(options.max_line_bytes, options.budget / 4)
-  whole = contents_of(log, Options { ..options, budget: 1 << 30, max_line_bytes })
+  whole = read_back(excerpt_of(log, Options { ..options, budget: 1 << 30, max_line_bytes }), log)
   var steps = List<Step>()
   for at, sent in log {
     if whole.shown.has(at) {
@@ -71,15 +71,18 @@ fn is_short_run(run: [Step]) -> Bool {
       < gap_size(run.size, run.count(step => step.code is not none))
 }
 
-// A fold can't be shown without a round, so either of its rounds may come in with it. And a run of
-// lines that's shorter than its gap comes in with the examples around it.
-fn priorities_with_company(steps: [Step], options: Options) -> List<Int> {
-  var priorities = priorities_of(steps, options)
+// A fold can't be shown without a round, so either of its rounds may come in with it.
+fn promote_rounds(edit priorities: [Int], steps: [Step]) {
   for at, step in steps {
     period = step.period else continue
     promote(edit priorities, at - period, at + 1 + period, priorities[at])
   }
+}
 
+// A run of lines that's shorter than its gap also comes in with the examples around it.
+fn priorities_with_company(steps: [Step], options: Options) -> List<Int> {
+  var priorities = priorities_of(steps, options)
+  promote_rounds(edit priorities, steps)
   for priority in [latest_example, first_example] {
     var start = 0
     for end in 0..=steps.size {
@@ -108,19 +111,50 @@ fn crowded_priority(steps: [Step], options: Options) -> Int {
   crowded
 }
 
+// While a stored code is left out, the only other lines are context, in a quarter of the budget.
+fn check_only_context_displaces_codes(steps: [Step], is_present: [Bool], options: Options) {
+  var priorities = List.filled(steps.size, other_line)
+  promote(edit priorities, steps.size - options.lines_before, steps.size, favored_context)
+  for at, step in steps {
+    if step.code is none or not is_present[at] { continue }
+    start = at - options.lines_before
+    promote(edit priorities, start, at + 1 + options.lines_after, favored_context)
+  }
+
+  promote_rounds(edit priorities, steps)
+  var context_size = 0
+  for at, step in steps {
+    if step.code is not none or not is_present[at] { continue }
+    expect priorities[at] == favored_context
+    context_size += step.row_size
+  }
+
+  expect context_size <= options.budget / 4
+}
+
 fn check_order(log: [Sent], options: Options) {
-  contents = contents_of(log, options)
+  excerpt = excerpt_of(log, options)
+  contents = read_back(excerpt, log)
   steps = steps_of(log, options)
   is_present = steps.map(step => {
     contents.shown.has(step.at) or contents.folds.any(fold => fold.start == step.at)
   })
+
+  crowded = crowded_priority(steps, options)
+  if excerpt.may_lack_codes {
+    if crowded > latest_example {
+      check_only_context_displaces_codes(steps, is_present, options)
+    }
+
+    return
+  }
 
   var worst_present = latest_example
   for at, priority in priorities_with_company(steps, options) {
     if is_present[at] { worst_present = max(worst_present, priority) }
   }
 
-  limit = min(worst_present, crowded_priority(steps, options))
+  limit = min(worst_present, crowded)
   var missing_lines = List<Int>()
   for at, priority in priorities_of(steps, options) {
     if priority < limit and not is_present[at] { missing_lines.push(steps[at].at + 1) }

@@ -1,0 +1,161 @@
+// Checks that recent errors keep their context once there are too many codes.
+
+import logkeeper { Excerpt, Keeper, Options }
+
+// A log that's being written, in which no line repeats its neighbors.
+type Server { keeper: Keeper, lines: Int = 0 }
+
+fn server_with(options: Options) -> Server { Server { keeper: Keeper.new(options) } }
+
+// Returns six letters from g to p, which are different for each line.
+fn Server.next_word(edit self) -> Text {
+  @lines += 1
+  digits = (@lines % 1_000_000).zero_pad(6)
+  Text.from_chars(digits.char_list().map(digit => Char(u8(Int(digit) - '0' + 'g'))))
+}
+
+fn Server.flood(edit self, count: Int) {
+  for code in 1000..1000 + count {
+    word = @next_word()
+    @keeper.add_error(code, "config key {word} is not valid for this edition of the server")
+  }
+}
+
+fn Server.work(edit self, count: Int, width: Int = 0) {
+  for _ in 0..count {
+    word = @next_word()
+    @keeper.add("handling request {word}".pad_end(width, 'z'))
+  }
+}
+
+fn Server.report_error(edit self, code: Int, width: Int = 0) {
+  @lines += 1
+  @keeper.add_error(code, "no space left on the journal disk".pad_end(width, 'z'))
+}
+
+fn after_flood(count: Int, options: Options) -> Server {
+  var server = server_with(options)
+  server.flood(count)
+  server
+}
+
+fn shown_lines(excerpt: Excerpt) -> List<Int> {
+  excerpt.text.lines().filter_map(row => row.cut_in(ascii_set(":!")).0.to_int())
+}
+
+fn ordinary_lines(excerpt: Excerpt) -> List<Int> {
+  excerpt.text.lines().filter_map(row => row.cut(':').0.to_int())
+}
+
+fn span(first: Int, last: Int) -> List<Int> { List.filled_by(last - first + 1, at => first + at) }
+
+fn shows(excerpt: Excerpt, first: Int, last: Int) -> Bool {
+  Set.of(shown_lines(excerpt)).has_all(Set.of(span(first, last)))
+}
+
+// Logs a flood, and then one failure in the middle of 10,000 ordinary lines.
+fn disk_full_after(flood: Int, options: Options) -> Excerpt {
+  var server = after_flood(flood, options)
+  server.work(5000)
+  server.report_error(28)
+  server.work(5000)
+  server.keeper.excerpt()
+}
+
+test "context takes no room from codes that all fit" {
+  excerpt = disk_full_after(50, Options { budget: 4096 })
+  expect not excerpt.may_lack_codes and excerpt.error_codes == span(1000, 1049) + [28]
+  expect excerpt.text.size == 4077 and ordinary_lines(excerpt) == [10_051]
+}
+
+test "an earlier example in a lead-up is counted in a gap" {
+  var server = after_flood(100, Options { budget: 4096 })
+  server.work(30)
+  server.report_error(7)
+  server.work(4)
+  server.report_error(7)
+  excerpt = server.keeper.excerpt()
+  expect shown_lines(excerpt).last_items(20) == span(116, 130) + span(132, 136)
+  expect excerpt.text.contains("\n[... 1 line omitted, with 1 error]\n132: ")
+}
+
+test "a flood with nothing else loses no code to context" {
+  excerpt = after_flood(3000, Options { budget: 65_536 }).keeper.excerpt()
+  expect excerpt.error_codes == span(1000, 1410) + span(3588, 3999)
+  expect excerpt.error_codes.size == 823
+}
+
+test "a lead-up stops at a quarter of the budget" {
+  var server = after_flood(100, Options { budget: 4096 })
+  server.work(5000, width: 200)
+  server.report_error(28)
+  excerpt = server.keeper.excerpt()
+  expect ordinary_lines(excerpt) == span(5097, 5100) and shows(excerpt, 5101, 5101)
+  expect excerpt.error_codes.size >= 35
+}
+
+test "a lead-up may take its quarter to the last byte" {
+  // Each of these rows takes 256 bytes.
+  (budget, first) = each((4096, 127), (4095, 128))
+  var server = after_flood(100, Options { budget })
+  server.work(30, width: 250)
+  server.report_error(28)
+  expect ordinary_lines(server.keeper.excerpt()) == span(first, 130)
+}
+
+test "the most recent error comes before its context" {
+  var server = after_flood(100, Options { budget: 512 })
+  server.work(5000, width: 200)
+  server.report_error(28, width: 200)
+  excerpt = server.keeper.excerpt()
+  expect excerpt.text.size <= 512 and excerpt.may_lack_codes and shows(excerpt, 5101, 5101)
+}
+
+test "with no context in the options, the codes get all of the room" {
+  excerpt = disk_full_after(100, Options { budget: 4096, lines_before: 0, lines_after: 0 })
+  expect excerpt.error_codes.size == 50 and ordinary_lines(excerpt) == []
+}
+
+test "a line after an error that's too long for the quarter doesn't cost it its lead-up" {
+  var server = after_flood(100, Options { budget: 1024 })
+  server.work(30)
+  server.report_error(28)
+  server.work(1, width: 400)
+  expect ordinary_lines(server.keeper.excerpt()) == span(123, 130)
+}
+
+test "the quarter goes to the most recent error, the end of the log, and then newer errors" {
+  (budget, expected) = each(
+    (512, [120, 121, 122, 124]),
+    (720, [120, 121, 122, 124, 132, 133]),
+    (1100, [111, 113, 120, 121, 122, 124, 131, 132, 133]),
+  )
+  var server = after_flood(100, Options { budget, lines_before: 3, lines_after: 1 })
+  server.work(11)
+  server.report_error(111)
+  server.work(10)
+  server.report_error(28)
+  server.work(10)
+  expect ordinary_lines(server.keeper.excerpt()) == expected
+}
+
+test "a fold is one line of a lead-up, and brings a whole round" {
+  var server = after_flood(100, Options { budget: 4096, lines_before: 5, lines_after: 0 })
+  server.work(10)
+  for _ in 0..10 {
+    server.keeper.add_error(111, "refused")
+    for step in ["sleeping", "waking", "retrying"] { server.keeper.add(step) }
+  }
+
+  for step in ["u", "v", "w", "x", "y", "z"] { server.keeper.add(step) }
+  excerpt = server.keeper.excerpt()
+  expect excerpt.folded == 32
+  expect ordinary_lines(excerpt).filter(line => line > 103)
+    == span(112, 114) + span(148, 150) + span(152, 156)
+}
+
+test "lines beyond a long gap aren't taken for context" {
+  var server = after_flood(100, Options { budget: 4096, lines_before: 0, lines_after: 5 })
+  server.work(each(200, 1000, 5000))
+  expect ordinary_lines(server.keeper.excerpt()) == span(101, 105)
+}
