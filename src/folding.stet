@@ -2,6 +2,7 @@
 // them a count of the rest, so that no code loses its first or its latest example.
 
 import crc
+import ./gauge { Gauge }
 import ./history { Entry, Log, comes_again, later_lines_change_nothing }
 import ./lines { Line }
 import ./pieces {
@@ -114,6 +115,15 @@ pub fn Folder.flush(edit self, edit pieces: List<Piece>) {
 
     @settle_oldest(edit pieces)
   }
+}
+
+// Gives `gauge` the lines that aren't in any piece yet.
+pub fn Folder.measure(self, edit gauge: Gauge) {
+  proved require @unsettled() <= gauge.lines_left
+  claim gauge.lines_left == old gauge.lines_left - @unsettled()
+
+  for at in reverse 0..@waiting.size { gauge.add_line(@waiting[at].line) }
+  if @fold is some(fold) and fold.tally.lines > 0 { gauge.add_tally(fold.tally) }
 }
 
 fn Folder.settle_oldest(edit self, edit pieces: List<Piece>) {

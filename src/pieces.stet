@@ -24,13 +24,13 @@ pub fn Tally.plus(self, more: Tally) -> Tally {
   Tally { lines: @lines + more.lines, errors: @errors + more.errors, steps: @steps + more.steps }
 }
 
+pub fn Tally.of_line(line: Line) -> Tally {
+  Tally { lines: 1, errors: if line.error_code is none { 0 } else { 1 }, steps: 1 }
+}
+
 pub fn Piece.tally(self) -> Tally {
   match self {
-    :shown(line) => Tally {
-      lines: 1,
-      errors: if line.error_code is none { 0 } else { 1 },
-      steps: 1,
-    }
+    :shown(line) => Tally.of_line(line)
     :folded(fold) => Tally { ..fold.tally, steps: min(fold.tally.lines, 1) }
     :gap(tally) => tally
   }

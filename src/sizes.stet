@@ -29,6 +29,12 @@ pub fn gap_size(lines: Int, errors: Int) -> Size {
   "[...  omitted]\n".size + lines_width(lines) + errors_width(errors)
 }
 
+// This is for an excerpt with no folds.
+pub fn header_size(shown: Size, omitted: Size) -> Size {
+  counts_width = lines_width(shown + omitted) + width(shown) + width(omitted)
+  "[log of :  shown, 0 folded,  omitted]\n".size + counts_width
+}
+
 fn lines_width(count: Int) -> Size {
   claim result == lines_phrase(count).size
 

@@ -1,0 +1,56 @@
+import random
+import ./fitting { Remains }
+import ./folding { Folder }
+import ./pieces { keep_only, marked }
+import ./ranking { Context, rank }
+import ./report { render }
+
+// Makes a log of errors, among lines that are often shorter than a gap marker.
+fn terse_log(edit rng: random.Rng) -> List<Line> {
+  List.filled_by(200 + rng.below(200), _ => {
+    error_code: Int? = if rng.below(3) == 0 { rng.below(60) - 9 } else { none }
+    Line { text: "x".repeat(rng.below([3, 25, 100][rng.below(3)])), error_code }
+  })
+}
+
+test "the codes need just the room of their latest examples and the short runs among them" (
+  seed: u64,
+) {
+  var rng = random.new(seed), folder = Folder.new(rng.below(40)), pieces = List<Piece>()
+  log = terse_log(edit rng)
+
+  // No two of these lines have the same shape, so none is folded.
+  for at, line in log { folder.push(line, copy "{at}".bytes, edit pieces) }
+  least = 100_000.partition_point(budget => not codes_fit(folder, pieces, log.size, budget))
+
+  folder.flush(edit pieces)
+  ranking = rank(pieces, Context { before: 0, after: 0 }, false)
+  barest = marked(ranking.best(ranking.essential.size + ranking.up_to_latest), pieces.size)
+  expect least == render(keep_only(pieces, barest), false).excerpt.text.size
+  expect not Remains { pieces }.report(
+    Context { before: 20, after: 3 },
+    least,
+  ).excerpt.may_lack_codes
+}
+
+test "a cycle that's still running counts as a gap" {
+  var folder = Folder.new(1), pieces = List<Piece>()
+  for _ in 0..100 {
+    folder.push(Line { text: "refused", error_code: 111 }, [], edit pieces)
+  }
+
+  barest = """
+    [log of 100 lines: 1 shown, 0 folded, 99 omitted]
+    [... 99 lines omitted, with 99 errors]
+    100! error 111: refused
+
+    """
+  expect codes_fit(folder, pieces, 100, barest.size)
+  expect not codes_fit(folder, pieces, 100, barest.size - 1)
+}
+
+fn codes_fit(folder: Folder, pieces: [Piece], lines: Size, budget: Size) -> Bool {
+  var gauge = Gauge.new(lines, budget)
+  folder.measure(edit gauge)
+  gauge.fits_with(pieces)
+}
