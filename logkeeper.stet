@@ -5,7 +5,7 @@ pub module
 // A panic would take the customer's server down with it.
 must only panic explicitly
 
-import ./src/fitting { Budget, Remains, budgets_per_trim }
+import ./src/fitting { Budget, Remains, budgets_per_trim, usual_weight }
 import ./src/folding { Folder, weight_is_limited }
 import ./src/history { shown_lines_are_printable }
 import ./src/lines { Line, printable }
@@ -60,6 +60,8 @@ pub type Keeper {
   folder: Folder,
   remains: Remains = Remains {},
   weight_since_trim: Int = 0,
+  // Whether any trim has found more codes than fit.
+  is_flooded: Bool = false,
   lines_received: Size = 0,
   // This exists only in proofs, and takes no memory.
   options: ProofOnly<Options>,
@@ -135,8 +137,13 @@ fn Keeper.receive(edit self, raw: [u8], error_code: Int?) {
     proof too_many_for_the_log(@folder.log, @remains.pieces, @budget)
     proof shown_lines_are_printable(@folder.log, @remains.pieces, @max_line_bytes + 30)
     proof weight_is_limited(@folder, 4 * @folder.longest_cycle, @max_line_bytes + 30)
-    @remains = @remains.trimmed(@context, @budget)
-    @weight_since_trim = 0
+    @is_flooded = @is_flooded or not @folder.codes_fit(@remains.pieces, @lines_received, @budget)
+    @remains = @remains.trimmed(@context, @budget, @is_flooded)
+
+    // If context has taken what's stored past its usual limit, the next trim comes that much
+    // sooner.
+    weight = @remains.pieces.sum(piece => piece.weight())
+    @weight_since_trim = max(weight - usual_weight(@budget), 0)
   }
 }
 

@@ -44,34 +44,64 @@ pub spec fn is_fair_cut(pieces: [Piece], may_lack_codes: Bool, before: Remains) 
 // comes when as much again has arrived.
 pub const budgets_per_trim = 2
 
-// Keeps as many of the best pieces as an excerpt could ever need.
-pub fn Remains.trimmed(self, context: Context, budget: Budget) -> Remains {
+// Returns the most that the best pieces weigh after a trim, with the gaps between them.
+pub fn usual_weight(budget: Budget) -> Int { 2 * budgets_per_trim * budget + 8 }
+
+// Keeps as many of the best pieces as an excerpt could ever need. After a flood of codes, the
+// context that goes ahead of them has up to one more budget, so that storing it never costs a code.
+pub fn Remains.trimmed(self, context: Context, budget: Budget, is_flooded: Bool) -> Remains {
   proved require line_count(@pieces) <= max_lines
     and has_no_line_over(@pieces, longest_line(budget))
   claim newest_error(result.pieces) == newest_error(@pieces)
-  claim total_weight(result.pieces) <= 2 * budgets_per_trim * budget + 8
+  claim total_weight(result.pieces)
+    <= usual_weight(budget) + if is_flooded { 2 * budget } else { 0 }
   claim if result.has_lost_code { @has_lost_code or has_too_many_codes(@pieces, budget) }
   claim is_fair_cut(result.pieces, result.has_lost_code, self)
 
   ranking = rank(@pieces, context, @has_lost_code)
-  var count: Size = 0, room = budgets_per_trim * budget
   order = ranking.best(ranking.size())
-  for done, at in order {
-    invariant count == done
-      and room >= 0
-      and room == budgets_per_trim * budget - weight_at(@pieces, order[..done])
-
-    if @pieces[at].weight() > room { break }
-    room -= @pieces[at].weight()
-    count += 1
-  }
+  count = count_within(@pieces, order, budgets_per_trim * budget)
 
   prove if count < ranking.essential.size { weight_at(@pieces, ranking.essential) > budget } by {
     prove ranking.essential == order[..count + 1] + ranking.essential[count + 1..]
   }
 
   proof too_heavy_is_too_many(@pieces, ranking.essential, budget)
-  @best(ranking, count)
+  if not is_flooded { return @best(ranking, count) }
+
+  is_best = marked(order[..count], @pieces.size)
+  wanted = Flood.new(@pieces, ranking.essential, context, budget).to_store()
+  more = unmarked(wanted, is_best)
+  kept = order[..count] + more[..count_within(@pieces, more, budget)]
+  Remains {
+    pieces: keep_only(@pieces, marked(kept, @pieces.size)),
+    has_lost_code: @has_lost_code or count < ranking.essential.size,
+  }
+}
+
+// Returns how many of the pieces at `positions`, from the first, weigh no more than `limit`
+// together.
+fn count_within(pieces: [Piece], positions: [Size], limit: Int) -> Size {
+  var room = limit
+  for done, at in positions {
+    invariant room >= 0 and room == limit - weight_at(pieces, positions[..done])
+
+    if pieces[at].weight() > room { return done }
+    room -= pieces[at].weight()
+  }
+
+  positions.size
+}
+
+// Returns the positions that aren't marked, once each.
+fn unmarked(positions: [Size], take is_marked: List<Bool>) -> List<Size> {
+  var found = List<Size>()
+  for at in positions {
+    if not is_marked[at] { found.push(at) }
+    is_marked[at] = true
+  }
+
+  found
 }
 
 // Returns an excerpt that fits. Context only goes ahead of codes if they don't all fit without it.

@@ -35,16 +35,35 @@ pub fn Flood.new(pieces: [Piece], latest: [Size], context: Context, budget: Size
 // Returns an excerpt with the warning, or none if there's no context to show. The room that the
 // context and the codes leave goes to the ordinary lines in `extra`.
 pub fn Flood.report(self, extra: [Size]) -> Report? {
-  favored = @favored()
+  favored = @favored(with_end: true)
   if favored.size <= 1 { return none }
 
   var kept = @filled(favored[..1], favored[1..] + @latest)
-  if kept.size == favored.size + @latest.size {
-    kept = @filled(kept, extra.filter(at => @pieces[at].error_code() is none))
-  }
+  if kept.size == favored.size + @latest.size { kept = @filled(kept, @without_errors(extra)) }
 
   report = @report_of(kept)
   if report.excerpt.text.size <= @budget { report } else { none }
+}
+
+// Returns the context that a later excerpt could need, best first.
+pub fn Flood.to_store(self) -> List<Size> {
+  // The end of the log will be other lines by then, which may leave more room for the errors.
+  for_errors = @favored(with_end: false)
+
+  // The next line may be an error. How much of its lead-up will fit isn't known, since it may take
+  // the place of an example there.
+  var lead_up = Share.new(self, Size.largest())
+  _ = lead_up.take_context(self, @pieces.size, @window(@pieces.size))
+
+  // If a code comes again, the room that its context had goes to older errors.
+  in_reserve = lead_up.order + @context_of(@latest, @budget / 2, with_end: false)
+
+  // An error that's stored competes with the other codes for good, so none is kept just in case.
+  for_errors + @without_errors(in_reserve)
+}
+
+fn Flood.without_errors(self, positions: [Size]) -> List<Size> {
+  positions.filter(at => @pieces[at].error_code() is none)
 }
 
 // Returns `kept`, and after it as many of `wanted` as fit.
@@ -65,28 +84,33 @@ fn Flood.report_of(self, positions: [Size]) -> Report {
 
 // Returns the most recent error and then the context that comes before the other codes, best first.
 // Each other error that has context is listed just before it.
-fn Flood.favored(self) -> List<Size> {
+fn Flood.favored(self, with_end: Bool) -> List<Size> {
+  quarter = @budget / 4
+
   // Only an error that's shown gets context, and that context decides how many are shown. Most
   // often, the quarter runs out among errors that fit along with it, and there's no need to search.
-  order = @context_of(@latest)
+  order = @context_of(@latest, quarter, with_end)
   is_used = marked(order, @pieces.size)
   last_used = @latest.find_last_where(at => is_used[at]) else return order
   if @fits(@latest[..last_used + 1] + order) { return order }
 
   others = last_used.partition_point(last => {
     errors = @latest[..last + 2]
-    @fits(errors + @context_of(errors))
+    @fits(errors + @context_of(errors, quarter, with_end))
   })
 
-  @context_of(@latest[..others + 1])
+  @context_of(@latest[..others + 1], quarter, with_end)
 }
 
-// Shares out a quarter of the budget, for an excerpt that shows `errors`.
-fn Flood.context_of(self, errors: [Size]) -> List<Size> {
+// Shares out `room` bytes, for an excerpt that shows `errors`. The end of the log may be left out.
+fn Flood.context_of(self, errors: [Size], room: Size, with_end: Bool) -> List<Size> {
   newest = errors.first() else return []
-  var share = Share { room: @budget / 4, order: [newest], is_taken: marked([newest], @pieces.size) }
+  var share = Share.new(self, room)
+  share.add(newest)
   _ = share.take_context(self, newest, @window(newest))
-  _ = share.take_context(self, @pieces.size, @window(@pieces.size))
+  if with_end {
+    _ = share.take_context(self, @pieces.size, @window(@pieces.size))
+  }
 
   // Each window leaves out what the newer ones have covered, so that no piece is visited many
   // times.
@@ -136,7 +160,16 @@ fn Flood.are_allowed(self, start: Int, count: Size) -> Bool {
 }
 
 // The pieces that have been given room, in order, and the bytes that are left.
-type Share { room: Int, order: List<Size>, is_taken: List<Bool> }
+type Share { room: Size, order: List<Size> = [], is_taken: List<Bool> }
+
+fn Share.new(flood: Flood, room: Size) -> Share {
+  Share { room, is_taken: List.filled(flood.pieces.size, false) }
+}
+
+fn Share.add(edit self, at: Size) {
+  @is_taken[at] = true
+  @order.push(at)
+}
 
 // Takes the context of an error, or of the log's end, nearest first. A row that doesn't fit only
 // ends its own side, so that a long line after an error can't cost it its lead-up. Returns whether
@@ -186,8 +219,7 @@ fn Share.take_piece(edit self, flood: Flood, at: Size, error: Size) -> Bool {
   cost = row_size(flood.pieces[at], flood.totals[at + 1].lines) + @new_gap_size(flood, at, error)
   if cost > @room { return false }
   @room -= cost
-  @is_taken[at] = true
-  @order.push(at)
+  @add(at)
   true
 }
 

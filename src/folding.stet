@@ -117,13 +117,14 @@ pub fn Folder.flush(edit self, edit pieces: List<Piece>) {
   }
 }
 
-// Gives `gauge` the lines that aren't in any piece yet.
-pub fn Folder.measure(self, edit gauge: Gauge) {
-  proved require @unsettled() <= gauge.lines_left
-  claim gauge.lines_left == old gauge.lines_left - @unsettled()
+// Returns whether the codes of the whole log fit, with those in the lines that are still waiting.
+pub fn Folder.codes_fit(self, pieces: [Piece], lines: Size, budget: Size) -> Bool {
+  proved require @follows(pieces) and @log.size() == lines
 
+  var gauge = Gauge.new(lines, budget)
   for at in reverse 0..@waiting.size { gauge.add_line(@waiting[at].line) }
   if @fold is some(fold) and fold.tally.lines > 0 { gauge.add_tally(fold.tally) }
+  gauge.fits_with(pieces)
 }
 
 fn Folder.settle_oldest(edit self, edit pieces: List<Piece>) {

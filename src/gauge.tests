@@ -21,7 +21,7 @@ test "the codes need just the room of their latest examples and the short runs a
 
   // No two of these lines have the same shape, so none is folded.
   for at, line in log { folder.push(line, copy "{at}".bytes, edit pieces) }
-  least = 100_000.partition_point(budget => not codes_fit(folder, pieces, log.size, budget))
+  least = 100_000.partition_point(budget => not folder.codes_fit(pieces, log.size, budget))
 
   folder.flush(edit pieces)
   ranking = rank(pieces, Context { before: 0, after: 0 }, false)
@@ -45,12 +45,6 @@ test "a cycle that's still running counts as a gap" {
     100! error 111: refused
 
     """
-  expect codes_fit(folder, pieces, 100, barest.size)
-  expect not codes_fit(folder, pieces, 100, barest.size - 1)
-}
-
-fn codes_fit(folder: Folder, pieces: [Piece], lines: Size, budget: Size) -> Bool {
-  var gauge = Gauge.new(lines, budget)
-  folder.measure(edit gauge)
-  gauge.fits_with(pieces)
+  expect folder.codes_fit(pieces, 100, barest.size)
+  expect not folder.codes_fit(pieces, 100, barest.size - 1)
 }

@@ -159,3 +159,77 @@ test "lines beyond a long gap aren't taken for context" {
   server.work(each(200, 1000, 5000))
   expect ordinary_lines(server.keeper.excerpt()) == span(101, 105)
 }
+
+test "a failure long after a flood has its context" {
+  excerpt = disk_full_after(100, Options { budget: 4096 })
+  expect excerpt.may_lack_codes and shows(excerpt, 5081, 5104) and shows(excerpt, 10_094, 10_101)
+  codes = excerpt.error_codes
+  expect codes.size >= 35 and codes.has(1000) and codes.has(1099)
+}
+
+test "several failures keep their context through a million lines" {
+  set_time_limit(120s)
+  var server = after_flood(3000, Options { budget: 65_536 })
+  for code in [28, 111, 5] {
+    server.work(5000)
+    server.report_error(code)
+  }
+
+  server.work(1_000_000)
+  excerpt = server.keeper.excerpt()
+  for error in [8001, 13_002, 18_003] { expect shows(excerpt, error - 20, error + 3) }
+  expect shows(excerpt, 1_017_984, 1_018_003) and excerpt.error_codes.size >= 750
+}
+
+test "a lead-up goes on beyond an earlier example, and a fold of them, after those have gone" {
+  var server = after_flood(each(100, 300), Options { budget: 4096 })
+  server.work(30)
+  for _ in 0..1000 { server.report_error(7) }
+  server.work(4)
+  server.report_error(7)
+  error = server.lines
+  server.work(each(0, 5000))
+
+  // The cycle's first line, its fold and its last line are three of the 20.
+  expect ordinary_lines(server.keeper.excerpt()).filter(line => error - 1030 < line < error)
+    == span(error - 1017, error - 1005) + span(error - 4, error - 1)
+}
+
+test "the error that overflows the codes has its lead-up, wherever the trims fall" {
+  var server = server_with(Options { budget: 2048, lines_before: 15 })
+  for code in 1..=22 {
+    server.work(20)
+    server.report_error(code)
+  }
+
+  server.work(each(300..440))
+  expect not server.keeper.excerpt().may_lack_codes
+  server.report_error(28, width: 400)
+  error = server.lines
+  server.work(300)
+  excerpt = server.keeper.excerpt()
+  expect excerpt.may_lack_codes and shows(excerpt, error - 13, error + 3)
+}
+
+test "storing context loses no code, so the warning goes if the codes fit again" {
+  // These weigh all but 9 bytes of the two budgets that are stored.
+  var server = after_flood(118, Options { budget: 4096 })
+  server.work(1000)
+  server.report_error(28)
+  server.work(1000)
+  expect shows(server.keeper.excerpt(), 1099, 1122)
+
+  for code in 1000..1118 { server.keeper.add_error(code, "") }
+  expect not server.keeper.excerpt().may_lack_codes
+}
+
+test "an older error gets back the room of one that comes again with less context" {
+  var server = after_flood(300, Options { budget: 4096, lines_before: 4, lines_after: 0 })
+  server.work(100)
+  server.report_error(111)
+  server.work(100, width: 240)
+  server.report_error(28)
+  server.work(1000)
+  server.report_error(28)
+  expect shows(server.keeper.excerpt(), 397, 401)
+}
