@@ -233,3 +233,29 @@ test "an older error gets back the room of one that comes again with less contex
   server.report_error(28)
   expect shows(server.keeper.excerpt(), 397, 401)
 }
+
+test "with little context, every error that's shown has its own, even the oldest" {
+  var server = server_with(Options { budget: 4096, lines_before: 1, lines_after: 0 })
+  for code in 1..=40 {
+    server.work(4)
+    server.report_error(code, width: 400)
+  }
+
+  server.work(each(1, 5000))
+  excerpt = server.keeper.excerpt()
+  expect excerpt.error_codes == [1, 2, 3, 4, 37, 38, 39, 40]
+  expect ordinary_lines(excerpt) == [4, 9, 14, 19, 184, 189, 194, 199, server.lines]
+}
+
+test "a code that there's only room for without its context is shown without it" {
+  (budget, lead_ups) = each((1000, [139]), (1100, [119, 139]))
+  var server = server_with(Options { budget, lines_before: 1, lines_after: 0 })
+  server.report_error(0, width: 240)
+  for code in 1..=6 {
+    server.work(if code == 1 { 38 } else { 19 }, width: if code == 5 { 200 } else { 0 })
+    server.report_error(code, width: if code < 6 { 240 } else { 120 })
+  }
+
+  excerpt = server.keeper.excerpt()
+  expect excerpt.error_codes == [0, 5, 6] and ordinary_lines(excerpt) == lead_ups
+}

@@ -3,7 +3,7 @@
 import logkeeper { Excerpt, Keeper, Options }
 import random
 import ./logs { Sent, gap_size, random_log, random_options }
-import ./promises { read_back }
+import ./promises { Contents, read_back }
 
 const latest_example = 1
 const first_example = 2
@@ -12,16 +12,16 @@ const other_example_or_context = 4
 const other_line = 5
 
 // One line, or one fold, which has a period. Only a line has a row size.
-data Step { at: Int, period: Int?, code: Int?, weight: Int, row_size: Int = 0 }
+pub data Step { at: Int, period: Int?, code: Int?, weight: Int, row_size: Int = 0 }
 
-fn excerpt_of(log: [Sent], options: Options) -> Excerpt {
+pub fn excerpt_of(log: [Sent], options: Options) -> Excerpt {
   var keeper = Keeper.new(options)
   for sent in log { sent.send_to(edit keeper) }
   keeper.excerpt()
 }
 
 // Returns the whole log, folded as it is when there's room for everything.
-fn steps_of(log: [Sent], options: Options) -> List<Step> {
+pub fn steps_of(log: [Sent], options: Options) -> List<Step> {
   max_line_bytes = min(options.max_line_bytes, options.budget / 4)
   whole = read_back(excerpt_of(log, Options { ..options, budget: 1 << 30, max_line_bytes }), log)
   var steps = List<Step>()
@@ -35,6 +35,12 @@ fn steps_of(log: [Sent], options: Options) -> List<Step> {
   }
 
   steps
+}
+
+pub fn presence_of(steps: [Step], contents: Contents) -> List<Bool> {
+  steps.map(
+    step => contents.shown.has(step.at) or contents.folds.any(fold => fold.start == step.at)
+  )
 }
 
 fn promote(edit priorities: [Int], start: Int, end: Int, priority: Int) {
@@ -134,12 +140,8 @@ fn check_only_context_displaces_codes(steps: [Step], is_present: [Bool], options
 
 fn check_order(log: [Sent], options: Options) {
   excerpt = excerpt_of(log, options)
-  contents = read_back(excerpt, log)
   steps = steps_of(log, options)
-  is_present = steps.map(step => {
-    contents.shown.has(step.at) or contents.folds.any(fold => fold.start == step.at)
-  })
-
+  is_present = presence_of(steps, read_back(excerpt, log))
   crowded = crowded_priority(steps, options)
   if excerpt.may_lack_codes {
     if crowded > latest_example {

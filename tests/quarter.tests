@@ -1,0 +1,108 @@
+// Checks that after a flood of codes, context gets its quarter in the order that README.md gives.
+
+import logkeeper { Options }
+import random
+import ./logs { Sent, random_log, random_options }
+import ./order { Step, excerpt_of, presence_of, steps_of }
+import ./promises { read_back }
+
+// No fold marker or gap marker is longer than this in these logs.
+const marker_size = 62
+const header_and_warning_size = 110
+
+// Goes through the whole log's contexts, and lists what's owed until the quarter might have run
+// out.
+type Ledger { steps: List<Step>, can_show: List<Bool>, room: Int, owed: Set<Int> = Set() }
+
+fn Ledger.new(steps: [Step], room: Int) -> Ledger {
+  var latest = Map<Int, Int>()
+  for at, step in steps {
+    if step.code is some(code) { latest[code] = at }
+  }
+
+  can_show = List.filled_by(steps.size, at => {
+    if steps[at].code is some(code) { latest[code] == at } else { steps[at].period is none }
+  })
+
+  Ledger { steps, can_show, room }
+}
+
+fn Ledger.owe(edit self, at: Int, markers: Int) {
+  if @owed.has(at) { return }
+  @room -= @steps[at].row_size + markers * marker_size
+  if @room >= 0 { @owed.add(at) }
+}
+
+fn Ledger.owe_context(edit self, error: Int, before: Int, after: Int) {
+  var folds = List<(Int, Int)>()
+  for distance in 1..=max(before, after) {
+    for (side, reach) in [(-1, before), (1, after)] {
+      at = error + side * distance
+      if distance > reach or not 0 <= at < @steps.size { continue }
+      if @steps[at].period is some(period) {
+        @room -= 2 * marker_size
+        folds.push((at, period))
+      } else if @can_show[at] {
+        @owe(at, markers: if distance > 1 and not @can_show[at - side] { 1 } else { 0 })
+      }
+    }
+  }
+
+  // A fold needs a whole round. If the first can be shown, so can the last.
+  for (at, period) in folds {
+    if @can_show[at + 1..at + 1 + period].has(false) { continue }
+    has_first_round = every line in at - period..at { @owed.has(line) }
+    if not has_first_round {
+      for line in at + 1..=at + period { @owe(line, markers: 0) }
+    }
+
+    if @room >= 0 { @owed.add(at) }
+  }
+}
+
+// Makes errors with codes of their own, which take more than the budget.
+fn flood(edit rng: random.Rng, options: Options) -> List<Sent> {
+  text = "x".repeat(min(rng.below(100), options.max_line_bytes))
+  count = (options.budget * (1 + rng.below(4))).ceil_div(text.size + 16)
+  List.filled_by(count, at => {
+    Sent { raw: copy text.bytes, shape: copy text.bytes, text, code: 1000 + at }
+  })
+}
+
+test "context is shown as far as the quarter allows, however long ago it was logged" (seed: u64) {
+  var rng = random.new(seed), options = random_options(edit rng)
+  options.budget *= [1, 4][rng.below(2)]
+  var log = flood(edit rng, options)
+  log += random_log(edit rng, [10, 60, 400][rng.below(3)], options)
+  quiet = random_log(edit rng, [0, 100, 1000][rng.below(3)], options)
+  log += quiet.map(sent => Sent { ..sent, code: none })
+
+  excerpt = excerpt_of(log, options)
+  steps = steps_of(log, options)
+  is_present = presence_of(steps, read_back(excerpt, log))
+  expect excerpt.may_lack_codes
+
+  var ledger = Ledger.new(steps, options.budget / 4)
+  latest = List
+    .filled_by(steps.size, at => at)
+    .filter(at => { steps[at].code is not none and ledger.can_show[at] })
+
+  newest = latest[latest.size - 1]
+  ledger.owed.add(newest)
+  ledger.owe_context(newest, options.lines_before, options.lines_after)
+  ledger.owe_context(steps.size, options.lines_before, 0)
+
+  // The last codes to get in may have no room for context, so this stops at those that might not
+  // fit in the other three quarters. Each comes after one more of the oldest.
+  var room =
+    options.budget * 3 / 4 - header_and_warning_size - steps[newest].row_size - 2 * marker_size
+  for pair in 0..(latest.size - 1) / 2 {
+    error = latest[latest.size - 2 - pair]
+    room -= steps[latest[pair]].row_size + steps[error].row_size + marker_size
+    if room < 0 { break }
+    expect is_present[latest[pair]] and is_present[error]
+    ledger.owe_context(error, options.lines_before, options.lines_after)
+  }
+
+  expect ledger.owed.filter(at => not is_present[at]).map(at => steps[at].at + 1) == []
+}
