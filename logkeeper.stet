@@ -142,8 +142,7 @@ fn Keeper.receive(edit self, raw: [u8], error_code: Int?) {
 
     // If context has taken what's stored past its usual limit, the next trim comes that much
     // sooner.
-    weight = @remains.pieces.sum(piece => piece.weight())
-    @weight_since_trim = max(weight - usual_weight(@budget), 0)
+    @weight_since_trim = max(@remains.weight() - usual_weight(@budget), 0)
   }
 }
 

@@ -27,6 +27,20 @@ pub data Remains {
   has_lost_code: Bool = false,
 }
 
+pub fn Remains.weight(self) -> Int {
+  proved require total_weight(@pieces) <= Int.max_value()
+  claim result == total_weight(@pieces)
+
+  var weight = 0
+  for at, piece in @pieces {
+    invariant weight == total_weight(@pieces[..at])
+
+    weight += piece.weight()
+  }
+
+  weight
+}
+
 // Says that `pieces` either have the latest example of each code that `before` ever had, or have
 // no examples but latest ones.
 pub spec fn is_fair_cut(pieces: [Piece], may_lack_codes: Bool, before: Remains) -> Bool {
@@ -73,8 +87,11 @@ pub fn Remains.trimmed(self, context: Context, budget: Budget, is_flooded: Bool)
   wanted = Flood.new(@pieces, ranking.essential, context, budget).to_store()
   more = unmarked(wanted, is_best)
   kept = order[..count] + more[..count_within(@pieces, more, budget)]
+  is_kept = marked(kept, @pieces.size)
+  proof weights_of_positions(@pieces, kept)
+  prove is_kept == mask_of(kept, @pieces.size)
   Remains {
-    pieces: keep_only(@pieces, marked(kept, @pieces.size)),
+    pieces: keep_only(@pieces, is_kept),
     has_lost_code: @has_lost_code or count < ranking.essential.size,
   }
 }
@@ -82,6 +99,10 @@ pub fn Remains.trimmed(self, context: Context, budget: Budget, is_flooded: Bool)
 // Returns how many of the pieces at `positions`, from the first, weigh no more than `limit`
 // together.
 fn count_within(pieces: [Piece], positions: [Size], limit: Int) -> Size {
+  proved require limit >= 0 and every at in positions { at < pieces.size }
+  claim result <= positions.size and weight_at(pieces, positions[..result]) <= limit
+  claim if result < positions.size { weight_at(pieces, positions[..result + 1]) > limit }
+
   var room = limit
   for done, at in positions {
     invariant room >= 0 and room == limit - weight_at(pieces, positions[..done])
@@ -95,6 +116,9 @@ fn count_within(pieces: [Piece], positions: [Size], limit: Int) -> Size {
 
 // Returns the positions that aren't marked, once each.
 fn unmarked(positions: [Size], take is_marked: List<Bool>) -> List<Size> {
+  proved require every at in positions { at < is_marked.size }
+  claim every at in result { positions.has(at) }
+
   var found = List<Size>()
   for at in positions {
     if not is_marked[at] { found.push(at) }

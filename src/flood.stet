@@ -1,28 +1,46 @@
 // Chooses the context that goes ahead of the other codes, once there are too many of those to fit.
 
-import ./pieces { Piece, Tally, has_round, keep_only, line_count, marked, max_lines }
-import ./ranking { Context }
+import ./history { is_summary }
+import ./pieces {
+  Piece, Tally, has_only_latest_of, has_round, has_rounds_beside_folds, is_no_earlier_example,
+  keep_only, line_count, marked, max_lines, newest_error,
+}
+import ./ranking { Context, starts_with_newest_error }
 import ./report { Report, render }
 import ./sizes { gap_size, row_size }
 
 // A log whose codes don't all fit.
 pub type Flood {
-  pieces: [Piece],
-  // The latest example of each code, best first. That's the most recent error.
+  pub readonly pieces: [Piece],
+  // The latest example of each code, best first, so it starts with the most recent error.
   latest: [Size],
   context: Context,
-  budget: Size,
+  pub readonly budget: Size,
   // What comes before each piece, and before the end.
   totals: List<Tally>,
   // Whether each piece is a line that may be shown: an ordinary one, or a latest example.
   is_allowed: List<Bool>,
 }
+  claim line_count(@pieces) <= max_lines
+  claim @totals.size == @pieces.size + 1 and @is_allowed.size == @pieces.size
+  claim has_no_earlier_example(@latest, @pieces) and starts_with_newest_error(@latest, @pieces)
+  claim every at in 0..@pieces.size {
+    if @is_allowed[at] { is_no_earlier_example(@pieces, at) }
+  }
+
+pub spec fn has_no_earlier_example(positions: [Size], pieces: [Piece]) -> Bool {
+  every at in positions { is_no_earlier_example(pieces, at) }
+}
 
 pub fn Flood.new(pieces: [Piece], latest: [Size], context: Context, budget: Size) -> Flood {
   proved require line_count(pieces) <= max_lines
+  proved require has_no_earlier_example(latest, pieces) and starts_with_newest_error(latest, pieces)
+  claim result.pieces == pieces and result.budget == budget
 
-  var totals = [Tally {}].list(), total = Tally {}
-  for piece in pieces {
+  var totals: List<Tally> = [Tally {}], total = Tally {}
+  for at, piece in pieces {
+    invariant total.lines == line_count(pieces[..at])
+
     total = total.plus(piece.tally())
     totals.push(total)
   }
@@ -35,25 +53,45 @@ pub fn Flood.new(pieces: [Piece], latest: [Size], context: Context, budget: Size
 // Returns an excerpt with the warning, or none if there's no context to show. The room that the
 // context and the codes leave goes to the ordinary lines in `extra`.
 pub fn Flood.report(self, extra: [Size]) -> Report? {
+  proved require every at in extra { at < @pieces.size }
+  claim if result is some(report) {
+    report.excerpt.text.size <= @budget
+      and @is_told_by(report)
+      and newest_error(report.pieces) == newest_error(@pieces)
+  }
+
   favored = @favored(with_end: true)
   if favored.size <= 1 { return none }
 
-  var kept = @filled(favored[..1], favored[1..] + @latest)
-  if kept.size == favored.size + @latest.size { kept = @filled(kept, @without_errors(extra)) }
+  with_codes = @latest.first_items(1) + favored + @latest
+  order = with_codes + @without_errors(extra)
+  var count = @count_that_fits(with_codes, 1)
+  if count == with_codes.size { count = @count_that_fits(order, count) }
 
-  report = @report_of(kept)
+  report = @report_of(order[..count])
   if report.excerpt.text.size <= @budget { report } else { none }
+}
+
+// Says that `report` has the warning, and no examples but latest ones.
+pub spec fn Flood.is_told_by(self, report: Report) -> Bool {
+  report.excerpt.may_lack_codes
+    and report.excerpt.line_count() == line_count(@pieces)
+    and is_summary(report.pieces, @pieces)
+    and has_rounds_beside_folds(report.pieces)
+    and has_only_latest_of(report.pieces, @pieces)
 }
 
 // Returns the context that a later excerpt could need, best first.
 pub fn Flood.to_store(self) -> List<Size> {
+  claim has_no_earlier_example(result, @pieces)
+
   // The end of the log will be other lines by then, which may leave more room for the errors.
   for_errors = @favored(with_end: false)
 
   // The next line may be an error. How much of its lead-up will fit isn't known, since it may take
   // the place of an example there.
   var lead_up = Share.new(self, Size.largest())
-  _ = lead_up.take_context(self, @pieces.size, @window(@pieces.size))
+  _ = lead_up.take_context(@pieces.size, @window(@pieces.size))
 
   // If a code comes again, the room that its context had goes to older errors.
   in_reserve = lead_up.order + @context_of(@latest, @budget / 2, with_end: false)
@@ -63,28 +101,44 @@ pub fn Flood.to_store(self) -> List<Size> {
 }
 
 fn Flood.without_errors(self, positions: [Size]) -> List<Size> {
+  proved require every at in positions { at < @pieces.size }
+  claim has_no_earlier_example(result, @pieces)
+
   positions.filter(at => @pieces[at].error_code() is none)
 }
 
-// Returns `kept`, and after it as many of `wanted` as fit.
-fn Flood.filled(self, kept: [Size], wanted: [Size]) -> List<Size> {
-  // A short line can take less room than the gap that replaces it, so the search could miss this.
-  if @fits(kept + wanted) { return kept + wanted }
+// Returns how many of `order` fit, from the first, given that `at_least` do.
+fn Flood.count_that_fits(self, order: [Size], at_least: Size) -> Size {
+  proved require at_least <= order.size and every at in order { at < @pieces.size }
+  claim at_least <= result <= order.size
 
-  kept + wanted[..wanted.size.partition_point(last => @fits(kept + wanted[..last + 1]))]
+  // A short line can take less room than the gap that replaces it, so the search could miss this.
+  if @fits(order) { return order.size }
+
+  at_least + (order.size - at_least).partition_point(last => @fits(order[..at_least + last + 1]))
 }
 
 fn Flood.fits(self, positions: [Size]) -> Bool {
+  proved require every at in positions { at < @pieces.size }
+
   @report_of(positions).excerpt.text.size <= @budget
 }
 
 fn Flood.report_of(self, positions: [Size]) -> Report {
+  proved require every at in positions { at < @pieces.size }
+  claim if has_no_earlier_example(positions, @pieces) { @is_told_by(result) }
+  claim if starts_with_newest_error(positions, @pieces) {
+    newest_error(result.pieces) == newest_error(@pieces)
+  }
+
   render(keep_only(@pieces, marked(positions, @pieces.size)), true)
 }
 
 // Returns the most recent error and then the context that comes before the other codes, best first.
 // Each other error that has context is listed just before it.
 fn Flood.favored(self, with_end: Bool) -> List<Size> {
+  claim has_no_earlier_example(result, @pieces)
+
   quarter = @budget / 4
 
   // Only an error that's shown gets context, and that context decides how many are shown. Most
@@ -104,16 +158,16 @@ fn Flood.favored(self, with_end: Bool) -> List<Size> {
 
 // Shares out `room` bytes, for an excerpt that shows `errors`. The end of the log may be left out.
 fn Flood.context_of(self, errors: [Size], room: Size, with_end: Bool) -> List<Size> {
+  proved require has_no_earlier_example(errors, @pieces)
+  claim has_no_earlier_example(result, @pieces)
+
   newest = errors.first() else return []
   var share = Share.new(self, room)
   share.add(newest)
-  _ = share.take_context(self, newest, @window(newest))
-  if with_end {
-    _ = share.take_context(self, @pieces.size, @window(@pieces.size))
-  }
+  _ = share.take_context(newest, @window(newest))
+  if with_end { _ = share.take_context(@pieces.size, @window(@pieces.size)) }
 
-  // Each window leaves out what the newer ones have covered, so that no piece is visited many
-  // times.
+  // A window leaves out what newer ones have covered, so that no piece is visited many times.
   is_shown = marked(errors, @pieces.size)
   var newer = newest, covered_from = newest
   for at in reverse 0..newest {
@@ -121,9 +175,11 @@ fn Flood.context_of(self, errors: [Size], room: Size, with_end: Bool) -> List<Si
     whole = @window(at)
     window = Window { ..whole, resume: min(at, covered_from), end: min(whole.end, newer + 1) }
 
+    // The error is listed so that its context is never shown without it, unless it has none. Its
+    // row is only charged if it's in another error's context.
     share.order.push(at)
     size_before = share.order.size
-    if not share.take_context(self, at, window) { break }
+    if not share.take_context(at, window) { break }
     if share.order.size == size_before { _ = share.order.pop() }
     (newer, covered_from) = (at, whole.start)
   }
@@ -136,6 +192,9 @@ data Window { start: Size, resume: Size, end: Size }
 
 // The end of the log has a window too, as if an error came next.
 fn Flood.window(self, error: Size) -> Window {
+  proved require error <= @pieces.size
+  claim result.resume == error and result.end <= @pieces.size
+
   next = min(error + 1, @pieces.size)
   start = error.partition_point(at => @distance(at, error) > @context.before)
   after = (@pieces.size - next).partition_point(
@@ -145,11 +204,17 @@ fn Flood.window(self, error: Size) -> Window {
 }
 
 // Returns how many lines of context the pieces from `start` to `end` count as.
-fn Flood.distance(self, start: Size, end: Size) -> Int { @totals[end].steps - @totals[start].steps }
+fn Flood.distance(self, start: Size, end: Size) -> Int {
+  proved require start <= @pieces.size and end <= @pieces.size
+
+  @totals[end].steps - @totals[start].steps
+}
 
 // Returns 1 if the fold at `at` has a round that may be shown after it, or else -1 if it has one
 // before it.
 fn Flood.side_of_round(self, at: Size) -> Int? {
+  proved require at < @pieces.size
+
   :folded(fold) = @pieces[at] else return none
   if @are_allowed(at + 1, fold.period) { return 1 }
   if @are_allowed(at - fold.period, fold.period) { -1 } else { none }
@@ -160,13 +225,22 @@ fn Flood.are_allowed(self, start: Int, count: Size) -> Bool {
 }
 
 // The pieces that have been given room, in order, and the bytes that are left.
-type Share { room: Size, order: List<Size> = [], is_taken: List<Bool> }
+type Share { flood: read Flood, room: Size, order: List<Size> = [], is_taken: List<Bool> }
+  claim @is_taken.size == @flood.pieces.size and has_no_earlier_example(@order, @flood.pieces)
+  claim every at in 0..@is_taken.size {
+    if @is_taken[at] { is_no_earlier_example(@flood.pieces, at) }
+  }
+  claim every method {
+    @flood.pieces == old @flood.pieces and @order.size >= old @order.size
+  }
 
 fn Share.new(flood: Flood, room: Size) -> Share {
-  Share { room, is_taken: List.filled(flood.pieces.size, false) }
+  Share { flood, room, is_taken: List.filled(flood.pieces.size, false) }
 }
 
 fn Share.add(edit self, at: Size) {
+  proved require is_no_earlier_example(@flood.pieces, at)
+
   @is_taken[at] = true
   @order.push(at)
 }
@@ -174,36 +248,42 @@ fn Share.add(edit self, at: Size) {
 // Takes the context of an error, or of the log's end, nearest first. A row that doesn't fit only
 // ends its own side, so that a long line after an error can't cost it its lead-up. Returns whether
 // they all fit.
-fn Share.take_context(edit self, flood: Flood, error: Size, window: Window) -> Bool {
+fn Share.take_context(edit self, error: Size, window: Window) -> Bool {
+  proved require window.resume <= error <= @is_taken.size and window.end <= @is_taken.size
+
   order_start = @order.size
   var start = window.resume, end = error + 1, is_cut_before = false, is_cut_after = false
   loop {
+    decreases start + max(window.end - end, 0)
+
     has_before = start > window.start and not is_cut_before
     has_after = end < window.end and not is_cut_after
     if has_before
-        and not (has_after and flood.distance(error + 1, end) < flood.distance(start, error)) {
+        and not (has_after and @flood.distance(error + 1, end) < @flood.distance(start, error)) {
       start -= 1
-      is_cut_before = not @take_piece(flood, start, error)
+      is_cut_before = not @take_piece(start, error)
     } else if has_after {
-      is_cut_after = not @take_piece(flood, end, error)
+      is_cut_after = not @take_piece(end, error)
       end += 1
     } else {
       break
     }
   }
 
-  @take_rounds(flood, order_start, error) and not is_cut_before and not is_cut_after
+  @take_rounds(order_start, error) and not is_cut_before and not is_cut_after
 }
 
 // Takes a whole round for each fold from `start` in the order. Returns whether they all fit.
-fn Share.take_rounds(edit self, flood: Flood, start: Size, error: Size) -> Bool {
+fn Share.take_rounds(edit self, start: Size, error: Size) -> Bool {
+  proved require start <= @order.size and error <= @is_taken.size
+
   for position in start..@order.size {
     fold_at = @order[position]
-    :folded(fold) = flood.pieces[fold_at] else continue
-    if has_round(flood.pieces, @is_taken, fold_at, fold.period) { continue }
-    side = flood.side_of_round(fold_at) else continue
+    :folded(fold) = @flood.pieces[fold_at] else continue
+    if has_round(@flood.pieces, @is_taken, fold_at, fold.period) { continue }
+    side = @flood.side_of_round(fold_at) else continue
     for step in 1..=fold.period {
-      if not @take_piece(flood, fold_at + side * step, error) { return false }
+      if not @take_piece(fold_at + side * step, error) { return false }
     }
   }
 
@@ -212,11 +292,13 @@ fn Share.take_rounds(edit self, flood: Flood, start: Size, error: Size) -> Bool 
 
 // Takes a piece of the context of `error`, or passes over it if it can't be shown. Returns false if
 // there's no room for it.
-fn Share.take_piece(edit self, flood: Flood, at: Size, error: Size) -> Bool {
-  if at == error or @is_taken[at] { return true }
-  if not flood.is_allowed[at] and flood.side_of_round(at) is none { return true }
+fn Share.take_piece(edit self, at: Size, error: Size) -> Bool {
+  proved require at < @is_taken.size and error <= @is_taken.size
 
-  cost = row_size(flood.pieces[at], flood.totals[at + 1].lines) + @new_gap_size(flood, at, error)
+  if at == error or @is_taken[at] { return true }
+  if not @flood.is_allowed[at] and @flood.side_of_round(at) is none { return true }
+
+  cost = row_size(@flood.pieces[at], @flood.totals[at + 1].lines) + @new_gap_size(at, error)
   if cost > @room { return false }
   @room -= cost
   @add(at)
@@ -225,7 +307,9 @@ fn Share.take_piece(edit self, flood: Flood, at: Size, error: Size) -> Bool {
 
 // Returns the size of the marker for what was passed over on the way from `error` to `at`. That's
 // only a new marker if there's also a gap beyond `at`.
-fn Share.new_gap_size(self, flood: Flood, at: Size, error: Size) -> Size {
+fn Share.new_gap_size(self, at: Size, error: Size) -> Size {
+  proved require at < @is_taken.size and error <= @is_taken.size and at != error
+
   (start, end, beyond) = if at < error {
     passed = @is_taken[at + 1..error]
     (at + 1, at + 1 + (passed.find(true) else passed.size), at - 1)
@@ -234,6 +318,6 @@ fn Share.new_gap_size(self, flood: Flood, at: Size, error: Size) -> Size {
   }
 
   if start == end or @is_taken.get(beyond) != false { return 0 }
-  (before, after) = (flood.totals[start], flood.totals[end])
+  (before, after) = (@flood.totals[start], @flood.totals[end])
   gap_size(after.lines - before.lines, after.errors - before.errors)
 }

@@ -30,7 +30,7 @@ pub spec fn Ranking.is_fair(self, pieces: [Piece], has_lost_code: Bool) -> Bool 
     }
 }
 
-spec fn starts_with_newest_error(positions: [Size], pieces: [Piece]) -> Bool {
+pub spec fn starts_with_newest_error(positions: [Size], pieces: [Piece]) -> Bool {
   every at in 0..pieces.size {
     if is_newest_error(pieces, at) { positions.size > 0 and positions[0] == at }
   }
