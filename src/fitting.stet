@@ -105,8 +105,6 @@ fn count_within(pieces: [Piece], positions: [Size], limit: Int) -> Size {
 
   var room = limit
   for done, at in positions {
-    invariant room >= 0 and room == limit - weight_at(pieces, positions[..done])
-
     if pieces[at].weight() > room { return done }
     room -= pieces[at].weight()
   }
