@@ -45,6 +45,17 @@ done
 head -c 100000000 /dev/zero | dist/logcut 512 > dist/long_line.txt
 grep -qF ' [+99999968 bytes]' dist/long_line.txt
 
+# A failure keeps its lead-up between a flood of codes and two million lines that don't fold.
+awk 'BEGIN {
+  for (line = 1; line <= 2000000; line++) {
+    if (line <= 100000) print "ERROR " line + 1000 " bad key"
+    else if (line == 200000) print "ERROR 28 no space"
+    else printf "request %c%c\n", 103 + line % 20, 103 + line % 19
+  }
+}' | dist/logcut 1000000 > dist/flood.txt
+grep -q '^\[too many error codes' dist/flood.txt
+[ "$(grep -cE '^(1999[89][0-9]|20000[0-3])[:!]' dist/flood.txt)" = 24 ]
+
 compile load
 for kind in chatter cycles errors codes tiny; do
   dist/load "$kind" 2000000 65536
