@@ -51,8 +51,8 @@ None.
 - In the quarter, a row that doesn't fit ends that side of its context. If that's the context of an error
   other than the most recent, older errors get none.
 - A code that there's only room for without its context is shown without it.
-- From the time that the codes overflow, the keeper stores that context as well, however many ordinary
-  lines follow. Lines that had gone before then don't come back.
+- From the time that the codes overflow, the keeper also stores up to a budget of that context, however
+  many ordinary lines follow. Lines that had gone before then don't come back.
 - A log with no errors gives its newest lines.
 - logcut takes a line's code from the first `ERROR ` that's followed by a number, in decimal or `0x` hex,
   that fits in an int64_t.

@@ -70,6 +70,8 @@ constants. The library doesn't remove secrets from lines.
 
 ## What gets the room
 
+While one example of every code fits:
+
 1. The latest example of each error code.
 2. The first example of each.
 3. The context of those, and the last `lines_before` lines of the log. These all shrink from the
@@ -78,8 +80,19 @@ constants. The library doesn't remove secrets from lines.
 5. The other lines, newest first.
 
 A run of lines among the first two is shown if it's shorter than the gap marker that would replace it.
-If even the first item doesn't fit, the codes in the middle of the log go, and the excerpt says
-`[too many error codes: some may have no example]`.
+
+If even the first item doesn't fit, the excerpt says `[too many error codes: some may have no example]`,
+and the order is:
+
+1. The most recent error.
+2. Context, in up to a quarter of the budget, counting its rows and the markers that they add. First comes
+   that of the most recent error, nearest lines first. Then the last `lines_before` lines of the log, newest
+   first. Then that of each other error that's shown, newest first. An error in a context is only shown if
+   it's the latest example of its code.
+3. The latest example of each other code. Those in the middle of the log go first.
+4. Other ordinary lines, in the order of the first list.
+
+That context stays however many ordinary lines follow it. It never causes the warning.
 
 ## Cost
 
@@ -88,6 +101,10 @@ hosts/c/load.c measures these. With a budget of 64 KB and lines of 77 bytes, a l
 excerpt's time grow with the budget: at 1 MB they're about 30 MB and 50 ms, or 100 MB and 300 ms if
 each line is one letter. Each time that two budgets of text have arrived, one call takes longer,
 to trim what's stored.
+
+Once the codes have overflowed, up to one more budget of context is stored, an excerpt takes up to twice as
+long, and a line about a quarter longer, or nearly twice as long with the smallest budget. If errors are also much
+longer than their contexts, as they can be with a `lines_before` of 1, a line can take 1 to 3 µs.
 
 ## What's proved
 
@@ -111,7 +128,8 @@ That of a `stet build` lists none as proved, since a build runs no proofs.
   code. If it has the warning, no code has two examples, and one that stays is its code's latest.
 - **A code only goes when there are too many.** The warning only appears if, at some point in the log,
   an excerpt of nothing but each code's latest example and the gaps between them would have been over
-  the budget. Even then, the most recent error is shown.
+  the budget. So context costs no code while they've always fitted. Even with the warning, the most recent
+  error is shown.
 - **What's stored.** After any call it's at most 6 budgets, 4 × `longest_cycle` lines of the longest
   kind, and 16 bytes. That counts a line as its text and 8 bytes, and a fold or a gap as 8. It leaves out
   the copies that the newest lines are compared by. The real memory is several times that, and is only tested.
@@ -124,6 +142,8 @@ and that the C caller keeps the rules at the top of the header.
 ## What's only tested
 
 - That first examples and lead-ups get the room in the order above. tests/order.tests checks it on random logs.
+- That an excerpt with the warning has its context, and that this keeps to a quarter of the budget.
+  tests/flood.tests has exact cases, and tests/quarter.tests and tests/order.tests check random logs.
 - That no code or first example goes if writing out short lines in place of gap markers would make room.
   tests/tight.tests checks that with no byte to spare.
 - That the room is used, by other lines or by as many codes as fit. The proofs would allow an excerpt
