@@ -259,3 +259,24 @@ test "a code that there's only room for without its context is shown without it"
   excerpt = server.keeper.excerpt()
   expect excerpt.error_codes == [0, 5, 6] and ordinary_lines(excerpt) == lead_ups
 }
+
+test "a gap in a lead-up is charged to the quarter" {
+  // Each of these rows takes 246 bytes, and the marker 35.
+  (budget, beyond_gap) = each((4 * 1019, span(130, 130)), (4 * 1019 - 1, List<Int>()))
+  var server = after_flood(100, Options { budget, lines_after: 0 })
+  server.work(30, width: 240)
+  server.report_error(7)
+  server.work(3, width: 240)
+  server.report_error(7)
+  expect ordinary_lines(server.keeper.excerpt()) == beyond_gap + span(132, 134)
+}
+
+test "a gap after an error is charged to the quarter" {
+  (budget, beyond_gap) = each((4 * 281, span(103, 103)), (4 * 281 - 1, List<Int>()))
+  var server = after_flood(100, Options { budget, lines_before: 0, lines_after: 2 })
+  server.report_error(5)
+  server.report_error(7)
+  server.work(10, width: 240)
+  server.report_error(7)
+  expect ordinary_lines(server.keeper.excerpt()) == beyond_gap
+}
