@@ -16,6 +16,10 @@ None.
 8. However many codes came earlier, an excerpt with the warning shows what led up to my most recent
    error, as far as a quarter of my budget allows.
 9. I never lose an error code to context while all my codes have fitted. Context never causes the warning.
+10. However much the others log, an open source that fails gets its own lead-up, as far as my budget allows.
+    Holding it never costs a code or a first example, or causes the warning.
+11. However many sources come and go, ended or not, what's stored is limited by my options alone.
+12. A shown line has the source that I sent it with.
 
 ## Other rules
 - The server says which lines are errors, and gives each an integer code. The text isn't searched.
@@ -54,5 +58,13 @@ None.
 - From the time that the codes overflow, the keeper also stores up to a budget of that context, however
   many ordinary lines follow. Lines that had gone before then don't come back.
 - A log with no errors gives its newest lines.
+- Folding goes by a source's id, so a fold can cover several sources that had that id in turn.
+- A lead-up is held for up to a budget of rows: the source's own lines, nearest first, and then a round for
+  each fold among them. Once a code has been forgotten, only latest examples are held among its errors.
+- An error that was only stored because it's in a held lead-up never takes the place of a dropped first
+  example. With the warning, it comes after the other codes, unless it's in a context.
+- In the quarter, a source's row pays for the marker between it and the context nearer its error, even if
+  other codes' examples then fill that gap.
 - logcut takes a line's code from the first `ERROR ` that's followed by a number, in decimal or `0x` hex,
   that fits in an int64_t.
+- logcut ends no source itself, so a source lasts until 256 others have logged since its last line.
