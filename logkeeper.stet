@@ -101,33 +101,57 @@ export fn Keeper.new(options: Options) -> Keeper fails BadOption {
 export fn Keeper.add(edit self, line: [u8]) {
   claim @options == old @options
   claim @lines_received == old @lines_received + 1
-  claim @is_one_line_after(old self, line, none)
+  claim @is_one_line_after(old self, line, none, none)
   claim @is_small()
   claim terminates
   claim never panics except [too_many_lines]
 
-  @receive(line, none)
+  @receive(line, error_code: none, source: none)
 }
 
 // Adds one line that reports an error. Lines with the same code are examples of the same error.
 export fn Keeper.add_error(edit self, code: Int, line: [u8]) {
   claim @options == old @options
   claim @lines_received == old @lines_received + 1
-  claim @is_one_line_after(old self, line, code)
+  claim @is_one_line_after(old self, line, code, none)
   claim @is_small()
   claim terminates
   claim never panics except [too_many_lines]
 
-  @receive(line, code)
+  @receive(line, code, source: none)
 }
 
-fn Keeper.receive(edit self, raw: [u8], error_code: Int?) {
+// Adds one ordinary line from a source, such as a worker, a connection or a request.
+export fn Keeper.add_from(edit self, source: Int, line: [u8]) {
   claim @options == old @options
   claim @lines_received == old @lines_received + 1
-  claim @is_one_line_after(old self, raw, error_code)
+  claim @is_one_line_after(old self, line, none, source)
+  claim @is_small()
+  claim terminates
+  claim never panics except [too_many_lines]
+
+  @receive(line, error_code: none, source: source)
+}
+
+// Adds one line from a source that reports an error.
+export fn Keeper.add_error_from(edit self, source: Int, code: Int, line: [u8]) {
+  claim @options == old @options
+  claim @lines_received == old @lines_received + 1
+  claim @is_one_line_after(old self, line, code, source)
+  claim @is_small()
+  claim terminates
+  claim never panics except [too_many_lines]
+
+  @receive(line, code, source)
+}
+
+fn Keeper.receive(edit self, raw: [u8], error_code: Int?, source: Int?) {
+  claim @options == old @options
+  claim @lines_received == old @lines_received + 1
+  claim @is_one_line_after(old self, raw, error_code, source)
 
   @lines_received = Size.of(@lines_received + 1) else too_many_lines(@lines_received)
-  line = Line { text: printable(raw, @max_line_bytes), error_code }
+  line = Line { text: printable(raw, @max_line_bytes), error_code, source }
   shape = shape_of(raw, line.text, @max_line_bytes, @matching)
   @weight_since_trim += line.weight()
   @folder.push(line, shape, edit @remains.pieces)
@@ -189,12 +213,19 @@ export fn Keeper.excerpt(self) -> Excerpt {
   written.into_excerpt()
 }
 
-spec fn Keeper.is_one_line_after(self, before: Keeper, raw: [u8], error_code: Int?) -> Bool {
+spec fn Keeper.is_one_line_after(
+  self,
+  before: Keeper,
+  raw: [u8],
+  error_code: Int?,
+  source: Int?,
+) -> Bool {
   entries = @folder.log.entries
   entries.last() is some(last)
     and entries[..entries.size - 1] == before.folder.log.entries
     and last.line.text == printable(raw, @max_line_bytes)
     and last.line.error_code == error_code
+    and last.line.source == source
     and last.shape == shape_of(raw, last.line.text, @max_line_bytes, @options.matching)
 }
 

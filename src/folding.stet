@@ -72,7 +72,7 @@ pub spec fn keeps_latest(log: Log, pieces: [Piece], earlier_log: Log, earlier: [
   }
 }
 
-// Two lines are repeats if they have the same code and the same shape. The shape's checksum only
+// Two lines are repeats if they have the same source id, code and shape. The shape's checksum only
 // serves to tell most lines apart quickly.
 type Waiting { line: Line, shape: List<u8>, checksum: u32 }
 
@@ -234,6 +234,7 @@ fn best_period(waiting: Deque<Waiting>, longest_cycle: Size) -> Size? {
 inline fn is_repeated(waiting: Deque<Waiting>, at: Size, period: Size) -> Bool {
   at + period < waiting.size
     and waiting[at].checksum == waiting[at + period].checksum
+    and waiting[at].line.source == waiting[at + period].line.source
     and waiting[at].shape == waiting[at + period].shape
     and waiting[at].line.error_code == waiting[at + period].line.error_code
 }

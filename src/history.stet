@@ -55,11 +55,13 @@ pub spec fn error_count(entries: [Entry]) -> Int {
   entries.count(entry => entry.line.error_code is not none)
 }
 
-// Says that each line from `start` to `end` has the shape and the code of the one `period` earlier.
+// Says that each line from `start` to `end` has the shape, the code and the source of the one
+// `period` earlier.
 pub spec fn Log.repeats(self, start: Int, end: Int, period: Int) -> Bool {
   1 <= period <= start and end <= @size() and every at in start..end {
     @entries[at].shape == @entries[at - period].shape
       and @entries[at].line.error_code == @entries[at - period].line.error_code
+      and @entries[at].line.source == @entries[at - period].line.source
   }
 }
 

@@ -1,6 +1,7 @@
 // Turns the bytes that the server logged into one line of text that's safe to show.
 
-pub data Line { text: Text, error_code: Int? = none }
+// `source` is the server's id for whatever logged the line, such as a worker or a request.
+pub data Line { text: Text, error_code: Int? = none, source: Int? = none }
 
 // What a line is charged while it's stored, beyond its text. This keeps empty lines from piling up.
 pub const line_overhead = 8

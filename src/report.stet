@@ -95,6 +95,7 @@ fn add_row(edit body: Text, piece: Piece, number: Size) {
   match piece {
     :shown(line) => {
       body.add_int(number)
+      if line.source is some(id) { body.add(" @{id}") }
       if line.error_code is some(code) { body.add("! error {code}") }
       body.add(": {line.text}\n")
     }

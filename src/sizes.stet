@@ -21,8 +21,9 @@ pub fn row_size(piece: Piece, number: Size) -> Size {
 pub fn line_size(line: Line, number: Int) -> Size {
   claim result == line_row(line, number).size + 1
 
+  source_width = if line.source is some(id) { " @".size + width(id) } else { 0 }
   code_width = if line.error_code is some(code) { "! error ".size + width(code) } else { 0 }
-  width(number) + code_width + ": \n".size + line.text.size
+  width(number) + source_width + code_width + ": \n".size + line.text.size
 }
 
 pub fn gap_size(lines: Int, errors: Int) -> Size {

@@ -7,6 +7,7 @@ test "a row's size is that of its text" {
   piece = each(
     Piece.shown(Line { text: "é" }),
     Piece.shown(Line { text: "", error_code: each(0, -9, -10, Int.min_value(), Int.max_value()) }),
+    Piece.shown(Line { text: "", error_code: 1, source: each(0, -9, 10, Int.min_value()) }),
     Piece.folded(Fold { period: count, tally }),
     Piece.gap(tally),
   )

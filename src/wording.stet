@@ -55,7 +55,15 @@ pub spec fn row_of(piece: Piece, number: Int) -> [u8] {
 }
 
 pub spec fn line_row(line: Line, number: Int) -> [u8] {
-  signed_decimal(number) + code_phrase(line.error_code) + ": " + line.text
+  signed_decimal(number)
+    + source_phrase(line.source)
+    + code_phrase(line.error_code)
+    + ": "
+    + line.text
+}
+
+pub spec fn source_phrase(source: Int?) -> [u8] {
+  if source is some(id) { " @".bytes + signed_decimal(id) } else { [] }
 }
 
 pub spec fn code_phrase(error_code: Int?) -> [u8] {
