@@ -54,7 +54,7 @@ spec fn waiting_weight(waiting: Deque<Waiting>) -> Int {
   waiting.items().sum(each => each.line.text.size + 8)
 }
 
-pub spec fn Folder.waiting_lines(self) -> Int { @waiting.size }
+pub fn Folder.waiting_lines(self) -> Size { @waiting.size }
 
 pub proof fn weight_is_limited(folder: Folder, max_lines_waiting: Int, max_bytes: Int) {
   require folder.waiting_lines() <= max_lines_waiting,

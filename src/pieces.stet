@@ -48,6 +48,30 @@ pub fn Piece.error_code(self) -> Int? {
   if self is :shown(line) { line.error_code } else { none }
 }
 
+// Returns the number of each piece's last line.
+pub fn line_numbers(pieces: [Piece]) -> List<Size> {
+  proved require line_count(pieces) <= max_lines
+  claim result.size == pieces.size
+
+  var numbers = List<Size>(), lines: Size = 0
+  for at, piece in pieces {
+    invariant lines == line_count(pieces[..at])
+
+    lines += piece.tally().lines
+    numbers.push(lines)
+  }
+
+  numbers
+}
+
+// Returns the position of the piece that has `line`, given the pieces' `line_numbers`.
+pub fn position_of(line: Size, numbers: [Size]) -> Size? {
+  claim if result is some(at) { at < numbers.size }
+
+  at = numbers.partition_point(number => number < line)
+  if at < numbers.size { at } else { none }
+}
+
 pub fn marked(positions: [Size], size: Size) -> List<Bool> {
   proved require every at in positions { at < size }
   claim result.size == size and result.count_of(true) <= positions.size

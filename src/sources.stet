@@ -1,0 +1,129 @@
+// Keeps track of which sources are open, and of which lines are each one's. An id can't say that,
+// since a later source may have the same one.
+
+import lru { Lru }
+import ./pieces { Piece, line_count, line_numbers, max_lines, position_of }
+import ./ranking { Context }
+import ./trails { Step, Trails }
+
+pub type SourceLimit = Size where it >= 1
+
+pub type Sources {
+  pub readonly limit: SourceLimit,
+  // By id.
+  open: Lru<Int, Source>,
+  // By the number of their last line. One is forgotten once it can have no error to show.
+  ended: Map<Int, Source> = Map(),
+}
+  claim @open.entries.size <= @limit
+
+type Source {
+  last_line: Size,
+  // The numbers of the lines that haven't been counted as steps, since they may yet be folded.
+  new_lines: List<Size> = [],
+  // The steps that were still stored when they were last looked for.
+  marks: List<Mark> = [],
+  // The latest step, whether or not it's stored.
+  last_mark: Mark = Mark { line: 0, step: 0 },
+}
+
+// A step, by the number of its piece's last line, which a trim doesn't change.
+data Mark { line: Size, step: Size } where step <= line
+
+pub fn Sources.new(limit: SourceLimit) -> Sources {
+  Sources { limit, open: Lru<Int, Source>.new(limit, max_weight: 0) }
+}
+
+pub fn Sources.is_empty(self) -> Bool { @open.size() == 0 and @ended.is_empty() }
+
+// Notes that the line with this number came from `id`, which opens it if it isn't open.
+pub fn Sources.add_line(edit self, id: Int, number: Size) {
+  if edit @open.lookup(id) is some(source) {
+    source.last_line = number
+    source.new_lines.push(number)
+    return
+  }
+
+  if @open.size() == @limit and @open.pop_oldest() is some((_, idlest)) {
+    @ended[idlest.last_line] = idlest
+  }
+
+  _ = @open.put(id, Source { last_line: number, new_lines: [number] }, weight: 0)
+}
+
+pub fn Sources.end(edit self, id: Int) {
+  edit source = @open.lookup(id) else return
+  last_line = source.last_line
+  @ended[last_line] = replace(edit source, Source { last_line })
+  @open.remove(id)
+}
+
+// Finds the sources' lines among `pieces`, and forgets those that have gone. This has to come
+// before each trim, since a gap doesn't say which of its lines were folded. Of the log's `lines`,
+// the last `waiting` may still be folded, and any others that follow the pieces are in one
+// unfinished fold.
+pub fn Sources.follow(
+  edit self,
+  pieces: [Piece],
+  context: Context,
+  lines: Size,
+  waiting: Size,
+) -> Trails {
+  proved require line_count(pieces) <= max_lines
+  claim result.are_among(pieces)
+
+  var trails = Trails.new()
+  if @is_empty() { return trails }
+
+  numbers = line_numbers(pieces)
+  settled = lines - waiting
+  for index in 0..@open.size() {
+    steps = @open.value(index).find_steps(pieces, numbers, settled)
+    if has_error(steps, pieces) { trails.add(steps, pieces, context) }
+  }
+
+  for entry in take replace(edit @ended, Map()).into_list() {
+    var source = take entry.1
+    steps = source.find_steps(pieces, numbers, settled)
+    has_failed = has_error(steps, pieces)
+    if has_failed { trails.add(steps, pieces, context) }
+    if has_failed or source.last_line > settled { @ended[entry.0] = source }
+  }
+
+  trails
+}
+
+fn has_error(steps: [Step], pieces: [Piece]) -> Bool {
+  proved require every step in steps { step.at < pieces.size }
+
+  steps.any(step => pieces[step.at].error_code() is not none)
+}
+
+// Returns the steps that are stored. The lists are made anew, so that a burst of lines doesn't
+// leave a quiet source with the memory for them.
+fn Source.find_steps(edit self, pieces: [Piece], numbers: [Size], settled: Int) -> List<Step> {
+  proved require numbers.size == pieces.size
+  claim every step in result { step.at < pieces.size }
+
+  var steps = List<Step>()
+  for mark in replace(edit @marks, []) {
+    at = position_of(mark.line, numbers) else continue
+    if pieces[at] is :gap(_) { continue }
+    @marks.push(mark)
+    steps.push(Step { at, number: mark.step })
+  }
+
+  // However many lines it has in a fold, the first stands for them all.
+  for line in replace(edit @new_lines, []) {
+    if position_of(line, numbers) is some(at) {
+      if numbers[at] <= @last_mark.line { continue }
+      @last_mark = Mark { line: numbers[at], step: @last_mark.step + 1 }
+      @marks.push(@last_mark)
+      steps.push(Step { at, number: @last_mark.step })
+    } else if line > settled or @new_lines.is_empty() {
+      @new_lines.push(line)
+    }
+  }
+
+  steps
+}

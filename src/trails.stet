@@ -1,0 +1,60 @@
+// Says where each source's lines are among the pieces, so that context can follow a source.
+
+import ./pieces { Piece }
+import ./ranking { Context }
+
+// One of a source's lines, or a fold that has some. `at` is its position among the pieces. `number`
+// counts the source's steps, including those that are no longer stored.
+pub data Step { at: Size, number: Size }
+
+// The context of the error at `error` is from `start` to `end`. The part from `resume` to the error
+// is done. These are positions in `Trails.steps` if the error has a source, and then `trail` tells
+// that source from the others. Otherwise they're positions of pieces.
+pub data Window { trail: Size? = none, start: Size, resume: Size, error: Size, end: Size }
+
+pub type Trails {
+  // All the steps of one source, and then those of the next.
+  pub readonly steps: List<Step> = [],
+  // The context of each error that has a source, by the error's position among the pieces.
+  windows: Map<Size, Window> = Map(),
+}
+  claim every _, window in @windows { window.trail is not none and window.is_within(@steps.size) }
+
+pub spec fn Window.is_within(self, size: Int) -> Bool {
+  @start <= @error and @resume <= @error < @end <= size
+}
+
+pub spec fn Trails.are_among(self, pieces: [Piece]) -> Bool {
+  every step in @steps { step.at < pieces.size }
+}
+
+pub fn Trails.new() -> Trails { Trails {} }
+
+// Adds the steps of a source.
+pub fn Trails.add(edit self, steps: [Step], pieces: [Piece], context: Context) {
+  proved require @are_among(pieces) and every step in steps { step.at < pieces.size }
+  claim @are_among(pieces)
+
+  trail = @steps.size
+  @steps.extend(steps)
+  for index, step in steps {
+    if pieces[step.at].error_code() is none { continue }
+    too_far = steps[..index].partition_point(each => step.number - each.number > context.before)
+    after = steps[index + 1..].partition_point(each => each.number - step.number <= context.after)
+    error = trail + index
+    @windows[step.at] = Window {
+      trail,
+      start: trail + too_far,
+      resume: error,
+      error,
+      end: error + 1 + after,
+    }
+  }
+}
+
+// Returns the context of the piece at `at`, if that's an error with a source.
+pub fn Trails.window(self, at: Size) -> Window? {
+  claim if result is some(window) { window.trail is not none and window.is_within(@steps.size) }
+
+  @windows.get(at)
+}
