@@ -17,6 +17,7 @@ import ./src/ranking { Context }
 import ./src/report
 import ./src/room { has_had_too_many_codes, too_many_for_the_log, too_many_stays_so }
 import ./src/shapes { shape_of }
+import ./src/sources { SourceLimit, Sources }
 
 pub type Excerpt = report.Excerpt
 pub type Matching = shapes.Matching
@@ -36,6 +37,8 @@ pub data Options {
   // The most lines that a repeating group may have. 0 turns folding off.
   longest_cycle: Int = 32,
   matching: Matching = :ignoring_numbers,
+  // The most sources that may be open. One more ends the source whose last line is oldest.
+  max_sources: Int = 256,
 }
 
 spec fn Options.are_in_range(self) -> Bool {
@@ -44,20 +47,29 @@ spec fn Options.are_in_range(self) -> Bool {
     and 0 <= @lines_after <= 1 << 56
     and 1 <= @max_line_bytes
     and 0 <= @longest_cycle <= 1 << 56
+    and 1 <= @max_sources <= 1 << 56
 }
 
 // Names the option that's out of range.
-pub type BadOption = budget | lines_before | lines_after | max_line_bytes | longest_cycle
+pub type BadOption =
+  | budget
+  | lines_before
+  | lines_after
+  | max_line_bytes
+  | longest_cycle
+  | max_sources
 
 export fn default_options(budget: Int) -> Options { Options { budget } }
 
-// Takes in one log. A call that adds a line mustn't overlap any other call on the same keeper.
+// Takes in one log. A call that adds a line or ends a source mustn't overlap any other call on the
+// same keeper.
 pub type Keeper {
   budget: Budget,
   context: Context,
   max_line_bytes: Size,
   matching: Matching,
   folder: Folder,
+  sources: Sources,
   remains: Remains = Remains {},
   weight_since_trim: Int = 0,
   // Whether any trim has found more codes than fit.
@@ -87,12 +99,14 @@ export fn Keeper.new(options: Options) -> Keeper fails BadOption {
   after = Size.of(options.lines_after) else fail :lines_after
   if options.max_line_bytes < 1 { fail :max_line_bytes }
   longest_cycle = Size.of(options.longest_cycle) else fail :longest_cycle
+  max_sources = SourceLimit.of(options.max_sources) else fail :max_sources
   Keeper {
     budget,
     context: Context { before, after },
     max_line_bytes: min(options.max_line_bytes, budget / 4),
     matching: options.matching,
     folder: Folder.new(longest_cycle),
+    sources: Sources.new(max_sources),
     options: proof_only(options),
   }
 }
@@ -121,7 +135,8 @@ export fn Keeper.add_error(edit self, code: Int, line: [u8]) {
   @receive(line, code, source: none)
 }
 
-// Adds one ordinary line from a source, such as a worker, a connection or a request.
+// Adds one ordinary line from a source, such as a worker, a connection or a request. The first
+// line with an id opens that source.
 export fn Keeper.add_from(edit self, source: Int, line: [u8]) {
   claim @options == old @options
   claim @lines_received == old @lines_received + 1
@@ -145,6 +160,17 @@ export fn Keeper.add_error_from(edit self, source: Int, code: Int, line: [u8]) {
   @receive(line, code, source)
 }
 
+// Says that a source will log no more, so a later line with its id is from a new source. This adds
+// no line, and does nothing if the source isn't open.
+export fn Keeper.end_source(edit self, source: Int) {
+  claim @options == old @options and @folder.log == old @folder.log
+  claim @is_small()
+  claim terminates
+  claim never panics
+
+  @sources.end(source)
+}
+
 fn Keeper.receive(edit self, raw: [u8], error_code: Int?, source: Int?) {
   claim @options == old @options
   claim @lines_received == old @lines_received + 1
@@ -155,6 +181,7 @@ fn Keeper.receive(edit self, raw: [u8], error_code: Int?, source: Int?) {
   shape = shape_of(raw, line.text, @max_line_bytes, @matching)
   @weight_since_trim += line.weight()
   @folder.push(line, shape, edit @remains.pieces)
+  if source is some(id) { @sources.add_line(id, @lines_received) }
   proof too_many_stays_so(old @folder.log, @folder.log, @budget)
 
   if @weight_since_trim > budgets_per_trim * @budget {
@@ -162,7 +189,8 @@ fn Keeper.receive(edit self, raw: [u8], error_code: Int?, source: Int?) {
     proof shown_lines_are_printable(@folder.log, @remains.pieces, @max_line_bytes + 30)
     proof weight_is_limited(@folder, 4 * @folder.longest_cycle, @max_line_bytes + 30)
     @is_flooded = @is_flooded or not @folder.codes_fit(@remains.pieces, @lines_received, @budget)
-    @remains = @remains.trimmed(@context, @budget, @is_flooded)
+    trails = @sources.follow(@remains.pieces, @context, @lines_received, @folder.waiting_lines())
+    @remains = @remains.trimmed(trails, @context, @budget, @is_flooded)
 
     // If context has taken what's stored past its usual limit, the next trim comes that much
     // sooner.
@@ -204,11 +232,12 @@ export fn Keeper.excerpt(self) -> Excerpt {
     }
   }
 
-  var folder = copy @folder, remains = copy @remains
+  var folder = copy @folder, remains = copy @remains, sources = copy @sources
   folder.flush(edit remains.pieces)
+  trails = sources.follow(remains.pieces, @context, @lines_received, waiting: 0)
   proof too_many_for_the_log(@folder.log, remains.pieces, @budget)
   proof shown_lines_are_printable(@folder.log, remains.pieces, @max_line_bytes + 30)
-  written = remains.report(@context, @budget)
+  written = remains.report(trails, @context, @budget)
   proof text_is_true(written.excerpt, written.pieces, @folder.log, @max_line_bytes + 30)
   written.into_excerpt()
 }

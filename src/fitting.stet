@@ -13,6 +13,7 @@ import ./room {
   has_too_many_codes, is_bare_and_over, mask_of, one_error_fits, too_heavy_is_too_many, weight_at,
   weights_of_positions,
 }
+import ./trails { Trails }
 
 pub type Budget = Size where it >= min_budget
 
@@ -63,7 +64,14 @@ pub fn usual_weight(budget: Budget) -> Int { 2 * budgets_per_trim * budget + 8 }
 
 // Keeps as many of the best pieces as an excerpt could ever need. After a flood of codes, the
 // context that goes ahead of them has up to one more budget, so that storing it never costs a code.
-pub fn Remains.trimmed(self, context: Context, budget: Budget, is_flooded: Bool) -> Remains {
+pub fn Remains.trimmed(
+  self,
+  trails: Trails,
+  context: Context,
+  budget: Budget,
+  is_flooded: Bool,
+) -> Remains {
+  proved require trails.are_among(@pieces)
   proved require line_count(@pieces) <= max_lines
     and has_no_line_over(@pieces, longest_line(budget))
   claim newest_error(result.pieces) == newest_error(@pieces)
@@ -72,7 +80,7 @@ pub fn Remains.trimmed(self, context: Context, budget: Budget, is_flooded: Bool)
   claim if result.has_lost_code { @has_lost_code or has_too_many_codes(@pieces, budget) }
   claim is_fair_cut(result.pieces, result.has_lost_code, self)
 
-  ranking = rank(@pieces, context, @has_lost_code)
+  ranking = rank(@pieces, trails, context, @has_lost_code)
   order = ranking.best(ranking.size())
   count = count_within(@pieces, order, budgets_per_trim * budget)
 
@@ -127,7 +135,8 @@ fn unmarked(positions: [Size], take is_marked: List<Bool>) -> List<Size> {
 }
 
 // Returns an excerpt that fits. Context only goes ahead of codes if they don't all fit without it.
-pub fn Remains.report(self, context: Context, budget: Budget) -> Report {
+pub fn Remains.report(self, trails: Trails, context: Context, budget: Budget) -> Report {
+  proved require trails.are_among(@pieces)
   proved require line_count(@pieces) <= max_lines
     and has_no_line_over(@pieces, longest_line(budget))
   claim newest_error(result.pieces) == newest_error(@pieces)
@@ -136,7 +145,7 @@ pub fn Remains.report(self, context: Context, budget: Budget) -> Report {
   claim result.excerpt.line_count() == line_count(@pieces)
   claim is_fair_cut(result.pieces, result.excerpt.may_lack_codes, self)
 
-  ranking = rank(@pieces, context, @has_lost_code)
+  ranking = rank(@pieces, trails, context, @has_lost_code)
   codes_first = @report_in_order(ranking, budget)
   if not codes_first.excerpt.may_lack_codes { return codes_first }
 

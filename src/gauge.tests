@@ -4,6 +4,7 @@ import ./folding { Folder }
 import ./pieces { keep_only, marked }
 import ./ranking { Context, rank }
 import ./report { render }
+import ./trails { Trails }
 
 // Makes a log of errors, among lines that are often shorter than a gap marker.
 fn terse_log(edit rng: random.Rng) -> List<Line> {
@@ -24,10 +25,11 @@ test "the codes need just the room of their latest examples and the short runs a
   least = 100_000.partition_point(budget => not folder.codes_fit(pieces, log.size, budget))
 
   folder.flush(edit pieces)
-  ranking = rank(pieces, Context { before: 0, after: 0 }, false)
+  ranking = rank(pieces, Trails.new(), Context { before: 0, after: 0 }, false)
   barest = marked(ranking.best(ranking.essential.size + ranking.up_to_latest), pieces.size)
   expect least == render(keep_only(pieces, barest), false).excerpt.text.size
   expect not Remains { pieces }.report(
+    Trails.new(),
     Context { before: 20, after: 3 },
     least,
   ).excerpt.may_lack_codes

@@ -6,6 +6,7 @@ import ./pieces {
   lists_latest_examples, max_lines,
 }
 import ./sizes { row_size }
+import ./trails { Covered, Trails, Window }
 
 // Each list holds positions of pieces, best first.
 pub data Ranking {
@@ -49,12 +50,13 @@ pub fn Ranking.best(self, count: Size) -> List<Size> {
   @essential.first_items(count) + @extra.first_items(max(count - @essential.size, 0))
 }
 
-// How many pieces on each side of an error are its context. A fold counts as one.
+// How many pieces on each side of an error are its context. A fold counts as one. If the error has
+// a source, only that source's pieces count.
 pub data Context { before: Size, after: Size }
 
 // If a code has already lost its last example, no other code's second one is ranked.
-pub fn rank(pieces: [Piece], context: Context, has_lost_code: Bool) -> Ranking {
-  proved require line_count(pieces) <= max_lines
+pub fn rank(pieces: [Piece], trails: Trails, context: Context, has_lost_code: Bool) -> Ranking {
+  proved require line_count(pieces) <= max_lines and trails.are_among(pieces)
   claim result.is_fair(pieces, has_lost_code)
 
   essential = from_both_ends(latest_examples(pieces))
@@ -62,7 +64,7 @@ pub fn rank(pieces: [Piece], context: Context, has_lost_code: Bool) -> Ranking {
   for at in essential { queue.is_placed[at] = true }
 
   if has_lost_code {
-    queue.place_the_rest(pieces, essential, context)
+    queue.place_the_rest(pieces, trails, essential, context)
     extra = queue.order.filter(at => pieces[at].error_code() is none)
     return Ranking { essential, extra, up_to_latest: 0, up_to_first: 0 }
   }
@@ -75,7 +77,7 @@ pub fn rank(pieces: [Piece], context: Context, has_lost_code: Bool) -> Ranking {
   queue.place_short_runs(pieces)
   up_to_first = queue.order.size
 
-  queue.place_the_rest(pieces, essential + first, context)
+  queue.place_the_rest(pieces, trails, essential + first, context)
   Ranking { essential, extra: queue.order, up_to_latest, up_to_first }
 }
 
@@ -206,37 +208,73 @@ fn is_shorter_than_gap(run: [Piece], tally: Tally, lines_before: Size) -> Bool {
 }
 
 // Places everything that comes after the favored `examples`.
-fn Queue.place_the_rest(edit self, pieces: [Piece], examples: [Size], context: Context) {
+fn Queue.place_the_rest(
+  edit self,
+  pieces: [Piece],
+  trails: Trails,
+  examples: [Size],
+  context: Context,
+) {
   require @is_placed.size == pieces.size
-  proved require every at in examples { at < pieces.size }
+  proved require trails.are_among(pieces) and every at in examples { at < pieces.size }
 
-  @place_favored_context(pieces, examples, context)
-  @place_other_examples(pieces, context)
+  @place_favored_context(pieces, trails, examples, context)
+  @place_other_examples(pieces, trails, context)
   for at in reverse 0..pieces.size { @place(at) }
 }
 
-// Places the context of `examples`, nearest first, so that they all lose their outermost line
-// before any loses a second, and older ones lose it first.
-fn Queue.place_favored_context(edit self, pieces: [Piece], examples: [Size], context: Context) {
+// Places the context of `examples`, and then the neighbors of those that have a source.
+fn Queue.place_favored_context(
+  edit self,
+  pieces: [Piece],
+  trails: Trails,
+  examples: [Size],
+  context: Context,
+) {
   require @is_placed.size == pieces.size
-  proved require every at in examples { at < pieces.size }
+  proved require trails.are_among(pieces) and every at in examples { at < pieces.size }
 
   var stops = pieces.map(piece => piece is :gap(_))
   for at in examples { stops[at] = true }
 
   // The end of the log gets a lead-up too. It shows what the server is doing now, and the next line
   // may be an error.
-  var walks = List<Walk>()
-  context_start = @order.size
-  walks.push(Walk.back_from(pieces.size, context))
+  var walks: List<Walk> = [Walk.back_from(pieces.size, context)], later_walks = List<Walk>()
+  var log_stops = copy stops
   for at, piece in reverse pieces {
-    if stops[at] and piece is :shown(_) {
-      walks.push(Walk.back_from(at, context))
-      walks.push(Walk.forward_from(at, context))
+    if not (stops[at] and piece is :shown(_)) { continue }
+    neighbors = [Walk.back_from(at, context), Walk.forward_from(at, context)]
+    if trails.window(at) is some(window) {
+      walks.extend(Walk.both_sides_of(window))
+      later_walks.extend(neighbors)
+
+      // Its own neighbors have to wait, so another's context has to go on past it.
+      log_stops[at] = false
+    } else {
+      walks.extend(neighbors)
     }
   }
 
-  spec var passes_left = max(context.before, context.after)
+  @place_walks(pieces, trails, walks, log_stops, trail_stops: stops)
+  @place_walks(pieces, trails, later_walks, log_stops: stops, trail_stops: stops)
+}
+
+// Takes a step of each walk in turn, so that they all lose their outermost line before any loses a
+// second, and the last walks lose it first.
+fn Queue.place_walks(
+  edit self,
+  pieces: [Piece],
+  trails: Trails,
+  take walks: List<Walk>,
+  log_stops: [Bool],
+  trail_stops: [Bool],
+) {
+  require @is_placed.size == pieces.size,
+    log_stops.size == pieces.size,
+    trail_stops.size == pieces.size
+
+  context_start = @order.size
+  spec var passes_left = max_lines
   while not walks.is_empty() {
     decreases passes_left + 1
     invariant every walk in walks { walk.steps_left <= passes_left }
@@ -246,7 +284,8 @@ fn Queue.place_favored_context(edit self, pieces: [Piece], examples: [Size], con
         walks[i].steps_left <= if i < done { max(passes_left - 1, 0) } else { passes_left }
       }
 
-      if walk.advance(stops) is some(at) { @place(at) }
+      stops = if walk.is_on_trail { trail_stops } else { log_stops }
+      if walk.advance(trails, stops) is some(at) { @place(at) }
     }
 
     walks.retain(walk => walk.steps_left > 0)
@@ -257,17 +296,30 @@ fn Queue.place_favored_context(edit self, pieces: [Piece], examples: [Size], con
 }
 
 // Places each remaining error together with its context, newest first.
-fn Queue.place_other_examples(edit self, pieces: [Piece], context: Context) {
+fn Queue.place_other_examples(edit self, pieces: [Piece], trails: Trails, context: Context) {
   require @is_placed.size == pieces.size
+  proved require trails.are_among(pieces)
 
-  stops = pieces.map(piece => piece is :gap(_) or piece.error_code() is not none)
+  stops = pieces.map(piece => match piece {
+    :shown(line) => line.error_code is not none and line.source is none
+    :folded(_) => false
+    :gap(_) => true
+  })
+
+  var covered = Covered {}
   for at, piece in reverse pieces {
     if piece.error_code() is none { continue }
     @place(at)
     context_start = @order.size
-    for start in [Walk.back_from(at, context), Walk.forward_from(at, context)] {
-      var walk = copy start
-      while walk.advance(stops) is some(next) { @place(next) }
+    if trails.window(at) is some(whole) {
+      window = covered.rest_of(whole)
+      for step in reverse window.start..window.resume { @place(trails.steps[step].at) }
+      for step in window.error + 1..window.end { @place(trails.steps[step].at) }
+    } else {
+      for start in [Walk.back_from(at, context), Walk.forward_from(at, context)] {
+        var walk = copy start
+        while walk.advance(trails, stops) is some(next) { @place(next) }
+      }
     }
 
     @place_rounds(pieces, context_start)
@@ -296,8 +348,19 @@ fn are_lines(pieces: [Piece], start: Int, count: Size) -> Bool {
     and pieces[start..start + count].all(piece => piece is :shown(_))
 }
 
-// Moves away from an error, through one side of its context.
-type Walk { at: Size, is_forward: Bool, steps_left: Size }
+// Moves away from an error, on one side. It goes through the log's pieces, or through the steps of
+// the trail of the error's source.
+type Walk { at: Size, is_forward: Bool, steps_left: Size, is_on_trail: Bool = false }
+
+fn Walk.both_sides_of(window: Window) -> [Walk; 2] {
+  proved require window.start <= window.error < window.end
+
+  at = window.error
+  [
+    Walk { at, is_forward: false, steps_left: at - window.start, is_on_trail: true },
+    Walk { at, is_forward: true, steps_left: window.end - at - 1, is_on_trail: true },
+  ]
+}
 
 fn Walk.back_from(at: Size, context: Context) -> Walk {
   Walk { at, is_forward: false, steps_left: context.before }
@@ -309,17 +372,18 @@ fn Walk.forward_from(at: Size, context: Context) -> Walk {
 
 // Returns the next position, or none if the walk is over. It stops at a gap, since what's beyond
 // isn't context, and at an error that has walks of its own, so that no piece is visited many times.
-fn Walk.advance(edit self, stops: [Bool]) -> Size? {
+fn Walk.advance(edit self, trails: Trails, stops: [Bool]) -> Size? {
   claim if result is some(next) { next < stops.size }
   claim @steps_left <= max(old @steps_left - 1, 0)
 
   next = if @is_forward { @at + 1 } else { @at - 1 }
-  if @steps_left == 0 or not 0 <= next < stops.size or stops[next] {
-    @steps_left = 0
-    return none
+  position = if @is_on_trail { trails.steps.get(next)?.at } else { Size.of(next) }
+  if @steps_left > 0 and position is some(at) and stops.get(at) == false {
+    @steps_left -= 1
+    @at = next
+    return at
   }
 
-  @steps_left -= 1
-  @at = next
-  next
+  @steps_left = 0
+  none
 }

@@ -12,16 +12,28 @@ pub data Step { at: Size, number: Size }
 // that source from the others. Otherwise they're positions of pieces.
 pub data Window { trail: Size? = none, start: Size, resume: Size, error: Size, end: Size }
 
+// The last window that was taken on each trail, while errors get their context newest first.
+pub data Covered { newer: Map<Size?, Window> = Map() }
+
+// Leaves out what newer windows have covered, so that no piece is visited many times.
+pub fn Covered.rest_of(edit self, whole: Window) -> Window {
+  claim result.trail == whole.trail and result.error == whole.error
+  claim result.start == whole.start and result.resume <= whole.resume and result.end <= whole.end
+
+  newer = @newer.put(whole.trail, whole) else return whole
+  Window { ..whole, resume: min(whole.resume, newer.start), end: min(whole.end, newer.error + 1) }
+}
+
 pub type Trails {
   // All the steps of one source, and then those of the next.
   pub readonly steps: List<Step> = [],
   // The context of each error that has a source, by the error's position among the pieces.
   windows: Map<Size, Window> = Map(),
 }
-  claim every _, window in @windows { window.trail is not none and window.is_within(@steps.size) }
+  claim every _, window in @windows { window.is_on_trail(@steps) }
 
-pub spec fn Window.is_within(self, size: Int) -> Bool {
-  @start <= @error and @resume <= @error < @end <= size
+pub spec fn Window.is_on_trail(self, steps: [Step]) -> Bool {
+  @trail is not none and @start <= @resume and @resume == @error and @error < @end <= steps.size
 }
 
 pub spec fn Trails.are_among(self, pieces: [Piece]) -> Bool {
@@ -54,7 +66,7 @@ pub fn Trails.add(edit self, steps: [Step], pieces: [Piece], context: Context) {
 
 // Returns the context of the piece at `at`, if that's an error with a source.
 pub fn Trails.window(self, at: Size) -> Window? {
-  claim if result is some(window) { window.trail is not none and window.is_within(@steps.size) }
+  claim if result is some(window) { window.is_on_trail(@steps) }
 
   @windows.get(at)
 }

@@ -22,6 +22,34 @@ fn Server.report_error(edit self, source: Int?, code: Int, width: Int = 0) {
   }
 }
 
+// Returns six letters from g to p, which are different for each line.
+fn Server.word(self) -> Text {
+  digits = (@lines % 1_000_000).zero_pad(6)
+  Text.from_chars(digits.char_list().map(digit => Char(u8(Int(digit) - '0' + 'g'))))
+}
+
+fn Server.work(edit self, source: Int?, count: Int, width: Int = 0) {
+  for _ in 0..count {
+    @say(source, "handling request {@word()}".pad_end(width, 'z'))
+  }
+}
+
+fn Server.noise(edit self, count: Int) {
+  for at in 0..count { @work(101 + at % 16, 1) }
+}
+
+// Returns those of `lines` that an excerpt shows.
+fn Server.shown_among(self, lines: [Int]) -> List<Int> {
+  shown = Set.of(@rows().filter_map(row => row.cut_in(ascii_set(" :!")).0.to_int()))
+  lines.filter(line => shown.has(line))
+}
+
+fn Server.shows(self, lines: [Int]) -> Bool { @shown_among(lines) == lines }
+
+fn span(first: Int, last: Int, step: Int = 1) -> List<Int> {
+  List.filled_by((last - first) / step + 1, at => first + at * step)
+}
+
 fn Server.rows(self) -> List<Text> { @keeper.excerpt().text.lines().map(row => "{row}") }
 
 test "a row shows its source after its number" {
@@ -29,6 +57,8 @@ test "a row shows its source after its number" {
   server.say(none, "starting")
   server.say(7, "accepted")
   server.say(-2, "accepted")
+  server.keeper.end_source(7)
+  server.keeper.end_source(99)
   server.report_error(0, 28)
   expect server.rows() == [
     "[log of 4 lines: 4 shown, 0 folded, 0 omitted]",
@@ -50,4 +80,60 @@ test "a line with no source doesn't repeat one from source 0" (matching: Matchin
   third: Int? = each(some(0), none)
   for source in [some(0), some(0), third, some(0)] { server.say(source, "retrying") }
   expect server.keeper.excerpt().folded == if third is none { 0 } else { 2 }
+}
+
+test "a limit on sources that's out of range is refused" {
+  expect Keeper.new(Options {
+    budget: 512,
+    max_sources: each(0, -1, (1 << 56) + 1),
+  }) fails :max_sources
+
+  var server = server_with(Options { budget: 512, max_sources: each(1, 1 << 56) })
+  server.noise(3)
+  expect server.shows([1, 2, 3])
+}
+
+// Source 7 logs every tenth line up to 160, and those at 40, 90 and 140 are the same error. These
+// all wait to be folded, so nothing is trimmed.
+fn three_failures(budget: Int) -> Server {
+  var server = server_with(Options { budget, lines_before: 3, lines_after: 1, longest_cycle: 50 })
+  for line in span(10, 160, step: 10) {
+    server.noise(9)
+    if line % 50 == 40 { server.report_error(7, 28) } else { server.work(7, 1) }
+  }
+
+  server.noise(10)
+  server
+}
+
+test "the room goes to a source's context, then to neighbors, and then to other examples" {
+  tiers: List<List<Int>> = [
+    [140, 40],
+    [170, 130, 150, 30, 50, 169, 120, 20, 168, 110, 10],
+    [139, 141, 39, 41, 138, 38, 137, 37],
+    [90, 80, 70, 60, 100],
+    [167, 166],
+  ]
+  order = tiers.flat_map(tier => tier)
+  var counts = Set<Int>()
+  for budget in span(512, 2000, step: 4) {
+    shown = three_failures(budget).shown_among(span(1, 170))
+    expect shown == order[..shown.size].sorted()
+    counts.add(shown.size)
+    if shown.size == order.size { break }
+  }
+
+  expect counts.keys() == span(7, order.size)
+}
+
+test "the context of an error with no source, or of the end, goes on past one with a source" {
+  var server = server_with(Options { budget: 1024, lines_before: 6, lines_after: 0 })
+  server.noise(20)
+  server.report_error(1, 1, width: 250)
+  server.noise(20)
+  server.report_error(2, 2, width: 250)
+  server.noise(20)
+  server.report_error(3, 3)
+  if each(true, false) { server.report_error(none, 4) }
+  expect server.shows(span(58, 63)) and not server.shows([36])
 }
