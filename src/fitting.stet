@@ -92,7 +92,7 @@ pub fn Remains.trimmed(
   if not is_flooded { return @best(ranking, count) }
 
   is_best = marked(order[..count], @pieces.size)
-  wanted = Flood.new(@pieces, ranking.essential, context, budget).to_store()
+  wanted = Flood.new(@pieces, ranking.essential, trails, context, budget).to_store()
   more = unmarked(wanted, is_best)
   kept = order[..count] + more[..count_within(@pieces, more, budget)]
   is_kept = marked(kept, @pieces.size)
@@ -149,7 +149,8 @@ pub fn Remains.report(self, trails: Trails, context: Context, budget: Budget) ->
   codes_first = @report_in_order(ranking, budget)
   if not codes_first.excerpt.may_lack_codes { return codes_first }
 
-  Flood.new(@pieces, ranking.essential, context, budget).report(ranking.extra) else codes_first
+  Flood.new(@pieces, ranking.essential, trails, context, budget).report(ranking.extra)
+    else codes_first
 }
 
 // Returns an excerpt of the best pieces that fits, and that wouldn't with the next best as well.

@@ -8,12 +8,14 @@ import ./pieces {
 import ./ranking { Context, starts_with_newest_error }
 import ./report { Report, render }
 import ./sizes { gap_size, row_size }
+import ./trails { Covered, Step, Trails, Window }
 
 // A log whose codes don't all fit.
 pub type Flood {
   pub readonly pieces: [Piece],
   // The latest example of each code, best first, so it starts with the most recent error.
   latest: [Size],
+  trails: read Trails,
   context: Context,
   pub readonly budget: Size,
   // What comes before each piece, and before the end.
@@ -21,7 +23,7 @@ pub type Flood {
   // Whether each piece is a line that may be shown: an ordinary one, or a latest example.
   is_allowed: List<Bool>,
 }
-  claim line_count(@pieces) <= max_lines
+  claim line_count(@pieces) <= max_lines and @trails.are_among(@pieces)
   claim @totals.size == @pieces.size + 1 and @is_allowed.size == @pieces.size
   claim has_no_earlier_example(@latest, @pieces) and starts_with_newest_error(@latest, @pieces)
   claim every at in 0..@pieces.size {
@@ -32,8 +34,14 @@ pub spec fn has_no_earlier_example(positions: [Size], pieces: [Piece]) -> Bool {
   every at in positions { is_no_earlier_example(pieces, at) }
 }
 
-pub fn Flood.new(pieces: [Piece], latest: [Size], context: Context, budget: Size) -> Flood {
-  proved require line_count(pieces) <= max_lines
+pub fn Flood.new(
+  pieces: [Piece],
+  latest: [Size],
+  trails: Trails,
+  context: Context,
+  budget: Size,
+) -> Flood {
+  proved require line_count(pieces) <= max_lines and trails.are_among(pieces)
   proved require has_no_earlier_example(latest, pieces) and starts_with_newest_error(latest, pieces)
   claim result.pieces == pieces and result.budget == budget
 
@@ -47,7 +55,7 @@ pub fn Flood.new(pieces: [Piece], latest: [Size], context: Context, budget: Size
 
   var is_allowed = pieces.map(piece => piece is :shown(line) and line.error_code is none)
   for at in latest { is_allowed[at] = true }
-  Flood { pieces, latest, context, budget, totals, is_allowed }
+  Flood { pieces, latest, trails, context, budget, totals, is_allowed }
 }
 
 // Returns an excerpt with the warning, or none if there's no context to show. The room that the
@@ -91,7 +99,7 @@ pub fn Flood.to_store(self) -> List<Size> {
   // The next line may be an error. How much of its lead-up will fit isn't known, since it may take
   // the place of an example there.
   var lead_up = Share.new(self, Size.largest())
-  _ = lead_up.take_context(@pieces.size, @window(@pieces.size))
+  _ = lead_up.take_context(@window(@pieces.size))
 
   // If a code comes again, the room that its context had goes to older errors.
   in_reserve = lead_up.order + @context_of(@latest, @budget / 2, with_end: false)
@@ -164,43 +172,64 @@ fn Flood.context_of(self, errors: [Size], room: Size, with_end: Bool) -> List<Si
   newest = errors.first() else return []
   var share = Share.new(self, room)
   share.add(newest)
-  _ = share.take_context(newest, @window(newest))
-  if with_end { _ = share.take_context(@pieces.size, @window(@pieces.size)) }
+  newest_window = @window(newest)
+  _ = share.take_context(newest_window)
+  if with_end { _ = share.take_context(@window(@pieces.size)) }
 
-  // A window leaves out what newer ones have covered, so that no piece is visited many times.
+  // The most recent error's lead-up may have been cut short, so it doesn't count as covered.
+  var covered = Covered {}
+  _ = covered.rest_of(Window { ..newest_window, start: newest_window.error })
+
   is_shown = marked(errors, @pieces.size)
-  var newer = newest, covered_from = newest
   for at in reverse 0..newest {
     if @pieces[at].error_code() is none or not (is_shown[at] or share.is_taken[at]) { continue }
-    whole = @window(at)
-    window = Window { ..whole, resume: min(at, covered_from), end: min(whole.end, newer + 1) }
+    window = covered.rest_of(@window(at))
 
     // The error is listed so that its context is never shown without it, unless it has none. Its
     // row is only charged if it's in another error's context.
     share.order.push(at)
     size_before = share.order.size
-    if not share.take_context(at, window) { break }
+    if not share.take_context(window) { break }
     if share.order.size == size_before { _ = share.order.pop() }
-    (newer, covered_from) = (at, whole.start)
   }
 
   share.order
 }
 
-// The context of an error is from `start` to `end`. The part from `resume` to the error is done.
-data Window { start: Size, resume: Size, end: Size }
+spec fn Flood.has_window(self, window: Window) -> Bool {
+  window.resume <= window.error
+    and if window.trail is none {
+      window.error <= @pieces.size and window.end <= @pieces.size
+    } else {
+      window.error < @trails.steps.size and window.end <= @trails.steps.size
+    }
+}
 
 // The end of the log has a window too, as if an error came next.
 fn Flood.window(self, error: Size) -> Window {
   proved require error <= @pieces.size
-  claim result.resume == error and result.end <= @pieces.size
+  claim @has_window(result)
+
+  if @trails.window(error) is some(window) { return window }
 
   next = min(error + 1, @pieces.size)
   start = error.partition_point(at => @distance(at, error) > @context.before)
   after = (@pieces.size - next).partition_point(
     last => @distance(next, next + last + 1) <= @context.after
   )
-  Window { start, resume: error, end: next + after }
+  Window { start, resume: error, error, end: next + after }
+}
+
+// Returns the step at `index` of a source's trail, or else of the whole log.
+fn Flood.step(self, trail: Size?, index: Size) -> Step {
+  proved require if trail is none { index <= @pieces.size } else { index < @trails.steps.size }
+  claim if trail is none { result.at == index } else { result.at < @pieces.size }
+
+  if trail is none {
+    Step { at: index, number: @totals[index].steps }
+  } else {
+    @trails.steps[index]
+  }
 }
 
 // Returns how many lines of context the pieces from `start` to `end` count as.
@@ -231,7 +260,9 @@ type Share { flood: read Flood, room: Size, order: List<Size> = [], is_taken: Li
     if @is_taken[at] { is_no_earlier_example(@flood.pieces, at) }
   }
   claim every method {
-    @flood.pieces == old @flood.pieces and @order.size >= old @order.size
+    @flood.pieces == old @flood.pieces
+      and @flood.trails.steps == old @flood.trails.steps
+      and @order.size >= old @order.size
   }
 
 fn Share.new(flood: Flood, room: Size) -> Share {
@@ -248,29 +279,33 @@ fn Share.add(edit self, at: Size) {
 // Takes the context of an error, or of the log's end, nearest first. A row that doesn't fit only
 // ends its own side, so that a long line after an error can't cost it its lead-up. Returns whether
 // they all fit.
-fn Share.take_context(edit self, error: Size, window: Window) -> Bool {
-  proved require window.resume <= error <= @is_taken.size and window.end <= @is_taken.size
+fn Share.take_context(edit self, window: Window) -> Bool {
+  proved require @flood.has_window(window)
 
   order_start = @order.size
-  var start = window.resume, end = error + 1, is_cut_before = false, is_cut_after = false
+  error = @flood.step(window.trail, window.error)
+  var start = window.resume, end = window.error + 1, is_cut_before = false, is_cut_after = false
   loop {
     decreases start + max(window.end - end, 0)
 
     has_before = start > window.start and not is_cut_before
     has_after = end < window.end and not is_cut_after
-    if has_before
-        and not (has_after and @flood.distance(error + 1, end) < @flood.distance(start, error)) {
+    before: Step? = if has_before { @flood.step(window.trail, start - 1) } else { none }
+    after: Step? = if has_after { @flood.step(window.trail, end) } else { none }
+    if before is some(step)
+        and not (after is some(other)
+          and other.number - error.number < error.number - step.number) {
+      is_cut_before = not @take_piece(step.at, error.at)
       start -= 1
-      is_cut_before = not @take_piece(start, error)
-    } else if has_after {
-      is_cut_after = not @take_piece(end, error)
+    } else if after is some(step) {
+      is_cut_after = not @take_piece(step.at, error.at)
       end += 1
     } else {
       break
     }
   }
 
-  @take_rounds(order_start, error) and not is_cut_before and not is_cut_after
+  @take_rounds(order_start, error.at) and not is_cut_before and not is_cut_after
 }
 
 // Takes a whole round for each fold from `start` in the order. Returns whether they all fit.

@@ -38,6 +38,13 @@ fn Server.noise(edit self, count: Int) {
   for at in 0..count { @work(101 + at % 16, 1) }
 }
 
+fn Server.flood(edit self, count: Int) {
+  for code in 1000..1000 + count {
+    @keeper.add_error(code, "config key {@word()} is not valid for this edition of the server")
+    @lines += 1
+  }
+}
+
 // Returns those of `lines` that an excerpt shows.
 fn Server.shown_among(self, lines: [Int]) -> List<Int> {
   shown = Set.of(@rows().filter_map(row => row.cut_in(ascii_set(" :!")).0.to_int()))
@@ -136,4 +143,35 @@ test "the context of an error with no source, or of the end, goes on past one wi
   server.report_error(3, 3)
   if each(true, false) { server.report_error(none, 4) }
   expect server.shows(span(58, 63)) and not server.shows([36])
+}
+
+test "with the warning, a source's context and its markers may take the quarter to the last byte" {
+  // Each of these rows takes 32 bytes, and each marker 22.
+  (budget, first) = each((4 * 15 * 54, 125), (4 * 15 * 54 - 1, 128))
+  var server = server_with(Options { budget })
+  server.flood(100)
+  for line in span(101, 173, step: 3) {
+    if line == 161 { server.report_error(7, 28) } else { server.work(7, 1) }
+    server.noise(2)
+  }
+
+  server.work(none, 1, width: 100)
+  expect server.keeper.excerpt().may_lack_codes
+  expect server.shown_among(span(104, 176)) == span(first, 170, step: 3)
+}
+
+test "with the warning, older errors get their own kind of context, and no neighbors for a source" {
+  var server = server_with(Options { budget: 4096, lines_before: 2, lines_after: 0 })
+  server.flood(100)
+  for source in [1, 2, 1, 2, 1, 2, 3, 3, 3] { server.work(source, 1) }
+  server.report_error(none, 10)
+  server.noise(3)
+  server.report_error(1, 11)
+  server.report_error(2, 12)
+  server.noise(3)
+  server.report_error(2, 12)
+  server.noise(3)
+
+  // Line 115 is an earlier example, so it's counted in a gap, and is still one line of the lead-up.
+  expect server.shown_among(span(101, 122)) == [103, 105, 106, 108, 109, 110, 114, 119, 121, 122]
 }
