@@ -71,7 +71,7 @@ pub type Keeper {
   folder: Folder,
   sources: Sources,
   remains: Remains = Remains {},
-  weight_since_trim: Int = 0,
+  weight_since_trim: i128 = 0,
   // Whether any trim has found more codes than fit.
   is_flooded: Bool = false,
   lines_received: Size = 0,
@@ -184,7 +184,8 @@ fn Keeper.receive(edit self, raw: [u8], error_code: Int?, source: Int?) {
   if source is some(id) { @sources.add_line(id, @lines_received) }
   proof too_many_stays_so(old @folder.log, @folder.log, @budget)
 
-  if @weight_since_trim > budgets_per_trim * @budget {
+  // A trim goes through all that's held, so it waits until as much again has arrived.
+  if @weight_since_trim > max(budgets_per_trim * @budget, @remains.held_weight) {
     proof too_many_for_the_log(@folder.log, @remains.pieces, @budget)
     proof shown_lines_are_printable(@folder.log, @remains.pieces, @max_line_bytes + 30)
     proof weight_is_limited(@folder, 4 * @folder.longest_cycle, @max_line_bytes + 30)
@@ -194,7 +195,8 @@ fn Keeper.receive(edit self, raw: [u8], error_code: Int?, source: Int?) {
 
     // If context has taken what's stored past its usual limit, the next trim comes that much
     // sooner.
-    @weight_since_trim = max(@remains.weight() - usual_weight(@budget), 0)
+    @weight_since_trim =
+      max(@remains.weight() - usual_weight(@budget) - 2 * @remains.held_weight, 0)
   }
 }
 

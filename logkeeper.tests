@@ -295,3 +295,19 @@ test "a trim keeps two budgets, to within a line" {
   line_weight = Line { text: "working on item {word(0)}" }.weight()
   expect keeper.remains.pieces.sum(piece => piece.weight()) > 2 * 512 - line_weight
 }
+
+test "no more of a lead-up is held than an excerpt could show, and none once its source ends" {
+  var keeper = Keeper.new(Options { budget: 512, lines_before: 1000 })
+  for number in 0..500 { keeper.add_from(7, word(number)) }
+  keeper.add_chatter(0, 500)
+
+  // Each of these rows takes 13 bytes.
+  expect keeper.lines_with_a_source() == 512 / 13
+  keeper.end_source(7)
+  keeper.add_chatter(0, 500)
+  expect keeper.lines_with_a_source() == 0 and keeper.sources.is_empty()
+}
+
+fn Keeper.lines_with_a_source(self) -> Int {
+  @remains.pieces.count(piece => piece is :shown(line) and line.source is not none)
+}

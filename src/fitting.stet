@@ -2,6 +2,7 @@
 
 import ./flood { Flood }
 import ./history { is_summary }
+import ./holding { hold_lead_ups }
 import ./pieces {
   Piece, has_every_latest_of, has_no_code_twice, has_no_line_over, has_only_latest_of,
   has_rounds_beside_folds, is_errors_and_gaps, is_one_gap_at_most, keep_only, line_count, marked,
@@ -26,13 +27,15 @@ pub data Remains {
   // Whether some code has ever lost its last example. Which one isn't remembered, since there may
   // be any number of them, so this stays true.
   has_lost_code: Bool = false,
+  // The weight that the last trim kept only for sources that may yet fail.
+  held_weight: i128 = 0,
 }
 
-pub fn Remains.weight(self) -> Int {
-  proved require total_weight(@pieces) <= Int.max_value()
+pub fn Remains.weight(self) -> i128 {
+  proved require total_weight(@pieces) <= i128.max_value()
   claim result == total_weight(@pieces)
 
-  var weight = 0
+  var weight: i128 = 0
   for at, piece in @pieces {
     invariant weight == total_weight(@pieces[..at])
 
@@ -64,6 +67,7 @@ pub fn usual_weight(budget: Budget) -> Int { 2 * budgets_per_trim * budget + 8 }
 
 // Keeps as many of the best pieces as an excerpt could ever need. After a flood of codes, the
 // context that goes ahead of them has up to one more budget, so that storing it never costs a code.
+// The sources' lead-ups have room of their own for the same reason.
 pub fn Remains.trimmed(
   self,
   trails: Trails,
@@ -89,19 +93,22 @@ pub fn Remains.trimmed(
   }
 
   proof too_heavy_is_too_many(@pieces, ranking.essential, budget)
-  if not is_flooded { return @best(ranking, count) }
+  has_lost_code = @has_lost_code or count < ranking.essential.size
+  var kept = copy order[..count]
+  if is_flooded {
+    wanted = Flood.new(@pieces, ranking.essential, trails, context, budget).to_store()
+    more = unmarked(wanted, marked(kept, @pieces.size))
+    kept.extend(more[..count_within(@pieces, more, budget)])
+  }
 
-  is_best = marked(order[..count], @pieces.size)
-  wanted = Flood.new(@pieces, ranking.essential, trails, context, budget).to_store()
-  more = unmarked(wanted, is_best)
-  kept = order[..count] + more[..count_within(@pieces, more, budget)]
-  is_kept = marked(kept, @pieces.size)
+  var is_kept = marked(kept, @pieces.size)
   proof weights_of_positions(@pieces, kept)
   prove is_kept == mask_of(kept, @pieces.size)
-  Remains {
-    pieces: keep_only(@pieces, is_kept),
-    has_lost_code: @has_lost_code or count < ranking.essential.size,
-  }
+
+  var can_store = @pieces.map(piece => not has_lost_code or piece.error_code() is none)
+  for at in ranking.essential { can_store[at] = true }
+  held_weight = hold_lead_ups(@pieces, trails.lead_ups, can_store, budget, edit is_kept)
+  Remains { pieces: keep_only(@pieces, is_kept), has_lost_code, held_weight }
 }
 
 // Returns how many of the pieces at `positions`, from the first, weigh no more than `limit`

@@ -2,8 +2,8 @@
 // order.
 
 import ./pieces {
-  Piece, Tally, has_round, is_example, is_latest_example, is_newest_error, line_count,
-  lists_latest_examples, max_lines,
+  Piece, Tally, are_lines, has_round, is_example, is_latest_example, is_newest_error, line_count,
+  lists_latest_examples, max_lines, round_beside,
 }
 import ./sizes { row_size }
 import ./trails { Covered, Trails, Window }
@@ -335,17 +335,9 @@ fn Queue.place_rounds(edit self, pieces: [Piece], start: Size) {
     fold_at = @order[position]
     :folded(fold) = pieces[fold_at] else continue
     if has_round(pieces, @is_placed, fold_at, fold.period) { continue }
-
-    first_round = fold_at - fold.period
-    round = if are_lines(pieces, fold_at + 1, fold.period) { fold_at + 1 } else { first_round }
-    if not are_lines(pieces, round, fold.period) { continue }
+    round = round_beside(pieces, fold_at, fold.period) else continue
     for at in round..round + fold.period { @place(at) }
   }
-}
-
-fn are_lines(pieces: [Piece], start: Int, count: Size) -> Bool {
-  0 <= start <= pieces.size - count
-    and pieces[start..start + count].all(piece => piece is :shown(_))
 }
 
 // Moves away from an error, on one side. It goes through the log's pieces, or through the steps of

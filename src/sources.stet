@@ -79,15 +79,20 @@ pub fn Sources.follow(
   settled = lines - waiting
   for index in 0..@open.size() {
     steps = @open.value(index).find_steps(pieces, numbers, settled)
-    if has_error(steps, pieces) { trails.add(steps, pieces, context) }
+    if has_error(steps, pieces) { trails.add_errors(steps, pieces, context) }
+    trails.add_lead_up(steps, context)
   }
 
   for entry in take replace(edit @ended, Map()).into_list() {
     var source = take entry.1
     steps = source.find_steps(pieces, numbers, settled)
     has_failed = has_error(steps, pieces)
-    if has_failed { trails.add(steps, pieces, context) }
-    if has_failed or source.last_line > settled { @ended[entry.0] = source }
+    if has_failed { trails.add_errors(steps, pieces, context) }
+
+    // One of its lines that are still waiting may be an error.
+    is_waiting = settled < entry.0 <= lines
+    if is_waiting { trails.add_lead_up(steps, context) }
+    if has_failed or is_waiting { @ended[entry.0] = source }
   }
 
   trails

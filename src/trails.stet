@@ -29,6 +29,8 @@ pub type Trails {
   pub readonly steps: List<Step> = [],
   // The context of each error that has a source, by the error's position among the pieces.
   windows: Map<Size, Window> = Map(),
+  // For each source whose next step may be an error, the pieces in its lead-up, nearest first.
+  pub readonly lead_ups: List<List<Size>> = [],
 }
   claim every _, window in @windows { window.is_on_trail(@steps) }
 
@@ -37,13 +39,15 @@ pub spec fn Window.is_on_trail(self, steps: [Step]) -> Bool {
 }
 
 pub spec fn Trails.are_among(self, pieces: [Piece]) -> Bool {
-  every step in @steps { step.at < pieces.size }
+  (every step in @steps { step.at < pieces.size }) and every lead_up in @lead_ups {
+    every at in lead_up { at < pieces.size }
+  }
 }
 
 pub fn Trails.new() -> Trails { Trails {} }
 
-// Adds the steps of a source.
-pub fn Trails.add(edit self, steps: [Step], pieces: [Piece], context: Context) {
+// Adds the steps of a source that has errors among them.
+pub fn Trails.add_errors(edit self, steps: [Step], pieces: [Piece], context: Context) {
   proved require @are_among(pieces) and every step in steps { step.at < pieces.size }
   claim @are_among(pieces)
 
@@ -62,6 +66,13 @@ pub fn Trails.add(edit self, steps: [Step], pieces: [Piece], context: Context) {
       end: error + 1 + after,
     }
   }
+}
+
+// Adds the last steps of a source that may yet fail.
+pub fn Trails.add_lead_up(edit self, steps: [Step], context: Context) {
+  var lead_up = steps.last_items(context.before).map(step => step.at)
+  lead_up.reverse()
+  @lead_ups.push(lead_up)
 }
 
 // Returns the context of the piece at `at`, if that's an error with a source.

@@ -175,3 +175,149 @@ test "with the warning, older errors get their own kind of context, and no neigh
   // Line 115 is an earlier example, so it's counted in a gap, and is still one line of the lead-up.
   expect server.shown_among(span(101, 122)) == [103, 105, 106, 108, 109, 110, 114, 119, 121, 122]
 }
+
+test "each failure among 64 workers has its own worker's lines" {
+  set_time_limit(120s)
+  var server = server_with(Options { budget: 16_384 })
+  for line in 1..=100_000 {
+    source = (line - 1) % 64 + 1
+    if line % 10_000 == 0 and line <= 80_000 {
+      server.report_error(source, (line / 10_000 - 1) % 4 + 1)
+    } else {
+      server.work(source, 1)
+    }
+  }
+
+  errors = span(10_000, 80_000, step: 10_000)
+  expect server.shows(errors.flat_map(error => span(error - 20 * 64, error + 3 * 64, step: 64)))
+  expect server.shows(span(99_981, 100_000)) and server.shows(errors.map(error => error - 1))
+  expect not server.shows(errors.flat_map(error => span(error - 20, error + 3)))
+}
+
+test "a request that stalls for a million lines keeps its lead-up" {
+  set_time_limit(120s)
+  source: Int? = each(some(7), none)
+  var server = server_with(Options { budget: 8192 })
+  for _ in 0..25 {
+    server.work(7, 1)
+    server.noise(999)
+  }
+
+  server.noise(1_000_000)
+  server.report_error(source, 110)
+  for _ in 0..4 {
+    server.noise(999)
+    server.work(7, 1)
+  }
+
+  server.noise(5000)
+  context = span(5001, 24_001, step: 1000) + span(1_026_001, 1_028_001, step: 1000)
+  from_7 = span(1, 24_001, step: 1000) + span(1_026_001, 1_029_001, step: 1000)
+  expect server.shown_among(from_7) == if source is none { [] } else { context }
+  expect server.shows(span(1_024_981, 1_025_004))
+}
+
+test "a source shares no context with others that had its id" {
+  var server = server_with(Options { budget: 4096 })
+  server.work(7, 3)
+  server.keeper.end_source(7)
+  server.work(7, 2)
+  server.noise(5000)
+  server.report_error(7, 28)
+  server.keeper.end_source(7)
+  server.noise(5000)
+  server.work(7, 1)
+  server.noise(5000)
+  expect server.shown_among([1, 2, 3, 4, 5, 5006, 10_007]) == [4, 5, 5006]
+}
+
+test "one source too many ends the one whose last line is oldest" {
+  var server = server_with(Options { budget: 4096, max_sources: 3 })
+  for source in [1, 2, 3, 1, 4] { server.work(source, 1) }
+  server.work(none, 5000)
+  for source in [1, 3, 2] { server.report_error(source, 10 + source) }
+  server.work(none, each(0, 1000))
+  expect server.shown_among(span(1, 5)) == [1, 3, 4]
+}
+
+test "sources that are ended don't crowd out one that's open" {
+  set_time_limit(120s)
+  ends_them = each(true, false)
+  var server = server_with(Options { budget: 4096 })
+  server.work(7, 5)
+  for source in 1000..101_000 {
+    server.work(source, 2)
+    if ends_them { server.keeper.end_source(source) }
+  }
+
+  server.report_error(7, 110)
+  expect server.shown_among(span(1, 5)) == if ends_them { span(1, 5) } else { [] }
+}
+
+fn rows_after_retries(sources: [Int]) -> List<Text> {
+  var server = server_with(Options { budget: 4096 })
+  for at in 0..100 { server.say(sources[at % sources.size], "retrying") }
+  server.noise(5000)
+  server.report_error(7, 111)
+  server.rows()
+}
+
+test "a fold is held in a lead-up" {
+  expect rows_after_retries([7])[1..4]
+    == ["1 @7: retrying", "[... 98 lines folded in a cycle of 1]", "100 @7: retrying"]
+}
+
+test "a fold is held with a whole round, even if that has another source's lines" {
+  expect rows_after_retries([7, 8])[1..6] == [
+    "1 @7: retrying",
+    "[... 1 line omitted]",
+    "[... 96 lines folded in a cycle of 2]",
+    "99 @7: retrying",
+    "100 @8: retrying",
+  ]
+}
+
+test "with the warning, a lead-up that's far apart pays for its markers" {
+  var server = server_with(Options { budget: 4096 })
+  server.flood(100)
+  server.noise(5000)
+  for _ in 0..20 {
+    server.work(7, 1)
+    server.noise(999)
+  }
+
+  server.report_error(7, 28)
+  server.noise(5000)
+  excerpt = server.keeper.excerpt()
+  expect excerpt.may_lack_codes and excerpt.error_codes.size >= 35
+  expect server.shown_among(span(5101, 25_101, step: 1000)) == span(8101, 25_101, step: 1000)
+}
+
+test "a source that fails and ends at once has its lead-up, wherever the trims fall" {
+  var server = server_with(Options { budget: 512, lines_before: 3, max_sources: 1 })
+  server.work(7, 3)
+  server.work(none, each(500..540))
+  server.report_error(7, 28)
+  if each(true, false) { server.keeper.end_source(7) }
+  server.noise(500)
+  expect server.shows([1, 2, 3])
+}
+
+test "earlier examples in a lead-up don't cost it the lines that the warning would show" {
+  var server = server_with(Options { budget: 4096, longest_cycle: 0 })
+  server.work(7, 5)
+  for _ in 0..15 { server.report_error(7, 28, width: 400) }
+  server.noise(1000)
+  server.flood(each(100, 1000))
+  server.report_error(7, 28)
+  expect server.shown_among(span(1, 20)) == span(1, 5)
+}
+
+test "a latest example in a lead-up is held through a flood of codes" {
+  var server = server_with(Options { budget: 4096 })
+  server.flood(500)
+  server.report_error(7, 5)
+  server.flood(1000)
+  server.report_error(7, 28)
+  expect server.shows([501])
+}
