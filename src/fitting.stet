@@ -5,8 +5,9 @@ import ./history { is_summary }
 import ./holding { hold_lead_ups }
 import ./pieces {
   Piece, has_every_latest_of, has_no_code_twice, has_no_line_over, has_only_latest_of,
-  has_rounds_beside_folds, is_errors_and_gaps, is_one_gap_at_most, keep_only, line_count, marked,
-  max_lines, newest_error, shown_count, shown_weight, total_weight,
+  has_rounds_beside_folds, is_errors_and_gaps, is_one_gap_at_most, keep_only, line_count,
+  line_numbers, marked, max_lines, newest_error, position_of, shown_count, shown_weight,
+  total_weight,
 }
 import ./ranking { Context, Ranking, rank }
 import ./report { Report, min_budget, render }
@@ -29,6 +30,8 @@ pub data Remains {
   has_lost_code: Bool = false,
   // The weight that the last trim kept only for sources that may yet fail.
   held_weight: i128 = 0,
+  // The positions of the errors that would have gone by now, if they hadn't been held.
+  spare_errors: Set<Size> = Set(),
 }
 
 pub fn Remains.weight(self) -> i128 {
@@ -84,7 +87,7 @@ pub fn Remains.trimmed(
   claim if result.has_lost_code { @has_lost_code or has_too_many_codes(@pieces, budget) }
   claim is_fair_cut(result.pieces, result.has_lost_code, self)
 
-  ranking = rank(@pieces, trails, context, @has_lost_code)
+  ranking = rank(@pieces, trails, context, @has_lost_code, @spare_errors)
   order = ranking.best(ranking.size())
   count = count_within(@pieces, order, budgets_per_trim * budget)
 
@@ -101,14 +104,41 @@ pub fn Remains.trimmed(
     kept.extend(more[..count_within(@pieces, more, budget)])
   }
 
-  var is_kept = marked(kept, @pieces.size)
+  is_wanted = marked(kept, @pieces.size)
   proof weights_of_positions(@pieces, kept)
-  prove is_kept == mask_of(kept, @pieces.size)
+  prove is_wanted == mask_of(kept, @pieces.size)
 
   var can_store = @pieces.map(piece => not has_lost_code or piece.error_code() is none)
   for at in ranking.essential { can_store[at] = true }
+  var is_kept = copy is_wanted
   held_weight = hold_lead_ups(@pieces, trails.lead_ups, can_store, budget, edit is_kept)
-  Remains { pieces: keep_only(@pieces, is_kept), has_lost_code, held_weight }
+  pieces = keep_only(@pieces, is_kept)
+  spare_errors = @spare_errors_in(pieces, is_wanted, is_kept)
+  Remains { pieces, has_lost_code, held_weight, spare_errors }
+}
+
+// Returns where the spare errors are in `trimmed`, which has the pieces that `is_kept` marks. Those
+// that `is_wanted` doesn't mark were only held.
+fn Remains.spare_errors_in(
+  self,
+  trimmed: [Piece],
+  is_wanted: [Bool],
+  is_kept: [Bool],
+) -> Set<Size> {
+  require is_wanted.size == @pieces.size, is_kept.size == @pieces.size
+  proved require line_count(@pieces) <= max_lines and line_count(trimmed) <= max_lines
+
+  var spare = Set<Size>()
+  if @spare_errors.is_empty() and is_wanted == is_kept { return spare }
+
+  (numbers, trimmed_numbers) = (line_numbers(@pieces), line_numbers(trimmed))
+  for at, piece in @pieces {
+    if piece.error_code() is none or not is_kept[at] { continue }
+    if is_wanted[at] and not @spare_errors.has(at) { continue }
+    if position_of(numbers[at], trimmed_numbers) is some(moved_to) { spare.add(moved_to) }
+  }
+
+  spare
 }
 
 // Returns how many of the pieces at `positions`, from the first, weigh no more than `limit`
@@ -152,7 +182,7 @@ pub fn Remains.report(self, trails: Trails, context: Context, budget: Budget) ->
   claim result.excerpt.line_count() == line_count(@pieces)
   claim is_fair_cut(result.pieces, result.excerpt.may_lack_codes, self)
 
-  ranking = rank(@pieces, trails, context, @has_lost_code)
+  ranking = rank(@pieces, trails, context, @has_lost_code, @spare_errors)
   codes_first = @report_in_order(ranking, budget)
   if not codes_first.excerpt.may_lack_codes { return codes_first }
 

@@ -54,12 +54,19 @@ pub fn Ranking.best(self, count: Size) -> List<Size> {
 // a source, only that source's pieces count.
 pub data Context { before: Size, after: Size }
 
-// If a code has already lost its last example, no other code's second one is ranked.
-pub fn rank(pieces: [Piece], trails: Trails, context: Context, has_lost_code: Bool) -> Ranking {
+// If a code has already lost its last example, no other code's second one is ranked. The errors at
+// the `spare` positions never take the place of other examples.
+pub fn rank(
+  pieces: [Piece],
+  trails: Trails,
+  context: Context,
+  has_lost_code: Bool,
+  spare: Set<Size> = Set(),
+) -> Ranking {
   proved require line_count(pieces) <= max_lines and trails.are_among(pieces)
   claim result.is_fair(pieces, has_lost_code)
 
-  essential = from_both_ends(latest_examples(pieces))
+  essential = with_spare_last(latest_examples(pieces), spare)
   var queue = Queue.new(pieces)
   for at in essential { queue.is_placed[at] = true }
 
@@ -72,7 +79,7 @@ pub fn rank(pieces: [Piece], trails: Trails, context: Context, has_lost_code: Bo
   queue.place_short_runs(pieces)
   up_to_latest = queue.order.size
 
-  first = from_both_ends(first_examples(pieces))
+  first = from_both_ends(first_examples(pieces, spare))
   for at in first { queue.place(at) }
   queue.place_short_runs(pieces)
   up_to_first = queue.order.size
@@ -107,15 +114,30 @@ fn latest_examples(pieces: [Piece]) -> List<Size> {
 }
 
 // Returns the position of each code's first example, oldest first.
-fn first_examples(pieces: [Piece]) -> List<Size> {
+fn first_examples(pieces: [Piece], spare: Set<Size>) -> List<Size> {
   claim every at in result { at < pieces.size }
 
   var seen = Set<Int>(), found = List<Size>()
   for at, piece in pieces {
-    if piece.error_code() is some(code) and seen.add(code) { found.push(at) }
+    if piece.error_code() is some(code) and not spare.has(at) and seen.add(code) { found.push(at) }
   }
 
   found
+}
+
+// Puts the latest examples in the order that they deserve room. The most recent stays first.
+fn with_spare_last(latest: [Size], spare: Set<Size>) -> List<Size> {
+  claim every at in result { latest.has(at) }
+  claim every at in latest { result.has(at) }
+  claim result.first() == latest.first()
+  claim every at: Size { result.count_of(at) == latest.count_of(at) }
+
+  var others = List<Size>(), last = List<Size>()
+  for done, at in latest {
+    if done > 0 and spare.has(at) { last.push(at) } else { others.push(at) }
+  }
+
+  from_both_ends(others) + last
 }
 
 // Takes from the front and the back in turn. In a cascade of errors, the middle says the least

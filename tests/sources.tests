@@ -321,3 +321,46 @@ test "a latest example in a lead-up is held through a flood of codes" {
   server.report_error(7, 28)
   expect server.shows([501])
 }
+
+// Logs an error as the only line of its source.
+fn Server.fail_alone(edit self, code: Int, stays_open: Bool) {
+  source = @lines
+  @report_error(source, code)
+  if not stays_open { @keeper.end_source(source) }
+}
+
+fn Server.error_rows(self) -> List<Text> { @rows().filter(row => row.contains("! error")) }
+
+test "an example that's only held doesn't push out a first example" {
+  shown = [true, false].map(stays_open => {
+    // Not all of these first examples can be stored, and held ones could stand in for those that
+    // go.
+    var server = server_with(Options { budget: 4096, longest_cycle: 0 })
+    for code in 1..=24 {
+      for width in [400, 0] { server.report_error(none, code, width) }
+    }
+
+    for code in 1..=24 { server.fail_alone(code, stays_open) }
+    for code in 1..=24 { server.report_error(none, code) }
+    server.work(none, 1000)
+    server.error_rows()
+  })
+
+  expect shown[0] == shown[1]
+}
+
+test "an error that's only held doesn't push out a code" {
+  shown = [true, false].map(holds_some => {
+    var server = server_with(Options { budget: 4096, longest_cycle: 0 })
+    for code in 1..=600 {
+      server.fail_alone(code, stays_open: holds_some and code % 7 == 0)
+    }
+
+    // Once these come again, the held errors are among the oldest, and each would need a marker.
+    for code in 1..=90 { server.report_error(none, code) }
+    server.work(none, 1000)
+    server.error_rows()
+  })
+
+  expect shown[0] == shown[1]
+}
