@@ -41,6 +41,26 @@ for budget in 511 -1 600x 99999999999999999999; do
   [ "$status" = 2 ]
 done
 
+# Prints the source that logcut finds in a line with a tag, or "none".
+source_of() { echo "$1" | dist/logcut 512 "$2" | sed -e 1d -e 's/^1[:!].*/none/' -e 's/^1 @\([^:!]*\).*/\1/'; }
+
+[ "$(source_of 'worker=12 accepted' worker=)" = 12 ]
+[ "$(source_of 'worker=main worker=99999999999999999999 worker=-0x10 worker=3' worker=)" = -16 ]
+[ "$(source_of 'worker=main accepted 12' worker=)" = none ]
+[ "$(source_of 'worker=' worker=)" = none ]
+[ "$(source_of '===5' ==)" = 5 ]
+[ "$(echo 'ERROR 28 in w7' | dist/logcut 512 w | sed 1d)" = '1 @7! error 28: ERROR 28 in w7' ]
+[ "$(echo 'worker=12 accepted' | dist/logcut 512 | sed 1d)" = '1: worker=12 accepted' ]
+
+gets_usage() {
+  status=0
+  dist/logcut "$@" < /dev/null 2> dist/usage.txt || status=$?
+  [ "$status" = 2 ] && grep -q '^usage: ' dist/usage.txt
+}
+
+gets_usage 512 ''
+gets_usage 512 worker= more
+
 # A line of 100 MB, with no newline.
 head -c 100000000 /dev/zero | dist/logcut 512 > dist/long_line.txt
 grep -qF ' [+99999968 bytes]' dist/long_line.txt
@@ -55,6 +75,16 @@ awk 'BEGIN {
 }' | dist/logcut 1000000 > dist/flood.txt
 grep -q '^\[too many error codes' dist/flood.txt
 [ "$(grep -cE '^(1999[89][0-9]|20000[0-3])[:!]' dist/flood.txt)" = 24 ]
+
+# A worker keeps its lead-up while 255 others log two million lines.
+awk 'BEGIN {
+  for (line = 1; line <= 2000000; line++) {
+    worker = line <= 2000 && line % 100 == 0 ? 0 : 1 + line % 255
+    printf "worker=%d request %c%c\n", worker, 103 + line % 20, 103 + line % 19
+  }
+  print "worker=0 ERROR 110 timed out"
+}' | dist/logcut 1000000 worker= > dist/stall.txt
+[ "$(grep -c '^[0-9]* @0[:!]' dist/stall.txt)" = 21 ]
 
 compile load
 for kind in chatter cycles errors codes tiny; do

@@ -1,5 +1,6 @@
 // Reads a log from standard input, and writes its excerpt to standard output. A line is an error if
-// it has "ERROR " and a number in it. A real server already knows which of its lines are errors.
+// it has "ERROR " and a number in it, and has a source if it has TAG and a number. A real server
+// already knows which of its lines are errors, and where they came from.
 #define _GNU_SOURCE
 #include <errno.h>
 #include <stdio.h>
@@ -18,26 +19,31 @@ static const char *read_integer(const char *text, int64_t *number) {
   return end == text || errno != 0 ? NULL : end;
 }
 
-// Finds the first "ERROR " that has a number after it.
-static bool find_error_code(const char *line, size_t size, int64_t *code) {
-  static const char tag[] = "ERROR ";
+// Finds the first `tag` that has a number after it. One may overlap another, as "==" does in "===5".
+static bool find_number_after(const char *tag, const char *line, size_t size, int64_t *number) {
   const char *end = line + size;
-  for (const char *at = line; (at = memmem(at, (size_t)(end - at), tag, strlen(tag))) != NULL;) {
-    at += strlen(tag);
-    if (read_integer(at, code) != NULL) return true;
+  for (const char *at = line; (at = memmem(at, (size_t)(end - at), tag, strlen(tag))) != NULL; at++) {
+    if (read_integer(at + strlen(tag), number) != NULL) return true;
   }
   return false;
 }
 
 static int usage(void) {
-  fprintf(stderr, "usage: logcut BYTES < log > excerpt\nBYTES is at least %d.\n", logkeeper_min_budget);
+  fprintf(stderr,
+          "usage: logcut BYTES [TAG] < log > excerpt\n"
+          "BYTES is at least %d.\n"
+          "A line's source is the number after TAG, such as worker=.\n",
+          logkeeper_min_budget);
   return 2;
 }
 
 int main(int argc, char **argv) {
   int64_t budget;
-  const char *end = argc == 2 ? read_integer(argv[1], &budget) : NULL;
+  const char *end = argc == 2 || argc == 3 ? read_integer(argv[1], &budget) : NULL;
   if (end == NULL || *end != '\0') return usage();
+
+  const char *tag = argc == 3 ? argv[2] : NULL;
+  if (tag != NULL && *tag == '\0') return usage();
 
   logkeeper_Options options = logkeeper_default_options(budget);
   logkeeper_KeeperOrBadOption made = logkeeper_Keeper_new(&options);
@@ -48,9 +54,15 @@ int main(int argc, char **argv) {
   size_t capacity = 0;
   for (ssize_t size; (size = getline(&line, &capacity, stdin)) >= 0;) {
     logkeeper_Bytes bytes = {(const uint8_t *)line, (size_t)size};
-    int64_t code;
-    if (find_error_code(line, bytes.size, &code)) {
+    int64_t code, source;
+    bool is_error = find_number_after("ERROR ", line, bytes.size, &code);
+    bool has_source = tag != NULL && find_number_after(tag, line, bytes.size, &source);
+    if (is_error && has_source) {
+      logkeeper_Keeper_add_error_from(keeper, source, code, bytes);
+    } else if (is_error) {
       logkeeper_Keeper_add_error(keeper, code, bytes);
+    } else if (has_source) {
+      logkeeper_Keeper_add_from(keeper, source, bytes);
     } else {
       logkeeper_Keeper_add(keeper, bytes);
     }
