@@ -87,7 +87,7 @@ awk 'BEGIN {
 [ "$(grep -c '^[0-9]* @0[:!]' dist/stall.txt)" = 21 ]
 
 compile load
-for kind in chatter cycles errors codes tiny; do
+for kind in chatter cycles errors codes tiny workers requests unended reused; do
   dist/load "$kind" 2000000 65536
 done
 dist/load binary 100000 65536

@@ -33,7 +33,7 @@ int main(int argc, char **argv) {
   Kind kind = 0;
   while (argc == 4 && kind < KIND_COUNT && strcmp(argv[1], kind_names[kind]) != 0) kind++;
   if (argc != 4 || kind == KIND_COUNT) {
-    fputs("usage: load chatter|cycles|errors|codes|tiny|binary LINES BYTES\n", stderr);
+    fputs("usage: load chatter|cycles|errors|codes|tiny|binary|workers|requests|unended|reused LINES BYTES\n", stderr);
     return 2;
   }
 
@@ -66,7 +66,8 @@ int main(int argc, char **argv) {
   logkeeper_drop_Keeper(&made.ok);
   if (!is_right) fputs("load: the excerpt is wrong\n", stderr);
 
-  bool is_small = (peak - peak_before - FIXED_BYTES) / budgets_of_memory(kind) <= options.budget;
+  int64_t growth = peak - peak_before - FIXED_BYTES - held_bytes(kind, &options);
+  bool is_small = growth / budgets_of_memory(kind) <= options.budget;
   if (!is_small) fputs("load: it took too much memory\n", stderr);
   return is_right && is_small ? 0 : 1;
 }

@@ -37,6 +37,27 @@ static void test_bad_budget_is_refused(void) {
   EXPECT(made.failed == logkeeper_BadOption_budget);
 }
 
+static void test_bad_source_limit_is_refused(void) {
+  logkeeper_Options options = logkeeper_default_options(logkeeper_min_budget);
+  EXPECT(options.max_sources == 256);
+  options.max_sources = 0;
+  logkeeper_KeeperOrBadOption made = logkeeper_Keeper_new(&options);
+  EXPECT(made.kind == logkeeper_KeeperOrBadOption_failed);
+  EXPECT(made.failed == logkeeper_BadOption_max_sources);
+}
+
+static void test_any_integer_is_a_source(void) {
+  logkeeper_Keeper keeper = keeper_for(logkeeper_min_budget);
+  logkeeper_Keeper_add_from(&keeper, INT64_MIN, bytes_of("a"));
+  logkeeper_Keeper_end_source(&keeper, INT64_MIN);
+  logkeeper_Keeper_add_error_from(&keeper, INT64_MAX, 28, bytes_of("b"));
+
+  logkeeper_Excerpt excerpt = logkeeper_Keeper_excerpt(&keeper);
+  EXPECT(ends_with(excerpt.text, "]\n1 @-9223372036854775808: a\n2 @9223372036854775807! error 28: b\n"));
+  logkeeper_drop_Excerpt(&excerpt);
+  logkeeper_drop_Keeper(&keeper);
+}
+
 static void test_any_bytes_are_accepted_and_copied(void) {
   logkeeper_Keeper keeper = keeper_for(logkeeper_min_budget);
   uint8_t buffer[] = {'a', 0, 0xff, '\n'};
@@ -68,6 +89,11 @@ static void *log_and_read(void *argument) {
     pthread_rwlock_wrlock(&log->lock);
     if (i % 100 == 0) {
       logkeeper_Keeper_add_error(&log->keeper, i % 7, bytes_of(line));
+    } else if (i % 100 == 50) {
+      logkeeper_Keeper_add_error_from(&log->keeper, i % 3, i % 7, bytes_of(line));
+      logkeeper_Keeper_end_source(&log->keeper, i % 3);
+    } else if (i % 2 == 0) {
+      logkeeper_Keeper_add_from(&log->keeper, i % 3, bytes_of(line));
     } else {
       logkeeper_Keeper_add(&log->keeper, bytes_of(line));
     }
@@ -97,6 +123,8 @@ static void test_threads_share_a_keeper_under_a_lock(void) {
 
 int main(void) {
   test_bad_budget_is_refused();
+  test_bad_source_limit_is_refused();
+  test_any_integer_is_a_source();
   test_any_bytes_are_accepted_and_copied();
   test_threads_share_a_keeper_under_a_lock();
 }

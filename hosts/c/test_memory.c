@@ -78,7 +78,8 @@ static void test_memory_levels_off(Kind kind, int64_t budget, logkeeper_Matching
   int64_t early = peak_of_more_lines(&run, warm_up, warm_up / 30);
   int64_t late = peak_of_more_lines(&run, 6 * warm_up, warm_up / 30);
   expect_at_most(&run, "the later peak", late, early + early / 2);
-  expect_at_most(&run, "the peak", late, waiting_bytes(&run) + budgets_of_memory(kind) * budget);
+  int64_t limit = waiting_bytes(&run) + held_bytes(kind, &run.options) + budgets_of_memory(kind) * budget;
+  expect_at_most(&run, "the peak", late, limit);
 
   logkeeper_drop_Keeper(&run.keeper);
   expect_at_most(&run, "what the keeper left behind", live_bytes, 0);
