@@ -108,10 +108,9 @@ pub fn Remains.trimmed(
   proof weights_of_positions(@pieces, kept)
   prove is_wanted == mask_of(kept, @pieces.size)
 
-  var can_store = @pieces.map(piece => not has_lost_code or piece.error_code() is none)
-  for at in ranking.essential { can_store[at] = true }
   var is_kept = copy is_wanted
-  held_weight = hold_lead_ups(@pieces, trails.lead_ups, can_store, budget, edit is_kept)
+  held_weight =
+    hold_lead_ups(@pieces, trails.lead_ups, ranking.essential, has_lost_code, budget, edit is_kept)
   pieces = keep_only(@pieces, is_kept)
   spare_errors = @spare_errors_in(pieces, is_wanted, is_kept)
   Remains { pieces, has_lost_code, held_weight, spare_errors }

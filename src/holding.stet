@@ -4,12 +4,14 @@ import ./lines { line_overhead }
 import ./pieces { Piece, line_numbers, round_beside }
 import ./sizes { row_size }
 
-// Marks as much of each lead-up as an excerpt could show, of the pieces that `can_store` allows.
-// Returns the weight that this adds. Each source adds a little, even if it has nothing to hold.
+// Marks as much of each lead-up as an excerpt could show. Once a code is lost, the only errors that
+// it marks are the `latest` examples. Returns the weight that this adds. Each source adds a little,
+// even if it has nothing to hold.
 pub fn hold_lead_ups(
   pieces: [Piece],
   lead_ups: [List<Size>],
-  can_store: [Bool],
+  latest: [Size],
+  has_lost_code: Bool,
   budget: Size,
   edit is_kept: List<Bool>,
 ) -> i128 {
@@ -17,6 +19,9 @@ pub fn hold_lead_ups(
 
   var hold = Hold { pieces, numbers: line_numbers(pieces), is_kept: replace(edit is_kept, []) }
   is_ordinary = pieces.map(piece => piece.error_code() is none)
+  var can_store = is_ordinary.map(each => each or not has_lost_code)
+  for at in latest { can_store[at] = true }
+
   for lead_up in lead_ups {
     hold.weight += line_overhead
 
