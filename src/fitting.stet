@@ -15,6 +15,7 @@ import ./room {
   has_too_many_codes, is_bare_and_over, mask_of, one_error_fits, too_heavy_is_too_many, weight_at,
   weights_of_positions,
 }
+import ./sizes { line_size }
 import ./trails { Trails }
 
 pub type Budget = Size where it >= min_budget
@@ -200,8 +201,10 @@ fn Remains.report_in_order(self, ranking: Ranking, budget: Budget) -> Report {
   claim result.excerpt.line_count() == line_count(@pieces)
   claim is_fair_cut(result.pieces, result.excerpt.may_lack_codes, self)
 
-  whole = @report_of_best(ranking, ranking.size())
-  if whole.excerpt.text.size <= budget { return whole }
+  if not @is_far_too_much(ranking, budget) {
+    whole = @report_of_best(ranking, ranking.size())
+    if whole.excerpt.text.size <= budget { return whole }
+  }
 
   // A short line can take less room than the gap that replaces it, so more may fit where less
   // doesn't. The counts that matter most are tried first, so that the search can't miss them.
@@ -237,6 +240,21 @@ fn Remains.report_in_order(self, ranking: Ranking, budget: Budget) -> Report {
   }
 
   best
+}
+
+// Returns whether the extra lines alone are over the budget. Finding that out by writing them would
+// take one more copy of all that's stored.
+fn Remains.is_far_too_much(self, ranking: Ranking, budget: Budget) -> Bool {
+  proved require ranking.is_fair(@pieces, @has_lost_code)
+  claim if result { not ranking.extra.is_empty() }
+
+  var room: Int = budget
+  for at in ranking.extra {
+    if @pieces[at] is :shown(line) { room -= line_size(line, number: 1) }
+    if room < 0 { return true }
+  }
+
+  false
 }
 
 fn Remains.report_of_best(self, ranking: Ranking, count: Size) -> Report {
