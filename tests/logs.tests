@@ -3,17 +3,56 @@
 import logkeeper { Keeper, Options }
 import random
 
-// Lines are repeats of each other if their shapes and codes are the same.
-pub data Sent { raw: List<u8>, text: Text, shape: List<u8>, code: Int? }
-
-pub fn Sent.as_shown(self, number: Int) -> Text {
-  if @code is some(code) { "{number}! error {code}: {@text}" } else { "{number}: {@text}" }
+// Lines are repeats of each other if their shapes, codes and sources are the same.
+pub data Sent {
+  raw: List<u8>,
+  text: Text,
+  shape: List<u8>,
+  code: Int?,
+  source: Int? = none,
+  // The id that the server ends after this line, which may not be open.
+  then_ends: Int? = none,
 }
 
-pub fn Sent.repeats(self, other: Sent) -> Bool { @shape == other.shape and @code == other.code }
+pub fn Sent.as_shown(self, number: Int) -> Text {
+  start = if @source is some(id) { "{number} @{id}" } else { "{number}" }
+  if @code is some(code) { "{start}! error {code}: {@text}" } else { "{start}: {@text}" }
+}
+
+pub fn Sent.repeats(self, other: Sent) -> Bool {
+  @shape == other.shape and @code == other.code and @source == other.source
+}
 
 pub fn Sent.send_to(self, edit keeper: Keeper) {
-  if @code is some(code) { keeper.add_error(code, @raw) } else { keeper.add(@raw) }
+  if @source is some(id) {
+    if @code is some(code) {
+      keeper.add_error_from(id, code, @raw)
+    } else {
+      keeper.add_from(id, @raw)
+    }
+  } else {
+    if @code is some(code) { keeper.add_error(code, @raw) } else { keeper.add(@raw) }
+  }
+
+  if @then_ends is some(id) { keeper.end_source(id) }
+}
+
+// Returns, for each line that has a source, the position of the line that opened it.
+pub fn openers_of(log: [Sent], options: Options) -> List<Int?> {
+  var open = List<Int>()  // The one whose last line is oldest comes first.
+  List.filled_by(log.size, at => {
+    var opener: Int? = none
+    if log[at].source is not none {
+      first =
+        open.find_where(each => log[each].source == log[at].source).map(i => open.remove(i)) else at
+      open.push(first)
+      if open.size > options.max_sources { _ = open.remove(0) }
+      opener = first
+    }
+
+    open.retain(each => log[each].source != log[at].then_ends)
+    opener
+  })
 }
 
 pub fn gap_size(lines: Int, errors: Int) -> Int {
@@ -84,35 +123,54 @@ pub fn random_options(edit rng: random.Rng) -> Options {
     max_line_bytes: [400, 400, 1 + rng.below(60)][rng.below(3)],
     longest_cycle: [32, rng.below(8), rng.below(45)][rng.below(3)],
     matching: if rng.below(3) == 0 { :exact } else { :ignoring_numbers },
+    max_sources: [256, 1 + rng.below(8)][rng.below(2)],
   }
 }
 
+const source_ids: List<Int> = [7, 0, -2, 12, 345, Int.min_value(), Int.max_value(), 1, 2, 3]
+
+// The later ids are drawn much less often, so their lines are far apart.
+fn random_source(edit rng: random.Rng) -> Int? {
+  if rng.below(8) == 0 { return none }
+  var at = 0
+  while at < source_ids.size - 1 and rng.below(5) < 3 { at += 1 }
+  source_ids[at]
+}
+
 // Makes a log of chatter, errors and cycles of both, with lines of very different lengths.
-pub fn random_log(edit rng: random.Rng, size: Int, options: Options) -> List<Sent> {
+pub fn random_log(
+  edit rng: random.Rng,
+  size: Int,
+  options: Options,
+  has_sources: Bool,
+) -> List<Sent> {
   code_count = [1, 2, 4, 12, 200][rng.below(5)]
   error_odds = [2, 10, 25, 100][rng.below(4)]
   longest_line = [2, 20, 110, 160][rng.below(4)]
   longest_round = [6, 15, 40][rng.below(3)]
   cycle_odds = [1, 2, 5][rng.below(3)]
   has_odd_lines = rng.below(2) == 0
+  end_odds = [2, 20, 1000][rng.below(3)]
 
   var log = List<Sent>()
   while log.size < size {
-    var round = List<(List<Symbol>, Int?)>()
+    var round = List<(List<Symbol>, Int?, Int?)>()
     for _ in 0..=rng.below(longest_round) {
       var symbols = spelled(["x", "y", "z"][rng.below(3)]).repeat(rng.below(longest_line))
       while has_odd_lines and rng.below(3) == 0 { symbols += odd_symbols(edit rng) }
       code: Int? = if rng.below(error_odds) == 0 { rng.below(code_count) } else { none }
-      round.push((symbols, code))
+      round.push((symbols, code, if has_sources { random_source(edit rng) } else { none }))
     }
 
     // A cycle may stop partway through a round. A stamp that changes hides it from exact matching.
     repeats = if rng.below(cycle_odds) == 0 { rng.below(15 * min(round.size, 10)) } else { 0 }
     has_stamps = rng.below(3) > 0
     for at in 0..round.size + repeats {
-      (symbols, code) = round[at % round.size]
+      (symbols, code, source) = round[at % round.size]
       stamp = spelled(if has_stamps { "{log.size * 7} " } else { "" })
-      log.push(sent_as(stamp + symbols, ["", "\n", "\r\n"][rng.below(3)], code, options))
+      sent = sent_as(stamp + symbols, ["", "\n", "\r\n"][rng.below(3)], code, options)
+      then_ends = if rng.below(end_odds) == 0 { random_source(edit rng) } else { none }
+      log.push(Sent { ..sent, source, then_ends })
     }
   }
 

@@ -2,17 +2,27 @@
 
 import logkeeper { Excerpt, Keeper, Options }
 import random
-import ./logs { Sent, gap_size, random_log, random_options }
+import ./logs { Sent, gap_size, openers_of, random_log, random_options }
 import ./promises { Contents, read_back }
 
 const latest_example = 1
 const first_example = 2
 const favored_context = 3
-const other_example_or_context = 4
-const other_line = 5
+const favored_neighbor = 4
+const other_example_or_context = 5
+const other_line = 6
 
-// One line, or one fold, which has a period. Only a line has a row size.
-pub data Step { at: Int, period: Int?, code: Int?, weight: Int, row_size: Int = 0 }
+// One line, or one fold, which has a period. Only a line has a row size. An error lists the steps
+// on each side of its context, nearest first.
+pub data Step {
+  at: Int,
+  period: Int?,
+  code: Int?,
+  weight: Int,
+  row_size: Int = 0,
+  before: List<Int> = [],
+  after: List<Int> = [],
+}
 
 pub fn excerpt_of(log: [Sent], options: Options) -> Excerpt {
   var keeper = Keeper.new(options)
@@ -34,7 +44,22 @@ pub fn steps_of(log: [Sent], options: Options) -> List<Step> {
     }
   }
 
+  add_contexts(edit steps, openers_of(log, options), options)
   steps
+}
+
+fn add_contexts(edit steps: [Step], openers: [Int?], options: Options) {
+  starts = steps.map(step => step.at) + [openers.size]
+  for at in 0..steps.size {
+    if steps[at].code is none { continue }
+    opener = openers[starts[at]]
+    own = List.filled_by(steps.size, each => each).filter(each => {
+      opener is none or openers[starts[each]..starts[each + 1]].has(opener)
+    })
+
+    steps[at].before = own.filter(each => each < at).last_items(options.lines_before).reversed()
+    steps[at].after = own.filter(each => each > at).first_items(options.lines_after)
+  }
 }
 
 pub fn presence_of(steps: [Step], contents: Contents) -> List<Bool> {
@@ -47,6 +72,11 @@ fn promote(edit priorities: [Int], start: Int, end: Int, priority: Int) {
   for at in max(start, 0)..min(end, priorities.size) {
     priorities[at] = min(priorities[at], priority)
   }
+}
+
+fn promote_context(edit priorities: [Int], error: Step, priority: Int) {
+  for at in error.before { promote(edit priorities, at, at + 1, priority) }
+  for at in error.after { promote(edit priorities, at, at + 1, priority) }
 }
 
 fn priorities_of(steps: [Step], options: Options) -> List<Int> {
@@ -63,7 +93,13 @@ fn priorities_of(steps: [Step], options: Options) -> List<Int> {
     code = step.code else continue
     is_favored = at == first[code] or at == latest[code]
     context = if is_favored { favored_context } else { other_example_or_context }
-    promote(edit priorities, at - options.lines_before, at + 1 + options.lines_after, context)
+    promote(edit priorities, at, at + 1, context)
+    promote_context(edit priorities, step, context)
+    if is_favored {
+      start = at - options.lines_before
+      promote(edit priorities, start, at + 1 + options.lines_after, favored_neighbor)
+    }
+
     if at == first[code] { promote(edit priorities, at, at + 1, first_example) }
     if at == latest[code] { promote(edit priorities, at, at + 1, latest_example) }
   }
@@ -106,7 +142,7 @@ fn priorities_with_company(steps: [Step], options: Options) -> List<Int> {
 fn crowded_priority(steps: [Step], options: Options) -> Int {
   var crowded = other_line
   for end in 1..=steps.size {
-    var weights = [0; 6]
+    var weights = [0; 7]
     for at, priority in priorities_with_company(steps[..end], options) {
       weights[priority] += steps[at].weight
     }
@@ -123,8 +159,7 @@ fn check_only_context_displaces_codes(steps: [Step], is_present: [Bool], options
   promote(edit priorities, steps.size - options.lines_before, steps.size, favored_context)
   for at, step in steps {
     if step.code is none or not is_present[at] { continue }
-    start = at - options.lines_before
-    promote(edit priorities, start, at + 1 + options.lines_after, favored_context)
+    promote_context(edit priorities, step, favored_context)
   }
 
   promote_rounds(edit priorities, steps)
@@ -166,14 +201,15 @@ fn check_order(log: [Sent], options: Options) {
 }
 
 test "no line is shown while one that deserves the room more is missing" (seed: u64) {
+  has_sources = each(false, true)
   var rng = random.new(seed)
   for _ in 0..3 {
     var options = random_options(edit rng)
     options.budget *= [1, 5][rng.below(2)]
-    var log = random_log(edit rng, [10, 60, 250][rng.below(3)], options)
+    var log = random_log(edit rng, [10, 60, 250][rng.below(3)], options, has_sources)
 
     // A quiet spell makes the errors compete with newer lines, through several trims.
-    quiet = random_log(edit rng, [0, 100, 200][rng.below(3)], options)
+    quiet = random_log(edit rng, [0, 100, 200][rng.below(3)], options, has_sources)
     log += quiet.map(sent => Sent { ..sent, code: none })
     check_order(log, options)
   }

@@ -116,9 +116,10 @@ fn check_promises(excerpt: Excerpt, log: [Sent], options: Options) {
 }
 
 test "the promises hold all the way through a log" (seed: u64) {
+  has_sources = each(false, true)
   var rng = random.new(seed)
   options = random_options(edit rng)
-  log = random_log(edit rng, [30, 300, 1000][rng.below(3)], options)
+  log = random_log(edit rng, [30, 300, 1000][rng.below(3)], options, has_sources)
   var keeper = Keeper.new(options)
   for at, sent in log {
     sent.send_to(edit keeper)
@@ -129,15 +130,16 @@ test "the promises hold all the way through a log" (seed: u64) {
 }
 
 test "the promises hold of a log that has room to spare" (seed: u64) {
+  has_sources = each(false, true)
   var rng = random.new(seed)
   options = Options { ..random_options(edit rng), budget: 1_000_000 }
-  log = random_log(edit rng, 300, options)
+  log = random_log(edit rng, 300, options, has_sources)
   var keeper = Keeper.new(options)
   for sent in log { sent.send_to(edit keeper) }
   check_promises(keeper.excerpt(), log, options)
 }
 
-test "the largest options work" {
+test "the largest options work" (has_sources: Bool) {
   largest = 1 << 56
   options = Options {
     budget: largest,
@@ -145,10 +147,11 @@ test "the largest options work" {
     lines_after: largest,
     max_line_bytes: largest,
     longest_cycle: largest,
+    max_sources: largest,
   }
 
   var rng = random.new(1), keeper = Keeper.new(options)
-  log = random_log(edit rng, 200, options)
+  log = random_log(edit rng, 200, options, has_sources)
   for sent in log { sent.send_to(edit keeper) }
   check_promises(keeper.excerpt(), log, options)
 }

@@ -33,17 +33,18 @@ fn Ledger.owe(edit self, at: Int, markers: Int) {
   if @room >= 0 { @owed.add(at) }
 }
 
-fn Ledger.owe_context(edit self, error: Int, before: Int, after: Int) {
+fn Ledger.owe_context(edit self, error: Int, before: [Int], after: [Int]) {
   var folds = List<(Int, Int)>()
-  for distance in 1..=max(before, after) {
-    for (side, reach) in [(-1, before), (1, after)] {
-      at = error + side * distance
-      if distance > reach or not 0 <= at < @steps.size { continue }
+  for passed in 0..max(before.size, after.size) {
+    for side in [before, after] {
+      at = side.get(passed) else continue
       if @steps[at].period is some(period) {
         @room -= 2 * marker_size
         folds.push((at, period))
       } else if @can_show[at] {
-        @owe(at, markers: if distance > 1 and not @can_show[at - side] { 1 } else { 0 })
+        nearer = if passed == 0 { error } else { side[passed - 1] }
+        is_beside = (at - nearer).abs() == 1 and (nearer == error or @can_show[nearer])
+        @owe(at, markers: if is_beside { 0 } else { 1 })
       }
     }
   }
@@ -70,11 +71,12 @@ fn flood(edit rng: random.Rng, options: Options) -> List<Sent> {
 }
 
 test "context is shown as far as the quarter allows, however long ago it was logged" (seed: u64) {
+  has_sources = each(false, true)
   var rng = random.new(seed), options = random_options(edit rng)
   options.budget *= [1, 4][rng.below(2)]
   var log = flood(edit rng, options)
-  log += random_log(edit rng, [10, 60, 400][rng.below(3)], options)
-  quiet = random_log(edit rng, [0, 100, 1000][rng.below(3)], options)
+  log += random_log(edit rng, [10, 60, 400][rng.below(3)], options, has_sources)
+  quiet = random_log(edit rng, [0, 100, 1000][rng.below(3)], options, has_sources)
   log += quiet.map(sent => Sent { ..sent, code: none })
 
   excerpt = excerpt_of(log, options)
@@ -89,8 +91,9 @@ test "context is shown as far as the quarter allows, however long ago it was log
 
   newest = latest[latest.size - 1]
   ledger.owed.add(newest)
-  ledger.owe_context(newest, options.lines_before, options.lines_after)
-  ledger.owe_context(steps.size, options.lines_before, 0)
+  ledger.owe_context(newest, steps[newest].before, steps[newest].after)
+  last_steps = List.filled_by(min(options.lines_before, steps.size), at => steps.size - 1 - at)
+  ledger.owe_context(steps.size, last_steps, [])
 
   // The last codes to get in may have no room for context, so this stops at those that might not
   // fit in the other three quarters. Each comes after one more of the oldest.
@@ -101,7 +104,7 @@ test "context is shown as far as the quarter allows, however long ago it was log
     room -= steps[latest[pair]].row_size + steps[error].row_size + marker_size
     if room < 0 { break }
     expect is_present[latest[pair]] and is_present[error]
-    ledger.owe_context(error, options.lines_before, options.lines_after)
+    ledger.owe_context(error, steps[error].before, steps[error].after)
   }
 
   expect ledger.owed.filter(at => not is_present[at]).map(at => steps[at].at + 1) == []
