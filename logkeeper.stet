@@ -50,6 +50,9 @@ spec fn Options.are_in_range(self) -> Bool {
     and 1 <= @max_sources <= 1 << 56
 }
 
+// A lead-up is held for each open source, and each ended one with a line that waits to be folded.
+spec fn Options.most_held(self) -> Int { 3 * @budget * (@max_sources + 4 * @longest_cycle) }
+
 // Names the option that's out of range.
 pub type BadOption =
   | budget
@@ -84,10 +87,15 @@ pub type Keeper {
   claim @folder.log.has_latest_in(@remains.pieces, @remains.has_lost_code)
   claim if @remains.has_lost_code { has_had_too_many_codes(@folder.log, @budget) }
   claim @folder.log.is_printable(@max_line_bytes + 30)
-  claim 0 <= @weight_since_trim <= budgets_per_trim * @budget
-  claim @folder.longest_cycle == @options.longest_cycle
+  claim 0 <= @weight_since_trim <= max(budgets_per_trim * @budget, @remains.held_weight)
+  claim @folder.longest_cycle == @options.longest_cycle and @sources.limit == @options.max_sources
   claim total_weight(@remains.pieces) + @folder.weight() - @weight_since_trim
-    <= 4 * @budget + 4 * @folder.longest_cycle * (@max_line_bytes + 38) + 16
+    <= 4 * @budget
+      + 4 * @folder.longest_cycle * (@max_line_bytes + 38)
+      + 16
+      + 2 * @remains.held_weight
+  claim 0 <= @remains.held_weight <= @options.most_held()
+  claim @folder.log.has_sources() or (@sources.is_empty() and @remains.held_weight == 0)
 
 export fn Keeper.new(options: Options) -> Keeper fails BadOption {
   claim succeeds == options.are_in_range()
@@ -264,5 +272,8 @@ spec fn Keeper.is_one_line_after(
 // more, and each fold or gap as 8 bytes.
 spec fn Keeper.is_small(self) -> Bool {
   total_weight(@remains.pieces) + @folder.weight()
-    <= 6 * @options.budget + 4 * @options.longest_cycle * (@max_line_bytes + 38) + 16
+    <= 6 * @options.budget
+      + 4 * @options.longest_cycle * (@max_line_bytes + 38)
+      + 16
+      + if @folder.log.has_sources() { 3 * @options.most_held() } else { 0 }
 }

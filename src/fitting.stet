@@ -84,7 +84,8 @@ pub fn Remains.trimmed(
     and has_no_line_over(@pieces, longest_line(budget))
   claim newest_error(result.pieces) == newest_error(@pieces)
   claim total_weight(result.pieces)
-    <= usual_weight(budget) + if is_flooded { 2 * budget } else { 0 }
+    <= usual_weight(budget) + 2 * result.held_weight + if is_flooded { 2 * budget } else { 0 }
+  claim 0 <= result.held_weight <= 3 * budget * trails.lead_ups.size
   claim if result.has_lost_code { @has_lost_code or has_too_many_codes(@pieces, budget) }
   claim is_fair_cut(result.pieces, result.has_lost_code, self)
 
@@ -272,7 +273,7 @@ fn Remains.report_of_best(self, ranking: Ranking, count: Size) -> Report {
   }
 
   claim if 1 == count <= ranking.essential.size {
-    result.excerpt.text.size <= 330 + weight_at(@pieces, ranking.essential[..1])
+    result.excerpt.text.size <= 346 + weight_at(@pieces, ranking.essential[..1])
   }
 
   claim if count == 0 { result.excerpt.text.size <= min_budget }

@@ -11,6 +11,10 @@ pub spec data Entry { line: Line, shape: List<u8> }
 
 pub spec fn Log.size(self) -> Int { @entries.size }
 
+pub spec fn Log.has_sources(self) -> Bool {
+  any entry in @entries { entry.line.source is not none }
+}
+
 pub spec fn Log.is_printable(self, max_bytes: Int) -> Bool {
   every entry in @entries {
     has_no_control_byte(entry.line.text) and entry.line.text.size <= max_bytes

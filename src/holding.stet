@@ -1,7 +1,10 @@
 // Holds the lead-up of each source that may yet fail, beside what a trim keeps anyway.
 
 import ./lines { line_overhead }
-import ./pieces { Piece, line_numbers, round_beside }
+import ./pieces {
+  Piece, chosen_weight, is_error, line_count, line_numbers, marked, max_lines, round_beside,
+}
+import ./room { one_more_chosen }
 import ./sizes { row_size }
 
 // Marks as much of each lead-up as an excerpt could show. Once a code is lost, the only errors that
@@ -15,49 +18,96 @@ pub fn hold_lead_ups(
   budget: Size,
   edit is_kept: List<Bool>,
 ) -> i128 {
+  proved require is_kept.size == pieces.size and line_count(pieces) <= max_lines and budget >= 16
+  proved require every lead_up in lead_ups {
+    every at in lead_up { at < pieces.size }
+  }
+
+  proved require every at in latest { at < pieces.size }
+  claim is_kept.size == pieces.size and 0 <= result <= 3 * budget * lead_ups.size
+  claim chosen_weight(pieces, is_kept) <= chosen_weight(pieces, old is_kept) + result
+  claim every at in 0..pieces.size {
+    is_kept[at] == (old is_kept)[at]
+      or (is_kept[at] and (not has_lost_code or not is_error(pieces[at]) or latest.has(at)))
+  }
+
   if lead_ups.is_empty() { return 0 }
 
-  var hold = Hold { pieces, numbers: line_numbers(pieces), is_kept: replace(edit is_kept, []) }
   is_ordinary = pieces.map(piece => piece.error_code() is none)
-  var can_store = is_ordinary.map(each => each or not has_lost_code)
-  for at in latest { can_store[at] = true }
+  is_latest = marked(latest, pieces.size)
+  can_store =
+    List.filled_by(pieces.size, at => not has_lost_code or is_ordinary[at] or is_latest[at])
 
-  for lead_up in lead_ups {
-    hold.weight += line_overhead
+  var hold = Hold { pieces, numbers: line_numbers(pieces), is_kept }
+  var weight: i128 = 0
+  for done, lead_up in lead_ups {
+    invariant 0 <= weight <= 3 * budget * done
+    invariant hold.pieces == pieces and adds_only(hold.is_kept, is_kept, can_store)
+    invariant chosen_weight(pieces, hold.is_kept) <= chosen_weight(pieces, is_kept) + weight
+
+    is_whole = hold.add_lead_up(lead_up, can_store, budget)
+    weight += hold.weight + line_overhead
+    if is_whole { continue }
 
     // An excerpt with the warning passes over earlier examples, so its quarter may reach further.
-    if not hold.add_lead_up(lead_up, can_store, budget) {
-      _ = hold.add_lead_up(lead_up, is_ordinary, budget / 4)
-    }
+    _ = hold.add_lead_up(lead_up, is_ordinary, budget / 4)
+    weight += hold.weight
   }
 
   is_kept = take hold.is_kept
-  hold.weight
+  weight
 }
 
-// `room` is what's left for the rows of the current lead-up.
+spec fn adds_only(marks: [Bool], earlier: [Bool], is_allowed: [Bool]) -> Bool {
+  marks.size == earlier.size
+    and marks.size == is_allowed.size
+    and every at in 0..marks.size { marks[at] == earlier[at] or (marks[at] and is_allowed[at]) }
+}
+
 type Hold {
   pieces: [Piece],
   numbers: List<Size>,
   is_kept: List<Bool>,
-  weight: i128 = 0,
+  // The bytes that are left for the rows of the current lead-up, and the weight that it has added.
   room: Size = 0,
+  weight: Int = 0,
+}
+  claim @numbers.size == @pieces.size and @is_kept.size == @pieces.size
+  claim 0 <= @weight and @weight + 2 * @room <= 2 * Size.largest()
+
+// Says that only allowed pieces have been added since `earlier`, and that they've been paid for.
+spec fn Hold.follows(self, earlier: Hold, is_allowed: [Bool]) -> Bool {
+  @pieces == earlier.pieces
+    and adds_only(@is_kept, earlier.is_kept, is_allowed)
+    and @weight + 2 * @room <= earlier.weight + 2 * earlier.room
+    and chosen_weight(@pieces, @is_kept) - @weight
+      == chosen_weight(@pieces, earlier.is_kept) - earlier.weight
 }
 
 // Takes the steps, nearest first, and then a round for each fold. Returns whether they all fit.
 fn Hold.add_lead_up(edit self, lead_up: [Size], is_allowed: [Bool], room: Size) -> Bool {
-  @room = room
+  proved require is_allowed.size == @pieces.size and every at in lead_up { at < @pieces.size }
+  claim @follows(Hold { ..old self, room, weight: 0 }, is_allowed)
+
+  (@room, @weight) = (room, 0)
+  spec start = self
   var count: Size = 0
   for at in lead_up {
+    invariant @follows(start, is_allowed)
+
     if is_allowed[at] and not @add(at) { break }
     count += 1
   }
 
   for fold_at in lead_up[..count] {
+    invariant @follows(start, is_allowed)
+
     :folded(fold) = @pieces[fold_at] else continue
     round = round_beside(@pieces, fold_at, fold.period) else continue
     if is_allowed[round..round + fold.period].has(false) { continue }
     for at in round..round + fold.period {
+      invariant @follows(start, is_allowed)
+
       if not @is_kept[at] and not @add(at) { return false }
     }
   }
@@ -66,8 +116,15 @@ fn Hold.add_lead_up(edit self, lead_up: [Size], is_allowed: [Bool], room: Size) 
 }
 
 fn Hold.add(edit self, at: Size) -> Bool {
+  proved require at < @pieces.size
+  claim @pieces == old @pieces and @weight + 2 * @room <= old (@weight + 2 * @room)
+  claim @is_kept == if result { (old @is_kept).with_item_at(at, true) } else { old @is_kept }
+  claim chosen_weight(@pieces, @is_kept) - @weight
+    == old (chosen_weight(@pieces, @is_kept) - @weight)
+
   size = row_size(@pieces[at], @numbers[at])
   if size > @room { return false }
+  proof one_more_chosen(@pieces, @is_kept, at)
   @room -= size
   if not @is_kept[at] { @weight += @pieces[at].weight() }
   @is_kept[at] = true

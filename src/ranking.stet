@@ -134,6 +134,11 @@ fn with_spare_last(latest: [Size], spare: Set<Size>) -> List<Size> {
 
   var others = List<Size>(), last = List<Size>()
   for done, at in latest {
+    invariant others.first() == latest[..done].first() and others.size + last.size == done
+    invariant every each: Size {
+      others.count_of(each) + last.count_of(each) == latest[..done].count_of(each)
+    }
+
     if done > 0 and spare.has(at) { last.push(at) } else { others.push(at) }
   }
 

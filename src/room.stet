@@ -105,7 +105,7 @@ proof fn none_chosen(pieces: [Piece], is_chosen: [Bool]) {
   if is_chosen.size > 0 { none_chosen(pieces, is_chosen[..is_chosen.size - 1]) }
 }
 
-proof fn one_more_chosen(pieces: [Piece], is_chosen: [Bool], at: Int) {
+pub proof fn one_more_chosen(pieces: [Piece], is_chosen: [Bool], at: Int) {
   require 0 <= at < is_chosen.size <= pieces.size
   claim chosen_weight(pieces, is_chosen.with_item_at(at, true))
     == chosen_weight(pieces, is_chosen) + if is_chosen[at] { 0 } else { weight_of(pieces[at]) }
@@ -117,16 +117,23 @@ proof fn one_more_chosen(pieces: [Piece], is_chosen: [Bool], at: Int) {
 // One error with a gap on each side fits in any budget, however large their counts are.
 pub proof fn one_error_fits(pieces: [Piece], may_lack_codes: Bool) {
   require is_errors_and_gaps(pieces), shown_count(pieces) <= 1, line_count(pieces) <= max_lines
-  claim text_of(pieces, may_lack_codes).size <= 330 + shown_weight(pieces)
+  claim text_of(pieces, may_lack_codes).size <= 346 + shown_weight(pieces)
 
   size_of_errors_and_gaps(pieces)
+  count_has_17_digits(line_count(pieces))
+  count_has_17_digits(omitted_count(pieces))
+}
+
+proof fn count_has_17_digits(count: Int) {
+  require 0 <= count <= max_lines
+  claim decimal(count).size <= 17 by { unfold decimal(count) 17 }
 }
 
 proof fn size_of_errors_and_gaps(pieces: [Piece]) {
   require is_errors_and_gaps(pieces), line_count(pieces) <= max_lines
 
   spec gaps = shown_count(pieces) + if pieces.last() is some(:gap(_)) { 1 } else { 0 }
-  claim body_of(pieces).size <= shown_weight(pieces) + 43 * shown_count(pieces) + 75 * gaps
+  claim body_of(pieces).size <= shown_weight(pieces) + 65 * shown_count(pieces) + 75 * gaps
   claim folded_count(pieces) == 0 and 0 <= omitted_count(pieces) <= line_count(pieces)
 
   if pieces.size > 0 { size_of_errors_and_gaps(pieces[..pieces.size - 1]) }

@@ -16,6 +16,7 @@ pub type Sources {
   ended: Map<Int, Source> = Map(),
 }
   claim @open.entries.size <= @limit
+  claim every method { @limit == old @limit }
 
 type Source {
   last_line: Size,
@@ -70,7 +71,8 @@ pub fn Sources.follow(
   waiting: Size,
 ) -> Trails {
   proved require line_count(pieces) <= max_lines
-  claim result.are_among(pieces)
+  claim result.are_among(pieces) and result.lead_ups.size <= @limit + waiting
+  claim if (old self).is_empty() { @is_empty() and result.lead_ups.is_empty() }
 
   var trails = Trails.new()
   if @is_empty() { return trails }
@@ -79,29 +81,26 @@ pub fn Sources.follow(
   settled = lines - waiting
   for index in 0..@open.size() {
     steps = @open.value(index).find_steps(pieces, numbers, settled)
-    if has_error(steps, pieces) { trails.add_errors(steps, pieces, context) }
-    trails.add_lead_up(steps, context)
+    trails.add_with_lead_up(steps, pieces, context)
   }
 
-  for entry in take replace(edit @ended, Map()).into_list() {
-    var source = take entry.1
-    steps = source.find_steps(pieces, numbers, settled)
-    has_failed = has_error(steps, pieces)
-    if has_failed { trails.add_errors(steps, pieces, context) }
+  // A source that has ended may still fail, in a line that's waiting.
+  var ended = replace(edit @ended, Map())
+  for line in settled..lines {
+    invariant trails.lead_ups.size <= @limit + line - settled
 
-    // One of its lines that are still waiting may be an error.
-    is_waiting = settled < entry.0 <= lines
-    if is_waiting { trails.add_lead_up(steps, context) }
-    if has_failed or is_waiting { @ended[entry.0] = source }
+    var source = ended.swap_remove(line + 1) else continue
+    trails.add_with_lead_up(source.find_steps(pieces, numbers, settled), pieces, context)
+    @ended[line + 1] = source
+  }
+
+  for entry in take ended.into_list() {
+    var source = take entry.1
+    has_failed = trails.add(source.find_steps(pieces, numbers, settled), pieces, context)
+    if has_failed { @ended[entry.0] = source }
   }
 
   trails
-}
-
-fn has_error(steps: [Step], pieces: [Piece]) -> Bool {
-  proved require every step in steps { step.at < pieces.size }
-
-  steps.any(step => pieces[step.at].error_code() is not none)
 }
 
 // Returns the steps that are stored. The lists are made anew, so that a burst of lines doesn't

@@ -46,10 +46,12 @@ pub spec fn Trails.are_among(self, pieces: [Piece]) -> Bool {
 
 pub fn Trails.new() -> Trails { Trails {} }
 
-// Adds the steps of a source that has errors among them.
-pub fn Trails.add_errors(edit self, steps: [Step], pieces: [Piece], context: Context) {
+// Adds the steps of a source, if it has an error among them. Returns whether it has.
+pub fn Trails.add(edit self, steps: [Step], pieces: [Piece], context: Context) -> Bool {
   proved require @are_among(pieces) and every step in steps { step.at < pieces.size }
-  claim @are_among(pieces)
+  claim @are_among(pieces) and @lead_ups == old @lead_ups
+
+  if steps.all(step => pieces[step.at].error_code() is none) { return false }
 
   trail = @steps.size
   @steps.extend(steps)
@@ -66,10 +68,16 @@ pub fn Trails.add_errors(edit self, steps: [Step], pieces: [Piece], context: Con
       end: error + 1 + after,
     }
   }
+
+  true
 }
 
-// Adds the last steps of a source that may yet fail.
-pub fn Trails.add_lead_up(edit self, steps: [Step], context: Context) {
+// Adds the steps of a source that may yet fail.
+pub fn Trails.add_with_lead_up(edit self, steps: [Step], pieces: [Piece], context: Context) {
+  proved require @are_among(pieces) and every step in steps { step.at < pieces.size }
+  claim @are_among(pieces) and @lead_ups.size == old @lead_ups.size + 1
+
+  _ = @add(steps, pieces, context)
   var lead_up = steps.last_items(context.before).map(step => step.at)
   lead_up.reverse()
   @lead_ups.push(lead_up)
