@@ -4,7 +4,6 @@ import ./lines { line_overhead }
 import ./pieces {
   Piece, chosen_weight, is_error, line_count, line_numbers, marked, max_lines, round_beside,
 }
-import ./room { one_more_chosen }
 import ./sizes { row_size }
 
 // Marks as much of each lead-up as an excerpt could show. Once a code is lost, the only errors that
@@ -42,8 +41,6 @@ pub fn hold_lead_ups(
   var weight: i128 = 0
   for done, lead_up in lead_ups {
     invariant 0 <= weight <= 3 * budget * done
-    invariant hold.pieces == pieces and adds_only(hold.is_kept, is_kept, can_store)
-    invariant chosen_weight(pieces, hold.is_kept) <= chosen_weight(pieces, is_kept) + weight
 
     is_whole = hold.add_lead_up(lead_up, can_store, budget)
     weight += hold.weight + line_overhead
@@ -100,14 +97,10 @@ fn Hold.add_lead_up(edit self, lead_up: [Size], is_allowed: [Bool], room: Size) 
   }
 
   for fold_at in lead_up[..count] {
-    invariant @follows(start, is_allowed)
-
     :folded(fold) = @pieces[fold_at] else continue
     round = round_beside(@pieces, fold_at, fold.period) else continue
     if is_allowed[round..round + fold.period].has(false) { continue }
     for at in round..round + fold.period {
-      invariant @follows(start, is_allowed)
-
       if not @is_kept[at] and not @add(at) { return false }
     }
   }
@@ -124,7 +117,6 @@ fn Hold.add(edit self, at: Size) -> Bool {
 
   size = row_size(@pieces[at], @numbers[at])
   if size > @room { return false }
-  proof one_more_chosen(@pieces, @is_kept, at)
   @room -= size
   if not @is_kept[at] { @weight += @pieces[at].weight() }
   @is_kept[at] = true

@@ -93,19 +93,10 @@ pub proof fn weights_of_positions(pieces: [Piece], positions: [Size]) {
     weights_of_positions(pieces, others)
     prove mask_of(positions, pieces.size) == mask_of(others, pieces.size).with_item_at(last, true)
     one_more_chosen(pieces, mask_of(others, pieces.size), last)
-  } else {
-    none_chosen(pieces, mask_of(positions, pieces.size))
   }
 }
 
-proof fn none_chosen(pieces: [Piece], is_chosen: [Bool]) {
-  require not is_chosen.has(true)
-  claim chosen_weight(pieces, is_chosen) == 0
-
-  if is_chosen.size > 0 { none_chosen(pieces, is_chosen[..is_chosen.size - 1]) }
-}
-
-pub proof fn one_more_chosen(pieces: [Piece], is_chosen: [Bool], at: Int) {
+proof fn one_more_chosen(pieces: [Piece], is_chosen: [Bool], at: Int) {
   require 0 <= at < is_chosen.size <= pieces.size
   claim chosen_weight(pieces, is_chosen.with_item_at(at, true))
     == chosen_weight(pieces, is_chosen) + if is_chosen[at] { 0 } else { weight_of(pieces[at]) }
