@@ -61,6 +61,7 @@ None.
 - Folding goes by a source's id, so a fold can cover several sources that had that id in turn.
 - A lead-up is held for up to a budget of rows: the source's own lines, nearest first, and then a round for
   each fold among them. Once a code has been forgotten, only latest examples are held among its errors.
+  If its errors use up that budget, a quarter's worth of its ordinary lines is still held, for the warning.
 - An error that was only stored because it's in a held lead-up never takes the place of a dropped first
   example. With the warning, it comes after the other codes, unless it's in a context.
 - In the quarter, a source's row pays for the marker between it and the context nearer its error, even if

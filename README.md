@@ -25,6 +25,9 @@ That cuts 148,005 lines down to 512 bytes. With 2000, the whole day fits.
     [... 39999 lines omitted]
     148005: 20:33:22 200 in 2 ms
 
+`logcut BYTES TAG` also gives a line a source, from the first TAG that has a number after it. With
+`worker=`, the line `worker=12 accepted` has source 12.
+
 ## Call it
 
 Compile this in the same way as logcut.c.
@@ -67,6 +70,34 @@ constants. The library doesn't remove secrets from lines.
 | `max_line_bytes` | 400 | A longer line is cut, and ends with `[+N bytes]`. It's also cut at a quarter of the budget. |
 | `longest_cycle` | 32 | The most lines in a repeating group, or 0 to fold nothing. Time and memory grow with it. |
 | `matching` | `logkeeper_Matching_ignoring_numbers` | Lines that differ only in times, counts or hex ids are repeats. `logkeeper_Matching_exact` compares those too. Neither looks at all of a line that's cut. |
+| `max_sources` | 256 | The most sources that may be open, and at least 1. One more ends the source whose last line is oldest. |
+
+## Follow a request
+
+If workers interleave their lines, give each line a source: any `int64_t`, such as a worker, connection or
+request id. An error's context is then its own source's lines, however far apart they are.
+
+```c
+logkeeper_Keeper_add_from(keeper, 7, bytes("accepted"));
+logkeeper_Keeper_add_from(keeper, 8, bytes("accepted"));
+logkeeper_Keeper_add_error_from(keeper, 7, 28, bytes("no space left"));
+logkeeper_Keeper_end_source(keeper, 7);
+```
+
+    [log of 3 lines: 3 shown, 0 folded, 0 omitted]
+    1 @7: accepted
+    2 @8: accepted
+    3 @7! error 28: no space left
+
+A source is open from its first line until it's ended, and all that time its lead-up is held, up to what one
+excerpt could show. After that its errors keep their context, and a line with the same id opens a new source.
+End the sources that you're done with, or they'll count towards `max_sources`, and push out one that has stalled.
+The context of an error with no source, and of the log's end, is the neighboring lines, whatever their sources.
+
+**The ids decide what folds,** since lines are only repeats if they have the same id, or none. With a new id for
+each request, a thousand alike requests don't fold at all. A worker's or a slot's id, ended after each request,
+gives the same context and lets them fold. A cycle is still one of the whole log, so a source's retries don't
+fold if other lines come irregularly between them.
 
 ## What gets the room
 
@@ -76,8 +107,9 @@ While one example of every code fits:
 2. The first example of each.
 3. The context of those, and the last `lines_before` lines of the log. These all shrink from the
    outside in, the oldest first. Then a whole round for each fold among them.
-4. The other examples, each with its context, newest first.
-5. The other lines, newest first.
+4. The neighboring lines of those examples that have a source, in the same way.
+5. The other examples, each with its context, newest first.
+6. The other lines, newest first.
 
 A run of lines among the first two is shown if it's shorter than the gap marker that would replace it.
 
@@ -90,7 +122,7 @@ and the order is:
    first. Then that of each other error that's shown, newest first. An error in a context is only shown if
    it's the latest example of its code.
 3. The latest example of each other code. Those in the middle of the log go first.
-4. Other ordinary lines, in the order of the first list.
+4. Other ordinary lines, in the order of the first list. The neighbors of an error with a source are among these.
 
 That context stays however many ordinary lines follow it. It never causes the warning.
 
@@ -106,6 +138,12 @@ Once the codes have overflowed, up to one more budget of context is stored, an e
 long, and a line about a quarter longer, or nearly twice as long with the smallest budget. If errors are also much
 longer than their contexts, as they can be with a `lines_before` of 1, a line can take 1 to 3 µs.
 
+A line with a source takes about 1.6 times as long, or 3 times in a flood of codes. Each open source adds about
+1 KB of memory for each line of its lead-up, or about 25 KB with the default options. So with a budget of 64 KB,
+the process takes under 5 MB with 64 sources open and about 9 MB with 256, and an excerpt takes 2 and 4 times as
+long. A million open sources of one line each take about 1 GB, and their excerpt 1 to 2 s. If more than two budgets
+are held, trims are longer and that much rarer.
+
 ## What's proved
 
 These hold for any sequence of calls, and any bytes. The claims start at the exports in logkeeper.stet,
@@ -118,22 +156,24 @@ That of a `stet build` lists none as proved, since a build runs no proofs.
   and gap, in the log's order. The rows cover every line once, and the header has their totals. Each gap
   and fold has the right counts of lines and errors for where it stands. The fields beside the text
   agree with it, though the order of `error_codes` is only tested.
-- **The lines.** A shown line has the number, the code and the text that it was added with, after
+- **The lines.** A shown line has the number, the source, the code and the text that it was added with, after
   escaping and cutting. It has no ASCII control character but tab, so it can't pass for two rows. Printable
   ASCII that fits is left as it is.
-- **The folds.** Each folded line has the same code as the line one round earlier, and a whole round
+- **The folds.** Each folded line has the same code and source id as the line one round earlier, and a whole round
   is shown just before the fold or just after. With exact matching, the two lines have the same text after
   escaping and cutting. Which lines match when numbers are ignored is only tested.
 - **The examples.** Unless the text has the warning, it has the latest example in the whole log of every
   code. If it has the warning, no code has two examples, and one that stays is its code's latest.
 - **A code only goes when there are too many.** The warning only appears if, at some point in the log,
   an excerpt of nothing but each code's latest example and the gaps between them would have been over
-  the budget. So context costs no code while they've always fitted. Even with the warning, the most recent
-  error is shown.
+  the budget. So neither context nor a held lead-up costs a code while they've always fitted. Even with the
+  warning, the most recent error is shown.
 - **What's stored.** After any call it's at most 6 budgets, 4 × `longest_cycle` lines of the longest
-  kind, and 16 bytes. That counts a line as its text and 8 bytes, and a fold or a gap as 8. It leaves out
-  the copies that the newest lines are compared by. The real memory is several times that, and is only tested.
-- **No crash or hang.** Adding a line and asking for an excerpt always end. No call with valid arguments
+  kind, and 16 bytes. That counts a line as its text and 8 bytes, and a fold or a gap as 8. If any line
+  has had a source, add 9 budgets for each of `max_sources` + 4 × `longest_cycle` lead-ups, since an ended source's
+  is held while its last line may yet be folded. This leaves out the copies that the newest lines are compared
+  by, and the record of which lines are each source's. The real memory is several times what's stored, and is only tested.
+- **No crash or hang.** Adding a line, ending a source and asking for an excerpt always end. No call with valid arguments
   panics, until the line count passes 2^56.
 
 The proofs are about the Stet source. They assume Stet's standard library, that memory doesn't run out,
@@ -142,6 +182,8 @@ and that the C caller keeps the rules at the top of the header.
 ## What's only tested
 
 - That first examples and lead-ups get the room in the order above. tests/order.tests checks it on random logs.
+- That a source's lead-up is held and shown, when a source ends, and that a held error pushes out no other example.
+  tests/sources.tests has exact cases, and the random logs of the order, the quarter and the promises have sources too.
 - That an excerpt with the warning has its context, and that this keeps to a quarter of the budget.
   tests/flood.tests has exact cases, and tests/quarter.tests and tests/order.tests check random logs.
 - That no code or first example goes if writing out short lines in place of gap markers would make room.
@@ -151,8 +193,9 @@ and that the C caller keeps the rules at the top of the header.
 - That cycles are found, and just how a line is escaped and cut.
   tests/promises.tests reads random logs' excerpts back, with both kinds of matching, cut and escaped
   lines, and cycles of up to 40. tests/repeats.tests checks which lines match.
-- Real memory. hosts/c/test_memory.c counts every allocated byte, and checks that the total levels off,
-  and that an excerpt and a dropped keeper leave nothing behind. hosts/c/load.c checks the process's peak.
+- Real memory. hosts/c/test_memory.c counts every allocated byte, and checks that the total levels off, however
+  many sources come and go, and that an excerpt and a dropped keeper leave nothing behind.
+  hosts/c/load.c checks the process's peak.
 - The C programs. slow/header.sh, which `stet test` doesn't run, checks the header of a release.
 
 Times are measured, and not checked.

@@ -2,7 +2,7 @@
 
 import ./lines { without_line_ending }
 
-// Which lines count as repeats of each other. They always need the same error code, or none.
+// Which lines count as repeats of each other. They always need the same code and source, or none.
 pub type Matching = ignoring_numbers | exact
 
 // `text` is how `raw` is shown, when it's cut at `max_bytes`. Numbers are looked for in `raw`,
