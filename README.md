@@ -138,10 +138,10 @@ Once the codes have overflowed, up to one more budget of context is stored, an e
 long, and a line about a quarter longer, or nearly twice as long with the smallest budget. If errors are also much
 longer than their contexts, as they can be with a `lines_before` of 1, a line can take 1 to 3 µs.
 
-A line with a source takes about 1.6 times as long, or 3 times in a flood of codes. Each open source adds about
+A line with a source takes up to twice as long, or about 3 times in a flood of codes. Each open source adds about
 1 KB of memory for each line of its lead-up, or about 25 KB with the default options. So with a budget of 64 KB,
-the process takes under 5 MB with 64 sources open and about 9 MB with 256, and an excerpt takes 2 and 4 times as
-long. A million open sources of one line each take about 1 GB, and their excerpt 1 to 2 s. If more than two budgets
+the process takes under 5 MB with 64 sources open and under 10 MB with 256, when an excerpt takes up to 4 times
+as long. A million open sources of one line each take about 1 GB, and their excerpt 1 to 2 s. If more than two budgets
 are held, trims are longer and that much rarer.
 
 ## What's proved
