@@ -9,9 +9,9 @@ None.
 3. I never lose the only example of one error while another error still has several.
 4. The excerpt is in the order of my log, and each gap is counted where it happened.
 5. A line is only called folded if it repeats lines that I can see next to it.
-6. While my codes fit, I get the latest and the first example of each error before anything else, and
-   then what led up to them. Once they don't, I get my most recent error, then context in up to a
-   quarter of my budget, and then the other codes.
+6. While my codes fit, I get the latest and the first example of each error before anything else, then
+   my start-up lines, and then what led up to the errors. Once they don't, I get my most recent error,
+   then context in up to a quarter of my budget, then my start-up lines, and then the other codes.
 7. However long my server runs and whatever it logs, the library doesn't crash it or keep growing.
 8. However many codes came earlier, an excerpt with the warning shows what led up to my most recent
    error, as far as a quarter of my budget allows.
@@ -20,6 +20,9 @@ None.
     Holding it never costs a code or a first example, or causes the warning.
 11. However many sources come and go, ended or not, what's stored is limited by my options alone.
 12. A shown line has the source that I sent it with.
+13. However long my server has run, the excerpt still shows how it started, as far as there's room, in up to
+    an eighth of my budget. That never causes the warning.
+14. If I don't ask for start-up lines, no line is favored for being one.
 
 ## Other rules
 - The server says which lines are errors, and gives each an integer code. The text isn't searched.
@@ -66,6 +69,12 @@ None.
   example. With the warning, it comes after the other codes, unless it's in a context.
 - In the quarter, a source's row pays for the marker between it and the context nearer its error, even if
   other codes' examples then fill that gap.
+- With the warning, a start-up line that's an error is shown only if it's its code's latest example, because of
+  rule 3. Otherwise it's counted in a gap, and so is a fold that this leaves with no whole round.
+- Which start-up rows are within the eighth depends only on how the log began. A row that the warning hides
+  still uses its part of the eighth, and gap markers use none.
+- While a first example doesn't fit, start-up lines get no room, even if one would fit in the bytes left over.
+- A favored start-up row that's also in a context costs the quarter nothing.
 - logcut takes a line's code from the first `ERROR ` that's followed by a number, in decimal or `0x` hex,
   that fits in an int64_t.
 - logcut ends no source itself, so a source lasts until 256 others have logged since its last line.
