@@ -39,6 +39,8 @@ pub data Options {
   matching: Matching = :ignoring_numbers,
   // The most sources that may be open. One more ends the source whose last line is oldest.
   max_sources: Int = 256,
+  // How many lines at the start of the log are favored, in up to an eighth of the budget.
+  first_lines: Int = 0,
 }
 
 spec fn Options.are_in_range(self) -> Bool {
@@ -48,6 +50,7 @@ spec fn Options.are_in_range(self) -> Bool {
     and 1 <= @max_line_bytes
     and 0 <= @longest_cycle <= 1 << 56
     and 1 <= @max_sources <= 1 << 56
+    and 0 <= @first_lines <= 1 << 56
 }
 
 // A lead-up is held for each open source, and each ended one with a line that waits to be folded.
@@ -61,6 +64,7 @@ pub type BadOption =
   | max_line_bytes
   | longest_cycle
   | max_sources
+  | first_lines
 
 export fn default_options(budget: Int) -> Options { Options { budget } }
 
@@ -108,6 +112,7 @@ export fn Keeper.new(options: Options) -> Keeper fails BadOption {
   if options.max_line_bytes < 1 { fail :max_line_bytes }
   longest_cycle = Size.of(options.longest_cycle) else fail :longest_cycle
   max_sources = SourceLimit.of(options.max_sources) else fail :max_sources
+  first_lines = Size.of(options.first_lines) else fail :first_lines
   Keeper {
     budget,
     context: Context { before, after },
@@ -115,6 +120,7 @@ export fn Keeper.new(options: Options) -> Keeper fails BadOption {
     matching: options.matching,
     folder: Folder.new(longest_cycle),
     sources: Sources.new(max_sources),
+    remains: Remains { first_lines },
     options: proof_only(options),
   }
 }

@@ -2,7 +2,7 @@
 
 import ./flood { Flood }
 import ./history { is_summary }
-import ./holding { hold_lead_ups }
+import ./holding { hold_lead_ups, hold_start_up }
 import ./pieces {
   Piece, has_every_latest_of, has_no_code_twice, has_no_line_over, has_only_latest_of,
   has_rounds_beside_folds, is_errors_and_gaps, is_one_gap_at_most, keep_only, line_count,
@@ -16,6 +16,7 @@ import ./room {
   weights_of_positions,
 }
 import ./sizes { line_size }
+import ./start_up { StartUp }
 import ./trails { Trails }
 
 pub type Budget = Size where it >= min_budget
@@ -29,10 +30,12 @@ pub data Remains {
   // Whether some code has ever lost its last example. Which one isn't remembered, since there may
   // be any number of them, so this stays true.
   has_lost_code: Bool = false,
-  // The weight that the last trim kept only for sources that may yet fail.
+  // The weight that the last trim kept only for start-up lines, and for sources that may yet fail.
   held_weight: i128 = 0,
   // The positions of the errors that would have gone by now, if they hadn't been held.
   spare_errors: Set<Size> = Set(),
+  // How many lines at the start of the log may be favored.
+  first_lines: Size = 0,
 }
 
 pub fn Remains.weight(self) -> i128 {
@@ -71,7 +74,7 @@ pub fn usual_weight(budget: Budget) -> Int { 2 * budgets_per_trim * budget + 8 }
 
 // Keeps as many of the best pieces as an excerpt could ever need. After a flood of codes, the
 // context that goes ahead of them has up to one more budget, so that storing it never costs a code.
-// The sources' lead-ups have room of their own for the same reason.
+// The sources' lead-ups and the start-up lines have room of their own for the same reason.
 pub fn Remains.trimmed(
   self,
   trails: Trails,
@@ -99,6 +102,7 @@ pub fn Remains.trimmed(
 
   proof too_heavy_is_too_many(@pieces, ranking.essential, budget)
   has_lost_code = @has_lost_code or count < ranking.essential.size
+  start_up = StartUp.find(@pieces, @first_lines, budget)
   var kept = copy order[..count]
   if is_flooded {
     wanted = Flood.new(@pieces, ranking.essential, trails, context, budget).to_store()
@@ -111,11 +115,18 @@ pub fn Remains.trimmed(
   prove is_wanted == mask_of(kept, @pieces.size)
 
   var is_kept = copy is_wanted
-  held_weight =
+  var held_weight =
     hold_lead_ups(@pieces, trails.lead_ups, ranking.essential, has_lost_code, budget, edit is_kept)
+  held_weight += hold_start_up(
+    @pieces,
+    start_up.rows,
+    ranking.essential,
+    has_lost_code,
+    edit is_kept,
+  )
   pieces = keep_only(@pieces, is_kept)
   spare_errors = @spare_errors_in(pieces, is_wanted, is_kept)
-  Remains { pieces, has_lost_code, held_weight, spare_errors }
+  Remains { pieces, has_lost_code, held_weight, spare_errors, first_lines: start_up.first_lines }
 }
 
 // Returns where the spare errors are in `trimmed`, which has the pieces that `is_kept` marks. Those
@@ -183,7 +194,8 @@ pub fn Remains.report(self, trails: Trails, context: Context, budget: Budget) ->
   claim result.excerpt.line_count() == line_count(@pieces)
   claim is_fair_cut(result.pieces, result.excerpt.may_lack_codes, self)
 
-  ranking = rank(@pieces, trails, context, @has_lost_code, @spare_errors)
+  start_up = StartUp.find(@pieces, @first_lines, budget)
+  ranking = rank(@pieces, trails, context, @has_lost_code, @spare_errors, start_up.rows)
   codes_first = @report_in_order(ranking, budget)
   if not codes_first.excerpt.may_lack_codes { return codes_first }
 
@@ -210,7 +222,7 @@ fn Remains.report_in_order(self, ranking: Ranking, budget: Budget) -> Report {
   // A short line can take less room than the gap that replaces it, so more may fit where less
   // doesn't. The counts that matter most are tried first, so that the search can't miss them.
   var best = @report_of_best(ranking, 0), enough: Size = 0, too_many = ranking.size()
-  for tried, extra in [0, ranking.up_to_latest, ranking.up_to_first] {
+  for tried, extra in [0, ranking.up_to_latest, ranking.up_to_first, ranking.up_to_start_up] {
     invariant if tried > 0 and enough < ranking.essential.size {
       @has_lost_code or has_too_many_codes(@pieces, budget)
     }

@@ -1,10 +1,38 @@
-// Holds the lead-up of each source that may yet fail, beside what a trim keeps anyway.
+// Holds the start-up lines, and the lead-up of each source that may yet fail, beside what a trim
+// keeps anyway.
 
 import ./lines { line_overhead }
 import ./pieces {
   Piece, chosen_weight, is_error, line_count, line_numbers, marked, max_lines, round_beside,
 }
+import ./room { weight_at }
 import ./sizes { row_size }
+
+// Marks the start-up `rows`. Once a code is lost, the only errors that it marks are the `latest`
+// examples. Returns the weight that this adds.
+pub fn hold_start_up(
+  pieces: [Piece],
+  rows: [Size],
+  latest: [Size],
+  has_lost_code: Bool,
+  edit is_kept: List<Bool>,
+) -> i128 {
+  proved require is_kept.size == pieces.size and every at in rows { at < pieces.size }
+  proved require every at in latest { at < pieces.size }
+
+  if rows.is_empty() { return 0 }
+
+  is_latest = marked(latest, pieces.size)
+  var weight: i128 = 0
+  for at in rows {
+    can_store = not has_lost_code or pieces[at].error_code() is none or is_latest[at]
+    if is_kept[at] or not can_store { continue }
+    is_kept[at] = true
+    weight += pieces[at].weight()
+  }
+
+  weight
+}
 
 // Marks as much of each lead-up as an excerpt could show. Once a code is lost, the only errors that
 // it marks are the `latest` examples. Returns the weight that this adds. Each source adds a little,

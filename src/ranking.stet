@@ -18,6 +18,8 @@ pub data Ranking {
   up_to_latest: Size,
   // How many are those, the first examples, and the short runs among all of them.
   up_to_first: Size,
+  // How many are those and the start-up rows.
+  up_to_start_up: Size,
 }
 
 // Says that a ranking can't put a second example of one code ahead of the last one of another.
@@ -25,7 +27,7 @@ pub spec fn Ranking.is_fair(self, pieces: [Piece], has_lost_code: Bool) -> Bool 
   lists_latest_examples(@essential, pieces)
     and (every at: Size { @essential.count_of(at) <= 1 })
     and starts_with_newest_error(@essential, pieces)
-    and @up_to_latest <= @up_to_first <= @extra.size
+    and @up_to_latest <= @up_to_first <= @up_to_start_up <= @extra.size
     and every at in @extra {
       at < pieces.size and if has_lost_code { pieces[at].error_code() is none }
     }
@@ -55,15 +57,18 @@ pub fn Ranking.best(self, count: Size) -> List<Size> {
 pub data Context { before: Size, after: Size }
 
 // If a code has already lost its last example, no other code's second one is ranked. The errors at
-// the `spare` positions never take the place of other examples.
+// the `spare` positions never take the place of other examples. The `start_up` rows come between
+// the first examples and the context.
 pub fn rank(
   pieces: [Piece],
   trails: Trails,
   context: Context,
   has_lost_code: Bool,
   spare: Set<Size> = Set(),
+  start_up: [Size] = [],
 ) -> Ranking {
   proved require line_count(pieces) <= max_lines and trails.are_among(pieces)
+  proved require every at in start_up { at < pieces.size }
   claim result.is_fair(pieces, has_lost_code)
 
   essential = with_spare_last(latest_examples(pieces), spare)
@@ -73,7 +78,7 @@ pub fn rank(
   if has_lost_code {
     queue.place_the_rest(pieces, trails, essential, context)
     extra = queue.order.filter(at => pieces[at].error_code() is none)
-    return Ranking { essential, extra, up_to_latest: 0, up_to_first: 0 }
+    return Ranking { essential, extra, up_to_latest: 0, up_to_first: 0, up_to_start_up: 0 }
   }
 
   queue.place_short_runs(pieces)
@@ -84,8 +89,11 @@ pub fn rank(
   queue.place_short_runs(pieces)
   up_to_first = queue.order.size
 
+  for at in start_up { queue.place(at) }
+  up_to_start_up = queue.order.size
+
   queue.place_the_rest(pieces, trails, essential + first, context)
-  Ranking { essential, extra: queue.order, up_to_latest, up_to_first }
+  Ranking { essential, extra: queue.order, up_to_latest, up_to_first, up_to_start_up }
 }
 
 // Returns the position of each code's latest example, newest first.

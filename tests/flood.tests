@@ -3,12 +3,12 @@
 import logkeeper { Excerpt, Keeper, Options }
 
 // A log that's being written, in which no line repeats its neighbors.
-type Server { keeper: Keeper, lines: Int = 0 }
+pub data Server { keeper: Keeper, lines: Int = 0 }
 
-fn server_with(options: Options) -> Server { Server { keeper: Keeper.new(options) } }
+pub fn server_with(options: Options) -> Server { Server { keeper: Keeper.new(options) } }
 
 // Returns six letters from g to p, which are different for each line.
-fn Server.next_word(edit self) -> Text {
+pub fn Server.next_word(edit self) -> Text {
   @lines += 1
   digits = (@lines % 1_000_000).zero_pad(6)
   Text.from_chars(digits.char_list().map(digit => Char(u8(Int(digit) - '0' + 'g'))))
@@ -21,14 +21,14 @@ fn Server.flood(edit self, count: Int) {
   }
 }
 
-fn Server.work(edit self, count: Int, width: Int = 0) {
+pub fn Server.work(edit self, count: Int, width: Int = 0) {
   for _ in 0..count {
     word = @next_word()
     @keeper.add("handling request {word}".pad_end(width, 'z'))
   }
 }
 
-fn Server.report_error(edit self, code: Int, width: Int = 0) {
+pub fn Server.report_error(edit self, code: Int, width: Int = 0) {
   @lines += 1
   @keeper.add_error(code, "no space left on the journal disk".pad_end(width, 'z'))
 }
@@ -39,7 +39,7 @@ fn after_flood(count: Int, options: Options) -> Server {
   server
 }
 
-fn shown_lines(excerpt: Excerpt) -> List<Int> {
+pub fn shown_lines(excerpt: Excerpt) -> List<Int> {
   excerpt.text.lines().filter_map(row => row.cut_in(ascii_set(":!")).0.to_int())
 }
 
@@ -47,9 +47,11 @@ fn ordinary_lines(excerpt: Excerpt) -> List<Int> {
   excerpt.text.lines().filter_map(row => row.cut(':').0.to_int())
 }
 
-fn span(first: Int, last: Int) -> List<Int> { List.filled_by(last - first + 1, at => first + at) }
+pub fn span(first: Int, last: Int) -> List<Int> {
+  List.filled_by(last - first + 1, at => first + at)
+}
 
-fn shows(excerpt: Excerpt, first: Int, last: Int) -> Bool {
+pub fn shows(excerpt: Excerpt, first: Int, last: Int) -> Bool {
   Set.of(shown_lines(excerpt)).has_all(Set.of(span(first, last)))
 }
 

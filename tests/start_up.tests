@@ -1,0 +1,170 @@
+// Checks that an excerpt shows the lines that the server started with.
+
+import logkeeper { Keeper, Options }
+import ./flood { Server, server_with, shown_lines, shows, span }
+
+const banner: List<Text> = [
+  "server 4.2.1 starting",
+  "config read from site.conf",
+  "listening on port 8080",
+]
+
+const banner_rows: List<Text> = [
+  "1: server 4.2.1 starting",
+  "2: config read from site.conf",
+  "3: listening on port 8080",
+]
+
+const usual = Options { budget: 4096, first_lines: 3 }
+
+fn Server.say(edit self, text: Str, code: Int? = none) {
+  @lines += 1
+  if code is some(error) { @keeper.add_error(error, text) } else { @keeper.add(text) }
+}
+
+fn Server.rows(self) -> List<Text> { @keeper.excerpt().text.lines().map(row => "{row}") }
+
+fn Server.shown_up_to(self, last: Int) -> List<Int> {
+  shown_lines(@keeper.excerpt()).filter(line => line <= last)
+}
+
+fn after_banner(options: Options) -> Server {
+  var server = server_with(options)
+  for line in banner { server.say(line) }
+  server
+}
+
+test "the start-up lines outlast 100,000 others" {
+  first_lines = each(3, 2, 0)
+  var server = after_banner(Options { ..usual, first_lines })
+  server.work(100_000)
+  excerpt = server.keeper.excerpt()
+  expect server.rows()[1..first_lines + 2]
+    == banner_rows[..first_lines] + ["[... {excerpt.omitted} lines omitted]"]
+  expect shown_lines(excerpt)[first_lines..] == span(first_lines + excerpt.omitted + 1, 100_003)
+}
+
+test "there are no start-up lines by default, and a count that's out of range is refused" {
+  expect logkeeper.default_options(4096).first_lines == 0
+  expect Keeper.new(Options { ..usual, first_lines: each(-1, (1 << 56) + 1) }) fails :first_lines
+}
+
+test "a log may end before its start-up lines do" {
+  rows = after_banner(Options { ..usual, first_lines: each(10, 1 << 56) }).rows()
+  expect rows[0] == "[log of 3 lines: 3 shown, 0 folded, 0 omitted]" and rows[1..] == banner_rows
+}
+
+test "start-up lines may take an eighth of the budget, to the last byte" {
+  // The first 18 rows take 495 bytes.
+  (budget, last) = each((4096, 18), (8 * 495, 18), (8 * 495 - 1, 17))
+  var server = server_with(Options { budget, first_lines: 100 })
+  server.work(100_000)
+  expect server.shown_up_to(100) == span(1, last)
+}
+
+test "start-up lines beyond the eighth are shown if there's room" {
+  var server = server_with(Options { ..usual, first_lines: 100 })
+  server.work(60)
+  expect server.shown_up_to(100) == span(1, 60)
+}
+
+test "a short row after one that went over the eighth isn't favored, even once that one has gone" {
+  var server = after_banner(Options { budget: 2048, first_lines: 10, lines_before: 1 })
+  server.work(1, width: 300)
+  server.keeper.add_from(7, "held for a while")
+  server.work(5000)
+  server.keeper.end_source(7)
+  server.work(each(0, 5000))
+  expect server.shown_up_to(10) == [1, 2, 3]
+  expect not server.keeper.excerpt().text.contains("held for a while")
+}
+
+test "start-up lines get room ahead of context" {
+  var server = after_banner(Options { ..usual, budget: 2048 })
+  server.work(5000)
+  for code in 1..=4 {
+    server.report_error(code)
+    server.work(5000)
+  }
+
+  excerpt = server.keeper.excerpt()
+  errors = [5004, 10_005, 15_006, 20_007]
+  expect shows(excerpt, 1, 3) and errors.all(error => shows(excerpt, error - 1, error))
+  expect not errors.all(error => shows(excerpt, error - 20, error + 3))
+}
+
+test "start-up lines take no room from a latest or a first example" {
+  (codes, rounds) = each((6, 1), (3, 2))
+  budget = each(1000..1200)
+  excerpts = [0, 3].map(first_lines => {
+    var server = after_banner(Options { budget, first_lines })
+    for count in 0..codes * rounds {
+      server.work(30)
+      server.report_error(count % codes, width: 130)
+    }
+
+    server.keeper.excerpt()
+  })
+
+  expect excerpts[1].may_lack_codes == excerpts[0].may_lack_codes
+  expect excerpts[1].may_lack_codes or excerpts[1].error_codes == excerpts[0].error_codes
+}
+
+test "start-up lines outlast their source, and bring no context" {
+  var server = server_with(usual)
+  for line in banner { server.keeper.add_from(7, line) }
+  server.keeper.end_source(7)
+  for count in 0..100_000 {
+    word = server.next_word()
+    server.keeper.add_from(101 + count % 16, "handling request {word}")
+  }
+
+  rows = server.rows()
+  expect rows[1..4] == banner_rows.map(row => row.replace(":", " @7:"))
+  expect rows[4].ends_with(" lines omitted]")
+}
+
+test "a fold that begins among the start-up lines is one of their rows" {
+  (first_lines, row_count) = each((3, 3), (2, 2), (100, 3), (101, 4))
+  var server = server_with(Options { ..usual, first_lines })
+  server.say("server 4.2.1 starting")
+  for _ in 0..100 { server.say("waiting for the disk") }
+  server.work(100_000)
+  start: List<Text> = [
+    "1: server 4.2.1 starting",
+    "2: waiting for the disk",
+    "[... 98 lines folded in a cycle of 1]",
+    "101: waiting for the disk",
+  ]
+
+  rows = server.rows()
+  expect rows[1..row_count + 1] == start[..row_count]
+  expect rows[row_count + 1].ends_with(" lines omitted]")
+}
+
+test "a start-up fold may go on through many trims" {
+  var server = server_with(usual)
+  for _ in 0..10_000 { server.say("waiting") }
+  server.work(each(0, 5000))
+  expect server.rows()[1..3] == ["1: waiting", "[... 9998 lines folded in a cycle of 1]"]
+}
+
+test "a start-up row is measured after it's escaped and cut" {
+  var server =
+    server_with(Options { budget: 512, first_lines: 5, max_line_bytes: 8, longest_cycle: 0 })
+  for start in ["x", "y", "z"] { server.say("{start}\n".pad_end(1000, 'q')) }
+  server.work(1000)
+  expect server.rows()[1..3] == [`1: x\x0aqqq [+995 bytes]`, `2: y\x0aqqq [+995 bytes]`]
+  expect server.shown_up_to(5) == [1, 2]
+}
+
+test "a start-up error stays, though it's neither the first example nor the latest" {
+  var server = server_with(usual)
+  for line in banner { server.say(line, code: 5) }
+  for _ in 0..500 {
+    server.work(10)
+    server.report_error(5)
+  }
+
+  expect server.shown_up_to(100) == span(1, 4)
+}
