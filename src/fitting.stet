@@ -105,7 +105,8 @@ pub fn Remains.trimmed(
   start_up = StartUp.find(@pieces, @first_lines, budget)
   var kept = copy order[..count]
   if is_flooded {
-    wanted = Flood.new(@pieces, ranking.essential, trails, context, budget).to_store()
+    wanted =
+      Flood.new(@pieces, ranking.essential, start_up.rows, trails, context, budget).to_store()
     more = unmarked(wanted, marked(kept, @pieces.size))
     kept.extend(more[..count_within(@pieces, more, budget)])
   }
@@ -199,7 +200,8 @@ pub fn Remains.report(self, trails: Trails, context: Context, budget: Budget) ->
   codes_first = @report_in_order(ranking, budget)
   if not codes_first.excerpt.may_lack_codes { return codes_first }
 
-  Flood.new(@pieces, ranking.essential, trails, context, budget).report(ranking.extra)
+  Flood.new(@pieces, ranking.essential, start_up.rows, trails, context, budget)
+      .report(ranking.extra)
     else codes_first
 }
 

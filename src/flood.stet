@@ -1,4 +1,5 @@
 // Chooses the context that goes ahead of the other codes, once there are too many of those to fit.
+// The start-up rows go between the two.
 
 import ./history { is_summary }
 import ./pieces {
@@ -15,6 +16,8 @@ pub type Flood {
   pub readonly pieces: [Piece],
   // The latest example of each code, best first, so it starts with the most recent error.
   latest: [Size],
+  // The start-up rows that may be shown, earliest first.
+  start_up: List<Size>,
   trails: read Trails,
   context: Context,
   pub readonly budget: Size,
@@ -26,6 +29,7 @@ pub type Flood {
   claim line_count(@pieces) <= max_lines and @trails.are_among(@pieces)
   claim @totals.size == @pieces.size + 1 and @is_allowed.size == @pieces.size
   claim has_no_earlier_example(@latest, @pieces) and starts_with_newest_error(@latest, @pieces)
+  claim has_no_earlier_example(@start_up, @pieces)
   claim every at in 0..@pieces.size {
     if @is_allowed[at] { is_no_earlier_example(@pieces, at) }
   }
@@ -37,12 +41,14 @@ pub spec fn has_no_earlier_example(positions: [Size], pieces: [Piece]) -> Bool {
 pub fn Flood.new(
   pieces: [Piece],
   latest: [Size],
+  start_up_rows: [Size],
   trails: Trails,
   context: Context,
   budget: Size,
 ) -> Flood {
   proved require line_count(pieces) <= max_lines and trails.are_among(pieces)
   proved require has_no_earlier_example(latest, pieces) and starts_with_newest_error(latest, pieces)
+  proved require every at in start_up_rows { at < pieces.size }
   claim result.pieces == pieces and result.budget == budget
 
   var totals: List<Tally> = [Tally {}], total = Tally {}
@@ -55,11 +61,12 @@ pub fn Flood.new(
 
   var is_allowed = pieces.map(piece => piece is :shown(line) and line.error_code is none)
   for at in latest { is_allowed[at] = true }
-  Flood { pieces, latest, trails, context, budget, totals, is_allowed }
+  start_up = start_up_rows.filter(at => is_allowed[at] or pieces[at] is :folded(_))
+  Flood { pieces, latest, start_up, trails, context, budget, totals, is_allowed }
 }
 
-// Returns an excerpt with the warning, or none if there's no context to show. The room that the
-// context and the codes leave goes to the ordinary lines in `extra`.
+// Returns an excerpt with the warning, or none if there's no context or start-up row to show. The
+// room that those and the codes leave goes to the ordinary lines in `extra`.
 pub fn Flood.report(self, extra: [Size]) -> Report? {
   proved require every at in extra { at < @pieces.size }
   claim if result is some(report) {
@@ -69,11 +76,21 @@ pub fn Flood.report(self, extra: [Size]) -> Report? {
   }
 
   favored = @favored(with_end: true)
-  if favored.size <= 1 { return none }
+  if favored.size <= 1 and @start_up.is_empty() { return none }
 
-  with_codes = @latest.first_items(1) + favored + @latest
+  with_context = @latest.first_items(1) + favored
+  with_codes = with_context + @start_up + @latest
   order = with_codes + @without_errors(extra)
-  var count = @count_that_fits(with_codes, 1)
+
+  // The last row of the context or the start-up may close a gap, so the search could miss it.
+  var count: Size = 1
+  if not @start_up.is_empty() {
+    for end in [with_context.size, with_context.size + @start_up.size] {
+      if @fits(order[..end]) { count = end }
+    }
+  }
+
+  count = @count_that_fits(with_codes, count)
   if count == with_codes.size { count = @count_that_fits(order, count) }
 
   report = @report_of(order[..count])
@@ -154,11 +171,11 @@ fn Flood.favored(self, with_end: Bool) -> List<Size> {
   order = @context_of(@latest, quarter, with_end)
   is_used = marked(order, @pieces.size)
   last_used = @latest.find_last_where(at => is_used[at]) else return order
-  if @fits(@latest[..last_used + 1] + order) { return order }
+  if @fits(@latest[..last_used + 1] + @start_up + order) { return order }
 
   others = last_used.partition_point(last => {
     errors = @latest[..last + 2]
-    @fits(errors + @context_of(errors, quarter, with_end))
+    @fits(errors + @start_up + @context_of(errors, quarter, with_end))
   })
 
   @context_of(@latest[..others + 1], quarter, with_end)
@@ -253,6 +270,11 @@ fn Flood.are_allowed(self, start: Int, count: Size) -> Bool {
   0 <= start <= @pieces.size - count and not @is_allowed[start..start + count].has(false)
 }
 
+// Returns whether the piece at `at` has room outside the quarter.
+fn Flood.is_start_up(self, at: Int) -> Bool {
+  @start_up.get(@start_up.partition_point(row => row < at)) is some(row) and row == at
+}
+
 // The pieces that have been given room, in order, and the bytes that are left.
 type Share { flood: read Flood, room: Size, order: List<Size> = [], is_taken: List<Bool> }
   claim @is_taken.size == @flood.pieces.size and has_no_earlier_example(@order, @flood.pieces)
@@ -333,9 +355,12 @@ fn Share.take_piece(edit self, at: Size, error: Size) -> Bool {
   if at == error or @is_taken[at] { return true }
   if not @flood.is_allowed[at] and @flood.side_of_round(at) is none { return true }
 
-  cost = row_size(@flood.pieces[at], @flood.totals[at + 1].lines) + @new_gap_size(at, error)
-  if cost > @room { return false }
-  @room -= cost
+  if not @flood.is_start_up(at) {
+    cost = row_size(@flood.pieces[at], @flood.totals[at + 1].lines) + @new_gap_size(at, error)
+    if cost > @room { return false }
+    @room -= cost
+  }
+
   @add(at)
   true
 }
@@ -352,7 +377,7 @@ fn Share.new_gap_size(self, at: Size, error: Size) -> Size {
     (error + 2 + (@is_taken[error + 1..at].find_last(true) else -1), at, at + 1)
   }
 
-  if start == end or @is_taken.get(beyond) != false { return 0 }
+  if start == end or @is_taken.get(beyond) != false or @flood.is_start_up(beyond) { return 0 }
   (before, after) = (@flood.totals[start], @flood.totals[end])
   gap_size(after.lines - before.lines, after.errors - before.errors)
 }

@@ -58,7 +58,7 @@ pub data Context { before: Size, after: Size }
 
 // If a code has already lost its last example, no other code's second one is ranked. The errors at
 // the `spare` positions never take the place of other examples. The `start_up` rows come between
-// the first examples and the context.
+// the first examples and the context, unless a code is lost, when it's a Flood that favors them.
 pub fn rank(
   pieces: [Piece],
   trails: Trails,

@@ -14,7 +14,7 @@ pub fn Server.next_word(edit self) -> Text {
   Text.from_chars(digits.char_list().map(digit => Char(u8(Int(digit) - '0' + 'g'))))
 }
 
-fn Server.flood(edit self, count: Int) {
+pub fn Server.flood(edit self, count: Int) {
   for code in 1000..1000 + count {
     word = @next_word()
     @keeper.add_error(code, "config key {word} is not valid for this edition of the server")
@@ -43,7 +43,7 @@ pub fn shown_lines(excerpt: Excerpt) -> List<Int> {
   excerpt.text.lines().filter_map(row => row.cut_in(ascii_set(":!")).0.to_int())
 }
 
-fn ordinary_lines(excerpt: Excerpt) -> List<Int> {
+pub fn ordinary_lines(excerpt: Excerpt) -> List<Int> {
   excerpt.text.lines().filter_map(row => row.cut(':').0.to_int())
 }
 

@@ -1,7 +1,7 @@
 // Checks that an excerpt shows the lines that the server started with.
 
 import logkeeper { Keeper, Options }
-import ./flood { Server, server_with, shown_lines, shows, span }
+import ./flood { Server, ordinary_lines, server_with, shown_lines, shows, span }
 
 const banner: List<Text> = [
   "server 4.2.1 starting",
@@ -167,4 +167,73 @@ test "a start-up error stays, though it's neither the first example nor the late
   }
 
   expect server.shown_up_to(100) == span(1, 4)
+}
+
+test "an excerpt with the warning has the start-up lines" {
+  var server = after_banner(usual)
+  server.work(5000)
+  server.flood(100)
+  server.work(5000)
+  server.report_error(28)
+  server.work(5000)
+  excerpt = server.keeper.excerpt()
+  expect excerpt.may_lack_codes and shows(excerpt, 1, 3) and shows(excerpt, 10_084, 10_107)
+  expect excerpt.error_codes.size >= 33
+}
+
+test "start-up lines go ahead of the other codes, even if there's no context" {
+  var server = after_banner(Options { ..usual, lines_before: 0, lines_after: 0 })
+  server.work(10)
+  server.flood(each(100, 3000))
+  excerpt = server.keeper.excerpt()
+  expect excerpt.may_lack_codes and ordinary_lines(excerpt) == [1, 2, 3]
+}
+
+test "start-up lines leave the quarter whole, even if they're in a context" {
+  // Each wide row takes 256 bytes, and the banner is the error's lead-up.
+  var server = server_with(usual)
+  for line in banner { server.keeper.add_from(7, line) }
+  server.flood(100)
+  server.keeper.add_error_from(7, 28, "no space left")
+  server.work(30, width: 250)
+  expect server.rows()[2..5] == banner_rows.map(row => row.replace(":", " @7:"))
+  expect ordinary_lines(server.keeper.excerpt()) == span(131, 134)
+}
+
+test "once no other code is left, start-up lines make way for the quarter" {
+  excerpts = [0, 2].map(first_lines => {
+    var server = after_banner(Options { budget: 512, first_lines })
+    server.flood(100)
+    server.work(5000, width: 25)
+    server.report_error(Int.min_value(), width: 1000)
+    server.work(5000, width: 25)
+    server.keeper.excerpt()
+  })
+
+  expect shows(excerpts[0], 5102, 5106)
+  expect ordinary_lines(excerpts[1]) == [1] + ordinary_lines(excerpts[0])
+}
+
+test "with the warning, a start-up error is only shown if it's its code's latest example" {
+  var server = server_with(Options { ..usual, first_lines: 4 })
+  server.say("server 4.2.1 starting")
+  server.say("no license file", code: 28)
+  server.say("no site.conf", code: 2)
+  server.say("listening on port 8080")
+  server.work(100)
+  server.report_error(28)
+  server.flood(each(100, 3000))
+  server.work(100)
+  server.report_error(28)
+  server.work(each(100, 5000))
+  expect server.shown_up_to(100) == [1, 3, 4]
+  expect server.rows()[3] == "[... 1 line omitted, with 1 error]"
+}
+
+test "an error that's only shown for being a start-up line gets no context" {
+  var server = server_with(Options { budget: 4096, first_lines: 20, lines_before: 0 })
+  for code in 1..=20 { server.say("bad key", code) }
+  server.work(100)
+  for code in 100..200 { server.report_error(code, width: 400) }
+  expect server.shown_up_to(120) == span(1, 20)
 }
