@@ -175,7 +175,7 @@ fn Flood.favored(self, with_end: Bool) -> List<Size> {
 
   others = last_used.partition_point(last => {
     errors = @latest[..last + 2]
-    @fits(errors + @start_up + @context_of(errors, quarter, with_end))
+    @fits(errors + @start_up[..] + @context_of(errors, quarter, with_end))
   })
 
   @context_of(@latest[..others + 1], quarter, with_end)

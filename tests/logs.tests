@@ -115,7 +115,7 @@ fn sent_as(symbols: [Symbol], ending: Str, code: Int?, options: Options) -> Sent
   Sent { raw, shape, text, code }
 }
 
-pub fn random_options(edit rng: random.Rng) -> Options {
+pub fn random_options(edit rng: random.Rng, has_start_up: Bool) -> Options {
   Options {
     budget: 512 + rng.below([1, 500, 5000][rng.below(3)]),
     lines_before: rng.below([6, 25][rng.below(2)]),
@@ -124,6 +124,7 @@ pub fn random_options(edit rng: random.Rng) -> Options {
     longest_cycle: [32, rng.below(8), rng.below(45)][rng.below(3)],
     matching: if rng.below(3) == 0 { :exact } else { :ignoring_numbers },
     max_sources: [256, 1 + rng.below(8)][rng.below(2)],
+    first_lines: if has_start_up { 1 + rng.below([5, 200][rng.below(2)]) } else { 0 },
   }
 }
 

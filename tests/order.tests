@@ -7,10 +7,11 @@ import ./promises { Contents, read_back }
 
 const latest_example = 1
 const first_example = 2
-const favored_context = 3
-const favored_neighbor = 4
-const other_example_or_context = 5
-const other_line = 6
+const start_up_row = 3
+const favored_context = 4
+const favored_neighbor = 5
+const other_example_or_context = 6
+const other_line = 7
 
 // One line, or one fold, which has a period. Only a line has a row size. An error lists the steps
 // on each side of its context, nearest first.
@@ -20,6 +21,7 @@ pub data Step {
   code: Int?,
   weight: Int,
   row_size: Int = 0,
+  is_start_up: Bool = false,
   before: List<Int> = [],
   after: List<Int> = [],
 }
@@ -33,7 +35,8 @@ pub fn excerpt_of(log: [Sent], options: Options) -> Excerpt {
 // Returns the whole log, folded as it is when there's room for everything.
 pub fn steps_of(log: [Sent], options: Options) -> List<Step> {
   max_line_bytes = min(options.max_line_bytes, options.budget / 4)
-  whole = read_back(excerpt_of(log, Options { ..options, budget: 1 << 30, max_line_bytes }), log)
+  excerpt = excerpt_of(log, Options { ..options, budget: 1 << 30, max_line_bytes, first_lines: 0 })
+  whole = read_back(excerpt, log)
   var steps = List<Step>()
   for at, sent in log {
     if whole.shown.has(at) {
@@ -42,6 +45,12 @@ pub fn steps_of(log: [Sent], options: Options) -> List<Step> {
     } else if whole.folds.first_where(fold => fold.start == at) is some(fold) {
       steps.push(Step { at, period: fold.period, code: none, weight: 8 })
     }
+  }
+
+  var size = 0
+  for at, row in excerpt.text.lines()[1..] {
+    size += row.size + 1
+    steps[at].is_start_up = steps[at].at < options.first_lines and 8 * size <= options.budget
   }
 
   add_contexts(edit steps, openers_of(log, options), options)
@@ -77,6 +86,11 @@ fn promote(edit priorities: [Int], start: Int, end: Int, priority: Int) {
 fn promote_context(edit priorities: [Int], error: Step, priority: Int) {
   for at in error.before { promote(edit priorities, at, at + 1, priority) }
   for at in error.after { promote(edit priorities, at, at + 1, priority) }
+}
+
+fn with_start_up(take priorities: List<Int>, steps: [Step]) -> List<Int> {
+  promote(edit priorities, 0, steps.count(step => step.is_start_up), start_up_row)
+  priorities
 }
 
 fn priorities_of(steps: [Step], options: Options) -> List<Int> {
@@ -142,7 +156,7 @@ fn priorities_with_company(steps: [Step], options: Options) -> List<Int> {
 fn crowded_priority(steps: [Step], options: Options) -> Int {
   var crowded = other_line
   for end in 1..=steps.size {
-    var weights = [0; 7]
+    var weights = [0; 8]
     for at, priority in priorities_with_company(steps[..end], options) {
       weights[priority] += steps[at].weight
     }
@@ -153,7 +167,8 @@ fn crowded_priority(steps: [Step], options: Options) -> Int {
   crowded
 }
 
-// While a stored code is left out, the only other lines are context, in a quarter of the budget.
+// While a stored code is left out, the only other lines are start-up lines, and context in a
+// quarter of the budget.
 fn check_only_context_displaces_codes(steps: [Step], is_present: [Bool], options: Options) {
   var priorities = List.filled(steps.size, other_line)
   promote(edit priorities, steps.size - options.lines_before, steps.size, favored_context)
@@ -165,12 +180,41 @@ fn check_only_context_displaces_codes(steps: [Step], is_present: [Bool], options
   promote_rounds(edit priorities, steps)
   var context_size = 0
   for at, step in steps {
-    if step.code is not none or not is_present[at] { continue }
+    if step.code is not none or step.is_start_up or not is_present[at] { continue }
     expect priorities[at] == favored_context
     context_size += step.row_size
   }
 
   expect context_size <= options.budget / 4
+}
+
+// With the warning, a start-up line can only be missing if it's an earlier example, or if no other
+// code is left to make way for it.
+fn check_start_up_displaces_codes(steps: [Step], is_present: [Bool], options: Options) {
+  is_whole = every at, step in steps {
+    is_present[at]
+      or not step.is_start_up
+      or (step.code is not none and steps[at + 1..].any(later => later.code == step.code))
+      or (step.period is some(period) and is_present[at - period..at].has(false))
+  }
+
+  if is_whole { return }
+
+  var in_context = Set<Int>(), errors = List<Int>()
+  for at, step in steps {
+    if at >= steps.size - options.lines_before { in_context.add(at) }
+    if not is_present[at] { continue }
+    if step.code is not none { errors.push(at) }
+    in_context.extend(step.before + step.after)
+    if step.period is some(period) {
+      for line in at - period..=at + period { in_context.add(line) }
+    }
+  }
+
+  expect errors[..errors.size - 1].filter(
+    at => not in_context.has(at) and not steps[at].is_start_up
+  ) == []
+  expect options.budget < 1024
 }
 
 fn check_order(log: [Sent], options: Options) {
@@ -179,6 +223,7 @@ fn check_order(log: [Sent], options: Options) {
   is_present = presence_of(steps, read_back(excerpt, log))
   crowded = crowded_priority(steps, options)
   if excerpt.may_lack_codes {
+    check_start_up_displaces_codes(steps, is_present, options)
     if crowded > latest_example {
       check_only_context_displaces_codes(steps, is_present, options)
     }
@@ -187,24 +232,26 @@ fn check_order(log: [Sent], options: Options) {
   }
 
   var worst_present = latest_example
-  for at, priority in priorities_with_company(steps, options) {
+  for at, priority in with_start_up(priorities_with_company(steps, options), steps) {
     if is_present[at] { worst_present = max(worst_present, priority) }
   }
 
   limit = min(worst_present, crowded)
   var missing_lines = List<Int>()
   for at, priority in priorities_of(steps, options) {
-    if priority < limit and not is_present[at] { missing_lines.push(steps[at].at + 1) }
+    // Start-up lines are stored however crowded the keeper gets.
+    is_owed = priority < limit or (steps[at].is_start_up and start_up_row < worst_present)
+    if is_owed and not is_present[at] { missing_lines.push(steps[at].at + 1) }
   }
 
   expect missing_lines == []
 }
 
 test "no line is shown while one that deserves the room more is missing" (seed: u64) {
-  has_sources = each(false, true)
+  (has_sources, has_start_up) = (each(false, true), each(false, true))
   var rng = random.new(seed)
   for _ in 0..3 {
-    var options = random_options(edit rng)
+    var options = random_options(edit rng, has_start_up)
     options.budget *= [1, 5][rng.below(2)]
     var log = random_log(edit rng, [10, 60, 250][rng.below(3)], options, has_sources)
 

@@ -116,9 +116,9 @@ fn check_promises(excerpt: Excerpt, log: [Sent], options: Options) {
 }
 
 test "the promises hold all the way through a log" (seed: u64) {
-  has_sources = each(false, true)
+  (has_sources, has_start_up) = (each(false, true), each(false, true))
   var rng = random.new(seed)
-  options = random_options(edit rng)
+  options = random_options(edit rng, has_start_up)
   log = random_log(edit rng, [30, 300, 1000][rng.below(3)], options, has_sources)
   var keeper = Keeper.new(options)
   for at, sent in log {
@@ -130,9 +130,9 @@ test "the promises hold all the way through a log" (seed: u64) {
 }
 
 test "the promises hold of a log that has room to spare" (seed: u64) {
-  has_sources = each(false, true)
+  (has_sources, has_start_up) = (each(false, true), each(false, true))
   var rng = random.new(seed)
-  options = Options { ..random_options(edit rng), budget: 1_000_000 }
+  options = Options { ..random_options(edit rng, has_start_up), budget: 1_000_000 }
   log = random_log(edit rng, 300, options, has_sources)
   var keeper = Keeper.new(options)
   for sent in log { sent.send_to(edit keeper) }
@@ -148,6 +148,7 @@ test "the largest options work" (has_sources: Bool) {
     max_line_bytes: largest,
     longest_cycle: largest,
     max_sources: largest,
+    first_lines: each(0, largest),
   }
 
   var rng = random.new(1), keeper = Keeper.new(options)

@@ -14,14 +14,15 @@ const header_and_warning_size = 110
 // out.
 type Ledger { steps: List<Step>, can_show: List<Bool>, room: Int, owed: Set<Int> = Set() }
 
-fn Ledger.new(steps: [Step], room: Int) -> Ledger {
+// The errors from `end` on are yet to come.
+fn Ledger.new(steps: [Step], end: Int, room: Int) -> Ledger {
   var latest = Map<Int, Int>()
-  for at, step in steps {
+  for at, step in steps[..end] {
     if step.code is some(code) { latest[code] = at }
   }
 
   can_show = List.filled_by(steps.size, at => {
-    if steps[at].code is some(code) { latest[code] == at } else { steps[at].period is none }
+    if steps[at].code is some(code) { latest.get(code) == at } else { steps[at].period is none }
   })
 
   Ledger { steps, can_show, room }
@@ -54,11 +55,31 @@ fn Ledger.owe_context(edit self, error: Int, before: [Int], after: [Int]) {
     if @can_show[at + 1..at + 1 + period].has(false) { continue }
     has_first_round = every line in at - period..at { @owed.has(line) }
     if not has_first_round {
+      without_round = copy @owed
       for line in at + 1..=at + period { @owe(line, markers: 0) }
+
+      // Part of a round can't show the fold, and isn't context itself.
+      if @room < 0 { @owed = without_round }
     }
 
     if @room >= 0 { @owed.add(at) }
   }
+}
+
+// Returns whether, before the log's last error, the contexts of `error` and those after it ever
+// needed more than the half budget that's stored for them. What went then doesn't come back.
+fn was_crowded(steps: [Step], error: Int, budget: Int) -> Bool {
+  errors = List.filled_by(steps.size, at => at)[error..].filter(at => steps[at].code is not none)
+  for count in 2..errors.size {
+    var ledger = Ledger.new(steps, errors[count], budget / 2)
+    for at in reverse errors[..count] {
+      if ledger.can_show[at] { ledger.owe_context(at, steps[at].before, steps[at].after) }
+    }
+
+    if ledger.room < 0 { return true }
+  }
+
+  false
 }
 
 // Makes errors with codes of their own, which take more than the budget.
@@ -71,10 +92,12 @@ fn flood(edit rng: random.Rng, options: Options) -> List<Sent> {
 }
 
 test "context is shown as far as the quarter allows, however long ago it was logged" (seed: u64) {
-  has_sources = each(false, true)
-  var rng = random.new(seed), options = random_options(edit rng)
+  (has_sources, has_start_up) = (each(false, true), each(false, true))
+  var rng = random.new(seed), options = random_options(edit rng, has_start_up)
   options.budget *= [1, 4][rng.below(2)]
-  var log = flood(edit rng, options)
+  var log = random_log(edit rng, options.first_lines, options, has_sources)
+    .map(sent => Sent { ..sent, code: none })
+  log += flood(edit rng, options)
   log += random_log(edit rng, [10, 60, 400][rng.below(3)], options, has_sources)
   quiet = random_log(edit rng, [0, 100, 1000][rng.below(3)], options, has_sources)
   log += quiet.map(sent => Sent { ..sent, code: none })
@@ -84,7 +107,7 @@ test "context is shown as far as the quarter allows, however long ago it was log
   is_present = presence_of(steps, read_back(excerpt, log))
   expect excerpt.may_lack_codes
 
-  var ledger = Ledger.new(steps, options.budget / 4)
+  var ledger = Ledger.new(steps, steps.size, options.budget / 4)
   latest = List
     .filled_by(steps.size, at => at)
     .filter(at => { steps[at].code is not none and ledger.can_show[at] })
@@ -99,12 +122,17 @@ test "context is shown as far as the quarter allows, however long ago it was log
   // fit in the other three quarters. Each comes after one more of the oldest.
   var room =
     options.budget * 3 / 4 - header_and_warning_size - steps[newest].row_size - 2 * marker_size
+  if has_start_up { room -= options.budget / 8 + marker_size }
   for pair in 0..(latest.size - 1) / 2 {
     error = latest[latest.size - 2 - pair]
     room -= steps[latest[pair]].row_size + steps[error].row_size + marker_size
     if room < 0 { break }
     expect is_present[latest[pair]] and is_present[error]
+    for_newer = copy ledger.owed
     ledger.owe_context(error, steps[error].before, steps[error].after)
+    if ledger.owed.any(at => not is_present[at]) and was_crowded(steps, error, options.budget) {
+      ledger.owed.retain(at => is_present[at] or for_newer.has(at))
+    }
   }
 
   expect ledger.owed.filter(at => not is_present[at]).map(at => steps[at].at + 1) == []

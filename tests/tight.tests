@@ -52,6 +52,7 @@ test "the examples are all shown if there's just room for them" (seed: u64, want
     lines_before: [0, 20][rng.below(2)],
     lines_after: [0, 3][rng.below(2)],
     longest_cycle: 0,
+    first_lines: each(0, 10),
   })
 
   for sent in log { sent.send_to(edit keeper) }
