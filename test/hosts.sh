@@ -91,3 +91,8 @@ for kind in chatter cycles errors codes tiny workers requests unended reused; do
   dist/load "$kind" 2000000 65536
 done
 dist/load binary 100000 65536
+
+# Even if every line is a start-up line, the first is shown, and memory keeps to the same limits.
+for kind in chatter codes tiny requests; do
+  dist/load "$kind" 1000000 65536 $((1 << 56))
+done

@@ -29,19 +29,29 @@ static int64_t peak_bytes(void) {
 #endif
 }
 
+static bool shows_line_1(logkeeper_Text text) {
+  for (size_t at = 0; at + 2 < text.size; at++) {
+    if (memcmp(text.data + at, "\n1", 2) == 0 && strchr(":! ", text.data[at + 2]) != NULL) return true;
+  }
+  return false;
+}
+
 int main(int argc, char **argv) {
+  bool has_arguments = argc == 4 || argc == 5;
   Kind kind = 0;
-  while (argc == 4 && kind < KIND_COUNT && strcmp(argv[1], kind_names[kind]) != 0) kind++;
-  if (argc != 4 || kind == KIND_COUNT) {
-    fputs("usage: load chatter|cycles|errors|codes|tiny|binary|workers|requests|unended|reused LINES BYTES\n", stderr);
+  while (has_arguments && kind < KIND_COUNT && strcmp(argv[1], kind_names[kind]) != 0) kind++;
+  if (!has_arguments || kind == KIND_COUNT) {
+    fputs("usage: load chatter|cycles|errors|codes|tiny|binary|workers|requests|unended|reused LINES BYTES"
+          " [FIRST_LINES]\n", stderr);
     return 2;
   }
 
   int64_t lines = atoll(argv[2]);
   logkeeper_Options options = logkeeper_default_options(atoll(argv[3]));
+  if (argc == 5) options.first_lines = atoll(argv[4]);
   logkeeper_KeeperOrBadOption made = logkeeper_Keeper_new(&options);
   if (made.kind == logkeeper_KeeperOrBadOption_failed) {
-    fputs("load: the budget is out of range\n", stderr);
+    fputs("load: the budget or the count of first lines is out of range\n", stderr);
     return 2;
   }
 
@@ -59,8 +69,12 @@ int main(int argc, char **argv) {
   int64_t codes = kind == CODES ? lines : COMMON_CODES;
   bool must_have_every_code = (codes + 1) * (kind == BINARY ? CUT_EXAMPLE_BYTES : EXAMPLE_BYTES) <= options.budget;
   bool must_lack_codes = kind == CODES && (int64_t)excerpt.error_codes.size < lines;
+  bool has_room_for_start = 8 * CUT_EXAMPLE_BYTES <= options.budget &&
+                            (excerpt.may_lack_codes || 2 * (codes + 1) * CUT_EXAMPLE_BYTES <= options.budget);
+  bool must_show_start = options.first_lines > 0 && lines > 0 && has_room_for_start;
   bool is_right = (int64_t)excerpt.text.size <= options.budget &&
                   excerpt.shown + excerpt.folded + excerpt.omitted == lines &&
+                  (!must_show_start || shows_line_1(excerpt.text)) &&
                   (excerpt.may_lack_codes ? !must_have_every_code : !must_lack_codes);
   logkeeper_drop_Excerpt(&excerpt);
   logkeeper_drop_Keeper(&made.ok);

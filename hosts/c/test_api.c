@@ -46,6 +46,15 @@ static void test_bad_source_limit_is_refused(void) {
   EXPECT(made.failed == logkeeper_BadOption_max_sources);
 }
 
+static void test_bad_count_of_first_lines_is_refused(void) {
+  logkeeper_Options options = logkeeper_default_options(logkeeper_min_budget);
+  EXPECT(options.first_lines == 0);
+  options.first_lines = -1;
+  logkeeper_KeeperOrBadOption made = logkeeper_Keeper_new(&options);
+  EXPECT(made.kind == logkeeper_KeeperOrBadOption_failed);
+  EXPECT(made.failed == logkeeper_BadOption_first_lines);
+}
+
 static void test_any_integer_is_a_source(void) {
   logkeeper_Keeper keeper = keeper_for(logkeeper_min_budget);
   logkeeper_Keeper_add_from(&keeper, INT64_MIN, bytes_of("a"));
@@ -124,6 +133,7 @@ static void test_threads_share_a_keeper_under_a_lock(void) {
 int main(void) {
   test_bad_budget_is_refused();
   test_bad_source_limit_is_refused();
+  test_bad_count_of_first_lines_is_refused();
   test_any_integer_is_a_source();
   test_any_bytes_are_accepted_and_copied();
   test_threads_share_a_keeper_under_a_lock();
