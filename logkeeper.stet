@@ -56,6 +56,11 @@ spec fn Options.are_in_range(self) -> Bool {
 // A lead-up is held for each open source, and each ended one with a line that waits to be folded.
 spec fn Options.most_held(self) -> Int { 3 * @budget * (@max_sources + 4 * @longest_cycle) }
 
+// The start-up rows take an eighth of the budget, and a piece weighs at most twice its row.
+spec fn Options.start_up_weight(self) -> Int {
+  if @first_lines > 0 { @budget / 4 } else { 0 }
+}
+
 // Names the option that's out of range.
 pub type BadOption =
   | budget
@@ -98,8 +103,10 @@ pub type Keeper {
       + 4 * @folder.longest_cycle * (@max_line_bytes + 38)
       + 16
       + 2 * @remains.held_weight
-  claim 0 <= @remains.held_weight <= @options.most_held()
-  claim @folder.log.has_sources() or (@sources.is_empty() and @remains.held_weight == 0)
+  claim 0 <= @remains.held_weight <= @options.most_held() + @options.start_up_weight()
+  claim @folder.log.has_sources()
+    or (@sources.is_empty() and @remains.held_weight <= @options.start_up_weight())
+  claim @remains.first_lines <= @options.first_lines
 
 export fn Keeper.new(options: Options) -> Keeper fails BadOption {
   claim succeeds == options.are_in_range()
@@ -281,5 +288,6 @@ spec fn Keeper.is_small(self) -> Bool {
     <= 6 * @options.budget
       + 4 * @options.longest_cycle * (@max_line_bytes + 38)
       + 16
+      + 3 * @options.start_up_weight()
       + if @folder.log.has_sources() { 3 * @options.most_held() } else { 0 }
 }

@@ -88,7 +88,10 @@ pub fn Remains.trimmed(
   claim newest_error(result.pieces) == newest_error(@pieces)
   claim total_weight(result.pieces)
     <= usual_weight(budget) + 2 * result.held_weight + if is_flooded { 2 * budget } else { 0 }
-  claim 0 <= result.held_weight <= 3 * budget * trails.lead_ups.size
+  claim 0
+    <= result.held_weight
+    <= 3 * budget * trails.lead_ups.size + if @first_lines > 0 { budget / 4 } else { 0 }
+  claim result.first_lines <= @first_lines
   claim if result.has_lost_code { @has_lost_code or has_too_many_codes(@pieces, budget) }
   claim is_fair_cut(result.pieces, result.has_lost_code, self)
 

@@ -19,6 +19,13 @@ pub fn hold_start_up(
 ) -> i128 {
   proved require is_kept.size == pieces.size and every at in rows { at < pieces.size }
   proved require every at in latest { at < pieces.size }
+  claim is_kept.size == pieces.size and 0 <= result <= weight_at(pieces, rows)
+  claim chosen_weight(pieces, is_kept) == chosen_weight(pieces, old is_kept) + result
+  claim every at in 0..pieces.size {
+    is_kept[at]
+      == ((old is_kept)[at]
+        or (rows.has(at) and (not has_lost_code or not is_error(pieces[at]) or latest.has(at))))
+  }
 
   if rows.is_empty() { return 0 }
 
