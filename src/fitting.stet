@@ -43,11 +43,7 @@ pub fn Remains.weight(self) -> i128 {
   claim result == total_weight(@pieces)
 
   var weight: i128 = 0
-  for at, piece in @pieces {
-    invariant weight == total_weight(@pieces[..at])
-
-    weight += piece.weight()
-  }
+  for piece in @pieces { weight += piece.weight() }
 
   weight
 }
