@@ -71,6 +71,7 @@ constants. The library doesn't remove secrets from lines.
 | `longest_cycle` | 32 | The most lines in a repeating group, or 0 to fold nothing. Time and memory grow with it. |
 | `matching` | `logkeeper_Matching_ignoring_numbers` | Lines that differ only in times, counts or hex ids are repeats. `logkeeper_Matching_exact` compares those too. Neither looks at all of a line that's cut. |
 | `max_sources` | 256 | The most sources that may be open, and at least 1. One more ends the source whose last line is oldest. |
+| `first_lines` | 0 | Lines 1 to this are the start-up lines, such as the version and the settings. They're favored however many lines follow, in up to an eighth of the budget. |
 
 ## Follow a request
 
@@ -105,13 +106,18 @@ While one example of every code fits:
 
 1. The latest example of each error code.
 2. The first example of each.
-3. The context of those, and the last `lines_before` lines of the log. These all shrink from the
+3. The start-up rows, earliest first.
+4. The context of those examples, and the last `lines_before` lines of the log. These all shrink from the
    outside in, the oldest first. Then a whole round for each fold among them.
-4. The neighboring lines of those examples that have a source, in the same way.
-5. The other examples, each with its context, newest first.
-6. The other lines, newest first.
+5. The neighboring lines of those examples that have a source, in the same way.
+6. The other examples, each with its context, newest first.
+7. The other lines, newest first.
 
 A run of lines among the first two is shown if it's shorter than the gap marker that would replace it.
+
+The start-up rows are those of lines 1 to `first_lines`, whichever call added them, and of any fold that begins
+among them. With their line endings, they're favored for up to an eighth of the budget, rounded down. The first
+that would go over that, and those after it, are treated like any other rows. Being one gives a line no context.
 
 If even the first item doesn't fit, the excerpt says `[too many error codes: some may have no example]`,
 and the order is:
@@ -121,8 +127,10 @@ and the order is:
    that of the most recent error, nearest lines first. Then the last `lines_before` lines of the log, newest
    first. Then that of each other error that's shown, newest first. An error in a context is only shown if
    it's the latest example of its code.
-3. The latest example of each other code. Those in the middle of the log go first.
-4. Other ordinary lines, in the order of the first list. The neighbors of an error with a source are among these.
+3. The start-up rows, earliest first, which take nothing from the quarter. An error among them is also only
+   shown if it's the latest example of its code.
+4. The latest example of each other code. Those in the middle of the log go first.
+5. Other ordinary lines, in the order of the first list. The neighbors of an error with a source are among these.
 
 That context stays however many ordinary lines follow it. It never causes the warning.
 
@@ -143,6 +151,8 @@ A line with a source takes up to twice as long, or about 3 times in a flood of c
 the process takes under 5 MB with 64 sources open and under 10 MB with 256, when an excerpt takes up to 4 times
 as long. A million open sources of one line each take about 1 GB, and their excerpt 1 to 2 s. If more than two budgets
 are held, trims are longer and that much rarer.
+
+Start-up lines add little memory, and up to 15% to a line's time, however large `first_lines` is.
 
 ## What's proved
 
@@ -166,13 +176,17 @@ That of a `stet build` lists none as proved, since a build runs no proofs.
   code. If it has the warning, no code has two examples, and one that stays is its code's latest.
 - **A code only goes when there are too many.** The warning only appears if, at some point in the log,
   an excerpt of nothing but each code's latest example and the gaps between them would have been over
-  the budget. So neither context nor a held lead-up costs a code while they've always fitted. Even with the
-  warning, the most recent error is shown.
+  the budget. So no context, held lead-up or start-up line costs a code while they've always fitted. Even with
+  the warning, the most recent error is shown.
 - **What's stored.** After any call it's at most 6 budgets, 4 × `longest_cycle` lines of the longest
-  kind, and 16 bytes. That counts a line as its text and 8 bytes, and a fold or a gap as 8. If any line
-  has had a source, add 9 budgets for each of `max_sources` + 4 × `longest_cycle` lead-ups, since an ended source's
+  kind, and 16 bytes. That counts a line as its text and 8 bytes, and a fold or a gap as 8. If `first_lines`
+  isn't 0, add three quarters of a budget. If any line has had a source, add 9 budgets for each of
+  `max_sources` + 4 × `longest_cycle` lead-ups, since an ended source's
   is held while its last line may yet be folded. This leaves out the copies that the newest lines are compared
   by, and the record of which lines are each source's. The real memory is several times what's stored, and is only tested.
+- **The start-up rows.** Until a gap comes among them, the rows that are picked as start-up rows are just those
+  that begin among the first lines and end within the eighth. With a `first_lines` of 0, none is picked. That they
+  then last through the trims and reach the excerpt is only tested.
 - **No crash or hang.** Adding a line, ending a source and asking for an excerpt always end. No call with valid arguments
   panics, until the line count passes 2^56.
 
@@ -184,6 +198,8 @@ and that the C caller keeps the rules at the top of the header.
 - That first examples and lead-ups get the room in the order above. tests/order.tests checks it on random logs.
 - That a source's lead-up is held and shown, when a source ends, and that a held error pushes out no other example.
   tests/sources.tests has exact cases, and the random logs of the order, the quarter and the promises have sources too.
+- That start-up rows are shown in their place in each order, and cost no first example and none of the quarter.
+  tests/start_up.tests has exact cases, and the random logs run both with start-up lines and without.
 - That an excerpt with the warning has its context, and that this keeps to a quarter of the budget.
   tests/flood.tests has exact cases, and tests/quarter.tests and tests/order.tests check random logs.
 - That no code or first example goes if writing out short lines in place of gap markers would make room.
