@@ -156,37 +156,35 @@ Start-up lines add little memory, and up to 15% to a line's time, however large 
 
 ## What's proved
 
-These hold for any sequence of calls, and any bytes. The claims start at the exports in logkeeper.stet,
-and compare the excerpt's text with the whole log. The header of a release lists them all as proved.
-That of a `stet build` lists none as proved, since a build runs no proofs.
+These hold for any sequence of calls, and any bytes. They're claims on the exports in logkeeper.stet, and
+compare the excerpt's text with the whole log. The header of a release lists them as proved.
+That of a `stet build` doesn't, since a build runs no proofs.
 
-- **The budget.** The text is never larger than the budget in the options. Each candidate is measured,
-  and the one to fall back on is proved to fit. Options are refused only if they're out of range.
+- **The budget.** The text is never larger than the budget in the options.
+- **The options.** They're refused only if one is below its minimum, or the budget or a count is above 2^56.
 - **The counts.** The text is a header, perhaps the warning, and then one row for each shown line, fold
   and gap, in the log's order. The rows cover every line once, and the header has their totals. Each gap
   and fold has the right counts of lines and errors for where it stands. The fields beside the text
   agree with it, though the order of `error_codes` is only tested.
-- **The lines.** A shown line has the number, the source, the code and the text that it was added with, after
-  escaping and cutting. It has no ASCII control character but tab, so it can't pass for two rows. Printable
-  ASCII that fits is left as it is.
+- **The lines.** A shown line has the number, the source and the code that it was added with. It has no ASCII
+  control character but tab, so it can't pass for two rows. If it's all printable ASCII and short enough not to
+  be cut, its text is unchanged. What's shown of any other line's text is only tested.
 - **The folds.** Each folded line has the same code and source id as the line one round earlier, and a whole round
-  is shown just before the fold or just after. With exact matching, the two lines have the same text after
-  escaping and cutting. Which lines match when numbers are ignored is only tested.
-- **The examples.** Unless the text has the warning, it has the latest example in the whole log of every
-  code. If it has the warning, no code has two examples, and one that stays is its code's latest.
+  is shown just before the fold or just after. With exact matching, the two lines would be shown with the same
+  text. Which lines match when numbers are ignored is only tested.
+- **The examples.** Without the warning, the text has the latest example of every code in the log. With it,
+  the most recent error is still shown, no code has two examples, and each example is its code's latest.
 - **A code only goes when there are too many.** The warning only appears if, at some point in the log,
-  an excerpt of nothing but each code's latest example and the gaps between them would have been over
-  the budget. So no context, held lead-up or start-up line costs a code while they've always fitted. Even with
-  the warning, the most recent error is shown.
-- **What's stored.** After any call it's at most 6 budgets, 4 × `longest_cycle` lines of the longest
-  kind, and 16 bytes. That counts a line as its text and 8 bytes, and a fold or a gap as 8. If `first_lines`
-  isn't 0, add three quarters of a budget. If any line has had a source, add 9 budgets for each of
-  `max_sources` + 4 × `longest_cycle` lead-ups, since an ended source's
-  is held while its last line may yet be folded. This leaves out the copies that the newest lines are compared
-  by, and the record of which lines are each source's. The real memory is several times what's stored, and is only tested.
-- **The start-up rows.** Until a gap comes among them, the rows that are picked as start-up rows are just those
-  that begin among the first lines and end within the eighth. With a `first_lines` of 0, none is picked. That they
-  then last through the trims and reach the excerpt is only tested.
+  an excerpt of nothing but each code's latest example and the gap markers between them would have been over
+  the budget. Until then, no context, held lead-up or start-up line costs a code.
+- **What's stored** is limited by the options alone. A line counts as its text and 8 bytes, and a fold or a gap as 8.
+  - The limit is 6 budgets, plus 4 × `longest_cycle` lines of the greatest length, plus 16 bytes.
+  - If `first_lines` isn't 0, add three quarters of a budget.
+  - If any line has had a source, add 9 × (`max_sources` + 4 × `longest_cycle`) budgets. With the default
+    options that's 3,456 budgets, far more than was measured under Cost.
+
+  This isn't a limit on real memory, which is several times what's stored, and is only tested. It leaves out the
+  record of each source, and the copies of the newest lines that are kept to find repeats.
 - **No crash or hang.** Adding a line, ending a source and asking for an excerpt always end. No call with valid arguments
   panics, until the line count passes 2^56.
 
@@ -198,7 +196,9 @@ and that the C caller keeps the rules at the top of the header.
 - That first examples and lead-ups get the room in the order above. tests/order.tests checks it on random logs.
 - That a source's lead-up is held and shown, when a source ends, and that a held error pushes out no other example.
   tests/sources.tests has exact cases, and the random logs of the order, the quarter and the promises have sources too.
-- That start-up rows are shown in their place in each order, and cost no first example and none of the quarter.
+- That the start-up rows which `first_lines` asks for are kept and shown, in their place in each order, and cost no
+  first example and none of the quarter. The step that picks the rows within the eighth is proved by itself, but
+  the proofs would allow a keeper that ignored the option.
   tests/start_up.tests has exact cases, and the random logs run both with start-up lines and without.
 - That an excerpt with the warning has its context, and that this keeps to a quarter of the budget.
   tests/flood.tests has exact cases, and tests/quarter.tests and tests/order.tests check random logs.
