@@ -33,6 +33,13 @@ pub fn Server.report_error(edit self, code: Int, width: Int = 0) {
   @keeper.add_error(code, "no space left on the journal disk".pad_end(width, 'z'))
 }
 
+pub fn Server.burst(edit self, count: Int) {
+  for _ in 0..count {
+    word = @next_word()
+    @keeper.add_error(28, "no space left for {word}")
+  }
+}
+
 fn after_flood(count: Int, options: Options) -> Server {
   var server = server_with(options)
   server.flood(count)
@@ -281,4 +288,17 @@ test "a gap after an error is charged to the quarter" {
   server.work(10, width: 240)
   server.report_error(7)
   expect ordinary_lines(server.keeper.excerpt()) == beyond_gap
+}
+
+test "a burst of any length has the lines that led up to it" {
+  set_time_limit(120s)
+  count = each(21, 100_000)
+  var server = after_flood(3000, Options { budget: 65_536 })
+  server.work(5000)
+  server.burst(count)
+  server.work(5000)
+  excerpt = server.keeper.excerpt()
+  expect excerpt.may_lack_codes and shows(excerpt, 7981, 8000)
+  expect shows(excerpt, 8000 + count, 8003 + count)
+  expect excerpt.error_codes.count(code => code == 28) == 1 and excerpt.error_codes.size >= 750
 }

@@ -313,6 +313,27 @@ test "earlier examples in a lead-up don't cost it the lines that the warning wou
   expect server.shown_among(span(1, 20)) == span(1, 5)
 }
 
+test "with the warning, a source's burst has the lines that led up to it" {
+  var server = server_with(Options { budget: 65_536 })
+  server.flood(3000)
+  server.noise(5000)
+  for _ in 0..20 {
+    server.work(7, 1)
+    server.noise(99)
+  }
+
+  for _ in 0..21 {
+    server.keeper.add_error_from(7, 28, "no space left for {server.word()}")
+    server.lines += 1
+    server.noise(999)
+  }
+
+  server.noise(5000)
+  excerpt = server.keeper.excerpt()
+  expect excerpt.may_lack_codes and excerpt.error_codes.count(code => code == 28) == 1
+  expect server.shows(span(8001, 9901, step: 100) + [30_001])
+}
+
 test "a latest example in a lead-up is held through a flood of codes" {
   var server = server_with(Options { budget: 4096 })
   server.flood(500)
