@@ -177,3 +177,13 @@ pub fn random_log(
 
   log
 }
+
+// Makes a log in which one source, or every line, only reports errors, and those have few codes.
+pub fn random_burst(edit rng: random.Rng, options: Options, has_sources: Bool) -> List<Sent> {
+  source = if has_sources { random_source(edit rng) } else { none }
+  code_count = [1, 1, 3, 15][rng.below(4)]
+  random_log(edit rng, [5, 40, 300][rng.below(3)], options, has_sources).map(sent => {
+    is_error = source is none or sent.source == source
+    Sent { ..sent, code: if is_error { sent.shape.size % code_count } else { none } }
+  })
+}

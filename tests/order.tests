@@ -13,8 +13,7 @@ const favored_neighbor = 5
 const other_example_or_context = 6
 const other_line = 7
 
-// One line, or one fold, which has a period. Only a line has a row size. An error lists the steps
-// on each side of its context, nearest first.
+// One line, or one fold, which has a period. Only a line has a row size.
 pub data Step {
   at: Int,
   period: Int?,
@@ -22,9 +21,13 @@ pub data Step {
   weight: Int,
   row_size: Int = 0,
   is_start_up: Bool = false,
-  before: List<Int> = [],
-  after: List<Int> = [],
+  // The sources of its lines, and of its ordinary lines, by the lines that opened them.
+  openers: List<Int?> = [],
+  ordinary_openers: List<Int?> = [],
 }
+
+// The steps on each side of an error, nearest first.
+pub data Context { before: List<Int>, after: List<Int> }
 
 pub fn excerpt_of(log: [Sent], options: Options) -> Excerpt {
   var keeper = Keeper.new(options)
@@ -53,22 +56,49 @@ pub fn steps_of(log: [Sent], options: Options) -> List<Step> {
     steps[at].is_start_up = steps[at].at < options.first_lines and 8 * size <= options.budget
   }
 
-  add_contexts(edit steps, openers_of(log, options), options)
+  add_openers(edit steps, log, options)
   steps
 }
 
-fn add_contexts(edit steps: [Step], openers: [Int?], options: Options) {
-  starts = steps.map(step => step.at) + [openers.size]
-  for at in 0..steps.size {
-    if steps[at].code is none { continue }
-    opener = openers[starts[at]]
-    own = List.filled_by(steps.size, each => each).filter(each => {
-      opener is none or openers[starts[each]..starts[each + 1]].has(opener)
-    })
-
-    steps[at].before = own.filter(each => each < at).last_items(options.lines_before).reversed()
-    steps[at].after = own.filter(each => each > at).first_items(options.lines_after)
+fn add_openers(edit steps: [Step], log: [Sent], options: Options) {
+  openers = openers_of(log, options)
+  ends = steps[1..].map(step => step.at) + [log.size]
+  for at, edit step in steps {
+    for line in step.at..ends[at] {
+      step.openers.push_unique(openers[line])
+      if log[line].code is none { step.ordinary_openers.push_unique(openers[line]) }
+    }
   }
+}
+
+// Returns the context of the error at `error`, or of the log's end. A hidden step is only a line of
+// it if there's more to that than errors.
+pub fn context_of(steps: [Step], error: Int, options: Options, is_hidden: [Bool] = []) -> Context {
+  opener = if error < steps.size { steps[error].openers[0] } else { none }
+  var context = Context { before: [], after: [] }
+  for (direction, count) in [(-1, options.lines_before), (1, options.lines_after)] {
+    edit side = if direction < 0 { context.before } else { context.after }
+    var at = error + direction
+    while side.size < count and steps.get(at) is some(step) {
+      openers = if is_hidden.get(at) == true { step.ordinary_openers } else { step.openers }
+      if openers.any(each => opener is none or each == opener) { side.push(at) }
+      at += direction
+    }
+  }
+
+  context
+}
+
+// Returns whether the warning hides each step, if the errors from `end` on are yet to come. It
+// hides each error but its code's latest, and each fold that this leaves with no whole round.
+pub fn hidden_by_warning(steps: [Step], end: Int) -> List<Bool> {
+  var is_hidden = List.filled(steps.size, false), codes = Set<Int>()
+  for at, step in reverse steps {
+    if step.code is some(code) { is_hidden[at] = at >= end or not codes.add(code) }
+    if step.period is some(period) { is_hidden[at] = is_hidden[at + 1..at + 1 + period].has(true) }
+  }
+
+  is_hidden
 }
 
 pub fn presence_of(steps: [Step], contents: Contents) -> List<Bool> {
@@ -83,9 +113,9 @@ fn promote(edit priorities: [Int], start: Int, end: Int, priority: Int) {
   }
 }
 
-fn promote_context(edit priorities: [Int], error: Step, priority: Int) {
-  for at in error.before { promote(edit priorities, at, at + 1, priority) }
-  for at in error.after { promote(edit priorities, at, at + 1, priority) }
+fn promote_context(edit priorities: [Int], context: Context, priority: Int) {
+  for at in context.before { promote(edit priorities, at, at + 1, priority) }
+  for at in context.after { promote(edit priorities, at, at + 1, priority) }
 }
 
 fn with_start_up(take priorities: List<Int>, steps: [Step]) -> List<Int> {
@@ -108,7 +138,7 @@ fn priorities_of(steps: [Step], options: Options) -> List<Int> {
     is_favored = at == first[code] or at == latest[code]
     context = if is_favored { favored_context } else { other_example_or_context }
     promote(edit priorities, at, at + 1, context)
-    promote_context(edit priorities, step, context)
+    promote_context(edit priorities, context_of(steps, at, options), context)
     if is_favored {
       start = at - options.lines_before
       promote(edit priorities, start, at + 1 + options.lines_after, favored_neighbor)
@@ -167,15 +197,24 @@ fn crowded_priority(steps: [Step], options: Options) -> Int {
   crowded
 }
 
+// Returns the steps in the context of the log's end, and of each error that's shown.
+fn in_context_with_warning(steps: [Step], is_present: [Bool], options: Options) -> Set<Int> {
+  is_hidden = hidden_by_warning(steps, steps.size)
+  var in_context = Set<Int>()
+  for at in 0..=steps.size {
+    if at < steps.size and (steps[at].code is none or not is_present[at]) { continue }
+    context = context_of(steps, at, options, is_hidden)
+    in_context.extend(context.before + context.after)
+  }
+
+  in_context
+}
+
 // While a stored code is left out, the only other lines are start-up lines, and context in a
 // quarter of the budget.
 fn check_only_context_displaces_codes(steps: [Step], is_present: [Bool], options: Options) {
   var priorities = List.filled(steps.size, other_line)
-  promote(edit priorities, steps.size - options.lines_before, steps.size, favored_context)
-  for at, step in steps {
-    if step.code is none or not is_present[at] { continue }
-    promote_context(edit priorities, step, favored_context)
-  }
+  for at in in_context_with_warning(steps, is_present, options) { priorities[at] = favored_context }
 
   promote_rounds(edit priorities, steps)
   var context_size = 0
@@ -200,12 +239,10 @@ fn check_start_up_displaces_codes(steps: [Step], is_present: [Bool], options: Op
 
   if is_whole { return }
 
-  var in_context = Set<Int>(), errors = List<Int>()
+  var in_context = in_context_with_warning(steps, is_present, options), errors = List<Int>()
   for at, step in steps {
-    if at >= steps.size - options.lines_before { in_context.add(at) }
     if not is_present[at] { continue }
     if step.code is not none { errors.push(at) }
-    in_context.extend(step.before + step.after)
     if step.period is some(period) {
       for line in at - period..=at + period { in_context.add(line) }
     }

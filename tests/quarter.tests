@@ -2,8 +2,8 @@
 
 import logkeeper { Options }
 import random
-import ./logs { Sent, random_log, random_options }
-import ./order { Step, excerpt_of, presence_of, steps_of }
+import ./logs { Sent, random_burst, random_log, random_options }
+import ./order { Context, Step, context_of, excerpt_of, hidden_by_warning, presence_of, steps_of }
 import ./promises { read_back }
 
 // No fold marker or gap marker is longer than this in these logs.
@@ -12,21 +12,20 @@ const header_and_warning_size = 110
 
 // Goes through the whole log's contexts, and lists what's owed until the quarter might have run
 // out.
-type Ledger { steps: List<Step>, can_show: List<Bool>, room: Int, owed: Set<Int> = Set() }
+type Ledger {
+  steps: List<Step>,
+  options: Options,
+  is_hidden: List<Bool>,
+  room: Int,
+  owed: Set<Int> = Set(),
+}
 
 // The errors from `end` on are yet to come.
-fn Ledger.new(steps: [Step], end: Int, room: Int) -> Ledger {
-  var latest = Map<Int, Int>()
-  for at, step in steps[..end] {
-    if step.code is some(code) { latest[code] = at }
-  }
-
-  can_show = List.filled_by(steps.size, at => {
-    if steps[at].code is some(code) { latest.get(code) == at } else { steps[at].period is none }
-  })
-
-  Ledger { steps, can_show, room }
+fn Ledger.new(steps: [Step], options: Options, end: Int, room: Int) -> Ledger {
+  Ledger { steps, options, is_hidden: hidden_by_warning(steps, end), room }
 }
+
+fn Ledger.can_show(self, at: Int) -> Bool { @steps[at].period is none and not @is_hidden[at] }
 
 fn Ledger.owe(edit self, at: Int, markers: Int) {
   if @owed.has(at) { return }
@@ -34,7 +33,8 @@ fn Ledger.owe(edit self, at: Int, markers: Int) {
   if @room >= 0 { @owed.add(at) }
 }
 
-fn Ledger.owe_context(edit self, error: Int, before: [Int], after: [Int]) {
+fn Ledger.owe_context(edit self, error: Int) {
+  Context { before, after } = context_of(@steps, error, @options, @is_hidden)
   var folds = List<(Int, Int)>()
   for passed in 0..max(before.size, after.size) {
     for side in [before, after] {
@@ -42,9 +42,9 @@ fn Ledger.owe_context(edit self, error: Int, before: [Int], after: [Int]) {
       if @steps[at].period is some(period) {
         @room -= 2 * marker_size
         folds.push((at, period))
-      } else if @can_show[at] {
+      } else if @can_show(at) {
         nearer = if passed == 0 { error } else { side[passed - 1] }
-        is_beside = (at - nearer).abs() == 1 and (nearer == error or @can_show[nearer])
+        is_beside = (at - nearer).abs() == 1 and (nearer == error or @can_show(nearer))
         @owe(at, markers: if is_beside { 0 } else { 1 })
       }
     }
@@ -52,7 +52,7 @@ fn Ledger.owe_context(edit self, error: Int, before: [Int], after: [Int]) {
 
   // A fold needs a whole round. If the first can be shown, so can the last.
   for (at, period) in folds {
-    if @can_show[at + 1..at + 1 + period].has(false) { continue }
+    if @is_hidden[at] { continue }
     has_first_round = every line in at - period..at { @owed.has(line) }
     if not has_first_round {
       without_round = copy @owed
@@ -68,12 +68,12 @@ fn Ledger.owe_context(edit self, error: Int, before: [Int], after: [Int]) {
 
 // Returns whether, before the log's last error, the contexts of `error` and those after it ever
 // needed more than the half budget that's stored for them. What went then doesn't come back.
-fn was_crowded(steps: [Step], error: Int, budget: Int) -> Bool {
+fn was_crowded(steps: [Step], error: Int, options: Options) -> Bool {
   errors = List.filled_by(steps.size, at => at)[error..].filter(at => steps[at].code is not none)
   for count in 2..errors.size {
-    var ledger = Ledger.new(steps, errors[count], budget / 2)
+    var ledger = Ledger.new(steps, options, errors[count], options.budget / 2)
     for at in reverse errors[..count] {
-      if ledger.can_show[at] { ledger.owe_context(at, steps[at].before, steps[at].after) }
+      if ledger.can_show(at) { ledger.owe_context(at) }
     }
 
     if ledger.room < 0 { return true }
@@ -99,6 +99,7 @@ test "context is shown as far as the quarter allows, however long ago it was log
     .map(sent => Sent { ..sent, code: none })
   log += flood(edit rng, options)
   log += random_log(edit rng, [10, 60, 400][rng.below(3)], options, has_sources)
+  if rng.below(2) == 0 { log += random_burst(edit rng, options, has_sources) }
   quiet = random_log(edit rng, [0, 100, 1000][rng.below(3)], options, has_sources)
   log += quiet.map(sent => Sent { ..sent, code: none })
 
@@ -107,16 +108,15 @@ test "context is shown as far as the quarter allows, however long ago it was log
   is_present = presence_of(steps, read_back(excerpt, log))
   expect excerpt.may_lack_codes
 
-  var ledger = Ledger.new(steps, steps.size, options.budget / 4)
+  var ledger = Ledger.new(steps, options, steps.size, options.budget / 4)
   latest = List
     .filled_by(steps.size, at => at)
-    .filter(at => { steps[at].code is not none and ledger.can_show[at] })
+    .filter(at => { steps[at].code is not none and ledger.can_show(at) })
 
   newest = latest[latest.size - 1]
   ledger.owed.add(newest)
-  ledger.owe_context(newest, steps[newest].before, steps[newest].after)
-  last_steps = List.filled_by(min(options.lines_before, steps.size), at => steps.size - 1 - at)
-  ledger.owe_context(steps.size, last_steps, [])
+  ledger.owe_context(newest)
+  ledger.owe_context(steps.size)
 
   // The last codes to get in may have no room for context, so this stops at those that might not
   // fit in the other three quarters. Each comes after one more of the oldest.
@@ -129,8 +129,8 @@ test "context is shown as far as the quarter allows, however long ago it was log
     if room < 0 { break }
     expect is_present[latest[pair]] and is_present[error]
     for_newer = copy ledger.owed
-    ledger.owe_context(error, steps[error].before, steps[error].after)
-    if ledger.owed.any(at => not is_present[at]) and was_crowded(steps, error, options.budget) {
+    ledger.owe_context(error)
+    if ledger.owed.any(at => not is_present[at]) and was_crowded(steps, error, options) {
       ledger.owed.retain(at => is_present[at] or for_newer.has(at))
     }
   }
