@@ -13,8 +13,8 @@ None.
    my start-up lines, and then what led up to the errors. Once they don't, I get my most recent error,
    then context in up to a quarter of my budget, then my start-up lines, and then the other codes.
 7. However long my server runs and whatever it logs, the library doesn't crash it or keep growing.
-8. However many codes came earlier, an excerpt with the warning shows what led up to my most recent
-   error, as far as a quarter of my budget allows.
+8. With the warning, I see what led up to my most recent error, whatever came before it, as far as a
+   quarter of my budget allows.
 9. I never lose an error code to context while all my codes have fitted. Context never causes the warning.
 10. However much the others log, an open source that fails gets its own lead-up, as far as my budget allows.
     Holding it never costs a code or a first example, or causes the warning.
@@ -51,8 +51,9 @@ None.
   shown or replaced by a gap marker, whichever is shorter.
 - Once the keeper has had to forget a code altogether, every later excerpt has the warning and at most
   one example of each code, even if the forgotten code comes back.
-- With the warning, an error line in a context is shown only if it's its code's latest example. Otherwise
-  it's counted in a gap, and the context goes on beyond it.
+- With the warning, a fold of nothing but errors is one line of a context if it can be shown, and otherwise
+  none. For an error with a source, that goes by the source's own lines in the fold.
+- An error that the keeper has had to forget is no line of a context either, even if it was its code's latest.
 - The quarter is charged for each row in a context but the most recent error's, and for each gap marker
   that those rows add. A marker that they do away with isn't paid back.
 - In the quarter, a row that doesn't fit ends that side of its context. If that's the context of an error
@@ -64,7 +65,7 @@ None.
 - Folding goes by a source's id, so a fold can cover several sources that had that id in turn.
 - A lead-up is held for up to a budget of rows: the source's own lines, nearest first, and then a round for
   each fold among them. Once a code has been forgotten, only latest examples are held among its errors.
-  If its errors use up that budget, a quarter's worth of its ordinary lines is still held, for the warning.
+  However many errors it has, its last `lines_before` ordinary lines are also held, in up to a quarter.
 - An error that was only stored because it's in a held lead-up never takes the place of a dropped first
   example. With the warning, it comes after the other codes, unless it's in a context.
 - In the quarter, a source's row pays for the marker between it and the context nearer its error, even if

@@ -126,7 +126,8 @@ and the order is:
 2. Context, in up to a quarter of the budget, counting its rows and the markers that they add. First comes
    that of the most recent error, nearest lines first. Then the last `lines_before` lines of the log, newest
    first. Then that of each other error that's shown, newest first. An error in a context is only shown if
-   it's the latest example of its code.
+   it's the latest example of its code. Any other is counted in a gap, and isn't one of `lines_before` or
+   `lines_after`, so a burst of any length has the lines that led up to it.
 3. The start-up rows, earliest first, which take nothing from the quarter. An error among them is also only
    shown if it's the latest example of its code.
 4. The latest example of each other code. Those in the middle of the log go first.

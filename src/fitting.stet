@@ -103,10 +103,9 @@ pub fn Remains.trimmed(
   has_lost_code = @has_lost_code or count < ranking.essential.size
   start_up = StartUp.find(@pieces, @first_lines, budget)
   var kept = copy order[..count]
+  flood = Flood.new(@pieces, ranking.essential, start_up.rows, trails, context, budget)
   if is_flooded {
-    wanted =
-      Flood.new(@pieces, ranking.essential, start_up.rows, trails, context, budget).to_store()
-    more = unmarked(wanted, marked(kept, @pieces.size))
+    more = unmarked(flood.to_store(), marked(kept, @pieces.size))
     kept.extend(more[..count_within(@pieces, more, budget)])
   }
 
@@ -115,8 +114,15 @@ pub fn Remains.trimmed(
   prove is_wanted == mask_of(kept, @pieces.size)
 
   var is_kept = copy is_wanted
-  var held_weight =
-    hold_lead_ups(@pieces, trails.lead_ups, ranking.essential, has_lost_code, budget, edit is_kept)
+  var held_weight = hold_lead_ups(
+    @pieces,
+    trails.lead_ups,
+    context.before,
+    flood.can_show,
+    has_lost_code,
+    budget,
+    edit is_kept,
+  )
   held_weight += hold_start_up(
     @pieces,
     start_up.rows,

@@ -9,7 +9,7 @@ import ./pieces {
 import ./ranking { Context, starts_with_newest_error }
 import ./report { Report, render }
 import ./sizes { gap_size, row_size }
-import ./trails { Covered, Step, Trails, Window }
+import ./trails { Covered, Trails, Window }
 
 // A log whose codes don't all fit.
 pub type Flood {
@@ -25,13 +25,21 @@ pub type Flood {
   totals: List<Tally>,
   // Whether each piece is a line that may be shown: an ordinary one, or a latest example.
   is_allowed: List<Bool>,
+  // Whether each piece is such a line, or a fold with a whole round of them.
+  pub readonly can_show: List<Bool>,
+  // A running count of the errors that may be shown, up to each piece and the end, and up to each
+  // step of the trails. A fold of them counts as one. These add to the ordinary lines of a context.
+  errors_in_log: List<Size>,
+  errors_in_trails: List<Size>,
 }
   claim line_count(@pieces) <= max_lines and @trails.are_among(@pieces)
   claim @totals.size == @pieces.size + 1 and @is_allowed.size == @pieces.size
+  claim @can_show.size == @pieces.size and @errors_in_log.size == @pieces.size + 1
+  claim @errors_in_trails.size == @trails.steps.size + 1
   claim has_no_earlier_example(@latest, @pieces) and starts_with_newest_error(@latest, @pieces)
   claim has_no_earlier_example(@start_up, @pieces)
   claim every at in 0..@pieces.size {
-    if @is_allowed[at] { is_no_earlier_example(@pieces, at) }
+    if @can_show[at] { is_no_earlier_example(@pieces, at) }
   }
 
 pub spec fn has_no_earlier_example(positions: [Size], pieces: [Piece]) -> Bool {
@@ -62,7 +70,40 @@ pub fn Flood.new(
   var is_allowed = pieces.map(piece => piece is :shown(line) and line.error_code is none)
   for at in latest { is_allowed[at] = true }
   start_up = start_up_rows.filter(at => is_allowed[at] or pieces[at] is :folded(_))
-  Flood { pieces, latest, start_up, trails, context, budget, totals, is_allowed }
+  can_show = List.filled_by(pieces.size, at => {
+    is_allowed[at] or side_of_round(pieces, is_allowed, at) is not none
+  })
+
+  Flood {
+    pieces,
+    latest,
+    start_up,
+    trails,
+    context,
+    budget,
+    totals,
+    is_allowed,
+    can_show,
+    errors_in_log: running_count(
+      List.filled_by(pieces.size, at => can_show[at] and pieces[at].tally().steps == 0)
+    ),
+    errors_in_trails: running_count(
+      trails.steps.map(step => can_show[step.at] and not step.is_ordinary)
+    ),
+  }
+}
+
+// Returns how many are marked before each position, and before the end.
+fn running_count(is_marked: [Bool]) -> List<Size> {
+  claim result.size == is_marked.size + 1
+
+  var counts: List<Size> = [0], count: Size = 0
+  for each in is_marked {
+    if each { count += 1 }
+    counts.push(count)
+  }
+
+  counts
 }
 
 // Returns an excerpt with the warning, or none if there's no context or start-up row to show. The
@@ -113,16 +154,31 @@ pub fn Flood.to_store(self) -> List<Size> {
   // The end of the log will be other lines by then, which may leave more room for the errors.
   for_errors = @favored(with_end: false)
 
-  // The next line may be an error. How much of its lead-up will fit isn't known, since it may take
-  // the place of an example there.
-  var lead_up = Share.new(self, Size.largest())
-  _ = lead_up.take_context(@window(@pieces.size))
+  // The next line may be an error. How much of its lead-up will fit isn't known, nor how far back
+  // it will go, since the examples there may be hidden by then.
+  var lead_up = Share.new(self, room: none)
+  _ = lead_up.take_context(@widest_window(@pieces.size))
 
-  // If a code comes again, the room that its context had goes to older errors.
-  in_reserve = lead_up.order + @context_of(@latest, @budget / 2, with_end: false)
+  // If a code comes again, the room that its context had goes to older errors, and any context that
+  // it was in reaches further.
+  for_older = @context_of(@latest, @budget / 2, with_end: false)
+  in_reserve = lead_up.order + for_older + @widest_contexts(for_older.min() else @pieces.size)
 
   // An error that's stored competes with the other codes for good, so none is kept just in case.
   for_errors + @without_errors(in_reserve)
+}
+
+// Returns all that could become context for the latest examples from `start` on, newest first.
+fn Flood.widest_contexts(self, start: Size) -> List<Size> {
+  claim has_no_earlier_example(result, @pieces)
+
+  var share = Share.new(self, room: none), covered = Covered {}
+  for at in reverse start..@pieces.size {
+    if @pieces[at].error_code() is none or not @is_allowed[at] { continue }
+    _ = share.take_context(covered.rest_of(@widest_window(at)))
+  }
+
+  share.order
 }
 
 fn Flood.without_errors(self, positions: [Size]) -> List<Size> {
@@ -222,12 +278,29 @@ spec fn Flood.has_window(self, window: Window) -> Bool {
     }
 }
 
-// The end of the log has a window too, as if an error came next.
+// The end of the log has a window too, as if an error came next. A hidden error is no line of it.
 fn Flood.window(self, error: Size) -> Window {
   proved require error <= @pieces.size
   claim @has_window(result)
 
-  if @trails.window(error) is some(window) { return window }
+  widest = @widest_window(error)
+  number = @stop(widest.trail, widest.error).number
+  too_far = (widest.error - widest.start).partition_point(
+    index => number - @stop(widest.trail, widest.start + index).number > @context.before
+  )
+  next = min(widest.error + 1, widest.end)
+  after = (widest.end - next).partition_point(
+    index => @stop(widest.trail, next + index).number - number <= @context.after
+  )
+  Window { ..widest, start: widest.start + too_far, end: next + after }
+}
+
+// Returns what that window would be if every other error were hidden.
+fn Flood.widest_window(self, error: Size) -> Window {
+  proved require error <= @pieces.size
+  claim @has_window(result) and result.start <= result.error
+
+  if @trails.widest_window(error) is some(window) { return window }
 
   next = min(error + 1, @pieces.size)
   start = error.partition_point(at => @distance(at, error) > @context.before)
@@ -237,19 +310,23 @@ fn Flood.window(self, error: Size) -> Window {
   Window { start, resume: error, error, end: next + after }
 }
 
-// Returns the step at `index` of a source's trail, or else of the whole log.
-fn Flood.step(self, trail: Size?, index: Size) -> Step {
+// The position of a piece, and a number that goes up by one for each line of a context.
+data Stop { at: Size, number: Int }
+
+// Returns the stop at `index` of a source's trail, or else of the whole log.
+fn Flood.stop(self, trail: Size?, index: Size) -> Stop {
   proved require if trail is none { index <= @pieces.size } else { index < @trails.steps.size }
   claim if trail is none { result.at == index } else { result.at < @pieces.size }
 
   if trail is none {
-    Step { at: index, number: @totals[index].steps }
-  } else {
-    @trails.steps[index]
+    return Stop { at: index, number: @totals[index].steps + @errors_in_log[index] }
   }
+
+  step = @trails.steps[index]
+  Stop { at: step.at, number: step.ordinary_number + @errors_in_trails[index + 1] }
 }
 
-// Returns how many lines of context the pieces from `start` to `end` count as.
+// Returns how many lines of context the pieces from `start` to `end` count as, without errors.
 fn Flood.distance(self, start: Size, end: Size) -> Int {
   proved require start <= @pieces.size and end <= @pieces.size
 
@@ -258,16 +335,16 @@ fn Flood.distance(self, start: Size, end: Size) -> Int {
 
 // Returns 1 if the fold at `at` has a round that may be shown after it, or else -1 if it has one
 // before it.
-fn Flood.side_of_round(self, at: Size) -> Int? {
-  proved require at < @pieces.size
+fn side_of_round(pieces: [Piece], is_allowed: [Bool], at: Size) -> Int? {
+  proved require at < pieces.size
 
-  :folded(fold) = @pieces[at] else return none
-  if @are_allowed(at + 1, fold.period) { return 1 }
-  if @are_allowed(at - fold.period, fold.period) { -1 } else { none }
+  :folded(fold) = pieces[at] else return none
+  if are_allowed(is_allowed, at + 1, fold.period) { return 1 }
+  if are_allowed(is_allowed, at - fold.period, fold.period) { -1 } else { none }
 }
 
-fn Flood.are_allowed(self, start: Int, count: Size) -> Bool {
-  0 <= start <= @pieces.size - count and not @is_allowed[start..start + count].has(false)
+fn are_allowed(is_allowed: [Bool], start: Int, count: Size) -> Bool {
+  0 <= start <= is_allowed.size - count and not is_allowed[start..start + count].has(false)
 }
 
 // Returns whether the piece at `at` has room outside the quarter.
@@ -275,8 +352,8 @@ fn Flood.is_start_up(self, at: Int) -> Bool {
   @start_up.get(@start_up.partition_point(row => row < at)) is some(row) and row == at
 }
 
-// The pieces that have been given room, in order, and the bytes that are left.
-type Share { flood: read Flood, room: Size, order: List<Size> = [], is_taken: List<Bool> }
+// The pieces that have been given room, in order, and the bytes that are left, if they're limited.
+type Share { flood: read Flood, room: Size?, order: List<Size> = [], is_taken: List<Bool> }
   claim @is_taken.size == @flood.pieces.size and has_no_earlier_example(@order, @flood.pieces)
   claim every at in 0..@is_taken.size {
     if @is_taken[at] { is_no_earlier_example(@flood.pieces, at) }
@@ -287,7 +364,7 @@ type Share { flood: read Flood, room: Size, order: List<Size> = [], is_taken: Li
       and @order.size >= old @order.size
   }
 
-fn Share.new(flood: Flood, room: Size) -> Share {
+fn Share.new(flood: Flood, room: Size?) -> Share {
   Share { flood, room, is_taken: List.filled(flood.pieces.size, false) }
 }
 
@@ -305,15 +382,15 @@ fn Share.take_context(edit self, window: Window) -> Bool {
   proved require @flood.has_window(window)
 
   order_start = @order.size
-  error = @flood.step(window.trail, window.error)
+  error = @flood.stop(window.trail, window.error)
   var start = window.resume, end = window.error + 1, is_cut_before = false, is_cut_after = false
   loop {
     decreases start + max(window.end - end, 0)
 
     has_before = start > window.start and not is_cut_before
     has_after = end < window.end and not is_cut_after
-    before: Step? = if has_before { @flood.step(window.trail, start - 1) } else { none }
-    after: Step? = if has_after { @flood.step(window.trail, end) } else { none }
+    before: Stop? = if has_before { @flood.stop(window.trail, start - 1) } else { none }
+    after: Stop? = if has_after { @flood.stop(window.trail, end) } else { none }
     if before is some(step)
         and not (after is some(other)
           and other.number - error.number < error.number - step.number) {
@@ -338,7 +415,7 @@ fn Share.take_rounds(edit self, start: Size, error: Size) -> Bool {
     fold_at = @order[position]
     :folded(fold) = @flood.pieces[fold_at] else continue
     if has_round(@flood.pieces, @is_taken, fold_at, fold.period) { continue }
-    side = @flood.side_of_round(fold_at) else continue
+    side = side_of_round(@flood.pieces, @flood.is_allowed, fold_at) else continue
     for step in 1..=fold.period {
       if not @take_piece(fold_at + side * step, error) { return false }
     }
@@ -352,13 +429,12 @@ fn Share.take_rounds(edit self, start: Size, error: Size) -> Bool {
 fn Share.take_piece(edit self, at: Size, error: Size) -> Bool {
   proved require at < @is_taken.size and error <= @is_taken.size
 
-  if at == error or @is_taken[at] { return true }
-  if not @flood.is_allowed[at] and @flood.side_of_round(at) is none { return true }
+  if at == error or @is_taken[at] or not @flood.can_show[at] { return true }
 
-  if not @flood.is_start_up(at) {
+  if @room is some(room) and not @flood.is_start_up(at) {
     cost = row_size(@flood.pieces[at], @flood.totals[at + 1].lines) + @new_gap_size(at, error)
-    if cost > @room { return false }
-    @room -= cost
+    if cost > room { return false }
+    @room = room - cost
   }
 
   @add(at)

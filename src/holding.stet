@@ -7,6 +7,7 @@ import ./pieces {
 }
 import ./room { weight_at }
 import ./sizes { row_size }
+import ./trails { LeadUp }
 
 // Marks the start-up `rows`. Once a code is lost, the only errors that it marks are the `latest`
 // examples. Returns the weight that this adds.
@@ -41,53 +42,61 @@ pub fn hold_start_up(
   weight
 }
 
-// Marks as much of each lead-up as an excerpt could show. Once a code is lost, the only errors that
-// it marks are the `latest` examples. Returns the weight that this adds. Each source adds a little,
+// Marks as much of each lead-up as an excerpt could show. Once a code is lost, it only marks
+// what the warning `can_show`. Returns the weight that this adds. Each source adds a little,
 // even if it has nothing to hold.
 pub fn hold_lead_ups(
   pieces: [Piece],
-  lead_ups: [List<Size>],
-  latest: [Size],
+  lead_ups: [LeadUp],
+  lines_before: Size,
+  can_show: [Bool],
   has_lost_code: Bool,
   budget: Size,
   edit is_kept: List<Bool>,
 ) -> i128 {
   proved require is_kept.size == pieces.size and line_count(pieces) <= max_lines and budget >= 16
-  proved require every lead_up in lead_ups {
-    every at in lead_up { at < pieces.size }
-  }
-
-  proved require every at in latest { at < pieces.size }
+  proved require can_show.size == pieces.size
+    and every lead_up in lead_ups { lead_up.is_among(pieces) }
   claim is_kept.size == pieces.size and 0 <= result <= 3 * budget * lead_ups.size
   claim chosen_weight(pieces, is_kept) <= chosen_weight(pieces, old is_kept) + result
   claim every at in 0..pieces.size {
     is_kept[at] == (old is_kept)[at]
-      or (is_kept[at] and (not has_lost_code or not is_error(pieces[at]) or latest.has(at)))
+      or (is_kept[at] and (not has_lost_code or not is_error(pieces[at]) or can_show[at]))
   }
 
   if lead_ups.is_empty() { return 0 }
 
   is_ordinary = pieces.map(piece => piece.error_code() is none)
-  is_latest = marked(latest, pieces.size)
-  can_store =
-    List.filled_by(pieces.size, at => not has_lost_code or is_ordinary[at] or is_latest[at])
+  can_store = can_show.map(each => each or not has_lost_code)
 
   var hold = Hold { pieces, numbers: line_numbers(pieces), is_kept }
   var weight: i128 = 0
   for done, lead_up in lead_ups {
     invariant 0 <= weight <= 3 * budget * done
 
-    is_whole = hold.add_lead_up(lead_up, can_store, budget)
+    nearest = nearest_steps(lead_up.all, lines_before, can_show)
+    is_whole = hold.add_lead_up(nearest, can_store, budget)
     weight += hold.weight + line_overhead
-    if is_whole { continue }
+    if is_whole and nearest.size == lead_up.all.size { continue }
 
-    // An excerpt with the warning passes over earlier examples, so its quarter may reach further.
-    _ = hold.add_lead_up(lead_up, is_ordinary, budget / 4)
+    // Any of its errors may be hidden by the time that it fails, so the quarter may reach further.
+    _ = hold.add_lead_up(lead_up.ordinary, is_ordinary, budget / 4)
     weight += hold.weight
   }
 
   is_kept = take hold.is_kept
   weight
+}
+
+// Returns the first `count` steps, and then as many more as the warning would show in place of
+// those that it hides.
+fn nearest_steps(steps: [Size], count: Size, can_show: [Bool]) -> List<Size> {
+  proved require every at in steps { at < can_show.size }
+  claim every at in result { at < can_show.size }
+
+  first = steps.first_items(count)
+  hidden = first.count(at => not can_show[at])
+  first + steps[first.size..].filter(at => can_show[at]).first_items(hidden)
 }
 
 spec fn adds_only(marks: [Bool], earlier: [Bool], is_allowed: [Bool]) -> Bool {

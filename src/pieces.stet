@@ -6,7 +6,8 @@ import ./history { Log, each_piece_is_in_place, is_summary }
 import ./lines { Line, line_overhead }
 
 // A count of lines that aren't shown, and of how many of them were errors. `steps` is how many
-// lines of a context they count as, which is fewer if some were folded.
+// lines of a context they count as. Errors that aren't shown count as none, and a fold as at most
+// one.
 pub data Tally { lines: Size = 0, errors: Size = 0, steps: Size = 0 }
   where errors <= lines and steps <= lines
 
@@ -25,13 +26,13 @@ pub fn Tally.plus(self, more: Tally) -> Tally {
 }
 
 pub fn Tally.of_line(line: Line) -> Tally {
-  Tally { lines: 1, errors: if line.error_code is none { 0 } else { 1 }, steps: 1 }
+  if line.error_code is none { Tally { lines: 1, steps: 1 } } else { Tally { lines: 1, errors: 1 } }
 }
 
 pub fn Piece.tally(self) -> Tally {
   match self {
     :shown(line) => Tally.of_line(line)
-    :folded(fold) => Tally { ..fold.tally, steps: min(fold.tally.lines, 1) }
+    :folded(fold) => Tally { ..fold.tally, steps: min(fold.tally.steps, 1) }
     :gap(tally) => tally
   }
 }

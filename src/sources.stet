@@ -19,17 +19,23 @@ pub type Sources {
   claim every method { @limit == old @limit }
 
 type Source {
+  id: Int,
   last_line: Size,
   // The numbers of the lines that haven't been counted as steps, since they may yet be folded.
   new_lines: List<Size> = [],
   // The steps that were still stored when they were last looked for.
   marks: List<Mark> = [],
   // The latest step, whether or not it's stored.
-  last_mark: Mark = Mark { line: 0, step: 0 },
+  last_mark: Mark = Mark {},
 }
 
 // A step, by the number of its piece's last line, which a trim doesn't change.
-data Mark { line: Size, step: Size } where step <= line
+data Mark { line: Size = 0, number: Size = 0, ordinary_number: Size = 0, is_ordinary: Bool = false }
+  where ordinary_number <= number <= line
+
+fn Mark.step_at(self, at: Size) -> Step {
+  Step { at, number: @number, ordinary_number: @ordinary_number, is_ordinary: @is_ordinary }
+}
 
 pub fn Sources.new(limit: SourceLimit) -> Sources {
   Sources { limit, open: Lru<Int, Source>.new(limit, max_weight: 0) }
@@ -49,13 +55,13 @@ pub fn Sources.add_line(edit self, id: Int, number: Size) {
     @ended[idlest.last_line] = idlest
   }
 
-  _ = @open.put(id, Source { last_line: number, new_lines: [number] }, weight: 0)
+  _ = @open.put(id, Source { id, last_line: number, new_lines: [number] }, weight: 0)
 }
 
 pub fn Sources.end(edit self, id: Int) {
   edit source = @open.lookup(id) else return
   last_line = source.last_line
-  @ended[last_line] = replace(edit source, Source { last_line })
+  @ended[last_line] = replace(edit source, Source { id, last_line })
   @open.remove(id)
 }
 
@@ -114,20 +120,38 @@ fn Source.find_steps(edit self, pieces: [Piece], numbers: [Size], settled: Int) 
     at = position_of(mark.line, numbers) else continue
     if pieces[at] is :gap(_) { continue }
     @marks.push(mark)
-    steps.push(Step { at, number: mark.step })
+    steps.push(mark.step_at(at))
   }
 
   // However many lines it has in a fold, the first stands for them all.
   for line in replace(edit @new_lines, []) {
     if position_of(line, numbers) is some(at) {
       if numbers[at] <= @last_mark.line { continue }
-      @last_mark = Mark { line: numbers[at], step: @last_mark.step + 1 }
+      is_ordinary = has_ordinary_line(pieces, at, @id)
+      @last_mark = Mark {
+        line: numbers[at],
+        number: @last_mark.number + 1,
+        ordinary_number: @last_mark.ordinary_number + if is_ordinary { 1 } else { 0 },
+        is_ordinary,
+      }
+
       @marks.push(@last_mark)
-      steps.push(Step { at, number: @last_mark.step })
+      steps.push(@last_mark.step_at(at))
     } else if line > settled or @new_lines.is_empty() {
       @new_lines.push(line)
     }
   }
 
   steps
+}
+
+// Returns whether the piece at `at` has a line from `id` that isn't an error. A fold that's new
+// since the last trim still has its last round after it.
+fn has_ordinary_line(pieces: [Piece], at: Size, id: Int) -> Bool {
+  proved require at < pieces.size
+
+  :folded(fold) = pieces[at] else return pieces[at].error_code() is none
+  pieces[at + 1..].first_items(fold.period).any(piece => {
+    piece is :shown(line) and line.source == id and line.error_code is none
+  })
 }

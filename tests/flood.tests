@@ -160,7 +160,7 @@ test "a fold is one line of a lead-up, and brings a whole round" {
   excerpt = server.keeper.excerpt()
   expect excerpt.folded == 32
   expect ordinary_lines(excerpt).filter(line => line > 103)
-    == span(112, 114) + span(148, 150) + span(152, 156)
+    == [110] + span(112, 114) + span(148, 150) + span(152, 156)
 }
 
 test "lines beyond a long gap aren't taken for context" {
@@ -199,9 +199,9 @@ test "a lead-up goes on beyond an earlier example, and a fold of them, after tho
   error = server.lines
   server.work(each(0, 5000))
 
-  // The cycle's first line, its fold and its last line are three of the 20.
+  // The cycle's first line, its fold and its last line are all hidden, so they're none of the 20.
   expect ordinary_lines(server.keeper.excerpt()).filter(line => error - 1030 < line < error)
-    == span(error - 1017, error - 1005) + span(error - 4, error - 1)
+    == span(error - 1020, error - 1005) + span(error - 4, error - 1)
 }
 
 test "the error that overflows the codes has its lead-up, wherever the trims fall" {

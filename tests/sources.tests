@@ -172,8 +172,9 @@ test "with the warning, older errors get their own kind of context, and no neigh
   server.report_error(2, 12)
   server.noise(3)
 
-  // Line 115 is an earlier example, so it's counted in a gap, and is still one line of the lead-up.
-  expect server.shown_among(span(101, 122)) == [103, 105, 106, 108, 109, 110, 114, 119, 121, 122]
+  // Line 115 is an earlier example, so it's counted in a gap, and is no line of the lead-up.
+  expect server.shown_among(span(101, 122))
+    == [103, 104, 105, 106, 108, 109, 110, 114, 119, 121, 122]
 }
 
 test "each failure among 64 workers has its own worker's lines" {
@@ -332,6 +333,47 @@ test "with the warning, a source's burst has the lines that led up to it" {
   excerpt = server.keeper.excerpt()
   expect excerpt.may_lack_codes and excerpt.error_codes.count(code => code == 28) == 1
   expect server.shows(span(8001, 9901, step: 100) + [30_001])
+}
+
+test "an older error's context goes on past errors that are only hidden long afterward" {
+  var server = server_with(Options { budget: 4096, lines_before: 3, lines_after: 3 })
+  server.flood(300)
+  server.work(none, 100)
+  for code in 1..=3 { server.report_error(code, code) }
+  server.report_error(none, 28)
+  for code in 4..=6 { server.report_error(code, code) }
+  server.work(none, 5000)
+  for code in 1..=6 { server.report_error(code, code) }
+  expect server.shown_among(span(304, 500)) == [398, 399, 400, 404, 408, 409, 410]
+}
+
+test "a source's lead-up goes on past its errors, even if another source hides them later" {
+  var server = server_with(Options { budget: 4096, lines_before: 3, lines_after: 0 })
+  server.flood(300)
+  server.work(7, 5)
+  for code in 1..=4 { server.report_error(7, code) }
+  server.noise(5000)
+  for code in 1..=4 { server.report_error(8, code) }
+  server.report_error(7, 28)
+  expect server.shown_among(span(301, 400)) == [303, 304, 305]
+}
+
+test "a hidden fold is no line of a lead-up if its source only has errors in it" {
+  noise = each(1, 500)
+  var server = server_with(Options { budget: 4096, lines_before: 3, lines_after: 0 })
+  server.flood(300)
+  server.work(7, 5)
+  for _ in 0..10 {
+    for _ in 0..10 {
+      server.report_error(7, 28)
+      server.say(8, "waiting")
+    }
+
+    server.noise(noise)
+  }
+
+  server.report_error(7, 28)
+  expect server.shown_among(span(301, 400)) == [303, 304, 305]
 }
 
 test "a latest example in a lead-up is held through a flood of codes" {
