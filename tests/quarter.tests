@@ -91,8 +91,7 @@ fn flood(edit rng: random.Rng, options: Options) -> List<Sent> {
   })
 }
 
-test "context is shown as far as the quarter allows, however long ago it was logged" (seed: u64) {
-  (has_sources, has_start_up) = (each(false, true), each(false, true))
+fn check_quarter(seed: u64, has_sources: Bool, has_start_up: Bool) {
   var rng = random.new(seed), options = random_options(edit rng, has_start_up)
   options.budget *= [1, 4][rng.below(2)]
   var log = random_log(edit rng, options.first_lines, options, has_sources)
@@ -136,4 +135,12 @@ test "context is shown as far as the quarter allows, however long ago it was log
   }
 
   expect ledger.owed.filter(at => not is_present[at]).map(at => steps[at].at + 1) == []
+}
+
+test "context is shown as far as the quarter allows, however long ago it was logged" (seed: u64) {
+  check_quarter(seed, has_sources: each(false, true), has_start_up: each(false, true))
+}
+
+test "the oldest two codes are shown if they only fit together, by closing a gap" {
+  check_quarter(235_508_231_941_247_264, has_sources: true, has_start_up: false)
 }
