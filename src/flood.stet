@@ -116,7 +116,7 @@ pub fn Flood.report(self, extra: [Size]) -> Report? {
       and newest_error(report.pieces) == newest_error(@pieces)
   }
 
-  favored = @favored(with_end: true)
+  (favored, code_count) = @favored(with_end: true)
   if favored.size <= 1 and @start_up.is_empty() { return none }
 
   with_context = @latest.first_items(1) + favored
@@ -132,6 +132,13 @@ pub fn Flood.report(self, extra: [Size]) -> Report? {
   }
 
   count = @count_that_fits(with_codes, count)
+
+  // So may the last of the codes that the context was chosen to fit with.
+  planned = with_context.size + @start_up.size + code_count
+  if count < planned and @fits(with_codes[..planned]) {
+    count = @count_that_fits(with_codes, planned)
+  }
+
   if count == with_codes.size { count = @count_that_fits(order, count) }
 
   report = @report_of(order[..count])
@@ -152,7 +159,7 @@ pub fn Flood.to_store(self) -> List<Size> {
   claim has_no_earlier_example(result, @pieces)
 
   // The end of the log will be other lines by then, which may leave more room for the errors.
-  for_errors = @favored(with_end: false)
+  (for_errors, _) = @favored(with_end: false)
 
   // The next line may be an error. How much of its lead-up will fit isn't known, nor how far back
   // it will go, since the examples there may be hidden by then.
@@ -216,9 +223,10 @@ fn Flood.report_of(self, positions: [Size]) -> Report {
 }
 
 // Returns the most recent error and then the context that comes before the other codes, best first.
-// Each other error that has context is listed just before it.
-fn Flood.favored(self, with_end: Bool) -> List<Size> {
-  claim has_no_earlier_example(result, @pieces)
+// Each other error that has context is listed just before it. Also returns how many of the latest
+// examples that was chosen to fit with.
+fn Flood.favored(self, with_end: Bool) -> (List<Size>, Size) {
+  claim has_no_earlier_example(result.0, @pieces) and result.1 <= @latest.size
 
   quarter = @budget / 4
 
@@ -226,15 +234,15 @@ fn Flood.favored(self, with_end: Bool) -> List<Size> {
   // often, the quarter runs out among errors that fit along with it, and there's no need to search.
   order = @context_of(@latest, quarter, with_end)
   is_used = marked(order, @pieces.size)
-  last_used = @latest.find_last_where(at => is_used[at]) else return order
-  if @fits(@latest[..last_used + 1] + @start_up + order) { return order }
+  last_used = @latest.find_last_where(at => is_used[at]) else return (order, 0)
+  if @fits(@latest[..last_used + 1] + @start_up + order) { return (order, last_used + 1) }
 
   others = last_used.partition_point(last => {
     errors = @latest[..last + 2]
     @fits(errors + @start_up[..] + @context_of(errors, quarter, with_end))
   })
 
-  @context_of(@latest[..others + 1], quarter, with_end)
+  (@context_of(@latest[..others + 1], quarter, with_end), others + 1)
 }
 
 // Shares out `room` bytes, for an excerpt that shows `errors`. The end of the log may be left out.
