@@ -14,11 +14,26 @@ pub fn Server.next_word(edit self) -> Text {
   Text.from_chars(digits.char_list().map(digit => Char(u8(Int(digit) - '0' + 'g'))))
 }
 
-pub fn Server.flood(edit self, count: Int) {
+pub fn Server.say(edit self, text: Str, code: Int? = none) {
+  @lines += 1
+  if code is some(error) { @keeper.add_error(error, text) } else { @keeper.add(text) }
+}
+
+fn bad_key(word: Str) -> Text {
+  "config key {word} is not valid for this edition of the server"
+}
+
+pub fn Server.flood(edit self, count: Int, lines_after_each: Int = 0) {
   for code in 1000..1000 + count {
     word = @next_word()
-    @keeper.add_error(code, "config key {word} is not valid for this edition of the server")
+    @keeper.add_error(code, bad_key(word))
+    @work(lines_after_each)
   }
+}
+
+// Loads a bad configuration twice.
+pub fn Server.reload(edit self, count: Int) {
+  for _ in 0..2 { @flood(count, lines_after_each: 50) }
 }
 
 pub fn Server.work(edit self, count: Int, width: Int = 0) {
@@ -301,4 +316,34 @@ test "a burst of any length has the lines that led up to it" {
   expect excerpt.may_lack_codes and shows(excerpt, 7981, 8000)
   expect shows(excerpt, 8000 + count, 8003 + count)
   expect excerpt.error_codes.count(code => code == 28) == 1 and excerpt.error_codes.size >= 750
+}
+
+test "the error that causes the warning has its lead-up from before a retry loop" {
+  var server = server_with(Options { budget: 4096 })
+  server.work(5000)
+  server.reload(38)
+  for _ in 0..10_000 { server.say("waiting for the disk") }
+  expect not server.keeper.excerpt().may_lack_codes
+  server.report_error(28, width: 150)
+  server.work(5000)
+  excerpt = server.keeper.excerpt()
+  expect excerpt.may_lack_codes and excerpt.folded == 9998
+  expect shows(excerpt, 8860, 8877) and shows(excerpt, 18_876, 18_880)
+}
+
+test "the error that causes the warning has its lead-up with folding off" {
+  var server = server_with(Options { budget: 4096, longest_cycle: 0 })
+  for code in 1000..1036 {
+    text = bad_key(server.next_word())
+    if code < 1020 { server.say(text.pad_end(396, 'z'), code) }
+    server.keeper.add_error(code, text)
+    server.work(50)
+  }
+
+  server.work(1047)
+  server.report_error(28)
+  expect server.lines == 2904
+  server.work(1000)
+  excerpt = server.keeper.excerpt()
+  expect excerpt.may_lack_codes and shows(excerpt, 2884, 2907)
 }

@@ -17,11 +17,6 @@ const banner_rows: List<Text> = [
 
 const usual = Options { budget: 4096, first_lines: 3 }
 
-fn Server.say(edit self, text: Str, code: Int? = none) {
-  @lines += 1
-  if code is some(error) { @keeper.add_error(error, text) } else { @keeper.add(text) }
-}
-
 fn Server.rows(self) -> List<Text> { @keeper.excerpt().text.lines().map(row => "{row}") }
 
 fn Server.shown_up_to(self, last: Int) -> List<Int> {
