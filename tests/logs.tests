@@ -187,3 +187,29 @@ pub fn random_burst(edit rng: random.Rng, options: Options, has_sources: Bool) -
     Sent { ..sent, code: if is_error { sent.shape.size % code_count } else { none } }
   })
 }
+
+pub fn quiet_log(edit rng: random.Rng, size: Int, options: Options, has_sources: Bool) -> List<Sent> {
+  random_log(edit rng, size, options, has_sources).map(sent => Sent { ..sent, code: none })
+}
+
+pub fn error_line(code: Int, size: Int, options: Options) -> Sent {
+  sent_as(spelled("x").repeat(size), "", code, options)
+}
+
+// Makes a log that has each of its codes twice. One example of each takes much of the budget, and
+// the first ones may take more than is stored.
+pub fn random_reload(edit rng: random.Rng, options: Options, has_sources: Bool) -> List<Sent> {
+  size = min(rng.below(80), longest_text(options))
+  code_count = (options.budget - 100) * (5 + rng.below(6)) / 10 / (size + 54)
+  between = quiet_log(edit rng, 100, options, has_sources)
+  spacing = [1, 6, 30][rng.below(3)]
+  var log = List<Sent>()
+  for round_size in [[size, 400, 400][rng.below(3)], size] {
+    for code in 1000..1000 + code_count {
+      log.push(error_line(code, round_size, options))
+      log.extend(between[rng.below(70)..][..spacing])
+    }
+  }
+
+  log
+}

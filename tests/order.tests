@@ -2,7 +2,7 @@
 
 import logkeeper { Excerpt, Keeper, Options }
 import random
-import ./logs { Sent, gap_size, openers_of, random_log, random_options }
+import ./logs { Sent, gap_size, openers_of, quiet_log, random_log, random_options }
 import ./promises { Contents, read_back }
 
 const latest_example = 1
@@ -293,8 +293,7 @@ test "no line is shown while one that deserves the room more is missing" (seed: 
     var log = random_log(edit rng, [10, 60, 250][rng.below(3)], options, has_sources)
 
     // A quiet spell makes the errors compete with newer lines, through several trims.
-    quiet = random_log(edit rng, [0, 100, 200][rng.below(3)], options, has_sources)
-    log += quiet.map(sent => Sent { ..sent, code: none })
+    log += quiet_log(edit rng, [0, 100, 200][rng.below(3)], options, has_sources)
     check_order(log, options)
   }
 }

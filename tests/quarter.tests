@@ -1,8 +1,10 @@
 // Checks that after a flood of codes, context gets its quarter in the order that README.md gives.
 
-import logkeeper { Options }
+import logkeeper { Excerpt, Keeper, Options }
 import random
-import ./logs { Sent, random_burst, random_log, random_options }
+import ./logs {
+  Sent, error_line, quiet_log, random_burst, random_log, random_options, random_reload,
+}
 import ./order { Context, Step, context_of, excerpt_of, hidden_by_warning, presence_of, steps_of }
 import ./promises { read_back }
 
@@ -94,13 +96,11 @@ fn flood(edit rng: random.Rng, options: Options) -> List<Sent> {
 fn check_quarter(seed: u64, has_sources: Bool, has_start_up: Bool) {
   var rng = random.new(seed), options = random_options(edit rng, has_start_up)
   options.budget *= [1, 4][rng.below(2)]
-  var log = random_log(edit rng, options.first_lines, options, has_sources)
-    .map(sent => Sent { ..sent, code: none })
+  var log = quiet_log(edit rng, options.first_lines, options, has_sources)
   log += flood(edit rng, options)
   log += random_log(edit rng, [10, 60, 400][rng.below(3)], options, has_sources)
   if rng.below(2) == 0 { log += random_burst(edit rng, options, has_sources) }
-  quiet = random_log(edit rng, [0, 100, 1000][rng.below(3)], options, has_sources)
-  log += quiet.map(sent => Sent { ..sent, code: none })
+  log += quiet_log(edit rng, [0, 100, 1000][rng.below(3)], options, has_sources)
 
   excerpt = excerpt_of(log, options)
   steps = steps_of(log, options)
@@ -143,4 +143,49 @@ test "context is shown as far as the quarter allows, however long ago it was log
 
 test "the oldest two codes are shown if they only fit together, by closing a gap" {
   check_quarter(235_508_231_941_247_264, has_sources: true, has_start_up: false)
+}
+
+fn check_most_recent_context(excerpt: Excerpt, log: [Sent], options: Options) {
+  steps = steps_of(log, options)
+  is_present = presence_of(steps, read_back(excerpt, log))
+  newest = steps.find_last_where(step => step.code is not none) else panic("no error")
+  var ledger = Ledger.new(steps, options, steps.size, options.budget / 4)
+  ledger.owed.add(newest)
+  ledger.owe_context(newest)
+  expect ledger.owed.filter(at => not is_present[at]).map(at => steps[at].at + 1) == []
+}
+
+// Makes a log that has one more code, perhaps in a burst, between two quiet spells.
+fn random_failure(
+  edit rng: random.Rng,
+  code: Int,
+  options: Options,
+  has_sources: Bool,
+) -> List<Sent> {
+  var log = quiet_log(edit rng, [0, 30, 150][rng.below(3)], options, has_sources)
+  source = log.last()?.source
+  if log.last() is some(last) and rng.below(2) == 0 { log += List.filled(400, last) }
+  for _ in 0..[1, 1, 30][rng.below(3)] {
+    log.push(Sent { ..error_line(code, rng.below(200), options), source })
+  }
+
+  log + quiet_log(edit rng, [0, 150][rng.below(2)], options, has_sources)
+}
+
+test "the error that overflows the codes has its context, whatever came before it" (seed: u64) {
+  (has_sources, has_start_up) = (each(false, true), each(false, true))
+  var rng = random.new(seed)
+  options = random_options(edit rng, has_start_up)
+  var log = random_reload(edit rng, options, has_sources), keeper = Keeper.new(options)
+  for sent in log { sent.send_to(edit keeper) }
+  for code in 1..=8 {
+    failure = random_failure(edit rng, code, options, has_sources)
+    for sent in failure { sent.send_to(edit keeper) }
+    log += failure
+    excerpt = keeper.excerpt()
+    if excerpt.may_lack_codes {
+      check_most_recent_context(excerpt, log, options)
+      return
+    }
+  }
 }
