@@ -59,8 +59,8 @@ None.
 - In the quarter, a row that doesn't fit ends that side of its context. If that's the context of an error
   other than the most recent, older errors get none.
 - A code that there's only room for without its context is shown without it.
-- From the time that the codes overflow, the keeper also stores up to a budget of that context, however
-  many ordinary lines follow. Lines that had gone before then don't come back.
+- The keeper also stores up to a budget of that context, however many ordinary lines follow. Until the codes
+  overflow, that's only for the most recent error and the next one, so an older error's may have gone by then.
 - A log with no errors gives its newest lines.
 - Folding goes by a source's id, so a fold can cover several sources that had that id in turn.
 - A lead-up is held for up to a budget of rows: the source's own lines, nearest first, and then a round for

@@ -133,7 +133,8 @@ and the order is:
 4. The latest example of each other code. Those in the middle of the log go first.
 5. Other ordinary lines, in the order of the first list. The neighbors of an error with a source are among these.
 
-That context stays however many ordinary lines follow it. It never causes the warning.
+That context stays however many ordinary lines follow it. It never causes the warning, and the error that does
+cause it gets its context like any later one.
 
 ## Cost
 

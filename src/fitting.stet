@@ -68,8 +68,8 @@ pub const budgets_per_trim = 2
 // Returns the most that the best pieces weigh after a trim, with the gaps between them.
 pub fn usual_weight(budget: Budget) -> Int { 2 * budgets_per_trim * budget + 8 }
 
-// Keeps as many of the best pieces as an excerpt could ever need. After a flood of codes, the
-// context that goes ahead of them has up to one more budget, so that storing it never costs a code.
+// Keeps as many of the best pieces as an excerpt could ever need. The context that would go
+// ahead of a flood of codes has up to one more budget, so that storing it never costs a code.
 // The sources' lead-ups and the start-up lines have room of their own for the same reason.
 pub fn Remains.trimmed(
   self,
@@ -82,8 +82,7 @@ pub fn Remains.trimmed(
   proved require line_count(@pieces) <= max_lines
     and has_no_line_over(@pieces, longest_line(budget))
   claim newest_error(result.pieces) == newest_error(@pieces)
-  claim total_weight(result.pieces)
-    <= usual_weight(budget) + 2 * result.held_weight + if is_flooded { 2 * budget } else { 0 }
+  claim total_weight(result.pieces) <= usual_weight(budget) + 2 * result.held_weight + 2 * budget
   claim 0
     <= result.held_weight
     <= 3 * budget * trails.lead_ups.size + if @first_lines > 0 { budget / 4 } else { 0 }
@@ -104,10 +103,8 @@ pub fn Remains.trimmed(
   start_up = StartUp.find(@pieces, @first_lines, budget)
   var kept = copy order[..count]
   flood = Flood.new(@pieces, ranking.essential, start_up.rows, trails, context, budget)
-  if is_flooded {
-    more = unmarked(flood.to_store(), marked(kept, @pieces.size))
-    kept.extend(more[..count_within(@pieces, more, budget)])
-  }
+  more = unmarked(flood.to_store(is_flooded or has_lost_code), marked(kept, @pieces.size))
+  kept.extend(more[..count_within(@pieces, more, budget)])
 
   is_wanted = marked(kept, @pieces.size)
   proof weights_of_positions(@pieces, kept)

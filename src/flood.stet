@@ -11,7 +11,7 @@ import ./report { Report, render }
 import ./sizes { gap_size, row_size }
 import ./trails { Covered, Trails, Window }
 
-// A log whose codes don't all fit.
+// A log as it would be if its codes didn't all fit.
 pub type Flood {
   pub readonly pieces: [Piece],
   // The latest example of each code, best first, so it starts with the most recent error.
@@ -154,17 +154,21 @@ pub spec fn Flood.is_told_by(self, report: Report) -> Bool {
     and has_only_latest_of(report.pieces, @pieces)
 }
 
-// Returns the context that a later excerpt could need, best first.
-pub fn Flood.to_store(self) -> List<Size> {
+// Returns the context that a later excerpt could need, best first. Until the codes overflow, that's
+// only for the most recent error and the next.
+pub fn Flood.to_store(self, has_overflowed: Bool) -> List<Size> {
   claim has_no_earlier_example(result, @pieces)
-
-  // The end of the log will be other lines by then, which may leave more room for the errors.
-  (for_errors, _) = @favored(with_end: false)
 
   // The next line may be an error. How much of its lead-up will fit isn't known, nor how far back
   // it will go, since the examples there may be hidden by then.
   var lead_up = Share.new(self, room: none)
   _ = lead_up.take_context(@widest_window(@pieces.size))
+  if not has_overflowed {
+    return @most_recent_context() + @without_errors(lead_up.order)
+  }
+
+  // The end of the log will be other lines by then, which may leave more room for the errors.
+  (for_errors, _) = @favored(with_end: false)
 
   // If a code comes again, the room that its context had goes to older errors, and any context that
   // it was in reaches further.
@@ -173,6 +177,17 @@ pub fn Flood.to_store(self) -> List<Size> {
 
   // An error that's stored competes with the other codes for good, so none is kept just in case.
   for_errors + @without_errors(in_reserve)
+}
+
+// Returns the most recent error, and then as much of its context as the quarter allows.
+pub fn Flood.most_recent_context(self) -> List<Size> {
+  claim has_no_earlier_example(result, @pieces)
+
+  newest = @latest.first() else return []
+  var share = Share.new(self, @budget / 4)
+  share.add(newest)
+  _ = share.take_context(@window(newest))
+  share.order
 }
 
 // Returns all that could become context for the latest examples from `start` on, newest first.

@@ -188,7 +188,12 @@ pub fn random_burst(edit rng: random.Rng, options: Options, has_sources: Bool) -
   })
 }
 
-pub fn quiet_log(edit rng: random.Rng, size: Int, options: Options, has_sources: Bool) -> List<Sent> {
+pub fn quiet_log(
+  edit rng: random.Rng,
+  size: Int,
+  options: Options,
+  has_sources: Bool,
+) -> List<Sent> {
   random_log(edit rng, size, options, has_sources).map(sent => Sent { ..sent, code: none })
 }
 
