@@ -23,7 +23,7 @@ fn Server.shown_up_to(self, last: Int) -> List<Int> {
   shown_lines(@keeper.excerpt()).filter(line => line <= last)
 }
 
-fn after_banner(options: Options) -> Server {
+pub fn after_banner(options: Options) -> Server {
   var server = server_with(options)
   for line in banner { server.say(line) }
   server
