@@ -6,7 +6,7 @@ import ./logs { Sent, gap_size, openers_of, quiet_log, random_log, random_option
 import ./promises { Contents, read_back }
 
 const latest_example = 1
-const first_example = 2
+pub const first_example = 2
 const start_up_row = 3
 const favored_context = 4
 const favored_neighbor = 5
@@ -166,7 +166,7 @@ fn promote_rounds(edit priorities: [Int], steps: [Step]) {
 }
 
 // A run of lines that's shorter than its gap also comes in with the examples around it.
-fn priorities_with_company(steps: [Step], options: Options) -> List<Int> {
+pub fn priorities_with_company(steps: [Step], options: Options) -> List<Int> {
   var priorities = priorities_of(steps, options)
   promote_rounds(edit priorities, steps)
   for priority in [latest_example, first_example] {
@@ -254,6 +254,44 @@ fn check_start_up_displaces_codes(steps: [Step], is_present: [Bool], options: Op
   expect options.budget < 1024
 }
 
+// Returns the priorities for an excerpt that lacks a first example. The start-up rows and the most
+// recent error's context may then be shown as soon as any of those, and that context has a quarter.
+fn with_first_examples_left_out(
+  take priorities: List<Int>,
+  steps: [Step],
+  is_present: [Bool],
+  options: Options,
+) -> List<Int> {
+  newest = steps.find_last_where(step => step.code is not none) else panic("no error")
+  context = context_of(steps, newest, options, hidden_by_warning(steps, steps.size))
+  var ahead = List.filled(steps.size, other_line)
+  promote_context(edit ahead, context, first_example)
+  promote_rounds(edit ahead, steps)
+
+  var context_size = 0
+  for at, step in steps {
+    if priorities[at] <= first_example or not is_present[at] { continue }
+    if step.is_start_up {
+      priorities[at] = first_example
+    } else if ahead[at] == first_example and step.code is none {
+      priorities[at] = first_example
+      context_size += step.row_size
+    }
+  }
+
+  // Context goes beyond the quarter if it's ranked like any other, after stand-ins for those.
+  expect context_size <= options.budget / 4 or crowded_priority(steps, options) <= first_example
+  priorities
+}
+
+pub fn lacks_first_example(steps: [Step], is_present: [Bool]) -> Bool {
+  any at, step in steps {
+    step.code is not none
+      and not is_present[at]
+      and steps[..at].all(other => other.code != step.code)
+  }
+}
+
 fn check_order(log: [Sent], options: Options) {
   excerpt = excerpt_of(log, options)
   steps = steps_of(log, options)
@@ -268,8 +306,13 @@ fn check_order(log: [Sent], options: Options) {
     return
   }
 
+  var earliest = with_start_up(priorities_with_company(steps, options), steps)
+  if lacks_first_example(steps, is_present) {
+    earliest = with_first_examples_left_out(earliest, steps, is_present, options)
+  }
+
   var worst_present = latest_example
-  for at, priority in with_start_up(priorities_with_company(steps, options), steps) {
+  for at, priority in earliest {
     if is_present[at] { worst_present = max(worst_present, priority) }
   }
 

@@ -1,11 +1,14 @@
 // Checks that after a flood of codes, context gets its quarter in the order that README.md gives.
 
-import logkeeper { Excerpt, Keeper, Options }
+import logkeeper { Keeper, Options }
 import random
 import ./logs {
   Sent, error_line, quiet_log, random_burst, random_log, random_options, random_reload,
 }
-import ./order { Context, Step, context_of, excerpt_of, hidden_by_warning, presence_of, steps_of }
+import ./order {
+  Context, Step, context_of, excerpt_of, first_example, hidden_by_warning, lacks_first_example,
+  presence_of, priorities_with_company, steps_of,
+}
 import ./promises { read_back }
 
 // No fold marker or gap marker is longer than this in these logs.
@@ -145,9 +148,7 @@ test "the oldest two codes are shown if they only fit together, by closing a gap
   check_quarter(235_508_231_941_247_264, has_sources: true, has_start_up: false)
 }
 
-fn check_most_recent_context(excerpt: Excerpt, log: [Sent], options: Options) {
-  steps = steps_of(log, options)
-  is_present = presence_of(steps, read_back(excerpt, log))
+fn check_most_recent_context(steps: [Step], is_present: [Bool], options: Options) {
   newest = steps.find_last_where(step => step.code is not none) else panic("no error")
   var ledger = Ledger.new(steps, options, steps.size, options.budget / 4)
   ledger.owed.add(newest)
@@ -184,8 +185,38 @@ test "the error that overflows the codes has its context, whatever came before i
     log += failure
     excerpt = keeper.excerpt()
     if excerpt.may_lack_codes {
-      check_most_recent_context(excerpt, log, options)
+      steps = steps_of(log, options)
+      check_most_recent_context(steps, presence_of(steps, read_back(excerpt, log)), options)
       return
     }
   }
+}
+
+test "if a first example is left out, none takes room from the start-up or the last failure" (
+  seed: u64,
+) {
+  (has_sources, has_start_up) = (each(false, true), each(false, true))
+  var rng = random.new(seed), options = random_options(edit rng, has_start_up)
+  options.budget *= [1, 3][rng.below(2)]
+  var log = quiet_log(edit rng, options.first_lines, options, has_sources)
+  log += random_reload(edit rng, options, has_sources)
+  log += random_failure(edit rng, 1, options, has_sources)
+
+  excerpt = excerpt_of(log, options)
+  steps = steps_of(log, options)
+  is_present = presence_of(steps, read_back(excerpt, log))
+  if excerpt.may_lack_codes or not lacks_first_example(steps, is_present) { return }
+
+  priorities = priorities_with_company(steps, options)
+  has_first_example = any at, step in steps {
+    is_present[at]
+      and priorities[at] == first_example
+      and not step.is_start_up
+      and step.code is not none
+  }
+
+  if not has_first_example { return }
+  expect every at, step in steps { is_present[at] or not step.is_start_up }
+
+  check_most_recent_context(steps, is_present, options)
 }
