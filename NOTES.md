@@ -1,7 +1,9 @@
 # Notes
 
 ## Open questions
-None.
+1. When the most recent error's context goes ahead of first examples, it's "counted as it is with the warning".
+   That's taken to cover its lines as well as its bytes. So it passes over earlier examples, and a burst has the
+   lines that led up to it, though there's no warning. Should those earlier examples be shown as context instead?
 
 ## Rules that always hold
 1. The excerpt is never larger than my byte budget.
@@ -9,13 +11,16 @@ None.
 3. I never lose the only example of one error while another error still has several.
 4. The excerpt is in the order of my log, and each gap is counted where it happened.
 5. A line is only called folded if it repeats lines that I can see next to it.
-6. While my codes fit, I get the latest and the first example of each error before anything else, then
-   my start-up lines, and then what led up to the errors. Once they don't, I get my most recent error,
-   then context in up to a quarter of my budget, then my start-up lines, and then the other codes.
+6. While the latest and the first example of each error all fit, I get those before anything else, then
+   my start-up lines, and then what led up to the errors. If only the latest fit, I get those, then my
+   start-up lines, then my most recent error's context in up to a quarter of my budget, and then first
+   examples. Once my codes don't fit, I get my most recent error, then context in up to a quarter of my
+   budget, then my start-up lines, and then the other codes.
 7. However long my server runs and whatever it logs, the library doesn't crash it or keep growing.
 8. With the warning, I see what led up to my most recent error, whatever came before it, as far as a
    quarter of my budget allows.
-9. I never lose an error code to context while all my codes have fitted. Context never causes the warning.
+9. I never lose an error code to context while all my codes have fitted, or a first example while all of
+   those fit. Context never causes the warning.
 10. However much the others log, an open source that fails gets its own lead-up, as far as my budget allows.
     Holding it never costs a code or a first example, or causes the warning.
 11. However many sources come and go, ended or not, what's stored is limited by my options alone.
@@ -45,8 +50,8 @@ None.
   room doesn't come back, so an excerpt can have newer lines and yet lack part of a lead-up.
 - An example isn't shortened to save another code, and nor does a shorter, earlier one take its place.
   A smaller `max_line_bytes` makes room, by cutting every line.
-- If not every first example fits, those in the middle of the log go.
-- If a code's first example has been dropped, the earliest that's still stored takes its place.
+- If a code's first example has been dropped, the earliest that's still stored takes its place, also in
+  deciding whether every first example fits.
 - Codes "don't fit" when their latest examples are over the budget, with each run of other lines either
   shown or replaced by a gap marker, whichever is shorter.
 - Once the keeper has had to forget a code altogether, every later excerpt has the warning and at most
@@ -74,7 +79,6 @@ None.
   rule 3. Otherwise it's counted in a gap, and so is a fold that this leaves with no whole round.
 - Which start-up rows are within the eighth depends only on how the log began. A row that the warning hides
   still uses its part of the eighth, and gap markers use none.
-- While a first example doesn't fit, start-up lines get no room, even if one would fit in the bytes left over.
 - A favored start-up row that's also in a context costs the quarter nothing.
 - logcut takes a line's code from the first `ERROR ` that's followed by a number, in decimal or `0x` hex,
   that fits in an int64_t.

@@ -102,7 +102,7 @@ fold if other lines come irregularly between them.
 
 ## What gets the room
 
-While one example of every code fits:
+While the latest and the first example of every code all fit:
 
 1. The latest example of each error code.
 2. The first example of each.
@@ -119,7 +119,16 @@ The start-up rows are those of lines 1 to `first_lines`, whichever call added th
 among them. With their line endings, they're favored for up to an eighth of the budget, rounded down. The first
 that would go over that, and those after it, are treated like any other rows. Being one gives a line no context.
 
-If even the first item doesn't fit, the excerpt says `[too many error codes: some may have no example]`,
+If every code fits but not every first example does, the order is:
+
+1. The latest example of each error code.
+2. The start-up rows, earliest first.
+3. The most recent error's context, nearest lines first, in up to a quarter of the budget. Its lines and
+   its bytes are counted as they are with the warning, below.
+4. The first examples. Those in the middle of the log go first.
+5. The rest, in the order of the first list.
+
+If even the latest examples don't fit, the excerpt says `[too many error codes: some may have no example]`,
 and the order is:
 
 1. The most recent error.

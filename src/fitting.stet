@@ -186,7 +186,8 @@ fn unmarked(positions: [Size], take is_marked: List<Bool>) -> List<Size> {
   found
 }
 
-// Returns an excerpt that fits. Context only goes ahead of codes if they don't all fit without it.
+// Returns an excerpt that fits. Context only goes ahead of codes, or of first examples, if they
+// don't all fit without it.
 pub fn Remains.report(self, trails: Trails, context: Context, budget: Budget) -> Report {
   proved require trails.are_among(@pieces)
   proved require line_count(@pieces) <= max_lines
@@ -199,12 +200,20 @@ pub fn Remains.report(self, trails: Trails, context: Context, budget: Budget) ->
 
   start_up = StartUp.find(@pieces, @first_lines, budget)
   ranking = rank(@pieces, trails, context, @has_lost_code, @spare_errors, start_up.rows)
-  codes_first = @report_in_order(ranking, budget)
-  if not codes_first.excerpt.may_lack_codes { return codes_first }
+  examples_first = @report_in_order(ranking, budget)
+  flood = Flood.new(@pieces, ranking.essential, start_up.rows, trails, context, budget)
+  if examples_first.excerpt.may_lack_codes {
+    return flood.report(ranking.extra) else examples_first
+  }
 
-  Flood.new(@pieces, ranking.essential, start_up.rows, trails, context, budget)
-      .report(ranking.extra)
-    else codes_first
+  if examples_first.excerpt.error_codes.size >= ranking.favored_examples { return examples_first }
+
+  recent = flood.most_recent_context()
+  reordered = rank(@pieces, trails, context, @has_lost_code, @spare_errors, start_up.rows, recent)
+  context_first = @report_in_order(reordered, budget)
+
+  // The codes may only have fitted with a first example that took less room than it saved in a gap.
+  if context_first.excerpt.may_lack_codes { examples_first } else { context_first }
 }
 
 // Returns an excerpt of the best pieces that fits, and that wouldn't with the next best as well.
@@ -226,7 +235,7 @@ fn Remains.report_in_order(self, ranking: Ranking, budget: Budget) -> Report {
   // A short line can take less room than the gap that replaces it, so more may fit where less
   // doesn't. The counts that matter most are tried first, so that the search can't miss them.
   var best = @report_of_best(ranking, 0), enough: Size = 0, too_many = ranking.size()
-  for tried, extra in [0, ranking.up_to_latest, ranking.up_to_first, ranking.up_to_start_up] {
+  for tried, extra in [0] + ranking.tier_ends {
     invariant if tried > 0 and enough < ranking.essential.size {
       @has_lost_code or has_too_many_codes(@pieces, budget)
     }

@@ -1,5 +1,6 @@
 // Chooses the context that goes ahead of the other codes, once there are too many of those to fit.
-// The start-up rows go between the two.
+// The start-up rows go between the two. The most recent error's context also goes ahead of first
+// examples that don't all fit.
 
 import ./history { is_summary }
 import ./pieces {

@@ -26,7 +26,7 @@ test "the codes need just the room of their latest examples and the short runs a
 
   folder.flush(edit pieces)
   ranking = rank(pieces, Trails.new(), Context { before: 0, after: 0 }, false)
-  barest = marked(ranking.best(ranking.essential.size + ranking.up_to_latest), pieces.size)
+  barest = marked(ranking.best(ranking.essential.size + ranking.tier_ends[0]), pieces.size)
   expect least == render(keep_only(pieces, barest), false).excerpt.text.size
   expect not Remains { pieces }.report(
     Trails.new(),

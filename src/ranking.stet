@@ -14,12 +14,11 @@ pub data Ranking {
   essential: List<Size>,
   // The other pieces that may be kept.
   extra: List<Size>,
-  // How many of `extra`, at its start, are short runs among the latest examples.
-  up_to_latest: Size,
-  // How many are those, the first examples, and the short runs among all of them.
-  up_to_first: Size,
-  // How many are those and the start-up rows.
-  up_to_start_up: Size,
+  // Where each tier ends in `extra`, as far as the first examples and the start-up rows. The first
+  // tier is the short runs among the latest examples.
+  tier_ends: List<Size> = [],
+  // How many errors are shown once every first example is.
+  favored_examples: Int = 0,
 }
 
 // Says that a ranking can't put a second example of one code ahead of the last one of another.
@@ -27,7 +26,7 @@ pub spec fn Ranking.is_fair(self, pieces: [Piece], has_lost_code: Bool) -> Bool 
   lists_latest_examples(@essential, pieces)
     and (every at: Size { @essential.count_of(at) <= 1 })
     and starts_with_newest_error(@essential, pieces)
-    and @up_to_latest <= @up_to_first <= @up_to_start_up <= @extra.size
+    and (every end in @tier_ends { end <= @extra.size })
     and every at in @extra {
       at < pieces.size and if has_lost_code { pieces[at].error_code() is none }
     }
@@ -59,6 +58,8 @@ pub data Context { before: Size, after: Size }
 // If a code has already lost its last example, no other code's second one is ranked. The errors at
 // the `spare` positions never take the place of other examples. The `start_up` rows come between
 // the first examples and the context, unless a code is lost, when it's a Flood that favors them.
+// Given the most recent error and its context, it puts those rows and then them ahead of the first
+// examples.
 pub fn rank(
   pieces: [Piece],
   trails: Trails,
@@ -66,9 +67,11 @@ pub fn rank(
   has_lost_code: Bool,
   spare: Set<Size> = Set(),
   start_up: [Size] = [],
+  recent_context: [Size] = [],
 ) -> Ranking {
   proved require line_count(pieces) <= max_lines and trails.are_among(pieces)
   proved require every at in start_up { at < pieces.size }
+  proved require every at in recent_context { at < pieces.size }
   claim result.is_fair(pieces, has_lost_code)
 
   essential = with_spare_last(latest_examples(pieces), spare)
@@ -78,22 +81,25 @@ pub fn rank(
   if has_lost_code {
     queue.place_the_rest(pieces, trails, essential, context)
     extra = queue.order.filter(at => pieces[at].error_code() is none)
-    return Ranking { essential, extra, up_to_latest: 0, up_to_first: 0, up_to_start_up: 0 }
+    return Ranking { essential, extra }
   }
 
   queue.place_short_runs(pieces)
-  up_to_latest = queue.order.size
+  var tier_ends: List<Size> = [queue.order.size]
+  if not recent_context.is_empty() {
+    tier_ends.push(queue.place_all(start_up))
+    tier_ends.push(queue.place_all(recent_context))
+  }
 
   first = from_both_ends(first_examples(pieces, spare))
-  for at in first { queue.place(at) }
+  _ = queue.place_all(first)
+  favored_examples = essential.size + queue.order.count(at => pieces[at].error_code() is not none)
   queue.place_short_runs(pieces)
-  up_to_first = queue.order.size
-
-  for at in start_up { queue.place(at) }
-  up_to_start_up = queue.order.size
+  tier_ends.push(queue.order.size)
+  tier_ends.push(queue.place_all(start_up))
 
   queue.place_the_rest(pieces, trails, essential + first, context)
-  Ranking { essential, extra: queue.order, up_to_latest, up_to_first, up_to_start_up }
+  Ranking { essential, extra: queue.order, tier_ends, favored_examples }
 }
 
 // Returns the position of each code's latest example, newest first.
@@ -202,6 +208,15 @@ fn Queue.place(edit self, at: Size) {
   if @is_placed[at] { return }
   @is_placed[at] = true
   @order.push(at)
+}
+
+// Returns how many pieces are then in the order.
+fn Queue.place_all(edit self, positions: [Size]) -> Size {
+  proved require every at in positions { at < @is_placed.size }
+  claim result == @order.size
+
+  for at in positions { @place(at) }
+  @order.size
 }
 
 // Places each run of lines, between those that have been placed, that takes less room than the gap

@@ -88,7 +88,7 @@ test "start-up lines get room ahead of context" {
   expect not errors.all(error => shows(excerpt, error - 20, error + 3))
 }
 
-test "start-up lines take no room from a latest or a first example" {
+test "start-up lines take no room from a latest example, or from first ones that all fit" {
   (codes, rounds) = each((6, 1), (3, 2))
   budget = each(1000..1200)
   excerpts = [0, 3].map(first_lines => {
@@ -102,7 +102,11 @@ test "start-up lines take no room from a latest or a first example" {
   })
 
   expect excerpts[1].may_lack_codes == excerpts[0].may_lack_codes
-  expect excerpts[1].may_lack_codes or excerpts[1].error_codes == excerpts[0].error_codes
+  if excerpts[0].error_codes.size == codes * rounds {
+    expect excerpts[1].error_codes == excerpts[0].error_codes
+  } else if not excerpts[0].may_lack_codes {
+    expect Set.of(excerpts[1].error_codes).size == codes and shows(excerpts[1], 1, 3)
+  }
 }
 
 test "start-up lines outlast their source, and bring no context" {
