@@ -73,3 +73,33 @@ test "a line that ends at the cut isn't repeated by one that goes on" (matching:
     matching,
   })
 }
+
+test "padded numbers fold" {
+  set_time_limit(120s)
+  form = each(0..3)
+  var rng = random.new(1), keeper = Keeper.new(Options { budget: 65_536 })
+  for _ in 0..100_000 {
+    number = 1 + rng.below(200)
+    keeper.add(match form {
+      0 => "took {"{number}".pad_start(3)} ms"
+      1 => "took {"{number}".pad_end(3)} ms"
+      else => "offset [{"{-number}".pad_start(4)}]"
+    })
+  }
+
+  excerpt = keeper.excerpt()
+  expect (excerpt.shown, excerpt.folded, excerpt.omitted) == (2, 99_998, 0)
+}
+
+test "a sign still counts, and so does padding with exact matching" {
+  (usual, unusual, matching) = each(
+    ("read returned 512", "read returned -1", Matching.ignoring_numbers),
+    ("took 5 ms", "took  5 ms", Matching.exact),
+  )
+  var keeper = Keeper.new(Options { budget: 65_536, matching })
+  for line in 1..=101 {
+    keeper.add(if line == 51 { unusual } else { usual })
+  }
+
+  expect keeper.excerpt().text.contains("\n51: {unusual}\n")
+}
