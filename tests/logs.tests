@@ -86,9 +86,16 @@ fn longest_text(options: Options) -> Int { min(options.max_line_bytes, options.b
 fn shape_of(raw: [u8], text: Str, options: Options) -> List<u8> {
   if options.matching is :exact { return copy text.bytes }
 
-  var shape = List<u8>()
+  var padded = List<u8>()
   for run in raw.chunks_by(byte => byte.to_digit(16) is none) {
-    if run.any(byte => byte.is_digit()) { shape.push('0') } else { shape.extend(run) }
+    if run.any(byte => byte.is_digit()) { padded.push('0') } else { padded.extend(run) }
+  }
+
+  var shape = List<u8>(), end = 0
+  for run in padded.chunks_by(byte => byte == ' ') {
+    end += run.size
+    is_by_number = shape.last() == '0' or padded[end..] is ['0', ..] | ['-' | '+', '0', ..]
+    if run[0] != ' ' or not is_by_number { shape.extend(run) }
   }
 
   shape.truncate(longest_text(options) + 1)

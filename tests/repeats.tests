@@ -49,6 +49,36 @@ test "lines that differ only in their numbers are repeats, wherever they're cut"
   }
 }
 
+fn random_padding(edit rng: random.Rng) -> Text { " ".repeat(rng.below([1, 4, 150][rng.below(3)])) }
+
+// Puts a new number in brackets after each word, with its sign and any padding.
+fn padded_line_of(words: [List<u8>], signs: [Text], edit rng: random.Rng) -> List<u8> {
+  var line = List<u8>()
+  for at, word in words {
+    (left, right) = (random_padding(edit rng), random_padding(edit rng))
+    line += concat([word, "[{left}{signs[at]}{random_number(edit rng)}{right}]"])
+  }
+
+  line
+}
+
+test "padding never matters, wherever a line is cut, but a sign does" (seed: u64) {
+  var rng = random.new(seed)
+  all_signs: List<Text> = ["", "-", "+"]
+  words = List.filled_by(1 + rng.below(4), _ => random_word(edit rng))
+  signs = words.map(_ => all_signs[rng.below(3)])
+  other_signs = words.map(_ => all_signs[rng.below(3)])
+  for max_line_bytes in 1..=70 {
+    options = Options { budget: 10_000, max_line_bytes }
+    line = padded_line_of(words, signs, edit rng)
+    expect is_repeat(line, padded_line_of(words, signs, edit rng), options)
+  }
+
+  (line, other) =
+    (padded_line_of(words, signs, edit rng), padded_line_of(words, other_signs, edit rng))
+  expect is_repeat(line, other, Options { budget: 10_000 }) == (signs == other_signs)
+}
+
 test "lines aren't repeats if a byte that's shown differs, outside a number" (
   seed: u64,
   matching: Matching,
