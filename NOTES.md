@@ -33,12 +33,14 @@
 - The server says which lines are errors, and gives each an integer code. The text isn't searched.
 - One call is one line. A final LF or CR LF is dropped. Other control characters apart from tab, and
   bytes that aren't UTF-8, are written as `\xNN`. A backslash is left as it is.
-- Exact matching compares lines as they'd be shown. Otherwise the numbers are taken out of the bytes
-  that were sent, and the rest is compared for one byte more than a shown line may have.
+- Exact matching compares lines as they'd be shown. Otherwise the numbers and their padding are taken out
+  of the bytes that were sent, and the rest is compared for one byte more than a shown line may have.
 - So lines that differ only after the cut may fold, even with exact matching. And by default `status 200`
   folds with `status 500`, unless the server reports the second as an error.
 - A number is a UUID, or a run of hex digits that follows `0x` or has a decimal digit in it. So by default
   `sda1` and `sdb2` match, and the `ff` in a MAC address is taken for a word.
+- Padding is the spaces just after a number, and just before it or its sign. A tab isn't padding, and a
+  `-` or `+` is only a sign if the number comes straight after it.
 - Errors fold too, but only with errors of the same code. An example is an error line that's shown.
 - A cycle is folded if it has three rounds and that saves two lines or more, even if there's room to
   spare, or its marker is longer than its lines. So a log with many runs of four blank lines can lose

@@ -69,7 +69,7 @@ constants. The library doesn't remove secrets from lines.
 | `lines_before`, `lines_after` | 20, 3 | The context of an error. A fold counts as one line. |
 | `max_line_bytes` | 400 | A longer line is cut, and ends with `[+N bytes]`. It's also cut at a quarter of the budget. |
 | `longest_cycle` | 32 | The most lines in a repeating group, or 0 to fold nothing. Time and memory grow with it. |
-| `matching` | `logkeeper_Matching_ignoring_numbers` | Lines that differ only in times, counts or hex ids are repeats. `logkeeper_Matching_exact` compares those too. Neither looks at all of a line that's cut. |
+| `matching` | `logkeeper_Matching_ignoring_numbers` | Lines that differ only in times, counts or hex ids, or in the spaces around those, are repeats. A sign still counts, since -1 often means a failure, and so does a hex id that has only letters and no `0x`. `logkeeper_Matching_exact` compares numbers and spaces too. Neither looks at all of a line that's cut. |
 | `max_sources` | 256 | The most sources that may be open, and at least 1. One more ends the source whose last line is oldest. |
 | `first_lines` | 0 | Lines 1 to this are the start-up lines, such as the version and the settings. They're favored however many lines follow, in up to an eighth of the budget. |
 

@@ -20,21 +20,46 @@ pub fn shape_of(raw: [u8], text: [u8], max_bytes: Size, matching: Matching) -> L
 const hex_digits = ascii_set("0123456789abcdefABCDEF")
 const hex_letters = ascii_set("abcdefABCDEF")
 
-// Replaces each number with a 0, and returns at most `max_bytes` of that.
+// Replaces each number with its sign and a 0, drops the spaces on both sides, and returns at most
+// `max_bytes` of that.
 fn without_numbers(text: [u8], max_bytes: Int) -> List<u8> {
   require max_bytes >= 0
   claim result.size <= max_bytes
 
   var shape = List<u8>(), rest = text
   shape.reserve(min(text.size, max_bytes))
-  while find_number(rest, max_bytes - shape.size) is some((start, end)) {
-    shape.extend(rest[..start])
+  while shape.size < max_bytes
+      and find_padded_number(rest, max_bytes - shape.size) is some((start, end)) {
+    signed_start = if start > 0 and rest[start - 1] is '-' | '+' { start - 1 } else { start }
+    shape.extend(without_last_spaces(rest[..signed_start]).first_items(max_bytes - shape.size))
+    if signed_start < start { shape.push(rest[signed_start]) }
     shape.push('0')
-    rest = rest[end..]
+    rest = rest[rest.skip(end, " ")..]
   }
 
-  shape.extend(rest.first_items(max_bytes - shape.size))
+  shape.extend(rest.first_items(max(max_bytes - shape.size, 0)))
+  shape.truncate(max_bytes)
   shape
+}
+
+fn without_last_spaces(text: [u8]) -> [u8] {
+  var end = text.size
+  while end > 0 and text[end - 1] == ' ' { end -= 1 }
+  text[..end]
+}
+
+// Finds the first number, unless it starts too far beyond `limit` for its padding to come before.
+fn find_padded_number(text: [u8], limit: Int) -> (Size, Size)? {
+  require limit >= 0
+  claim if result is some((start, end)) { start < end <= text.size }
+
+  if find_number(text, limit) is some(found) { return found }
+  if limit >= text.size { return none }
+
+  // After the spaces, there may be a sign and then the first digit.
+  from = text.skip(limit, " ")
+  (start, end) = try find_number(text[from..], 2)
+  (from + start, from + end)
 }
 
 // Returns where the first number starts and ends, if it starts before `limit`. A number is a UUID,
