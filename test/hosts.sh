@@ -18,6 +18,10 @@ compile logcut
 hosts/c/sample_log.sh | dist/logcut 512 > dist/sample_512.txt
 diff test/expected/sample_512.txt dist/sample_512.txt
 
+# A date isn't a code, the start of a hex id isn't a source, and an error needs no code.
+sed -e 1d -e 's/^[^:]*: //' test/expected/dates_and_ids.txt | dist/logcut 512 req= > dist/dates_and_ids.txt
+diff test/expected/dates_and_ids.txt dist/dates_and_ids.txt
+
 # Prints the code that logcut finds in each line of its input, or "none".
 codes() { dist/logcut 1000000 | sed -e 1d -e 's/^[0-9]*: .*/none/' -e 's/^[0-9]*! error \([^:]*\):.*/\1/'; }
 
