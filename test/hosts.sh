@@ -25,9 +25,11 @@ diff test/expected/dates_and_ids.txt dist/dates_and_ids.txt
 # Prints the code that logcut finds in each line of its input, or "none".
 codes() { dist/logcut 1000000 | sed -e 1d -e 's/^[0-9]*: .*/none/' -e 's/^[0-9]*! error \([^:]*\):.*/\1/'; }
 
-# A line's code is the first number that follows an ERROR, whatever is around it.
-for before in '' '10:00 ' 'ERROR ' 'ERROR: 5 ' 'ERROR a, ERROR b, ' 'ERROR 99999999999999999999 '; do
-  [ "$(echo "$before" | codes)" = none ]
+# A line's code is the first whole number that follows an ERROR, whatever is around it.
+for before in '' '10:00 ' 'ERROR ' 'ERROR: 5 ' 'ERROR a, ERROR b, ' 'ERROR 99999999999999999999 ' \
+  'ERROR 1.5 ERROR 0x ERROR 0x1g '; do
+  case $before in ERROR*) alone=0 ;; *) alone=none ;; esac
+  [ "$(echo "$before" | codes)" = $alone ]
   for code in 0=0 28=28 -5=-5 010=10 0x1f=31 -0x10=-16 ' 0X80070005=2147942405'; do
     for after in '' ': failed' ' after ERROR 7'; do
       line="${before}ERROR ${code%=*}$after"
@@ -55,6 +57,32 @@ source_of() { echo "$1" | dist/logcut 512 "$2" | sed -e 1d -e 's/^1[:!].*/none/'
 [ "$(source_of '===5' ==)" = 5 ]
 [ "$(echo 'ERROR 28 in w7' | dist/logcut 512 w | sed 1d)" = '1 @7! error 28: ERROR 28 in w7' ]
 [ "$(echo 'worker=12 accepted' | dist/logcut 512 | sed 1d)" = '1: worker=12 accepted' ]
+
+# Fills in the format $1 with each byte but NUL, LF and the digits. Between its number and its colon, the
+# line's row must have $3 if the byte matches $2, and $4 if not. Two letters in front stop it folding.
+check_each_byte() {
+  LC_ALL=C awk -v format="$1" -v set="$2" -v inside="$3" -v outside="$4" 'BEGIN {
+    for (byte = 1; byte < 256; byte++) {
+      char = sprintf("%c", byte)
+      if (char ~ /[\n0-9]/) continue
+      printf "%c%c " format "\n", 103 + int(byte / 16), 103 + byte % 16, char
+      print (char ~ set ? inside : outside) > "dist/expected.txt"
+    }
+  }' | dist/logcut 1000000 id= | sed -e 1d -e 's/^[0-9]*\([^:]*\):.*/\1/' > dist/found.txt
+  diff dist/expected.txt dist/found.txt > /dev/null || { echo "wrong rows for: $1" >&2; exit 1; }
+}
+
+# Whatever follows a number, it counts unless it's a part of something longer.
+check_each_byte 'ERROR 7%s' '[a-zA-Z]' '! error 0' '! error 7'
+check_each_byte 'ERROR 7%s1 ERROR 8' '[-:./a-zA-Z]' '! error 8' '! error 7'
+check_each_byte 'id=7%s' '[a-zA-Z]' '' ' @7'
+check_each_byte 'id=7%s1 id=8' '[-:./a-zA-Z]' ' @8' ' @7'
+
+# Whatever is beside an ERROR with no code, it's an error unless it's a part of a longer word.
+check_each_byte '%sERROR' '[_a-zA-Z]' '' '! error 0'
+check_each_byte 'ERROR%s' '[_a-zA-Z]' '' '! error 0'
+[ "$(echo '0ERROR ERROR9' | codes)" = none ]
+[ "$(echo 'ERRORS ERROR' | codes)" = 0 ]
 
 gets_usage() {
   status=0
