@@ -82,6 +82,6 @@
 - Which start-up rows are within the eighth depends only on how the log began. A row that the warning hides
   still uses its part of the eighth, and gap markers use none.
 - A favored start-up row that's also in a context costs the quarter nothing.
-- logcut takes a line's code from the first `ERROR ` that's followed by a number, in decimal or `0x` hex,
-  that fits in an int64_t.
+- In logcut, a code or a source is in decimal or `0x` hex, and has to fit in an int64_t. `ERROR 0` is the
+  same kind of error as an `ERROR` with no code.
 - logcut ends no source itself, so a source lasts until 256 others have logged since its last line.

@@ -25,8 +25,15 @@ That cuts 148,005 lines down to 512 bytes. With 2000, the whole day fits.
     [... 39999 lines omitted]
     148005: 20:33:22 200 in 2 ms
 
+A line's code is the first number after `ERROR `. A line with no code is an error with code 0 if it has `ERROR`
+with no ASCII letter, digit or underscore on either side. **All such lines count as one kind of error,** so
+only the first and the latest of them are favored.
+
 `logcut BYTES TAG` also gives a line a source, from the first TAG that has a number after it. With
 `worker=`, the line `worker=12 accepted` has source 12.
+
+A number isn't a code or a source if an ASCII letter follows it, or one of `-`, `:`, `.` or `/` and then a digit,
+as in `7fa3` or `2027-01-08`. The search then goes on along the line.
 
 ## Call it
 

@@ -1,7 +1,8 @@
-// Reads a log from standard input, and writes its excerpt to standard output. A line is an error if
-// it has "ERROR " and a number in it, and has a source if it has TAG and a number. A real server
-// already knows which of its lines are errors, and where they came from.
+// Reads a log from standard input, and writes its excerpt to standard output. A line's code is the
+// number after "ERROR ", or 0 if it only has that word, and its source is the number after TAG. A real
+// server already knows which of its lines are errors, and where they came from.
 #define _GNU_SOURCE
+#include <ctype.h>
 #include <errno.h>
 #include <stdio.h>
 #include <stdlib.h>
@@ -19,11 +20,32 @@ static const char *read_integer(const char *text, int64_t *number) {
   return end == text || errno != 0 ? NULL : end;
 }
 
-// Finds the first `tag` that has a number after it. One may overlap another, as "==" does in "===5".
+// Returns whether the number that ends at `end` only starts something longer, such as a date or a hex id.
+static bool goes_on(const char *end) {
+  if (isalpha((unsigned char)end[0])) return true;
+  return end[0] != '\0' && strchr("-:./", end[0]) != NULL && isdigit((unsigned char)end[1]);
+}
+
+// Finds the first `tag` that has a whole number after it. One may overlap another, as "==" does in "===5".
 static bool find_number_after(const char *tag, const char *line, size_t size, int64_t *number) {
   const char *end = line + size;
   for (const char *at = line; (at = memmem(at, (size_t)(end - at), tag, strlen(tag))) != NULL; at++) {
-    if (read_integer(at + strlen(tag), number) != NULL) return true;
+    const char *number_end = read_integer(at + strlen(tag), number);
+    if (number_end != NULL && !goes_on(number_end)) return true;
+  }
+  return false;
+}
+
+static bool is_in_word(char byte) { return isalnum((unsigned char)byte) || byte == '_'; }
+
+// Finds the code of a line that reports an error. The line has a zero byte after it.
+static bool find_code(const char *line, size_t size, int64_t *code) {
+  if (find_number_after("ERROR ", line, size, code)) return true;
+
+  *code = 0;
+  const char *end = line + size;
+  for (const char *at = line; (at = memmem(at, (size_t)(end - at), "ERROR", strlen("ERROR"))) != NULL; at++) {
+    if ((at == line || !is_in_word(at[-1])) && !is_in_word(at[strlen("ERROR")])) return true;
   }
   return false;
 }
@@ -55,7 +77,7 @@ int main(int argc, char **argv) {
   for (ssize_t size; (size = getline(&line, &capacity, stdin)) >= 0;) {
     logkeeper_Bytes bytes = {(const uint8_t *)line, (size_t)size};
     int64_t code, source;
-    bool is_error = find_number_after("ERROR ", line, bytes.size, &code);
+    bool is_error = find_code(line, bytes.size, &code);
     bool has_source = tag != NULL && find_number_after(tag, line, bytes.size, &source);
     if (is_error && has_source) {
       logkeeper_Keeper_add_error_from(keeper, source, code, bytes);
