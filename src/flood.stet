@@ -28,15 +28,15 @@ pub type Flood {
   is_allowed: List<Bool>,
   // Whether each piece is such a line, or a fold with a whole round of them.
   pub readonly can_show: List<Bool>,
-  // A running count of the errors that may be shown, up to each piece and the end, and up to each
-  // step of the trails. A fold of them counts as one. These add to the ordinary lines of a context.
+  // How many errors may be shown before each piece and the end, and as far as each step of the
+  // trails. A fold of them counts as one. These add to the ordinary lines of a context.
   errors_in_log: List<Size>,
   errors_in_trails: List<Size>,
 }
   claim line_count(@pieces) <= max_lines and @trails.are_among(@pieces)
   claim @totals.size == @pieces.size + 1 and @is_allowed.size == @pieces.size
   claim @can_show.size == @pieces.size and @errors_in_log.size == @pieces.size + 1
-  claim @errors_in_trails.size == @trails.steps.size + 1
+  claim @errors_in_trails.size == @trails.steps.size
   claim has_no_earlier_example(@latest, @pieces) and starts_with_newest_error(@latest, @pieces)
   claim has_no_earlier_example(@start_up, @pieces)
   claim every at in 0..@pieces.size {
@@ -71,10 +71,7 @@ pub fn Flood.new(
   var is_allowed = pieces.map(piece => piece is :shown(line) and line.error_code is none)
   for at in latest { is_allowed[at] = true }
   start_up = start_up_rows.filter(at => is_allowed[at] or pieces[at] is :folded(_))
-  can_show = List.filled_by(pieces.size, at => {
-    is_allowed[at] or side_of_round(pieces, is_allowed, at) is not none
-  })
-
+  can_show = with_folds(pieces, is_allowed)
   Flood {
     pieces,
     latest,
@@ -85,22 +82,47 @@ pub fn Flood.new(
     totals,
     is_allowed,
     can_show,
-    errors_in_log: running_count(
-      List.filled_by(pieces.size, at => can_show[at] and pieces[at].tally().steps == 0)
-    ),
-    errors_in_trails: running_count(
-      trails.steps.map(step => can_show[step.at] and not step.is_ordinary)
-    ),
+    errors_in_log: errors_in_log(pieces, can_show),
+    errors_in_trails: errors_in_trails(trails, can_show),
   }
 }
 
-// Returns how many are marked before each position, and before the end.
-fn running_count(is_marked: [Bool]) -> List<Size> {
-  claim result.size == is_marked.size + 1
+// Marks the allowed lines, and each fold that has a whole round of them.
+fn with_folds(pieces: [Piece], is_allowed: [Bool]) -> List<Bool> {
+  proved require is_allowed.size == pieces.size
+  claim result.size == pieces.size
+  claim every at in 0..pieces.size {
+    if result[at] { is_allowed[at] or pieces[at] is :folded(_) }
+  }
+
+  var can_show = copy is_allowed
+  for at in 0..pieces.size {
+    if side_of_round(pieces, is_allowed, at) is not none { can_show[at] = true }
+  }
+
+  can_show
+}
+
+fn errors_in_log(pieces: [Piece], can_show: [Bool]) -> List<Size> {
+  proved require can_show.size == pieces.size
+  claim result.size == pieces.size + 1
 
   var counts: List<Size> = [0], count: Size = 0
-  for each in is_marked {
-    if each { count += 1 }
+  for at, piece in pieces {
+    if can_show[at] and piece.tally().steps == 0 { count += 1 }
+    counts.push(count)
+  }
+
+  counts
+}
+
+fn errors_in_trails(trails: Trails, can_show: [Bool]) -> List<Size> {
+  proved require every step in trails.steps { step.at < can_show.size }
+  claim result.size == trails.steps.size
+
+  var counts = List<Size>(), count: Size = 0
+  for step in trails.steps {
+    if can_show[step.at] and not step.is_ordinary { count += 1 }
     counts.push(count)
   }
 
@@ -322,7 +344,7 @@ fn Flood.window(self, error: Size) -> Window {
 // Returns what that window would be if every other error were hidden.
 fn Flood.widest_window(self, error: Size) -> Window {
   proved require error <= @pieces.size
-  claim @has_window(result) and result.start <= result.error
+  claim @has_window(result)
 
   if @trails.widest_window(error) is some(window) { return window }
 
@@ -347,7 +369,7 @@ fn Flood.stop(self, trail: Size?, index: Size) -> Stop {
   }
 
   step = @trails.steps[index]
-  Stop { at: step.at, number: step.ordinary_number + @errors_in_trails[index + 1] }
+  Stop { at: step.at, number: step.ordinary_number + @errors_in_trails[index] }
 }
 
 // Returns how many lines of context the pieces from `start` to `end` count as, without errors.

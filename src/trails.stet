@@ -17,6 +17,7 @@ pub data LeadUp { all: List<Size>, ordinary: List<Size> }
 // is done. These are positions in `Trails.steps` if the error has a source, and then `trail` tells
 // that source from the others. Otherwise they're positions of pieces.
 pub data Window { trail: Size? = none, start: Size, resume: Size, error: Size, end: Size }
+  where start <= error
 
 // The last window that was taken on each trail, while errors get their context newest first.
 pub data Covered { newer: Map<Size?, Window> = Map() }
