@@ -108,6 +108,17 @@ awk 'BEGIN {
 grep -q '^\[too many error codes' dist/flood.txt
 [ "$(grep -cE '^(1999[89][0-9]|20000[0-3])[:!]' dist/flood.txt)" = 24 ]
 
+# So does a burst of two million errors that don't fold, from a worker or from no source.
+for worker in '' 'worker=7 '; do
+  awk -v worker="$worker" 'BEGIN {
+    for (line = 1; line <= 2200000; line++) {
+      if (line <= 100000) print "ERROR " line + 1000 " bad key"
+      else printf "%s%s %c%c\n", worker, line <= 200000 ? "request" : "ERROR 28", 103 + line % 20, 103 + line % 19
+    }
+  }' | dist/logcut 1000000 worker= > dist/burst.txt
+  [ "$(grep -cE '^(19998[1-9]|19999[0-9]|200000|2200000)[ :!]' dist/burst.txt)" = 21 ]
+done
+
 # A worker keeps its lead-up while 255 others log two million lines.
 awk 'BEGIN {
   for (line = 1; line <= 2000000; line++) {
