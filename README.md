@@ -160,15 +160,17 @@ excerpt's time grow with the budget: at 1 MB they're about 30 MB and 50 ms, or 1
 each line is one letter. Each time that two budgets of text have arrived, one call takes longer,
 to trim what's stored.
 
-Once the codes have overflowed, up to one more budget of context is stored, an excerpt takes up to twice as
-long, and a line about a quarter longer, or nearly twice as long with the smallest budget. If errors are also much
-longer than their contexts, as they can be with a `lines_before` of 1, a line can take 1 to 3 µs.
+Up to one more budget of context is stored, for the most recent error and the next, and for older errors too once
+the codes have overflowed. An excerpt takes up to twice as long if codes or first examples don't all fit. Once the
+codes have overflowed, a line takes about a third longer, or nearly twice as long with the smallest budget. If
+errors are also much longer than their contexts, as they can be with a `lines_before` of 1, a line can take 1 to 3
+µs.
 
-A line with a source takes up to twice as long, or about 3 times in a flood of codes. Each open source adds about
-1 KB of memory for each line of its lead-up, or about 25 KB with the default options. So with a budget of 64 KB,
-the process takes under 5 MB with 64 sources open and under 10 MB with 256, when an excerpt takes up to 4 times
-as long. A million open sources of one line each take about 1 GB, and their excerpt 1 to 2 s. If more than two budgets
-are held, trims are longer and that much rarer.
+A line with a source takes up to twice as long, or about 4 times in a flood of codes. Each open source adds about 1
+KB of memory for each line of its lead-up, or about 25 KB with the default options, and up to twice that while its
+latest lines are errors. So with a budget of 64 KB, the process takes under 5 MB with 64 sources open and under 10
+MB with 256, when an excerpt takes up to 4 times as long. A million open sources of one line each take about 1 GB,
+and their excerpt 1 to 2 s. If more than two budgets are held, trims are longer and that much rarer.
 
 Start-up lines add little memory, and up to 15% to a line's time, however large `first_lines` is.
 
@@ -211,14 +213,17 @@ and that the C caller keeps the rules at the top of the header.
 
 ## What's only tested
 
-- That first examples and lead-ups get the room in the order above. tests/order.tests checks it on random logs.
+- That first examples and lead-ups get the room in the orders above, and that context costs no first example while
+  they all fit. tests/reload.tests has exact cases, and tests/order.tests, tests/quarter.tests and tests/tight.tests
+  check random logs.
 - That a source's lead-up is held and shown, when a source ends, and that a held error pushes out no other example.
   tests/sources.tests has exact cases, and the random logs of the order, the quarter and the promises have sources too.
-- That the start-up rows which `first_lines` asks for are kept and shown, in their place in each order, and cost no
-  first example and none of the quarter. The step that picks the rows within the eighth is proved by itself, but
+- That the start-up rows which `first_lines` asks for are kept and shown, in their place in each order, and cost none
+  of the quarter, and no first example while those all fit. The step that picks the rows within the eighth is proved by itself, but
   the proofs would allow a keeper that ignored the option.
   tests/start_up.tests has exact cases, and the random logs run both with start-up lines and without.
-- That an excerpt with the warning has its context, and that this keeps to a quarter of the budget.
+- That an excerpt with the warning has its context, past any hidden errors and whenever the codes overflowed, and
+  that this keeps to a quarter of the budget.
   tests/flood.tests has exact cases, and tests/quarter.tests and tests/order.tests check random logs.
 - That no code or first example goes if writing out short lines in place of gap markers would make room.
   tests/tight.tests checks that with no byte to spare.

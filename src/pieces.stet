@@ -6,8 +6,7 @@ import ./history { Log, each_piece_is_in_place, is_summary }
 import ./lines { Line, line_overhead }
 
 // A count of lines that aren't shown, and of how many of them were errors. `steps` is how many
-// lines of a context they count as. Errors that aren't shown count as none, and a fold as at most
-// one.
+// lines of a context they count as, which leaves out the errors, and is at most one for a fold.
 pub data Tally { lines: Size = 0, errors: Size = 0, steps: Size = 0 }
   where errors <= lines and steps <= lines
 

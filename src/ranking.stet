@@ -58,8 +58,8 @@ pub data Context { before: Size, after: Size }
 // If a code has already lost its last example, no other code's second one is ranked. The errors at
 // the `spare` positions never take the place of other examples. The `start_up` rows come between
 // the first examples and the context, unless a code is lost, when it's a Flood that favors them.
-// Given the most recent error and its context, it puts those rows and then them ahead of the first
-// examples.
+// A `recent_context` is the most recent error and its context. If one is given, the start-up rows
+// and then that context go ahead of the first examples.
 pub fn rank(
   pieces: [Piece],
   trails: Trails,
