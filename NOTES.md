@@ -1,33 +1,19 @@
 # Notes
 
-## Open questions
-1. When the most recent error's context goes ahead of first examples, it's "counted as it is with the warning".
-   That's taken to cover its lines as well as its bytes. So it passes over earlier examples, and a burst has the
-   lines that led up to it, though there's no warning. Should those earlier examples be shown as context instead?
-
 ## Rules that always hold
 1. The excerpt is never larger than my byte budget.
 2. The lines shown, folded and omitted add up exactly to the lines that I sent.
 3. I never lose the only example of one error while another error still has several.
 4. The excerpt is in the order of my log, and each gap is counted where it happened.
 5. A line is only called folded if it repeats lines that I can see next to it.
-6. While the latest and the first example of each error all fit, I get those before anything else, then
-   my start-up lines, and then what led up to the errors. If only the latest fit, I get those, then my
-   start-up lines, then my most recent error's context in up to a quarter of my budget, and then first
-   examples. Once my codes don't fit, I get my most recent error, then context in up to a quarter of my
-   budget, then my start-up lines, and then the other codes.
-7. However long my server runs and whatever it logs, the library doesn't crash it or keep growing.
-8. With the warning, I see what led up to my most recent error, whatever came before it, as far as a
-   quarter of my budget allows.
-9. I never lose an error code to context while all my codes have fitted, or a first example while all of
-   those fit. Context never causes the warning.
-10. However much the others log, an open source that fails gets its own lead-up, as far as my budget allows.
-    Holding it never costs a code or a first example, or causes the warning.
-11. However many sources come and go, ended or not, what's stored is limited by my options alone.
-12. A shown line has the source that I sent it with.
-13. However long my server has run, the excerpt still shows how it started, as far as there's room, in up to
-    an eighth of my budget. That never causes the warning.
-14. If I don't ask for start-up lines, no line is favored for being one.
+6. A shown line has the source that I sent it with.
+7. The room goes to my lines in the three orders that README.md gives. So however long my server has run, I see
+   how it started and what led up to my most recent error, as far as their shares of my budget allow.
+8. However much the others log, an open source that fails gets its own lead-up, as far as my budget allows.
+9. Context and start-up lines never cause the warning. They cost me no code while all my codes have fitted, and
+   no first example while all of those fit. Holding a source's lead-up never does any of those things.
+10. However long my server runs, whatever it logs, and however many sources come and go, ended or not, the
+    library doesn't crash it, and what's stored is limited by my options alone.
 
 ## Other rules
 - The server says which lines are errors, and gives each an integer code. The text isn't searched.
@@ -68,7 +54,6 @@
 - A code that there's only room for without its context is shown without it.
 - The keeper also stores up to a budget of that context, however many ordinary lines follow. Until the codes
   overflow, that's only for the most recent error and the next one, so an older error's may have gone by then.
-- A log with no errors gives its newest lines.
 - Folding goes by a source's id, so a fold can cover several sources that had that id in turn.
 - A lead-up is held for up to a budget of rows: the source's own lines, nearest first, and then a round for
   each fold among them. Once a code has been forgotten, only latest examples are held among its errors.
@@ -81,7 +66,6 @@
   rule 3. Otherwise it's counted in a gap, and so is a fold that this leaves with no whole round.
 - Which start-up rows are within the eighth depends only on how the log began. A row that the warning hides
   still uses its part of the eighth, and gap markers use none.
-- A favored start-up row that's also in a context costs the quarter nothing.
 - In logcut, a code or a source is in decimal or `0x` hex, and has to fit in an int64_t. `ERROR 0` is the
   same kind of error as an `ERROR` with no code.
 - logcut ends no source itself, so a source lasts until 256 others have logged since its last line.

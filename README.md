@@ -131,7 +131,7 @@ If every code fits but not every first example does, the order is:
 1. The latest example of each error code.
 2. The start-up rows, earliest first.
 3. The most recent error's context, nearest lines first, in up to a quarter of the budget. Its lines and
-   its bytes are counted as they are with the warning, below.
+   its bytes are counted as they are with the warning, below, so it passes over earlier examples.
 4. The first examples. Those in the middle of the log go first.
 5. The rest, in the order of the first list.
 
