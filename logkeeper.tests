@@ -1,16 +1,14 @@
+import ./tests/helpers/reading { shown_lines, span }
+import ./tests/helpers/server { word }
+
 fn keeper_for(budget: Int) -> Keeper { Keeper.new(default_options(budget)) }
 
 fn keeper_without_folding(budget: Int) -> Keeper {
   Keeper.new(Options { budget, longest_cycle: 0 })
 }
 
-// Returns a different word for each number, so that lines made from them don't repeat.
-fn word(number: Int) -> Text {
-  Text.from_chars(number.to_radix(10, 4).char_list().map(digit => Char(u8(Int(digit) - 48 + 113))))
-}
-
 fn Keeper.add_chatter(edit self, from: Int, to: Int) {
-  for number in from..to { @add("working on item {word(number)}") }
+  for number in from..to { @add("working on item {word(number, size: 4)}") }
 }
 
 test "an empty log has only a header" {
@@ -35,7 +33,7 @@ test "without errors, the newest lines fill the budget" {
   keeper.add_chatter(0, 100)
   excerpt = keeper.excerpt()
   expect excerpt.shown == 17 and excerpt.omitted == 83
-  expect excerpt.text.lines()[1..3] == ["[... 83 lines omitted]", "84: working on item qqyt"]
+  expect excerpt.text.lines()[1..3] == ["[... 83 lines omitted]", "84: working on item ggoj"]
 }
 
 test "an excerpt may take its budget to the last byte" {
@@ -64,11 +62,6 @@ test "options that are out of range are refused" {
   expect Keeper.new(Options { budget: 512, max_line_bytes: 0 }) fails :max_line_bytes
 }
 
-// Returns the numbers of the lines that an excerpt shows.
-fn numbers_in(excerpt: Excerpt) -> List<Int> {
-  excerpt.text.lines().filter_map(line => line.cut_in(ascii_set(":!")).0.to_int())
-}
-
 // Adds an error whose line takes about 115 bytes, so that the smallest budget holds just three.
 fn Keeper.add_long_error(edit self, code: Int) { @add_error(code, "x".repeat(100)) }
 
@@ -76,7 +69,7 @@ test "the first and the latest example outlast the others" {
   var keeper = keeper_without_folding(522)
   for code in [1, 2, 1, 1, 1, 1, 1, 1] { keeper.add_long_error(code) }
   keeper.add_chatter(0, 100)
-  expect numbers_in(keeper.excerpt()) == [1, 2, 8, 108]
+  expect shown_lines(keeper.excerpt()) == [1, 2, 8, 108]
 }
 
 test "a code's first example makes way for another code's only one" {
@@ -84,7 +77,7 @@ test "a code's first example makes way for another code's only one" {
   for code in [1, 2, 2, 2, 1, 3] { keeper.add_long_error(code) }
   keeper.add_chatter(0, 100)
   excerpt = keeper.excerpt()
-  expect numbers_in(excerpt) == [4, 5, 6]
+  expect shown_lines(excerpt) == [4, 5, 6]
   expect excerpt.error_codes == [2, 1, 3] and not excerpt.may_lack_codes
 }
 
@@ -112,30 +105,28 @@ fn five_failures(budget: Int) -> Keeper {
     if number % 100 == 0 and number <= 500 {
       keeper.add_error(7, "failed")
     } else {
-      keeper.add("working on item {word(number)}")
+      keeper.add("working on item {word(number, size: 4)}")
     }
   }
 
   keeper
 }
 
-fn numbers(runs: [(Int, Int)]) -> List<Int> {
-  runs.flat_map(((first, last)) => List.filled_by(last - first + 1, at => first + at))
-}
+fn spans(runs: [(Int, Int)]) -> List<Int> { runs.flat_map(((first, last)) => span(first, last)) }
 
 test "context shrinks from the outside in, and the oldest shrinks first" {
-  shown = numbers_in(five_failures(522).excerpt())
-  expect shown == numbers([(97, 101), (496, 501), (997, 1000)])
+  shown = shown_lines(five_failures(522).excerpt())
+  expect shown == spans([(97, 101), (496, 501), (997, 1000)])
 }
 
 test "other examples come back whole, newest first, once the favored ones have their context" {
-  shown = numbers_in(five_failures(800).excerpt())
-  expect shown == numbers([(96, 101), (299, 300), (396, 401), (496, 501), (997, 1000)])
+  shown = shown_lines(five_failures(800).excerpt())
+  expect shown == spans([(96, 101), (299, 300), (396, 401), (496, 501), (997, 1000)])
 }
 
 test "the room that's left goes to the newest lines" {
-  shown = numbers_in(five_failures(1410).excerpt())
-  expect shown == numbers([(96, 101), (196, 201), (296, 301), (396, 401), (496, 501), (984, 1000)])
+  shown = shown_lines(five_failures(1410).excerpt())
+  expect shown == spans([(96, 101), (196, 201), (296, 301), (396, 401), (496, 501), (984, 1000)])
 }
 
 test "a retry loop keeps its first round and its last" {
@@ -167,7 +158,7 @@ test "by default, a cycle of up to 32 lines is folded" {
 test "exact matching tells numbers apart" {
   var keeper = Keeper.new(Options { budget: 512, matching: :exact })
   for status in [200, 200, 200, 200, 500] { keeper.add("status {status}") }
-  expect numbers_in(keeper.excerpt()) == [1, 4, 5]
+  expect shown_lines(keeper.excerpt()) == [1, 4, 5]
 }
 
 test "an error isn't folded with the same text under another code, or under none" {
@@ -195,13 +186,13 @@ test "a cycle is a single step of an error's lead-up, however long it ran" {
   for _ in 0..500 { keeper.add("waiting") }
   keeper.add_error(1, "timed out")
   keeper.add_chatter(0, 500)
-  expect numbers_in(keeper.excerpt())[..4] == [1, 2, 501, 502]
+  expect shown_lines(keeper.excerpt())[..4] == [1, 2, 501, 502]
 }
 
 test "what's stored stays in proportion to the budget, and so does not grow with the log" {
   var keeper = keeper_for(512), heaviest = 0
   for number in 0..5000 {
-    if number % 3 == 0 { keeper.add_error(number, "") } else { keeper.add(word(number)) }
+    if number % 3 == 0 { keeper.add_error(number, "") } else { keeper.add(word(number, size: 4)) }
     heaviest = max(heaviest, keeper.remains.pieces.sum(piece => piece.weight()))
   }
 
@@ -215,7 +206,7 @@ test "the lead-up to an error is there wherever the trims fall" {
   keeper.add_chatter(0, start)
   keeper.add_error(1, "failed")
   keeper.add_chatter(0, 200)
-  expect numbers_in(keeper.excerpt())[..9] == numbers([(start - 4, start + 4)])
+  expect shown_lines(keeper.excerpt())[..9] == spans([(start - 4, start + 4)])
 }
 
 test "once a code is lost, no other gets a second example, even when there's room again" {
@@ -243,13 +234,13 @@ test "an error in a cycle that's longer than its context keeps its lead-up" {
   expect excerpt.folded == 240
 
   // The latest example, at 271, comes right after the fold, so its lead-up ends the first round.
-  expect numbers_in(excerpt)[..53] == numbers([(1, 4), (12, 30), (271, 300)])
+  expect shown_lines(excerpt)[..53] == spans([(1, 4), (12, 30), (271, 300)])
 }
 
 test "lines that differ in a byte that has to be escaped aren't repeats" {
   var keeper = keeper_for(512)
   for reply in [0x06, 0x06, 0x15, 0x06] { keeper.add(concat(["the device sent ", [u8(reply)]])) }
-  expect numbers_in(keeper.excerpt()) == [1, 2, 3, 4]
+  expect shown_lines(keeper.excerpt()) == [1, 2, 3, 4]
 }
 
 test "long lines repeat each other even if a wider number moves the cut" {
@@ -258,7 +249,7 @@ test "long lines repeat each other even if a wider number moves the cut" {
     keeper.add("took {ms} ms: {"select x from y; ".repeat(30)}")
   }
 
-  expect numbers_in(keeper.excerpt()) == [1, 6]
+  expect shown_lines(keeper.excerpt()) == [1, 6]
 }
 
 test "an id is ignored even if a part of it happens to have only letters" {
@@ -268,7 +259,7 @@ test "an id is ignored even if a part of it happens to have only letters" {
   )
   var keeper = keeper_for(512)
   for id in [usual, usual, unusual, usual] { keeper.add("retrying request {id}") }
-  expect numbers_in(keeper.excerpt()) == [1, 4]
+  expect shown_lines(keeper.excerpt()) == [1, 4]
 }
 
 test "no code is dropped for the sake of gap markers that are longer than their lines" {
@@ -286,19 +277,19 @@ test "no code is dropped for the sake of gap markers that are longer than their 
 test "if not every first example fits, those in the middle go" {
   var keeper = keeper_without_folding(850)
   for code in [1, 2, 3, 4, 1, 2, 3, 4] { keeper.add_long_error(code) }
-  expect numbers_in(keeper.excerpt()) == [1, 4, 5, 6, 7, 8]
+  expect shown_lines(keeper.excerpt()) == [1, 4, 5, 6, 7, 8]
 }
 
 test "a trim keeps two budgets, to within a line" {
   var keeper = keeper_without_folding(512)
   keeper.add_chatter(0, each(100..150))
-  line_weight = Line { text: "working on item {word(0)}" }.weight()
+  line_weight = Line { text: "working on item {word(0, size: 4)}" }.weight()
   expect keeper.remains.pieces.sum(piece => piece.weight()) > 2 * 512 - line_weight
 }
 
 test "no more of a lead-up is held than an excerpt could show, and none once its source ends" {
   var keeper = Keeper.new(Options { budget: 512, lines_before: 1000 })
-  for number in 0..500 { keeper.add_from(7, word(number)) }
+  for number in 0..500 { keeper.add_from(7, word(number, size: 4)) }
   keeper.add_chatter(0, 500)
 
   // Each of these rows takes 13 bytes.

@@ -1,80 +1,13 @@
 // Checks that recent errors keep their context once there are too many codes.
 
-import logkeeper { Excerpt, Keeper, Options }
-
-// A log that's being written, in which no line repeats its neighbors.
-pub data Server { keeper: Keeper, lines: Int = 0 }
-
-pub fn server_with(options: Options) -> Server { Server { keeper: Keeper.new(options) } }
-
-// Returns six letters from g to p, which are different for each line.
-pub fn Server.next_word(edit self) -> Text {
-  @lines += 1
-  digits = (@lines % 1_000_000).zero_pad(6)
-  Text.from_chars(digits.char_list().map(digit => Char(u8(Int(digit) - '0' + 'g'))))
-}
-
-pub fn Server.say(edit self, text: Str, code: Int? = none) {
-  @lines += 1
-  if code is some(error) { @keeper.add_error(error, text) } else { @keeper.add(text) }
-}
-
-fn bad_key(word: Str) -> Text {
-  "config key {word} is not valid for this edition of the server"
-}
-
-pub fn Server.flood(edit self, count: Int, lines_after_each: Int = 0) {
-  for code in 1000..1000 + count {
-    word = @next_word()
-    @keeper.add_error(code, bad_key(word))
-    @work(lines_after_each)
-  }
-}
-
-// Loads a bad configuration twice.
-pub fn Server.reload(edit self, count: Int) {
-  for _ in 0..2 { @flood(count, lines_after_each: 50) }
-}
-
-pub fn Server.work(edit self, count: Int, width: Int = 0) {
-  for _ in 0..count {
-    word = @next_word()
-    @keeper.add("handling request {word}".pad_end(width, 'z'))
-  }
-}
-
-pub fn Server.report_error(edit self, code: Int, width: Int = 0) {
-  @lines += 1
-  @keeper.add_error(code, "no space left on the journal disk".pad_end(width, 'z'))
-}
-
-pub fn Server.burst(edit self, count: Int) {
-  for _ in 0..count {
-    word = @next_word()
-    @keeper.add_error(28, "no space left for {word}")
-  }
-}
+import logkeeper { Excerpt, Options }
+import ./helpers/reading { ordinary_lines, shown_lines, shows, span }
+import ./helpers/server { Server, server_with }
 
 fn after_flood(count: Int, options: Options) -> Server {
   var server = server_with(options)
   server.flood(count)
   server
-}
-
-pub fn shown_lines(excerpt: Excerpt) -> List<Int> {
-  excerpt.text.lines().filter_map(row => row.cut_in(ascii_set(":!")).0.to_int())
-}
-
-pub fn ordinary_lines(excerpt: Excerpt) -> List<Int> {
-  excerpt.text.lines().filter_map(row => row.cut(':').0.to_int())
-}
-
-pub fn span(first: Int, last: Int) -> List<Int> {
-  List.filled_by(last - first + 1, at => first + at)
-}
-
-pub fn shows(excerpt: Excerpt, first: Int, last: Int) -> Bool {
-  Set.of(shown_lines(excerpt)).has_all(Set.of(span(first, last)))
 }
 
 // Logs a flood, and then one failure in the middle of 10,000 ordinary lines.
@@ -334,9 +267,9 @@ test "the error that causes the warning has its lead-up from before a retry loop
 test "the error that causes the warning has its lead-up with folding off" {
   var server = server_with(Options { budget: 4096, longest_cycle: 0 })
   for code in 1000..1036 {
-    text = bad_key(server.next_word())
+    text = server.next_bad_key()
     if code < 1020 { server.say(text.pad_end(396, 'z'), code) }
-    server.keeper.add_error(code, text)
+    server.say(text, code)
     server.work(50)
   }
 

@@ -2,6 +2,7 @@
 
 import logkeeper { Keeper, Options }
 import random
+import ./helpers/server { send }
 
 // Lines are repeats of each other if their shapes, codes and sources are the same.
 pub data Sent {
@@ -24,16 +25,7 @@ pub fn Sent.repeats(self, other: Sent) -> Bool {
 }
 
 pub fn Sent.send_to(self, edit keeper: Keeper) {
-  if @source is some(id) {
-    if @code is some(code) {
-      keeper.add_error_from(id, code, @raw)
-    } else {
-      keeper.add_from(id, @raw)
-    }
-  } else {
-    if @code is some(code) { keeper.add_error(code, @raw) } else { keeper.add(@raw) }
-  }
-
+  send(edit keeper, @raw, @code, @source)
   if @then_ends is some(id) { keeper.end_source(id) }
 }
 

@@ -1,8 +1,8 @@
 // Checks what goes ahead of the first examples, when every code fits but not all of those do.
 
 import logkeeper { Excerpt, Options }
-import ./flood { ordinary_lines, shows, span }
-import ./start_up { after_banner }
+import ./helpers/reading { ordinary_lines, shows, span }
+import ./helpers/server { after_banner }
 
 // Logs a bad configuration twice, and then one failure, in the middle of 10,000 ordinary lines.
 fn disk_full_after_reload(count: Int, budget: Int) -> Excerpt {

@@ -1,72 +1,17 @@
 // Checks that an excerpt follows a failing source through the lines of the others.
 
-import logkeeper { Excerpt, Keeper, Matching, Options }
-
-// A log that's being written.
-type Server { keeper: Keeper, lines: Int = 0 }
-
-fn server_with(options: Options) -> Server { Server { keeper: Keeper.new(options) } }
-
-fn Server.say(edit self, source: Int?, text: Str) {
-  @lines += 1
-  if source is some(id) { @keeper.add_from(id, text) } else { @keeper.add(text) }
-}
-
-fn Server.report_error(edit self, source: Int?, code: Int, width: Int = 0) {
-  @lines += 1
-  text = "no space left on the journal disk".pad_end(width, 'z')
-  if source is some(id) {
-    @keeper.add_error_from(id, code, text)
-  } else {
-    @keeper.add_error(code, text)
-  }
-}
-
-// Returns six letters from g to p, which are different for each line.
-fn Server.word(self) -> Text {
-  digits = (@lines % 1_000_000).zero_pad(6)
-  Text.from_chars(digits.char_list().map(digit => Char(u8(Int(digit) - '0' + 'g'))))
-}
-
-fn Server.work(edit self, source: Int?, count: Int, width: Int = 0) {
-  for _ in 0..count {
-    @say(source, "handling request {@word()}".pad_end(width, 'z'))
-  }
-}
-
-fn Server.noise(edit self, count: Int) {
-  for at in 0..count { @work(101 + at % 16, 1) }
-}
-
-fn Server.flood(edit self, count: Int) {
-  for code in 1000..1000 + count {
-    @keeper.add_error(code, "config key {@word()} is not valid for this edition of the server")
-    @lines += 1
-  }
-}
-
-// Returns those of `lines` that an excerpt shows.
-fn Server.shown_among(self, lines: [Int]) -> List<Int> {
-  shown = Set.of(@rows().filter_map(row => row.cut_in(ascii_set(" :!")).0.to_int()))
-  lines.filter(line => shown.has(line))
-}
-
-fn Server.shows(self, lines: [Int]) -> Bool { @shown_among(lines) == lines }
-
-fn span(first: Int, last: Int, step: Int = 1) -> List<Int> {
-  List.filled_by((last - first) / step + 1, at => first + at * step)
-}
-
-fn Server.rows(self) -> List<Text> { @keeper.excerpt().text.lines().map(row => "{row}") }
+import logkeeper { Keeper, Matching, Options }
+import ./helpers/reading { span }
+import ./helpers/server { Server, server_with }
 
 test "a row shows its source after its number" {
   var server = server_with(Options { budget: 512 })
-  server.say(none, "starting")
-  server.say(7, "accepted")
-  server.say(-2, "accepted")
+  server.say("starting")
+  server.say("accepted", source: 7)
+  server.say("accepted", source: -2)
   server.keeper.end_source(7)
   server.keeper.end_source(99)
-  server.report_error(0, 28)
+  server.report_error(28, source: 0)
   expect server.rows() == [
     "[log of 4 lines: 4 shown, 0 folded, 0 omitted]",
     "1: starting",
@@ -78,14 +23,14 @@ test "a row shows its source after its number" {
 
 test "lines from different sources aren't repeats" (matching: Matching) {
   var server = server_with(Options { budget: 4096, matching })
-  for source in 0..100 { server.say(source, "retrying") }
+  for source in 0..100 { server.say("retrying", source: source) }
   expect server.keeper.excerpt().shown == 100
 }
 
 test "a line with no source doesn't repeat one from source 0" (matching: Matching) {
   var server = server_with(Options { budget: 4096, matching })
   third: Int? = each(some(0), none)
-  for source in [some(0), some(0), third, some(0)] { server.say(source, "retrying") }
+  for source in [some(0), some(0), third, some(0)] { server.say("retrying", source: source) }
   expect server.keeper.excerpt().folded == if third is none { 0 } else { 2 }
 }
 
@@ -106,7 +51,7 @@ fn three_failures(budget: Int) -> Server {
   var server = server_with(Options { budget, lines_before: 3, lines_after: 1, longest_cycle: 50 })
   for line in span(10, 160, step: 10) {
     server.noise(9)
-    if line % 50 == 40 { server.report_error(7, 28) } else { server.work(7, 1) }
+    if line % 50 == 40 { server.report_error(28, source: 7) } else { server.work(1, source: 7) }
   }
 
   server.noise(10)
@@ -136,12 +81,12 @@ test "the room goes to a source's context, then to neighbors, and then to other 
 test "the context of an error with no source, or of the end, goes on past one with a source" {
   var server = server_with(Options { budget: 1024, lines_before: 6, lines_after: 0 })
   server.noise(20)
-  server.report_error(1, 1, width: 250)
+  server.report_error(1, width: 250, source: 1)
   server.noise(20)
-  server.report_error(2, 2, width: 250)
+  server.report_error(2, width: 250, source: 2)
   server.noise(20)
-  server.report_error(3, 3)
-  if each(true, false) { server.report_error(none, 4) }
+  server.report_error(3, source: 3)
+  if each(true, false) { server.report_error(4) }
   expect server.shows(span(58, 63)) and not server.shows([36])
 }
 
@@ -151,11 +96,11 @@ test "with the warning, a source's context and its markers may take the quarter 
   var server = server_with(Options { budget })
   server.flood(100)
   for line in span(101, 173, step: 3) {
-    if line == 161 { server.report_error(7, 28) } else { server.work(7, 1) }
+    if line == 161 { server.report_error(28, source: 7) } else { server.work(1, source: 7) }
     server.noise(2)
   }
 
-  server.work(none, 1, width: 100)
+  server.work(1, width: 100)
   expect server.keeper.excerpt().may_lack_codes
   expect server.shown_among(span(104, 176)) == span(first, 170, step: 3)
 }
@@ -163,13 +108,13 @@ test "with the warning, a source's context and its markers may take the quarter 
 test "with the warning, older errors get their own kind of context, and no neighbors for a source" {
   var server = server_with(Options { budget: 4096, lines_before: 2, lines_after: 0 })
   server.flood(100)
-  for source in [1, 2, 1, 2, 1, 2, 3, 3, 3] { server.work(source, 1) }
-  server.report_error(none, 10)
+  for source in [1, 2, 1, 2, 1, 2, 3, 3, 3] { server.work(1, source: source) }
+  server.report_error(10)
   server.noise(3)
-  server.report_error(1, 11)
-  server.report_error(2, 12)
+  server.report_error(11, source: 1)
+  server.report_error(12, source: 2)
   server.noise(3)
-  server.report_error(2, 12)
+  server.report_error(12, source: 2)
   server.noise(3)
 
   // Line 115 is an earlier example, so it's counted in a gap, and is no line of the lead-up.
@@ -183,9 +128,9 @@ test "each failure among 64 workers has its own worker's lines" {
   for line in 1..=100_000 {
     source = (line - 1) % 64 + 1
     if line % 10_000 == 0 and line <= 80_000 {
-      server.report_error(source, (line / 10_000 - 1) % 4 + 1)
+      server.report_error((line / 10_000 - 1) % 4 + 1, source: source)
     } else {
-      server.work(source, 1)
+      server.work(1, source: source)
     }
   }
 
@@ -200,15 +145,15 @@ test "a request that stalls for a million lines keeps its lead-up" {
   source: Int? = each(some(7), none)
   var server = server_with(Options { budget: 8192 })
   for _ in 0..25 {
-    server.work(7, 1)
+    server.work(1, source: 7)
     server.noise(999)
   }
 
   server.noise(1_000_000)
-  server.report_error(source, 110)
+  server.report_error(110, source: source)
   for _ in 0..4 {
     server.noise(999)
-    server.work(7, 1)
+    server.work(1, source: 7)
   }
 
   server.noise(5000)
@@ -220,24 +165,24 @@ test "a request that stalls for a million lines keeps its lead-up" {
 
 test "a source shares no context with others that had its id" {
   var server = server_with(Options { budget: 4096 })
-  server.work(7, 3)
+  server.work(3, source: 7)
   server.keeper.end_source(7)
-  server.work(7, 2)
+  server.work(2, source: 7)
   server.noise(5000)
-  server.report_error(7, 28)
+  server.report_error(28, source: 7)
   server.keeper.end_source(7)
   server.noise(5000)
-  server.work(7, 1)
+  server.work(1, source: 7)
   server.noise(5000)
   expect server.shown_among([1, 2, 3, 4, 5, 5006, 10_007]) == [4, 5, 5006]
 }
 
 test "one source too many ends the one whose last line is oldest" {
   var server = server_with(Options { budget: 4096, max_sources: 3 })
-  for source in [1, 2, 3, 1, 4] { server.work(source, 1) }
-  server.work(none, 5000)
-  for source in [1, 3, 2] { server.report_error(source, 10 + source) }
-  server.work(none, each(0, 1000))
+  for source in [1, 2, 3, 1, 4] { server.work(1, source: source) }
+  server.work(5000)
+  for source in [1, 3, 2] { server.report_error(10 + source, source: source) }
+  server.work(each(0, 1000))
   expect server.shown_among(span(1, 5)) == [1, 3, 4]
 }
 
@@ -245,21 +190,21 @@ test "sources that are ended don't crowd out one that's open" {
   set_time_limit(120s)
   ends_them = each(true, false)
   var server = server_with(Options { budget: 4096 })
-  server.work(7, 5)
+  server.work(5, source: 7)
   for source in 1000..101_000 {
-    server.work(source, 2)
+    server.work(2, source: source)
     if ends_them { server.keeper.end_source(source) }
   }
 
-  server.report_error(7, 110)
+  server.report_error(110, source: 7)
   expect server.shown_among(span(1, 5)) == if ends_them { span(1, 5) } else { [] }
 }
 
 fn rows_after_retries(sources: [Int]) -> List<Text> {
   var server = server_with(Options { budget: 4096 })
-  for at in 0..100 { server.say(sources[at % sources.size], "retrying") }
+  for at in 0..100 { server.say("retrying", source: sources[at % sources.size]) }
   server.noise(5000)
-  server.report_error(7, 111)
+  server.report_error(111, source: 7)
   server.rows()
 }
 
@@ -283,11 +228,11 @@ test "with the warning, a lead-up that's far apart pays for its markers" {
   server.flood(100)
   server.noise(5000)
   for _ in 0..20 {
-    server.work(7, 1)
+    server.work(1, source: 7)
     server.noise(999)
   }
 
-  server.report_error(7, 28)
+  server.report_error(28, source: 7)
   server.noise(5000)
   excerpt = server.keeper.excerpt()
   expect excerpt.may_lack_codes and excerpt.error_codes.size >= 35
@@ -296,9 +241,9 @@ test "with the warning, a lead-up that's far apart pays for its markers" {
 
 test "a source that fails and ends at once has its lead-up, wherever the trims fall" {
   var server = server_with(Options { budget: 512, lines_before: 3, max_sources: 1 })
-  server.work(7, 3)
-  server.work(none, each(500..540))
-  server.report_error(7, 28)
+  server.work(3, source: 7)
+  server.work(each(500..540))
+  server.report_error(28, source: 7)
   if each(true, false) { server.keeper.end_source(7) }
   server.noise(500)
   expect server.shows([1, 2, 3])
@@ -306,11 +251,11 @@ test "a source that fails and ends at once has its lead-up, wherever the trims f
 
 test "earlier examples in a lead-up don't cost it the lines that the warning would show" {
   var server = server_with(Options { budget: 4096, longest_cycle: 0 })
-  server.work(7, 5)
-  for _ in 0..15 { server.report_error(7, 28, width: 400) }
+  server.work(5, source: 7)
+  for _ in 0..15 { server.report_error(28, width: 400, source: 7) }
   server.noise(1000)
   server.flood(each(100, 1000))
-  server.report_error(7, 28)
+  server.report_error(28, source: 7)
   expect server.shown_among(span(1, 20)) == span(1, 5)
 }
 
@@ -319,13 +264,12 @@ test "with the warning, a source's burst has the lines that led up to it" {
   server.flood(3000)
   server.noise(5000)
   for _ in 0..20 {
-    server.work(7, 1)
+    server.work(1, source: 7)
     server.noise(99)
   }
 
   for _ in 0..21 {
-    server.keeper.add_error_from(7, 28, "no space left for {server.word()}")
-    server.lines += 1
+    server.burst(1, source: 7)
     server.noise(999)
   }
 
@@ -338,23 +282,23 @@ test "with the warning, a source's burst has the lines that led up to it" {
 test "an older error's context goes on past errors that are only hidden long afterward" {
   var server = server_with(Options { budget: 4096, lines_before: 3, lines_after: 3 })
   server.flood(300)
-  server.work(none, 100)
-  for code in 1..=3 { server.report_error(code, code) }
-  server.report_error(none, 28)
-  for code in 4..=6 { server.report_error(code, code) }
-  server.work(none, 5000)
-  for code in 1..=6 { server.report_error(code, code) }
+  server.work(100)
+  for code in 1..=3 { server.report_error(code, source: code) }
+  server.report_error(28)
+  for code in 4..=6 { server.report_error(code, source: code) }
+  server.work(5000)
+  for code in 1..=6 { server.report_error(code, source: code) }
   expect server.shown_among(span(304, 500)) == [398, 399, 400, 404, 408, 409, 410]
 }
 
 test "a source's lead-up goes on past its errors, even if another source hides them later" {
   var server = server_with(Options { budget: 4096, lines_before: 3, lines_after: 0 })
   server.flood(300)
-  server.work(7, 5)
-  for code in 1..=4 { server.report_error(7, code) }
+  server.work(5, source: 7)
+  for code in 1..=4 { server.report_error(code, source: 7) }
   server.noise(5000)
-  for code in 1..=4 { server.report_error(8, code) }
-  server.report_error(7, 28)
+  for code in 1..=4 { server.report_error(code, source: 8) }
+  server.report_error(28, source: 7)
   expect server.shown_among(span(301, 400)) == [303, 304, 305]
 }
 
@@ -362,33 +306,33 @@ test "a hidden fold is no line of a lead-up if its source only has errors in it"
   noise = each(1, 500)
   var server = server_with(Options { budget: 4096, lines_before: 3, lines_after: 0 })
   server.flood(300)
-  server.work(7, 5)
+  server.work(5, source: 7)
   for _ in 0..10 {
     for _ in 0..10 {
-      server.report_error(7, 28)
-      server.say(8, "waiting")
+      server.report_error(28, source: 7)
+      server.say("waiting", source: 8)
     }
 
     server.noise(noise)
   }
 
-  server.report_error(7, 28)
+  server.report_error(28, source: 7)
   expect server.shown_among(span(301, 400)) == [303, 304, 305]
 }
 
 test "a latest example in a lead-up is held through a flood of codes" {
   var server = server_with(Options { budget: 4096 })
   server.flood(500)
-  server.report_error(7, 5)
+  server.report_error(5, source: 7)
   server.flood(1000)
-  server.report_error(7, 28)
+  server.report_error(28, source: 7)
   expect server.shows([501])
 }
 
 // Logs an error as the only line of its source.
 fn Server.fail_alone(edit self, code: Int, stays_open: Bool) {
   source = @lines
-  @report_error(source, code)
+  @report_error(code, source: source)
   if not stays_open { @keeper.end_source(source) }
 }
 
@@ -400,12 +344,12 @@ test "an example that's only held doesn't push out a first example" {
     // go.
     var server = server_with(Options { budget: 4096, longest_cycle: 0 })
     for code in 1..=24 {
-      for width in [400, 0] { server.report_error(none, code, width) }
+      for width in [400, 0] { server.report_error(code, width) }
     }
 
     for code in 1..=24 { server.fail_alone(code, stays_open) }
-    for code in 1..=24 { server.report_error(none, code) }
-    server.work(none, 1000)
+    for code in 1..=24 { server.report_error(code) }
+    server.work(1000)
     server.error_rows()
   })
 
@@ -420,8 +364,8 @@ test "an error that's only held doesn't push out a code" {
     }
 
     // Once these come again, the held errors are among the oldest, and each would need a marker.
-    for code in 1..=90 { server.report_error(none, code) }
-    server.work(none, 1000)
+    for code in 1..=90 { server.report_error(code) }
+    server.work(1000)
     server.error_rows()
   })
 

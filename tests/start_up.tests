@@ -1,13 +1,8 @@
 // Checks that an excerpt shows the lines that the server started with.
 
 import logkeeper { Keeper, Options }
-import ./flood { Server, ordinary_lines, server_with, shown_lines, shows, span }
-
-const banner: List<Text> = [
-  "server 4.2.1 starting",
-  "config read from site.conf",
-  "listening on port 8080",
-]
+import ./helpers/reading { ordinary_lines, shown_lines, shows, span }
+import ./helpers/server { Server, after_banner, banner, server_with }
 
 const banner_rows: List<Text> = [
   "1: server 4.2.1 starting",
@@ -17,17 +12,7 @@ const banner_rows: List<Text> = [
 
 const usual = Options { budget: 4096, first_lines: 3 }
 
-fn Server.rows(self) -> List<Text> { @keeper.excerpt().text.lines().map(row => "{row}") }
-
-fn Server.shown_up_to(self, last: Int) -> List<Int> {
-  shown_lines(@keeper.excerpt()).filter(line => line <= last)
-}
-
-pub fn after_banner(options: Options) -> Server {
-  var server = server_with(options)
-  for line in banner { server.say(line) }
-  server
-}
+fn Server.shown_up_to(self, last: Int) -> List<Int> { @shown_among(span(1, last)) }
 
 test "the start-up lines outlast 100,000 others" {
   first_lines = each(3, 2, 0)
@@ -113,11 +98,7 @@ test "start-up lines outlast their source, and bring no context" {
   var server = server_with(usual)
   for line in banner { server.keeper.add_from(7, line) }
   server.keeper.end_source(7)
-  for count in 0..100_000 {
-    word = server.next_word()
-    server.keeper.add_from(101 + count % 16, "handling request {word}")
-  }
-
+  server.noise(100_000)
   rows = server.rows()
   expect rows[1..4] == banner_rows.map(row => row.replace(":", " @7:"))
   expect rows[4].ends_with(" lines omitted]")
