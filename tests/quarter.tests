@@ -2,14 +2,15 @@
 
 import logkeeper { Keeper, Options }
 import random
-import ./logs {
-  Sent, error_line, quiet_log, random_burst, random_log, random_options, random_reload,
+import ./helpers/logs {
+  Sent, error_line, excerpt_of, plain_line, quiet_log, random_burst, random_log, random_options,
+  random_reload,
 }
-import ./order {
-  Context, Step, context_of, excerpt_of, first_example, hidden_by_warning, lacks_first_example,
-  presence_of, priorities_with_company, steps_of,
+import ./helpers/model {
+  Context, Step, context_of, first_example, hidden_by_warning, lacks_first_example, presence_of,
+  priorities_with_company, steps_of,
 }
-import ./promises { read_back }
+import ./helpers/reading { read_back }
 
 // No fold marker or gap marker is longer than this in these logs.
 const marker_size = 62
@@ -91,9 +92,7 @@ fn was_crowded(steps: [Step], error: Int, options: Options) -> Bool {
 fn flood(edit rng: random.Rng, options: Options) -> List<Sent> {
   text = "x".repeat(min(rng.below(100), options.max_line_bytes))
   count = (options.budget * (1 + rng.below(4))).ceil_div(text.size + 16)
-  List.filled_by(count, at => {
-    Sent { raw: copy text.bytes, shape: copy text.bytes, text, code: 1000 + at }
-  })
+  List.filled_by(count, at => plain_line(text, 1000 + at))
 }
 
 fn check_quarter(seed: u64, has_sources: Bool, has_start_up: Bool) {

@@ -2,8 +2,8 @@
 
 import logkeeper { Keeper, Options, min_budget }
 import random
-import ./logs { Sent, gap_size }
-import ./promises { read_back }
+import ./helpers/logs { Sent, gap_size, plain_line }
+import ./helpers/reading { read_back }
 
 // Makes a log of errors, among lines that are often shorter than a gap marker.
 fn terse_log(edit rng: random.Rng) -> List<Sent> {
@@ -11,8 +11,7 @@ fn terse_log(edit rng: random.Rng) -> List<Sent> {
   List.filled_by(100 + rng.below(400), _ => {
     code: Int? = if rng.below(3) == 0 { rng.below(code_count) } else { none }
     size = if code is none { rng.below([3, 25, 100][rng.below(3)]) } else { 1 + rng.below(30) }
-    text = "x".repeat(size)
-    Sent { raw: copy text.bytes, shape: copy text.bytes, text, code }
+    plain_line("x".repeat(size), code)
   })
 }
 

@@ -1,6 +1,7 @@
 // Plays a server that writes a log by hand, for the tests that have exact answers.
 
 import logkeeper { Keeper, Options }
+import ./logs { send }
 import ./reading { shown_lines }
 
 // Returns letters from g to p. They differ for each number, so lines made from them don't fold.
@@ -28,16 +29,6 @@ pub fn after_banner(options: Options) -> Server {
 pub fn Server.say(edit self, text: Str, code: Int? = none, source: Int? = none) {
   @lines += 1
   send(edit @keeper, text, code, source)
-}
-
-// Adds a line by whichever call suits it.
-pub fn send(edit keeper: Keeper, line: [u8], code: Int?, source: Int?) {
-  match (source, code) {
-    (some(id), some(error)) => keeper.add_error_from(id, error, line)
-    (some(id), none) => keeper.add_from(id, line)
-    (none, some(error)) => keeper.add_error(error, line)
-    (none, none) => keeper.add(line)
-  }
 }
 
 // Returns a word that only the next line has.

@@ -1,8 +1,7 @@
 // Makes random logs, and works out how each line should look without asking the library.
 
-import logkeeper { Keeper, Options }
+import logkeeper { Excerpt, Keeper, Options }
 import random
-import ./helpers/server { send }
 
 // Lines are repeats of each other if their shapes, codes and sources are the same.
 pub data Sent {
@@ -15,6 +14,11 @@ pub data Sent {
   then_ends: Int? = none,
 }
 
+// Makes a line that has no number in it, and isn't cut or escaped.
+pub fn plain_line(text: Str, code: Int?) -> Sent {
+  Sent { raw: copy text.bytes, shape: copy text.bytes, text, code }
+}
+
 pub fn Sent.as_shown(self, number: Int) -> Text {
   start = if @source is some(id) { "{number} @{id}" } else { "{number}" }
   if @code is some(code) { "{start}! error {code}: {@text}" } else { "{start}: {@text}" }
@@ -24,9 +28,25 @@ pub fn Sent.repeats(self, other: Sent) -> Bool {
   @shape == other.shape and @code == other.code and @source == other.source
 }
 
+// Adds a line by whichever call suits it.
+pub fn send(edit keeper: Keeper, line: [u8], code: Int?, source: Int?) {
+  match (source, code) {
+    (some(id), some(error)) => keeper.add_error_from(id, error, line)
+    (some(id), none) => keeper.add_from(id, line)
+    (none, some(error)) => keeper.add_error(error, line)
+    (none, none) => keeper.add(line)
+  }
+}
+
 pub fn Sent.send_to(self, edit keeper: Keeper) {
   send(edit keeper, @raw, @code, @source)
   if @then_ends is some(id) { keeper.end_source(id) }
+}
+
+pub fn excerpt_of(log: [Sent], options: Options) -> Excerpt {
+  var keeper = Keeper.new(options)
+  for sent in log { sent.send_to(edit keeper) }
+  keeper.excerpt()
 }
 
 // Returns, for each line that has a source, the position of the line that opened it.
