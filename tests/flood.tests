@@ -280,3 +280,37 @@ test "the error that causes the warning has its lead-up with folding off" {
   excerpt = server.keeper.excerpt()
   expect excerpt.may_lack_codes and shows(excerpt, 2884, 2907)
 }
+
+test "the oldest two codes are shown if they only fit together, by closing a gap" {
+  // Each count leads the search for what fits along another path.
+  count = each(10..50)
+  wide = "x".repeat(120)
+  rows: List<Text> = [
+    "[log of {count + 7} lines: 7 shown, 0 folded, {count} omitted]",
+    "[too many error codes: some may have no example]",
+    "1! error 1: ",
+    "2! error 2: ",
+    "3! error 3: {wide}",
+    "4: {wide}",
+    "[... {count} lines omitted, with {count} errors]",
+    "{count + 5}! error 4: ",
+    "{count + 6}! error 5: ",
+    "{count + 7}! error 6: {wide}",
+  ]
+
+  budget = rows.sum(row => row.size + 1)
+  var server = server_with(Options { budget, lines_before: 0, lines_after: 1 })
+  for code in 1..=3 {
+    server.say(if code == 3 { wide } else { "" }, code)
+  }
+
+  server.say(wide)
+
+  // With a source each, these have no context, so the quarter lasts until the third error.
+  for code in 100..100 + count { server.report_error(code, source: code) }
+  for code in 4..=6 {
+    server.say(if code == 6 { wide } else { "" }, code)
+  }
+
+  expect server.rows() == rows
+}

@@ -95,7 +95,8 @@ fn flood(edit rng: random.Rng, options: Options) -> List<Sent> {
   List.filled_by(count, at => plain_line(text, 1000 + at))
 }
 
-fn check_quarter(seed: u64, has_sources: Bool, has_start_up: Bool) {
+test "context is shown as far as the quarter allows, however long ago it was logged" (seed: u64) {
+  (has_sources, has_start_up) = (each(false, true), each(false, true))
   var rng = random.new(seed), options = random_options(edit rng, has_start_up)
   options.budget *= [1, 4][rng.below(2)]
   var log = quiet_log(edit rng, options.first_lines, options, has_sources)
@@ -137,14 +138,6 @@ fn check_quarter(seed: u64, has_sources: Bool, has_start_up: Bool) {
   }
 
   expect ledger.owed.filter(at => not is_present[at]).map(at => steps[at].at + 1) == []
-}
-
-test "context is shown as far as the quarter allows, however long ago it was logged" (seed: u64) {
-  check_quarter(seed, has_sources: each(false, true), has_start_up: each(false, true))
-}
-
-test "the oldest two codes are shown if they only fit together, by closing a gap" {
-  check_quarter(235_508_231_941_247_264, has_sources: true, has_start_up: false)
 }
 
 fn check_most_recent_context(steps: [Step], is_present: [Bool], options: Options) {
