@@ -1,5 +1,5 @@
 import ./tests/helpers/reading { shown_lines, span }
-import ./tests/helpers/server { word }
+import ./tests/helpers/server { server_with, word }
 
 fn keeper_for(budget: Int) -> Keeper { Keeper.new(default_options(budget)) }
 
@@ -301,4 +301,46 @@ test "no more of a lead-up is held than an excerpt could show, and none once its
 
 fn Keeper.lines_with_a_source(self) -> Int {
   @remains.pieces.count(piece => piece is :shown(line) and line.source is not none)
+}
+
+test "asking for excerpts along the way doesn't change the last one" {
+  excerpts = [true, false].map(asks_often => {
+    var server = server_with(Options { budget: 4096, first_lines: 3 })
+    for line in 1..=5000 {
+      source = line % 5
+      if line % 25 == 0 {
+        server.report_error(line, source: source)
+      } else {
+        server.work(1, source: source)
+      }
+
+      if asks_often and line % 10 == 0 { _ = server.keeper.excerpt() }
+    }
+
+    server.keeper.excerpt()
+  })
+
+  expect excerpts[0] == excerpts[1] and excerpts[0].may_lack_codes
+}
+
+test "an error with code 0 doesn't repeat an ordinary line" {
+  var server = server_with(Options { budget: 512 })
+  for code in [none, some(0), none, none] { server.say("ok", code) }
+  expect server.rows()[1..] == ["1: ok", "2! error 0: ok", "3: ok", "4: ok"]
+}
+
+test "exact matching compares how much was cut, but not what" {
+  third = each("six", "three")
+  var server = server_with(Options { budget: 512, max_line_bytes: 5, matching: :exact })
+  for end in ["one", "two", third, "ten"] { server.say("saved {end}") }
+  if third == "three" {
+    expect server.shows(span(1, 4))
+  } else {
+    expect server.rows() == [
+      "[log of 4 lines: 2 shown, 2 folded, 0 omitted]",
+      "1: saved [+4 bytes]",
+      "[... 2 lines folded in a cycle of 1]",
+      "4: saved [+4 bytes]",
+    ]
+  }
 }

@@ -1,0 +1,1 @@
+[log of 0 lines: 0 shown, 0 folded, 0 omitted]
