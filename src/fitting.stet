@@ -115,7 +115,7 @@ pub fn Remains.trimmed(
     @pieces,
     trails.lead_ups,
     context.before,
-    flood.can_show,
+    flood.is_visible,
     has_lost_code,
     budget,
     edit is_kept,

@@ -4,13 +4,15 @@
 
 import ./history { is_summary }
 import ./pieces {
-  Piece, Tally, has_only_latest_of, has_round, has_rounds_beside_folds, is_no_earlier_example,
-  keep_only, line_count, marked, max_lines, newest_error,
+  Piece, Tally, has_only_latest_of, has_no_earlier_example, has_rounds_beside_folds,
+  is_no_earlier_example, keep_only, line_count, marked, max_lines, newest_error,
 }
 import ./ranking { Context, starts_with_newest_error }
 import ./report { Report, render }
+import ./rounds { missing_round }
 import ./sizes { gap_size, row_size }
 import ./trails { Covered, Trails, Window }
+import ./visibility { visible_pieces }
 
 // A log as it would be if its codes didn't all fit.
 pub type Flood {
@@ -24,28 +26,21 @@ pub type Flood {
   pub readonly budget: Size,
   // What comes before each piece, and before the end.
   totals: List<Tally>,
-  // Whether each piece is a line that may be shown: an ordinary one, or a latest example.
-  is_allowed: List<Bool>,
-  // Whether each piece is such a line, or a fold with a whole round of them.
-  pub readonly can_show: List<Bool>,
+  pub readonly is_visible: List<Bool>,
   // How many errors may be shown before each piece and the end, and as far as each step of the
   // trails. A fold of them counts as one. These add to the ordinary lines of a context.
   errors_in_log: List<Size>,
   errors_in_trails: List<Size>,
 }
   claim line_count(@pieces) <= max_lines and @trails.are_among(@pieces)
-  claim @totals.size == @pieces.size + 1 and @is_allowed.size == @pieces.size
-  claim @can_show.size == @pieces.size and @errors_in_log.size == @pieces.size + 1
+  claim @totals.size == @pieces.size + 1
+  claim @is_visible.size == @pieces.size and @errors_in_log.size == @pieces.size + 1
   claim @errors_in_trails.size == @trails.steps.size
   claim has_no_earlier_example(@latest, @pieces) and starts_with_newest_error(@latest, @pieces)
   claim has_no_earlier_example(@start_up, @pieces)
   claim every at in 0..@pieces.size {
-    if @can_show[at] { is_no_earlier_example(@pieces, at) }
+    if @is_visible[at] { is_no_earlier_example(@pieces, at) }
   }
-
-pub spec fn has_no_earlier_example(positions: [Size], pieces: [Piece]) -> Bool {
-  every at in positions { is_no_earlier_example(pieces, at) }
-}
 
 pub fn Flood.new(
   pieces: [Piece],
@@ -68,10 +63,8 @@ pub fn Flood.new(
     totals.push(total)
   }
 
-  var is_allowed = pieces.map(piece => piece is :shown(line) and line.error_code is none)
-  for at in latest { is_allowed[at] = true }
-  start_up = start_up_rows.filter(at => is_allowed[at] or pieces[at] is :folded(_))
-  can_show = with_folds(pieces, is_allowed)
+  is_visible = visible_pieces(pieces, latest)
+  start_up = start_up_rows.filter(at => is_visible[at] or pieces[at] is :folded(_))
   Flood {
     pieces,
     latest,
@@ -80,49 +73,32 @@ pub fn Flood.new(
     context,
     budget,
     totals,
-    is_allowed,
-    can_show,
-    errors_in_log: errors_in_log(pieces, can_show),
-    errors_in_trails: errors_in_trails(trails, can_show),
+    is_visible,
+    errors_in_log: errors_in_log(pieces, is_visible),
+    errors_in_trails: errors_in_trails(trails, is_visible),
   }
 }
 
-// Marks the allowed lines, and each fold that has a whole round of them.
-fn with_folds(pieces: [Piece], is_allowed: [Bool]) -> List<Bool> {
-  proved require is_allowed.size == pieces.size
-  claim result.size == pieces.size
-  claim every at in 0..pieces.size {
-    if result[at] { is_allowed[at] or pieces[at] is :folded(_) }
-  }
-
-  var can_show = copy is_allowed
-  for at in 0..pieces.size {
-    if side_of_round(pieces, is_allowed, at) is not none { can_show[at] = true }
-  }
-
-  can_show
-}
-
-fn errors_in_log(pieces: [Piece], can_show: [Bool]) -> List<Size> {
-  proved require can_show.size == pieces.size
+fn errors_in_log(pieces: [Piece], is_visible: [Bool]) -> List<Size> {
+  proved require is_visible.size == pieces.size
   claim result.size == pieces.size + 1
 
   var counts: List<Size> = [0], count: Size = 0
   for at, piece in pieces {
-    if can_show[at] and piece.tally().steps == 0 { count += 1 }
+    if is_visible[at] and piece.tally().steps == 0 { count += 1 }
     counts.push(count)
   }
 
   counts
 }
 
-fn errors_in_trails(trails: Trails, can_show: [Bool]) -> List<Size> {
-  proved require every step in trails.steps { step.at < can_show.size }
+fn errors_in_trails(trails: Trails, is_visible: [Bool]) -> List<Size> {
+  proved require every step in trails.steps { step.at < is_visible.size }
   claim result.size == trails.steps.size
 
   var counts = List<Size>(), count: Size = 0
   for step in trails.steps {
-    if can_show[step.at] and not step.is_ordinary { count += 1 }
+    if is_visible[step.at] and not step.is_ordinary { count += 1 }
     counts.push(count)
   }
 
@@ -219,7 +195,7 @@ fn Flood.widest_contexts(self, start: Size) -> List<Size> {
 
   var share = Share.new(self, room: none), covered = Covered {}
   for at in reverse start..@pieces.size {
-    if @pieces[at].error_code() is none or not @is_allowed[at] { continue }
+    if @pieces[at].error_code() is none or not @is_visible[at] { continue }
     _ = share.take_context(covered.rest_of(@widest_window(at)))
   }
 
@@ -379,20 +355,6 @@ fn Flood.distance(self, start: Size, end: Size) -> Int {
   @totals[end].steps - @totals[start].steps
 }
 
-// Returns 1 if the fold at `at` has a round that may be shown after it, or else -1 if it has one
-// before it.
-fn side_of_round(pieces: [Piece], is_allowed: [Bool], at: Size) -> Int? {
-  proved require at < pieces.size
-
-  :folded(fold) = pieces[at] else return none
-  if are_allowed(is_allowed, at + 1, fold.period) { return 1 }
-  if are_allowed(is_allowed, at - fold.period, fold.period) { -1 } else { none }
-}
-
-fn are_allowed(is_allowed: [Bool], start: Int, count: Size) -> Bool {
-  0 <= start <= is_allowed.size - count and not is_allowed[start..start + count].has(false)
-}
-
 // Returns whether the piece at `at` has room outside the quarter.
 fn Flood.is_start_up(self, at: Int) -> Bool {
   @start_up.get(@start_up.partition_point(row => row < at)) is some(row) and row == at
@@ -459,11 +421,12 @@ fn Share.take_rounds(edit self, start: Size, error: Size) -> Bool {
 
   for position in start..@order.size {
     fold_at = @order[position]
-    :folded(fold) = @flood.pieces[fold_at] else continue
-    if has_round(@flood.pieces, @is_taken, fold_at, fold.period) { continue }
-    side = side_of_round(@flood.pieces, @flood.is_allowed, fold_at) else continue
-    for step in 1..=fold.period {
-      if not @take_piece(fold_at + side * step, error) { return false }
+    round = missing_round(@flood.pieces, @is_taken, fold_at) else continue
+
+    // Going outward from the fold makes no new gap to pay for.
+    for passed in 0..round.end - round.start {
+      at = if fold_at < round.start { round.start + passed } else { round.end - 1 - passed }
+      if not @take_piece(at, error) { return false }
     }
   }
 
@@ -475,7 +438,7 @@ fn Share.take_rounds(edit self, start: Size, error: Size) -> Bool {
 fn Share.take_piece(edit self, at: Size, error: Size) -> Bool {
   proved require at < @is_taken.size and error <= @is_taken.size
 
-  if at == error or @is_taken[at] or not @flood.can_show[at] { return true }
+  if at == error or @is_taken[at] or not @flood.is_visible[at] { return true }
 
   if @room is some(room) and not @flood.is_start_up(at) {
     cost = row_size(@flood.pieces[at], @flood.totals[at + 1].lines) + @new_gap_size(at, error)

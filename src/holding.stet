@@ -2,10 +2,9 @@
 // keeps anyway.
 
 import ./lines { line_overhead }
-import ./pieces {
-  Piece, chosen_weight, is_error, line_count, line_numbers, marked, max_lines, round_beside,
-}
+import ./pieces { Piece, chosen_weight, is_error, line_count, line_numbers, marked, max_lines }
 import ./room { weight_at }
+import ./rounds { round_of }
 import ./sizes { row_size }
 import ./trails { LeadUp }
 
@@ -43,38 +42,38 @@ pub fn hold_start_up(
 }
 
 // Marks as much of each lead-up as an excerpt could show. Once a code is lost, it only marks
-// what the warning `can_show`. Returns the weight that this adds. Each source adds a little,
+// visible pieces. Returns the weight that this adds. Each source adds a little,
 // even if it has nothing to hold.
 pub fn hold_lead_ups(
   pieces: [Piece],
   lead_ups: [LeadUp],
   lines_before: Size,
-  can_show: [Bool],
+  is_visible: [Bool],
   has_lost_code: Bool,
   budget: Size,
   edit is_kept: List<Bool>,
 ) -> i128 {
   proved require is_kept.size == pieces.size and line_count(pieces) <= max_lines and budget >= 16
-  proved require can_show.size == pieces.size
+  proved require is_visible.size == pieces.size
     and every lead_up in lead_ups { lead_up.is_among(pieces) }
   claim is_kept.size == pieces.size and 0 <= result <= 3 * budget * lead_ups.size
   claim chosen_weight(pieces, is_kept) <= chosen_weight(pieces, old is_kept) + result
   claim every at in 0..pieces.size {
     is_kept[at] == (old is_kept)[at]
-      or (is_kept[at] and (not has_lost_code or not is_error(pieces[at]) or can_show[at]))
+      or (is_kept[at] and (not has_lost_code or not is_error(pieces[at]) or is_visible[at]))
   }
 
   if lead_ups.is_empty() { return 0 }
 
   is_ordinary = pieces.map(piece => piece.error_code() is none)
-  can_store = can_show.map(each => each or not has_lost_code)
+  can_store = is_visible.map(each => each or not has_lost_code)
 
   var hold = Hold { pieces, numbers: line_numbers(pieces), is_kept }
   var weight: i128 = 0
   for done, lead_up in lead_ups {
     invariant 0 <= weight <= 3 * budget * done
 
-    nearest = nearest_steps(lead_up.all, lines_before, can_show)
+    nearest = nearest_steps(lead_up.all, lines_before, is_visible)
     is_whole = hold.add_lead_up(nearest, can_store, budget)
     weight += hold.weight + line_overhead
     if is_whole and nearest.size == lead_up.all.size { continue }
@@ -90,19 +89,19 @@ pub fn hold_lead_ups(
 
 // Returns the first `count` steps, and then as many more as the warning would show in place of
 // those that it hides.
-fn nearest_steps(steps: [Size], count: Size, can_show: [Bool]) -> List<Size> {
-  proved require every at in steps { at < can_show.size }
-  claim every at in result { at < can_show.size }
+fn nearest_steps(steps: [Size], count: Size, is_visible: [Bool]) -> List<Size> {
+  proved require every at in steps { at < is_visible.size }
+  claim every at in result { at < is_visible.size }
 
   first = steps.first_items(count)
-  hidden = first.count(at => not can_show[at])
-  first + steps[first.size..].filter(at => can_show[at]).first_items(hidden)
+  hidden = first.count(at => not is_visible[at])
+  first + steps[first.size..].filter(at => is_visible[at]).first_items(hidden)
 }
 
-spec fn adds_only(marks: [Bool], earlier: [Bool], is_allowed: [Bool]) -> Bool {
+spec fn adds_only(marks: [Bool], earlier: [Bool], can_store: [Bool]) -> Bool {
   marks.size == earlier.size
-    and marks.size == is_allowed.size
-    and every at in 0..marks.size { marks[at] == earlier[at] or (marks[at] and is_allowed[at]) }
+    and marks.size == can_store.size
+    and every at in 0..marks.size { marks[at] == earlier[at] or (marks[at] and can_store[at]) }
 }
 
 type Hold {
@@ -117,34 +116,33 @@ type Hold {
   claim 0 <= @weight and @weight + 2 * @room <= 2 * Size.largest()
 
 // Says that only allowed pieces have been added since `earlier`, and that they've been paid for.
-spec fn Hold.follows(self, earlier: Hold, is_allowed: [Bool]) -> Bool {
+spec fn Hold.follows(self, earlier: Hold, can_store: [Bool]) -> Bool {
   @pieces == earlier.pieces
-    and adds_only(@is_kept, earlier.is_kept, is_allowed)
+    and adds_only(@is_kept, earlier.is_kept, can_store)
     and @weight + 2 * @room <= earlier.weight + 2 * earlier.room
     and chosen_weight(@pieces, @is_kept) - @weight
       == chosen_weight(@pieces, earlier.is_kept) - earlier.weight
 }
 
 // Takes the steps, nearest first, and then a round for each fold. Returns whether they all fit.
-fn Hold.add_lead_up(edit self, lead_up: [Size], is_allowed: [Bool], room: Size) -> Bool {
-  proved require is_allowed.size == @pieces.size and every at in lead_up { at < @pieces.size }
-  claim @follows(Hold { ..old self, room, weight: 0 }, is_allowed)
+fn Hold.add_lead_up(edit self, lead_up: [Size], can_store: [Bool], room: Size) -> Bool {
+  proved require can_store.size == @pieces.size and every at in lead_up { at < @pieces.size }
+  claim @follows(Hold { ..old self, room, weight: 0 }, can_store)
 
   (@room, @weight) = (room, 0)
   spec start = self
   var count: Size = 0
   for at in lead_up {
-    invariant @follows(start, is_allowed)
+    invariant @follows(start, can_store)
 
-    if is_allowed[at] and not @add(at) { break }
+    if can_store[at] and not @add(at) { break }
     count += 1
   }
 
   for fold_at in lead_up[..count] {
-    :folded(fold) = @pieces[fold_at] else continue
-    round = round_beside(@pieces, fold_at, fold.period) else continue
-    if is_allowed[round..round + fold.period].has(false) { continue }
-    for at in round..round + fold.period {
+    round = round_of(@pieces, fold_at) else continue
+    if can_store[round.start..round.end].has(false) { continue }
+    for at in round.start..round.end {
       if not @is_kept[at] and not @add(at) { return false }
     }
   }

@@ -104,6 +104,10 @@ pub spec fn is_no_earlier_example(pieces: [Piece], at: Int) -> Bool {
   0 <= at < pieces.size and (not is_error(pieces[at]) or is_latest_example(pieces, at))
 }
 
+pub spec fn has_no_earlier_example(positions: [Size], pieces: [Piece]) -> Bool {
+  every at in positions { is_no_earlier_example(pieces, at) }
+}
+
 pub spec fn lists_latest_examples(positions: [Size], pieces: [Piece]) -> Bool {
   (every at in positions { is_latest_example(pieces, at) }) and every at in 0..pieces.size {
     if is_latest_example(pieces, at) { positions.has(at) }

@@ -218,14 +218,6 @@ fn are_shown(pieces: [Piece], is_chosen: [Bool], start: Int, end: Int) -> Bool {
     and every at in start..end { is_chosen[at] and pieces[at] is :shown(_) }
 }
 
-// Returns where the last round of the fold at `at` starts, or its first if the last isn't whole.
-pub fn round_beside(pieces: [Piece], at: Size, period: Size) -> Size? {
-  claim if result is some(start) { start + period <= pieces.size }
-
-  if are_lines(pieces, at + 1, period) { return at + 1 }
-  if are_lines(pieces, at - period, period) { at - period } else { none }
-}
-
 pub fn are_lines(pieces: [Piece], start: Int, count: Size) -> Bool {
   0 <= start <= pieces.size - count
     and pieces[start..start + count].all(piece => piece is :shown(_))

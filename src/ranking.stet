@@ -2,9 +2,10 @@
 // order.
 
 import ./pieces {
-  Piece, Tally, are_lines, has_round, is_example, is_latest_example, is_newest_error, line_count,
-  lists_latest_examples, max_lines, round_beside,
+  Piece, Tally, are_lines, is_example, is_latest_example, is_newest_error, line_count,
+  lists_latest_examples, max_lines,
 }
+import ./rounds { missing_round }
 import ./sizes { row_size }
 import ./trails { Covered, Trails, Window }
 
@@ -376,17 +377,13 @@ fn Queue.place_other_examples(edit self, pieces: [Piece], trails: Trails, contex
   }
 }
 
-// Gives a whole round to each fold from `start` in the order. Without one the fold would become a
-// gap, and cut off the context beyond it.
+// Gives a whole round to each fold from `start` in the order.
 fn Queue.place_rounds(edit self, pieces: [Piece], start: Size) {
   require @is_placed.size == pieces.size, start <= @order.size
 
   for position in start..@order.size {
-    fold_at = @order[position]
-    :folded(fold) = pieces[fold_at] else continue
-    if has_round(pieces, @is_placed, fold_at, fold.period) { continue }
-    round = round_beside(pieces, fold_at, fold.period) else continue
-    for at in round..round + fold.period { @place(at) }
+    round = missing_round(pieces, @is_placed, @order[position]) else continue
+    for at in round.start..round.end { @place(at) }
   }
 }
 
