@@ -13,11 +13,11 @@ import ./src/pieces { total_weight }
 import ./src/promises {
   has_every_latest_error, has_last_error, has_warning, is_true_to, text_is_true,
 }
-import ./src/ranking { Context }
 import ./src/report
 import ./src/room { has_had_too_many_codes, too_many_for_the_log, too_many_stays_so }
 import ./src/shapes { shape_of }
 import ./src/sources { SourceLimit, Sources }
+import ./src/windows { Context }
 
 pub type Excerpt = report.Excerpt
 pub type Matching = shapes.Matching
@@ -212,7 +212,7 @@ fn Keeper.receive(edit self, raw: [u8], error_code: Int?, source: Int?) {
     proof weight_is_limited(@folder, 4 * @folder.longest_cycle, @max_line_bytes + 30)
     @is_flooded = @is_flooded or not @folder.codes_fit(@remains.pieces, @lines_received, @budget)
     trails = @sources.follow(@remains.pieces, @context, @lines_received, @folder.waiting_lines())
-    @remains = @remains.trimmed(trails, @context, @budget, @is_flooded)
+    @remains = @remains.trimmed(trails, @budget, @is_flooded)
 
     // If context has taken what's stored past its usual limit, the next trim comes that much
     // sooner.
@@ -260,7 +260,7 @@ export fn Keeper.excerpt(self) -> Excerpt {
   trails = sources.follow(remains.pieces, @context, @lines_received, waiting: 0)
   proof too_many_for_the_log(@folder.log, remains.pieces, @budget)
   proof shown_lines_are_printable(@folder.log, remains.pieces, @max_line_bytes + 30)
-  written = remains.report(trails, @context, @budget)
+  written = remains.report(trails, @budget)
   proof text_is_true(written.excerpt, written.pieces, @folder.log, @max_line_bytes + 30)
   written.into_excerpt()
 }

@@ -9,7 +9,7 @@ import ./pieces {
   line_numbers, marked, max_lines, newest_error, position_of, shown_count, shown_weight,
   total_weight,
 }
-import ./ranking { Context, Ranking, rank }
+import ./ranking { Ranking, rank }
 import ./report { Report, min_budget, render }
 import ./room {
   has_too_many_codes, is_bare_and_over, mask_of, one_error_fits, too_heavy_is_too_many, weight_at,
@@ -18,6 +18,7 @@ import ./room {
 import ./sizes { line_size }
 import ./start_up { StartUp }
 import ./trails { Trails }
+import ./ruler { Ruler }
 
 pub type Budget = Size where it >= min_budget
 
@@ -71,13 +72,7 @@ pub fn usual_weight(budget: Budget) -> Int { 2 * budgets_per_trim * budget + 8 }
 // Keeps as many of the best pieces as an excerpt could ever need. The context that would go
 // ahead of a flood of codes has up to one more budget, so that storing it never costs a code.
 // The sources' lead-ups and the start-up lines have room of their own for the same reason.
-pub fn Remains.trimmed(
-  self,
-  trails: Trails,
-  context: Context,
-  budget: Budget,
-  is_flooded: Bool,
-) -> Remains {
+pub fn Remains.trimmed(self, trails: Trails, budget: Budget, is_flooded: Bool) -> Remains {
   proved require trails.are_among(@pieces)
   proved require line_count(@pieces) <= max_lines
     and has_no_line_over(@pieces, longest_line(budget))
@@ -85,12 +80,12 @@ pub fn Remains.trimmed(
   claim total_weight(result.pieces) <= usual_weight(budget) + 2 * result.held_weight + 2 * budget
   claim 0
     <= result.held_weight
-    <= 3 * budget * trails.lead_ups.size + if @first_lines > 0 { budget / 4 } else { 0 }
+    <= 3 * budget * trails.open.size + if @first_lines > 0 { budget / 4 } else { 0 }
   claim result.first_lines <= @first_lines
   claim if result.has_lost_code { @has_lost_code or has_too_many_codes(@pieces, budget) }
   claim is_fair_cut(result.pieces, result.has_lost_code, self)
 
-  ranking = rank(@pieces, trails, context, @has_lost_code, @spare_errors)
+  ranking = rank(@pieces, trails, @has_lost_code, @spare_errors)
   order = ranking.best(ranking.size())
   count = count_within(@pieces, order, budgets_per_trim * budget)
 
@@ -102,7 +97,8 @@ pub fn Remains.trimmed(
   has_lost_code = @has_lost_code or count < ranking.essential.size
   start_up = StartUp.find(@pieces, @first_lines, budget)
   var kept = copy order[..count]
-  flood = Flood.new(@pieces, ranking.essential, start_up.rows, trails, context, budget)
+  ruler = Ruler.new(@pieces, trails, ranking.essential)
+  flood = Flood.new(ruler, ranking.essential, start_up.rows, budget)
   more = unmarked(flood.to_store(is_flooded or has_lost_code), marked(kept, @pieces.size))
   kept.extend(more[..count_within(@pieces, more, budget)])
 
@@ -111,15 +107,7 @@ pub fn Remains.trimmed(
   prove is_wanted == mask_of(kept, @pieces.size)
 
   var is_kept = copy is_wanted
-  var held_weight = hold_lead_ups(
-    @pieces,
-    trails.lead_ups,
-    context.before,
-    flood.is_visible,
-    has_lost_code,
-    budget,
-    edit is_kept,
-  )
+  var held_weight = hold_lead_ups(ruler, has_lost_code, budget, edit is_kept)
   held_weight += hold_start_up(
     @pieces,
     start_up.rows,
@@ -188,7 +176,7 @@ fn unmarked(positions: [Size], take is_marked: List<Bool>) -> List<Size> {
 
 // Returns an excerpt that fits. Context only goes ahead of codes, or of first examples, if they
 // don't all fit without it.
-pub fn Remains.report(self, trails: Trails, context: Context, budget: Budget) -> Report {
+pub fn Remains.report(self, trails: Trails, budget: Budget) -> Report {
   proved require trails.are_among(@pieces)
   proved require line_count(@pieces) <= max_lines
     and has_no_line_over(@pieces, longest_line(budget))
@@ -199,9 +187,10 @@ pub fn Remains.report(self, trails: Trails, context: Context, budget: Budget) ->
   claim is_fair_cut(result.pieces, result.excerpt.may_lack_codes, self)
 
   start_up = StartUp.find(@pieces, @first_lines, budget)
-  ranking = rank(@pieces, trails, context, @has_lost_code, @spare_errors, start_up.rows)
+  ranking = rank(@pieces, trails, @has_lost_code, @spare_errors, start_up.rows)
   examples_first = @report_in_order(ranking, budget)
-  flood = Flood.new(@pieces, ranking.essential, start_up.rows, trails, context, budget)
+  ruler = Ruler.new(@pieces, trails, ranking.essential)
+  flood = Flood.new(ruler, ranking.essential, start_up.rows, budget)
   if examples_first.excerpt.may_lack_codes {
     return flood.report(ranking.extra) else examples_first
   }
@@ -209,7 +198,7 @@ pub fn Remains.report(self, trails: Trails, context: Context, budget: Budget) ->
   if examples_first.excerpt.error_codes.size >= ranking.favored_examples { return examples_first }
 
   recent = flood.most_recent_context()
-  reordered = rank(@pieces, trails, context, @has_lost_code, @spare_errors, start_up.rows, recent)
+  reordered = rank(@pieces, trails, @has_lost_code, @spare_errors, start_up.rows, recent)
   context_first = @report_in_order(reordered, budget)
 
   // The codes may only have fitted with a first example that took less room than it saved in a gap.

@@ -4,15 +4,15 @@
 
 import ./history { is_summary }
 import ./pieces {
-  Piece, Tally, has_only_latest_of, has_no_earlier_example, has_rounds_beside_folds,
-  is_no_earlier_example, keep_only, line_count, marked, max_lines, newest_error,
+  Piece, has_only_latest_of, has_no_earlier_example, has_rounds_beside_folds, is_no_earlier_example,
+  keep_only, line_count, marked, max_lines, newest_error,
 }
-import ./ranking { Context, starts_with_newest_error }
+import ./ranking { starts_with_newest_error }
 import ./report { Report, render }
 import ./rounds { missing_round }
+import ./ruler { Ruler }
 import ./sizes { gap_size, row_size }
-import ./trails { Covered, Trails, Window }
-import ./visibility { visible_pieces }
+import ./windows { Covered, Window }
 
 // A log as it would be if its codes didn't all fit.
 pub type Flood {
@@ -21,88 +21,21 @@ pub type Flood {
   latest: [Size],
   // The start-up rows that may be shown, earliest first.
   start_up: List<Size>,
-  trails: read Trails,
-  context: Context,
+  ruler: read Ruler,
   pub readonly budget: Size,
-  // What comes before each piece, and before the end.
-  totals: List<Tally>,
-  pub readonly is_visible: List<Bool>,
-  // How many errors may be shown before each piece and the end, and as far as each step of the
-  // trails. A fold of them counts as one. These add to the ordinary lines of a context.
-  errors_in_log: List<Size>,
-  errors_in_trails: List<Size>,
 }
-  claim line_count(@pieces) <= max_lines and @trails.are_among(@pieces)
-  claim @totals.size == @pieces.size + 1
-  claim @is_visible.size == @pieces.size and @errors_in_log.size == @pieces.size + 1
-  claim @errors_in_trails.size == @trails.steps.size
+  claim @pieces == @ruler.pieces
   claim has_no_earlier_example(@latest, @pieces) and starts_with_newest_error(@latest, @pieces)
   claim has_no_earlier_example(@start_up, @pieces)
-  claim every at in 0..@pieces.size {
-    if @is_visible[at] { is_no_earlier_example(@pieces, at) }
-  }
 
-pub fn Flood.new(
-  pieces: [Piece],
-  latest: [Size],
-  start_up_rows: [Size],
-  trails: Trails,
-  context: Context,
-  budget: Size,
-) -> Flood {
-  proved require line_count(pieces) <= max_lines and trails.are_among(pieces)
-  proved require has_no_earlier_example(latest, pieces) and starts_with_newest_error(latest, pieces)
-  proved require every at in start_up_rows { at < pieces.size }
-  claim result.pieces == pieces and result.budget == budget
+pub fn Flood.new(ruler: Ruler, latest: [Size], start_up_rows: [Size], budget: Size) -> Flood {
+  proved require has_no_earlier_example(latest, ruler.pieces)
+    and starts_with_newest_error(latest, ruler.pieces)
+  proved require every at in start_up_rows { at < ruler.pieces.size }
+  claim result.pieces == ruler.pieces and result.budget == budget
 
-  var totals: List<Tally> = [Tally {}], total = Tally {}
-  for at, piece in pieces {
-    invariant total.lines == line_count(pieces[..at])
-
-    total = total.plus(piece.tally())
-    totals.push(total)
-  }
-
-  is_visible = visible_pieces(pieces, latest)
-  start_up = start_up_rows.filter(at => is_visible[at] or pieces[at] is :folded(_))
-  Flood {
-    pieces,
-    latest,
-    start_up,
-    trails,
-    context,
-    budget,
-    totals,
-    is_visible,
-    errors_in_log: errors_in_log(pieces, is_visible),
-    errors_in_trails: errors_in_trails(trails, is_visible),
-  }
-}
-
-fn errors_in_log(pieces: [Piece], is_visible: [Bool]) -> List<Size> {
-  proved require is_visible.size == pieces.size
-  claim result.size == pieces.size + 1
-
-  var counts: List<Size> = [0], count: Size = 0
-  for at, piece in pieces {
-    if is_visible[at] and piece.tally().steps == 0 { count += 1 }
-    counts.push(count)
-  }
-
-  counts
-}
-
-fn errors_in_trails(trails: Trails, is_visible: [Bool]) -> List<Size> {
-  proved require every step in trails.steps { step.at < is_visible.size }
-  claim result.size == trails.steps.size
-
-  var counts = List<Size>(), count: Size = 0
-  for step in trails.steps {
-    if is_visible[step.at] and not step.is_ordinary { count += 1 }
-    counts.push(count)
-  }
-
-  counts
+  start_up = start_up_rows.filter(at => ruler.is_visible[at] or ruler.pieces[at] is :folded(_))
+  Flood { pieces: ruler.pieces, latest, start_up, ruler, budget }
 }
 
 // Returns an excerpt with the warning, or none if there's no context or start-up row to show. The
@@ -161,7 +94,7 @@ pub fn Flood.to_store(self, has_overflowed: Bool) -> List<Size> {
   // The next line may be an error. How much of its lead-up will fit isn't known, nor how far back
   // it will go, since the examples there may be hidden by then.
   var lead_up = Share.new(self, room: none)
-  _ = lead_up.take_context(@widest_window(@pieces.size))
+  _ = lead_up.take_context(@ruler.widest(@ruler.trails.around(@pieces.size)))
   if not has_overflowed {
     return @most_recent_context() + @without_errors(lead_up.order)
   }
@@ -185,7 +118,7 @@ pub fn Flood.most_recent_context(self) -> List<Size> {
   newest = @latest.first() else return []
   var share = Share.new(self, @budget / 4)
   share.add(newest)
-  _ = share.take_context(@window(newest))
+  _ = share.take_context(@ruler.window(newest))
   share.order
 }
 
@@ -195,8 +128,8 @@ fn Flood.widest_contexts(self, start: Size) -> List<Size> {
 
   var share = Share.new(self, room: none), covered = Covered {}
   for at in reverse start..@pieces.size {
-    if @pieces[at].error_code() is none or not @is_visible[at] { continue }
-    _ = share.take_context(covered.rest_of(@widest_window(at)))
+    if @pieces[at].error_code() is none or not @ruler.is_visible[at] { continue }
+    _ = share.take_context(covered.rest_of(@ruler.widest(@ruler.trails.around(at))))
   }
 
   share.order
@@ -267,18 +200,18 @@ fn Flood.context_of(self, errors: [Size], room: Size, with_end: Bool) -> List<Si
   newest = errors.first() else return []
   var share = Share.new(self, room)
   share.add(newest)
-  newest_window = @window(newest)
+  newest_window = @ruler.window(newest)
   _ = share.take_context(newest_window)
-  if with_end { _ = share.take_context(@window(@pieces.size)) }
+  if with_end { _ = share.take_context(@ruler.window(@pieces.size)) }
 
   // The most recent error's lead-up may have been cut short, so it doesn't count as covered.
   var covered = Covered {}
-  _ = covered.rest_of(Window { ..newest_window, start: newest_window.error })
+  _ = covered.rest_of(Window { ..newest_window, start: newest_window.resume })
 
   is_shown = marked(errors, @pieces.size)
   for at in reverse 0..newest {
     if @pieces[at].error_code() is none or not (is_shown[at] or share.is_taken[at]) { continue }
-    window = covered.rest_of(@window(at))
+    window = covered.rest_of(@ruler.window(at))
 
     // The error is listed so that its context is never shown without it, unless it has none. Its
     // row is only charged if it's in another error's context.
@@ -289,70 +222,6 @@ fn Flood.context_of(self, errors: [Size], room: Size, with_end: Bool) -> List<Si
   }
 
   share.order
-}
-
-spec fn Flood.has_window(self, window: Window) -> Bool {
-  window.resume <= window.error
-    and if window.trail is none {
-      window.error <= @pieces.size and window.end <= @pieces.size
-    } else {
-      window.error < @trails.steps.size and window.end <= @trails.steps.size
-    }
-}
-
-// The end of the log has a window too, as if an error came next. A hidden error is no line of it.
-fn Flood.window(self, error: Size) -> Window {
-  proved require error <= @pieces.size
-  claim @has_window(result)
-
-  widest = @widest_window(error)
-  number = @stop(widest.trail, widest.error).number
-  too_far = (widest.error - widest.start).partition_point(
-    index => number - @stop(widest.trail, widest.start + index).number > @context.before
-  )
-  next = min(widest.error + 1, widest.end)
-  after = (widest.end - next).partition_point(
-    index => @stop(widest.trail, next + index).number - number <= @context.after
-  )
-  Window { ..widest, start: widest.start + too_far, end: next + after }
-}
-
-// Returns what that window would be if every other error were hidden.
-fn Flood.widest_window(self, error: Size) -> Window {
-  proved require error <= @pieces.size
-  claim @has_window(result)
-
-  if @trails.widest_window(error) is some(window) { return window }
-
-  next = min(error + 1, @pieces.size)
-  start = error.partition_point(at => @distance(at, error) > @context.before)
-  after = (@pieces.size - next).partition_point(
-    last => @distance(next, next + last + 1) <= @context.after
-  )
-  Window { start, resume: error, error, end: next + after }
-}
-
-// The position of a piece, and a number that goes up by one for each line of a context.
-data Stop { at: Size, number: Int }
-
-// Returns the stop at `index` of a source's trail, or else of the whole log.
-fn Flood.stop(self, trail: Size?, index: Size) -> Stop {
-  proved require if trail is none { index <= @pieces.size } else { index < @trails.steps.size }
-  claim if trail is none { result.at == index } else { result.at < @pieces.size }
-
-  if trail is none {
-    return Stop { at: index, number: @totals[index].steps + @errors_in_log[index] }
-  }
-
-  step = @trails.steps[index]
-  Stop { at: step.at, number: step.ordinary_number + @errors_in_trails[index] }
-}
-
-// Returns how many lines of context the pieces from `start` to `end` count as, without errors.
-fn Flood.distance(self, start: Size, end: Size) -> Int {
-  proved require start <= @pieces.size and end <= @pieces.size
-
-  @totals[end].steps - @totals[start].steps
 }
 
 // Returns whether the piece at `at` has room outside the quarter.
@@ -368,7 +237,7 @@ type Share { flood: read Flood, room: Size?, order: List<Size> = [], is_taken: L
   }
   claim every method {
     @flood.pieces == old @flood.pieces
-      and @flood.trails.steps == old @flood.trails.steps
+      and @flood.ruler.trails.steps == old @flood.ruler.trails.steps
       and @order.size >= old @order.size
   }
 
@@ -387,32 +256,31 @@ fn Share.add(edit self, at: Size) {
 // ends its own side, so that a long line after an error can't cost it its lead-up. Returns whether
 // they all fit.
 fn Share.take_context(edit self, window: Window) -> Bool {
-  proved require @flood.has_window(window)
+  proved require @flood.ruler.trails.has(window)
 
   order_start = @order.size
-  error = @flood.stop(window.trail, window.error)
-  var start = window.resume, end = window.error + 1, is_cut_before = false, is_cut_after = false
+  ruler = @flood.ruler
+  trails = ruler.trails
+  error = trails.position(window, window.error)
+  var start = window.resume, end = window.after_error(), is_cut_before = false, is_cut_after = false
   loop {
-    decreases start + max(window.end - end, 0)
+    decreases start + window.end - end
 
     has_before = start > window.start and not is_cut_before
     has_after = end < window.end and not is_cut_after
-    before: Stop? = if has_before { @flood.stop(window.trail, start - 1) } else { none }
-    after: Stop? = if has_after { @flood.stop(window.trail, end) } else { none }
-    if before is some(step)
-        and not (after is some(other)
-          and other.number - error.number < error.number - step.number) {
-      is_cut_before = not @take_piece(step.at, error.at)
+    if has_before
+        and not (has_after and ruler.distance(window, end) < ruler.distance(window, start - 1)) {
       start -= 1
-    } else if after is some(step) {
-      is_cut_after = not @take_piece(step.at, error.at)
+      is_cut_before = not @take_piece(trails.position(window, start), error)
+    } else if has_after {
+      is_cut_after = not @take_piece(trails.position(window, end), error)
       end += 1
     } else {
       break
     }
   }
 
-  @take_rounds(order_start, error.at) and not is_cut_before and not is_cut_after
+  @take_rounds(order_start, error) and not is_cut_before and not is_cut_after
 }
 
 // Takes a whole round for each fold from `start` in the order. Returns whether they all fit.
@@ -438,10 +306,10 @@ fn Share.take_rounds(edit self, start: Size, error: Size) -> Bool {
 fn Share.take_piece(edit self, at: Size, error: Size) -> Bool {
   proved require at < @is_taken.size and error <= @is_taken.size
 
-  if at == error or @is_taken[at] or not @flood.is_visible[at] { return true }
+  if at == error or @is_taken[at] or not @flood.ruler.is_visible[at] { return true }
 
   if @room is some(room) and not @flood.is_start_up(at) {
-    cost = row_size(@flood.pieces[at], @flood.totals[at + 1].lines) + @new_gap_size(at, error)
+    cost = row_size(@flood.pieces[at], @flood.ruler.totals[at + 1].lines) + @new_gap_size(at, error)
     if cost > room { return false }
     @room = room - cost
   }
@@ -463,6 +331,6 @@ fn Share.new_gap_size(self, at: Size, error: Size) -> Size {
   }
 
   if start == end or @is_taken.get(beyond) != false or @flood.is_start_up(beyond) { return 0 }
-  (before, after) = (@flood.totals[start], @flood.totals[end])
+  (before, after) = (@flood.ruler.totals[start], @flood.ruler.totals[end])
   gap_size(after.lines - before.lines, after.errors - before.errors)
 }

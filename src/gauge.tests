@@ -2,9 +2,10 @@ import random
 import ./fitting { Remains }
 import ./folding { Folder }
 import ./pieces { keep_only, marked }
-import ./ranking { Context, rank }
+import ./ranking { rank }
 import ./report { render }
 import ./trails { Trails }
+import ./windows { Context }
 
 // Makes a log of errors, among lines that are often shorter than a gap marker.
 fn terse_log(edit rng: random.Rng) -> List<Line> {
@@ -25,14 +26,11 @@ test "the codes need just the room of their latest examples and the short runs a
   least = 100_000.partition_point(budget => not folder.codes_fit(pieces, log.size, budget))
 
   folder.flush(edit pieces)
-  ranking = rank(pieces, Trails.new(), Context { before: 0, after: 0 }, false)
+  ranking = rank(pieces, Trails.new(pieces, Context { before: 0, after: 0 }), false)
   barest = marked(ranking.best(ranking.essential.size + ranking.tier_ends[0]), pieces.size)
   expect least == render(keep_only(pieces, barest), false).excerpt.text.size
-  expect not Remains { pieces }.report(
-    Trails.new(),
-    Context { before: 20, after: 3 },
-    least,
-  ).excerpt.may_lack_codes
+  trails = Trails.new(pieces, Context { before: 20, after: 3 })
+  expect not Remains { pieces }.report(trails, least).excerpt.may_lack_codes
 }
 
 test "a cycle that's still running counts as a gap" {

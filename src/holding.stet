@@ -2,11 +2,12 @@
 // keeps anyway.
 
 import ./lines { line_overhead }
-import ./pieces { Piece, chosen_weight, is_error, line_count, line_numbers, marked, max_lines }
+import ./pieces { Piece, chosen_weight, is_error, line_numbers, marked }
 import ./room { weight_at }
 import ./rounds { round_of }
+import ./ruler { Ruler }
 import ./sizes { row_size }
-import ./trails { LeadUp }
+import ./trails { Step }
 
 // Marks the start-up `rows`. Once a code is lost, the only errors that it marks are the `latest`
 // examples. Returns the weight that this adds.
@@ -45,41 +46,41 @@ pub fn hold_start_up(
 // visible pieces. Returns the weight that this adds. Each source adds a little,
 // even if it has nothing to hold.
 pub fn hold_lead_ups(
-  pieces: [Piece],
-  lead_ups: [LeadUp],
-  lines_before: Size,
-  is_visible: [Bool],
+  ruler: Ruler,
   has_lost_code: Bool,
   budget: Size,
   edit is_kept: List<Bool>,
 ) -> i128 {
-  proved require is_kept.size == pieces.size and line_count(pieces) <= max_lines and budget >= 16
-  proved require is_visible.size == pieces.size
-    and every lead_up in lead_ups { lead_up.is_among(pieces) }
-  claim is_kept.size == pieces.size and 0 <= result <= 3 * budget * lead_ups.size
-  claim chosen_weight(pieces, is_kept) <= chosen_weight(pieces, old is_kept) + result
-  claim every at in 0..pieces.size {
+  proved require is_kept.size == ruler.pieces.size and budget >= 16
+  claim is_kept.size == ruler.pieces.size and 0 <= result <= 3 * budget * ruler.trails.open.size
+  claim chosen_weight(ruler.pieces, is_kept) <= chosen_weight(ruler.pieces, old is_kept) + result
+  claim every at in 0..ruler.pieces.size {
     is_kept[at] == (old is_kept)[at]
-      or (is_kept[at] and (not has_lost_code or not is_error(pieces[at]) or is_visible[at]))
+      or (is_kept[at]
+        and (not has_lost_code or not is_error(ruler.pieces[at]) or ruler.is_visible[at]))
   }
 
-  if lead_ups.is_empty() { return 0 }
+  pieces = ruler.pieces
+  trails = ruler.trails
+  if trails.open.is_empty() { return 0 }
 
   is_ordinary = pieces.map(piece => piece.error_code() is none)
-  can_store = is_visible.map(each => each or not has_lost_code)
+  can_store = ruler.is_visible.map(each => each or not has_lost_code)
 
   var hold = Hold { pieces, numbers: line_numbers(pieces), is_kept }
   var weight: i128 = 0
-  for done, lead_up in lead_ups {
+  for done, whole in trails.open {
     invariant 0 <= weight <= 3 * budget * done
 
-    nearest = nearest_steps(lead_up.all, lines_before, is_visible)
+    window = ruler.widest(whole)
+    steps = trails.steps[window.start..window.end]
+    nearest = nearest_of(steps, trails.context.before, ruler.is_visible)
     is_whole = hold.add_lead_up(nearest, can_store, budget)
     weight += hold.weight + line_overhead
-    if is_whole and nearest.size == lead_up.all.size { continue }
+    if is_whole and nearest.size == steps.size { continue }
 
     // Any of its errors may be hidden by the time that it fails, so the quarter may reach further.
-    _ = hold.add_lead_up(lead_up.ordinary, is_ordinary, budget / 4)
+    _ = hold.add_lead_up(ordinary_of(steps), is_ordinary, budget / 4)
     weight += hold.weight
   }
 
@@ -87,15 +88,34 @@ pub fn hold_lead_ups(
   weight
 }
 
-// Returns the first `count` steps, and then as many more as the warning would show in place of
-// those that it hides.
-fn nearest_steps(steps: [Size], count: Size, is_visible: [Bool]) -> List<Size> {
-  proved require every at in steps { at < is_visible.size }
+// Returns the positions of the last `count` steps, nearest first, and then as many more as the
+// warning would show in place of those that it hides.
+fn nearest_of(steps: [Step], count: Size, is_visible: [Bool]) -> List<Size> {
+  proved require every step in steps { step.at < is_visible.size }
   claim every at in result { at < is_visible.size }
 
-  first = steps.first_items(count)
-  hidden = first.count(at => not is_visible[at])
-  first + steps[first.size..].filter(at => is_visible[at]).first_items(hidden)
+  var nearest = List<Size>(), visible: Size = 0
+  for index, step in reverse steps {
+    if visible == count { break }
+    if is_visible[step.at] { visible += 1 }
+    if is_visible[step.at] or steps.size - index <= count { nearest.push(step.at) }
+  }
+
+  nearest
+}
+
+// Returns the positions of the ordinary steps, nearest first.
+fn ordinary_of(steps: [Step]) -> List<Size> {
+  claim every at in result {
+    any step in steps { step.at == at }
+  }
+
+  var ordinary = List<Size>()
+  for step in reverse steps {
+    if step.is_ordinary { ordinary.push(step.at) }
+  }
+
+  ordinary
 }
 
 spec fn adds_only(marks: [Bool], earlier: [Bool], can_store: [Bool]) -> Bool {

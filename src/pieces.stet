@@ -5,10 +5,10 @@ part piece_terms
 import ./history { Log, each_piece_is_in_place, is_summary }
 import ./lines { Line, line_overhead }
 
-// A count of lines that aren't shown, and of how many of them were errors. `steps` is how many
-// lines of a context they count as, which leaves out the errors, and is at most one for a fold.
-pub data Tally { lines: Size = 0, errors: Size = 0, steps: Size = 0 }
-  where errors <= lines and steps <= lines
+// A count of lines, and of how many of them were errors. `ordinary` counts the others as a context
+// does, so all those in one fold add just one to the tally of its piece.
+pub data Tally { lines: Size = 0, errors: Size = 0, ordinary: Size = 0 }
+  where errors <= lines and ordinary <= lines
 
 // Lines that each repeat the one `period` lines earlier.
 pub data Fold { period: Size, tally: Tally }
@@ -21,17 +21,25 @@ pub const max_lines = 1 << 56
 pub fn Tally.plus(self, more: Tally) -> Tally {
   proved require @lines + more.lines <= max_lines
 
-  Tally { lines: @lines + more.lines, errors: @errors + more.errors, steps: @steps + more.steps }
+  Tally {
+    lines: @lines + more.lines,
+    errors: @errors + more.errors,
+    ordinary: @ordinary + more.ordinary,
+  }
 }
 
 pub fn Tally.of_line(line: Line) -> Tally {
-  if line.error_code is none { Tally { lines: 1, steps: 1 } } else { Tally { lines: 1, errors: 1 } }
+  if line.error_code is none {
+    Tally { lines: 1, ordinary: 1 }
+  } else {
+    Tally { lines: 1, errors: 1 }
+  }
 }
 
 pub fn Piece.tally(self) -> Tally {
   match self {
     :shown(line) => Tally.of_line(line)
-    :folded(fold) => Tally { ..fold.tally, steps: min(fold.tally.steps, 1) }
+    :folded(fold) => Tally { ..fold.tally, ordinary: min(fold.tally.ordinary, 1) }
     :gap(tally) => tally
   }
 }
@@ -47,6 +55,8 @@ pub fn Piece.weight(self) -> Int {
 pub fn Piece.error_code(self) -> Int? {
   if self is :shown(line) { line.error_code } else { none }
 }
+
+pub fn Piece.has_source(self) -> Bool { self is :shown(line) and line.source is not none }
 
 // Returns the number of each piece's last line.
 pub fn line_numbers(pieces: [Piece]) -> List<Size> {

@@ -7,7 +7,8 @@ import ./pieces {
 }
 import ./rounds { missing_round }
 import ./sizes { row_size }
-import ./trails { Covered, Trails, Window }
+import ./trails { Trails }
+import ./windows { Covered, Window }
 
 // Each list holds positions of pieces, best first.
 pub data Ranking {
@@ -52,10 +53,6 @@ pub fn Ranking.best(self, count: Size) -> List<Size> {
   @essential.first_items(count) + @extra.first_items(max(count - @essential.size, 0))
 }
 
-// How many pieces on each side of an error are its context. A fold counts as one. If the error has
-// a source, only that source's pieces count.
-pub data Context { before: Size, after: Size }
-
 // If a code has already lost its last example, no other code's second one is ranked. The errors at
 // the `spare` positions never take the place of other examples. The `start_up` rows come between
 // the first examples and the context, unless a code is lost, when it's a Flood that favors them.
@@ -64,7 +61,6 @@ pub data Context { before: Size, after: Size }
 pub fn rank(
   pieces: [Piece],
   trails: Trails,
-  context: Context,
   has_lost_code: Bool,
   spare: Set<Size> = Set(),
   start_up: [Size] = [],
@@ -80,7 +76,7 @@ pub fn rank(
   for at in essential { queue.is_placed[at] = true }
 
   if has_lost_code {
-    queue.place_the_rest(pieces, trails, essential, context)
+    queue.place_the_rest(pieces, trails, essential)
     extra = queue.order.filter(at => pieces[at].error_code() is none)
     return Ranking { essential, extra }
   }
@@ -99,7 +95,7 @@ pub fn rank(
   tier_ends.push(queue.order.size)
   tier_ends.push(queue.place_all(start_up))
 
-  queue.place_the_rest(pieces, trails, essential + first, context)
+  queue.place_the_rest(pieces, trails, essential + first)
   Ranking { essential, extra: queue.order, tier_ends, favored_examples }
 }
 
@@ -259,98 +255,75 @@ fn is_shorter_than_gap(run: [Piece], tally: Tally, lines_before: Size) -> Bool {
 }
 
 // Places everything that comes after the favored `examples`.
-fn Queue.place_the_rest(
-  edit self,
-  pieces: [Piece],
-  trails: Trails,
-  examples: [Size],
-  context: Context,
-) {
+fn Queue.place_the_rest(edit self, pieces: [Piece], trails: Trails, examples: [Size]) {
   require @is_placed.size == pieces.size
   proved require trails.are_among(pieces) and every at in examples { at < pieces.size }
 
-  @place_favored_context(pieces, trails, examples, context)
-  @place_other_examples(pieces, trails, context)
+  @place_favored_context(pieces, trails, examples)
+  @place_other_examples(pieces, trails)
   for at in reverse 0..pieces.size { @place(at) }
 }
 
 // Places the context of `examples`, and then the neighbors of those that have a source.
-fn Queue.place_favored_context(
-  edit self,
-  pieces: [Piece],
-  trails: Trails,
-  examples: [Size],
-  context: Context,
-) {
+fn Queue.place_favored_context(edit self, pieces: [Piece], trails: Trails, examples: [Size]) {
   require @is_placed.size == pieces.size
   proved require trails.are_among(pieces) and every at in examples { at < pieces.size }
 
-  var stops = pieces.map(piece => piece is :gap(_))
-  for at in examples { stops[at] = true }
+  // What's beyond a gap isn't context. A window also stops at an example that has one of its own,
+  // so that no piece is visited many times.
+  var stops = pieces.map(piece => piece is :gap(_)), context_stops = copy stops
+  for at in examples {
+    stops[at] = true
+
+    // If it has a source, its neighbors have to wait, so another's context has to go on past it.
+    context_stops[at] = not pieces[at].has_source()
+  }
 
   // The end of the log gets a lead-up too. It shows what the server is doing now, and the next line
   // may be an error.
-  var walks: List<Walk> = [Walk.back_from(pieces.size, context)], later_walks = List<Walk>()
-  var log_stops = copy stops
+  var contexts: List<Window> = [trails.log_window(pieces.size, context_stops)]
+  var neighbors = List<Window>()
   for at, piece in reverse pieces {
     if not (stops[at] and piece is :shown(_)) { continue }
-    neighbors = [Walk.back_from(at, context), Walk.forward_from(at, context)]
-    if trails.window(at) is some(window) {
-      walks.extend(Walk.both_sides_of(window))
-      later_walks.extend(neighbors)
-
-      // Its own neighbors have to wait, so another's context has to go on past it.
-      log_stops[at] = false
+    if trails.source_window(at) is some(window) {
+      contexts.push(trails.up_to(window, stops))
+      neighbors.push(trails.log_window(at, stops))
     } else {
-      walks.extend(neighbors)
+      contexts.push(trails.log_window(at, context_stops))
     }
   }
 
-  @place_walks(pieces, trails, walks, log_stops, trail_stops: stops)
-  @place_walks(pieces, trails, later_walks, log_stops: stops, trail_stops: stops)
+  @place_evenly(pieces, trails, contexts)
+  @place_evenly(pieces, trails, neighbors)
 }
 
-// Takes a step of each walk in turn, so that they all lose their outermost line before any loses a
-// second, and the last walks lose it first.
-fn Queue.place_walks(
-  edit self,
-  pieces: [Piece],
-  trails: Trails,
-  take walks: List<Walk>,
-  log_stops: [Bool],
-  trail_stops: [Bool],
-) {
-  require @is_placed.size == pieces.size,
-    log_stops.size == pieces.size,
-    trail_stops.size == pieces.size
+// Takes a step on each side of each window in turn, so that they all lose their outermost line
+// before any loses a second, and the last windows lose it first.
+fn Queue.place_evenly(edit self, pieces: [Piece], trails: Trails, take windows: List<Window>) {
+  require @is_placed.size == pieces.size
+  proved require trails.are_among(pieces) and every window in windows { trails.has(window) }
 
   context_start = @order.size
-  spec var passes_left = max_lines
-  while not walks.is_empty() {
-    decreases passes_left + 1
-    invariant every walk in walks { walk.steps_left <= passes_left }
-
-    for done, edit walk in walks {
-      invariant every i in 0..walks.size {
-        walks[i].steps_left <= if i < done { max(passes_left - 1, 0) } else { passes_left }
-      }
-
-      stops = if walk.is_on_trail { trail_stops } else { log_stops }
-      if walk.advance(trails, stops) is some(at) { @place(at) }
+  for distance in 1..=max(trails.context.before, trails.context.after) {
+    if windows.is_empty() { break }
+    for window in windows {
+      (before, after) = (window.error - distance, window.error + distance)
+      if before >= window.start { @place(trails.position(window, before)) }
+      if after < window.end { @place(trails.position(window, after)) }
     }
 
-    walks.retain(walk => walk.steps_left > 0)
-    spec passes_left -= 1
+    windows.retain(window => window.reach() > distance)
   }
 
   @place_rounds(pieces, context_start)
 }
 
 // Places each remaining error together with its context, newest first.
-fn Queue.place_other_examples(edit self, pieces: [Piece], trails: Trails, context: Context) {
+fn Queue.place_other_examples(edit self, pieces: [Piece], trails: Trails) {
   require @is_placed.size == pieces.size
   proved require trails.are_among(pieces)
 
+  // In the log, a lead-up stops at the error before it, which carries it on. A source's doesn't.
   stops = pieces.map(piece => match piece {
     :shown(line) => line.error_code is not none and line.source is none
     :folded(_) => false
@@ -362,17 +335,14 @@ fn Queue.place_other_examples(edit self, pieces: [Piece], trails: Trails, contex
     if piece.error_code() is none { continue }
     @place(at)
     context_start = @order.size
-    if trails.window(at) is some(whole) {
-      window = covered.rest_of(whole)
-      for step in reverse window.start..window.resume { @place(trails.steps[step].at) }
-      for step in window.error + 1..window.end { @place(trails.steps[step].at) }
+    window = if trails.source_window(at) is some(whole) {
+      covered.rest_of(whole)
     } else {
-      for start in [Walk.back_from(at, context), Walk.forward_from(at, context)] {
-        var walk = copy start
-        while walk.advance(trails, stops) is some(next) { @place(next) }
-      }
+      trails.log_window(at, stops)
     }
 
+    for step in reverse window.start..window.resume { @place(trails.position(window, step)) }
+    for step in window.after_error()..window.end { @place(trails.position(window, step)) }
     @place_rounds(pieces, context_start)
   }
 }
@@ -385,44 +355,4 @@ fn Queue.place_rounds(edit self, pieces: [Piece], start: Size) {
     round = missing_round(pieces, @is_placed, @order[position]) else continue
     for at in round.start..round.end { @place(at) }
   }
-}
-
-// Moves away from an error, on one side. It goes through the log's pieces, or through the steps of
-// the trail of the error's source.
-type Walk { at: Size, is_forward: Bool, steps_left: Size, is_on_trail: Bool = false }
-
-fn Walk.both_sides_of(window: Window) -> [Walk; 2] {
-  proved require window.start <= window.error < window.end
-
-  at = window.error
-  [
-    Walk { at, is_forward: false, steps_left: at - window.start, is_on_trail: true },
-    Walk { at, is_forward: true, steps_left: window.end - at - 1, is_on_trail: true },
-  ]
-}
-
-fn Walk.back_from(at: Size, context: Context) -> Walk {
-  Walk { at, is_forward: false, steps_left: context.before }
-}
-
-fn Walk.forward_from(at: Size, context: Context) -> Walk {
-  Walk { at, is_forward: true, steps_left: context.after }
-}
-
-// Returns the next position, or none if the walk is over. It stops at a gap, since what's beyond
-// isn't context, and at an error that has walks of its own, so that no piece is visited many times.
-fn Walk.advance(edit self, trails: Trails, stops: [Bool]) -> Size? {
-  claim if result is some(next) { next < stops.size }
-  claim @steps_left <= max(old @steps_left - 1, 0)
-
-  next = if @is_forward { @at + 1 } else { @at - 1 }
-  position = if @is_on_trail { trails.steps.get(next)?.at } else { Size.of(next) }
-  if @steps_left > 0 and position is some(at) and stops.get(at) == false {
-    @steps_left -= 1
-    @at = next
-    return at
-  }
-
-  @steps_left = 0
-  none
 }

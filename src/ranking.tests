@@ -1,5 +1,6 @@
 import ./lines { Line }
 import ./pieces { Fold, Tally }
+import ./windows { Context }
 
 // Returns the places, from 1, of what's ranked after the latest examples. In `log`, a ! is an
 // error, a * is a fold of a cycle of three, a ? is a gap, and a _ is a blank line.
@@ -12,7 +13,8 @@ fn extra_lines(log: Str, has_lost_code: Bool) -> List<Int> {
     else => Piece.shown(Line { text: "{char}".repeat(30) })
   })
 
-  rank(pieces, Trails.new(), Context { before: 2, after: 0 }, has_lost_code).extra.map(at => at + 1)
+  rank(pieces, Trails.new(pieces, Context { before: 2, after: 0 }), has_lost_code).extra
+    .map(at => at + 1)
 }
 
 test "the first example's lead-up shares the room with the latest one's" {

@@ -3,8 +3,8 @@
 
 import lru { Lru }
 import ./pieces { Piece, line_count, line_numbers, max_lines, position_of }
-import ./ranking { Context }
 import ./trails { Step, Trails }
+import ./windows { Context }
 
 pub type SourceLimit = Size where it >= 1
 
@@ -77,32 +77,32 @@ pub fn Sources.follow(
   waiting: Size,
 ) -> Trails {
   proved require line_count(pieces) <= max_lines
-  claim result.are_among(pieces) and result.lead_ups.size <= @limit + waiting
-  claim if (old self).is_empty() { @is_empty() and result.lead_ups.is_empty() }
+  claim result.are_among(pieces) and result.open.size <= @limit + waiting
+  claim if (old self).is_empty() { @is_empty() and result.open.is_empty() }
 
-  var trails = Trails.new()
+  var trails = Trails.new(pieces, context)
   if @is_empty() { return trails }
 
   numbers = line_numbers(pieces)
   settled = lines - waiting
   for index in 0..@open.size() {
     steps = @open.value(index).find_steps(pieces, numbers, settled)
-    trails.add_with_lead_up(steps, pieces, context)
+    trails.add_open(steps, pieces)
   }
 
   // A source that has ended may still fail, in a line that's waiting.
   var ended = replace(edit @ended, Map())
   for line in settled..lines {
-    invariant trails.lead_ups.size <= @limit + line - settled
+    invariant trails.open.size <= @limit + line - settled
 
     var source = ended.swap_remove(line + 1) else continue
-    trails.add_with_lead_up(source.find_steps(pieces, numbers, settled), pieces, context)
+    trails.add_open(source.find_steps(pieces, numbers, settled), pieces)
     @ended[line + 1] = source
   }
 
   for entry in take ended.into_list() {
     var source = take entry.1
-    has_failed = trails.add(source.find_steps(pieces, numbers, settled), pieces, context)
+    has_failed = trails.add_ended(source.find_steps(pieces, numbers, settled), pieces)
     if has_failed { @ended[entry.0] = source }
   }
 

@@ -30,7 +30,7 @@ fn context_in(log: Str, longest_cycle: Size) -> List<Int> {
   folder.flush(edit pieces)
   trails = sources.follow(pieces, context, lines, 0)
   error = pieces.find_last_where(piece => piece.error_code() is not none) else panic("no error")
-  window = trails.window(error) else panic("no window")
+  window = trails.source_window(error) else panic("no window")
   trails.steps[window.start..window.end].map(step => Int(line_numbers(pieces)[step.at]))
 }
 
