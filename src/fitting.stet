@@ -1,16 +1,17 @@
 // Decides how many of the ranked pieces there's room for.
 
-import ./flood { Flood }
 import ./history { is_summary }
 import ./holding { hold_lead_ups, hold_start_up }
 import ./pieces {
-  Piece, has_every_latest_of, has_no_code_twice, has_no_line_over, has_only_latest_of,
-  has_rounds_beside_folds, is_errors_and_gaps, is_one_gap_at_most, keep_only, line_count,
-  line_numbers, marked, max_lines, newest_error, position_of, shown_count, shown_weight,
-  total_weight,
+  Piece, has_every_latest_of, has_no_code_twice, has_no_earlier_example, has_no_line_over,
+  has_only_latest_of, has_rounds_beside_folds, is_errors_and_gaps, is_one_gap_at_most, keep_only,
+  line_count, line_numbers, marked, max_lines, newest_error, position_of, shown_count, shown_weight,
+  total_weight, without_errors,
 }
-import ./ranking { Ranking, rank }
+import ./quarter { Quarter }
+import ./ranking { Ranking, rank, starts_with_newest_error }
 import ./report { Report, min_budget, render }
+import ./reserve { context_to_store }
 import ./room {
   has_too_many_codes, is_bare_and_over, mask_of, one_error_fits, too_heavy_is_too_many, weight_at,
   weights_of_positions,
@@ -18,7 +19,6 @@ import ./room {
 import ./sizes { line_size }
 import ./start_up { StartUp }
 import ./trails { Trails }
-import ./ruler { Ruler }
 
 pub type Budget = Size where it >= min_budget
 
@@ -97,9 +97,9 @@ pub fn Remains.trimmed(self, trails: Trails, budget: Budget, is_flooded: Bool) -
   has_lost_code = @has_lost_code or count < ranking.essential.size
   start_up = StartUp.find(@pieces, @first_lines, budget)
   var kept = copy order[..count]
-  ruler = Ruler.new(@pieces, trails, ranking.essential)
-  flood = Flood.new(ruler, ranking.essential, start_up.rows, budget)
-  more = unmarked(flood.to_store(is_flooded or has_lost_code), marked(kept, @pieces.size))
+  quarter = Quarter.new(@pieces, trails, ranking.essential, start_up.rows, budget)
+  more =
+    unmarked(context_to_store(quarter, is_flooded or has_lost_code), marked(kept, @pieces.size))
   kept.extend(more[..count_within(@pieces, more, budget)])
 
   is_wanted = marked(kept, @pieces.size)
@@ -107,7 +107,7 @@ pub fn Remains.trimmed(self, trails: Trails, budget: Budget, is_flooded: Bool) -
   prove is_wanted == mask_of(kept, @pieces.size)
 
   var is_kept = copy is_wanted
-  var held_weight = hold_lead_ups(ruler, has_lost_code, budget, edit is_kept)
+  var held_weight = hold_lead_ups(quarter.ruler, has_lost_code, budget, edit is_kept)
   held_weight += hold_start_up(
     @pieces,
     start_up.rows,
@@ -189,15 +189,14 @@ pub fn Remains.report(self, trails: Trails, budget: Budget) -> Report {
   start_up = StartUp.find(@pieces, @first_lines, budget)
   ranking = rank(@pieces, trails, @has_lost_code, @spare_errors, start_up.rows)
   examples_first = @report_in_order(ranking, budget)
-  ruler = Ruler.new(@pieces, trails, ranking.essential)
-  flood = Flood.new(ruler, ranking.essential, start_up.rows, budget)
+  quarter = Quarter.new(@pieces, trails, ranking.essential, start_up.rows, budget)
   if examples_first.excerpt.may_lack_codes {
-    return flood.report(ranking.extra) else examples_first
+    return report_with_warning(quarter, ranking.extra) else examples_first
   }
 
   if examples_first.excerpt.error_codes.size >= ranking.favored_examples { return examples_first }
 
-  recent = flood.most_recent_context()
+  recent = quarter.for_most_recent_error()
   reordered = rank(@pieces, trails, @has_lost_code, @spare_errors, start_up.rows, recent)
   context_first = @report_in_order(reordered, budget)
 
@@ -327,4 +326,80 @@ fn Remains.best(self, ranking: Ranking, count: Size) -> Remains {
     pieces: keep_only(@pieces, is_chosen),
     has_lost_code: @has_lost_code or count < ranking.essential.size,
   }
+}
+
+// Returns an excerpt with the warning, or none if there's no context or start-up row to show. The
+// room that those and the codes leave goes to the ordinary lines in `extra`.
+fn report_with_warning(quarter: Quarter, extra: [Size]) -> Report? {
+  proved require every at in extra { at < quarter.ruler.pieces.size }
+  claim if result is some(report) {
+    report.excerpt.text.size <= quarter.budget
+      and tells_with_warning(report, quarter.ruler.pieces)
+      and newest_error(report.pieces) == newest_error(quarter.ruler.pieces)
+  }
+
+  (favored, code_count) = quarter.for_errors_that_fit(with_end: true)
+  if favored.size <= 1 and quarter.start_up.is_empty() { return none }
+
+  with_context = quarter.latest.first_items(1) + favored
+  with_codes = with_context + quarter.start_up + quarter.latest
+  order = with_codes + without_errors(extra, quarter.ruler.pieces)
+
+  // The last row of the context or the start-up may close a gap, so the search could miss it.
+  var count: Size = 1
+  if not quarter.start_up.is_empty() {
+    for end in [with_context.size, with_context.size + quarter.start_up.size] {
+      if fits(quarter, order[..end]) { count = end }
+    }
+  }
+
+  count = count_that_fits(quarter, with_codes, count)
+
+  // So may the last of the codes that the context was chosen to fit with.
+  planned = with_context.size + quarter.start_up.size + code_count
+  if count < planned and fits(quarter, with_codes[..planned]) {
+    count = count_that_fits(quarter, with_codes, planned)
+  }
+
+  if count == with_codes.size { count = count_that_fits(quarter, order, count) }
+
+  report = report_of(quarter.ruler.pieces, order[..count])
+  if report.excerpt.text.size <= quarter.budget { report } else { none }
+}
+
+// Says that `report` has the warning, and no examples but latest ones.
+spec fn tells_with_warning(report: Report, pieces: [Piece]) -> Bool {
+  report.excerpt.may_lack_codes
+    and report.excerpt.line_count() == line_count(pieces)
+    and is_summary(report.pieces, pieces)
+    and has_rounds_beside_folds(report.pieces)
+    and has_only_latest_of(report.pieces, pieces)
+}
+
+// Returns how many of `order` fit, from the first, given that `at_least` do.
+fn count_that_fits(quarter: Quarter, order: [Size], at_least: Size) -> Size {
+  proved require at_least <= order.size and every at in order { at < quarter.ruler.pieces.size }
+  claim at_least <= result <= order.size
+
+  // A short line can take less room than the gap that replaces it, so the search could miss this.
+  if fits(quarter, order) { return order.size }
+
+  at_least
+    + (order.size - at_least).partition_point(last => fits(quarter, order[..at_least + last + 1]))
+}
+
+fn fits(quarter: Quarter, positions: [Size]) -> Bool {
+  proved require every at in positions { at < quarter.ruler.pieces.size }
+
+  report_of(quarter.ruler.pieces, positions).excerpt.text.size <= quarter.budget
+}
+
+fn report_of(pieces: [Piece], positions: [Size]) -> Report {
+  proved require line_count(pieces) <= max_lines and every at in positions { at < pieces.size }
+  claim if has_no_earlier_example(positions, pieces) { tells_with_warning(result, pieces) }
+  claim if starts_with_newest_error(positions, pieces) {
+    newest_error(result.pieces) == newest_error(pieces)
+  }
+
+  render(keep_only(pieces, marked(positions, pieces.size)), true)
 }

@@ -92,6 +92,13 @@ pub fn marked(positions: [Size], size: Size) -> List<Bool> {
   is_marked
 }
 
+pub fn without_errors(positions: [Size], pieces: [Piece]) -> List<Size> {
+  proved require every at in positions { at < pieces.size }
+  claim every at in result { at < pieces.size and not is_error(pieces[at]) }
+
+  positions.filter(at => pieces[at].error_code() is none)
+}
+
 // Keeps the chosen pieces, and turns each run of the others into one gap.
 pub fn keep_only(pieces: [Piece], is_chosen: [Bool]) -> List<Piece> {
   require is_chosen.size == pieces.size

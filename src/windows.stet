@@ -2,8 +2,7 @@
 // have one source's lines, and a step is one piece of a trail.
 //
 // Windows differ in which steps count towards `lines_before` and `lines_after`:
-// - Every step counts in those that Trails gives. They're for context that comes after the
-//   examples.
+// - Every step counts in those that Trails gives. They're for context that comes after examples.
 // - Hidden errors don't count in `Ruler.window`. That's for context that goes ahead of examples.
 // - No error counts in `Ruler.widest`. That's for what's stored, as any error may be hidden later.
 
