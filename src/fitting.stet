@@ -1,15 +1,16 @@
 // Decides how many of the ranked pieces there's room for.
 
+import ./examples { Examples }
 import ./history { is_summary }
 import ./holding { hold_lead_ups, hold_start_up }
 import ./pieces {
   Piece, has_every_latest_of, has_no_code_twice, has_no_earlier_example, has_no_line_over,
   has_only_latest_of, has_rounds_beside_folds, is_errors_and_gaps, is_one_gap_at_most, keep_only,
   line_count, line_numbers, marked, max_lines, newest_error, position_of, shown_count, shown_weight,
-  total_weight, without_errors,
+  starts_with_newest_error, total_weight, without_errors,
 }
 import ./quarter { Quarter }
-import ./ranking { Ranking, rank, starts_with_newest_error }
+import ./ranking { Ranking, rank }
 import ./report { Report, min_budget, render }
 import ./reserve { context_to_store }
 import ./room {
@@ -85,7 +86,8 @@ pub fn Remains.trimmed(self, trails: Trails, budget: Budget, is_flooded: Bool) -
   claim if result.has_lost_code { @has_lost_code or has_too_many_codes(@pieces, budget) }
   claim is_fair_cut(result.pieces, result.has_lost_code, self)
 
-  ranking = rank(@pieces, trails, @has_lost_code, @spare_errors)
+  examples = Examples.find(@pieces, @spare_errors)
+  ranking = rank(examples, trails, @has_lost_code)
   order = ranking.best(ranking.size())
   count = count_within(@pieces, order, budgets_per_trim * budget)
 
@@ -97,7 +99,7 @@ pub fn Remains.trimmed(self, trails: Trails, budget: Budget, is_flooded: Bool) -
   has_lost_code = @has_lost_code or count < ranking.essential.size
   start_up = StartUp.find(@pieces, @first_lines, budget)
   var kept = copy order[..count]
-  quarter = Quarter.new(@pieces, trails, ranking.essential, start_up.rows, budget)
+  quarter = Quarter.new(examples, trails, start_up.rows, budget)
   more =
     unmarked(context_to_store(quarter, is_flooded or has_lost_code), marked(kept, @pieces.size))
   kept.extend(more[..count_within(@pieces, more, budget)])
@@ -187,9 +189,10 @@ pub fn Remains.report(self, trails: Trails, budget: Budget) -> Report {
   claim is_fair_cut(result.pieces, result.excerpt.may_lack_codes, self)
 
   start_up = StartUp.find(@pieces, @first_lines, budget)
-  ranking = rank(@pieces, trails, @has_lost_code, @spare_errors, start_up.rows)
+  examples = Examples.find(@pieces, @spare_errors)
+  ranking = rank(examples, trails, @has_lost_code, start_up.rows)
   examples_first = @report_in_order(ranking, budget)
-  quarter = Quarter.new(@pieces, trails, ranking.essential, start_up.rows, budget)
+  quarter = Quarter.new(examples, trails, start_up.rows, budget)
   if examples_first.excerpt.may_lack_codes {
     return report_with_warning(quarter, ranking.extra) else examples_first
   }
@@ -197,7 +200,7 @@ pub fn Remains.report(self, trails: Trails, budget: Budget) -> Report {
   if examples_first.excerpt.error_codes.size >= ranking.favored_examples { return examples_first }
 
   recent = quarter.for_most_recent_error()
-  reordered = rank(@pieces, trails, @has_lost_code, @spare_errors, start_up.rows, recent)
+  reordered = rank(examples, trails, @has_lost_code, start_up.rows, recent)
   context_first = @report_in_order(reordered, budget)
 
   // The codes may only have fitted with a first example that took less room than it saved in a gap.

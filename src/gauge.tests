@@ -1,4 +1,5 @@
 import random
+import ./examples { Examples }
 import ./fitting { Remains }
 import ./folding { Folder }
 import ./pieces { keep_only, marked }
@@ -26,7 +27,8 @@ test "the codes need just the room of their latest examples and the short runs a
   least = 100_000.partition_point(budget => not folder.codes_fit(pieces, log.size, budget))
 
   folder.flush(edit pieces)
-  ranking = rank(pieces, Trails.new(pieces, Context { before: 0, after: 0 }), false)
+  ranking =
+    rank(Examples.find(pieces, Set()), Trails.new(pieces, Context { before: 0, after: 0 }), false)
   barest = marked(ranking.best(ranking.essential.size + ranking.tier_ends[0]), pieces.size)
   expect least == render(keep_only(pieces, barest), false).excerpt.text.size
   trails = Trails.new(pieces, Context { before: 20, after: 3 })

@@ -92,6 +92,12 @@ pub spec fn is_newest_error(pieces: [Piece], at: Int) -> Bool {
     and every later in at + 1..pieces.size { not is_error(pieces[later]) }
 }
 
+pub spec fn starts_with_newest_error(positions: [Size], pieces: [Piece]) -> Bool {
+  every at in 0..pieces.size {
+    if is_newest_error(pieces, at) { positions.size > 0 and positions[0] == at }
+  }
+}
+
 // Says that the piece at `at` is an error, and that no later one has its code.
 pub spec fn is_latest_example(pieces: [Piece], at: Int) -> Bool {
   0 <= at < pieces.size

@@ -1,7 +1,7 @@
 // Shares out the quarter of the budget in which context goes ahead of examples that don't all fit.
 
-import ./pieces { Piece, has_no_earlier_example, keep_only, line_count, marked, max_lines }
-import ./ranking { starts_with_newest_error }
+import ./examples { Examples }
+import ./pieces { has_no_earlier_example, keep_only, marked, starts_with_newest_error }
 import ./report { render }
 import ./ruler { Ruler }
 import ./share { Share }
@@ -21,18 +21,18 @@ pub type Quarter {
   claim has_no_earlier_example(@start_up, @ruler.pieces)
 
 pub fn Quarter.new(
-  pieces: [Piece],
+  examples: Examples,
   trails: Trails,
-  latest: [Size],
   start_up_rows: [Size],
   budget: Size,
 ) -> Quarter {
-  proved require line_count(pieces) <= max_lines and trails.are_among(pieces)
-  proved require has_no_earlier_example(latest, pieces) and starts_with_newest_error(latest, pieces)
-  proved require every at in start_up_rows { at < pieces.size }
-  claim result.ruler.pieces == pieces and result.ruler.trails.open == trails.open
+  proved require trails.are_among(examples.pieces)
+  proved require every at in start_up_rows { at < examples.pieces.size }
+  claim result.ruler.pieces == examples.pieces and result.ruler.trails.open == trails.open
   claim result.budget == budget
 
+  pieces = examples.pieces
+  latest = examples.latest[..]
   ruler = Ruler.new(pieces, trails, latest)
   start_up = start_up_rows.filter(at => ruler.is_visible[at] or pieces[at] is :folded(_))
   Quarter { ruler, latest, start_up, budget }

@@ -1,9 +1,9 @@
 // Puts a log's pieces in the order that they deserve room. Whatever is kept is a prefix of that
 // order.
 
+import ./examples { Examples }
 import ./pieces {
-  Piece, Tally, are_lines, is_example, is_latest_example, is_newest_error, line_count,
-  lists_latest_examples, max_lines,
+  Piece, Tally, are_lines, line_count, lists_latest_examples, max_lines, starts_with_newest_error,
 }
 import ./rounds { missing_round }
 import ./sizes { row_size }
@@ -34,12 +34,6 @@ pub spec fn Ranking.is_fair(self, pieces: [Piece], has_lost_code: Bool) -> Bool 
     }
 }
 
-pub spec fn starts_with_newest_error(positions: [Size], pieces: [Piece]) -> Bool {
-  every at in 0..pieces.size {
-    if is_newest_error(pieces, at) { positions.size > 0 and positions[0] == at }
-  }
-}
-
 pub fn Ranking.size(self) -> Int { @essential.size + @extra.size }
 
 pub spec fn Ranking.first(self, count: Size) -> List<Size> {
@@ -53,25 +47,25 @@ pub fn Ranking.best(self, count: Size) -> List<Size> {
   @essential.first_items(count) + @extra.first_items(max(count - @essential.size, 0))
 }
 
-// If a code has already lost its last example, no other code's second one is ranked. The errors at
-// the `spare` positions never take the place of other examples. The `start_up` rows come between
+// If a code has already lost its last example, no other code's second one is ranked.
+// The `start_up` rows come between
 // the first examples and the context, unless a code is lost, when it's a Flood that favors them.
 // A `recent_context` is the most recent error and its context. If one is given, the start-up rows
 // and then that context go ahead of the first examples.
 pub fn rank(
-  pieces: [Piece],
+  examples: Examples,
   trails: Trails,
   has_lost_code: Bool,
-  spare: Set<Size> = Set(),
   start_up: [Size] = [],
   recent_context: [Size] = [],
 ) -> Ranking {
-  proved require line_count(pieces) <= max_lines and trails.are_among(pieces)
-  proved require every at in start_up { at < pieces.size }
-  proved require every at in recent_context { at < pieces.size }
-  claim result.is_fair(pieces, has_lost_code)
+  proved require trails.are_among(examples.pieces)
+  proved require every at in start_up { at < examples.pieces.size }
+  proved require every at in recent_context { at < examples.pieces.size }
+  claim result.is_fair(examples.pieces, has_lost_code)
 
-  essential = with_spare_last(latest_examples(pieces), spare)
+  pieces = examples.pieces
+  essential = examples.latest
   var queue = Queue.new(pieces)
   for at in essential { queue.is_placed[at] = true }
 
@@ -88,7 +82,7 @@ pub fn rank(
     tier_ends.push(queue.place_all(recent_context))
   }
 
-  first = from_both_ends(first_examples(pieces, spare))
+  first = examples.find_first()
   _ = queue.place_all(first)
   favored_examples = essential.size + queue.order.count(at => pieces[at].error_code() is not none)
   queue.place_short_runs(pieces)
@@ -97,95 +91,6 @@ pub fn rank(
 
   queue.place_the_rest(pieces, trails, essential + first)
   Ranking { essential, extra: queue.order, tier_ends, favored_examples }
-}
-
-// Returns the position of each code's latest example, newest first.
-fn latest_examples(pieces: [Piece]) -> List<Size> {
-  claim lists_latest_examples(result, pieces) and starts_with_newest_error(result, pieces)
-  claim every at: Size { result.count_of(at) <= 1 }
-
-  var seen = Set<Int>(), found = List<Size>()
-  for at, piece in reverse pieces {
-    invariant every code: Int {
-      seen.has(code) == any i in at..pieces.size { is_example(pieces[i], code) }
-    }
-
-    invariant every i: Size {
-      found.count_of(i) <= if i >= at { 1 } else { 0 }
-    }
-
-    invariant every i in at..pieces.size {
-      if is_latest_example(pieces, i) { found.has(i) }
-    }
-
-    if piece.error_code() is some(code) and seen.add(code) { found.push(at) }
-  }
-
-  found
-}
-
-// Returns the position of each code's first example, oldest first.
-fn first_examples(pieces: [Piece], spare: Set<Size>) -> List<Size> {
-  claim every at in result { at < pieces.size }
-
-  var seen = Set<Int>(), found = List<Size>()
-  for at, piece in pieces {
-    if piece.error_code() is some(code) and not spare.has(at) and seen.add(code) { found.push(at) }
-  }
-
-  found
-}
-
-// Puts the latest examples in the order that they deserve room. The most recent stays first.
-fn with_spare_last(latest: [Size], spare: Set<Size>) -> List<Size> {
-  claim every at in result { latest.has(at) }
-  claim every at in latest { result.has(at) }
-  claim result.first() == latest.first()
-  claim every at: Size { result.count_of(at) == latest.count_of(at) }
-
-  var others = List<Size>(), last = List<Size>()
-  for done, at in latest {
-    invariant others.first() == latest[..done].first() and others.size + last.size == done
-    invariant every each: Size {
-      others.count_of(each) + last.count_of(each) == latest[..done].count_of(each)
-    }
-
-    if done > 0 and spare.has(at) { last.push(at) } else { others.push(at) }
-  }
-
-  from_both_ends(others) + last
-}
-
-// Takes from the front and the back in turn. In a cascade of errors, the middle says the least
-// about how it began and how it ended, so that's what goes first.
-fn from_both_ends(positions: [Size]) -> List<Size> {
-  claim every at in result { positions.has(at) }
-  claim every at in positions { result.has(at) }
-  claim result.first() == positions.first()
-  claim every at: Size { result.count_of(at) == positions.count_of(at) }
-
-  var order = List<Size>(), front = 0, back = positions.size
-  while front < back {
-    invariant if order.is_empty() {
-      front == 0 and back == positions.size
-    } else {
-      order.first() == positions.first()
-    }
-
-    invariant every at: Size {
-      order.count_of(at) + positions[front..back].count_of(at) == positions.count_of(at)
-    }
-
-    if order.size % 2 == 0 {
-      order.push(positions[front])
-      front += 1
-    } else {
-      back -= 1
-      order.push(positions[back])
-    }
-  }
-
-  order
 }
 
 // Gives each piece the first place that it's offered.

@@ -13,8 +13,11 @@ fn extra_lines(log: Str, has_lost_code: Bool) -> List<Int> {
     else => Piece.shown(Line { text: "{char}".repeat(30) })
   })
 
-  rank(pieces, Trails.new(pieces, Context { before: 2, after: 0 }), has_lost_code).extra
-    .map(at => at + 1)
+  rank(
+    Examples.find(pieces, Set()),
+    Trails.new(pieces, Context { before: 2, after: 0 }),
+    has_lost_code,
+  ).extra.map(at => at + 1)
 }
 
 test "the first example's lead-up shares the room with the latest one's" {
