@@ -5,7 +5,7 @@ pub module
 // A panic would take the customer's server down with it.
 must only panic explicitly
 
-import ./src/fitting { Budget, Remains, budgets_per_trim, usual_weight }
+import ./src/fitting { Budget, Remains, budgets_per_trim }
 import ./src/folding { Folder, weight_is_limited }
 import ./src/history { shown_lines_are_printable }
 import ./src/lines { Line, printable }
@@ -83,9 +83,8 @@ pub type Keeper {
   folder: Folder,
   sources: Sources,
   remains: Remains = Remains {},
-  weight_since_trim: i128 = 0,
-  // Whether any trim has found more codes than fit.
-  is_flooded: Bool = false,
+  // How much more may arrive without a trim.
+  weight_until_trim: i128,
   lines_received: Size = 0,
   // This exists only in proofs, and takes no memory.
   options: ProofOnly<Options>,
@@ -93,20 +92,21 @@ pub type Keeper {
   claim @budget == @options.budget and @matching == @options.matching
   claim @max_line_bytes == min(@options.max_line_bytes, @budget / 4)
   claim @folder.follows(@remains.pieces) and @folder.log.size() == @lines_received
-  claim @folder.log.has_latest_in(@remains.pieces, @remains.has_lost_code)
-  claim if @remains.has_lost_code { has_had_too_many_codes(@folder.log, @budget) }
+  claim @folder.log.has_latest_in(@remains.pieces, @remains.has_lost_code())
+  claim if @remains.has_lost_code() { has_had_too_many_codes(@folder.log, @budget) }
   claim @folder.log.is_printable(@max_line_bytes + 30)
-  claim 0 <= @weight_since_trim <= max(budgets_per_trim * @budget, @remains.held_weight)
+  claim 0 <= @weight_until_trim <= @remains.weight_between_trims(@budget)
   claim @folder.longest_cycle == @options.longest_cycle and @sources.limit == @options.max_sources
-  claim total_weight(@remains.pieces) + @folder.weight() - @weight_since_trim
-    <= 4 * @budget
+  claim total_weight(@remains.pieces) + @folder.weight() + @weight_until_trim
+    <= @remains.weight_between_trims(@budget)
+      + 4 * @budget
       + 4 * @folder.longest_cycle * (@max_line_bytes + 38)
       + 16
       + 2 * @remains.held_weight
   claim 0 <= @remains.held_weight <= @options.most_held() + @options.start_up_weight()
   claim @folder.log.has_sources()
     or (@sources.is_empty() and @remains.held_weight <= @options.start_up_weight())
-  claim @remains.first_lines <= @options.first_lines
+  claim @remains.start_up_end <= @options.first_lines
 
 export fn Keeper.new(options: Options) -> Keeper fails BadOption {
   claim succeeds == options.are_in_range()
@@ -127,7 +127,8 @@ export fn Keeper.new(options: Options) -> Keeper fails BadOption {
     matching: options.matching,
     folder: Folder.new(longest_cycle),
     sources: Sources.new(max_sources),
-    remains: Remains { first_lines },
+    remains: Remains { start_up_end: first_lines },
+    weight_until_trim: budgets_per_trim * budget,
     options: proof_only(options),
   }
 }
@@ -200,24 +201,23 @@ fn Keeper.receive(edit self, raw: [u8], error_code: Int?, source: Int?) {
   @lines_received = Size.of(@lines_received + 1) else too_many_lines(@lines_received)
   line = Line { text: printable(raw, @max_line_bytes), error_code, source }
   shape = shape_of(raw, line.text, @max_line_bytes, @matching)
-  @weight_since_trim += line.weight()
+  @weight_until_trim -= line.weight()
   @folder.push(line, shape, edit @remains.pieces)
   if source is some(id) { @sources.add_line(id, @lines_received) }
   proof too_many_stays_so(old @folder.log, @folder.log, @budget)
 
-  // A trim goes through all that's held, so it waits until as much again has arrived.
-  if @weight_since_trim > max(budgets_per_trim * @budget, @remains.held_weight) {
+  if @weight_until_trim < 0 {
     proof too_many_for_the_log(@folder.log, @remains.pieces, @budget)
     proof shown_lines_are_printable(@folder.log, @remains.pieces, @max_line_bytes + 30)
     proof weight_is_limited(@folder, 4 * @folder.longest_cycle, @max_line_bytes + 30)
-    @is_flooded = @is_flooded or not @folder.codes_fit(@remains.pieces, @lines_received, @budget)
-    trails = @sources.follow(@remains.pieces, @context, @lines_received, @folder.waiting_lines())
-    @remains = @remains.trimmed(trails, @budget, @is_flooded)
+    if @remains.codes is :fitted
+        and not @folder.codes_fit(@remains.pieces, @lines_received, @budget) {
+      @remains.codes = :overflowed
+    }
 
-    // If context has taken what's stored past its usual limit, the next trim comes that much
-    // sooner.
-    @weight_since_trim =
-      max(@remains.weight() - usual_weight(@budget) - 2 * @remains.held_weight, 0)
+    trails = @sources.follow(@remains.pieces, @context, @lines_received, @folder.waiting_lines())
+    @remains = @remains.trimmed(trails, @budget)
+    @weight_until_trim = @remains.weight_until_trim(@budget)
   }
 }
 

@@ -26,19 +26,33 @@ pub type Budget = Size where it >= min_budget
 // A line is cut at a quarter of the budget, and then has a note of what's missing.
 pub spec fn longest_line(budget: Int) -> Int { budget / 4 + 30 }
 
+// What the trims have found of a log's codes. It only ever moves down this list.
+//
+// An excerpt's `may_lack_codes`, which is the warning, is worked out anew each time. It's true if a
+// code is lost, or else if the codes don't fit in that excerpt, whatever the trims have found.
+pub type CodeState =
+  // The latest examples have fitted in the budget at every trim.
+  | fitted
+  // They haven't, so context is now stored for older errors too. Every code still has an example.
+  | overflowed
+  // They've been too much even to store. Which codes went isn't remembered, since there may be any
+  // number of them, so from now on only latest examples are kept.
+  | lost
+
 // What's left of a log.
 pub data Remains {
   pieces: List<Piece> = [],
-  // Whether some code has ever lost its last example. Which one isn't remembered, since there may
-  // be any number of them, so this stays true.
-  has_lost_code: Bool = false,
+  codes: CodeState = :fitted,
   // The weight that the last trim kept only for start-up lines, and for sources that may yet fail.
   held_weight: i128 = 0,
   // The positions of the errors that would have gone by now, if they hadn't been held.
   spare_errors: Set<Size> = Set(),
-  // How many lines at the start of the log may be favored.
-  first_lines: Size = 0,
+  // The last line at which a favored start-up row may begin. This is `first_lines`, until a trim
+  // finds that a row before that is over the eighth.
+  start_up_end: Size = 0,
 }
+
+pub fn Remains.has_lost_code(self) -> Bool { @codes is :lost }
 
 pub fn Remains.weight(self) -> i128 {
   proved require total_weight(@pieces) <= i128.max_value()
@@ -58,7 +72,7 @@ pub spec fn is_fair_cut(pieces: [Piece], may_lack_codes: Bool, before: Remains) 
     and if may_lack_codes {
       has_only_latest_of(pieces, before.pieces)
     } else {
-      not before.has_lost_code and has_every_latest_of(pieces, before.pieces)
+      not before.has_lost_code() and has_every_latest_of(pieces, before.pieces)
     }
 }
 
@@ -70,10 +84,25 @@ pub const budgets_per_trim = 2
 // Returns the most that the best pieces weigh after a trim, with the gaps between them.
 pub fn usual_weight(budget: Budget) -> Int { 2 * budgets_per_trim * budget + 8 }
 
+// A trim goes through all that's held, so it waits until as much again has arrived.
+pub fn Remains.weight_between_trims(self, budget: Budget) -> i128 {
+  max(budgets_per_trim * budget, @held_weight)
+}
+
+// Returns how much may arrive after the trim that left these. If context has taken what's stored
+// past its usual limit, the next trim comes that much sooner.
+pub fn Remains.weight_until_trim(self, budget: Budget) -> i128 {
+  proved require total_weight(@pieces) <= i128.max_value()
+    and 0 <= 4 * @held_weight <= i128.max_value()
+
+  excess = max(@weight() - usual_weight(budget) - 2 * @held_weight, 0)
+  @weight_between_trims(budget) - excess
+}
+
 // Keeps as many of the best pieces as an excerpt could ever need. The context that would go
 // ahead of a flood of codes has up to one more budget, so that storing it never costs a code.
 // The sources' lead-ups and the start-up lines have room of their own for the same reason.
-pub fn Remains.trimmed(self, trails: Trails, budget: Budget, is_flooded: Bool) -> Remains {
+pub fn Remains.trimmed(self, trails: Trails, budget: Budget) -> Remains {
   proved require trails.are_among(@pieces)
   proved require line_count(@pieces) <= max_lines
     and has_no_line_over(@pieces, longest_line(budget))
@@ -81,13 +110,13 @@ pub fn Remains.trimmed(self, trails: Trails, budget: Budget, is_flooded: Bool) -
   claim total_weight(result.pieces) <= usual_weight(budget) + 2 * result.held_weight + 2 * budget
   claim 0
     <= result.held_weight
-    <= 3 * budget * trails.open.size + if @first_lines > 0 { budget / 4 } else { 0 }
-  claim result.first_lines <= @first_lines
-  claim if result.has_lost_code { @has_lost_code or has_too_many_codes(@pieces, budget) }
-  claim is_fair_cut(result.pieces, result.has_lost_code, self)
+    <= 3 * budget * trails.open.size + if @start_up_end > 0 { budget / 4 } else { 0 }
+  claim result.start_up_end <= @start_up_end
+  claim if result.has_lost_code() { @has_lost_code() or has_too_many_codes(@pieces, budget) }
+  claim is_fair_cut(result.pieces, result.has_lost_code(), self)
 
   examples = Examples.find(@pieces, @spare_errors)
-  ranking = rank(examples, trails, @has_lost_code)
+  ranking = rank(examples, trails, @has_lost_code())
   order = ranking.best(ranking.size())
   count = count_within(@pieces, order, budgets_per_trim * budget)
 
@@ -96,30 +125,28 @@ pub fn Remains.trimmed(self, trails: Trails, budget: Budget, is_flooded: Bool) -
   }
 
   proof too_heavy_is_too_many(@pieces, ranking.essential, budget)
-  has_lost_code = @has_lost_code or count < ranking.essential.size
-  start_up = StartUp.find(@pieces, @first_lines, budget)
+  codes = if count < ranking.essential.size { CodeState.lost } else { @codes }
+  start_up = StartUp.find(@pieces, @start_up_end, budget)
   var kept = copy order[..count]
   quarter = Quarter.new(examples, trails, start_up.rows, budget)
-  more =
-    unmarked(context_to_store(quarter, is_flooded or has_lost_code), marked(kept, @pieces.size))
+  more = unmarked(
+    context_to_store(quarter, has_overflowed: codes is not :fitted),
+    marked(kept, @pieces.size),
+  )
   kept.extend(more[..count_within(@pieces, more, budget)])
 
   is_wanted = marked(kept, @pieces.size)
   proof weights_of_positions(@pieces, kept)
   prove is_wanted == mask_of(kept, @pieces.size)
 
+  // Once a code is lost, every excerpt has the warning, so what that hides isn't held.
+  can_store = quarter.ruler.is_visible.map(is_visible => is_visible or codes is not :lost)
   var is_kept = copy is_wanted
-  var held_weight = hold_lead_ups(quarter.ruler, has_lost_code, budget, edit is_kept)
-  held_weight += hold_start_up(
-    @pieces,
-    start_up.rows,
-    ranking.essential,
-    has_lost_code,
-    edit is_kept,
-  )
+  var held_weight = hold_lead_ups(quarter.ruler, can_store, budget, edit is_kept)
+  held_weight += hold_start_up(@pieces, start_up.rows, can_store, edit is_kept)
   pieces = keep_only(@pieces, is_kept)
   spare_errors = @spare_errors_in(pieces, is_wanted, is_kept)
-  Remains { pieces, has_lost_code, held_weight, spare_errors, first_lines: start_up.first_lines }
+  Remains { pieces, codes, held_weight, spare_errors, start_up_end: start_up.end }
 }
 
 // Returns where the spare errors are in `trimmed`, which has the pieces that `is_kept` marks. Those
@@ -184,13 +211,13 @@ pub fn Remains.report(self, trails: Trails, budget: Budget) -> Report {
     and has_no_line_over(@pieces, longest_line(budget))
   claim newest_error(result.pieces) == newest_error(@pieces)
   claim result.excerpt.text.size <= budget
-  claim if result.excerpt.may_lack_codes { @has_lost_code or has_too_many_codes(@pieces, budget) }
+  claim if result.excerpt.may_lack_codes { @has_lost_code() or has_too_many_codes(@pieces, budget) }
   claim result.excerpt.line_count() == line_count(@pieces)
   claim is_fair_cut(result.pieces, result.excerpt.may_lack_codes, self)
 
-  start_up = StartUp.find(@pieces, @first_lines, budget)
+  start_up = StartUp.find(@pieces, @start_up_end, budget)
   examples = Examples.find(@pieces, @spare_errors)
-  ranking = rank(examples, trails, @has_lost_code, start_up.rows)
+  ranking = rank(examples, trails, @has_lost_code(), start_up.rows)
   examples_first = @report_in_order(ranking, budget)
   quarter = Quarter.new(examples, trails, start_up.rows, budget)
   if examples_first.excerpt.may_lack_codes {
@@ -200,7 +227,7 @@ pub fn Remains.report(self, trails: Trails, budget: Budget) -> Report {
   if examples_first.excerpt.error_codes.size >= ranking.favored_examples { return examples_first }
 
   recent = quarter.for_most_recent_error()
-  reordered = rank(examples, trails, @has_lost_code, start_up.rows, recent)
+  reordered = rank(examples, trails, @has_lost_code(), start_up.rows, recent)
   context_first = @report_in_order(reordered, budget)
 
   // The codes may only have fitted with a first example that took less room than it saved in a gap.
@@ -211,10 +238,10 @@ pub fn Remains.report(self, trails: Trails, budget: Budget) -> Report {
 fn Remains.report_in_order(self, ranking: Ranking, budget: Budget) -> Report {
   proved require line_count(@pieces) <= max_lines
     and has_no_line_over(@pieces, longest_line(budget))
-  proved require ranking.is_fair(@pieces, @has_lost_code)
+  proved require ranking.is_fair(@pieces, @has_lost_code())
   claim newest_error(result.pieces) == newest_error(@pieces)
   claim result.excerpt.text.size <= budget
-  claim if result.excerpt.may_lack_codes { @has_lost_code or has_too_many_codes(@pieces, budget) }
+  claim if result.excerpt.may_lack_codes { @has_lost_code() or has_too_many_codes(@pieces, budget) }
   claim result.excerpt.line_count() == line_count(@pieces)
   claim is_fair_cut(result.pieces, result.excerpt.may_lack_codes, self)
 
@@ -228,12 +255,12 @@ fn Remains.report_in_order(self, ranking: Ranking, budget: Budget) -> Report {
   var best = @report_of_best(ranking, 0), enough: Size = 0, too_many = ranking.size()
   for tried, extra in [0] + ranking.tier_ends {
     invariant if tried > 0 and enough < ranking.essential.size {
-      @has_lost_code or has_too_many_codes(@pieces, budget)
+      @has_lost_code() or has_too_many_codes(@pieces, budget)
     }
 
     count = ranking.essential.size + extra
     candidate = @report_of_best(ranking, count)
-    prove if tried == 0 and not @has_lost_code and candidate.excerpt.text.size > budget {
+    prove if tried == 0 and not @has_lost_code() and candidate.excerpt.text.size > budget {
       is_bare_and_over(candidate.pieces, budget)
     }
 
@@ -242,7 +269,7 @@ fn Remains.report_in_order(self, ranking: Ranking, budget: Budget) -> Report {
 
   while enough + 1 < too_many {
     invariant ranking.essential.is_empty() or too_many > 1
-    invariant best.excerpt.may_lack_codes == (@has_lost_code or enough < ranking.essential.size)
+    invariant best.excerpt.may_lack_codes == (@has_lost_code() or enough < ranking.essential.size)
     invariant if enough > 0 or ranking.essential.is_empty() {
       newest_error(best.pieces) == newest_error(@pieces)
     }
@@ -262,7 +289,7 @@ fn Remains.report_in_order(self, ranking: Ranking, budget: Budget) -> Report {
 // Returns whether the extra lines alone are over the budget. Finding that out by writing them would
 // take one more copy of all that's stored.
 fn Remains.is_far_too_much(self, ranking: Ranking, budget: Budget) -> Bool {
-  proved require ranking.is_fair(@pieces, @has_lost_code)
+  proved require ranking.is_fair(@pieces, @has_lost_code())
   claim if result { not ranking.extra.is_empty() }
 
   var room: Int = budget
@@ -276,10 +303,10 @@ fn Remains.is_far_too_much(self, ranking: Ranking, budget: Budget) -> Bool {
 
 fn Remains.report_of_best(self, ranking: Ranking, count: Size) -> Report {
   proved require line_count(@pieces) <= max_lines
-  proved require ranking.is_fair(@pieces, @has_lost_code)
+  proved require ranking.is_fair(@pieces, @has_lost_code())
   claim is_fair_cut(result.pieces, result.excerpt.may_lack_codes, self)
   claim result.excerpt.line_count() == line_count(@pieces)
-  claim result.excerpt.may_lack_codes == (@has_lost_code or count < ranking.essential.size)
+  claim result.excerpt.may_lack_codes == (@has_lost_code() or count < ranking.essential.size)
   claim if count == ranking.essential.size {
     is_errors_and_gaps(result.pieces) and has_no_code_twice(result.pieces)
   }
@@ -295,15 +322,18 @@ fn Remains.report_of_best(self, ranking: Ranking, count: Size) -> Report {
   claim if count == 0 { result.excerpt.text.size <= min_budget }
 
   kept = @best(ranking, count)
-  proof if 1 == count <= ranking.essential.size { one_error_fits(kept.pieces, kept.has_lost_code) }
-  render(kept.pieces, kept.has_lost_code)
+  proof if 1 == count <= ranking.essential.size {
+    one_error_fits(kept.pieces, kept.has_lost_code())
+  }
+
+  render(kept.pieces, kept.has_lost_code())
 }
 
 fn Remains.best(self, ranking: Ranking, count: Size) -> Remains {
   proved require line_count(@pieces) <= max_lines
-  proved require ranking.is_fair(@pieces, @has_lost_code)
-  claim is_fair_cut(result.pieces, result.has_lost_code, self)
-  claim result.has_lost_code == (@has_lost_code or count < ranking.essential.size)
+  proved require ranking.is_fair(@pieces, @has_lost_code())
+  claim is_fair_cut(result.pieces, result.has_lost_code(), self)
+  claim result.has_lost_code() == (@has_lost_code() or count < ranking.essential.size)
   claim if count == ranking.essential.size {
     is_errors_and_gaps(result.pieces) and has_no_code_twice(result.pieces)
   }
@@ -327,7 +357,7 @@ fn Remains.best(self, ranking: Ranking, count: Size) -> Remains {
   prove is_chosen == mask_of(positions, @pieces.size)
   Remains {
     pieces: keep_only(@pieces, is_chosen),
-    has_lost_code: @has_lost_code or count < ranking.essential.size,
+    codes: if count < ranking.essential.size { :lost } else { @codes },
   }
 }
 

@@ -9,32 +9,26 @@ import ./ruler { Ruler }
 import ./sizes { row_size }
 import ./trails { Step }
 
-// Marks the start-up `rows`. Once a code is lost, the only errors that it marks are the `latest`
-// examples. Returns the weight that this adds.
+// Marks the start-up `rows`, apart from any error that `can_store` doesn't mark. Returns the weight
+// that this adds.
 pub fn hold_start_up(
   pieces: [Piece],
   rows: [Size],
-  latest: [Size],
-  has_lost_code: Bool,
+  can_store: [Bool],
   edit is_kept: List<Bool>,
 ) -> i128 {
-  proved require is_kept.size == pieces.size and every at in rows { at < pieces.size }
-  proved require every at in latest { at < pieces.size }
+  proved require is_kept.size == pieces.size and can_store.size == pieces.size
+  proved require every at in rows { at < pieces.size }
   claim is_kept.size == pieces.size and 0 <= result <= weight_at(pieces, rows)
   claim chosen_weight(pieces, is_kept) == chosen_weight(pieces, old is_kept) + result
   claim every at in 0..pieces.size {
     is_kept[at]
-      == ((old is_kept)[at]
-        or (rows.has(at) and (not has_lost_code or not is_error(pieces[at]) or latest.has(at))))
+      == ((old is_kept)[at] or (rows.has(at) and (not is_error(pieces[at]) or can_store[at])))
   }
 
-  if rows.is_empty() { return 0 }
-
-  is_latest = marked(latest, pieces.size)
   var weight: i128 = 0
   for at in rows {
-    can_store = not has_lost_code or pieces[at].error_code() is none or is_latest[at]
-    if is_kept[at] or not can_store { continue }
+    if is_kept[at] or (pieces[at].error_code() is not none and not can_store[at]) { continue }
     is_kept[at] = true
     weight += pieces[at].weight()
   }
@@ -42,22 +36,23 @@ pub fn hold_start_up(
   weight
 }
 
-// Marks as much of each lead-up as an excerpt could show. Once a code is lost, it only marks
-// visible pieces. Returns the weight that this adds. Each source adds a little,
-// even if it has nothing to hold.
+// Marks as much of each lead-up as an excerpt could show, with no error that `can_store` doesn't
+// mark. Returns the weight that this adds. Each source adds a little, even if it has nothing to
+// hold.
 pub fn hold_lead_ups(
   ruler: Ruler,
-  has_lost_code: Bool,
+  can_store: [Bool],
   budget: Size,
   edit is_kept: List<Bool>,
 ) -> i128 {
-  proved require is_kept.size == ruler.pieces.size and budget >= 16
+  proved require is_kept.size == ruler.pieces.size
+    and can_store.size == is_kept.size
+    and budget >= 16
   claim is_kept.size == ruler.pieces.size and 0 <= result <= 3 * budget * ruler.trails.open.size
   claim chosen_weight(ruler.pieces, is_kept) <= chosen_weight(ruler.pieces, old is_kept) + result
   claim every at in 0..ruler.pieces.size {
     is_kept[at] == (old is_kept)[at]
-      or (is_kept[at]
-        and (not has_lost_code or not is_error(ruler.pieces[at]) or ruler.is_visible[at]))
+      or (is_kept[at] and (not is_error(ruler.pieces[at]) or can_store[at]))
   }
 
   pieces = ruler.pieces
@@ -65,7 +60,6 @@ pub fn hold_lead_ups(
   if trails.open.is_empty() { return 0 }
 
   is_ordinary = pieces.map(piece => piece.error_code() is none)
-  can_store = ruler.is_visible.map(each => each or not has_lost_code)
 
   var hold = Hold { pieces, numbers: line_numbers(pieces), is_kept }
   var weight: i128 = 0

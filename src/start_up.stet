@@ -8,9 +8,9 @@ import ./wording { body_of }
 pub data StartUp {
   // The positions of the favored pieces, earliest first.
   rows: List<Size>,
-  // What to look for after a trim. It stops short of a row that didn't fit, since that row may be
-  // in a gap by then, and shorter ones after it mustn't take its place.
-  first_lines: Size,
+  // The `first_lines` to use after a trim. It stops short of a row that didn't fit, since that row
+  // may be in a gap by then, and shorter ones after it mustn't take its place.
+  end: Size,
 }
 
 // Says that the piece at `at` begins among the first lines, and that its row ends within an eighth
@@ -37,7 +37,7 @@ pub fn StartUp.find(pieces: [Piece], first_lines: Size, budget: Size) -> StartUp
   }
 
   claim if first_lines == 0 { result.rows.is_empty() }
-  claim weight_at(pieces, result.rows) <= budget / 4 and result.first_lines <= first_lines
+  claim weight_at(pieces, result.rows) <= budget / 4 and result.end <= first_lines
 
   var rows = List<Size>(), room: Size = budget / 8, lines: Size = 0
   for at, piece in pieces {
@@ -55,7 +55,7 @@ pub fn StartUp.find(pieces: [Piece], first_lines: Size, budget: Size) -> StartUp
     last_line = lines + piece.tally().lines
     if piece is not :gap(_) {
       size = row_size(piece, last_line)
-      if size > room { return StartUp { rows, first_lines: lines } }
+      if size > room { return StartUp { rows, end: lines } }
       room -= size
       rows.push(at)
     }
@@ -63,5 +63,5 @@ pub fn StartUp.find(pieces: [Piece], first_lines: Size, budget: Size) -> StartUp
     lines = last_line
   }
 
-  StartUp { rows, first_lines }
+  StartUp { rows, end: first_lines }
 }
