@@ -5,7 +5,7 @@ pub module
 // A panic would take the customer's server down with it.
 must only panic explicitly
 
-import ./src/fitting { Budget, Remains, budgets_per_trim }
+import ./src/remains as fitting { Budget, Remains, budgets_per_trim }
 import ./src/folding { Folder, weight_is_limited }
 import ./src/history { shown_lines_are_printable }
 import ./src/lines { Line, printable }

@@ -1,9 +1,9 @@
 import random
 import ./examples { Examples }
-import ./fitting { Remains }
+import ./remains { Remains }
 import ./folding { Folder }
 import ./pieces { keep_only, marked }
-import ./ranking { rank }
+import ./orders { rank }
 import ./report { render }
 import ./trails { Trails }
 import ./windows { Context }

@@ -10,7 +10,7 @@ import ./pieces {
   starts_with_newest_error, total_weight, without_errors,
 }
 import ./quarter { Quarter }
-import ./ranking { Ranking, rank }
+import ./orders { Ranking, rank }
 import ./report { Report, min_budget, render }
 import ./reserve { context_to_store }
 import ./room {
