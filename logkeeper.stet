@@ -5,7 +5,7 @@ pub module
 // A panic would take the customer's server down with it.
 must only panic explicitly
 
-import ./src/remains as fitting { Budget, Remains, budgets_per_trim }
+import ./src/fitting { Budget }
 import ./src/folding { Folder, weight_is_limited }
 import ./src/history { shown_lines_are_printable }
 import ./src/lines { Line, printable }
@@ -13,6 +13,7 @@ import ./src/pieces { total_weight }
 import ./src/promises {
   has_every_latest_error, has_last_error, has_warning, is_true_to, text_is_true,
 }
+import ./src/remains { Remains, budgets_per_trim }
 import ./src/report
 import ./src/room { has_had_too_many_codes, too_many_for_the_log, too_many_stays_so }
 import ./src/shapes { shape_of }

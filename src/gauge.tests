@@ -3,7 +3,7 @@ import ./examples { Examples }
 import ./remains { Remains }
 import ./folding { Folder }
 import ./pieces { keep_only, marked }
-import ./orders { rank }
+import ./orders { first_order }
 import ./report { render }
 import ./trails { Trails }
 import ./windows { Context }
@@ -27,11 +27,12 @@ test "the codes need just the room of their latest examples and the short runs a
   least = 100_000.partition_point(budget => not folder.codes_fit(pieces, log.size, budget))
 
   folder.flush(edit pieces)
-  ranking =
-    rank(Examples.find(pieces, Set()), Trails.new(pieces, Context { before: 0, after: 0 }), false)
-  barest = marked(ranking.best(ranking.essential.size + ranking.tier_ends[0]), pieces.size)
-  expect least == render(keep_only(pieces, barest), false).excerpt.text.size
   trails = Trails.new(pieces, Context { before: 20, after: 3 })
+  (order, _) = first_order(Examples.find(pieces, Set()), trails, [], false)
+
+  // The second tier is the short runs.
+  barest = marked(order.positions[..order.tier_ends[1]], pieces.size)
+  expect least == render(keep_only(pieces, barest), false).excerpt.text.size
   expect not Remains { pieces }.report(trails, least).excerpt.may_lack_codes
 }
 

@@ -1,5 +1,5 @@
 import ./lines { Line }
-import ./pieces { Fold, Tally }
+import ./pieces { Fold, Piece, Tally }
 import ./windows { Context }
 
 // Returns the places, from 1, of what's ranked after the latest examples. In `log`, a ! is an
@@ -13,11 +13,11 @@ fn extra_lines(log: Str, has_lost_code: Bool) -> List<Int> {
     else => Piece.shown(Line { text: "{char}".repeat(30) })
   })
 
-  rank(
-    Examples.find(pieces, Set()),
-    Trails.new(pieces, Context { before: 2, after: 0 }),
-    has_lost_code,
-  ).extra.map(at => at + 1)
+  spare = Set<Size>()
+  examples = Examples.find(pieces, spare)
+  trails = Trails.new(pieces, Context { before: 2, after: 0 })
+  (order, _) = first_order(examples, trails, [], has_lost_code)
+  order.positions[examples.latest.size..].map(at => at + 1)
 }
 
 test "the first example's lead-up shares the room with the latest one's" {

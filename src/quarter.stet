@@ -1,6 +1,7 @@
 // Shares out the quarter of the budget in which context goes ahead of examples that don't all fit.
 
 import ./examples { Examples }
+import ./fitting { Budget }
 import ./pieces { has_no_earlier_example, keep_only, marked, starts_with_newest_error }
 import ./report { render }
 import ./ruler { Ruler }
@@ -14,7 +15,7 @@ pub type Quarter {
   pub readonly latest: [Size],
   // The start-up rows that aren't hidden errors, earliest first.
   pub readonly start_up: List<Size>,
-  pub readonly budget: Size,
+  pub readonly budget: Budget,
 }
   claim has_no_earlier_example(@latest, @ruler.pieces)
   claim starts_with_newest_error(@latest, @ruler.pieces)
@@ -24,7 +25,7 @@ pub fn Quarter.new(
   examples: Examples,
   trails: Trails,
   start_up_rows: [Size],
-  budget: Size,
+  budget: Budget,
 ) -> Quarter {
   proved require trails.are_among(examples.pieces)
   proved require every at in start_up_rows { at < examples.pieces.size }

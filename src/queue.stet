@@ -1,7 +1,10 @@
 // Builds an order, by giving each piece the first place that it's offered.
 
 import ./examples { Examples }
-import ./pieces { Piece, Tally, are_lines, line_count, max_lines }
+import ./fitting { Order }
+import ./pieces {
+  Piece, Tally, are_lines, line_count, lists_latest_examples, max_lines, starts_with_newest_error,
+}
 import ./rounds { missing_round }
 import ./sizes { row_size }
 import ./trails { Trails }
@@ -13,11 +16,12 @@ pub type Queue {
   pub readonly latest: [Size],
   // The positions of the pieces that have been placed, best first.
   pub readonly order: List<Size>,
-  pub readonly tier_ends: List<Size>,
+  tier_ends: List<Size>,
   is_placed: List<Bool>,
 }
   claim line_count(@pieces) <= max_lines and @trails.are_among(@pieces)
   claim @is_placed.size == @pieces.size and every at in @order { at < @pieces.size }
+  claim lists_latest_examples(@latest, @pieces) and starts_with_newest_error(@latest, @pieces)
   claim @latest.is_prefix_of(@order) and @tier_ends.has(@latest.size)
   claim every end in @tier_ends { @latest.size <= end <= @order.size }
   claim every method {
@@ -35,6 +39,13 @@ pub fn Queue.of_latest(examples: Examples, trails: Trails) -> Queue {
   var is_placed = pieces.map(piece => piece is :gap(_))
   for at in latest { is_placed[at] = true }
   Queue { pieces, trails, latest, order: latest, tier_ends: [latest.size], is_placed }
+}
+
+pub fn Queue.into_order(take self) -> Order {
+  claim result.is_fair(old @pieces) and (old @latest).is_prefix_of(result.positions)
+  claim result.codes_end == old @latest.size
+
+  Order { positions: take @order, codes_end: @latest.size, tier_ends: take @tier_ends }
 }
 
 fn Queue.end_tier(edit self) { @tier_ends.push(@order.size) }
