@@ -8,7 +8,7 @@ must only panic explicitly
 import ./src/fitting { Budget }
 import ./src/folding { Folder, weight_is_limited }
 import ./src/history { shown_lines_are_printable }
-import ./src/lines { Line, printable }
+import ./src/lines { Line, heaviest_line, longest_text, printable }
 import ./src/pieces { total_weight }
 import ./src/promises {
   has_every_latest_error, has_last_error, has_warning, is_true_to, text_is_true,
@@ -55,6 +55,7 @@ spec fn Options.are_in_range(self) -> Bool {
 }
 
 // A lead-up is held for each open source, and each ended one with a line that waits to be folded.
+// Its rows take up to a budget and a quarter, so it weighs less than 3 budgets.
 spec fn Options.most_held(self) -> Int { 3 * @budget * (@max_sources + 4 * @longest_cycle) }
 
 // The start-up rows take an eighth of the budget, and a piece weighs at most twice its row.
@@ -95,13 +96,14 @@ pub type Keeper {
   claim @folder.follows(@remains.pieces) and @folder.log.size() == @lines_received
   claim @folder.log.has_latest_in(@remains.pieces, @remains.has_lost_code())
   claim if @remains.has_lost_code() { has_had_too_many_codes(@folder.log, @budget) }
-  claim @folder.log.is_printable(@max_line_bytes + 30)
+  claim @folder.log.is_printable(longest_text(@max_line_bytes))
   claim 0 <= @weight_until_trim <= @remains.weight_between_trims(@budget)
   claim @folder.longest_cycle == @options.longest_cycle and @sources.limit == @options.max_sources
+  // This limits what will be stored by the next trim. `is_small` explains its terms.
   claim total_weight(@remains.pieces) + @folder.weight() + @weight_until_trim
     <= @remains.weight_between_trims(@budget)
       + 4 * @budget
-      + 4 * @folder.longest_cycle * (@max_line_bytes + 38)
+      + 4 * @folder.longest_cycle * heaviest_line(@max_line_bytes)
       + 16
       + 2 * @remains.held_weight
   claim 0 <= @remains.held_weight <= @options.most_held() + @options.start_up_weight()
@@ -209,8 +211,8 @@ fn Keeper.receive(edit self, raw: [u8], error_code: Int?, source: Int?) {
 
   if @weight_until_trim < 0 {
     proof too_many_for_the_log(@folder.log, @remains.pieces, @budget)
-    proof shown_lines_are_printable(@folder.log, @remains.pieces, @max_line_bytes + 30)
-    proof weight_is_limited(@folder, 4 * @folder.longest_cycle, @max_line_bytes + 30)
+    proof shown_lines_are_printable(@folder.log, @remains.pieces, longest_text(@max_line_bytes))
+    proof weight_is_limited(@folder, 4 * @folder.longest_cycle, longest_text(@max_line_bytes))
     if @remains.codes is :fitted
         and not @folder.codes_fit(@remains.pieces, @lines_received, @budget) {
       @remains.codes = :overflowed
@@ -260,9 +262,9 @@ export fn Keeper.excerpt(self) -> Excerpt {
   folder.flush(edit remains.pieces)
   trails = sources.follow(remains.pieces, @context, @lines_received, waiting: 0)
   proof too_many_for_the_log(@folder.log, remains.pieces, @budget)
-  proof shown_lines_are_printable(@folder.log, remains.pieces, @max_line_bytes + 30)
+  proof shown_lines_are_printable(@folder.log, remains.pieces, longest_text(@max_line_bytes))
   written = remains.report(trails, @budget)
-  proof text_is_true(written.excerpt, written.pieces, @folder.log, @max_line_bytes + 30)
+  proof text_is_true(written.excerpt, written.pieces, @folder.log, longest_text(@max_line_bytes))
   written.into_excerpt()
 }
 
@@ -284,10 +286,15 @@ spec fn Keeper.is_one_line_after(
 
 // Says that what's stored is limited by the options alone. Each line counts as its text and 8 bytes
 // more, and each fold or gap as 8 bytes.
+// - A trim keeps 2 budgets, the gaps among those weigh up to 2 more, and 2 arrive before the next.
+// - Four rounds of the longest cycle wait to be folded.
+// - The 16 is for the gap at the end, and a fold that's unfinished.
+// - What's held counts 3 times: for itself, for its gaps, and for what arrives before the next
+//   trim.
 spec fn Keeper.is_small(self) -> Bool {
   total_weight(@remains.pieces) + @folder.weight()
     <= 6 * @options.budget
-      + 4 * @options.longest_cycle * (@max_line_bytes + 38)
+      + 4 * @options.longest_cycle * heaviest_line(@max_line_bytes)
       + 16
       + 3 * @options.start_up_weight()
       + if @folder.log.has_sources() { 3 * @options.most_held() } else { 0 }

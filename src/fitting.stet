@@ -1,6 +1,7 @@
 // Finds how much of an order there's room for in an excerpt.
 
 import ./history { is_summary }
+import ./lines { longest_text }
 import ./pieces {
   Piece, has_every_latest_of, has_no_code_twice, has_no_earlier_example, has_no_line_over,
   has_only_latest_of, has_rounds_beside_folds, is_error, is_errors_and_gaps, is_newest_error,
@@ -9,14 +10,15 @@ import ./pieces {
 }
 import ./report { Report, min_budget, render }
 import ./room {
-  has_too_many_codes, is_bare_and_over, mask_of, one_error_fits, weight_at, weights_of_positions,
+  has_too_many_codes, is_bare_and_over, mask_of, one_error_fits, room_beside_a_line, weight_at,
+  weights_of_positions,
 }
 import ./sizes { line_size }
 
 pub type Budget = Size where it >= min_budget
 
-// A line is cut at a quarter of the budget, and then has a note of what's missing.
-pub spec fn longest_line(budget: Int) -> Int { budget / 4 + 30 }
+// A line is cut at a quarter of the budget, if not sooner.
+pub spec fn longest_line(budget: Int) -> Int { longest_text(budget / 4) }
 
 pub data Order {
   // The positions of the pieces that may be kept, best first. Whatever is kept is a prefix of
@@ -167,7 +169,7 @@ fn Order.cut(self, pieces: [Piece], count: Size) -> Cut {
   }
 
   claim if count == 1 and has_errors(pieces) {
-    result.report.excerpt.text.size <= 346 + weight_at(pieces, @positions[..1])
+    result.report.excerpt.text.size <= room_beside_a_line() + weight_at(pieces, @positions[..1])
   }
 
   claim if count == 0 { result.report.excerpt.text.size <= min_budget }

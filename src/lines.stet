@@ -8,6 +8,12 @@ pub const line_overhead = 8
 
 pub fn Line.weight(self) -> Int { @text.size + line_overhead }
 
+// A line that's cut ends with " [+N bytes]", which is 10 bytes and a number of at most 20.
+pub spec fn longest_text(max_bytes: Int) -> Int { max_bytes + 10 + 20 }
+
+// A stored line weighs its text and 8 bytes more.
+pub spec fn heaviest_line(max_bytes: Int) -> Int { longest_text(max_bytes) + 8 }
+
 pub spec fn has_no_control_byte(text: [u8]) -> Bool {
   every byte in text { byte == '\t' or (byte >= ' ' and byte != 0x7f) }
 }
@@ -17,7 +23,7 @@ const plain_ascii = ascii_set_where(byte => byte is ' '..='~' | '\t')
 // Returns `raw` as UTF-8 with no line break in it, so that a message can't pass for several lines
 // or for a marker. What doesn't fit in `max_bytes` is left out, and its size is noted at the end.
 pub fn printable(raw: [u8], max_bytes: Size) -> Text {
-  claim result.size <= max_bytes + 30
+  claim result.size <= longest_text(max_bytes)
   claim has_no_control_byte(result)
 
   // Plain text is left as it is, if it fits.

@@ -1,6 +1,7 @@
 // Says, for proofs, when a log's error codes don't all fit.
 
 import ./history { Log, is_summary, later_lines_change_nothing }
+import ./lines { heaviest_line }
 import ./pieces {
   Piece, chosen_weight, has_every_latest_of, has_no_code_twice, is_errors_and_gaps, keep_only,
   line_count, lists_latest_examples, max_lines, shown_count, shown_weight, weight_of,
@@ -105,10 +106,14 @@ proof fn one_more_chosen(pieces: [Piece], is_chosen: [Bool], at: Int) {
   if at < last { one_more_chosen(pieces, is_chosen[..last], at) }
 }
 
+// What the smallest budget leaves beside its heaviest line, which is 346 bytes. A larger one leaves
+// more, since a line is cut at a quarter of the budget.
+pub spec fn room_beside_a_line() -> Int { 512 - heaviest_line(512 / 4) }
+
 // One error with a gap on each side fits in any budget, however large their counts are.
 pub proof fn one_error_fits(pieces: [Piece], may_lack_codes: Bool) {
   require is_errors_and_gaps(pieces), shown_count(pieces) <= 1, line_count(pieces) <= max_lines
-  claim text_of(pieces, may_lack_codes).size <= 346 + shown_weight(pieces)
+  claim text_of(pieces, may_lack_codes).size <= room_beside_a_line() + shown_weight(pieces)
 
   size_of_errors_and_gaps(pieces)
   count_has_17_digits(line_count(pieces))
@@ -120,6 +125,7 @@ proof fn count_has_17_digits(count: Int) {
   claim decimal(count).size <= 17 by { unfold decimal(count) 17 }
 }
 
+// With numbers of 20 bytes, an error's row is 65 bytes more than its weight, and a gap's row is 75.
 proof fn size_of_errors_and_gaps(pieces: [Piece]) {
   require is_errors_and_gaps(pieces), line_count(pieces) <= max_lines
 
