@@ -20,6 +20,7 @@ pub fn best_report(
   budget: Budget,
 ) -> Report {
   proved require trails.are_among(examples.pieces)
+  proved require every at in start_up { at < examples.pieces.size }
   proved require has_no_line_over(examples.pieces, longest_line(budget))
   claim is_fair_excerpt(result, examples.pieces, budget)
   claim if has_lost_code { result.excerpt.may_lack_codes }

@@ -5,8 +5,8 @@ import ./fitting { Budget, is_fair_cut, is_fair_excerpt, longest_line }
 import ./holding { hold_lead_ups, hold_start_up }
 import ./orders { best_report, first_order }
 import ./pieces {
-  Piece, has_no_line_over, keep_only, line_count, line_numbers, marked, max_lines, newest_error,
-  position_of, total_weight,
+  Piece, chooses_every_latest, chooses_no_earlier_example, has_no_earlier_example, has_no_line_over,
+  keep_only, line_count, line_numbers, marked, max_lines, newest_error, position_of, total_weight,
 }
 import ./quarter { Quarter }
 import ./report { Report }
@@ -108,21 +108,25 @@ pub fn Remains.trimmed(self, trails: Trails, budget: Budget) -> Remains {
   start_up = StartUp.find(@pieces, @start_up_end, budget)
   var kept = copy order.positions[..count]
   quarter = Quarter.new(examples, trails, start_up.rows, budget)
-  more = unmarked(
-    context_to_store(quarter, has_overflowed: codes is not :fitted),
-    marked(kept, @pieces.size),
-  )
+  reserve = context_to_store(quarter, has_overflowed: codes is not :fitted)
+  more = unmarked(reserve, marked(kept, @pieces.size))
   kept.extend(more[..count_within(@pieces, more, budget)])
 
   is_wanted = marked(kept, @pieces.size)
   proof weights_of_positions(@pieces, kept)
   prove is_wanted == mask_of(kept, @pieces.size)
+  prove if codes is :lost { has_no_earlier_example(kept, @pieces) }
+  prove if codes is not :lost {
+    every at in examples.latest { kept.has(at) }
+  }
 
   // Once a code is lost, every excerpt has the warning, so what that hides isn't held.
   can_store = quarter.ruler.is_visible.map(is_visible => is_visible or codes is not :lost)
   var is_kept = copy is_wanted
   var held_weight = hold_lead_ups(quarter.ruler, can_store, budget, edit is_kept)
   held_weight += hold_start_up(@pieces, start_up.rows, can_store, edit is_kept)
+  prove if codes is :lost { chooses_no_earlier_example(@pieces, is_kept) }
+  prove if codes is not :lost { chooses_every_latest(@pieces, is_kept) }
   pieces = keep_only(@pieces, is_kept)
   spare_errors = @spare_errors_in(pieces, is_wanted, is_kept)
   Remains { pieces, codes, held_weight, spare_errors, start_up_end: start_up.end }

@@ -53,10 +53,10 @@ fn count_errors_in_log(pieces: [Piece], is_visible: [Bool]) -> List<Size> {
   proved require is_visible.size == pieces.size
   claim result.size == pieces.size + 1
 
-  var counts: List<Size> = [0], count: Size = 0
+  var counts = List.filled(pieces.size + 1, Size(0)), count: Size = 0
   for at, piece in pieces {
     if is_visible[at] and piece.tally().ordinary == 0 { count += 1 }
-    counts.push(count)
+    counts[at + 1] = count
   }
 
   counts
@@ -109,18 +109,21 @@ pub fn Ruler.widest(self, whole: Window) -> Window {
   proved require @trails.has_steps_of(whole)
   claim result.is_part_of(whole)
 
-  (error, next) = (whole.error, whole.after_error())
-  if whole.trail is none {
-    return whole.within(@trails.context, step => {
-      (start, end) = if step < error { (step, error) } else { (next, step + 1) }
-      @totals[end].ordinary - @totals[start].ordinary
-    })
+  whole.within(@trails.context, step => @ordinary_distance(whole, step))
+}
+
+// Returns how many lines of context it is from a window's error to a step, if no error counts. An
+// error just before the window's first ordinary step comes out inside it in the log, but not in a
+// source's trail.
+fn Ruler.ordinary_distance(self, window: Window, step: Size) -> Int {
+  proved require @trails.has_steps_of(window) and step < window.end
+
+  (error, next) = (window.error, window.after_error())
+  if window.trail is none {
+    (start, end) = if step < error { (step, error) } else { (next, step + 1) }
+    return @totals[end].ordinary - @totals[start].ordinary
   }
 
-  // Unlike the log's, a source's window leaves out any errors just before its first ordinary step.
-  reached = @trails.steps[whole.start..next].last()?.ordinary_number else 0
-  whole.within(@trails.context, step => {
-    number = @trails.steps[step].ordinary_number
-    if step < error { reached - number + 1 } else { number - reached }
-  })
+  ahead = @trails.steps[step].ordinary_number - @trails.steps[next - 1].ordinary_number
+  if step < error { 1 - ahead } else { ahead }
 }

@@ -94,8 +94,14 @@ pub fn Trails.source_window(self, at: Size) -> Window? {
   claim if result is some(window) { @has(window) }
 
   whole = try @errors.get(at)
-  number = @steps[whole.error].number
-  whole.within(@context, step => (@steps[step].number - number).abs())
+  whole.within(@context, step => @distance(whole.error, step))
+}
+
+// Returns how far apart two of a source's steps are, counting any that are no longer stored.
+fn Trails.distance(self, one: Size, other: Size) -> Int {
+  proved require one < @steps.size and other < @steps.size
+
+  (@steps[one].number - @steps[other].number).abs()
 }
 
 // Returns the neighbors of the piece at `at`, or of the log's end, as far as any of the `stops`.

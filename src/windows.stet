@@ -33,9 +33,7 @@ pub fn Window.after_error(self) -> Size { min(@error + 1, @end) }
 pub fn Window.reach(self) -> Size { max(@error - @start, @end - @after_error()) }
 
 // Keeps the steps that are near enough to be context, given each one's `distance` from the error.
-pub fn Window.within(self, context: Context, distance: fn(Size) -> Int) -> Window {
-  claim result.is_part_of(self)
-
+pub inline fn Window.within(self, context: Context, distance: fn(Size) -> Int) -> Window {
   next = @after_error()
   too_far = (@error - @start).partition_point(index => distance(@start + index) > context.before)
   near = (@end - next).partition_point(index => distance(next + index) <= context.after)
