@@ -289,8 +289,7 @@ spec fn Keeper.is_one_line_after(
 // - A trim keeps 2 budgets, the gaps among those weigh up to 2 more, and 2 arrive before the next.
 // - Four rounds of the longest cycle wait to be folded.
 // - The 16 is for the gap at the end, and a fold that's unfinished.
-// - What's held counts 3 times: for itself, for its gaps, and for what arrives before the next
-//   trim.
+// - What's held counts 3 times: for itself, its gaps, and what arrives before the next trim.
 spec fn Keeper.is_small(self) -> Bool {
   total_weight(@remains.pieces) + @folder.weight()
     <= 6 * @options.budget

@@ -21,8 +21,7 @@ pub type Budget = Size where it >= min_budget
 pub spec fn longest_line(budget: Int) -> Int { longest_text(budget / 4) }
 
 pub data Order {
-  // The positions of the pieces that may be kept, best first. Whatever is kept is a prefix of
-  // these.
+  // The positions of the pieces that may be kept, best first. What's kept is a prefix of these.
   positions: List<Size>,
   // How many of them it takes to have every code, and so no warning. This is none if there's a
   // warning however many fit.
@@ -138,6 +137,8 @@ fn Order.last_tier_that_fits(self, pieces: [Piece], budget: Budget) -> Cut {
 
     candidate = @cut(pieces, end)
     if candidate.fits(budget) { return candidate }
+
+    // If the latest examples alone don't fit, that's what it means to have too many codes.
     prove if @codes_end == end { is_bare_and_over(candidate.report.pieces, budget) }
   }
 

@@ -1,9 +1,9 @@
 import random
 import ./examples { Examples }
-import ./remains { Remains }
 import ./folding { Folder }
-import ./pieces { keep_only, marked }
 import ./orders { first_order }
+import ./pieces { keep_only, marked }
+import ./remains { Remains }
 import ./report { render }
 import ./trails { Trails }
 import ./windows { Context }

@@ -2,7 +2,7 @@
 // keeps anyway.
 
 import ./lines { line_overhead }
-import ./pieces { Piece, chosen_weight, is_error, line_numbers, marked }
+import ./pieces { Piece, chosen_weight, is_error, line_numbers }
 import ./room { weight_at }
 import ./rounds { round_of }
 import ./ruler { Ruler }
@@ -60,7 +60,6 @@ pub fn hold_lead_ups(
   if trails.open.is_empty() { return 0 }
 
   is_ordinary = pieces.map(piece => piece.error_code() is none)
-
   var hold = Hold { pieces, numbers: line_numbers(pieces), is_kept }
   var weight: i128 = 0
   for done, whole in trails.open {
@@ -153,6 +152,7 @@ fn Hold.add_lead_up(edit self, lead_up: [Size], can_store: [Bool], room: Size) -
     count += 1
   }
 
+  // This holds the last round even if the first is kept, since a later trim may drop that.
   for fold_at in lead_up[..count] {
     round = round_of(@pieces, fold_at) else continue
     if can_store[round.start..round.end].has(false) { continue }

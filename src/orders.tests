@@ -2,7 +2,7 @@ import ./lines { Line }
 import ./pieces { Fold, Piece, Tally }
 import ./windows { Context }
 
-// Returns the places, from 1, of what's ranked after the latest examples. In `log`, a ! is an
+// Returns the places, from 1, of what comes after the latest examples. In `log`, a ! is an
 // error, a * is a fold of a cycle of three, a ? is a gap, and a _ is a blank line.
 fn extra_lines(log: Str, has_lost_code: Bool) -> List<Int> {
   pieces = log.char_list().map(char => match char {
