@@ -7,21 +7,24 @@ import ./trails { Trails }
 import ./visibility { visible_pieces }
 import ./windows { Window }
 
+// A count of ordinary steps plus a count of errors.
+type Number = Int where 0 <= it <= 2 * max_lines
+
 pub type Ruler {
   pub readonly pieces: [Piece],
   pub readonly trails: read Trails,
   pub readonly is_visible: List<Bool>,
   // What comes before each piece, and before the end.
   pub readonly totals: List<Tally>,
-  // How many errors are visible before each piece and the end, and as far as each of the sources'
-  // steps. A fold of them counts as one.
-  errors_in_log: List<Size>,
-  errors_in_sources: List<Size>,
+  // These go up by one for each line of a context, which is an ordinary step or a visible error.
+  // There's one for each piece and the log's end, and one for each of the sources' steps.
+  numbers_in_log: List<Number>,
+  numbers_in_sources: List<Number>,
 }
   claim line_count(@pieces) <= max_lines and @trails.are_among(@pieces)
   claim chooses_no_earlier_example(@pieces, @is_visible)
-  claim @totals.size == @pieces.size + 1 and @errors_in_log.size == @pieces.size + 1
-  claim @errors_in_sources.size == @trails.steps.size
+  claim @totals.size == @pieces.size + 1 and @numbers_in_log.size == @pieces.size + 1
+  claim @numbers_in_sources.size == @trails.steps.size
 
 pub fn Ruler.new(pieces: [Piece], trails: Trails, latest: [Size]) -> Ruler {
   proved require line_count(pieces) <= max_lines and trails.are_among(pieces)
@@ -29,9 +32,10 @@ pub fn Ruler.new(pieces: [Piece], trails: Trails, latest: [Size]) -> Ruler {
   claim result.pieces == pieces and result.trails.open == trails.open
 
   is_visible = visible_pieces(pieces, latest)
-  errors_in_log = count_errors_in_log(pieces, is_visible)
-  errors_in_sources = count_errors_in_sources(trails, is_visible)
-  Ruler { pieces, trails, is_visible, totals: totals_of(pieces), errors_in_log, errors_in_sources }
+  totals = totals_of(pieces)
+  numbers_in_log = number_log(pieces, totals, is_visible)
+  numbers_in_sources = number_sources(trails, is_visible)
+  Ruler { pieces, trails, is_visible, totals, numbers_in_log, numbers_in_sources }
 }
 
 fn totals_of(pieces: [Piece]) -> List<Tally> {
@@ -49,30 +53,31 @@ fn totals_of(pieces: [Piece]) -> List<Tally> {
   totals
 }
 
-fn count_errors_in_log(pieces: [Piece], is_visible: [Bool]) -> List<Size> {
-  proved require is_visible.size == pieces.size
+fn number_log(pieces: [Piece], totals: [Tally], is_visible: [Bool]) -> List<Number> {
+  proved require is_visible.size == pieces.size and totals.size == pieces.size + 1
   claim result.size == pieces.size + 1
 
-  var counts = List.filled(pieces.size + 1, Size(0)), count: Size = 0
+  var numbers: List<Number> = [0], errors: Size = 0
+  numbers.reserve(pieces.size + 1)
   for at, piece in pieces {
-    if is_visible[at] and piece.tally().ordinary == 0 { count += 1 }
-    counts[at + 1] = count
+    if is_visible[at] and piece.tally().ordinary == 0 { errors += 1 }
+    numbers.push(totals[at + 1].ordinary + errors)
   }
 
-  counts
+  numbers
 }
 
-fn count_errors_in_sources(trails: Trails, is_visible: [Bool]) -> List<Size> {
+fn number_sources(trails: Trails, is_visible: [Bool]) -> List<Number> {
   proved require is_visible.size == trails.piece_count
   claim result.size == trails.steps.size
 
-  var counts = List<Size>(), count: Size = 0
+  var numbers = List<Number>(), errors: Size = 0
   for step in trails.steps {
-    if is_visible[step.at] and not step.is_ordinary { count += 1 }
-    counts.push(count)
+    if is_visible[step.at] and not step.is_ordinary { errors += 1 }
+    numbers.push(step.ordinary_number + errors)
   }
 
-  counts
+  numbers
 }
 
 // Returns the context of the visible error at `at`. The end of the log has one too, as if an error
@@ -90,18 +95,8 @@ pub fn Ruler.window(self, at: Size) -> Window {
 pub fn Ruler.distance(self, window: Window, step: Size) -> Int {
   proved require @trails.has(window) and step < window.end
 
-  (@number(window, step) - @number(window, window.error)).abs()
-}
-
-// Returns a number that goes up by one for each ordinary step, and each visible error.
-fn Ruler.number(self, window: Window, step: Size) -> Int {
-  proved require if window.trail is none { step <= @pieces.size } else { step < @trails.steps.size }
-
-  if window.trail is none {
-    @totals[step].ordinary + @errors_in_log[step]
-  } else {
-    @trails.steps[step].ordinary_number + @errors_in_sources[step]
-  }
+  numbers = if window.trail is none { @numbers_in_log[..] } else { @numbers_in_sources[..] }
+  (numbers[step] - numbers[window.error]).abs()
 }
 
 // Returns as much of a `whole` trail as would be context if every other error were hidden.
