@@ -91,10 +91,10 @@ fn place_the_rest(edit queue: Queue, favored: [Size]) {
   claim queue.pieces == old queue.pieces and queue.latest == old queue.latest
 
   (contexts, neighbors) = queue.windows_around(favored)
-  queue.place_evenly(contexts)   // 4
-  queue.place_evenly(neighbors)  // 5
-  queue.place_other_examples()   // 6
-  queue.place_other_lines()      // 7
+  queue.place_evenly(contexts)         // 4
+  queue.place_evenly(neighbors)        // 5
+  queue.place_other_examples(favored)  // 6
+  queue.place_other_lines()            // 7
 }
 
 // The order for when every code fits, but not every first example does.

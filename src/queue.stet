@@ -3,7 +3,8 @@
 import ./examples { Examples }
 import ./fitting { Order }
 import ./pieces {
-  Piece, Tally, are_lines, line_count, lists_latest_examples, max_lines, starts_with_newest_error,
+  Piece, Tally, are_lines, line_count, lists_latest_examples, marked, max_lines,
+  starts_with_newest_error,
 }
 import ./rounds { missing_round }
 import ./sizes { row_size }
@@ -166,8 +167,11 @@ pub fn Queue.place_evenly(edit self, take windows: List<Window>) {
   @place_rounds(context_start)
 }
 
-// Places each remaining error together with its context, newest first.
-pub fn Queue.place_other_examples(edit self) {
+// Places each error together with its context, newest first. The `favored` ones already have
+// theirs.
+pub fn Queue.place_other_examples(edit self, favored: [Size]) {
+  proved require every at in favored { at < @pieces.size }
+
   // In the log, a lead-up stops at the error before it, which carries it on. A source's doesn't.
   stops = @pieces.map(piece => match piece {
     :shown(line) => line.error_code is not none and line.source is none
@@ -175,9 +179,10 @@ pub fn Queue.place_other_examples(edit self) {
     :gap(_) => true
   })
 
+  is_favored = marked(favored, @pieces.size)
   var covered = Covered {}
   for at, piece in reverse @pieces {
-    if piece.error_code() is none { continue }
+    if piece.error_code() is none or is_favored[at] { continue }
     @place(at)
     context_start = @order.size
     window = if @trails.source_window(at) is some(whole) {
