@@ -16,24 +16,23 @@
     library doesn't crash it, and what's stored is limited by my options alone.
 
 ## Other rules
-- The server says which lines are errors, and gives each an integer code. The text isn't searched.
 - One call is one line. A final LF or CR LF is dropped. Other control characters apart from tab, and
   bytes that aren't UTF-8, are written as `\xNN`. A backslash is left as it is.
 - Exact matching compares lines as they'd be shown. Otherwise the numbers and their padding are taken out
   of the bytes that were sent, and the rest is compared for one byte more than a shown line may have.
-- So lines that differ only after the cut may fold, even with exact matching. And by default `status 200`
+  So lines that differ only after the cut may fold, even with exact matching. And by default `status 200`
   folds with `status 500`, unless the server reports the second as an error.
 - A number is a UUID, or a run of hex digits that follows `0x` or has a decimal digit in it. So by default
   `sda1` and `sdb2` match, and the `ff` in a MAC address is taken for a word.
 - Padding is the spaces just after a number, and just before it or its sign. A tab isn't padding, and a
   `-` or `+` is only a sign if the number comes straight after it.
-- Errors fold too, but only with errors of the same code. An example is an error line that's shown.
+- Errors fold too, but only with errors of the same code.
 - A cycle is folded if it has three rounds and that saves two lines or more, even if there's room to
   spare, or its marker is longer than its lines. So a log with many runs of four blank lines can lose
   lines, though it would fit unfolded. A cycle's first and last rounds are ordinary lines. Cycles inside
   a round aren't folded.
-- A fold counts as omitted once neither its first round nor its last is shown whole. So
-  after the context of an error, a whole round is kept for each fold in it.
+- A fold counts as omitted once neither its first round nor its last is shown whole, even if it's a start-up
+  row. So after the context of an error, a whole round is kept for each fold in it.
 - The keeper stores about two budgets of the best lines. What went while better lines needed that
   room doesn't come back, so an excerpt can have newer lines and yet lack part of a lead-up.
 - An example isn't shortened to save another code, and nor does a shorter, earlier one take its place.
@@ -45,8 +44,8 @@
 - Once the keeper has had to forget a code altogether, every later excerpt has the warning and at most
   one example of each code, even if the forgotten code comes back.
 - With the warning, a fold of nothing but errors is one line of a context if it can be shown, and otherwise
-  none. For an error with a source, that goes by the source's own lines in the fold.
-- An error that the keeper has had to forget is no line of a context either, even if it was its code's latest.
+  none. For an error with a source, that goes by the source's own lines in the fold. An error that the keeper
+  has had to forget is no line of a context, even if it was its code's latest.
 - The quarter is charged for each row in a context but the most recent error's, and for each gap marker
   that those rows add. A marker that they do away with isn't paid back.
 - In the quarter, a row that doesn't fit ends that side of its context. If that's the context of an error
@@ -62,8 +61,6 @@
   example. With the warning, it comes after the other codes, unless it's in a context.
 - In the quarter, a source's row pays for the marker between it and the context nearer its error, even if
   other codes' examples then fill that gap.
-- With the warning, a start-up line that's an error is shown only if it's its code's latest example, because of
-  rule 3. Otherwise it's counted in a gap, and so is a fold that this leaves with no whole round.
 - Which start-up rows are within the eighth depends only on how the log began. A row that the warning hides
   still uses its part of the eighth, and gap markers use none.
 - In logcut, a code or a source is in decimal or `0x` hex, and has to fit in an int64_t. `ERROR 0` is the

@@ -1,43 +1,16 @@
 # logkeeper
 
-A library for a C server that reduces a log of any length to a support file of a fixed size. It folds
-repeating groups of lines, keeps the lead-up to each distinct error, and counts what it leaves out.
-It opens no files: the server pushes lines in, and asks for the excerpt when it wants one.
+logkeeper is a library for a C server that runs where only a small support file may leave the building. The
+server passes it every line of its log, however long that gets. On request, it returns an *excerpt* that fits in
+a fixed number of bytes, the *budget*. The excerpt shows each distinct error and what led up to it, folds groups
+of lines that repeat, and counts what it leaves out. The library opens no files, and doesn't remove secrets.
 
-## Try it
+## Call it from C
 
-    stet release logkeeper.stet --lib c -o dist/c
-    cc -O2 -iquote dist/c hosts/c/logcut.c dist/c/liblogkeeper.a -pthread -o dist/logcut
-    hosts/c/sample_log.sh | dist/logcut 512
+Make a *keeper*, add each line to it, and ask for the excerpt. The library doesn't search the text for errors.
+You say which lines are errors, and give each an integer *code*, which is the same for errors of the same kind.
 
-That cuts 148,005 lines down to 512 bytes. With 2000, the whole day fits.
-
-    [log of 148005 lines: 7 shown, 9996 folded, 138002 omitted]
-    [... 80002 lines omitted]
-    80003! error 28: 11:06:41 ERROR 28 no space left for journal.2
-    [... 18001 lines omitted]
-    98005: 13:36:42 reconnecting, attempt 1
-    98006! error 111: 13:36:43 ERROR 111 connection refused
-    [... 9996 lines folded in a cycle of 2, with 4998 errors]
-    108003: 15:00:01 reconnecting, attempt 5000
-    108004! error 111: 15:00:02 ERROR 111 connection refused
-    108005: 15:00:02 connected
-    [... 39999 lines omitted]
-    148005: 20:33:22 200 in 2 ms
-
-A line's code is the first number after `ERROR `. A line with no code is an error with code 0 if it has `ERROR`
-with no ASCII letter, digit or underscore on either side. **All such lines count as one kind of error,** so
-only the first and the latest of them are favored.
-
-`logcut BYTES TAG` also gives a line a source, from the first TAG that has a number after it. With
-`worker=`, the line `worker=12 accepted` has source 12.
-
-A number isn't a code or a source if an ASCII letter follows it, or one of `-`, `:`, `.` or `/` and then a digit,
-as in `7fa3` or `2027-01-08`. The search then goes on along the line.
-
-## Call it
-
-Compile this in the same way as logcut.c.
+Save this as example.c, in this folder.
 
 ```c
 #include <stdio.h>
@@ -56,6 +29,7 @@ int main(void) {
   logkeeper_Keeper *keeper = &made.ok;
 
   logkeeper_Keeper_add(keeper, bytes("opening the journal"));
+  for (int i = 0; i < 1000; i++) logkeeper_Keeper_add(keeper, bytes("waiting for the disk"));
   logkeeper_Keeper_add_error(keeper, 28, bytes("no space left"));
 
   logkeeper_Excerpt excerpt = logkeeper_Keeper_excerpt(keeper);
@@ -65,10 +39,47 @@ int main(void) {
 }
 ```
 
+Then build the library, and compile and run the program. For a library that you ship, use `stet release` in place
+of `stet build`. That takes a few minutes, since it also runs the proofs and the tests.
+
+    stet build logkeeper.stet --lib c -o dist/c
+    cc -O2 -iquote dist/c example.c dist/c/liblogkeeper.a -pthread -o dist/example
+    dist/example
+
+It prints this excerpt.
+
+```text
+[log of 1002 lines: 4 shown, 998 folded, 0 omitted]
+1: opening the journal
+2: waiting for the disk
+[... 998 lines folded in a cycle of 1]
+1001: waiting for the disk
+1002! error 28: no space left
+```
+
 A keeper has no lock of its own. If threads share one, hold a lock around each call, as
 hosts/c/test_api.c does. Running out of memory aborts the process, unless the calls are inside
 `logkeeper_TRY`, which logkeeper_rt.h describes, and so does a `matching` that isn't one of its two
-constants. The library doesn't remove secrets from lines.
+constants.
+
+## Read an excerpt
+
+The first line is a header, which accounts for every line of the log. This page uses these words for the rest.
+
+- A *row* is one line of the excerpt that stands for a part of the log. It's either a line of the log, with its
+  number, or a *marker* in brackets for a fold or a gap.
+- A *fold* stands for lines that repeat the ones shown beside it. A group of lines that repeats is a *cycle*, and
+  each time through it is a *round*.
+- A *gap* stands for lines that were omitted for lack of room.
+- An *example* of a code is an error line with that code. Each code's first and latest examples are favored.
+  A line that isn't an error is *ordinary*.
+- An error's *lead-up* is the lines just before it. Its *context* is its lead-up and the lines just after it.
+- The *warning* is the line `[too many error codes: some may have no example]`. It follows the header when the
+  log has had more codes than the budget could hold.
+
+## Options
+
+Change these in the `logkeeper_Options` before you make the keeper.
 
 | Option | Default | Meaning |
 |-|-|-|
@@ -92,6 +103,8 @@ logkeeper_Keeper_add_error_from(keeper, 7, 28, bytes("no space left"));
 logkeeper_Keeper_end_source(keeper, 7);
 ```
 
+On a new keeper, those calls give this excerpt.
+
     [log of 3 lines: 3 shown, 0 folded, 0 omitted]
     1 @7: accepted
     2 @8: accepted
@@ -107,9 +120,56 @@ each request, a thousand alike requests don't fold at all. A worker's or a slot'
 gives the same context and lets them fold. A cycle is still one of the whole log, so a source's retries don't
 fold if other lines come irregularly between them.
 
+## Cut a log file with logcut
+
+hosts/c/logcut.c is a small program that reads a log and writes its excerpt. Once the library is built, these
+commands run it on a made-up day in the life of a server.
+
+    cc -O2 -iquote dist/c hosts/c/logcut.c dist/c/liblogkeeper.a -pthread -o dist/logcut
+    hosts/c/sample_log.sh | dist/logcut 512
+
+That cuts 148,005 lines down to 512 bytes. With a budget of 2000, the whole day fits.
+
+    [log of 148005 lines: 7 shown, 9996 folded, 138002 omitted]
+    [... 80002 lines omitted]
+    80003! error 28: 11:06:41 ERROR 28 no space left for journal.2
+    [... 18001 lines omitted]
+    98005: 13:36:42 reconnecting, attempt 1
+    98006! error 111: 13:36:43 ERROR 111 connection refused
+    [... 9996 lines folded in a cycle of 2, with 4998 errors]
+    108003: 15:00:01 reconnecting, attempt 5000
+    108004! error 111: 15:00:02 ERROR 111 connection refused
+    108005: 15:00:02 connected
+    [... 39999 lines omitted]
+    148005: 20:33:22 200 in 2 ms
+
+logcut has to find the errors in the text. A line's code is the first number after `ERROR `. A line with no code is
+an error with code 0 if it has `ERROR` with no ASCII letter, digit or underscore on either side. **All such lines
+count as one kind of error,** so only the first and the latest of them are favored.
+
+`logcut BYTES TAG` also gives a line a source, from the first TAG that has a number after it. With
+`worker=`, the line `worker=12 accepted` has source 12.
+
+A number isn't a code or a source if an ASCII letter follows it, or one of `-`, `:`, `.` or `/` and then a digit,
+as in `7fa3` or `2027-01-08`. The search then goes on along the line.
+
+## Limits
+
+- **With the warning, reloading a bad configuration can push out a real failure that came before it.** The codes
+  in the middle of the log go first. So if hundreds of codes are logged before a failure, and hundreds again after
+  it, the excerpt may be full of those and lack the failure.
+- **logcut finds its tag, and `ERROR ` with a code, inside longer words.** It takes `status NO_ERROR 0` for an
+  error. With the tag `id=`, the line `pid=40 id=7` has source 40. With a space at the start of the tag, it has 7.
+- **With a huge `longest_cycle`, an excerpt's time grows with the square of the log's length.** Don't use one to
+  mean "no limit". With 2^56, an excerpt takes seconds after 50,000 lines, and 16 times as long after 200,000.
+
+NOTES.md has the finer rules.
+
 ## What gets the room
 
-While the latest and the first example of every code all fit:
+An excerpt takes rows in one of three orders, until its budget is full. A log with no errors gives its newest lines.
+
+While the latest and the first example of every code all fit, the order is:
 
 1. The latest example of each error code.
 2. The first example of each.
@@ -135,8 +195,7 @@ If every code fits but not every first example does, the order is:
 4. The first examples. Those in the middle of the log go first.
 5. The rest, in the order of the first list.
 
-If even the latest examples don't fit, the excerpt says `[too many error codes: some may have no example]`,
-and the order is:
+If even the latest examples don't fit, the excerpt has the warning, and the order is:
 
 1. The most recent error.
 2. Context, in up to a quarter of the budget, counting its rows and the markers that they add. First comes
@@ -144,8 +203,8 @@ and the order is:
    first. Then that of each other error that's shown, newest first. An error in a context is only shown if
    it's the latest example of its code. Any other is counted in a gap, and isn't one of `lines_before` or
    `lines_after`, so a burst of any length has the lines that led up to it.
-3. The start-up rows, earliest first, which take nothing from the quarter. An error among them is also only
-   shown if it's the latest example of its code.
+3. The start-up rows, earliest first, which take nothing from the quarter even if they're in a context. An
+   error among them is also only shown if it's the latest example of its code.
 4. The latest example of each other code. Those in the middle of the log go first.
 5. Other ordinary lines, in the order of the first list. The neighbors of an error with a source are among these.
 
@@ -154,25 +213,17 @@ cause it gets its context like any later one.
 
 ## Cost
 
-hosts/c/load.c measures these. With a budget of 64 KB and lines of 77 bytes, a line takes about
-0.5 µs, an excerpt 2 to 4 ms, and the whole process under 4 MB, even after 100 million lines. Memory and an
-excerpt's time grow with the budget: at 1 MB they're about 30 MB and 50 ms, or 100 MB and 300 ms if
-each line is one letter. Each time that two budgets of text have arrived, one call takes longer,
-to trim what's stored.
+Plan on about 1 µs for each line. Memory and an excerpt's time grow with the budget and the open sources, and not
+with the length of the log. hosts/c/load.c measured these figures, for the whole process, with lines of 77 bytes.
 
-Up to one more budget of context is stored, for the most recent error and the next, and for older errors too once
-the codes have overflowed. An excerpt takes up to twice as long if codes or first examples don't all fit. Once the
-codes have overflowed, a line takes about a third longer, or nearly twice as long with the smallest budget. If
-errors are also much longer than their contexts, as they can be with a `lines_before` of 1, a line can take 1 to 3
-µs.
+| Budget | Open sources | Memory | An excerpt takes |
+|-|-|-|-|
+| 64 KB | 0 | 3 MB | 2 ms |
+| 64 KB | 256 | 8 MB | 8 ms |
+| 1 MB | 0 to 256 | 20 to 35 MB | 30 to 80 ms |
 
-A line with a source takes up to twice as long, or about 4 times in a flood of codes. Each open source adds about 1
-KB of memory for each line of its lead-up, or about 25 KB with the default options, and up to twice that while its
-latest lines are errors. So with a budget of 64 KB, the process takes under 5 MB with 64 sources open and under 10
-MB with 256, when an excerpt takes up to 4 times as long. A million open sources of one line each take about 1 GB,
-and their excerpt 1 to 2 s. If more than two budgets are held, trims are longer and that much rarer.
-
-Start-up lines add little memory, and up to 15% to a line's time, however large `first_lines` is.
+Very short lines cost the most: if each is one letter, a budget of 1 MB takes 90 MB and 300 ms. Now and then, a call
+that adds a line takes longer, because it trims what's stored. That happens about once for each two budgets of text.
 
 ## What's proved
 
@@ -213,28 +264,32 @@ and that the C caller keeps the rules at the top of the header.
 
 ## What's only tested
 
-- That first examples and lead-ups get the room in the orders above, and that context costs no first example while
+`stet test --scripts` runs the tests. They check the following, which no proof covers.
+
+- First examples and lead-ups get the room in the orders above, and context costs no first example while
   they all fit. tests/reload.tests has exact cases, and tests/order.tests, tests/quarter.tests and tests/tight.tests
   check random logs.
-- That a source's lead-up is held and shown, when a source ends, and that a held error pushes out no other example.
+- A source's lead-up is held and shown, a source ends when it should, and a held error pushes out no other example.
   tests/sources.tests has exact cases, and the random logs of the order, the quarter and the promises have sources too.
-- That the start-up rows which `first_lines` asks for are kept and shown, in their place in each order, and cost none
-  of the quarter, and no first example while those all fit. The step that picks the rows within the eighth is proved by itself, but
-  the proofs would allow a keeper that ignored the option.
+- The start-up rows which `first_lines` asks for are kept and shown, in their place in each order, and cost none
+  of the quarter, and no first example while those all fit. The step that picks the rows within the eighth is
+  proved by itself, but the proofs would allow a keeper that ignored the option.
   tests/start_up.tests has exact cases, and the random logs run both with start-up lines and without.
-- That an excerpt with the warning has its context, past any hidden errors and whenever the codes overflowed, and
-  that this keeps to a quarter of the budget.
+- An excerpt with the warning has its context, past any hidden errors and whenever the codes overflowed, and
+  this keeps to a quarter of the budget.
   tests/flood.tests has exact cases, and tests/quarter.tests and tests/order.tests check random logs.
-- That no code or first example goes if writing out short lines in place of gap markers would make room.
+- No code or first example goes if writing out short lines in place of gap markers would make room.
   tests/tight.tests checks that with no byte to spare.
-- That the room is used, by other lines or by as many codes as fit. The proofs would allow an excerpt
+- The room is used, by other lines or by as many codes as fit. The proofs would allow an excerpt
   with no lines but the errors that they name.
-- That cycles are found, and just how a line is escaped and cut.
+- Cycles are found, and a line is escaped and cut as NOTES.md says.
   tests/promises.tests reads random logs' excerpts back, with both kinds of matching, cut and escaped
   lines, and cycles of up to 40. tests/repeats.tests checks which lines match.
-- Real memory. hosts/c/test_memory.c counts every allocated byte, and checks that the total levels off, however
+- Real memory stays small.
+  hosts/c/test_memory.c counts every allocated byte, and checks that the total levels off, however
   many sources come and go, and that an excerpt and a dropped keeper leave nothing behind.
   hosts/c/load.c checks the process's peak.
-- The C programs. slow/header.sh, which `stet test` doesn't run, checks the header of a release.
+- The C programs work, including the example above. The scripts in test/ run them.
+  slow/header.sh, which `stet test` doesn't run, checks the header of a release.
 
 Times are measured, and not checked.

@@ -13,10 +13,10 @@ fail() {
 # Takes what's being checked, what was found, and what it should be.
 check() { [ "$2" = "$3" ] || fail "$1: got '$2', and expected '$3'"; }
 
-# Builds the program hosts/c/$1.c as $work/$1.
+# Builds the program $1.c as $work/$1. It's in hosts/c, unless $2 names another folder.
 compile() {
-  cc -O2 -Wall -Wextra -Werror -iquote "$work/c" "hosts/c/$1.c" "$work/c/liblogkeeper.a" -pthread -o "$work/$1" ||
-    fail "$1.c doesn't compile"
+  cc -O2 -Wall -Wextra -Werror -iquote "$work/c" "${2:-hosts/c}/$1.c" "$work/c/liblogkeeper.a" -pthread \
+    -o "$work/$1" || fail "$1.c doesn't compile"
 }
 
 # Runs a program that has been compiled, which has to succeed.
