@@ -29,8 +29,8 @@
 - Errors fold too, but only with errors of the same code.
 - A cycle is folded if it has three rounds and that saves two lines or more, even if there's room to
   spare, or its marker is longer than its lines. So a log with many runs of four blank lines can lose
-  lines, though it would fit unfolded. A cycle's first and last rounds are ordinary lines. Cycles inside
-  a round aren't folded.
+  lines, though it would fit unfolded. A cycle's first and last rounds aren't folded, and nor are cycles
+  inside a round.
 - A fold counts as omitted once neither its first round nor its last is shown whole, even if it's a start-up
   row. So after the context of an error, a whole round is kept for each fold in it.
 - The keeper stores about two budgets of the best lines. What went while better lines needed that
@@ -51,8 +51,8 @@
 - In the quarter, a row that doesn't fit ends that side of its context. If that's the context of an error
   other than the most recent, older errors get none.
 - A code that there's only room for without its context is shown without it.
-- The keeper also stores up to a budget of that context, however many ordinary lines follow. Until the codes
-  overflow, that's only for the most recent error and the next one, so an older error's may have gone by then.
+- The keeper also stores up to a budget of context for the quarter, however many ordinary lines follow. Until
+  the codes overflow, that's only for the most recent error and the next, so an older error's may have gone by then.
 - Folding goes by a source's id, so a fold can cover several sources that had that id in turn.
 - A lead-up is held for up to a budget of rows: the source's own lines, nearest first, and then a round for
   each fold among them. Once a code has been forgotten, only latest examples are held among its errors.

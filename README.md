@@ -161,7 +161,7 @@ as in `7fa3` or `2027-01-08`. The search then goes on along the line.
 - **logcut finds its tag, and `ERROR ` with a code, inside longer words.** It takes `status NO_ERROR 0` for an
   error. With the tag `id=`, the line `pid=40 id=7` has source 40. With a space at the start of the tag, it has 7.
 - **With a huge `longest_cycle`, an excerpt's time grows with the square of the log's length.** Don't use one to
-  mean "no limit". With 2^56, an excerpt takes seconds after 50,000 lines, and 16 times as long after 200,000.
+  mean "no limit". With 2^56, an excerpt took 2 s after 50,000 lines, and 20 to 30 s after 200,000.
 
 NOTES.md has the finer rules.
 
